@@ -1,0 +1,3 @@
+# shelves
+
+Runs the field-dragging panel of a chart or pivot builder. SPEC.md says what it's for.
