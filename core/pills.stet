@@ -1,0 +1,85 @@
+// A pill is a field in one of its forms, as it sits on a shelf. The catalog makes them.
+
+import ./forms { Form, Role }
+import ./setup { Field, SetupError }
+
+// A field's place in its hierarchy, which is known by its top field. A field that's in no hierarchy
+// is the top of its own.
+data Level { top: Text, depth: Size }
+
+pub type Pill { pub readonly field: Field, pub readonly form: Form, level: Level }
+  // A field only takes the forms that its developer allowed, and those all suit its kind.
+  claim @field.allowed_forms().has(@form)
+  claim every form in @field.allowed_forms() { form.suits(@field.kind) }
+
+Pill is Equal
+
+Pill is Shown {
+  fn text(self) -> Text { @form.title(@field.title()) }
+}
+
+pub fn Pill.role(self) -> Role { @form.role() }
+
+// The same field in each form that it may take, best first.
+internal fn Pill.variants(self) -> List<Pill> {
+  @field.allowed_forms().map(form => Pill { field: @field, form, level: @level })
+}
+
+// Whether both group the data by one hierarchy, or by one field. A summary has no place in a
+// hierarchy, since Count of City doesn't divide a Country.
+pub fn Pill.is_related_to(self, other: Pill) -> Bool {
+  @role() != :measure and other.role() != :measure and @level.top == other.level.top
+}
+
+// Whether this has to come before the other on a shelf, as Country does before City, and a date's
+// year before its month.
+pub fn Pill.is_coarser_than(self, other: Pill) -> Bool {
+  if not @is_related_to(other) { return false }
+  if @level.depth != other.level.depth { return @level.depth < other.level.depth }
+  fineness(@form) < fineness(other.form)
+}
+
+// Orders the groupings of one field. Bins and bands don't nest, so they tie.
+fn fineness(form: Form) -> Int {
+  match form {
+    :period(period) => Int(period)
+    :bins(_) | :bands(_) | :summary(_) => 0
+    :each_value => Int.max_value()
+  }
+}
+
+// Every field in its best form, by name.
+pub type Catalog { pills: Map<Text, Pill> }
+
+// Each hierarchy lists the names of its fields, from coarse to fine.
+pub fn Catalog.new(fields: [Field], hierarchies: [List<Text>]) -> Catalog fails SetupError {
+  var pills = Map<Text, Pill>()
+  for field in fields {
+    if pills.has(field.name) { fail :repeated_field(field.name) }
+    pills[field.name] = best_pill(field)
+  }
+
+  var levels = Set<Text>()
+  for hierarchy in hierarchies {
+    for depth, name in hierarchy {
+      if levels.has(name) { fail :repeated_level(name) }
+      levels.add(name)
+      edit pill = pills.get(name) else fail :unknown_level(name)
+      pill.level = Level { top: hierarchy[0], depth }
+    }
+  }
+
+  Catalog { pills }
+}
+
+fn best_pill(field: Field) -> Pill fails SetupError {
+  forms = field.allowed_forms()
+  if forms.first_where(form => not form.suits(field.kind)) is some(unsuitable) {
+    fail :unsuitable_form(field.name, unsuitable)
+  }
+
+  best = forms.first() else fail :field_has_no_forms(field.name)
+  Pill { field, form: best, level: Level { top: field.name, depth: 0 } }
+}
+
+pub fn Catalog.get(self, name: Str) -> read Pill? { @pills.get(name) }
