@@ -1,8 +1,9 @@
-// The fields that the tests share.
+// The fields and chart types that the tests share.
 
 import ./forms { Form }
+import ./layout { Layout }
 import ./pills { Catalog, Pill }
-import ./setup { Field }
+import ./setup { ChartType, Field, ShelfRule }
 
 pub fn fields() -> List<Field> {
   [
@@ -27,4 +28,37 @@ pub fn pill(name: Str, form: Form? = none) -> Pill {
   wanted = form else best.form
   variants = best.variants()
   variants.first_where(variant => variant.form == wanted) else panic("no such form")
+}
+
+pub fn charts() -> List<ChartType> {
+  rows = ShelfRule { name: "rows", accepts: [:category, :time], is_axis: true }
+  columns = ShelfRule { ..rows, name: "columns" }
+  color = ShelfRule { name: "color", accepts: [:category, :measure], capacity: 1 }
+  size = ShelfRule { name: "size", accepts: [:measure], capacity: 1 }
+  y_axis = ShelfRule { ..rows, accepts: [:measure], capacity: 1 }
+  [
+    ChartType {
+      name: "pivot",
+      shelves: [rows, columns, ShelfRule { name: "values", accepts: [:measure] }],
+    },
+    ChartType { name: "bar", shelves: [ShelfRule { ..columns, capacity: 2 }, y_axis, color, size] },
+    ChartType {
+      name: "line",
+      shelves: [ShelfRule { ..columns, accepts: [:time], capacity: 1 }, y_axis, color],
+    },
+    ChartType { name: "pie", shelves: [color, size] },
+  ]
+}
+
+pub fn chart(name: Str) -> ChartType {
+  all = charts()
+  all.first_where(chart => chart.name == name) else panic("no such chart type")
+}
+
+// The shelves that hold something, as in "rows: region, city | values: Sum of revenue".
+pub fn picture(layout: Layout) -> Text {
+  layout.shelves
+    .filter(shelf => not shelf.pills.is_empty())
+    .map(shelf => "{shelf.rule.name}: {shelf.pills.map(pill => "{pill}").join(", ")}")
+    .join(" | ")
 }

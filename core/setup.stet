@@ -16,6 +16,19 @@ pub fn Field.title(self) -> Str { @label else @name }
 
 pub fn Field.allowed_forms(self) -> List<Form> { @forms else @kind.usual_forms() }
 
+pub data ShelfRule {
+  // When the chart type changes, pills stay on a shelf of the same name if they can.
+  name: Text,
+  accepts: List<Role>,
+  // How many pills fit. With none, there's no limit.
+  capacity: Positive? = none,
+  // A pill can be on only one axis, such as rows or columns. Other shelves may repeat it.
+  is_axis: Bool = false,
+}
+
+// When several shelves would do equally well for a field, it goes to the first.
+pub data ChartType { name: Text, shelves: List<ShelfRule> }
+
 // A mistake in the developer's description. Each case holds the name of what's at fault.
 pub type SetupError =
   | repeated_field(Text)

@@ -1,0 +1,112 @@
+// The shelves of one chart, and the pills on them. Only this module can change a shelf, so the
+// claims on these two types hold whatever the rest of the package decides to do.
+
+import ./pills { Pill }
+import ./refusals { Refusal }
+import ./setup { ChartType, ShelfRule }
+
+pub type Shelf { pub readonly rule: ShelfRule, pub readonly pills: List<Pill> }
+  claim if @rule.capacity is some(capacity) { @pills.size <= capacity }
+  claim every pill in @pills { @rule.accepts.has(pill.form.role()) }
+  // No pill is there twice, and no level comes after a finer one.
+  claim every later in 0..@pills.size {
+    every earlier in 0..later {
+      @pills[later] != @pills[earlier] and not @pills[later].is_coarser_than(@pills[earlier])
+    }
+  }
+
+Shelf is Equal
+
+pub fn Shelf.has_room(self) -> Bool {
+  if @rule.capacity is some(capacity) { @pills.size < capacity } else { true }
+}
+
+pub fn Shelf.accepts(self, pill: Pill) -> Bool { @rule.accepts.has(pill.role()) }
+
+// The gap nearest to the wanted one that has all coarser pills before it, and all finer ones after.
+fn Shelf.nearest_gap(self, pill: Pill, wanted: Int) -> Int {
+  require 0 <= wanted <= @pills.size
+
+  if @pills[..wanted].find_where(other => pill.is_coarser_than(other)) is some(finer) {
+    return finer
+  }
+
+  if @pills[wanted..].find_last_where(other => other.is_coarser_than(pill)) is some(coarser) {
+    return wanted + coarser + 1
+  }
+
+  wanted
+}
+
+pub type Layout { pub readonly chart: Text, pub readonly shelves: List<Shelf> }
+  // No pill is on two axes.
+  claim every a, first in @shelves {
+    every b, second in @shelves {
+      if a != b and first.rule.is_axis and second.rule.is_axis {
+        every pill in first.pills { not second.pills.has(pill) }
+      }
+    }
+  }
+
+Layout is Equal
+
+internal fn Layout.empty(chart: ChartType) -> Layout {
+  claim result.chart == chart.name and result.shelves.size == chart.shelves.size
+  claim every at, shelf in result.shelves {
+    shelf.rule == chart.shelves[at] and shelf.pills.is_empty()
+  }
+
+  Layout { chart: chart.name, shelves: chart.shelves.map(rule => Shelf { rule, pills: [] }) }
+}
+
+// The shelf that already has this pill, and so keeps it off the given one. That's the given shelf
+// itself, or another axis.
+internal fn Layout.rival(self, shelf: Int, pill: Pill) -> Int? {
+  if @shelves[shelf].pills.has(pill) { return shelf }
+  if not @shelves[shelf].rule.is_axis { return none }
+  @shelves.find_where(other => other.rule.is_axis and other.pills.has(pill))
+}
+
+// Whether the pill could go on the shelf, if there were room.
+internal fn Layout.admits(self, shelf: Int, pill: Pill) -> Bool {
+  @shelves[shelf].accepts(pill) and @rival(shelf, pill) is none
+}
+
+// Fails with the reason, unless the shelf admits the pill.
+internal fn Layout.check_admits(self, shelf: Int, pill: Pill) fails Refusal {
+  claim succeeds == @admits(shelf, pill)
+
+  rule = @shelves[shelf].rule
+  if not @shelves[shelf].accepts(pill) { fail :unsuitable(pill, rule.name, rule.accepts) }
+  if @rival(shelf, pill) is some(rival) { fail :already_there(pill, @shelves[rival].rule.name) }
+}
+
+// Puts a pill in a gap, or as near to it as its hierarchy allows.
+internal fn Layout.put(edit self, shelf: Int, gap: Int, pill: Pill) {
+  proved require 0 <= shelf < @shelves.size
+  proved require @shelves[shelf].has_room() and @admits(shelf, pill)
+  claim differs_only_at(old self, self, shelf)
+  claim @shelves[shelf].pills.has(pill)
+  claim @shelves[shelf].pills.filter(other => other != pill) == (old self).shelves[shelf].pills
+
+  at = @shelves[shelf].nearest_gap(pill, gap)
+  @shelves[shelf].pills.insert(at, pill)
+}
+
+// Takes a pill off a shelf, which then has room.
+internal fn Layout.lift(edit self, shelf: Int, index: Int) -> Pill {
+  spec before = (old self).shelves[shelf].pills
+  claim differs_only_at(old self, self, shelf) and @shelves[shelf].has_room()
+  claim result == before[index] and @shelves[shelf].pills == before[..index] + before[index + 1..]
+
+  @shelves[shelf].pills.remove(index)
+}
+
+// Whether all is the same, apart from the pills on one shelf.
+pub spec fn differs_only_at(before: Layout, after: Layout, changed: Int) -> Bool {
+  after.chart == before.chart
+    and after.shelves.size == before.shelves.size
+    and every at, shelf in before.shelves {
+      after.shelves[at].rule == shelf.rule and (at == changed or after.shelves[at] == shelf)
+    }
+}
