@@ -3,7 +3,9 @@
 pub module
 
 import ./core/forms
+import ./core/gestures
 import ./core/layout
+import ./core/panel
 import ./core/pills
 import ./core/refusals
 import ./core/setup
@@ -20,7 +22,16 @@ pub type ShelfRule = setup.ShelfRule
 pub type ChartType = setup.ChartType
 pub type SetupError = setup.SetupError
 
+// The panel, and what a person can do to it.
+pub type Panel = panel.Panel
+pub type Gesture = gestures.Gesture
+pub type Source = gestures.Source
+pub type Target = gestures.Target
+
 // What the panel shows.
+pub type Preview = panel.Preview
+pub type Action = gestures.Action
+pub type Landing = gestures.Landing
 pub type Pill = pills.Pill
 pub type Shelf = layout.Shelf
 pub type Layout = layout.Layout

@@ -59,6 +59,19 @@ internal fn Layout.empty(chart: ChartType) -> Layout {
   Layout { chart: chart.name, shelves: chart.shelves.map(rule => Shelf { rule, pills: [] }) }
 }
 
+// A pill or a gap, by its shelf's position and its own.
+internal data Spot { shelf: Int, index: Int }
+
+internal fn Layout.find_shelf(self, name: Str) -> Int fails Refusal {
+  @shelves.find_where(shelf => shelf.rule.name == name) else fail :unknown_shelf(name)
+}
+
+internal fn Layout.find_pill(self, name: Str, index: Int) -> Spot fails Refusal {
+  shelf = @find_shelf(name)
+  if not 0 <= index < @shelves[shelf].pills.size { fail :unknown_position(name, index) }
+  Spot { shelf, index }
+}
+
 // The shelf that already has this pill, and so keeps it off the given one. That's the given shelf
 // itself, or another axis.
 internal fn Layout.rival(self, shelf: Int, pill: Pill) -> Int? {
@@ -79,6 +92,18 @@ internal fn Layout.check_admits(self, shelf: Int, pill: Pill) fails Refusal {
   rule = @shelves[shelf].rule
   if not @shelves[shelf].accepts(pill) { fail :unsuitable(pill, rule.name, rule.accepts) }
   if @rival(shelf, pill) is some(rival) { fail :already_there(pill, @shelves[rival].rule.name) }
+}
+
+// The form in which the shelf admits this pill. It's only converted if its role is wrong there.
+internal fn Layout.fit(self, shelf: Int, pill: Pill) -> Pill? {
+  claim if result is some(fitted) { @admits(shelf, fitted) and fitted.field == pill.field }
+
+  if @shelves[shelf].accepts(pill) {
+    return if @admits(shelf, pill) { pill } else { none }
+  }
+
+  variants = pill.variants()
+  variants.first_where(variant => @admits(shelf, variant))
 }
 
 // Puts a pill in a gap, or as near to it as its hierarchy allows.

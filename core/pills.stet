@@ -51,6 +51,8 @@ fn fineness(form: Form) -> Int {
 // Every field in its best form, by name.
 pub type Catalog { pills: Map<Text, Pill> }
 
+Catalog is Equal
+
 // Each hierarchy lists the names of its fields, from coarse to fine.
 pub fn Catalog.new(fields: [Field], hierarchies: [List<Text>]) -> Catalog fails SetupError {
   var pills = Map<Text, Pill>()

@@ -1,11 +1,17 @@
 // Why a gesture can't be carried out. Its text is a sentence for the person who made the gesture.
 
-import ./forms { Role }
+import ./forms { Form, Role }
 import ./pills { Pill }
 
 pub type Refusal =
   | unsuitable(pill: Pill, shelf: Text, accepts: List<Role>)
   | already_there(pill: Pill, shelf: Text)
+  | form_not_allowed(pill: Pill, form: Form)
+  | full(shelf: Text)
+  | stale_preview
+  | unknown_field(name: Text)
+  | unknown_shelf(name: Text)
+  | unknown_position(shelf: Text, index: Int)
 
 Refusal is Shown {
   fn text(self) -> Text {
@@ -13,6 +19,12 @@ Refusal is Shown {
       :unsuitable(pill, shelf, accepts) =>
         "{pill} can't go on {shelf}, which takes {accepts.map(role => role.plural).join(" or ")}."
       :already_there(pill, shelf) => "{pill} is already on {shelf}."
+      :form_not_allowed(pill, form) => "{form.title(pill.field.title())} isn't available."
+      :full(shelf) => "There's no room on {shelf}."
+      :stale_preview => "The shelves have changed since that preview was made."
+      :unknown_field(name) => "There's no field named {name}."
+      :unknown_shelf(name) => "This chart has no shelf named {name}."
+      :unknown_position(shelf, index) => "There's no position {index} on {shelf}."
     }
   }
 }

@@ -1,7 +1,9 @@
 // The fields and chart types that the tests share.
 
 import ./forms { Form }
+import ./gestures { Gesture }
 import ./layout { Layout }
+import ./panel { Panel }
 import ./pills { Catalog, Pill }
 import ./setup { ChartType, Field, ShelfRule }
 
@@ -61,4 +63,27 @@ pub fn picture(layout: Layout) -> Text {
     .filter(shelf => not shelf.pills.is_empty())
     .map(shelf => "{shelf.rule.name}: {shelf.pills.map(pill => "{pill}").join(", ")}")
     .join(" | ")
+}
+
+// A panel of the given chart type, after each field has been dropped on its shelf.
+pub fn arranged(name: Str, drops: [(Str, Str)] = []) -> Panel {
+  var panel = Panel(
+    fields(),
+    hierarchies(),
+    charts().sorted_by(chart => chart.name != name),
+  ) catch e {
+    panic("{e}")
+  }
+
+  for (field, shelf) in drops {
+    panel.perform(:drop(:field(field), :shelf(shelf))) catch e { panic("{e}") }
+  }
+
+  panel
+}
+
+// What a gesture would do, as in "insert -> rows: region", or else why it's refused.
+pub fn outcome(panel: Panel, gesture: Gesture) -> Text {
+  preview = panel.preview(gesture) catch refusal { return "{refusal}" }
+  "{preview.action.name} -> {picture(preview.layout())}"
 }

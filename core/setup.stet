@@ -29,13 +29,29 @@ pub data ShelfRule {
 // When several shelves would do equally well for a field, it goes to the first.
 pub data ChartType { name: Text, shelves: List<ShelfRule> }
 
-// A mistake in the developer's description. Each case holds the name of what's at fault.
+pub fn check_chart_types(charts: [ChartType]) fails SetupError {
+  for at, chart in charts {
+    if charts[..at].any(other => other.name == chart.name) { fail :repeated_chart_type(chart.name) }
+    for index, rule in chart.shelves {
+      if rule.accepts.is_empty() { fail :shelf_accepts_nothing(chart.name, rule.name) }
+      if chart.shelves[..index].any(other => other.name == rule.name) {
+        fail :repeated_shelf(chart.name, rule.name)
+      }
+    }
+  }
+}
+
+// A mistake in the developer's description.
 pub type SetupError =
   | repeated_field(Text)
   | field_has_no_forms(Text)
   | unsuitable_form(Text, Form)
   | unknown_level(Text)
   | repeated_level(Text)
+  | no_chart_types
+  | repeated_chart_type(Text)
+  | repeated_shelf(chart: Text, shelf: Text)
+  | shelf_accepts_nothing(chart: Text, shelf: Text)
 
 SetupError is Shown {
   fn text(self) -> Text {
@@ -45,6 +61,10 @@ SetupError is Shown {
       :unsuitable_form(field, form) => "{form.title(field)} doesn't suit that kind of field"
       :unknown_level(field) => "a hierarchy names {field}, which isn't a field"
       :repeated_level(field) => "the hierarchies name {field} more than once"
+      :no_chart_types => "there has to be at least one chart type"
+      :repeated_chart_type(chart) => "two chart types are named {chart}"
+      :repeated_shelf(chart, shelf) => "{chart} has two shelves named {shelf}"
+      :shelf_accepts_nothing(chart, shelf) => "the shelf {shelf} of {chart} accepts nothing"
     }
   }
 }

@@ -1,0 +1,82 @@
+import ./gestures { Landing }
+import ./samples { arranged, outcome, pill }
+
+test "a field goes in the gap that it's dropped in, or else at the end" {
+  panel = arranged("pivot", [("region", "rows"), ("segment", "rows")])
+  expect outcome(panel, :drop(:field("city"), :gap("rows", 1)))
+    == "insert -> rows: region, city, segment"
+  expect outcome(panel, :drop(:field("city"), :shelf("rows")))
+    == "insert -> rows: region, segment, city"
+}
+
+test "a field is summarized or grouped when its shelf needs that" {
+  panel = arranged("pivot")
+  expect outcome(panel, :drop(:field("region"), :shelf("values")))
+    == "insert -> values: Count of region"
+  expect outcome(panel, :drop(:field("profit"), :shelf("rows")))
+    == "insert -> rows: profit in 10 bins"
+  expect outcome(panel, :drop(:field("margin"), :shelf("rows")))
+    == "Average of margin can't go on rows, which takes categories or dates."
+}
+
+test "the landing says where the pill ends up, and whether it was converted" {
+  panel = arranged("pivot", [("city", "rows"), ("profit", "values")])
+  expect panel.preview(:drop(:field("state"), :shelf("rows"))).landing
+    == Landing { shelf: "rows", index: 0, pill: pill("state"), converted_from: none }
+  expect panel.preview(:drop(:pill("rows", 0), :shelf("values"))).landing == Landing {
+    shelf: "values",
+    index: 1,
+    pill: pill("city", :summary(:count)),
+    converted_from: pill("city"),
+  }
+}
+
+test "a field that's dropped again comes in its next form, if it has one" {
+  panel = arranged("pivot", [("ordered", "rows"), ("region", "rows"), ("profit", "values")])
+  expect outcome(panel, :drop(:field("ordered"), :gap("rows", 0)))
+    == "insert -> rows: Year of ordered, Quarter of ordered, region | values: Sum of profit"
+  expect outcome(panel, :drop(:field("profit"), :shelf("values")))
+    == "insert -> rows: Year of ordered, region | values: Sum of profit, Average of profit"
+  expect panel.preview(:drop(:field("region"), :shelf("rows"))).action == :nothing
+}
+
+test "a field moves from one axis to another, but is repeated on color" {
+  expect outcome(
+    arranged("pivot", [("region", "rows")]),
+    :drop(:field("region"), :shelf("columns")),
+  ) == "move -> columns: region"
+  panel = arranged("bar", [("region", "columns"), ("region", "color")])
+  expect outcome(panel, :drop(:pill("color", 0), :shelf("columns")))
+    == "region is already on columns."
+}
+
+test "a form that was asked for is never converted" {
+  panel = arranged("pivot")
+  expect outcome(panel, :drop(:field_as("ordered", :period(:month)), :shelf("rows")))
+    == "insert -> rows: Month of ordered"
+  expect outcome(panel, :drop(:field_as("ordered", :period(:month)), :shelf("values")))
+    == "Month of ordered can't go on values, which takes measures."
+  expect outcome(panel, :drop(:field_as("margin", :summary(:sum)), :shelf("values")))
+    == "Sum of margin isn't available."
+}
+
+test "a pill can be removed, or take another form that its shelf admits" {
+  panel = arranged("pivot", [("ordered", "rows"), ("ordered", "rows")])
+  expect outcome(panel, :remove("rows", 0)) == "remove -> rows: Quarter of ordered"
+  expect outcome(panel, :change_form("rows", 0, :period(:day)))
+    == "change_form -> rows: Quarter of ordered, Day of ordered"
+  expect outcome(panel, :change_form("rows", 0, :period(:quarter)))
+    == "Quarter of ordered is already on rows."
+  expect panel.preview(:change_form("rows", 0, :summary(:count))) fails :unsuitable(_, "rows", _)
+}
+
+test "names and positions that don't exist are refused" {
+  panel = arranged("pivot", [("region", "rows")])
+  expect outcome(panel, :drop(:field("town"), :shelf("rows"))) == "There's no field named town."
+  expect outcome(panel, :drop(:field("city"), :shelf("size")))
+    == "This chart has no shelf named size."
+  expect outcome(panel, :remove("rows", 1)) == "There's no position 1 on rows."
+  expect panel.preview(
+    :drop(:field("city"), :gap("rows", each(-1, 2, Int.max_value())))
+  ) fails :unknown_position("rows", _)
+}

@@ -1,0 +1,46 @@
+// What a person can do to the panel, and what comes of it. Shelves and fields go by their names,
+// and positions count from 0.
+
+import ./forms { Form }
+import ./layout { Layout }
+import ./pills { Pill }
+
+// What's being dragged.
+pub type Source =
+  | field(name: Text)                 // From the field list. The panel picks its form.
+  | field_as(name: Text, form: Form)  // The same, in just this form.
+  | pill(shelf: Text, index: Int)
+
+// Where it's let go.
+pub type Target =
+  | shelf(name: Text)
+  | gap(shelf: Text, index: Int)  // Before the pill with this index, or just after the last.
+
+pub type Gesture =
+  | drop(Source, Target)
+  | remove(shelf: Text, index: Int)
+  | change_form(shelf: Text, index: Int, form: Form)
+
+// The kind of thing that a gesture turns out to do, which a UI can show as a cursor.
+pub type Action =
+  | nothing
+  | insert  // A new pill takes a free place.
+  | move    // A pill takes a free place on another shelf.
+  | remove
+  | change_form
+
+// Where the dragged pill ends up. If it had to be converted, `converted_from` is what it was.
+pub data Landing { shelf: Text, index: Int, pill: Pill, converted_from: Pill? }
+
+// What a gesture would do to a layout.
+pub data Plan { action: Action, layout: Layout, landing: Landing? = none }
+
+// Says where a pill landed, given the form that it was picked up in.
+internal fn landing(layout: Layout, shelf: Int, pill: Pill, original: Pill) -> Landing {
+  Landing {
+    shelf: layout.shelves[shelf].rule.name,
+    index: layout.shelves[shelf].pills.find(pill) else panic("the pill was just put there"),
+    pill,
+    converted_from: if pill == original { none } else { original },
+  }
+}

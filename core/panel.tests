@@ -1,0 +1,38 @@
+import ./samples { arranged, chart, fields, picture }
+
+test "a preview changes nothing until it's applied" {
+  var panel = arranged("pivot")
+  preview = panel.preview(:drop(:field("region"), :shelf("rows")))
+  expect picture(panel.layout) == "" and picture(preview.layout()) == "rows: region"
+  panel.apply(preview)
+  expect picture(panel.layout) == "rows: region"
+}
+
+test "a preview is refused once the shelves have changed" {
+  var panel = arranged("pivot")
+  preview = panel.preview(:drop(:field("region"), :shelf("rows")))
+  panel.perform(:drop(:field("city"), :shelf("rows")))
+  expect panel.apply(preview) fails :stale_preview
+  expect picture(panel.layout) == "rows: city"
+}
+
+test "a preview is refused by a panel with other fields" {
+  var other = Panel([], [], [chart("pivot")])
+  expect other.apply(
+    arranged("pivot").preview(:drop(:field("region"), :shelf("rows")))
+  ) fails :stale_preview
+}
+
+test "mistakes in the chart types are refused" {
+  pie = chart("pie")
+  var useless = pie
+  useless.shelves[1].accepts = []
+  expect Panel(fields(), [], []) fails :no_chart_types
+  expect Panel(fields(), [], [pie, pie]) fails :repeated_chart_type("pie")
+  expect Panel(fields(), [], [useless]) fails :shelf_accepts_nothing("pie", "size")
+  expect Panel(
+    fields(),
+    [],
+    [ChartType { ..pie, shelves: pie.shelves + pie.shelves }],
+  ) fails :repeated_shelf("pie", "color")
+}
