@@ -2,6 +2,7 @@
 
 pub module
 
+import ./core/changes
 import ./core/forms
 import ./core/gestures
 import ./core/layout
@@ -32,6 +33,8 @@ pub type Target = gestures.Target
 pub type Preview = panel.Preview
 pub type Action = gestures.Action
 pub type Landing = gestures.Landing
+pub type Change = changes.Change
+pub type Placed = layout.Placed
 pub type Pill = pills.Pill
 pub type Shelf = layout.Shelf
 pub type Layout = layout.Layout

@@ -59,6 +59,24 @@ internal fn Layout.empty(chart: ChartType) -> Layout {
   Layout { chart: chart.name, shelves: chart.shelves.map(rule => Shelf { rule, pills: [] }) }
 }
 
+// A pill, and the name of its shelf.
+pub data Placed { shelf: Text, pill: Pill }
+
+// Every pill on the shelves, in order.
+pub fn Layout.placements(self) -> List<Placed> {
+  claim every shelf in @shelves {
+    every pill in shelf.pills { result.has(Placed { shelf: shelf.rule.name, pill }) }
+  }
+
+  claim every placed in result {
+    any shelf in @shelves {
+      shelf.rule.name == placed.shelf and shelf.pills.has(placed.pill)
+    }
+  }
+
+  @shelves.flat_map(shelf => shelf.pills.map(pill => Placed { shelf: shelf.rule.name, pill }))
+}
+
 // A pill or a gap, by its shelf's position and its own.
 internal data Spot { shelf: Int, index: Int }
 

@@ -1,6 +1,7 @@
 // The panel's state. Every gesture is first worked out as a preview, and the only way to change
 // a panel is to apply one.
 
+import ./changes { Change, accounts_for, changes_between }
 import ./drops
 import ./gestures { Action, Gesture, Landing, Plan }
 import ./layout { Layout }
@@ -25,6 +26,13 @@ pub type Preview {
 
 // The shelves as they'd be afterward.
 pub fn Preview.layout(self) -> read Layout { @after.layout }
+
+// Every pill that would arrive on a shelf, leave one or change its form.
+pub fn Preview.changes(self) -> List<Change> {
+  claim accounts_for(result, @before.layout.placements(), @after.layout.placements())
+
+  changes_between(@before.layout.placements(), @after.layout.placements())
+}
 
 // Makes a panel with the empty shelves of the first chart type. Each hierarchy lists the names of
 // its fields, from coarse to fine.

@@ -87,3 +87,9 @@ pub fn outcome(panel: Panel, gesture: Gesture) -> Text {
   preview = panel.preview(gesture) catch refusal { return "{refusal}" }
   "{preview.action.name} -> {picture(preview.layout())}"
 }
+
+// The changes that a gesture's preview lists.
+pub fn story(panel: Panel, gesture: Gesture) -> Text {
+  preview = panel.preview(gesture) catch refusal { return "{refusal}" }
+  preview.changes().map(change => "{change}").join("; ")
+}
