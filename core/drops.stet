@@ -13,27 +13,56 @@ type Dragged = placed(Spot) | fresh(pill: Pill, original: Pill)
 pub fn plan_drop(catalog: Catalog, layout: Layout, source: Source, target: Target) -> Plan
     fails Refusal {
   to = aim(layout, target)
-  var next = layout
   match pick_up(catalog, layout, source, to.shelf) {
-    :fresh(pill, original) => {
-      land(edit next, to, pill)
-      Plan { action: :insert, landing: landing(next, to.shelf, pill, original), layout: next }
-    }
-    :placed(from) => {
-      original = next.lift(from.shelf, from.index)
-      if from.shelf == to.shelf {
-        return Plan {
-          action: :nothing,
-          layout,
-          landing: landing(layout, to.shelf, original, original),
-        }
-      }
-
-      pill = next.fit(to.shelf, original) else first_accepted(next, to.shelf, original)
-      land(edit next, to, pill)
-      Plan { action: :move, landing: landing(next, to.shelf, pill, original), layout: next }
+    :fresh(pill, original) => plan_arrival(layout, pill, original, to)
+    :placed(from) if from.shelf != to.shelf => plan_move(layout, from, to)
+    :placed(from) => match target {
+      :shelf(_) => plan_reorder(layout, from, from.index)
+      :gap(_, gap) => plan_reorder(layout, from, gap)
     }
   }
+}
+
+fn plan_arrival(layout: Layout, pill: Pill, original: Pill, to: Spot) -> Plan fails Refusal {
+  proved require 0 <= to.shelf < layout.shelves.size
+
+  var next = layout
+  land(edit next, to, pill)
+  Plan { action: :insert, landing: landing(next, to.shelf, pill, original), layout: next }
+}
+
+fn plan_move(layout: Layout, from: Spot, to: Spot) -> Plan fails Refusal {
+  proved require 0 <= to.shelf < layout.shelves.size
+
+  var next = layout
+  original = next.lift(from.shelf, from.index)
+  pill = next.fit(to.shelf, original) else first_accepted(next, to.shelf, original)
+  land(edit next, to, pill)
+  Plan { action: :move, landing: landing(next, to.shelf, pill, original), layout: next }
+}
+
+// Moves a pill to a gap in its own shelf. Levels of its hierarchy that it can't pass go along with
+// it.
+fn plan_reorder(layout: Layout, from: Spot, gap: Int) -> Plan fails Refusal {
+  pills = layout.shelves[from.shelf].pills
+  dragged = pills[from.index]
+  passed = if gap > from.index { pills[from.index + 1..gap] } else { pills[gap..from.index] }
+  carried = passed.filter(other => dragged.is_coarser_than(other) or other.is_coarser_than(dragged))
+
+  // If everything in its way would go along, the drag would do nothing, so it's explained instead.
+  if carried.size == passed.size and carried.first() is some(other) {
+    if gap > from.index { fail :out_of_order(dragged, other) }
+    fail :out_of_order(other, dragged)
+  }
+
+  // The sort is stable, so each of the three runs keeps its order.
+  order = pills.sorted_by(pill => {
+    if pill == dragged or carried.has(pill) { 1 } else if pills[..gap].has(pill) { 0 } else { 2 }
+  })
+
+  var next = layout
+  next.reorder(from.shelf, order)
+  Plan { action: :reorder, landing: landing(next, from.shelf, dragged, dragged), layout: next }
 }
 
 fn aim(layout: Layout, target: Target) -> Spot fails Refusal {

@@ -80,3 +80,31 @@ test "names and positions that don't exist are refused" {
     :drop(:field("city"), :gap("rows", each(-1, 2, Int.max_value())))
   ) fails :unknown_position("rows", _)
 }
+
+test "a pill moves along its shelf, and stays put in the gaps beside it" {
+  panel = arranged("pivot", [("region", "rows"), ("segment", "rows"), ("city", "rows")])
+  expect outcome(panel, :drop(:pill("rows", 0), :gap("rows", 2)))
+    == "reorder -> rows: segment, region, city"
+  expect outcome(panel, :drop(:field("city"), :gap("rows", 0)))
+    == "reorder -> rows: city, region, segment"
+  expect panel.preview(:drop(:pill("rows", 1), :gap("rows", each(1, 2)))).action == :nothing
+}
+
+test "a level takes along the levels that it can't pass" {
+  panel = arranged("pivot", [
+    ("region", "rows"),
+    ("country", "rows"),
+    ("city", "rows"),
+    ("segment", "rows"),
+  ])
+  expect outcome(panel, :drop(:pill("rows", 1), :gap("rows", 4)))
+    == "reorder -> rows: region, segment, country, city"
+  expect outcome(panel, :drop(:pill("rows", 2), :gap("rows", 0)))
+    == "reorder -> rows: country, city, region, segment"
+  expect outcome(panel, :drop(:pill("rows", 1), :gap("rows", 0)))
+    == "reorder -> rows: country, region, city, segment"
+  expect outcome(panel, :drop(:pill("rows", 2), :gap("rows", 1)))
+    == "country has to come before city."
+  expect outcome(panel, :drop(:pill("rows", 1), :gap("rows", 3)))
+    == "country has to come before city."
+}

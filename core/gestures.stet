@@ -24,8 +24,9 @@ pub type Gesture =
 // The kind of thing that a gesture turns out to do, which a UI can show as a cursor.
 pub type Action =
   | nothing
-  | insert  // A new pill takes a free place.
-  | move    // A pill takes a free place on another shelf.
+  | insert   // A new pill takes a free place.
+  | move     // A pill takes a free place on another shelf.
+  | reorder  // A pill moves along its own shelf.
   | remove
   | change_form
 

@@ -145,6 +145,20 @@ internal fn Layout.lift(edit self, shelf: Int, index: Int) -> Pill {
   @shelves[shelf].pills.remove(index)
 }
 
+// Puts a shelf's pills in another order, unless that would put a level after a finer one.
+internal fn Layout.reorder(edit self, shelf: Int, pills: [Pill]) fails Refusal {
+  proved require 0 <= shelf < @shelves.size and is_permutation(pills, @shelves[shelf].pills)
+  claim differs_only_at(old self, self, shelf)
+
+  for later, pill in pills {
+    if pills[..later].first_where(earlier => pill.is_coarser_than(earlier)) is some(finer) {
+      fail :out_of_order(pill, finer)
+    }
+  }
+
+  @shelves[shelf].pills = copy pills
+}
+
 // Whether all is the same, apart from the pills on one shelf.
 pub spec fn differs_only_at(before: Layout, after: Layout, changed: Int) -> Bool {
   after.chart == before.chart

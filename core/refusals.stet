@@ -7,6 +7,7 @@ pub type Refusal =
   | unsuitable(pill: Pill, shelf: Text, accepts: List<Role>)
   | already_there(pill: Pill, shelf: Text)
   | form_not_allowed(pill: Pill, form: Form)
+  | out_of_order(coarser: Pill, finer: Pill)
   | full(shelf: Text)
   | stale_preview
   | unknown_field(name: Text)
@@ -20,6 +21,7 @@ Refusal is Shown {
         "{pill} can't go on {shelf}, which takes {accepts.map(role => role.plural).join(" or ")}."
       :already_there(pill, shelf) => "{pill} is already on {shelf}."
       :form_not_allowed(pill, form) => "{form.title(pill.field.title())} isn't available."
+      :out_of_order(coarser, finer) => "{coarser} has to come before {finer}."
       :full(shelf) => "There's no room on {shelf}."
       :stale_preview => "The shelves have changed since that preview was made."
       :unknown_field(name) => "There's no field named {name}."
