@@ -1,7 +1,8 @@
 // Works out what dragging a field or a pill would do.
 
 import ./forms { Form }
-import ./gestures { Plan, Source, Target, landing }
+import ./gestures { Action, Plan, Source, Target, landing }
+import ./homes { seat, seat_unconverted }
 import ./layout { Layout, Spot }
 import ./pills { Catalog, Pill }
 import ./refusals { Refusal }
@@ -10,35 +11,88 @@ import ./refusals { Refusal }
 // in.
 type Dragged = placed(Spot) | fresh(pill: Pill, original: Pill)
 
+// A target that's been checked. Its index is a pill's if `is_on_pill`, and otherwise a gap's.
+data Aim { shelf: Int, index: Int, is_on_pill: Bool = false }
+
 pub fn plan_drop(catalog: Catalog, layout: Layout, source: Source, target: Target) -> Plan
     fails Refusal {
   to = aim(layout, target)
-  match pick_up(catalog, layout, source, to.shelf) {
-    :fresh(pill, original) => plan_arrival(layout, pill, original, to)
+  match pick_up(catalog, layout, source, to) {
+    :fresh(pill, original) => plan_arrival(layout, pill, original, to, vacated: none)
     :placed(from) if from.shelf != to.shelf => plan_move(layout, from, to)
     :placed(from) => match target {
       :shelf(_) => plan_reorder(layout, from, from.index)
       :gap(_, gap) => plan_reorder(layout, from, gap)
+      :pill(_, index) => plan_trade(layout, from, index)
     }
   }
 }
 
-fn plan_arrival(layout: Layout, pill: Pill, original: Pill, to: Spot) -> Plan fails Refusal {
-  proved require 0 <= to.shelf < layout.shelves.size
+fn plan_move(layout: Layout, from: Spot, to: Aim) -> Plan fails Refusal {
+  proved require 0 <= to.shelf < layout.shelves.size and from.shelf != to.shelf
 
-  var next = layout
-  land(edit next, to, pill)
-  Plan { action: :insert, landing: landing(next, to.shelf, pill, original), layout: next }
+  var rest = layout
+  original = rest.lift(from.shelf, from.index)
+  pill = rest.fit(to.shelf, original) else first_accepted(rest, to.shelf, original)
+  plan_arrival(rest, pill, original, to, vacated: from)
 }
 
-fn plan_move(layout: Layout, from: Spot, to: Spot) -> Plan fails Refusal {
+// Lands a pill that isn't in the layout. If it was lifted from a shelf, `vacated` is where.
+fn plan_arrival(layout: Layout, pill: Pill, original: Pill, to: Aim, vacated: Spot?) -> Plan
+    fails Refusal {
   proved require 0 <= to.shelf < layout.shelves.size
+  proved require if vacated is some(spot) {
+    0 <= spot.shelf < layout.shelves.size
+      and spot.shelf != to.shelf
+      and layout.shelves[spot.shelf].has_room()
+  }
 
+  layout.check_admits(to.shelf, pill)
   var next = layout
-  original = next.lift(from.shelf, from.index)
-  pill = next.fit(to.shelf, original) else first_accepted(next, to.shelf, original)
-  land(edit next, to, pill)
-  Plan { action: :move, landing: landing(next, to.shelf, pill, original), layout: next }
+  var action: Action = if vacated is none { :insert } else { :move }
+  if layout.shelves[to.shelf].has_room() and not to.is_on_pill {
+    next.put(to.shelf, to.index, pill)
+  } else {
+    // A full shelf gives up its last pill, unless the drop was on another.
+    index = if to.is_on_pill { to.index } else { layout.shelves[to.shelf].pills.size - 1 }
+    displaced = next.lift(to.shelf, index)
+    next.put(to.shelf, min(to.index, index), pill)
+    action = rehome(edit next, displaced, to.shelf, vacated)
+  }
+
+  Plan { action, landing: landing(next, to.shelf, pill, original), layout: next }
+}
+
+// Finds a home for a pill that was pushed off the closed shelf. It trades places with the dragged
+// pill if it can, and any home where it stays as it is comes before one where it's converted.
+fn rehome(edit layout: Layout, pill: Pill, closed: Int, vacated: Spot?) -> Action {
+  proved require if vacated is some(spot) {
+    0 <= spot.shelf < layout.shelves.size and layout.shelves[spot.shelf].has_room()
+  }
+
+  if vacated is some(spot) and layout.admits(spot.shelf, pill) {
+    layout.put(spot.shelf, spot.index, pill)
+    return :swap
+  }
+
+  // A pill that another shelf repeats isn't lost, so it needs no new home.
+  if layout.has_pill(pill) or seat_unconverted(edit layout, pill, closed) { return :replace }
+  if vacated is some(spot) and layout.fit(spot.shelf, pill) is some(converted) {
+    layout.put(spot.shelf, spot.index, converted)
+    return :swap
+  }
+
+  if not layout.has_field(pill.field.name) { _ = seat(edit layout, pill.variants(), closed) }
+  :replace
+}
+
+// Trades the places of two pills on one shelf.
+fn plan_trade(layout: Layout, from: Spot, index: Int) -> Plan fails Refusal {
+  dragged = layout.shelves[from.shelf].pills[from.index]
+  var next = layout, order = copy layout.shelves[from.shelf].pills
+  order.swap(from.index, index)
+  next.reorder(from.shelf, order)
+  Plan { action: :swap, landing: landing(next, from.shelf, dragged, dragged), layout: next }
 }
 
 // Moves a pill to a gap in its own shelf. Levels of its hierarchy that it can't pass go along with
@@ -65,39 +119,45 @@ fn plan_reorder(layout: Layout, from: Spot, gap: Int) -> Plan fails Refusal {
   Plan { action: :reorder, landing: landing(next, from.shelf, dragged, dragged), layout: next }
 }
 
-fn aim(layout: Layout, target: Target) -> Spot fails Refusal {
+fn aim(layout: Layout, target: Target) -> Aim fails Refusal {
   claim if succeeds { 0 <= result.shelf < layout.shelves.size }
 
   match target {
     :shelf(name) => {
       shelf = layout.find_shelf(name)
-      Spot { shelf, index: layout.shelves[shelf].pills.size }
+      Aim { shelf, index: layout.shelves[shelf].pills.size }
     }
     :gap(name, index) => {
       shelf = layout.find_shelf(name)
       if not 0 <= index <= layout.shelves[shelf].pills.size { fail :unknown_position(name, index) }
-      Spot { shelf, index }
+      Aim { shelf, index }
+    }
+    :pill(name, index) => {
+      spot = layout.find_pill(name, index)
+      Aim { shelf: spot.shelf, index, is_on_pill: true }
     }
   }
 }
 
-fn pick_up(catalog: Catalog, layout: Layout, source: Source, shelf: Int) -> Dragged fails Refusal {
+fn pick_up(catalog: Catalog, layout: Layout, source: Source, to: Aim) -> Dragged fails Refusal {
   match source {
     :pill(name, index) => :placed(layout.find_pill(name, index))
     :field_as(name, form) => {
       pill = in_form(catalog.get(name) else fail :unknown_field(name), form)
       :fresh(pill, pill)
     }
-    :field(name) => pick_up_field(layout, catalog.get(name) else fail :unknown_field(name), shelf)
+    :field(name) => pick_up_field(layout, catalog.get(name) else fail :unknown_field(name), to)
   }
 }
 
 // A field that's already on the shelf comes again in its next form, as a quarter follows a year.
-// If it has no more, or it's on another axis, then the pill that's there is the one that's dragged.
-fn pick_up_field(layout: Layout, best: Pill, shelf: Int) -> Dragged {
+// If that can't be added, or the field is on another axis, the pill that's there is dragged
+// instead.
+fn pick_up_field(layout: Layout, best: Pill, to: Aim) -> Dragged {
+  shelf = to.shelf
   pill = first_accepted(layout, shelf, best)
   rival = layout.rival(shelf, pill) else return :fresh(pill, best)
-  if rival == shelf and layout.shelves[shelf].has_room() {
+  if rival == shelf and layout.shelves[shelf].has_room() and not to.is_on_pill {
     variants = pill.variants()
     next =
       variants.first_where(other => other.role() == pill.role() and layout.admits(shelf, other))
@@ -121,14 +181,6 @@ fn first_accepted(layout: Layout, shelf: Int, pill: Pill) -> Pill {
 fn in_form(pill: Pill, form: Form) -> Pill fails Refusal {
   variants = pill.variants()
   variants.first_where(variant => variant.form == form) else fail :form_not_allowed(pill, form)
-}
-
-fn land(edit layout: Layout, to: Spot, pill: Pill) fails Refusal {
-  proved require 0 <= to.shelf < layout.shelves.size
-
-  layout.check_admits(to.shelf, pill)
-  if not layout.shelves[to.shelf].has_room() { fail :full(layout.shelves[to.shelf].rule.name) }
-  layout.put(to.shelf, to.index, pill)
 }
 
 pub fn plan_removal(layout: Layout, shelf: Str, index: Int) -> Plan fails Refusal {

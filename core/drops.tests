@@ -1,5 +1,5 @@
 import ./gestures { Landing }
-import ./samples { arranged, outcome, pill }
+import ./samples { arranged, outcome, pill, story }
 
 test "a field goes in the gap that it's dropped in, or else at the end" {
   panel = arranged("pivot", [("region", "rows"), ("segment", "rows")])
@@ -107,4 +107,67 @@ test "a level takes along the levels that it can't pass" {
     == "country has to come before city."
   expect outcome(panel, :drop(:pill("rows", 1), :gap("rows", 3)))
     == "country has to come before city."
+}
+
+test "two pills on one shelf trade places, unless that upsets a hierarchy" {
+  panel = arranged("pivot", [("country", "rows"), ("city", "rows"), ("region", "rows")])
+  expect outcome(panel, :drop(:pill("rows", 2), :pill("rows", 1)))
+    == "swap -> rows: country, region, city"
+  expect outcome(panel, :drop(:pill("rows", 2), :pill("rows", 0)))
+    == "country has to come before city."
+}
+
+test "pills on two shelves trade places, and are converted if they have to be" {
+  panel = arranged("pivot", [
+    ("region", "rows"),
+    ("city", "rows"),
+    ("segment", "columns"),
+    ("profit", "values"),
+  ])
+  expect outcome(panel, :drop(:pill("rows", 0), :pill("columns", 0)))
+    == "swap -> rows: segment, city | columns: region | values: Sum of profit"
+  expect outcome(panel, :drop(:pill("rows", 0), :pill("values", 0)))
+    == "swap -> rows: profit in 10 bins, city | columns: segment | values: Count of region"
+}
+
+test "a displaced pill would rather go to a third shelf than be converted" {
+  panel = arranged("bar", [("region", "columns"), ("profit", "rows")])
+  expect outcome(panel, :drop(:pill("columns", 0), :shelf("rows")))
+    == "replace -> rows: Count of region | color: Sum of profit"
+}
+
+test "a full shelf gives up its last pill" {
+  panel = arranged("bar", [("region", "columns"), ("segment", "columns")])
+  expect outcome(panel, :drop(:field("city"), :gap("columns", 0)))
+    == "replace -> columns: city, region | color: segment"
+  expect outcome(panel, :drop(:field("city"), :shelf("columns")))
+    == "replace -> columns: region, city | color: segment"
+}
+
+test "another pill moves over to make room for a displaced one" {
+  panel = arranged("bar", [("region", "columns"), ("revenue", "rows"), ("profit", "color")])
+  expect story(panel, :drop(:field("city"), :pill("columns", 0)))
+    == "Add city to columns; Move region from columns to color; Move Sum of profit from color to size"
+}
+
+test "a displaced field is converted as a last resort, and only then removed" {
+  var panel = arranged("pie", [("region", "color")])
+  expect outcome(panel, :drop(:field("city"), :shelf("color")))
+    == "replace -> color: city | size: Count of region"
+  panel.perform(:drop(:field("profit"), :shelf("size")))
+  expect story(panel, :drop(:field("city"), :shelf("color")))
+    == "Add city to color; Remove region from color"
+}
+
+test "a displaced pill that's also on another shelf isn't given a new home" {
+  panel = arranged("bar", [("region", "columns"), ("region", "color")])
+  expect outcome(panel, :drop(:field("city"), :shelf("color")))
+    == "replace -> columns: region | color: city"
+}
+
+test "a field doesn't push itself off a shelf" {
+  panel = arranged("pie", [("profit", "size")])
+  expect panel.preview(
+    :drop(:field("profit"), each(Target.shelf("size"), Target.pill("size", 0)))
+  ).action == :nothing
 }

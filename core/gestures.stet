@@ -14,7 +14,8 @@ pub type Source =
 // Where it's let go.
 pub type Target =
   | shelf(name: Text)
-  | gap(shelf: Text, index: Int)  // Before the pill with this index, or just after the last.
+  | gap(shelf: Text, index: Int)   // Before the pill with this index, or just after the last.
+  | pill(shelf: Text, index: Int)  // On top of this pill, to take its place.
 
 pub type Gesture =
   | drop(Source, Target)
@@ -27,6 +28,8 @@ pub type Action =
   | insert   // A new pill takes a free place.
   | move     // A pill takes a free place on another shelf.
   | reorder  // A pill moves along its own shelf.
+  | swap     // Two pills trade places.
+  | replace  // A pill is pushed out, to another shelf or off the chart.
   | remove
   | change_form
 

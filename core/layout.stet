@@ -77,6 +77,13 @@ pub fn Layout.placements(self) -> List<Placed> {
   @shelves.flat_map(shelf => shelf.pills.map(pill => Placed { shelf: shelf.rule.name, pill }))
 }
 
+pub fn Layout.has_pill(self, pill: Pill) -> Bool { @shelves.any(shelf => shelf.pills.has(pill)) }
+
+// Whether the field is on any shelf, in any form.
+pub fn Layout.has_field(self, name: Str) -> Bool {
+  @shelves.any(shelf => shelf.pills.any(pill => pill.field.name == name))
+}
+
 // A pill or a gap, by its shelf's position and its own.
 internal data Spot { shelf: Int, index: Int }
 
@@ -143,6 +150,15 @@ internal fn Layout.lift(edit self, shelf: Int, index: Int) -> Pill {
   claim result == before[index] and @shelves[shelf].pills == before[..index] + before[index + 1..]
 
   @shelves[shelf].pills.remove(index)
+}
+
+// Puts a pill in the place of another, which is returned.
+internal fn Layout.exchange(edit self, shelf: Int, index: Int, pill: Pill) -> Pill {
+  proved require 0 <= shelf < @shelves.size and @admits(shelf, pill)
+
+  pushed_out = @lift(shelf, index)
+  @put(shelf, index, pill)
+  pushed_out
 }
 
 // Puts a shelf's pills in another order, unless that would put a level after a finer one.

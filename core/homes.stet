@@ -1,0 +1,78 @@
+// Finds a shelf for a pill that nobody has chosen one for.
+
+import ./layout { Layout }
+import ./pills { Pill }
+
+// A shelf that has room, and the form in which it would take a field.
+pub data Opening { shelf: Int, pill: Pill }
+
+pub spec fn is_open(layout: Layout, shelf: Int, pill: Pill) -> Bool {
+  0 <= shelf < layout.shelves.size
+    and layout.shelves[shelf].has_room()
+    and layout.admits(shelf, pill)
+}
+
+// The best free place for any of these forms of one field, on any shelf but the closed one.
+pub fn best_opening(layout: Layout, options: [Pill], closed: Int? = none) -> Opening? {
+  claim if result is some(opening) {
+    is_open(layout, opening.shelf, opening.pill)
+      and options.has(opening.pill)
+      and opening.shelf != closed
+  } else {
+    every shelf in 0..layout.shelves.size {
+      every pill in options { shelf == closed or not is_open(layout, shelf, pill) }
+    }
+  }
+
+  openings = List
+    .filled_by(layout.shelves.size, shelf => shelf)
+    .filter(shelf => shelf != closed and layout.shelves[shelf].has_room())
+    .flat_map(shelf => options
+      .filter(pill => layout.admits(shelf, pill))
+      .map(pill => Opening { shelf, pill }))
+  openings.min_by(opening => rank(layout, options, opening))
+}
+
+// Lower is better. Keeping the field's role matters most, then joining its hierarchy, and then
+// having a shelf to itself.
+fn rank(layout: Layout, options: [Pill], opening: Opening) -> (Int, Bool, Bool) {
+  neighbors = layout.shelves[opening.shelf].pills
+  role = options.find_where(pill => pill.role() == opening.pill.role()) else panic("it's an option")
+  (role, not neighbors.any(other => other.is_related_to(opening.pill)), not neighbors.is_empty())
+}
+
+// Puts one of these forms in the best free place, and returns false if there's none.
+pub fn seat(edit layout: Layout, options: [Pill], closed: Int? = none) -> Bool {
+  opening = best_opening(layout, options, closed) else return false
+  layout.put(opening.shelf, layout.shelves[opening.shelf].pills.size, opening.pill)
+  true
+}
+
+// Finds a place for the pill as it is. If every shelf that would take it is full, other pills move
+// over to make room, as few as possible and none of them converted. Returns false, and changes
+// nothing, if that can't be done.
+pub fn seat_unconverted(edit layout: Layout, pill: Pill, closed: Int? = none) -> Bool {
+  // This is a breadth-first search. Each trial is a layout with one pill still in hand. Entering a
+  // shelf again would only push out the same pills, so each is entered once.
+  var trials = Deque<(Layout, Pill)>(), entered = Set<Int>()
+  trials.push_back((layout, pill))
+  while trials.pop_front() is some((trial, loose)) {
+    var finished = trial
+    if seat(edit finished, [loose], closed) {
+      layout = finished
+      return true
+    }
+
+    for shelf in 0..trial.shelves.size {
+      if shelf == closed or entered.has(shelf) or not trial.admits(shelf, loose) { continue }
+      entered.add(shelf)
+      for index in reverse 0..trial.shelves[shelf].pills.size {
+        var next = trial
+        pushed_out = next.exchange(shelf, index, loose)
+        trials.push_back((next, pushed_out))
+      }
+    }
+  }
+
+  false
+}
