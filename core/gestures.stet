@@ -19,6 +19,7 @@ pub type Target =
 
 pub type Gesture =
   | drop(Source, Target)
+  | double_click(field: Text)
   | remove(shelf: Text, index: Int)
   | change_form(shelf: Text, index: Int, form: Form)
 

@@ -2,6 +2,7 @@
 // a panel is to apply one.
 
 import ./changes { Change, accounts_for, changes_between }
+import ./clicks { has_free_shelf, only_adds, plan_double_click }
 import ./drops
 import ./gestures { Action, Gesture, Landing, Plan }
 import ./layout { Layout }
@@ -47,9 +48,15 @@ pub fn Panel.new(fields: [Field], hierarchies: [List<Text>], charts: [ChartType]
 // Works out what a gesture would do, or why it can't be done.
 pub fn Panel.preview(self, gesture: Gesture) -> Preview fails Refusal {
   claim if succeeds { result.before == self }
+  claim if gesture is :double_click(name)
+      and @setup.catalog.get(name) is some(best)
+      and has_free_shelf(@layout, best) {
+    succeeds and only_adds(@layout, result.layout(), best)
+  }
 
   match gesture {
     :drop(source, target) => @preview_edit(drops.plan_drop(@setup.catalog, @layout, source, target))
+    :double_click(name) => @preview_edit(plan_double_click(@setup.catalog, @layout, name))
     :remove(shelf, index) => @preview_edit(drops.plan_removal(@layout, shelf, index))
     :change_form(shelf, index, form) =>
       @preview_edit(drops.plan_form_change(@layout, shelf, index, form))

@@ -8,6 +8,7 @@ pub type Refusal =
   | already_there(pill: Pill, shelf: Text)
   | form_not_allowed(pill: Pill, form: Form)
   | out_of_order(coarser: Pill, finer: Pill)
+  | no_suitable_shelf(pill: Pill, chart: Text)
   | stale_preview
   | unknown_field(name: Text)
   | unknown_shelf(name: Text)
@@ -21,6 +22,7 @@ Refusal is Shown {
       :already_there(pill, shelf) => "{pill} is already on {shelf}."
       :form_not_allowed(pill, form) => "{form.title(pill.field.title())} isn't available."
       :out_of_order(coarser, finer) => "{coarser} has to come before {finer}."
+      :no_suitable_shelf(pill, chart) => "No shelf of the {chart} chart takes {pill.field.title()}."
       :stale_preview => "The shelves have changed since that preview was made."
       :unknown_field(name) => "There's no field named {name}."
       :unknown_shelf(name) => "This chart has no shelf named {name}."

@@ -1,0 +1,65 @@
+// Works out what double-clicking a field would do.
+
+import ./drops { plan_drop }
+import ./gestures { Plan, landing }
+import ./homes { best_opening }
+import ./layout { Layout, differs_only_at }
+import ./pills { Catalog, Pill }
+import ./refusals { Refusal }
+
+// Whether some shelf has room for the field in one of its forms, and that form isn't already there
+// or on a rival axis. This is written from the rules alone, as a check on the code.
+pub spec fn has_free_shelf(layout: Layout, best: Pill) -> Bool {
+  any shelf in layout.shelves {
+    (if shelf.rule.capacity is some(capacity) { shelf.pills.size < capacity })
+      and any pill in best.variants() {
+        shelf.rule.accepts.has(pill.form.role())
+          and not shelf.pills.has(pill)
+          and every other in layout.shelves {
+            not (shelf.rule.is_axis and other.rule.is_axis and other.pills.has(pill))
+          }
+      }
+  }
+}
+
+// Whether one shelf gained one pill of the field, and all else stayed in its place and its order.
+pub spec fn only_adds(before: Layout, after: Layout, best: Pill) -> Bool {
+  any at in 0..before.shelves.size {
+    differs_only_at(before, after, at) and any pill in after.shelves[at].pills {
+      pill.field == best.field
+        and after.shelves[at].pills.filter(other => other != pill) == before.shelves[at].pills
+    }
+  }
+}
+
+pub fn plan_double_click(catalog: Catalog, layout: Layout, name: Str) -> Plan fails Refusal {
+  claim if catalog.get(name) is some(best) and has_free_shelf(layout, best) {
+    succeeds and only_adds(layout, result.layout, best)
+  }
+
+  best = catalog.get(name) else fail :unknown_field(name)
+  variants = best.variants()
+  if best_opening(layout, variants) is some(opening) {
+    var next = layout
+    next.put(opening.shelf, next.shelves[opening.shelf].pills.size, opening.pill)
+    return Plan {
+      action: :insert,
+      landing: landing(next, opening.shelf, opening.pill, best),
+      layout: next,
+    }
+  }
+
+  // Nothing is pushed out for a field that's already on show.
+  placements = layout.placements()
+  if placements.first_where(placed => placed.pill.field.name == name) is some(placed) {
+    fail :already_there(placed.pill, placed.shelf)
+  }
+
+  for pill in variants {
+    if layout.shelves.first_where(shelf => shelf.accepts(pill)) is some(shelf) {
+      return plan_drop(catalog, layout, :field(name), :shelf(shelf.rule.name))
+    }
+  }
+
+  fail :no_suitable_shelf(best, layout.chart)
+}

@@ -1,0 +1,44 @@
+import ./panel { Panel }
+import ./samples { arranged, chart, outcome, picture }
+import ./setup { Field }
+
+fn after_clicks(chart_name: Str, names: [Str]) -> Text {
+  var panel = arranged(chart_name)
+  for name in names { panel.perform(:double_click(name)) }
+  picture(panel.layout)
+}
+
+test "double-clicks fill the empty shelves first" {
+  expect after_clicks("pivot", ["revenue", "region", "ordered", "segment", "profit"])
+    == "rows: region, segment | columns: Year of ordered | values: Sum of revenue, Sum of profit"
+  expect after_clicks("bar", ["revenue", "region", "segment", "profit"])
+    == "columns: region | rows: Sum of revenue | color: segment | size: Sum of profit"
+}
+
+test "a level joins its hierarchy" {
+  expect after_clicks("pivot", ["city", "country"]) == "rows: country, city"
+  expect after_clicks("pivot", ["ordered", "ordered"])
+    == "rows: Year of ordered, Quarter of ordered"
+}
+
+test "a field is converted for a free shelf before it displaces anything" {
+  expect after_clicks("pie", ["region", "city"]) == "color: region | size: Count of city"
+}
+
+test "with no free shelf, it takes the first that suits it as it is" {
+  expect after_clicks("line", ["ordered", "revenue", "region", "city"])
+    == "columns: Year of ordered | rows: Sum of revenue | color: city"
+  expect after_clicks("line", ["revenue", "region", "ordered", "profit"])
+    == "columns: Year of ordered | rows: Sum of profit | color: region"
+}
+
+test "a field that's already on show displaces nothing" {
+  panel = arranged("pie", [("region", "color"), ("profit", "size")])
+  expect outcome(panel, :double_click("profit")) == "Sum of profit is already on size."
+}
+
+test "a field that no shelf takes is refused" {
+  panel = Panel([Field { name: "day", kind: :date, forms: [:period(:day)] }], [], [chart("pie")])
+  expect outcome(panel, :double_click("day")) == "No shelf of the pie chart takes day."
+  expect outcome(panel, :double_click("night")) == "There's no field named night."
+}
