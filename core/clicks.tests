@@ -5,7 +5,7 @@ import ./setup { Field }
 fn after_clicks(chart_name: Str, names: [Str]) -> Text {
   var panel = arranged(chart_name)
   for name in names { panel.perform(:double_click(name)) }
-  picture(panel.layout)
+  picture(panel.layout())
 }
 
 test "double-clicks fill the empty shelves first" {

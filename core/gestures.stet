@@ -22,6 +22,8 @@ pub type Gesture =
   | double_click(field: Text)
   | remove(shelf: Text, index: Int)
   | change_form(shelf: Text, index: Int, form: Form)
+  | switch_chart(name: Text)
+  | clear_set_aside
 
 // The kind of thing that a gesture turns out to do, which a UI can show as a cursor.
 pub type Action =
@@ -33,6 +35,7 @@ pub type Action =
   | replace  // A pill is pushed out, to another shelf or off the chart.
   | remove
   | change_form
+  | switch_chart
 
 // Where the dragged pill ends up. If it had to be converted, `converted_from` is what it was.
 pub data Landing { shelf: Text, index: Int, pill: Pill, converted_from: Pill? }

@@ -52,11 +52,15 @@ pub fn seat(edit layout: Layout, options: [Pill], closed: Int? = none) -> Bool {
 // over to make room, as few as possible and none of them converted. Returns false, and changes
 // nothing, if that can't be done.
 pub fn seat_unconverted(edit layout: Layout, pill: Pill, closed: Int? = none) -> Bool {
+  claim layout.chart == old layout.chart
+
   // This is a breadth-first search. Each trial is a layout with one pill still in hand. Entering a
   // shelf again would only push out the same pills, so each is entered once.
   var trials = Deque<(Layout, Pill)>(), entered = Set<Int>()
   trials.push_back((layout, pill))
   while trials.pop_front() is some((trial, loose)) {
+    invariant every waiting in trials { waiting.0.chart == layout.chart }
+
     var finished = trial
     if seat(edit finished, [loose], closed) {
       layout = finished

@@ -1,11 +1,12 @@
 // The panel's state. Every gesture is first worked out as a preview, and the only way to change
 // a panel is to apply one.
 
+import ./carrying { Arrangement }
 import ./changes { Change, accounts_for, changes_between }
 import ./clicks { has_free_shelf, only_adds, plan_double_click }
-import ./drops
+import ./drops { plan_drop, plan_form_change, plan_removal }
 import ./gestures { Action, Gesture, Landing, Plan }
-import ./layout { Layout }
+import ./layout { Layout, Placed }
 import ./pills { Catalog }
 import ./refusals { Refusal }
 import ./setup { ChartType, Field, SetupError, check_chart_types }
@@ -13,7 +14,14 @@ import ./setup { ChartType, Field, SetupError, check_chart_types }
 data Setup { catalog: Catalog, charts: List<ChartType> }
 
 // Copies share the developer's description, so it's cheap to keep old panels for undo.
-pub type Panel { setup: Frozen<Setup>, pub readonly layout: Layout }
+pub type Panel { setup: Frozen<Setup>, edited: Arrangement, shown: Arrangement }
+  // Every chart type is a view of the arrangement as it was last edited. Switching leaves that
+  // alone, which is why switching back restores everything.
+  claim if @shown.layout.chart == @edited.layout.chart {
+    @shown == @edited
+  } else {
+    @edited.as_chart(@setup.charts, @shown.layout.chart) == @shown
+  }
 
 Panel is Equal
 
@@ -26,13 +34,16 @@ pub type Preview {
 }
 
 // The shelves as they'd be afterward.
-pub fn Preview.layout(self) -> read Layout { @after.layout }
+pub fn Preview.layout(self) -> read Layout { @after.shown.layout }
+
+// The pills that would be set aside afterward.
+pub fn Preview.set_aside(self) -> [Placed] { @after.shown.set_aside }
 
 // Every pill that would arrive on a shelf, leave one or change its form.
 pub fn Preview.changes(self) -> List<Change> {
-  claim accounts_for(result, @before.layout.placements(), @after.layout.placements())
+  claim accounts_for(result, @before.layout().placements(), @layout().placements())
 
-  changes_between(@before.layout.placements(), @after.layout.placements())
+  changes_between(@before.layout().placements(), @layout().placements())
 }
 
 // Makes a panel with the empty shelves of the first chart type. Each hierarchy lists the names of
@@ -42,41 +53,64 @@ pub fn Panel.new(fields: [Field], hierarchies: [List<Text>], charts: [ChartType]
   catalog = Catalog(fields, hierarchies)
   check_chart_types(charts)
   first = charts.first() else fail :no_chart_types
-  Panel { setup: Frozen.of(Setup { catalog, charts }), layout: Layout.empty(first) }
+  empty = Arrangement { layout: Layout.empty(first) }
+  Panel { setup: Frozen.of(Setup { catalog, charts }), edited: empty, shown: empty }
 }
+
+// The current chart type's shelves, and what's on them.
+pub fn Panel.layout(self) -> read Layout { @shown.layout }
+
+// The pills that this chart type has no place for. They return when one that has is chosen.
+pub fn Panel.set_aside(self) -> [Placed] { @shown.set_aside }
 
 // Works out what a gesture would do, or why it can't be done.
 pub fn Panel.preview(self, gesture: Gesture) -> Preview fails Refusal {
   claim if succeeds { result.before == self }
   claim if gesture is :double_click(name)
       and @setup.catalog.get(name) is some(best)
-      and has_free_shelf(@layout, best) {
-    succeeds and only_adds(@layout, result.layout(), best)
+      and has_free_shelf(@layout(), best) {
+    succeeds and only_adds(@layout(), result.layout(), best)
   }
 
+  layout = @layout()
   match gesture {
-    :drop(source, target) => @preview_edit(drops.plan_drop(@setup.catalog, @layout, source, target))
-    :double_click(name) => @preview_edit(plan_double_click(@setup.catalog, @layout, name))
-    :remove(shelf, index) => @preview_edit(drops.plan_removal(@layout, shelf, index))
-    :change_form(shelf, index, form) =>
-      @preview_edit(drops.plan_form_change(@layout, shelf, index, form))
+    :drop(source, target) => @preview_plan(plan_drop(@setup.catalog, layout, source, target))
+    :double_click(name) => @preview_plan(plan_double_click(@setup.catalog, layout, name))
+    :remove(shelf, index) => @preview_plan(plan_removal(layout, shelf, index))
+    :change_form(shelf, index, form) => @preview_plan(plan_form_change(layout, shelf, index, form))
+    :switch_chart(name) => @preview_switch(name)
+    :clear_set_aside => @preview_edit(:remove, Arrangement { layout }, none)
   }
 }
 
-fn Panel.preview_edit(self, plan: Plan) -> Preview {
-  if plan.layout == @layout {
-    return Preview { action: :nothing, landing: plan.landing, before: self, after: self }
+fn Panel.preview_plan(self, plan: Plan) -> Preview {
+  @preview_edit(plan.action, @shown.with_layout(plan.layout), plan.landing)
+}
+
+fn Panel.preview_edit(self, action: Action, edited: Arrangement, landing: Landing?) -> Preview {
+  // A drag that ends where it began isn't an edit, so other chart types keep their arrangements.
+  if edited == @shown {
+    return Preview { action: :nothing, landing, before: self, after: self }
   }
 
-  after = Panel { ..self, layout: plan.layout }
-  Preview { action: plan.action, landing: plan.landing, before: self, after }
+  Preview { action, landing, before: self, after: Panel { setup: @setup, edited, shown: edited } }
+}
+
+fn Panel.preview_switch(self, name: Str) -> Preview fails Refusal {
+  shown = @edited.as_chart(@setup.charts, name) else fail :unknown_chart_type(name)
+  action: Action = if name == @layout().chart { :nothing } else { :switch_chart }
+  Preview { action, landing: none, before: self, after: Panel { ..self, shown } }
 }
 
 // Does what the preview showed. It's refused unless the panel is as it was when the preview was
 // made.
 pub fn Panel.apply(edit self, preview: Preview) fails Refusal {
   claim fails == (old self != preview.before)
-  claim if succeeds { @layout == preview.layout() } else { identical(self, old self) }
+  claim if succeeds {
+    @layout() == preview.layout() and @set_aside() == preview.set_aside()
+  }
+
+  claim if fails { identical(self, old self) }
 
   if self != preview.before { fail :stale_preview }
   self = preview.after

@@ -3,9 +3,9 @@ import ./samples { arranged, chart, fields, picture }
 test "a preview changes nothing until it's applied" {
   var panel = arranged("pivot")
   preview = panel.preview(:drop(:field("region"), :shelf("rows")))
-  expect picture(panel.layout) == "" and picture(preview.layout()) == "rows: region"
+  expect picture(panel.layout()) == "" and picture(preview.layout()) == "rows: region"
   panel.apply(preview)
-  expect picture(panel.layout) == "rows: region"
+  expect picture(panel.layout()) == "rows: region"
 }
 
 test "a preview is refused once the shelves have changed" {
@@ -13,7 +13,7 @@ test "a preview is refused once the shelves have changed" {
   preview = panel.preview(:drop(:field("region"), :shelf("rows")))
   panel.perform(:drop(:field("city"), :shelf("rows")))
   expect panel.apply(preview) fails :stale_preview
-  expect picture(panel.layout) == "rows: city"
+  expect picture(panel.layout()) == "rows: city"
 }
 
 test "a preview is refused by a panel with other fields" {

@@ -10,6 +10,7 @@ pub type Refusal =
   | out_of_order(coarser: Pill, finer: Pill)
   | no_suitable_shelf(pill: Pill, chart: Text)
   | stale_preview
+  | unknown_chart_type(name: Text)
   | unknown_field(name: Text)
   | unknown_shelf(name: Text)
   | unknown_position(shelf: Text, index: Int)
@@ -24,6 +25,7 @@ Refusal is Shown {
       :out_of_order(coarser, finer) => "{coarser} has to come before {finer}."
       :no_suitable_shelf(pill, chart) => "No shelf of the {chart} chart takes {pill.field.title()}."
       :stale_preview => "The shelves have changed since that preview was made."
+      :unknown_chart_type(name) => "There's no chart type named {name}."
       :unknown_field(name) => "There's no field named {name}."
       :unknown_shelf(name) => "This chart has no shelf named {name}."
       :unknown_position(shelf, index) => "There's no position {index} on {shelf}."

@@ -1,0 +1,88 @@
+import ./panel { Panel }
+import ./samples { arranged, outcome, picture, story }
+
+fn full_pivot() -> Panel {
+  arranged("pivot", [
+    ("region", "rows"),
+    ("segment", "rows"),
+    ("ordered", "columns"),
+    ("revenue", "values"),
+    ("profit", "values"),
+  ])
+}
+
+fn waiting(panel: Panel) -> Text { panel.set_aside().map(placed => "{placed.pill}").join(", ") }
+
+test "pills keep their shelves where they can, and the others find new ones" {
+  expect outcome(full_pivot(), :switch_chart("bar"))
+    == "switch_chart -> columns: Year of ordered, segment | rows: Sum of revenue | color: region | size: Sum of profit"
+}
+
+test "a pill moves over so that another needn't be converted" {
+  panel = arranged("line", [("profit", "rows"), ("region", "color")])
+  expect outcome(panel, :switch_chart("pie"))
+    == "switch_chart -> color: region | size: Sum of profit"
+  expect story(arranged("bar", [("profit", "color"), ("region", "columns")]), :switch_chart("pie"))
+    == "Move region from columns to color; Move Sum of profit from color to size"
+}
+
+test "a field is converted for a shelf that would be left free, and gets its form back" {
+  var panel = arranged("pivot", [("region", "rows"), ("ordered", "columns")])
+  panel.perform(:switch_chart("pie"))
+  expect picture(panel.layout()) == "color: region | size: Count of ordered"
+  panel.perform(:switch_chart("pivot"))
+  expect picture(panel.layout()) == "rows: region | columns: Year of ordered"
+}
+
+test "what doesn't fit is set aside, and a smaller chart on the way loses nothing" {
+  var panel = full_pivot()
+  panel.perform(:switch_chart("pie"))
+  expect picture(panel.layout()) == "color: region | size: Sum of revenue"
+  expect waiting(panel) == "segment, Year of ordered, Sum of profit"
+  panel.perform(:switch_chart("bar"))
+  expect panel.layout() == full_pivot().preview(:switch_chart("bar")).layout()
+  panel.perform(:switch_chart("pivot"))
+  expect panel == full_pivot()
+}
+
+test "a drag that changes nothing doesn't spoil the way back" {
+  var panel = full_pivot()
+  panel.perform(:switch_chart("pie"))
+  panel.perform(:drop(:pill("color", 0), :shelf("color")))
+  panel.perform(:switch_chart("pivot"))
+  expect panel == full_pivot()
+}
+
+test "an edit is carried back, and the pills that were set aside return" {
+  var panel = full_pivot()
+  panel.perform(:switch_chart("pie"))
+  panel.perform(:drop(:field("city"), :shelf("color")))
+  panel.perform(:switch_chart("pivot"))
+  expect picture(panel.layout())
+    == "rows: city, segment | columns: Year of ordered | values: Sum of revenue, Sum of profit"
+  expect waiting(panel) == ""
+}
+
+test "a pill stops waiting when its field is added, or when it's cleared" {
+  var panel = full_pivot()
+  panel.perform(:switch_chart("pie"))
+  panel.perform(:drop(:field("profit"), :shelf("size")))
+  expect waiting(panel) == "segment, Year of ordered"
+  panel.perform(:clear_set_aside)
+  panel.perform(:switch_chart("pivot"))
+  expect picture(panel.layout()) == "rows: region | values: Sum of profit"
+}
+
+test "a repeated pill isn't converted, and doesn't bring back a field that was removed" {
+  var panel = arranged("bar", [("region", "columns"), ("region", "color")])
+  panel.perform(:switch_chart("pivot"))
+  expect picture(panel.layout()) == "columns: region"
+  panel.perform(:remove("columns", 0))
+  panel.perform(:switch_chart("bar"))
+  expect picture(panel.layout()) == ""
+}
+
+test "switching to the same chart type does nothing, and an unknown one is refused" {
+  expect full_pivot().preview(:switch_chart("pivot")).action == :nothing
+  expect outcome(full_pivot(), :switch_chart("radar")) == "There's no chart type named radar."
+}

@@ -1,0 +1,25 @@
+// Laws about several calls, each as a function that makes them. Users can't import this file.
+
+import ./core/gestures { Gesture }
+import ./core/panel { Panel }
+
+// A preview that's applied straight away is never refused, and gives the shelves that it showed.
+pub fn drop_matches_preview(edit panel: Panel, gesture: Gesture) -> Bool {
+  claim result
+
+  preview = panel.preview(gesture) catch _ { return true }
+  panel.apply(preview) catch _ { return false }
+  panel.layout() == preview.layout()
+}
+
+// After switching through any chart types, switching back works and restores the whole panel.
+pub fn switch_and_return(edit panel: Panel, charts: [Text]) {
+  claim succeeds and panel == old panel
+
+  start = copy panel.layout().chart
+  for chart in charts {
+    panel.perform(:switch_chart(chart)) catch _ {}
+  }
+
+  panel.perform(:switch_chart(start))
+}
