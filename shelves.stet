@@ -8,6 +8,7 @@ import ./core/gestures
 import ./core/layout
 import ./core/panel
 import ./core/pills
+import ./core/query
 import ./core/refusals
 import ./core/setup
 
@@ -39,3 +40,5 @@ pub type Pill = pills.Pill
 pub type Shelf = layout.Shelf
 pub type Layout = layout.Layout
 pub type Refusal = refusals.Refusal
+pub type Query = query.Query
+pub type Column = query.Column

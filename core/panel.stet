@@ -8,6 +8,7 @@ import ./drops { plan_drop, plan_form_change, plan_removal }
 import ./gestures { Action, Gesture, Landing, Plan }
 import ./layout { Layout, Placed }
 import ./pills { Catalog }
+import ./query { Query, query_for }
 import ./refusals { Refusal }
 import ./setup { ChartType, Field, SetupError, check_chart_types }
 
@@ -39,6 +40,9 @@ pub fn Preview.layout(self) -> read Layout { @after.shown.layout }
 // The pills that would be set aside afterward.
 pub fn Preview.set_aside(self) -> [Placed] { @after.shown.set_aside }
 
+// The data that would be needed afterward, so that a caller can fetch it ahead.
+pub fn Preview.query(self) -> Query { @after.query() }
+
 // Every pill that would arrive on a shelf, leave one or change its form.
 pub fn Preview.changes(self) -> List<Change> {
   claim accounts_for(result, @before.layout().placements(), @layout().placements())
@@ -62,6 +66,9 @@ pub fn Panel.layout(self) -> read Layout { @shown.layout }
 
 // The pills that this chart type has no place for. They return when one that has is chosen.
 pub fn Panel.set_aside(self) -> [Placed] { @shown.set_aside }
+
+// The data that's needed to draw the shelves.
+pub fn Panel.query(self) -> Query { query_for(@layout()) }
 
 // Works out what a gesture would do, or why it can't be done.
 pub fn Panel.preview(self, gesture: Gesture) -> Preview fails Refusal {
