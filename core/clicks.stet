@@ -1,6 +1,6 @@
 // Works out what double-clicking a field would do.
 
-import ./drops { plan_drop }
+import ./drops { loses_only_homeless, plan_drop }
 import ./gestures { Plan, landing }
 import ./homes { best_opening }
 import ./layout { Layout, differs_only_at }
@@ -36,6 +36,8 @@ pub fn plan_double_click(catalog: Catalog, layout: Layout, name: Str) -> Plan fa
   claim if catalog.get(name) is some(best) and has_free_shelf(layout, best) {
     succeeds and only_adds(layout, result.layout, best)
   }
+
+  claim if succeeds { loses_only_homeless(layout, result.layout, result.landing) }
 
   best = catalog.get(name) else fail :unknown_field(name)
   variants = best.variants()

@@ -1,9 +1,9 @@
 // Works out what dragging a field or a pill would do.
 
 import ./forms { Form }
-import ./gestures { Action, Plan, Source, Target, landing }
-import ./homes { seat, seat_unconverted }
-import ./layout { Layout, Spot }
+import ./gestures { Action, Landing, Plan, Source, Target, landing }
+import ./homes { has_no_opening, is_open, seat, seat_unconverted }
+import ./layout { Layout, Spot, keeps_pills }
 import ./pills { Catalog, Pill }
 import ./refusals { Refusal }
 
@@ -14,8 +14,23 @@ type Dragged = placed(Spot) | fresh(pill: Pill, original: Pill)
 // A target that's been checked. Its index is a pill's if `is_on_pill`, and otherwise a gap's.
 data Aim { shelf: Int, index: Int, is_on_pill: Bool = false }
 
+// Whether each field is still on the chart, unless no shelf has room for it in any form. The shelf
+// that took the drop doesn't count, since the person chose to replace what was there.
+pub spec fn loses_only_homeless(before: Layout, after: Layout, landing: Landing?) -> Bool {
+  landing is some(landed) and every pill: Pill {
+    if before.has_pill(pill) and not after.has_field(pill.field.name) {
+      every at, shelf in after.shelves {
+        shelf.rule.name == landed.shelf
+          or every variant in pill.variants() { not is_open(after, at, variant) }
+      }
+    }
+  }
+}
+
 pub fn plan_drop(catalog: Catalog, layout: Layout, source: Source, target: Target) -> Plan
     fails Refusal {
+  claim if succeeds { loses_only_homeless(layout, result.layout, result.landing) }
+
   to = aim(layout, target)
   match pick_up(catalog, layout, source, to) {
     :fresh(pill, original) => plan_arrival(layout, pill, original, to, vacated: none)
@@ -30,6 +45,7 @@ pub fn plan_drop(catalog: Catalog, layout: Layout, source: Source, target: Targe
 
 fn plan_move(layout: Layout, from: Spot, to: Aim) -> Plan fails Refusal {
   proved require 0 <= to.shelf < layout.shelves.size and from.shelf != to.shelf
+  claim if succeeds { loses_only_homeless(layout, result.layout, result.landing) }
 
   var rest = layout
   original = rest.lift(from.shelf, from.index)
@@ -45,6 +61,10 @@ fn plan_arrival(layout: Layout, pill: Pill, original: Pill, to: Aim, vacated: Sp
     0 <= spot.shelf < layout.shelves.size
       and spot.shelf != to.shelf
       and layout.shelves[spot.shelf].has_room()
+  }
+
+  claim if succeeds {
+    result.layout.has_pill(pill) and loses_only_homeless(layout, result.layout, result.landing)
   }
 
   layout.check_admits(to.shelf, pill)
@@ -69,6 +89,9 @@ fn rehome(edit layout: Layout, pill: Pill, closed: Int, vacated: Spot?) -> Actio
   proved require if vacated is some(spot) {
     0 <= spot.shelf < layout.shelves.size and layout.shelves[spot.shelf].has_room()
   }
+
+  claim keeps_pills(old layout, layout)
+  claim layout.has_field(pill.field.name) or has_no_opening(layout, pill.variants(), closed)
 
   if vacated is some(spot) and layout.admits(spot.shelf, pill) {
     layout.put(spot.shelf, spot.index, pill)

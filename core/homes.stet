@@ -1,6 +1,6 @@
 // Finds a shelf for a pill that nobody has chosen one for.
 
-import ./layout { Layout }
+import ./layout { Layout, keeps_pills }
 import ./pills { Pill }
 
 // A shelf that has room, and the form in which it would take a field.
@@ -12,6 +12,12 @@ pub spec fn is_open(layout: Layout, shelf: Int, pill: Pill) -> Bool {
     and layout.admits(shelf, pill)
 }
 
+pub spec fn has_no_opening(layout: Layout, options: [Pill], closed: Int?) -> Bool {
+  every shelf in 0..layout.shelves.size {
+    every pill in options { shelf == closed or not is_open(layout, shelf, pill) }
+  }
+}
+
 // The best free place for any of these forms of one field, on any shelf but the closed one.
 pub fn best_opening(layout: Layout, options: [Pill], closed: Int? = none) -> Opening? {
   claim if result is some(opening) {
@@ -19,9 +25,7 @@ pub fn best_opening(layout: Layout, options: [Pill], closed: Int? = none) -> Ope
       and options.has(opening.pill)
       and opening.shelf != closed
   } else {
-    every shelf in 0..layout.shelves.size {
-      every pill in options { shelf == closed or not is_open(layout, shelf, pill) }
-    }
+    has_no_opening(layout, options, closed)
   }
 
   openings = List
@@ -43,6 +47,13 @@ fn rank(layout: Layout, options: [Pill], opening: Opening) -> (Int, Bool, Bool) 
 
 // Puts one of these forms in the best free place, and returns false if there's none.
 pub fn seat(edit layout: Layout, options: [Pill], closed: Int? = none) -> Bool {
+  claim keeps_pills(old layout, layout)
+  claim if result {
+    any pill in options { layout.has_pill(pill) }
+  } else {
+    layout == old layout and has_no_opening(layout, options, closed)
+  }
+
   opening = best_opening(layout, options, closed) else return false
   layout.put(opening.shelf, layout.shelves[opening.shelf].pills.size, opening.pill)
   true
@@ -53,6 +64,11 @@ pub fn seat(edit layout: Layout, options: [Pill], closed: Int? = none) -> Bool {
 // nothing, if that can't be done.
 pub fn seat_unconverted(edit layout: Layout, pill: Pill, closed: Int? = none) -> Bool {
   claim layout.chart == old layout.chart
+  claim if result {
+    layout.has_pill(pill) and keeps_pills(old layout, layout)
+  } else {
+    layout == old layout
+  }
 
   // This is a breadth-first search. Each trial is a layout with one pill still in hand. Entering a
   // shelf again would only push out the same pills, so each is entered once.
@@ -60,6 +76,8 @@ pub fn seat_unconverted(edit layout: Layout, pill: Pill, closed: Int? = none) ->
   trials.push_back((layout, pill))
   while trials.pop_front() is some((trial, loose)) {
     invariant every waiting in trials { waiting.0.chart == layout.chart }
+    invariant layout == old layout
+    invariant every waiting in trials { holds_all(waiting.0, waiting.1, layout, pill) }
 
     var finished = trial
     if seat(edit finished, [loose], closed) {
@@ -68,9 +86,13 @@ pub fn seat_unconverted(edit layout: Layout, pill: Pill, closed: Int? = none) ->
     }
 
     for shelf in 0..trial.shelves.size {
+      invariant every waiting in trials { holds_all(waiting.0, waiting.1, layout, pill) }
+
       if shelf == closed or entered.has(shelf) or not trial.admits(shelf, loose) { continue }
       entered.add(shelf)
       for index in reverse 0..trial.shelves[shelf].pills.size {
+        invariant every waiting in trials { holds_all(waiting.0, waiting.1, layout, pill) }
+
         var next = trial
         pushed_out = next.exchange(shelf, index, loose)
         trials.push_back((next, pushed_out))
@@ -79,4 +101,11 @@ pub fn seat_unconverted(edit layout: Layout, pill: Pill, closed: Int? = none) ->
   }
 
   false
+}
+
+// Whether a trial and the pill in hand make up all of the first layout, and the new pill.
+spec fn holds_all(trial: Layout, loose: Pill, first: Layout, new: Pill) -> Bool {
+  every pill: Pill {
+    if pill == new or first.has_pill(pill) { pill == loose or trial.has_pill(pill) }
+  }
 }

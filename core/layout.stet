@@ -136,7 +136,7 @@ internal fn Layout.put(edit self, shelf: Int, gap: Int, pill: Pill) {
   proved require 0 <= shelf < @shelves.size
   proved require @shelves[shelf].has_room() and @admits(shelf, pill)
   claim differs_only_at(old self, self, shelf)
-  claim @shelves[shelf].pills.has(pill)
+  claim @shelves[shelf].pills.has(pill) and keeps_pills(old self, self)
   claim @shelves[shelf].pills.filter(other => other != pill) == (old self).shelves[shelf].pills
 
   at = @shelves[shelf].nearest_gap(pill, gap)
@@ -155,6 +155,10 @@ internal fn Layout.lift(edit self, shelf: Int, index: Int) -> Pill {
 // Puts a pill in the place of another, which is returned.
 internal fn Layout.exchange(edit self, shelf: Int, index: Int, pill: Pill) -> Pill {
   proved require 0 <= shelf < @shelves.size and @admits(shelf, pill)
+  claim @chart == old @chart and @has_pill(pill)
+  claim every other: Pill {
+    if (old self).has_pill(other) { other == result or @has_pill(other) }
+  }
 
   pushed_out = @lift(shelf, index)
   @put(shelf, index, pill)
@@ -164,7 +168,7 @@ internal fn Layout.exchange(edit self, shelf: Int, index: Int, pill: Pill) -> Pi
 // Puts a shelf's pills in another order, unless that would put a level after a finer one.
 internal fn Layout.reorder(edit self, shelf: Int, pills: [Pill]) fails Refusal {
   proved require 0 <= shelf < @shelves.size and is_permutation(pills, @shelves[shelf].pills)
-  claim differs_only_at(old self, self, shelf)
+  claim differs_only_at(old self, self, shelf) and keeps_pills(old self, self)
 
   for later, pill in pills {
     if pills[..later].first_where(earlier => pill.is_coarser_than(earlier)) is some(finer) {
@@ -182,4 +186,11 @@ pub spec fn differs_only_at(before: Layout, after: Layout, changed: Int) -> Bool
     and every at, shelf in before.shelves {
       after.shelves[at].rule == shelf.rule and (at == changed or after.shelves[at] == shelf)
     }
+}
+
+// Whether every pill is still on some shelf, in the same form.
+pub spec fn keeps_pills(before: Layout, after: Layout) -> Bool {
+  every pill: Pill {
+    if before.has_pill(pill) { after.has_pill(pill) }
+  }
 }

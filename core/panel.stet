@@ -4,7 +4,7 @@
 import ./carrying { Arrangement }
 import ./changes { Change, accounts_for, changes_between }
 import ./clicks { has_free_shelf, only_adds, plan_double_click }
-import ./drops { plan_drop, plan_form_change, plan_removal }
+import ./drops { loses_only_homeless, plan_drop, plan_form_change, plan_removal }
 import ./gestures { Action, Gesture, Landing, Plan }
 import ./layout { Layout, Placed }
 import ./pills { Catalog }
@@ -77,6 +77,10 @@ pub fn Panel.preview(self, gesture: Gesture) -> Preview fails Refusal {
       and @setup.catalog.get(name) is some(best)
       and has_free_shelf(@layout(), best) {
     succeeds and only_adds(@layout(), result.layout(), best)
+  }
+
+  claim if succeeds and gesture is :drop(_, _) | :double_click(_) {
+    loses_only_homeless(@layout(), result.layout(), result.landing)
   }
 
   layout = @layout()
