@@ -22,6 +22,9 @@ pub fn Pill.role(self) -> Role { @form.role() }
 
 // The same field in each form that it may take, best first.
 internal fn Pill.variants(self) -> List<Pill> {
+  claim result.map(variant => variant.form) == @field.allowed_forms()
+  claim every variant in result { variant.field == @field }
+
   @field.allowed_forms().map(form => Pill { field: @field, form, level: @level })
 }
 
@@ -55,6 +58,10 @@ Catalog is Equal
 
 // Each hierarchy lists the names of its fields, from coarse to fine.
 pub fn Catalog.new(fields: [Field], hierarchies: [List<Text>]) -> Catalog fails SetupError {
+  claim if succeeds {
+    every field in fields { result.get(field.name) is some(pill) and pill.field == field }
+  }
+
   var pills = Map<Text, Pill>()
   for field in fields {
     if pills.has(field.name) { fail :repeated_field(field.name) }
