@@ -3,11 +3,39 @@
 ## Open questions
 - **Is a shelf "suitable" for a double-click if the field has to be converted for it?** We say yes. A shelf that takes the field as it is comes first, but Region becomes Count of Region on a free size shelf before it pushes anything off color.
 - **What does a hierarchy demand?** We say only that its levels run from coarse to fine where they share a shelf. They may be on different shelves, as with Country on rows and City on color.
+- **Which pills should a smaller chart type keep?** We keep those that can stay on a shelf of the same name, and then go by the order of the old shelves. So going from bar to pie keeps the measure on size, and sets aside the one on rows.
 
 ## Rules that must always hold
 1. A drop does exactly what its preview showed.
 2. No shelf ever holds more than its capacity, or a field that doesn't suit it.
 3. If I switch chart type and straight back, everything is where I left it.
 4. A field that I double-click goes to a free suitable shelf, if there is one, and nothing else moves.
-5. No field leaves a shelf without the preview saying so, and a field that's pushed out is only lost if no shelf has room for it.
+5. No field leaves a shelf without the preview saying so, and a field that's pushed out is only lost if no other shelf has room for it.
 6. The query asks for everything on the shelves, once each, and for nothing else.
+
+## Other rules
+Dropping
+- A pill is converted only if its shelf doesn't accept its role. It then takes the first of its field's forms that can go there. A `:field_as` drop is never converted.
+- A field from the list that's already on the shelf comes in its next form of the same role (Year, then Quarter; Sum, then Average), if there's one and there's room for it. Otherwise, or if it's dropped on a pill, the pill that's there is the one that's dragged.
+- A field from the list that's already on another axis moves from there. A pill that's dragged to where it would be a duplicate is refused.
+- A drop on a pill replaces it, even if the shelf has room. Any other drop on a full shelf pushes out the last pill.
+- A displaced pill tries these in order: the place that the dragged pill left; a free shelf; a full shelf whose pills can move over unconverted; the place that was left, converted; a free shelf, converted. Then it's removed, and isn't set aside.
+- A displaced pill that's repeated on another shelf only tries the first of those, and one whose field is on the chart in another form doesn't try the last.
+- Among free shelves, one that needs no conversion comes first, then one that holds the same hierarchy, then an empty one, and then the first that's listed.
+
+Double-clicking
+- A field that's already on the chart is added again if a free shelf can take it, in another form if need be. If none can, it's refused.
+- With no free shelf, any other field is dropped on the first shelf that accepts its best possible form.
+
+Hierarchies
+- A field is in at most one hierarchy. A date's periods keep their order like levels, and summaries have no order.
+- A level that arrives on a shelf lands as near to where it was dropped as its hierarchy allows.
+- A level that's dragged along its shelf takes with it the levels that it can't pass. If nothing else is in its way, or if a swap would upset the order, it's refused.
+
+Switching chart type
+- Each chart type is worked out from the arrangement as it was last edited, so passing through a small one loses nothing. A gesture that changes nothing isn't an edit.
+- Pills stay on shelves of the same name, the rest find homes as displaced pills do, and what's left is set aside. A pill that was on two shelves keeps its second place only on a shelf of the same name.
+- An edit makes the current chart type's conversions permanent. Pills that are set aside keep waiting, unless the edit brings their field onto the chart or takes it off.
+
+Queries
+- A period is a span on the calendar, such as March 2026, and not a part of a date, such as March of any year.
