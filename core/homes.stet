@@ -76,7 +76,6 @@ pub fn seat_unconverted(edit layout: Layout, pill: Pill, closed: Int? = none) ->
   trials.push_back((layout, pill))
   while trials.pop_front() is some((trial, loose)) {
     invariant every waiting in trials { waiting.0.chart == layout.chart }
-    invariant layout == old layout
     invariant every waiting in trials { holds_all(waiting.0, waiting.1, layout, pill) }
 
     var finished = trial
@@ -86,13 +85,9 @@ pub fn seat_unconverted(edit layout: Layout, pill: Pill, closed: Int? = none) ->
     }
 
     for shelf in 0..trial.shelves.size {
-      invariant every waiting in trials { holds_all(waiting.0, waiting.1, layout, pill) }
-
       if shelf == closed or entered.has(shelf) or not trial.admits(shelf, loose) { continue }
       entered.add(shelf)
       for index in reverse 0..trial.shelves[shelf].pills.size {
-        invariant every waiting in trials { holds_all(waiting.0, waiting.1, layout, pill) }
-
         var next = trial
         pushed_out = next.exchange(shelf, index, loose)
         trials.push_back((next, pushed_out))

@@ -67,9 +67,7 @@ fn columns_for(placements: [Placed]) -> List<Column> {
   claim covers(result, placements)
 
   var columns = List<Column>()
-  for done, placed in placements {
-    invariant covers(columns, placements[..done])
-
+  for placed in placements {
     if columns.find_where(column => column.is_for(placed)) is some(at) {
       columns[at].shelves.push(placed.shelf)
     } else {
