@@ -76,9 +76,9 @@ NOTES.md has the finer rules, such as which home a displaced pill prefers.
 - A preview's changes name every pill that leaves a shelf or arrives on one, and no others.
 - No shelf exceeds its capacity, or holds a role that it doesn't accept or a form that its field doesn't allow. No pill is twice on one shelf, or on two axes.
 - After switching through any chart types, switching back restores the whole panel.
-- If a shelf has room for a double-clicked field in any of its forms, the field is added and nothing else moves.
-- A drop or a double-click takes a field off the chart only if no shelf has room for it in any form, apart from the shelf that took the drop.
+- If a shelf has room for a double-clicked field, in a form that it accepts and that wouldn't be a duplicate, the field is added and nothing else moves.
+- A drop or a double-click takes a field off the chart only if no shelf has room for it in such a form, apart from the shelf that took the drop.
 - The query has one column for each distinct pill on the shelves, and no others.
 
 ## What's only tested
-Which shelf, position and form are chosen; which levels count as coarser; a preview's `action` and `landing`, and which departure it pairs with which arrival; that a switch of chart type forgets no field; a query's titles and shelf names; and all wording. Besides examples, the tests play random sessions on random chart types, and compare the search for room with brute force. Positions that a caller passes are checked and refused. The package's own indexes are checked at run time, and it isn't proved that they never fail or that the search for room ends.
+Which shelf, position and form are chosen; which levels count as coarser; a preview's `action` and `landing`, and which departure it pairs with which arrival; that a switch reaches the chart type that was asked for, and forgets no field; reopening a saved report; a query's titles and shelf names; and all wording. Besides examples, the tests play random sessions on random chart types, and compare the search for room with brute force. Positions that a caller passes are checked and refused. The package's own indexes are checked at run time, and it isn't proved that they never fail or that the search for room ends.

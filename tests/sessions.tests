@@ -195,6 +195,17 @@ fn check_query(panel: Panel) {
     == panel.layout().placements().map(placed => "{placed.shelf} {placed.pill}").sorted()
 }
 
+// Dropping each pill on an empty panel gives the same shelves, as the README says it does.
+fn check_reopening(layout: Layout, charts: [ChartType]) {
+  var panel = Panel.new(fields, [["a", "b", "c"]], charts)
+  panel.perform(:switch_chart(layout.chart))
+  for placed in layout.placements() {
+    panel.perform(:drop(:field_as(placed.pill.field.name, placed.pill.form), :shelf(placed.shelf)))
+  }
+
+  expect panel.layout() == layout
+}
+
 // Returns what each gesture turned out to do.
 fn play(seed: u32) -> List<Text> {
   var rng = random.new(seed), actions = List<Text>()
@@ -216,6 +227,7 @@ fn play(seed: u32) -> List<Text> {
     check_preview(before, preview, panel)
     check_switches(panel, charts)
     check_query(panel)
+    check_reopening(panel.layout(), charts)
     if preview.action != :switch_chart and preview.action != :nothing {
       check_hidden(panel, charts)
     }
