@@ -16,11 +16,13 @@
 ## Other rules
 Dropping
 - A pill is converted only if its shelf doesn't accept its role. It then takes the first of its field's forms that can go there. A `:field_as` drop is never converted.
+- A drop or a double-click reports `converted_from` just when the pill lands in another role than it began in. A field from the list begins in its best form. A change of form reports the pill as it was.
 - A field from the list that's already on the shelf comes in its next form of the same role (Year, then Quarter; Sum, then Average), if there's one and there's room for it. Otherwise, or if it's dropped on a pill, the pill that's there is the one that's dragged.
 - A field from the list that's already on another axis moves from there. A pill that's dragged to where it would be a duplicate is refused.
 - A drop on a pill replaces it, even if the shelf has room. Any other drop on a full shelf pushes out the last pill.
 - A displaced pill tries these in order: the place that the dragged pill left; a free shelf; a full shelf whose pills can move over unconverted; the place that was left, converted; a free shelf, converted. Then it's removed, and isn't set aside.
 - A displaced pill that's repeated on another shelf only tries the first of those, and one whose field is on the chart in another form doesn't try the last.
+- When pills move over, as few move as possible. The first shelf that's listed is tried first, starting with its last pill.
 - Among free shelves, one that needs no conversion comes first, then one that holds the same hierarchy, then an empty one, and then the first that's listed.
 
 Double-clicking

@@ -1,5 +1,5 @@
 import ./panel { Panel }
-import ./samples { arranged, chart, outcome, picture }
+import ./samples { arranged, chart, outcome, picture, pill }
 import ./setup { Field }
 
 fn after_clicks(chart_name: Str, names: [Str]) -> Text {
@@ -23,6 +23,13 @@ test "a level joins its hierarchy" {
 
 test "a field is converted for a free shelf before it displaces anything" {
   expect after_clicks("pie", ["region", "city"]) == "color: region | size: Count of city"
+}
+
+test "a field's next form isn't called a conversion, but a new role is" {
+  dated = arranged("pivot", [("ordered", "rows")])
+  expect dated.preview(:double_click("ordered")).landing?.converted_from is none
+  colored = arranged("pie", [("region", "color")])
+  expect colored.preview(:double_click("city")).landing?.converted_from == pill("city")
 }
 
 test "with no free shelf, it takes the first that suits it as it is" {

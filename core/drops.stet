@@ -184,9 +184,7 @@ fn pick_up_field(layout: Layout, best: Pill, to: Aim) -> Dragged {
     variants = pill.variants()
     next =
       variants.first_where(other => other.role() == pill.role() and layout.admits(shelf, other))
-    if next is some(other) {
-      return :fresh(other, if pill == best { other } else { best })
-    }
+    if next is some(other) { return :fresh(other, best) }
   }
 
   index = layout.shelves[rival].pills.find(pill) else panic("a rival has the pill")
@@ -220,5 +218,7 @@ pub fn plan_form_change(layout: Layout, shelf: Str, index: Int, form: Form) -> P
   pill = in_form(original, form)
   next.check_admits(spot.shelf, pill)
   next.put(spot.shelf, spot.index, pill)
-  Plan { action: :change_form, landing: landing(next, spot.shelf, pill, original), layout: next }
+  var landed = landing(next, spot.shelf, pill, original)
+  if pill != original { landed.converted_from = original }
+  Plan { action: :change_form, landing: landed, layout: next }
 }

@@ -37,7 +37,8 @@ pub type Action =
   | change_form
   | switch_chart
 
-// Where the dragged pill ends up. If it had to be converted, `converted_from` is what it was.
+// Where the dragged pill ends up. If it had to be converted to another role, or its form was
+// changed by hand, `converted_from` is what it was.
 pub data Landing { shelf: Text, index: Int, pill: Pill, converted_from: Pill? }
 
 // What a gesture would do to a layout.
@@ -49,6 +50,6 @@ internal fn landing(layout: Layout, shelf: Int, pill: Pill, original: Pill) -> L
     shelf: layout.shelves[shelf].rule.name,
     index: layout.shelves[shelf].pills.find(pill) else panic("the pill was just put there"),
     pill,
-    converted_from: if pill == original { none } else { original },
+    converted_from: if pill.role() == original.role() { none } else { original },
   }
 }

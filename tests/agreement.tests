@@ -1,0 +1,44 @@
+// Plays random gestures on a panel and on the plain model, which have to agree on all of each one.
+
+import random { Rng }
+import shelves { Gesture, Panel }
+import ./model { board_of }
+import ./worlds { World, crowded_world, token, varied_world }
+
+fn check_agreement(world: World, panel: Panel, gesture: Gesture) {
+  before = board_of(panel.layout())
+  expected = before.edited(world, gesture)
+  preview = panel.preview(gesture) catch _ {
+    expect expected is none
+    return
+  }
+
+  outcome = expected else panic("{gesture} should be refused on {before}")
+  expect board_of(preview.layout()) == outcome.board
+  expect preview.action == if outcome.board == before { :nothing } else { outcome.action }
+  expect (preview.landing is none) == (outcome.landed is none)
+  if preview.landing is some(landing) and outcome.landed is some(landed) {
+    row = outcome.board.rows[landed.row]
+    expect landing.shelf == row.rule.name and landing.index == row.tokens.find(landed.token)
+    expect token(landing.pill) == landed.token
+    expect landing.converted_from.map(pill => token(pill)) == landed.converted_from
+  }
+}
+
+fn play(seed: u32, make_world: fn(edit Rng) -> World) {
+  var rng = random.new(seed)
+  world = make_world(edit rng)
+  var panel = world.empty_panel()
+  for _ in 0..150 {
+    gesture = world.random_gesture(edit rng, panel.layout())
+    if gesture is not :switch_chart(_) | :clear_set_aside { check_agreement(world, panel, gesture) }
+    panel.perform(gesture) catch _ {}
+  }
+}
+
+test "a crowded panel agrees with the plain model" (seed: u32) { play(seed, crowded_world) }
+
+test "any panel agrees with the plain model" (seed: u32) {
+  set_time_limit(120s)
+  play(seed, varied_world)
+}

@@ -1,0 +1,287 @@
+// A slow, plain panel that follows NOTES.md, and shares no code with the package.
+
+import shelves { Action, Form, Gesture, Layout, ShelfRule, Source, Target }
+import ./worlds { Token, World, role_of, token }
+
+pub data Row { rule: ShelfRule, tokens: List<Token> = [] }
+pub data Board { rows: List<Row> }
+
+pub fn board_of(layout: Layout) -> Board {
+  Board {
+    rows: layout.shelves.map(shelf => Row {
+      rule: shelf.rule,
+      tokens: shelf.pills.map(pill => token(pill)),
+    }),
+  }
+}
+
+// What a gesture does. The index of the landing can be read off the board.
+pub data Outcome { action: Action, board: Board, landed: Landed? = none }
+pub data Landed { row: Int, token: Token, converted_from: Token? = none }
+
+data Place { row: Int, index: Int }
+
+fn Row.has_room(self) -> Bool { @tokens.size != @rule.capacity }
+
+fn Row.accepts(self, it: Token) -> Bool { @rule.accepts.has(role_of(it.form)) }
+
+pub fn Board.has(self, it: Token) -> Bool { @rows.any(row => row.tokens.has(it)) }
+
+pub fn Board.shows(self, field: Str) -> Bool {
+  @rows.any(row => row.tokens.any(other => other.field == field))
+}
+
+fn Board.find_row(self, name: Str) -> Int? { @rows.find_where(row => row.rule.name == name) }
+
+fn Board.find_place(self, name: Str, index: Int) -> Place? {
+  row = try @find_row(name)
+  if 0 <= index < @rows[row].tokens.size { Place { row, index } } else { none }
+}
+
+// The pill that this one would duplicate on the row.
+fn Board.twin(self, row: Int, it: Token) -> Place? {
+  for at, other in @rows {
+    if at == row or (other.rule.is_axis and @rows[row].rule.is_axis) {
+      if other.tokens.find(it) is some(index) { return Place { row: at, index } }
+    }
+  }
+
+  none
+}
+
+fn Board.takes(self, row: Int, it: Token) -> Bool {
+  @rows[row].accepts(it) and @twin(row, it) is none
+}
+
+fn variants(world: World, field: Str) -> List<Token> {
+  world.forms_of(field).map(form => Token { field, form })
+}
+
+fn is_in_order(world: World, tokens: [Token]) -> Bool {
+  range(tokens.size).all(at => not tokens[..at].any(other => world.comes_before(tokens[at], other)))
+}
+
+fn range(size: Int) -> List<Int> { List.filled_by(size, at => at) }
+
+// Tries every gap, and takes the nearest that keeps the levels in order.
+fn Board.with_token(self, world: World, row: Int, wanted: Int, it: Token) -> Board {
+  tokens = @rows[row].tokens
+  gaps =
+    range(tokens.size + 1).filter(gap => is_in_order(world, tokens[..gap] + [it] + tokens[gap..]))
+  var next = self
+  next.rows[row].tokens.insert(gaps.min_by(gap => (gap - wanted).abs()) else panic("no gap"), it)
+  next
+}
+
+fn Board.without(self, place: Place) -> Board {
+  var next = self
+  next.rows[place.row].tokens.remove(place.index)
+  next
+}
+
+// The pill as it is, or if its role is wrong for the row, the first form that can go there.
+fn Board.fitted(self, world: World, row: Int, it: Token) -> Token? {
+  options = if @rows[row].accepts(it) { [it].map(x => x) } else { variants(world, it.field) }
+  options.first_where(option => @takes(row, option))
+}
+
+// The best free row for one of these forms. Each role is tried on every row before the next is.
+fn Board.free_place(self, world: World, options: [Token], closed: Int?) -> (Int, Token)? {
+  for wanted in options {
+    var found = List<(Int, Token)>()
+    for at, row in @rows {
+      if at == closed or not row.has_room() { continue }
+      for option in options {
+        if role_of(option.form) == role_of(wanted.form) and @takes(at, option) {
+          found.push((at, option))
+        }
+      }
+    }
+
+    if found.is_empty() { continue }
+    return found.first_where(
+      ((at, it)) => @rows[at].tokens.any(other => world.are_related(it, other))
+    )
+      else found.first_where(((at, _)) => @rows[at].tokens.is_empty())
+      else found[0]
+  }
+
+  none
+}
+
+fn Board.seated(self, world: World, options: [Token], closed: Int?) -> Board? {
+  (row, it) = try @free_place(world, options, closed)
+  @with_token(world, row, @rows[row].tokens.size, it)
+}
+
+// Tries every chain of no moves, then every chain of one move, and so on.
+fn Board.seated_as_is(self, world: World, it: Token, closed: Int?) -> Board? {
+  for moves in 0..@rows.size {
+    if @chain(world, it, closed, [], moves) is some(board) { return board }
+  }
+
+  none
+}
+
+fn Board.chain(self, world: World, it: Token, closed: Int?, used: [Int], moves: Int) -> Board? {
+  if moves == 0 { return @seated(world, [it], closed) }
+  for at, row in @rows {
+    if at == closed or used.has(at) or not @takes(at, it) { continue }
+    for index, pushed in reverse row.tokens {
+      next = @without(Place { row: at, index }).with_token(world, at, index, it)
+      if next.chain(world, pushed, closed, used + [at], moves - 1) is some(board) { return board }
+    }
+  }
+
+  none
+}
+
+// Where a displaced pill goes, and whether that makes the drop a swap.
+fn Board.rehomed(self, world: World, it: Token, closed: Int, left: Place?) -> (Action, Board) {
+  if left is some(place) and @takes(place.row, it) {
+    return (:swap, @with_token(world, place.row, place.index, it))
+  }
+
+  if @has(it) { return (:replace, self) }
+  if @seated_as_is(world, it, closed) is some(board) { return (:replace, board) }
+  if left is some(place) and @fitted(world, place.row, it) is some(converted) {
+    return (:swap, @with_token(world, place.row, place.index, converted))
+  }
+
+  if @shows(it.field) { return (:replace, self) }
+  (:replace, @seated(world, variants(world, it.field), closed) else self)
+}
+
+// A pill only counts as converted if its role changed.
+fn landed(row: Int, it: Token, original: Token) -> Landed {
+  is_converted = role_of(it.form) != role_of(original.form)
+  Landed { row, token: it, converted_from: if is_converted { original } else { none } }
+}
+
+fn Board.arrive(self, world: World, arrival: Landed, target: Target, left: Place?) -> Outcome? {
+  row = arrival.row
+  if not @takes(row, arrival.token) { return none }
+  size = @rows[row].tokens.size
+  wanted = if target is :gap(_, index) | :pill(_, index) { index } else { size }
+  if @rows[row].has_room() and target is not :pill(_, _) {
+    board = @with_token(world, row, wanted, arrival.token)
+    return Outcome { action: if left is none { :insert } else { :move }, board, landed: arrival }
+  }
+
+  index = if target is :pill(_, _) { wanted } else { size - 1 }
+  (action, board) = @without(Place { row, index })
+    .with_token(world, row, min(wanted, index), arrival.token)
+    .rehomed(world, @rows[row].tokens[index], row, left)
+  Outcome { action, board, landed: arrival }
+}
+
+// Drags a pill along its row, one step at a time, picking up each level that it can't pass.
+fn slide(world: World, tokens: [Token], from: Int, gap: Int) -> List<Token>? {
+  dragged = tokens[from]
+  is_forward = gap > from
+  var held: List<Token> = [dragged], passed = List<Token>()
+  in_the_way = if is_forward { copy tokens[from + 1..gap] } else { tokens[gap..from].reversed() }
+  for other in in_the_way {
+    is_blocked = world.comes_before(dragged, other) or world.comes_before(other, dragged)
+    if is_blocked { held.push(other) } else { passed.push(other) }
+  }
+
+  if passed.is_empty() and held.size > 1 { return none }
+  if is_forward { return tokens[..from] + passed + held + tokens[gap..] }
+  tokens[..gap] + held.reversed() + passed.reversed() + tokens[from + 1..]
+}
+
+fn Board.drag(self, world: World, from: Place, row: Int, target: Target) -> Outcome? {
+  it = @rows[from.row].tokens[from.index]
+  if from.row != row {
+    rest = @without(from)
+    return rest.arrive(world, landed(row, try rest.fitted(world, row, it), it), target, from)
+  }
+
+  var board = self
+  match target {
+    :shelf(_) => {}
+    :gap(_, gap) => board.rows[row].tokens = try slide(world, @rows[row].tokens, from.index, gap)
+    :pill(_, index) => {
+      board.rows[row].tokens.swap(from.index, index)
+      if not is_in_order(world, board.rows[row].tokens) { return none }
+    }
+  }
+
+  action: Action = if target is :pill(_, _) { :swap } else { :reorder }
+  Outcome { action, board, landed: Landed { row, token: it } }
+}
+
+fn Board.drop_field(self, world: World, field: Str, row: Int, target: Target) -> Outcome? {
+  options = variants(world, field)
+  it = try options.first_where(option => @rows[row].accepts(option))
+  twin = @twin(row, it) else return @arrive(world, landed(row, it, options[0]), target, none)
+  if twin.row == row and @rows[row].has_room() and target is not :pill(_, _) {
+    for next in options {
+      if role_of(next.form) == role_of(it.form) and @takes(row, next) {
+        return @arrive(world, landed(row, next, options[0]), target, none)
+      }
+    }
+  }
+
+  @drag(world, twin, row, target)
+}
+
+fn Board.drop(self, world: World, source: Source, target: Target) -> Outcome? {
+  row = try match target {
+    :shelf(name) => @find_row(name)
+    :gap(name, gap) => if gap == 0 { @find_row(name) } else { @find_place(name, gap - 1)?.row }
+    :pill(name, index) => @find_place(name, index)?.row
+  }
+
+  match source {
+    :field(field) => @drop_field(world, field, row, target)
+    :field_as(field, form) => {
+      if not world.forms_of(field).has(form) { return none }
+      @arrive(world, Landed { row, token: Token { field, form } }, target, none)
+    }
+    :pill(name, index) => @drag(world, try @find_place(name, index), row, target)
+  }
+}
+
+fn Board.double_click(self, world: World, field: Str) -> Outcome? {
+  options = variants(world, field)
+  if @free_place(world, options, none) is some((row, it)) {
+    return @arrive(world, landed(row, it, options[0]), :shelf(@rows[row].rule.name), none)
+  }
+
+  if @shows(field) { return none }
+  best = try options.first_where(option => @rows.any(row => row.accepts(option)))
+  row = try @rows.first_where(other => other.accepts(best))
+  @drop(world, :field(field), :shelf(row.rule.name))
+}
+
+fn Board.change_form(self, world: World, place: Place, form: Form) -> Outcome? {
+  before = @rows[place.row].tokens[place.index]
+  it = Token { ..before, form }
+  rest = @without(place)
+  if not world.forms_of(it.field).has(form) or not rest.takes(place.row, it) { return none }
+  Outcome {
+    action: :change_form,
+    board: rest.with_token(world, place.row, place.index, it),
+    landed: Landed {
+      row: place.row,
+      token: it,
+      converted_from: if it == before { none } else { before },
+    },
+  }
+}
+
+// What a gesture does to the shelves, or none if it's refused.
+pub fn Board.edited(self, world: World, gesture: Gesture) -> Outcome? {
+  match gesture {
+    :drop(source, target) => @drop(world, source, target)
+    :double_click(field) => @double_click(world, field)
+    :remove(name, index) => Outcome {
+      action: :remove,
+      board: @without(try @find_place(name, index)),
+    }
+    :change_form(name, index, form) => @change_form(world, try @find_place(name, index), form)
+    :clear_set_aside | :switch_chart(_) => panic("that isn't an edit of the shelves")
+  }
+}
