@@ -2,15 +2,24 @@
 
 import random { Rng }
 import shelves { Gesture, Panel }
-import ./model { board_of }
+import ./model { Tag, View, board_of }
 import ./worlds { World, crowded_world, token, varied_world }
 
-fn check_agreement(world: World, panel: Panel, gesture: Gesture) {
-  before = board_of(panel.layout())
+fn view_of(panel: Panel) -> View {
+  View {
+    chart: panel.layout().chart,
+    board: board_of(panel.layout()),
+    aside: panel.set_aside().map(placed => Tag { shelf: placed.shelf, token: token(placed.pill) }),
+  }
+}
+
+// Checks the preview of an edit, and returns what the model makes of it.
+fn check_edit(world: World, panel: Panel, shown: View, gesture: Gesture) -> View {
+  before = shown.board
   expected = before.edited(world, gesture)
   preview = panel.preview(gesture) catch _ {
     expect expected is none
-    return
+    return shown
   }
 
   outcome = expected else panic("{gesture} should be refused on {before}")
@@ -23,16 +32,27 @@ fn check_agreement(world: World, panel: Panel, gesture: Gesture) {
     expect token(landing.pill) == landed.token
     expect landing.converted_from.map(pill => token(pill)) == landed.converted_from
   }
+
+  shown.with_board(outcome.board)
 }
 
 fn play(seed: u32, make_world: fn(edit Rng) -> World) {
   var rng = random.new(seed)
   world = make_world(edit rng)
   var panel = world.empty_panel()
+  var edited = view_of(panel), shown = edited
   for _ in 0..150 {
     gesture = world.random_gesture(edit rng, panel.layout())
-    if gesture is not :switch_chart(_) | :clear_set_aside { check_agreement(world, panel, gesture) }
+    next = match gesture {
+      :switch_chart(name) => edited.switched(world, name)
+      :clear_set_aside => View { ..shown, aside: [] }
+      else => check_edit(world, panel, shown, gesture)
+    }
+
+    if gesture is not :switch_chart(_) and next != shown { edited = next }
+    shown = next
     panel.perform(gesture) catch _ {}
+    expect view_of(panel) == shown
   }
 }
 

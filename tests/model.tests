@@ -285,3 +285,61 @@ pub fn Board.edited(self, world: World, gesture: Gesture) -> Outcome? {
     :clear_set_aside | :switch_chart(_) => panic("that isn't an edit of the shelves")
   }
 }
+
+// A pill, and the name of the shelf that it was last on.
+pub data Tag { shelf: Text, token: Token }
+
+pub data View { chart: Text, board: Board, aside: List<Tag> = [] }
+
+fn Board.tags(self) -> List<Tag> {
+  @rows.flat_map(row => row.tokens.map(it => Tag { shelf: row.rule.name, token: it }))
+}
+
+// Pills stay on shelves of the same name, then the rest look for room as they are, and then in any
+// form. Returns those that found none.
+fn Board.settle(edit self, world: World, tags: [Tag]) -> List<Tag> {
+  var waiting = copy tags
+  for pass in 0..3 {
+    var left = List<Tag>()
+    for tag in waiting {
+      it = tag.token
+      next = match pass {
+        0 => @kept(world, tag)
+        1 => if @has(it) { none } else { @seated_as_is(world, it, none) }
+        else => if @shows(it.field) {
+          none
+        } else {
+          @seated(world, variants(world, it.field), none)
+        }
+      }
+
+      if next is some(board) { self = board } else { left.push(tag) }
+    }
+
+    waiting = left
+  }
+
+  waiting
+}
+
+fn Board.kept(self, world: World, tag: Tag) -> Board? {
+  row = try @find_row(tag.shelf)
+  if not @rows[row].has_room() or not @takes(row, tag.token) { return none }
+  @with_token(world, row, @rows[row].tokens.size, tag.token)
+}
+
+// How the arrangement that was last edited looks as another chart type.
+pub fn View.switched(self, world: World, name: Str) -> View {
+  if name == @chart { return self }
+  chart = world.charts.first_where(other => other.name == name) else panic("no such chart type")
+  var board = Board { rows: chart.shelves.map(rule => Row { rule }) }
+  var aside = board.settle(world, @board.tags())
+  aside += board.settle(world, @aside)
+  View { chart: name, board, aside: aside.filter(tag => not board.tags().has(tag)) }
+}
+
+// A pill stops waiting when an edit brings its field onto the chart, or takes it off.
+pub fn View.with_board(self, board: Board) -> View {
+  aside = @aside.filter(tag => board.shows(tag.token.field) == @board.shows(tag.token.field))
+  View { chart: @chart, board, aside }
+}
