@@ -2,6 +2,10 @@
 
 pub module
 
+// A preview runs on every hover, so a panic or an endless loop would take the builder down.
+must not panic
+must terminate
+
 import ./core/changes
 import ./core/forms
 import ./core/gestures

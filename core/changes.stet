@@ -85,6 +85,8 @@ pub fn changes_between(before: [Placed], after: [Placed]) -> List<Change> {
 // Where an arriving pill came from. It's only taken to be a conversion of one that doesn't arrive
 // anywhere as itself.
 fn find_origin(leaving: [Placed], arriving: [Placed], to: Placed) -> Int? {
+  claim if result is some(at) { 0 <= at < leaving.size }
+
   leaving.find_where(from => from.pill == to.pill) else leaving.find_where(from => {
     from.pill.field == to.pill.field and not arriving.any(other => other.pill == from.pill)
   })

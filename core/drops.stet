@@ -3,7 +3,7 @@
 import ./forms { Form }
 import ./gestures { Action, Landing, Plan, Source, Target, landing }
 import ./homes { has_no_opening, is_open, seat, seat_unconverted }
-import ./layout { Layout, Spot, keeps_pills }
+import ./layout { Layout, Spot, keeps_pills, leaves_alone }
 import ./pills { Catalog, Pill }
 import ./refusals { Refusal }
 
@@ -13,6 +13,10 @@ type Dragged = placed(Spot) | fresh(pill: Pill, original: Pill)
 
 // A target that's been checked. Its index is a pill's if `is_on_pill`, and otherwise a gap's.
 data Aim { shelf: Int, index: Int, is_on_pill: Bool = false }
+
+spec fn Aim.is_in(self, layout: Layout) -> Bool {
+  layout.has_gap(@shelf, @index) and if @is_on_pill { @index < layout.shelves[@shelf].pills.size }
+}
 
 // Whether each field is still on the chart, unless no shelf has room for it in any form. The shelf
 // that took the drop doesn't count, since the person chose to replace what was there.
@@ -44,7 +48,7 @@ pub fn plan_drop(catalog: Catalog, layout: Layout, source: Source, target: Targe
 }
 
 fn plan_move(layout: Layout, from: Spot, to: Aim) -> Plan fails Refusal {
-  proved require 0 <= to.shelf < layout.shelves.size and from.shelf != to.shelf
+  proved require layout.has_spot(from) and to.is_in(layout) and from.shelf != to.shelf
   claim if succeeds { loses_only_homeless(layout, result.layout, result.landing) }
 
   var rest = layout
@@ -56,9 +60,9 @@ fn plan_move(layout: Layout, from: Spot, to: Aim) -> Plan fails Refusal {
 // Lands a pill that isn't in the layout. If it was lifted from a shelf, `vacated` is where.
 fn plan_arrival(layout: Layout, pill: Pill, original: Pill, to: Aim, vacated: Spot?) -> Plan
     fails Refusal {
-  proved require 0 <= to.shelf < layout.shelves.size
+  proved require to.is_in(layout)
   proved require if vacated is some(spot) {
-    0 <= spot.shelf < layout.shelves.size
+    layout.has_gap(spot.shelf, spot.index)
       and spot.shelf != to.shelf
       and layout.shelves[spot.shelf].has_room()
   }
@@ -87,10 +91,12 @@ fn plan_arrival(layout: Layout, pill: Pill, original: Pill, to: Aim, vacated: Sp
 // pill if it can, and any home where it stays as it is comes before one where it's converted.
 fn rehome(edit layout: Layout, pill: Pill, closed: Int, vacated: Spot?) -> Action {
   proved require if vacated is some(spot) {
-    0 <= spot.shelf < layout.shelves.size and layout.shelves[spot.shelf].has_room()
+    layout.has_gap(spot.shelf, spot.index)
+      and spot.shelf != closed
+      and layout.shelves[spot.shelf].has_room()
   }
 
-  claim keeps_pills(old layout, layout)
+  claim keeps_pills(old layout, layout) and leaves_alone(old layout, layout, closed)
   claim layout.has_field(pill.field.name) or has_no_opening(layout, pill.variants(), closed)
 
   if vacated is some(spot) and layout.admits(spot.shelf, pill) {
@@ -111,6 +117,8 @@ fn rehome(edit layout: Layout, pill: Pill, closed: Int, vacated: Spot?) -> Actio
 
 // Trades the places of two pills on one shelf.
 fn plan_trade(layout: Layout, from: Spot, index: Int) -> Plan fails Refusal {
+  proved require layout.has_spot(from) and layout.has_spot(Spot { ..from, index })
+
   dragged = layout.shelves[from.shelf].pills[from.index]
   var next = layout, order = copy layout.shelves[from.shelf].pills
   order.swap(from.index, index)
@@ -121,6 +129,8 @@ fn plan_trade(layout: Layout, from: Spot, index: Int) -> Plan fails Refusal {
 // Moves a pill to a gap in its own shelf. Levels of its hierarchy that it can't pass go along with
 // it.
 fn plan_reorder(layout: Layout, from: Spot, gap: Int) -> Plan fails Refusal {
+  proved require layout.has_spot(from) and layout.has_gap(from.shelf, gap)
+
   pills = layout.shelves[from.shelf].pills
   dragged = pills[from.index]
   passed = if gap > from.index { pills[from.index + 1..gap] } else { pills[gap..from.index] }
@@ -133,8 +143,9 @@ fn plan_reorder(layout: Layout, from: Spot, gap: Int) -> Plan fails Refusal {
   }
 
   // The sort is stable, so each of the three runs keeps its order.
+  ahead = pills[..gap]
   order = pills.sorted_by(pill => {
-    if pill == dragged or carried.has(pill) { 1 } else if pills[..gap].has(pill) { 0 } else { 2 }
+    if pill == dragged or carried.has(pill) { 1 } else if ahead.has(pill) { 0 } else { 2 }
   })
 
   var next = layout
@@ -143,7 +154,7 @@ fn plan_reorder(layout: Layout, from: Spot, gap: Int) -> Plan fails Refusal {
 }
 
 fn aim(layout: Layout, target: Target) -> Aim fails Refusal {
-  claim if succeeds { 0 <= result.shelf < layout.shelves.size }
+  claim if succeeds { result.is_in(layout) }
 
   match target {
     :shelf(name) => {
@@ -163,6 +174,8 @@ fn aim(layout: Layout, target: Target) -> Aim fails Refusal {
 }
 
 fn pick_up(catalog: Catalog, layout: Layout, source: Source, to: Aim) -> Dragged fails Refusal {
+  proved require to.is_in(layout)
+
   match source {
     :pill(name, index) => :placed(layout.find_pill(name, index))
     :field_as(name, form) => {
@@ -177,23 +190,26 @@ fn pick_up(catalog: Catalog, layout: Layout, source: Source, to: Aim) -> Dragged
 // If that can't be added, or the field is on another axis, the pill that's there is dragged
 // instead.
 fn pick_up_field(layout: Layout, best: Pill, to: Aim) -> Dragged {
+  proved require to.is_in(layout)
+
   shelf = to.shelf
   pill = first_accepted(layout, shelf, best)
   rival = layout.rival(shelf, pill) else return :fresh(pill, best)
-  if rival == shelf and layout.shelves[shelf].has_room() and not to.is_on_pill {
+  if rival.shelf == shelf and layout.shelves[shelf].has_room() and not to.is_on_pill {
     variants = pill.variants()
     next =
       variants.first_where(other => other.role() == pill.role() and layout.admits(shelf, other))
     if next is some(other) { return :fresh(other, best) }
   }
 
-  index = layout.shelves[rival].pills.find(pill) else panic("a rival has the pill")
-  :placed(Spot { shelf: rival, index })
+  :placed(rival)
 }
 
 // The pill or its best variant that has a role for this shelf. If none has, the pill itself is
 // returned, so that it's the one that the refusal names.
 fn first_accepted(layout: Layout, shelf: Int, pill: Pill) -> Pill {
+  proved require 0 <= shelf < layout.shelves.size
+
   if layout.shelves[shelf].accepts(pill) { return pill }
   variants = pill.variants()
   variants.first_where(variant => layout.shelves[shelf].accepts(variant)) else pill

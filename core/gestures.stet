@@ -46,9 +46,11 @@ pub data Plan { action: Action, layout: Layout, landing: Landing? = none }
 
 // Says where a pill landed, given the form that it was picked up in.
 internal fn landing(layout: Layout, shelf: Int, pill: Pill, original: Pill) -> Landing {
+  proved require 0 <= shelf < layout.shelves.size and layout.shelves[shelf].pills.has(pill)
+
   Landing {
     shelf: layout.shelves[shelf].rule.name,
-    index: layout.shelves[shelf].pills.find(pill) else panic("the pill was just put there"),
+    index: layout.shelves[shelf].pills.find(pill) else never,
     pill,
     converted_from: if pill.role() == original.role() { none } else { original },
   }

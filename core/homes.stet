@@ -1,6 +1,6 @@
 // Finds a shelf for a pill that nobody has chosen one for.
 
-import ./layout { Layout, keeps_pills }
+import ./layout { Layout, keeps_pills, leaves_alone }
 import ./pills { Pill }
 
 // A shelf that has room, and the form in which it would take a field.
@@ -20,6 +20,7 @@ pub spec fn has_no_opening(layout: Layout, options: [Pill], closed: Int?) -> Boo
 
 // The best free place for any of these forms of one field, on any shelf but the closed one.
 pub fn best_opening(layout: Layout, options: [Pill], closed: Int? = none) -> Opening? {
+  claim if result is some(opening) { 0 <= opening.shelf < layout.shelves.size }
   claim if result is some(opening) {
     is_open(layout, opening.shelf, opening.pill)
       and options.has(opening.pill)
@@ -28,26 +29,30 @@ pub fn best_opening(layout: Layout, options: [Pill], closed: Int? = none) -> Ope
     has_no_opening(layout, options, closed)
   }
 
-  openings = List
-    .filled_by(layout.shelves.size, shelf => shelf)
-    .filter(shelf => shelf != closed and layout.shelves[shelf].has_room())
-    .flat_map(shelf => options
-      .filter(pill => layout.admits(shelf, pill))
-      .map(pill => Opening { shelf, pill }))
+  var openings = List<Opening>()
+  for shelf in 0..layout.shelves.size {
+    if shelf == closed or not layout.shelves[shelf].has_room() { continue }
+    for pill in options {
+      if layout.admits(shelf, pill) { openings.push(Opening { shelf, pill }) }
+    }
+  }
+
   openings.min_by(opening => rank(layout, options, opening))
 }
 
 // Lower is better. Keeping the field's role matters most, then joining its hierarchy, and then
 // having a shelf to itself.
 fn rank(layout: Layout, options: [Pill], opening: Opening) -> (Int, Bool, Bool) {
+  proved require 0 <= opening.shelf < layout.shelves.size and options.has(opening.pill)
+
   neighbors = layout.shelves[opening.shelf].pills
-  role = options.find_where(pill => pill.role() == opening.pill.role()) else panic("it's an option")
+  role = options.find_where(pill => pill.role() == opening.pill.role()) else never
   (role, not neighbors.any(other => other.is_related_to(opening.pill)), not neighbors.is_empty())
 }
 
 // Puts one of these forms in the best free place, and returns false if there's none.
 pub fn seat(edit layout: Layout, options: [Pill], closed: Int? = none) -> Bool {
-  claim keeps_pills(old layout, layout)
+  claim keeps_pills(old layout, layout) and leaves_alone(old layout, layout, closed)
   claim if result {
     any pill in options { layout.has_pill(pill) }
   } else {
@@ -63,36 +68,44 @@ pub fn seat(edit layout: Layout, options: [Pill], closed: Int? = none) -> Bool {
 // over to make room, as few as possible and none of them converted. Returns false, and changes
 // nothing, if that can't be done.
 pub fn seat_unconverted(edit layout: Layout, pill: Pill, closed: Int? = none) -> Bool {
-  claim layout.chart == old layout.chart
+  claim leaves_alone(old layout, layout, closed)
   claim if result {
     layout.has_pill(pill) and keeps_pills(old layout, layout)
   } else {
     layout == old layout
   }
 
-  // This is a breadth-first search. Each trial is a layout with one pill still in hand. Entering a
-  // shelf again would only push out the same pills, so each is entered once.
-  var trials = Deque<(Layout, Pill)>(), entered = Set<Int>()
-  trials.push_back((layout, pill))
-  while trials.pop_front() is some((trial, loose)) {
-    invariant every waiting in trials { waiting.0.chart == layout.chart }
+  // This is a breadth-first search, with one more move in each round. Each trial is a layout with
+  // one pill still in hand. Entering a shelf again would only push out the same pills, so each is
+  // entered once, and there can't be more moves than shelves.
+  var trials: List<(Layout, Pill)> = [(layout, pill)], entered = Set<Int>()
+  for _ in 0..=layout.shelves.size {
+    invariant every waiting in trials { leaves_alone(layout, waiting.0, closed) }
     invariant every waiting in trials { holds_all(waiting.0, waiting.1, layout, pill) }
 
-    var finished = trial
-    if seat(edit finished, [loose], closed) {
-      layout = finished
-      return true
-    }
+    var deeper = List<(Layout, Pill)>()
+    for (trial, loose) in trials {
+      invariant every waiting in deeper { leaves_alone(layout, waiting.0, closed) }
+      invariant every waiting in deeper { holds_all(waiting.0, waiting.1, layout, pill) }
 
-    for shelf in 0..trial.shelves.size {
-      if shelf == closed or entered.has(shelf) or not trial.admits(shelf, loose) { continue }
-      entered.add(shelf)
-      for index in reverse 0..trial.shelves[shelf].pills.size {
-        var next = trial
-        pushed_out = next.exchange(shelf, index, loose)
-        trials.push_back((next, pushed_out))
+      var finished = trial
+      if seat(edit finished, [loose], closed) {
+        layout = finished
+        return true
+      }
+
+      for shelf in 0..trial.shelves.size {
+        if shelf == closed or entered.has(shelf) or not trial.admits(shelf, loose) { continue }
+        entered.add(shelf)
+        for index in reverse 0..trial.shelves[shelf].pills.size {
+          var next = trial
+          pushed_out = next.exchange(shelf, index, loose)
+          deeper.push((next, pushed_out))
+        }
       }
     }
+
+    trials = deeper
   }
 
   false

@@ -87,40 +87,62 @@ pub fn Layout.has_field(self, name: Str) -> Bool {
 // A pill or a gap, by its shelf's position and its own.
 internal data Spot { shelf: Int, index: Int }
 
+internal spec fn Layout.has_spot(self, spot: Spot) -> Bool {
+  0 <= spot.shelf < @shelves.size and 0 <= spot.index < @shelves[spot.shelf].pills.size
+}
+
+internal spec fn Layout.has_gap(self, shelf: Int, gap: Int) -> Bool {
+  0 <= shelf < @shelves.size and 0 <= gap <= @shelves[shelf].pills.size
+}
+
 internal fn Layout.find_shelf(self, name: Str) -> Int fails Refusal {
+  claim if succeeds { 0 <= result < @shelves.size }
+
   @shelves.find_where(shelf => shelf.rule.name == name) else fail :unknown_shelf(name)
 }
 
 internal fn Layout.find_pill(self, name: Str, index: Int) -> Spot fails Refusal {
+  claim if succeeds { @has_spot(result) }
+
   shelf = @find_shelf(name)
   if not 0 <= index < @shelves[shelf].pills.size { fail :unknown_position(name, index) }
   Spot { shelf, index }
 }
 
-// The shelf that already has this pill, and so keeps it off the given one. That's the given shelf
-// itself, or another axis.
-internal fn Layout.rival(self, shelf: Int, pill: Pill) -> Int? {
-  if @shelves[shelf].pills.has(pill) { return shelf }
+// Where this pill already is, if that keeps it off the given shelf. That's on the given shelf
+// itself, or on another axis.
+internal fn Layout.rival(self, shelf: Int, pill: Pill) -> Spot? {
+  proved require 0 <= shelf < @shelves.size
+  claim if result is some(spot) { @has_spot(spot) }
+
+  if @shelves[shelf].pills.find(pill) is some(index) { return Spot { shelf, index } }
   if not @shelves[shelf].rule.is_axis { return none }
-  @shelves.find_where(other => other.rule.is_axis and other.pills.has(pill))
+  axis = try @shelves.find_where(other => other.rule.is_axis and other.pills.has(pill))
+  Spot { shelf: axis, index: try @shelves[axis].pills.find(pill) }
 }
 
 // Whether the pill could go on the shelf, if there were room.
 internal fn Layout.admits(self, shelf: Int, pill: Pill) -> Bool {
+  proved require 0 <= shelf < @shelves.size
+
   @shelves[shelf].accepts(pill) and @rival(shelf, pill) is none
 }
 
 // Fails with the reason, unless the shelf admits the pill.
 internal fn Layout.check_admits(self, shelf: Int, pill: Pill) fails Refusal {
+  proved require 0 <= shelf < @shelves.size
   claim succeeds == @admits(shelf, pill)
 
   rule = @shelves[shelf].rule
   if not @shelves[shelf].accepts(pill) { fail :unsuitable(pill, rule.name, rule.accepts) }
-  if @rival(shelf, pill) is some(rival) { fail :already_there(pill, @shelves[rival].rule.name) }
+  if @rival(shelf, pill) is some(rival) {
+    fail :already_there(pill, @shelves[rival.shelf].rule.name)
+  }
 }
 
 // The form in which the shelf admits this pill. It's only converted if its role is wrong there.
 internal fn Layout.fit(self, shelf: Int, pill: Pill) -> Pill? {
+  proved require 0 <= shelf < @shelves.size
   claim if result is some(fitted) { @admits(shelf, fitted) and fitted.field == pill.field }
 
   if @shelves[shelf].accepts(pill) {
@@ -133,7 +155,7 @@ internal fn Layout.fit(self, shelf: Int, pill: Pill) -> Pill? {
 
 // Puts a pill in a gap, or as near to it as its hierarchy allows.
 internal fn Layout.put(edit self, shelf: Int, gap: Int, pill: Pill) {
-  proved require 0 <= shelf < @shelves.size
+  proved require @has_gap(shelf, gap)
   proved require @shelves[shelf].has_room() and @admits(shelf, pill)
   claim differs_only_at(old self, self, shelf)
   claim @shelves[shelf].pills.has(pill) and keeps_pills(old self, self)
@@ -145,6 +167,7 @@ internal fn Layout.put(edit self, shelf: Int, gap: Int, pill: Pill) {
 
 // Takes a pill off a shelf, which then has room.
 internal fn Layout.lift(edit self, shelf: Int, index: Int) -> Pill {
+  proved require @has_spot(Spot { shelf, index })
   spec before = (old self).shelves[shelf].pills
   claim differs_only_at(old self, self, shelf) and @shelves[shelf].has_room()
   claim result == before[index] and @shelves[shelf].pills == before[..index] + before[index + 1..]
@@ -154,8 +177,8 @@ internal fn Layout.lift(edit self, shelf: Int, index: Int) -> Pill {
 
 // Puts a pill in the place of another, which is returned.
 internal fn Layout.exchange(edit self, shelf: Int, index: Int, pill: Pill) -> Pill {
-  proved require 0 <= shelf < @shelves.size and @admits(shelf, pill)
-  claim @chart == old @chart and @has_pill(pill)
+  proved require @has_spot(Spot { shelf, index }) and @admits(shelf, pill)
+  claim differs_only_at(old self, self, shelf) and @has_pill(pill)
   claim every other: Pill {
     if (old self).has_pill(other) { other == result or @has_pill(other) }
   }
@@ -179,13 +202,23 @@ internal fn Layout.reorder(edit self, shelf: Int, pills: [Pill]) fails Refusal {
   @shelves[shelf].pills = copy pills
 }
 
-// Whether all is the same, apart from the pills on one shelf.
-pub spec fn differs_only_at(before: Layout, after: Layout, changed: Int) -> Bool {
+// Whether both are the same chart type with the same shelves, whatever is on them.
+pub spec fn same_shelves(before: Layout, after: Layout) -> Bool {
   after.chart == before.chart
     and after.shelves.size == before.shelves.size
-    and every at, shelf in before.shelves {
-      after.shelves[at].rule == shelf.rule and (at == changed or after.shelves[at] == shelf)
-    }
+    and every at, shelf in before.shelves { after.shelves[at].rule == shelf.rule }
+}
+
+// Whether all is the same, apart from the pills on one shelf.
+pub spec fn differs_only_at(before: Layout, after: Layout, changed: Int) -> Bool {
+  same_shelves(before, after)
+    and every at, shelf in before.shelves { at == changed or after.shelves[at] == shelf }
+}
+
+// Whether both have the same shelves, and the closed one is as it was.
+pub spec fn leaves_alone(before: Layout, after: Layout, closed: Int?) -> Bool {
+  same_shelves(before, after)
+    and every at, shelf in before.shelves { at != closed or after.shelves[at] == shelf }
 }
 
 // Whether every pill is still on some shelf, in the same form.
