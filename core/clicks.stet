@@ -3,7 +3,7 @@
 import ./drops { loses_only_homeless, plan_drop }
 import ./gestures { Plan, landing }
 import ./homes { best_opening }
-import ./layout { Layout, differs_only_at }
+import ./layout { Layout, differs_only_at, same_shelves }
 import ./pills { Catalog, Pill }
 import ./refusals { Refusal }
 
@@ -37,6 +37,7 @@ pub fn plan_double_click(catalog: Catalog, layout: Layout, name: Str) -> Plan fa
     succeeds and only_adds(layout, result.layout, best)
   }
 
+  claim if succeeds { same_shelves(layout, result.layout) }
   claim if succeeds { loses_only_homeless(layout, result.layout, result.landing) }
 
   best = catalog.get(name) else fail :unknown_field(name)

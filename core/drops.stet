@@ -3,7 +3,7 @@
 import ./forms { Form }
 import ./gestures { Action, Landing, Plan, Source, Target, landing }
 import ./homes { has_no_opening, is_open, seat, seat_unconverted }
-import ./layout { Layout, Spot, keeps_pills, leaves_alone }
+import ./layout { Layout, Spot, keeps_pills, leaves_alone, same_shelves }
 import ./pills { Catalog, Pill }
 import ./refusals { Refusal }
 
@@ -33,6 +33,7 @@ pub spec fn loses_only_homeless(before: Layout, after: Layout, landing: Landing?
 
 pub fn plan_drop(catalog: Catalog, layout: Layout, source: Source, target: Target) -> Plan
     fails Refusal {
+  claim if succeeds { same_shelves(layout, result.layout) }
   claim if succeeds { loses_only_homeless(layout, result.layout, result.landing) }
 
   to = aim(layout, target)
@@ -49,6 +50,7 @@ pub fn plan_drop(catalog: Catalog, layout: Layout, source: Source, target: Targe
 
 fn plan_move(layout: Layout, from: Spot, to: Aim) -> Plan fails Refusal {
   proved require layout.has_spot(from) and to.is_in(layout) and from.shelf != to.shelf
+  claim if succeeds { same_shelves(layout, result.layout) }
   claim if succeeds { loses_only_homeless(layout, result.layout, result.landing) }
 
   var rest = layout
@@ -67,6 +69,7 @@ fn plan_arrival(layout: Layout, pill: Pill, original: Pill, to: Aim, vacated: Sp
       and layout.shelves[spot.shelf].has_room()
   }
 
+  claim if succeeds { same_shelves(layout, result.layout) }
   claim if succeeds {
     result.layout.has_pill(pill) and loses_only_homeless(layout, result.layout, result.landing)
   }

@@ -39,6 +39,10 @@ fn Shelf.nearest_gap(self, pill: Pill, wanted: Int) -> Int {
 }
 
 pub type Layout { pub readonly chart: Text, pub readonly shelves: List<Shelf> }
+  // A name means just one shelf.
+  claim every later in 0..@shelves.size {
+    every earlier in 0..later { @shelves[earlier].rule.name != @shelves[later].rule.name }
+  }
   // No pill is on two axes.
   claim every a, first in @shelves {
     every b, second in @shelves {
@@ -51,10 +55,8 @@ pub type Layout { pub readonly chart: Text, pub readonly shelves: List<Shelf> }
 Layout is Equal
 
 internal fn Layout.empty(chart: ChartType) -> Layout {
-  claim result.chart == chart.name and result.shelves.size == chart.shelves.size
-  claim every at, shelf in result.shelves {
-    shelf.rule == chart.shelves[at] and shelf.pills.is_empty()
-  }
+  proved require chart.has_distinct_shelves()
+  claim result.follows(chart) and every shelf in result.shelves { shelf.pills.is_empty() }
 
   Layout { chart: chart.name, shelves: chart.shelves.map(rule => Shelf { rule, pills: [] }) }
 }
@@ -200,6 +202,17 @@ internal fn Layout.reorder(edit self, shelf: Int, pills: [Pill]) fails Refusal {
   }
 
   @shelves[shelf].pills = copy pills
+}
+
+// Whether these are the chart type's shelves, in its order and with its rules.
+pub spec fn Layout.follows(self, chart: ChartType) -> Bool {
+  @chart == chart.name
+    and @shelves.size == chart.shelves.size
+    and every at, shelf in @shelves { shelf.rule == chart.shelves[at] }
+}
+
+pub spec fn Layout.follows_one_of(self, charts: [ChartType]) -> Bool {
+  any chart in charts { @follows(chart) }
 }
 
 // Whether both are the same chart type with the same shelves, whatever is on them.

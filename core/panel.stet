@@ -6,16 +6,23 @@ import ./changes { Change, accounts_for, changes_between }
 import ./clicks { has_free_shelf, only_adds, plan_double_click }
 import ./drops { loses_only_homeless, plan_drop, plan_form_change, plan_removal }
 import ./gestures { Action, Gesture, Landing, Plan }
-import ./layout { Layout, Placed }
+import ./layout { Layout, Placed, same_shelves }
 import ./pills { Catalog }
 import ./query { Query, query_for }
 import ./refusals { Refusal }
-import ./setup { ChartType, Field, SetupError, check_chart_types }
+import ./setup { ChartType, Field, SetupError, are_unambiguous, check_chart_types }
 
-data Setup { catalog: Catalog, charts: List<ChartType> }
+type Setup { catalog: Catalog, charts: List<ChartType> }
+  claim are_unambiguous(@charts)
+
+Setup is Equal
 
 // Copies share the developer's description, so it's cheap to keep old panels for undo.
 pub type Panel { setup: Frozen<Setup>, edited: Arrangement, shown: Arrangement }
+  // The shelves are those that the developer described for the chart type, and no gesture changes
+  // that description.
+  claim @edited.layout.follows_one_of(@setup.charts) and @shown.layout.follows_one_of(@setup.charts)
+  claim every method { @setup == old @setup }
   // Every chart type is a view of the arrangement as it was last edited. Switching leaves that
   // alone, which is why switching back restores everything.
   claim if @shown.layout.chart == @edited.layout.chart {
@@ -33,6 +40,7 @@ pub type Preview {
   before: Panel,
   after: Panel,
 }
+  claim @after.setup == @before.setup
 
 // The shelves as they'd be afterward.
 pub fn Preview.layout(self) -> read Layout { @after.shown.layout }
@@ -54,6 +62,10 @@ pub fn Preview.changes(self) -> List<Change> {
 // its fields, from coarse to fine.
 pub fn Panel.new(fields: [Field], hierarchies: [List<Text>], charts: [ChartType]) -> Panel
     fails SetupError {
+  claim if succeeds {
+    result.setup.charts == charts and result.layout().follows(charts[0])
+  }
+
   catalog = Catalog(fields, hierarchies)
   check_chart_types(charts)
   first = charts.first() else fail :no_chart_types
@@ -95,10 +107,14 @@ pub fn Panel.preview(self, gesture: Gesture) -> Preview fails Refusal {
 }
 
 fn Panel.preview_plan(self, plan: Plan) -> Preview {
+  proved require same_shelves(@layout(), plan.layout)
+
   @preview_edit(plan.action, @shown.with_layout(plan.layout), plan.landing)
 }
 
 fn Panel.preview_edit(self, action: Action, edited: Arrangement, landing: Landing?) -> Preview {
+  proved require same_shelves(@layout(), edited.layout)
+
   // A drag that ends where it began isn't an edit, so other chart types keep their arrangements.
   if edited == @shown {
     return Preview { action: :nothing, landing, before: self, after: self }

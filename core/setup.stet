@@ -29,7 +29,23 @@ pub data ShelfRule {
 // When several shelves would do equally well for a field, it goes to the first.
 pub data ChartType { name: Text, shelves: List<ShelfRule> }
 
+pub spec fn ChartType.has_distinct_shelves(self) -> Bool {
+  every later in 0..@shelves.size {
+    every earlier in 0..later { @shelves[earlier].name != @shelves[later].name }
+  }
+}
+
+// Whether a name means just one chart type, and just one shelf of it.
+pub spec fn are_unambiguous(charts: [ChartType]) -> Bool {
+  every later in 0..charts.size {
+    charts[later].has_distinct_shelves()
+      and every earlier in 0..later { charts[earlier].name != charts[later].name }
+  }
+}
+
 pub fn check_chart_types(charts: [ChartType]) fails SetupError {
+  claim if succeeds { are_unambiguous(charts) }
+
   for at, chart in charts {
     if charts[..at].any(other => other.name == chart.name) { fail :repeated_chart_type(chart.name) }
     for index, rule in chart.shelves {
