@@ -4,6 +4,9 @@ import ./forms { Form }
 import ./gestures { Action, Landing, Plan, Source, Target, landing }
 import ./homes { has_no_opening, is_open, seat, seat_unconverted }
 import ./layout { Layout, Spot, keeps_pills, leaves_alone, same_shelves }
+import ./outcomes {
+  can_change_form, gains, only_changes_form, only_removes, spot_named, suits_once_lifted,
+}
 import ./pills { Catalog, Pill }
 import ./refusals { Refusal }
 
@@ -99,6 +102,7 @@ fn rehome(edit layout: Layout, pill: Pill, closed: Int, vacated: Spot?) -> Actio
       and layout.shelves[spot.shelf].has_room()
   }
 
+  claim result is :swap | :replace
   claim keeps_pills(old layout, layout) and leaves_alone(old layout, layout, closed)
   claim layout.has_field(pill.field.name) or has_no_opening(layout, pill.variants(), closed)
 
@@ -219,11 +223,26 @@ fn first_accepted(layout: Layout, shelf: Int, pill: Pill) -> Pill {
 }
 
 fn in_form(pill: Pill, form: Form) -> Pill fails Refusal {
+  claim succeeds == pill.field.allowed_forms().has(form)
+  claim if succeeds and form == pill.form { result == pill }
+  claim if succeeds {
+    result.field == pill.field
+      and result.form == form
+      and pill.variants().has(result)
+      and every variant in pill.variants() { variant.form != form or variant == result }
+  }
+
   variants = pill.variants()
   variants.first_where(variant => variant.form == form) else fail :form_not_allowed(pill, form)
 }
 
 pub fn plan_removal(layout: Layout, shelf: Str, index: Int) -> Plan fails Refusal {
+  claim if spot_named(layout, shelf, index) is some(spot) {
+    succeeds and only_removes(layout, result.layout, spot)
+  } else {
+    fails
+  }
+
   spot = layout.find_pill(shelf, index)
   var next = layout
   _ = next.lift(spot.shelf, spot.index)
@@ -231,13 +250,22 @@ pub fn plan_removal(layout: Layout, shelf: Str, index: Int) -> Plan fails Refusa
 }
 
 pub fn plan_form_change(layout: Layout, shelf: Str, index: Int, form: Form) -> Plan fails Refusal {
+  claim if spot_named(layout, shelf, index) is some(spot) and can_change_form(layout, spot, form) {
+    succeeds and only_changes_form(layout, result.layout, spot, form, result.landing)
+  } else {
+    fails
+  }
+
   spot = layout.find_pill(shelf, index)
   var next = layout
   original = next.lift(spot.shelf, spot.index)
   pill = in_form(original, form)
+  proof suits_once_lifted(layout, next, spot, spot.shelf, pill)
   next.check_admits(spot.shelf, pill)
   next.put(spot.shelf, spot.index, pill)
+  prove gains(layout.shelves[spot.shelf].pills.without(spot.index), next.shelves[spot.shelf], pill)
   var landed = landing(next, spot.shelf, pill, original)
   if pill != original { landed.converted_from = original }
+  prove only_changes_form(layout, next, spot, form, landed)
   Plan { action: :change_form, landing: landed, layout: next }
 }

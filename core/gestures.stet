@@ -3,6 +3,7 @@
 
 import ./forms { Form }
 import ./layout { Layout }
+import ./outcomes { is_at }
 import ./pills { Pill }
 
 // What's being dragged.
@@ -41,12 +42,13 @@ pub type Action =
 // changed by hand, `converted_from` is what it was.
 pub data Landing { shelf: Text, index: Int, pill: Pill, converted_from: Pill? }
 
-// What a gesture would do to a layout.
-pub data Plan { action: Action, layout: Layout, landing: Landing? = none }
+// What a gesture would do to a layout. It's for the panel to say if that turns out to be nothing.
+pub data Plan { action: Action, layout: Layout, landing: Landing? = none } where action != :nothing
 
 // Says where a pill landed, given the form that it was picked up in.
 internal fn landing(layout: Layout, shelf: Int, pill: Pill, original: Pill) -> Landing {
   proved require 0 <= shelf < layout.shelves.size and layout.shelves[shelf].pills.has(pill)
+  claim is_at(result, layout, shelf) and result.pill == pill
 
   Landing {
     shelf: layout.shelves[shelf].rule.name,

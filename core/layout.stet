@@ -93,6 +93,12 @@ internal spec fn Layout.has_spot(self, spot: Spot) -> Bool {
   0 <= spot.shelf < @shelves.size and 0 <= spot.index < @shelves[spot.shelf].pills.size
 }
 
+internal spec fn Layout.pill_at(self, spot: Spot) -> Pill {
+  require @has_spot(spot)
+
+  @shelves[spot.shelf].pills[spot.index]
+}
+
 internal spec fn Layout.has_gap(self, shelf: Int, gap: Int) -> Bool {
   0 <= shelf < @shelves.size and 0 <= gap <= @shelves[shelf].pills.size
 }
@@ -172,7 +178,7 @@ internal fn Layout.lift(edit self, shelf: Int, index: Int) -> Pill {
   proved require @has_spot(Spot { shelf, index })
   spec before = (old self).shelves[shelf].pills
   claim differs_only_at(old self, self, shelf) and @shelves[shelf].has_room()
-  claim result == before[index] and @shelves[shelf].pills == before[..index] + before[index + 1..]
+  claim result == before[index] and @shelves[shelf].pills == before.without(index)
 
   @shelves[shelf].pills.remove(index)
 }

@@ -7,6 +7,7 @@ import ./clicks { has_free_shelf, only_adds, plan_double_click }
 import ./drops { loses_only_homeless, plan_drop, plan_form_change, plan_removal }
 import ./gestures { Action, Gesture, Landing, Plan }
 import ./layout { Layout, Placed, same_shelves }
+import ./outcomes { can_change_form, only_changes_form, only_removes, spot_named }
 import ./pills { Catalog }
 import ./query { Query, query_for }
 import ./refusals { Refusal }
@@ -84,7 +85,10 @@ pub fn Panel.query(self) -> Query { query_for(@layout()) }
 
 // Works out what a gesture would do, or why it can't be done.
 pub fn Panel.preview(self, gesture: Gesture) -> Preview fails Refusal {
-  claim if succeeds { result.before == self }
+  claim if succeeds {
+    result.before == self and (result.action == :nothing) == (result.after == self)
+  }
+
   claim if gesture is :double_click(name)
       and @setup.catalog.get(name) is some(best)
       and has_free_shelf(@layout(), best) {
@@ -93,6 +97,39 @@ pub fn Panel.preview(self, gesture: Gesture) -> Preview fails Refusal {
 
   claim if succeeds and gesture is :drop(_, _) | :double_click(_) {
     loses_only_homeless(@layout(), result.layout(), result.landing)
+  }
+
+  claim if gesture is :remove(shelf, index) {
+    if spot_named(@layout(), shelf, index) is some(spot) {
+      succeeds and result.action == :remove and only_removes(@layout(), result.layout(), spot)
+    } else {
+      fails
+    }
+  }
+
+  claim if gesture is :change_form(shelf, index, form) {
+    if spot_named(@layout(), shelf, index) is some(spot)
+        and can_change_form(@layout(), spot, form) {
+      succeeds
+        and result.action is :change_form | :nothing
+        and only_changes_form(@layout(), result.layout(), spot, form, result.landing)
+    } else {
+      fails
+    }
+  }
+
+  claim if gesture is :clear_set_aside {
+    succeeds and result.layout() == @layout() and result.set_aside().is_empty()
+  }
+
+  // A pill that's set aside keeps waiting, unless its field comes onto the chart or leaves it.
+  claim if succeeds and gesture is not :switch_chart(_) | :clear_set_aside {
+    every placed: Placed {
+      result.set_aside().has(placed)
+        == (@set_aside().has(placed)
+          and result.layout().has_field(placed.pill.field.name)
+            == @layout().has_field(placed.pill.field.name))
+    }
   }
 
   layout = @layout()
