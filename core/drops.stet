@@ -1,11 +1,12 @@
 // Works out what dragging a field or a pill would do.
 
 import ./forms { Form }
-import ./gestures { Action, Landing, Plan, Source, Target, landing }
+import ./gestures { Action, Aim, Landing, Plan, Source, Target, landing }
 import ./homes { has_no_opening, is_open, seat, seat_unconverted }
 import ./layout { Layout, Spot, keeps_pills, leaves_alone, same_shelves }
 import ./outcomes {
-  can_change_form, gains, only_changes_form, only_removes, spot_named, suits_once_lifted,
+  aim_named, arrives, can_change_form, comes_of, gains, only_trades, only_changes_form,
+  only_removes, spot_named, suits_once_lifted,
 }
 import ./pills { Catalog, Pill }
 import ./refusals { Refusal }
@@ -13,13 +14,6 @@ import ./refusals { Refusal }
 // What's in the person's hand: a pill that's on a shelf, or a new one and the form that it began
 // in.
 type Dragged = placed(Spot) | fresh(pill: Pill, original: Pill)
-
-// A target that's been checked. Its index is a pill's if `is_on_pill`, and otherwise a gap's.
-data Aim { shelf: Int, index: Int, is_on_pill: Bool = false }
-
-spec fn Aim.is_in(self, layout: Layout) -> Bool {
-  layout.has_gap(@shelf, @index) and if @is_on_pill { @index < layout.shelves[@shelf].pills.size }
-}
 
 // Whether each field is still on the chart, unless no shelf has room for it in any form. The shelf
 // that took the drop doesn't count, since the person chose to replace what was there.
@@ -77,6 +71,13 @@ fn plan_arrival(layout: Layout, pill: Pill, original: Pill, to: Aim, vacated: Sp
     result.layout.has_pill(pill) and loses_only_homeless(layout, result.layout, result.landing)
   }
 
+  claim if succeeds {
+    result.landing is some(landed)
+      and arrives(layout, result.layout, vacated, to, result.action, landed)
+      and landed.pill == pill
+      and if pill.field == original.field { comes_of(landed, original) }
+  }
+
   layout.check_admits(to.shelf, pill)
   var next = layout
   var action: Action = if vacated is none { :insert } else { :move }
@@ -102,7 +103,10 @@ fn rehome(edit layout: Layout, pill: Pill, closed: Int, vacated: Spot?) -> Actio
       and layout.shelves[spot.shelf].has_room()
   }
 
-  claim result is :swap | :replace
+  claim result == :replace
+    or (result == :swap
+      and vacated is some(spot)
+      and only_trades(old layout, layout, spot.shelf, closed, pill))
   claim keeps_pills(old layout, layout) and leaves_alone(old layout, layout, closed)
   claim layout.has_field(pill.field.name) or has_no_opening(layout, pill.variants(), closed)
 
@@ -161,7 +165,11 @@ fn plan_reorder(layout: Layout, from: Spot, gap: Int) -> Plan fails Refusal {
 }
 
 fn aim(layout: Layout, target: Target) -> Aim fails Refusal {
-  claim if succeeds { result.is_in(layout) }
+  claim if succeeds {
+    result.is_in(layout) and aim_named(layout, target) == result
+  } else {
+    aim_named(layout, target) is none
+  }
 
   match target {
     :shelf(name) => {

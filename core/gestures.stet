@@ -3,7 +3,7 @@
 
 import ./forms { Form }
 import ./layout { Layout }
-import ./outcomes { is_at }
+import ./outcomes { comes_of, is_at }
 import ./pills { Pill }
 
 // What's being dragged.
@@ -17,6 +17,13 @@ pub type Target =
   | shelf(name: Text)
   | gap(shelf: Text, index: Int)   // Before the pill with this index, or just after the last.
   | pill(shelf: Text, index: Int)  // On top of this pill, to take its place.
+
+// A target that's been checked. Its index is a pill's if `is_on_pill`, and otherwise a gap's.
+internal data Aim { shelf: Int, index: Int, is_on_pill: Bool = false }
+
+internal spec fn Aim.is_in(self, layout: Layout) -> Bool {
+  layout.has_gap(@shelf, @index) and if @is_on_pill { @index < layout.shelves[@shelf].pills.size }
+}
 
 pub type Gesture =
   | drop(Source, Target)
@@ -49,6 +56,7 @@ pub data Plan { action: Action, layout: Layout, landing: Landing? = none } where
 internal fn landing(layout: Layout, shelf: Int, pill: Pill, original: Pill) -> Landing {
   proved require 0 <= shelf < layout.shelves.size and layout.shelves[shelf].pills.has(pill)
   claim is_at(result, layout, shelf) and result.pill == pill
+  claim if pill.field == original.field { comes_of(result, original) }
 
   Landing {
     shelf: layout.shelves[shelf].rule.name,

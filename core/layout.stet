@@ -1,6 +1,7 @@
 // The shelves of one chart, and the pills on them. Only this module can change a shelf, so the
 // claims on these two types hold whatever the rest of the package decides to do.
 
+import ./outcomes { is_ordered_among }
 import ./pills { Pill }
 import ./refusals { Refusal }
 import ./setup { ChartType, ShelfRule }
@@ -168,6 +169,9 @@ internal fn Layout.put(edit self, shelf: Int, gap: Int, pill: Pill) {
   claim differs_only_at(old self, self, shelf)
   claim @shelves[shelf].pills.has(pill) and keeps_pills(old self, self)
   claim @shelves[shelf].pills.filter(other => other != pill) == (old self).shelves[shelf].pills
+  claim @shelves[shelf].pills.size == (old self).shelves[shelf].pills.size + 1
+  claim @shelves[shelf].pills[gap] == pill
+    or is_ordered_among(pill, (old self).shelves[shelf].pills)
 
   at = @shelves[shelf].nearest_gap(pill, gap)
   @shelves[shelf].pills.insert(at, pill)

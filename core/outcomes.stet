@@ -2,9 +2,9 @@
 // nothing of how the planners get there.
 
 import ./forms { Form }
-import ./gestures { Landing }
-import ./layout { Layout, Shelf, Spot, differs_only_at }
-import ./pills { Pill }
+import ./gestures { Action, Aim, Landing, Source, Target }
+import ./layout { Layout, Shelf, Spot, differs_only_at, same_shelves }
+import ./pills { Catalog, Pill }
 
 // The position of the shelf with this name, and of a pill on it, if there is one.
 pub spec fn shelf_named(layout: Layout, name: Str) -> Int? {
@@ -77,4 +77,93 @@ pub spec fn only_changes_form(
     and landed.pill.field == original.field
     and landed.pill.form == form
     and landed.converted_from == if form == original.form { none } else { some(original) }
+}
+
+// The place that a target means, if there is one. A drop on the shelf itself means its end.
+internal spec fn aim_named(layout: Layout, target: Target) -> Aim? {
+  match target {
+    :shelf(name) => {
+      shelf = shelf_named(layout, name) else return none
+      Aim { shelf, index: layout.shelves[shelf].pills.size }
+    }
+    :gap(name, index) => {
+      shelf = shelf_named(layout, name) else return none
+      if layout.has_gap(shelf, index) { Aim { shelf, index } } else { none }
+    }
+    :pill(name, index) => {
+      spot = spot_named(layout, name, index) else return none
+      Aim { shelf: spot.shelf, index, is_on_pill: true }
+    }
+  }
+}
+
+// Whether a hierarchy has a say in where the pill goes among these.
+pub spec fn is_ordered_among(pill: Pill, others: [Pill]) -> Bool {
+  any other in others { pill.is_coarser_than(other) or other.is_coarser_than(pill) }
+}
+
+// The pill that an arrival has to push out: the one that it's dropped on, or a full shelf's last.
+internal spec fn pushed_out(layout: Layout, to: Aim) -> Int? {
+  require to.is_in(layout)
+
+  shelf = layout.shelves[to.shelf]
+  if to.is_on_pill { return to.index }
+  if shelf.rule.capacity == shelf.pills.size { shelf.pills.size - 1 } else { none }
+}
+
+// Whether a pill that wasn't on the shelf has arrived where it was aimed, as the action says. If it
+// came from another shelf, `rest` is the layout once it was lifted, and `vacated` is where from.
+internal spec fn arrives(
+  rest: Layout,
+  after: Layout,
+  vacated: Spot?,
+  to: Aim,
+  action: Action,
+  landed: Landing,
+) -> Bool {
+  if not (to.is_in(rest) and same_shelves(rest, after)) { return false }
+  pills = rest.shelves[to.shelf].pills
+  if not is_at(landed, after, to.shelf) or pills.has(landed.pill) { return false }
+  if pushed_out(rest, to) is some(index) {
+    gains(pills.without(index), after.shelves[to.shelf], landed.pill)
+      and (landed.index == min(to.index, index) or is_ordered_among(landed.pill, pills))
+      and (every other: Pill {
+        if rest.has_pill(other) { other == pills[index] or after.has_pill(other) }
+      })
+      and (action == :replace
+        or (action == :swap
+          and vacated is some(spot)
+          and only_trades(rest, after, spot.shelf, to.shelf, pills[index])))
+  } else {
+    gains(pills, after.shelves[to.shelf], landed.pill)
+      and (landed.index == to.index or is_ordered_among(landed.pill, pills))
+      and differs_only_at(rest, after, to.shelf)
+      and action == if vacated is none { :insert } else { :move }
+  }
+}
+
+// Whether the vacated shelf gained the displaced pill's field, and no third shelf changed.
+internal spec fn only_trades(
+  rest: Layout,
+  after: Layout,
+  vacated: Int,
+  to: Int,
+  displaced: Pill,
+) -> Bool {
+  same_shelves(rest, after)
+    and 0 <= vacated < rest.shelves.size
+    and (every at, shelf in rest.shelves {
+      at == vacated or at == to or after.shelves[at] == shelf
+    })
+    and any pill in after.shelves[vacated].pills {
+      pill.field == displaced.field
+        and gains(rest.shelves[vacated].pills, after.shelves[vacated], pill)
+    }
+}
+
+// Whether the landing is of the original's field, and names the original just if its role changed.
+pub spec fn comes_of(landed: Landing, original: Pill) -> Bool {
+  landed.pill.field == original.field
+    and landed.converted_from
+      == if landed.pill.form.role() == original.form.role() { none } else { some(original) }
 }
