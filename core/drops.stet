@@ -5,8 +5,8 @@ import ./gestures { Action, Aim, Landing, Plan, Source, Target, landing }
 import ./homes { has_no_opening, is_open, seat, seat_unconverted }
 import ./layout { Layout, Spot, keeps_pills, leaves_alone, same_shelves }
 import ./outcomes {
-  aim_named, arrives, can_change_form, comes_of, gains, only_trades, only_changes_form,
-  only_removes, spot_named, suits_once_lifted,
+  aim_named, arrives, can_change_form, comes_of, crosses, drops_as_said, origin, rearranges, slides,
+  gains, only_trades, only_changes_form, only_removes, spot_named, suits_once_lifted,
 }
 import ./pills { Catalog, Pill }
 import ./refusals { Refusal }
@@ -32,26 +32,56 @@ pub fn plan_drop(catalog: Catalog, layout: Layout, source: Source, target: Targe
     fails Refusal {
   claim if succeeds { same_shelves(layout, result.layout) }
   claim if succeeds { loses_only_homeless(layout, result.layout, result.landing) }
+  claim if succeeds {
+    drops_as_said(catalog, layout, result.layout, source, target, result.action, result.landing)
+  }
 
   to = aim(layout, target)
   match pick_up(catalog, layout, source, to) {
     :fresh(pill, original) => plan_arrival(layout, pill, original, to, vacated: none)
     :placed(from) if from.shelf != to.shelf => plan_move(layout, from, to)
-    :placed(from) => match target {
-      :shelf(_) => plan_reorder(layout, from, from.index)
-      :gap(_, gap) => plan_reorder(layout, from, gap)
-      :pill(_, index) => plan_trade(layout, from, index)
+    :placed(from) => plan_rearrangement(layout, from, target)
+  }
+}
+
+// Drags a pill within its own shelf.
+fn plan_rearrangement(layout: Layout, from: Spot, target: Target) -> Plan fails Refusal {
+  proved require layout.has_spot(from)
+  proved require aim_named(layout, target) is some(to) and to.shelf == from.shelf
+  claim if succeeds {
+    result.landing is some(landed)
+      and rearranges(layout, result.layout, from, target, result.action, landed)
+      and keeps_pills(layout, result.layout)
+  }
+
+  pills = layout.shelves[from.shelf].pills
+  var next = layout
+  match target {
+    :shelf(_) => {}
+    :gap(_, gap) => next.reorder(from.shelf, slid(pills, from.index, gap))
+    :pill(_, index) => {
+      var order = copy pills
+      order.swap(from.index, index)
+      next.reorder(from.shelf, order)
     }
   }
+
+  action: Action = if target is :pill(_, _) { :swap } else { :reorder }
+  dragged = pills[from.index]
+  Plan { action, landing: landing(next, from.shelf, dragged, dragged), layout: next }
 }
 
 fn plan_move(layout: Layout, from: Spot, to: Aim) -> Plan fails Refusal {
   proved require layout.has_spot(from) and to.is_in(layout) and from.shelf != to.shelf
   claim if succeeds { same_shelves(layout, result.layout) }
   claim if succeeds { loses_only_homeless(layout, result.layout, result.landing) }
+  claim if succeeds {
+    result.landing is some(landed)
+      and crosses(layout, result.layout, from, to, result.action, landed)
+  }
 
-  var rest = layout
-  original = rest.lift(from.shelf, from.index)
+  rest = layout.without(from)
+  original = layout.shelves[from.shelf].pills[from.index]
   pill = rest.fit(to.shelf, original) else first_accepted(rest, to.shelf, original)
   plan_arrival(rest, pill, original, to, vacated: from)
 }
@@ -126,42 +156,27 @@ fn rehome(edit layout: Layout, pill: Pill, closed: Int, vacated: Spot?) -> Actio
   :replace
 }
 
-// Trades the places of two pills on one shelf.
-fn plan_trade(layout: Layout, from: Spot, index: Int) -> Plan fails Refusal {
-  proved require layout.has_spot(from) and layout.has_spot(Spot { ..from, index })
+// A shelf's pills once one is moved to a gap. Levels of its hierarchy that it can't pass go along
+// with it.
+fn slid(pills: [Pill], from: Int, gap: Int) -> List<Pill> fails Refusal {
+  proved require 0 <= from < pills.size and 0 <= gap <= pills.size
+  claim if succeeds { slides(pills, result, pills[from], gap) }
 
-  dragged = layout.shelves[from.shelf].pills[from.index]
-  var next = layout, order = copy layout.shelves[from.shelf].pills
-  order.swap(from.index, index)
-  next.reorder(from.shelf, order)
-  Plan { action: :swap, landing: landing(next, from.shelf, dragged, dragged), layout: next }
-}
-
-// Moves a pill to a gap in its own shelf. Levels of its hierarchy that it can't pass go along with
-// it.
-fn plan_reorder(layout: Layout, from: Spot, gap: Int) -> Plan fails Refusal {
-  proved require layout.has_spot(from) and layout.has_gap(from.shelf, gap)
-
-  pills = layout.shelves[from.shelf].pills
-  dragged = pills[from.index]
-  passed = if gap > from.index { pills[from.index + 1..gap] } else { pills[gap..from.index] }
+  dragged = pills[from]
+  passed = if gap > from { pills[from + 1..gap] } else { pills[gap..from] }
   carried = passed.filter(other => dragged.is_coarser_than(other) or other.is_coarser_than(dragged))
 
   // If everything in its way would go along, the drag would do nothing, so it's explained instead.
   if carried.size == passed.size and carried.first() is some(other) {
-    if gap > from.index { fail :out_of_order(dragged, other) }
+    if gap > from { fail :out_of_order(dragged, other) }
     fail :out_of_order(other, dragged)
   }
 
   // The sort is stable, so each of the three runs keeps its order.
   ahead = pills[..gap]
-  order = pills.sorted_by(pill => {
+  pills.sorted_by(pill => {
     if pill == dragged or carried.has(pill) { 1 } else if ahead.has(pill) { 0 } else { 2 }
   })
-
-  var next = layout
-  next.reorder(from.shelf, order)
-  Plan { action: :reorder, landing: landing(next, from.shelf, dragged, dragged), layout: next }
 }
 
 fn aim(layout: Layout, target: Target) -> Aim fails Refusal {
@@ -206,6 +221,17 @@ fn pick_up(catalog: Catalog, layout: Layout, source: Source, to: Aim) -> Dragged
 // instead.
 fn pick_up_field(layout: Layout, best: Pill, to: Aim) -> Dragged {
   proved require to.is_in(layout)
+  claim match result {
+    :fresh(pill, original) => original == best
+      and pill.field == best.field
+      and layout.rival(to.shelf, pill) is none
+      and (pill.role() == best.role() or not layout.shelves[to.shelf].accepts(best))
+    :placed(from) => layout.has_spot(from)
+      and layout.pill_at(from).field == best.field
+      and layout.rival(to.shelf, layout.pill_at(from)) == from
+      and (layout.shelves[to.shelf].accepts(layout.pill_at(from))
+        or every variant in best.variants() { not layout.shelves[to.shelf].accepts(variant) })
+  }
 
   shelf = to.shelf
   pill = first_accepted(layout, shelf, best)
@@ -224,6 +250,7 @@ fn pick_up_field(layout: Layout, best: Pill, to: Aim) -> Dragged {
 // returned, so that it's the one that the refusal names.
 fn first_accepted(layout: Layout, shelf: Int, pill: Pill) -> Pill {
   proved require 0 <= shelf < layout.shelves.size
+  claim result.field == pill.field and (result == pill or not layout.shelves[shelf].accepts(pill))
 
   if layout.shelves[shelf].accepts(pill) { return pill }
   variants = pill.variants()
@@ -252,9 +279,7 @@ pub fn plan_removal(layout: Layout, shelf: Str, index: Int) -> Plan fails Refusa
   }
 
   spot = layout.find_pill(shelf, index)
-  var next = layout
-  _ = next.lift(spot.shelf, spot.index)
-  Plan { action: :remove, layout: next }
+  Plan { action: :remove, layout: layout.without(spot) }
 }
 
 pub fn plan_form_change(layout: Layout, shelf: Str, index: Int, form: Form) -> Plan fails Refusal {

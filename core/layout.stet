@@ -1,7 +1,7 @@
 // The shelves of one chart, and the pills on them. Only this module can change a shelf, so the
 // claims on these two types hold whatever the rest of the package decides to do.
 
-import ./outcomes { is_ordered_among }
+import ./outcomes { is_ordered_among, only_removes }
 import ./pills { Pill }
 import ./refusals { Refusal }
 import ./setup { ChartType, ShelfRule }
@@ -123,6 +123,11 @@ internal fn Layout.find_pill(self, name: Str, index: Int) -> Spot fails Refusal 
 internal fn Layout.rival(self, shelf: Int, pill: Pill) -> Spot? {
   proved require 0 <= shelf < @shelves.size
   claim if result is some(spot) { @has_spot(spot) }
+  claim if result is some(spot) {
+    @pill_at(spot) == pill
+      and (spot.shelf == shelf
+        or (@shelves[shelf].rule.is_axis and @shelves[spot.shelf].rule.is_axis))
+  }
 
   if @shelves[shelf].pills.find(pill) is some(index) { return Spot { shelf, index } }
   if not @shelves[shelf].rule.is_axis { return none }
@@ -153,6 +158,7 @@ internal fn Layout.check_admits(self, shelf: Int, pill: Pill) fails Refusal {
 internal fn Layout.fit(self, shelf: Int, pill: Pill) -> Pill? {
   proved require 0 <= shelf < @shelves.size
   claim if result is some(fitted) { @admits(shelf, fitted) and fitted.field == pill.field }
+  claim if result is some(fitted) { fitted == pill or not @shelves[shelf].accepts(pill) }
 
   if @shelves[shelf].accepts(pill) {
     return if @admits(shelf, pill) { pill } else { none }
@@ -187,6 +193,16 @@ internal fn Layout.lift(edit self, shelf: Int, index: Int) -> Pill {
   @shelves[shelf].pills.remove(index)
 }
 
+// The layout once a pill has been lifted.
+internal fn Layout.without(self, spot: Spot) -> Layout {
+  proved require @has_spot(spot)
+  claim only_removes(self, result, spot) and result.shelves[spot.shelf].has_room()
+
+  var rest = self
+  _ = rest.lift(spot.shelf, spot.index)
+  rest
+}
+
 // Puts a pill in the place of another, which is returned.
 internal fn Layout.exchange(edit self, shelf: Int, index: Int, pill: Pill) -> Pill {
   proved require @has_spot(Spot { shelf, index }) and @admits(shelf, pill)
@@ -204,6 +220,7 @@ internal fn Layout.exchange(edit self, shelf: Int, index: Int, pill: Pill) -> Pi
 internal fn Layout.reorder(edit self, shelf: Int, pills: [Pill]) fails Refusal {
   proved require 0 <= shelf < @shelves.size and is_permutation(pills, @shelves[shelf].pills)
   claim differs_only_at(old self, self, shelf) and keeps_pills(old self, self)
+  claim if succeeds { @shelves[shelf].pills == pills }
 
   for later, pill in pills {
     if pills[..later].first_where(earlier => pill.is_coarser_than(earlier)) is some(finer) {

@@ -167,3 +167,110 @@ pub spec fn comes_of(landed: Landing, original: Pill) -> Bool {
     and landed.converted_from
       == if landed.pill.form.role() == original.form.role() { none } else { some(original) }
 }
+
+// Whether the pill was moved to the gap, as seen from each pill that no hierarchy ties to it.
+pub spec fn slides(before: [Pill], after: [Pill], dragged: Pill, gap: Int) -> Bool {
+  0 <= gap <= before.size and is_permutation(after, before) and every at, pill in after {
+    every other_at, other in after {
+      if pill == dragged
+          and other != dragged
+          and not dragged.is_coarser_than(other)
+          and not other.is_coarser_than(dragged) {
+        (other_at < at) == before[..gap].has(other)
+      }
+    }
+  }
+}
+
+pub spec fn trades(before: [Pill], after: [Pill], first: Int, second: Int) -> Bool {
+  0 <= first < before.size
+    and 0 <= second < before.size
+    and after == before.with_item_at(first, before[second]).with_item_at(second, before[first])
+}
+
+// Whether a drag within one shelf did as the action says, and to that shelf alone.
+internal spec fn rearranges(
+  before: Layout,
+  after: Layout,
+  from: Spot,
+  target: Target,
+  action: Action,
+  landed: Landing,
+) -> Bool {
+  if not (before.has_spot(from) and differs_only_at(before, after, from.shelf)) { return false }
+  old_order = before.shelves[from.shelf].pills
+  new_order = after.shelves[from.shelf].pills
+  is_at(landed, after, from.shelf)
+    and landed.pill == old_order[from.index]
+    and landed.converted_from is none
+    and (action == if target is :pill(_, _) { :swap } else { :reorder }
+      or (action == :nothing and after == before))
+    and match target {
+      :shelf(_) => after == before
+      :gap(_, gap) => slides(old_order, new_order, landed.pill, gap)
+      :pill(_, index) => trades(old_order, new_order, from.index, index)
+    }
+}
+
+// Whether a pill went to another shelf as the action says, converted only if it had to be.
+internal spec fn crosses(
+  before: Layout,
+  after: Layout,
+  from: Spot,
+  to: Aim,
+  action: Action,
+  landed: Landing,
+) -> Bool {
+  if not (before.has_spot(from) and to.is_in(before)) { return false }
+  original = before.pill_at(from)
+  arrives(before.without(from), after, from, to, action, landed)
+    and comes_of(landed, original)
+    and (landed.pill == original
+      or not before.shelves[to.shelf].rule.accepts.has(original.form.role()))
+}
+
+// The pill on the shelves that a drop picked up, if any. A field from the list picks up the pill
+// that it would duplicate.
+internal spec fn origin(before: Layout, source: Source, to: Aim, landed: Pill) -> Spot? {
+  require to.is_in(before)
+
+  match source {
+    :pill(name, index) => spot_named(before, name, index)
+    :field(_) => before.rival(to.shelf, landed)
+    :field_as(_, _) => none
+  }
+}
+
+// Whether a drop took what was dragged to where it was aimed, and its action and its landing are
+// true of the shelves that result.
+pub spec fn drops_as_said(
+  catalog: Catalog,
+  before: Layout,
+  after: Layout,
+  source: Source,
+  target: Target,
+  action: Action,
+  landing: Landing?,
+) -> Bool {
+  to = aim_named(before, target) else return false
+  landed = landing else return false
+  from = origin(before, source, to, landed.pill)
+  is_what_was_dragged = match source {
+    :pill(_, _) => from is not none
+    :field_as(name, form) => catalog.get(name) is some(best)
+      and landed.pill.field == best.field
+      and landed.pill.form == form
+      and landed.converted_from is none
+    :field(name) => catalog.get(name) is some(best)
+      and landed.pill.field == best.field
+      and (from is not none or comes_of(landed, best))
+      and (landed.converted_from is none
+        or not before.shelves[to.shelf].rule.accepts.has(best.form.role()))
+  }
+
+  is_what_was_dragged and match from {
+    none => arrives(before, after, none, to, action, landed)
+    some(spot) if spot.shelf == to.shelf => rearranges(before, after, spot, target, action, landed)
+    some(spot) => crosses(before, after, spot, to, action, landed)
+  }
+}

@@ -7,7 +7,7 @@ import ./clicks { has_free_shelf, only_adds, plan_double_click }
 import ./drops { loses_only_homeless, plan_drop, plan_form_change, plan_removal }
 import ./gestures { Action, Gesture, Landing, Plan }
 import ./layout { Layout, Placed, same_shelves }
-import ./outcomes { can_change_form, only_changes_form, only_removes, spot_named }
+import ./outcomes { can_change_form, drops_as_said, only_changes_form, only_removes, spot_named }
 import ./pills { Catalog }
 import ./query { Query, query_for }
 import ./refusals { Refusal }
@@ -97,6 +97,18 @@ pub fn Panel.preview(self, gesture: Gesture) -> Preview fails Refusal {
 
   claim if succeeds and gesture is :drop(_, _) | :double_click(_) {
     loses_only_homeless(@layout(), result.layout(), result.landing)
+  }
+
+  claim if succeeds and gesture is :drop(source, target) {
+    drops_as_said(
+      @setup.catalog,
+      @layout(),
+      result.layout(),
+      source,
+      target,
+      result.action,
+      result.landing,
+    )
   }
 
   claim if gesture is :remove(shelf, index) {
