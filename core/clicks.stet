@@ -4,6 +4,7 @@ import ./drops { loses_only_homeless, plan_drop }
 import ./gestures { Plan, landing }
 import ./homes { best_opening }
 import ./layout { Layout, differs_only_at, same_shelves }
+import ./outcomes { clicks_as_said, has_role_for }
 import ./pills { Catalog, Pill }
 import ./refusals { Refusal }
 
@@ -20,6 +21,13 @@ pub spec fn has_free_shelf(layout: Layout, best: Pill) -> Bool {
           }
       }
   }
+}
+
+// With no free shelf, a field can still push a pill out, unless it's already on show.
+pub spec fn can_click(layout: Layout, best: Pill) -> Bool {
+  has_free_shelf(layout, best)
+    or (not layout.has_field(best.field.name)
+      and any shelf in layout.shelves { has_role_for(shelf, best) })
 }
 
 // Whether one shelf gained one pill of the field, and all else stayed in its place and its order.
@@ -39,6 +47,12 @@ pub fn plan_double_click(catalog: Catalog, layout: Layout, name: Str) -> Plan fa
 
   claim if succeeds { same_shelves(layout, result.layout) }
   claim if succeeds { loses_only_homeless(layout, result.layout, result.landing) }
+  claim if succeeds {
+    catalog.get(name) is some(best)
+      and clicks_as_said(layout, result.layout, best, result.action, result.landing)
+  }
+
+  claim succeeds == (catalog.get(name) is some(best) and can_click(layout, best))
 
   best = catalog.get(name) else fail :unknown_field(name)
   variants = best.variants()
@@ -58,6 +72,7 @@ pub fn plan_double_click(catalog: Catalog, layout: Layout, name: Str) -> Plan fa
     fail :already_there(placed.pill, placed.shelf)
   }
 
+  prove not layout.has_field(name)
   for pill in variants {
     if layout.shelves.first_where(shelf => shelf.accepts(pill)) is some(shelf) {
       return plan_drop(catalog, layout, :field(name), :shelf(shelf.rule.name))

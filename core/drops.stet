@@ -5,8 +5,9 @@ import ./gestures { Action, Aim, Landing, Plan, Source, Target, landing }
 import ./homes { has_no_opening, is_open, seat, seat_unconverted }
 import ./layout { Layout, Spot, keeps_pills, leaves_alone, same_shelves }
 import ./outcomes {
-  aim_named, arrives, can_change_form, comes_of, crosses, drops_as_said, origin, rearranges, slides,
-  gains, only_trades, only_changes_form, only_removes, spot_named, suits_once_lifted,
+  aim_named, arrives, can_change_form, can_cross, can_take, has_levels, has_role_for,
+  may_upset_order, suits, comes_of, crosses, drops_as_said, origin, rearranges, slides, gains,
+  only_trades, only_changes_form, only_removes, spot_named, suits_once_lifted,
 }
 import ./pills { Catalog, Pill }
 import ./refusals { Refusal }
@@ -36,6 +37,12 @@ pub fn plan_drop(catalog: Catalog, layout: Layout, source: Source, target: Targe
     drops_as_said(catalog, layout, result.layout, source, target, result.action, result.landing)
   }
 
+  claim if can_take(catalog, layout, source, target) {
+    succeeds or (fails :out_of_order(_, _) and may_upset_order(catalog, layout, source, target))
+  } else {
+    fails
+  }
+
   to = aim(layout, target)
   match pick_up(catalog, layout, source, to) {
     :fresh(pill, original) => plan_arrival(layout, pill, original, to, vacated: none)
@@ -52,6 +59,10 @@ fn plan_rearrangement(layout: Layout, from: Spot, target: Target) -> Plan fails 
     result.landing is some(landed)
       and rearranges(layout, result.layout, from, target, result.action, landed)
       and keeps_pills(layout, result.layout)
+  } else {
+    fails :out_of_order(_, _)
+      and target is not :shelf(_)
+      and has_levels(layout.shelves[from.shelf].pills)
   }
 
   pills = layout.shelves[from.shelf].pills
@@ -73,6 +84,7 @@ fn plan_rearrangement(layout: Layout, from: Spot, target: Target) -> Plan fails 
 
 fn plan_move(layout: Layout, from: Spot, to: Aim) -> Plan fails Refusal {
   proved require layout.has_spot(from) and to.is_in(layout) and from.shelf != to.shelf
+  claim succeeds == can_cross(layout, from, to.shelf)
   claim if succeeds { same_shelves(layout, result.layout) }
   claim if succeeds { loses_only_homeless(layout, result.layout, result.landing) }
   claim if succeeds {
@@ -82,6 +94,12 @@ fn plan_move(layout: Layout, from: Spot, to: Aim) -> Plan fails Refusal {
 
   rest = layout.without(from)
   original = layout.shelves[from.shelf].pills[from.index]
+  prove every other: Pill {
+    rest.admits(to.shelf, other) == suits(layout, to.shelf, other, from)
+  } by {
+    suits_once_lifted(layout, rest, from, to.shelf, other)
+  }
+
   pill = rest.fit(to.shelf, original) else first_accepted(rest, to.shelf, original)
   plan_arrival(rest, pill, original, to, vacated: from)
 }
@@ -96,6 +114,7 @@ fn plan_arrival(layout: Layout, pill: Pill, original: Pill, to: Aim, vacated: Sp
       and layout.shelves[spot.shelf].has_room()
   }
 
+  claim succeeds == layout.admits(to.shelf, pill)
   claim if succeeds { same_shelves(layout, result.layout) }
   claim if succeeds {
     result.layout.has_pill(pill) and loses_only_homeless(layout, result.layout, result.landing)
@@ -160,7 +179,11 @@ fn rehome(edit layout: Layout, pill: Pill, closed: Int, vacated: Spot?) -> Actio
 // with it.
 fn slid(pills: [Pill], from: Int, gap: Int) -> List<Pill> fails Refusal {
   proved require 0 <= from < pills.size and 0 <= gap <= pills.size
-  claim if succeeds { slides(pills, result, pills[from], gap) }
+  claim if succeeds {
+    slides(pills, result, pills[from], gap)
+  } else {
+    fails :out_of_order(_, _) and has_levels(pills)
+  }
 
   dragged = pills[from]
   passed = if gap > from { pills[from + 1..gap] } else { pills[gap..from] }
@@ -225,12 +248,13 @@ fn pick_up_field(layout: Layout, best: Pill, to: Aim) -> Dragged {
     :fresh(pill, original) => original == best
       and pill.field == best.field
       and layout.rival(to.shelf, pill) is none
+      and layout.shelves[to.shelf].accepts(pill) == has_role_for(layout.shelves[to.shelf], best)
       and (pill.role() == best.role() or not layout.shelves[to.shelf].accepts(best))
     :placed(from) => layout.has_spot(from)
       and layout.pill_at(from).field == best.field
       and layout.rival(to.shelf, layout.pill_at(from)) == from
-      and (layout.shelves[to.shelf].accepts(layout.pill_at(from))
-        or every variant in best.variants() { not layout.shelves[to.shelf].accepts(variant) })
+      and layout.shelves[to.shelf].accepts(layout.pill_at(from))
+        == has_role_for(layout.shelves[to.shelf], best)
   }
 
   shelf = to.shelf
@@ -250,6 +274,8 @@ fn pick_up_field(layout: Layout, best: Pill, to: Aim) -> Dragged {
 // returned, so that it's the one that the refusal names.
 fn first_accepted(layout: Layout, shelf: Int, pill: Pill) -> Pill {
   proved require 0 <= shelf < layout.shelves.size
+  claim layout.shelves[shelf].accepts(result) == has_role_for(layout.shelves[shelf], pill)
+  claim result == pill or pill.variants().has(result)
   claim result.field == pill.field and (result == pill or not layout.shelves[shelf].accepts(pill))
 
   if layout.shelves[shelf].accepts(pill) { return pill }

@@ -1,7 +1,7 @@
 // The shelves of one chart, and the pills on them. Only this module can change a shelf, so the
 // claims on these two types hold whatever the rest of the package decides to do.
 
-import ./outcomes { is_ordered_among, only_removes }
+import ./outcomes { has_levels, is_ordered_among, only_removes }
 import ./pills { Pill }
 import ./refusals { Refusal }
 import ./setup { ChartType, ShelfRule }
@@ -220,7 +220,11 @@ internal fn Layout.exchange(edit self, shelf: Int, index: Int, pill: Pill) -> Pi
 internal fn Layout.reorder(edit self, shelf: Int, pills: [Pill]) fails Refusal {
   proved require 0 <= shelf < @shelves.size and is_permutation(pills, @shelves[shelf].pills)
   claim differs_only_at(old self, self, shelf) and keeps_pills(old self, self)
-  claim if succeeds { @shelves[shelf].pills == pills }
+  claim if succeeds {
+    @shelves[shelf].pills == pills
+  } else {
+    fails :out_of_order(_, _) and has_levels(pills)
+  }
 
   for later, pill in pills {
     if pills[..later].first_where(earlier => pill.is_coarser_than(earlier)) is some(finer) {

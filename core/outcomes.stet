@@ -274,3 +274,67 @@ pub spec fn drops_as_said(
     some(spot) => crosses(before, after, spot, to, action, landed)
   }
 }
+
+// Whether the pill could go from its place to the shelf, as it is or else in a role that suits.
+internal spec fn can_cross(layout: Layout, from: Spot, to: Int) -> Bool {
+  if not (layout.has_spot(from) and 0 <= to < layout.shelves.size) { return false }
+  pill = layout.pill_at(from)
+  if layout.shelves[to].rule.accepts.has(pill.form.role()) {
+    suits(layout, to, pill, from)
+  } else {
+    any variant in pill.variants() { suits(layout, to, variant, from) }
+  }
+}
+
+// Whether the source and the target exist, and the shelf can take what's dragged. Room doesn't come
+// into it, since a full shelf gives up a pill.
+pub spec fn can_take(catalog: Catalog, layout: Layout, source: Source, target: Target) -> Bool {
+  to = aim_named(layout, target) else return false
+  match source {
+    :field(name) => catalog.get(name) is some(best) and has_role_for(layout.shelves[to.shelf], best)
+    :field_as(name, form) => catalog.get(name) is some(best)
+      and any pill in best.variants() { pill.form == form and suits(layout, to.shelf, pill, none) }
+    :pill(name, index) => spot_named(layout, name, index) is some(from)
+      and (from.shelf == to.shelf or can_cross(layout, from, to.shelf))
+  }
+}
+
+// Whether the shelf accepts the pill's field in any of its forms.
+pub spec fn has_role_for(shelf: Shelf, pill: Pill) -> Bool {
+  any form in pill.field.allowed_forms() { shelf.rule.accepts.has(form.role()) }
+}
+
+pub spec fn has_levels(pills: [Pill]) -> Bool {
+  any pill in pills { is_ordered_among(pill, pills) }
+}
+
+// Whether the drop moves a pill within a shelf on which a hierarchy fixes some of the order.
+pub spec fn may_upset_order(
+  catalog: Catalog,
+  layout: Layout,
+  source: Source,
+  target: Target,
+) -> Bool {
+  to = aim_named(layout, target) else return false
+  shelf = layout.shelves[to.shelf]
+  target is not :shelf(_) and has_levels(shelf.pills) and match source {
+    :field(name) => catalog.get(name) is some(best)
+      and any pill in shelf.pills { pill.field == best.field }
+    :field_as(_, _) => false
+    :pill(name, _) => name == shelf.rule.name
+  }
+}
+
+// Whether a double-click's action and landing are true of the shelves that result.
+pub spec fn clicks_as_said(
+  before: Layout,
+  after: Layout,
+  best: Pill,
+  action: Action,
+  landing: Landing?,
+) -> Bool {
+  landed = landing else return false
+  aim_named(before, :shelf(landed.shelf)) is some(to)
+    and arrives(before, after, none, to, action, landed)
+    and comes_of(landed, best)
+}

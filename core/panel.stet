@@ -3,11 +3,14 @@
 
 import ./carrying { Arrangement }
 import ./changes { Change, accounts_for, changes_between }
-import ./clicks { has_free_shelf, only_adds, plan_double_click }
+import ./clicks { can_click, has_free_shelf, only_adds, plan_double_click }
 import ./drops { loses_only_homeless, plan_drop, plan_form_change, plan_removal }
 import ./gestures { Action, Gesture, Landing, Plan }
 import ./layout { Layout, Placed, same_shelves }
-import ./outcomes { can_change_form, drops_as_said, only_changes_form, only_removes, spot_named }
+import ./outcomes {
+  can_change_form, can_take, clicks_as_said, may_upset_order, drops_as_said, only_changes_form,
+  only_removes, spot_named,
+}
 import ./pills { Catalog }
 import ./query { Query, query_for }
 import ./refusals { Refusal }
@@ -109,6 +112,24 @@ pub fn Panel.preview(self, gesture: Gesture) -> Preview fails Refusal {
       result.action,
       result.landing,
     )
+  }
+
+  claim if gesture is :drop(source, target) {
+    if can_take(@setup.catalog, @layout(), source, target) {
+      succeeds
+        or (fails :out_of_order(_, _)
+          and may_upset_order(@setup.catalog, @layout(), source, target))
+    } else {
+      fails
+    }
+  }
+
+  claim if gesture is :double_click(name) {
+    if @setup.catalog.get(name) is some(best) and can_click(@layout(), best) {
+      succeeds and clicks_as_said(@layout(), result.layout(), best, result.action, result.landing)
+    } else {
+      fails
+    }
   }
 
   claim if gesture is :remove(shelf, index) {

@@ -53,6 +53,7 @@ fn fineness(form: Form) -> Int {
 
 // Every field in its best form, by name.
 pub type Catalog { pills: Map<Text, Pill> }
+  claim every name, pill in @pills { pill.field.name == name }
 
 Catalog is Equal
 
@@ -63,14 +64,24 @@ pub fn Catalog.new(fields: [Field], hierarchies: [List<Text>]) -> Catalog fails 
   }
 
   var pills = Map<Text, Pill>()
-  for field in fields {
+  for at, field in fields {
+    invariant every done in fields[..at] {
+      pills.get(done.name) is some(kept) and kept.field == done
+    }
+
     if pills.has(field.name) { fail :repeated_field(field.name) }
     pills[field.name] = best_pill(field)
   }
 
   var levels = Set<Text>()
   for hierarchy in hierarchies {
+    invariant every field in fields { pills.get(field.name) is some(kept) and kept.field == field }
+
     for depth, name in hierarchy {
+      invariant every field in fields {
+        pills.get(field.name) is some(kept) and kept.field == field
+      }
+
       if levels.has(name) { fail :repeated_level(name) }
       levels.add(name)
       edit pill = pills.get(name) else fail :unknown_level(name)
@@ -91,4 +102,8 @@ fn best_pill(field: Field) -> Pill fails SetupError {
   Pill { field, form: best, level: Level { top: field.name, depth: 0 } }
 }
 
-pub fn Catalog.get(self, name: Str) -> read Pill? { @pills.get(name) }
+pub fn Catalog.get(self, name: Str) -> read Pill? {
+  claim if result is some(pill) { pill.field.name == name }
+
+  @pills.get(name)
+}
