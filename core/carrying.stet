@@ -1,12 +1,38 @@
 // Carries an arrangement over to another chart type.
 
 import ./homes { seat, seat_unconverted }
-import ./layout { Layout, Placed, same_shelves }
+import ./layout { Layout, Placed, brings_only, keeps_pills, only_fills }
+import ./outcomes { has_role_for }
+import ./pills { Pill }
 import ./setup { ChartType, are_unambiguous }
 
 // A layout, and the pills that are waiting for a chart type with room for them. Each of those
 // remembers the shelf that it was last on.
 pub data Arrangement { layout: Layout, set_aside: List<Placed> = [] }
+
+// Whether the field is on show or set aside.
+pub spec fn Arrangement.knows(self, field: Str) -> Bool {
+  @layout.has_field(field) or any placed in @set_aside { placed.pill.field.name == field }
+}
+
+// Whether each field that's set aside is on show as well, or has no shelf with room for it.
+pub spec fn Arrangement.hides_only_homeless(self) -> Bool {
+  every placed in @set_aside { is_shown_or_homeless(@layout, placed.pill) }
+}
+
+spec fn is_shown_or_homeless(layout: Layout, pill: Pill) -> Bool {
+  layout.has_field(pill.field.name)
+    or every shelf in layout.shelves { not (shelf.has_room() and has_role_for(shelf, pill)) }
+}
+
+// Whether every pill that's new to the chart is one of these, in some form.
+spec fn draws_on(before: Layout, after: Layout, pills: [Placed]) -> Bool {
+  every pill: Pill {
+    if after.has_pill(pill) {
+      before.has_pill(pill) or any placed in pills { pill.is_variant_of(placed.pill) }
+    }
+  }
+}
 
 // How an arrangement looks as the named chart type, if there is one.
 pub fn Arrangement.as_chart(self, charts: [ChartType], name: Str) -> Arrangement? {
@@ -16,12 +42,35 @@ pub fn Arrangement.as_chart(self, charts: [ChartType], name: Str) -> Arrangement
     carried.layout.chart == name and carried.layout.follows_one_of(charts)
   }
 
+  claim if result is some(carried) {
+    every field: Text { carried.knows(field) == @knows(field) }
+  }
+
+  claim if result is some(carried) { name == @layout.chart or carried.hides_only_homeless() }
+
   if name == @layout.chart { return self }
   var layout = Layout.empty(try charts.first_where(chart => chart.name == name))
 
   // What's on show has first choice of the shelves.
   newly_aside = settle(edit layout, @layout.placements())
+  spec halfway = layout
   still_aside = settle(edit layout, @set_aside)
+  proof stays_shown_or_homeless(halfway, layout)
+  prove every field: Text {
+    if layout.has_field(field) { @knows(field) }
+  }
+
+  prove every placed in newly_aside + still_aside {
+    @knows(placed.pill.field.name) and is_shown_or_homeless(layout, placed.pill)
+  }
+
+  prove every field: Text {
+    if @knows(field) {
+      layout.has_field(field)
+        or any placed in newly_aside + still_aside { placed.pill.field.name == field }
+    }
+  }
+
   shown = layout.placements()
   Arrangement {
     layout,
@@ -29,34 +78,93 @@ pub fn Arrangement.as_chart(self, charts: [ChartType], name: Str) -> Arrangement
   }
 }
 
+// Whether the shelves only gained some of these pills, and the rest are left over.
+spec fn shares_out(before: Layout, after: Layout, pills: [Placed], left_over: [Placed]) -> Bool {
+  only_fills(before, after)
+    and keeps_pills(before, after)
+    and draws_on(before, after, pills)
+    and (every placed in pills {
+      after.has_field(placed.pill.field.name) or left_over.has(placed)
+    })
+    and every placed in left_over { pills.has(placed) }
+}
+
 // Puts as many of the pills on the shelves as it can, and returns the rest. Each pass is over all
 // of them, so that one that fits as it is never loses its place to one that has to be converted.
 fn settle(edit layout: Layout, pills: [Placed]) -> List<Placed> {
-  claim same_shelves(old layout, layout)
+  claim shares_out(old layout, layout, pills, result)
+  claim every placed in result { is_shown_or_homeless(layout, placed.pill) }
 
-  var moving = List<Placed>(), converting = List<Placed>(), left_over = List<Placed>()
-  for placed in pills {
-    if not keep_shelf(edit layout, placed) { moving.push(placed) }
+  moving = seat_each(edit layout, pills, :on_same_shelf)
+  converting = seat_each(edit layout, moving, :unconverted)
+  seat_each(edit layout, converting, :in_any_form)
+}
+
+type Pass = on_same_shelf | unconverted | in_any_form
+
+// Returns the pills that this pass found no place for.
+fn seat_each(edit layout: Layout, pills: [Placed], pass: Pass) -> List<Placed> {
+  claim shares_out(old layout, layout, pills, result)
+  claim every field: Text {
+    if (old layout).has_field(field) { layout.has_field(field) }
   }
 
-  for placed in moving {
-    if layout.has_pill(placed.pill) or not seat_unconverted(edit layout, placed.pill) {
-      converting.push(placed)
-    }
+  claim if pass == :in_any_form {
+    every placed in result { is_shown_or_homeless(layout, placed.pill) }
   }
 
-  for placed in converting {
-    if layout.has_field(placed.pill.field.name) or not seat(edit layout, placed.pill.variants()) {
-      left_over.push(placed)
+  var left_over = List<Placed>()
+  for done, placed in pills {
+    invariant shares_out(old layout, layout, pills[..done], left_over)
+    invariant if pass == :in_any_form {
+      every other in left_over { is_shown_or_homeless(layout, other.pill) }
     }
+
+    spec before = layout
+    is_seated = seat_one(edit layout, placed, pass)
+    proof stays_shown_or_homeless(before, layout)
+    if not is_seated { left_over.push(placed) }
   }
 
   left_over
 }
 
+fn seat_one(edit layout: Layout, placed: Placed, pass: Pass) -> Bool {
+  claim only_fills(old layout, layout) and keeps_pills(old layout, layout)
+  claim every other: Pill {
+    if layout.has_pill(other) {
+      (old layout).has_pill(other) or other.is_variant_of(placed.pill)
+    }
+  }
+
+  claim if result { layout.has_field(placed.pill.field.name) }
+  claim if pass == :in_any_form { is_shown_or_homeless(layout, placed.pill) }
+
+  pill = placed.pill
+  match pass {
+    :on_same_shelf => keep_shelf(edit layout, placed)
+    :unconverted => not layout.has_pill(pill) and seat_unconverted(edit layout, pill)
+    :in_any_form => not layout.has_field(pill.field.name) and seat(edit layout, pill.variants())
+  }
+}
+
+// Seating more pills neither hides a field nor makes room for one.
+proof fn stays_shown_or_homeless(before: Layout, after: Layout) {
+  require only_fills(before, after) and keeps_pills(before, after)
+  claim every field: Text {
+    if before.has_field(field) { after.has_field(field) }
+  }
+
+  claim every pill: Pill {
+    if is_shown_or_homeless(before, pill) { is_shown_or_homeless(after, pill) }
+  }
+}
+
 // Puts a pill on the shelf with the same name as its old one, if that takes it as it is.
 fn keep_shelf(edit layout: Layout, placed: Placed) -> Bool {
-  claim same_shelves(old layout, layout)
+  claim only_fills(old layout, layout) and keeps_pills(old layout, layout)
+  claim brings_only(old layout, layout, [placed.pill])
+    and if result { layout.has_pill(placed.pill) }
 
   shelf = layout.shelves.find_where(other => other.rule.name == placed.shelf) else return false
   if not layout.shelves[shelf].has_room() or not layout.admits(shelf, placed.pill) { return false }

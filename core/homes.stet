@@ -1,6 +1,6 @@
 // Finds a shelf for a pill that nobody has chosen one for.
 
-import ./layout { Layout, keeps_pills, leaves_alone }
+import ./layout { Layout, brings_only, keeps_pills, leaves_alone, only_fills }
 import ./pills { Pill }
 
 // A shelf that has room, and the form in which it would take a field.
@@ -53,6 +53,7 @@ fn rank(layout: Layout, options: [Pill], opening: Opening) -> (Int, Bool, Bool) 
 // Puts one of these forms in the best free place, and returns false if there's none.
 pub fn seat(edit layout: Layout, options: [Pill], closed: Int? = none) -> Bool {
   claim keeps_pills(old layout, layout) and leaves_alone(old layout, layout, closed)
+  claim only_fills(old layout, layout) and brings_only(old layout, layout, options)
   claim if result {
     any pill in options { layout.has_pill(pill) }
   } else {
@@ -69,6 +70,7 @@ pub fn seat(edit layout: Layout, options: [Pill], closed: Int? = none) -> Bool {
 // nothing, if that can't be done.
 pub fn seat_unconverted(edit layout: Layout, pill: Pill, closed: Int? = none) -> Bool {
   claim leaves_alone(old layout, layout, closed)
+  claim only_fills(old layout, layout) and brings_only(old layout, layout, [pill])
   claim if result {
     layout.has_pill(pill) and keeps_pills(old layout, layout)
   } else {
@@ -80,12 +82,18 @@ pub fn seat_unconverted(edit layout: Layout, pill: Pill, closed: Int? = none) ->
   // entered once, and there can't be more moves than shelves.
   var trials: List<(Layout, Pill)> = [(layout, pill)], entered = Set<Int>()
   for _ in 0..=layout.shelves.size {
-    invariant every waiting in trials { leaves_alone(layout, waiting.0, closed) }
+    invariant every waiting in trials {
+      leaves_alone(layout, waiting.0, closed) and only_fills(layout, waiting.0)
+    }
+
     invariant every waiting in trials { holds_all(waiting.0, waiting.1, layout, pill) }
 
     var deeper = List<(Layout, Pill)>()
     for (trial, loose) in trials {
-      invariant every waiting in deeper { leaves_alone(layout, waiting.0, closed) }
+      invariant every waiting in deeper {
+        leaves_alone(layout, waiting.0, closed) and only_fills(layout, waiting.0)
+      }
+
       invariant every waiting in deeper { holds_all(waiting.0, waiting.1, layout, pill) }
 
       var finished = trial
@@ -111,9 +119,9 @@ pub fn seat_unconverted(edit layout: Layout, pill: Pill, closed: Int? = none) ->
   false
 }
 
-// Whether a trial and the pill in hand make up all of the first layout, and the new pill.
+// Whether a trial and the pill in hand make up just the first layout and the new pill.
 spec fn holds_all(trial: Layout, loose: Pill, first: Layout, new: Pill) -> Bool {
   every pill: Pill {
-    if pill == new or first.has_pill(pill) { pill == loose or trial.has_pill(pill) }
+    (pill == new or first.has_pill(pill)) == (pill == loose or trial.has_pill(pill))
   }
 }

@@ -174,6 +174,7 @@ internal fn Layout.put(edit self, shelf: Int, gap: Int, pill: Pill) {
   proved require @shelves[shelf].has_room() and @admits(shelf, pill)
   claim differs_only_at(old self, self, shelf)
   claim @shelves[shelf].pills.has(pill) and keeps_pills(old self, self)
+  claim brings_only(old self, self, [pill])
   claim @shelves[shelf].pills.filter(other => other != pill) == (old self).shelves[shelf].pills
   claim @shelves[shelf].pills.size == (old self).shelves[shelf].pills.size + 1
   claim @shelves[shelf].pills[gap] == pill
@@ -207,6 +208,9 @@ internal fn Layout.without(self, spot: Spot) -> Layout {
 internal fn Layout.exchange(edit self, shelf: Int, index: Int, pill: Pill) -> Pill {
   proved require @has_spot(Spot { shelf, index }) and @admits(shelf, pill)
   claim differs_only_at(old self, self, shelf) and @has_pill(pill)
+  claim only_fills(old self, self)
+    and brings_only(old self, self, [pill])
+    and (old self).has_pill(result)
   claim every other: Pill {
     if (old self).has_pill(other) { other == result or @has_pill(other) }
   }
@@ -269,5 +273,18 @@ pub spec fn leaves_alone(before: Layout, after: Layout, closed: Int?) -> Bool {
 pub spec fn keeps_pills(before: Layout, after: Layout) -> Bool {
   every pill: Pill {
     if before.has_pill(pill) { after.has_pill(pill) }
+  }
+}
+
+// Whether no shelf has fewer pills than it had, so that one that was full still is.
+pub spec fn only_fills(before: Layout, after: Layout) -> Bool {
+  same_shelves(before, after)
+    and every at, shelf in before.shelves { after.shelves[at].pills.size >= shelf.pills.size }
+}
+
+// Whether every pill that's new to the chart is one of these.
+pub spec fn brings_only(before: Layout, after: Layout, pills: [Pill]) -> Bool {
+  every pill: Pill {
+    if after.has_pill(pill) { before.has_pill(pill) or pills.has(pill) }
   }
 }

@@ -86,6 +86,18 @@ pub fn Panel.set_aside(self) -> [Placed] { @shown.set_aside }
 // The data that's needed to draw the shelves.
 pub fn Panel.query(self) -> Query { query_for(@layout()) }
 
+// Whether the panel reached the chart type with the same fields, and shows all that it has room
+// for. The chart type that was last edited comes back just as it was left.
+spec fn switches_as_said(before: Panel, after: Panel, name: Str) -> Bool {
+  after.layout().chart == name
+    and (every field: Text { after.shown.knows(field) == before.shown.knows(field) })
+    and if name == before.edited.layout.chart {
+      after.shown == before.edited
+    } else {
+      after.shown.hides_only_homeless()
+    }
+}
+
 // Works out what a gesture would do, or why it can't be done.
 pub fn Panel.preview(self, gesture: Gesture) -> Preview fails Refusal {
   claim if succeeds {
@@ -149,6 +161,13 @@ pub fn Panel.preview(self, gesture: Gesture) -> Preview fails Refusal {
     } else {
       fails
     }
+  }
+
+  claim if gesture is :switch_chart(name) {
+    succeeds == @setup.charts.any(chart => chart.name == name)
+      and if succeeds {
+        switches_as_said(self, result.after, name) and result.action is :switch_chart | :nothing
+      }
   }
 
   claim if gesture is :clear_set_aside {

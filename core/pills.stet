@@ -20,10 +20,15 @@ Pill is Shown {
 
 pub fn Pill.role(self) -> Role { @form.role() }
 
+// Whether both are one field, with one place in its hierarchy, in whatever forms.
+pub spec fn Pill.is_variant_of(self, other: Pill) -> Bool {
+  @field == other.field and @level == other.level
+}
+
 // The same field in each form that it may take, best first.
 internal fn Pill.variants(self) -> List<Pill> {
   claim result.map(variant => variant.form) == @field.allowed_forms()
-  claim every variant in result { variant.field == @field }
+  claim every variant in result { variant.is_variant_of(self) }
 
   @field.allowed_forms().map(form => Pill { field: @field, form, level: @level })
 }
