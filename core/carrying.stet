@@ -3,7 +3,7 @@
 import ./homes { seat, seat_unconverted }
 import ./layout { Layout, Placed, brings_only, keeps_pills, only_fills }
 import ./outcomes { has_role_for }
-import ./pills { Pill }
+import ./pills { Catalog, Pill }
 import ./setup { ChartType, are_unambiguous }
 
 // A layout, and the pills that are waiting for a chart type with room for them. Each of those
@@ -13,6 +13,11 @@ pub data Arrangement { layout: Layout, set_aside: List<Placed> = [] }
 // Whether the field is on show or set aside.
 pub spec fn Arrangement.knows(self, field: Str) -> Bool {
   @layout.has_field(field) or any placed in @set_aside { placed.pill.field.name == field }
+}
+
+// Whether every pill, on show or set aside, is one of the developer's fields.
+pub spec fn Arrangement.comes_from(self, catalog: Catalog) -> Bool {
+  @layout.comes_from(catalog) and every placed in @set_aside { catalog.describes(placed.pill) }
 }
 
 // Whether each field that's set aside is on show as well, or has no shelf with room for it.
@@ -47,6 +52,11 @@ pub fn Arrangement.as_chart(self, charts: [ChartType], name: Str) -> Arrangement
   }
 
   claim if result is some(carried) { name == @layout.chart or carried.hides_only_homeless() }
+  claim if result is some(carried) {
+    every catalog: Catalog {
+      if @comes_from(catalog) { carried.comes_from(catalog) }
+    }
+  }
 
   if name == @layout.chart { return self }
   var layout = Layout.empty(try charts.first_where(chart => chart.name == name))
@@ -69,6 +79,17 @@ pub fn Arrangement.as_chart(self, charts: [ChartType], name: Str) -> Arrangement
       layout.has_field(field)
         or any placed in newly_aside + still_aside { placed.pill.field.name == field }
     }
+  }
+
+  prove every catalog: Catalog {
+    if @comes_from(catalog) { halfway.comes_from(catalog) and layout.comes_from(catalog) }
+  } by {
+    prove every placed in @layout.placements() { catalog.describes(placed.pill) }
+    prove halfway.comes_from(catalog)
+  }
+
+  prove every placed in newly_aside + still_aside {
+    @layout.has_pill(placed.pill) or @set_aside.has(placed)
   }
 
   shown = layout.placements()

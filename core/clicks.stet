@@ -52,6 +52,7 @@ pub fn plan_double_click(catalog: Catalog, layout: Layout, name: Str) -> Plan fa
       and clicks_as_said(layout, result.layout, best, result.action, result.landing)
   }
 
+  claim if succeeds and layout.comes_from(catalog) { result.layout.comes_from(catalog) }
   claim succeeds == (catalog.get(name) is some(best) and can_click(layout, best))
 
   best = catalog.get(name) else fail :unknown_field(name)

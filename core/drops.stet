@@ -3,7 +3,9 @@
 import ./forms { Form }
 import ./gestures { Action, Aim, Landing, Plan, Source, Target, landing }
 import ./homes { has_no_opening, is_open, seat, seat_unconverted }
-import ./layout { Layout, Spot, keeps_pills, leaves_alone, same_shelves }
+import ./layout {
+  Layout, Spot, brings_only, invents_nothing, keeps_pills, leaves_alone, same_shelves,
+}
 import ./outcomes {
   aim_named, arrives, can_change_form, can_cross, can_take, has_levels, has_role_for,
   may_upset_order, suits, comes_of, crosses, drops_as_said, origin, rearranges, slides, gains,
@@ -37,6 +39,7 @@ pub fn plan_drop(catalog: Catalog, layout: Layout, source: Source, target: Targe
     drops_as_said(catalog, layout, result.layout, source, target, result.action, result.landing)
   }
 
+  claim if succeeds and layout.comes_from(catalog) { result.layout.comes_from(catalog) }
   claim if can_take(catalog, layout, source, target) {
     succeeds or (fails :out_of_order(_, _) and may_upset_order(catalog, layout, source, target))
   } else {
@@ -59,6 +62,7 @@ fn plan_rearrangement(layout: Layout, from: Spot, target: Target) -> Plan fails 
     result.landing is some(landed)
       and rearranges(layout, result.layout, from, target, result.action, landed)
       and keeps_pills(layout, result.layout)
+      and invents_nothing(layout, result.layout)
   } else {
     fails :out_of_order(_, _)
       and target is not :shelf(_)
@@ -85,6 +89,7 @@ fn plan_rearrangement(layout: Layout, from: Spot, target: Target) -> Plan fails 
 fn plan_move(layout: Layout, from: Spot, to: Aim) -> Plan fails Refusal {
   proved require layout.has_spot(from) and to.is_in(layout) and from.shelf != to.shelf
   claim succeeds == can_cross(layout, from, to.shelf)
+  claim if succeeds { invents_nothing(layout, result.layout) }
   claim if succeeds { same_shelves(layout, result.layout) }
   claim if succeeds { loses_only_homeless(layout, result.layout, result.landing) }
   claim if succeeds {
@@ -115,6 +120,12 @@ fn plan_arrival(layout: Layout, pill: Pill, original: Pill, to: Aim, vacated: Sp
   }
 
   claim succeeds == layout.admits(to.shelf, pill)
+  claim if succeeds {
+    every other: Pill {
+      if result.layout.has_pill(other) { other == pill or layout.has_variant_of(other) }
+    }
+  }
+
   claim if succeeds { same_shelves(layout, result.layout) }
   claim if succeeds {
     result.layout.has_pill(pill) and loses_only_homeless(layout, result.layout, result.landing)
@@ -124,9 +135,10 @@ fn plan_arrival(layout: Layout, pill: Pill, original: Pill, to: Aim, vacated: Sp
     result.landing is some(landed)
       and arrives(layout, result.layout, vacated, to, result.action, landed)
       and landed.pill == pill
-      and if pill.field == original.field { comes_of(landed, original) }
+      and if pill.is_variant_of(original) { comes_of(landed, original) }
   }
 
+  prove invents_nothing(layout, layout)
   layout.check_admits(to.shelf, pill)
   var next = layout
   var action: Action = if vacated is none { :insert } else { :move }
@@ -136,6 +148,8 @@ fn plan_arrival(layout: Layout, pill: Pill, original: Pill, to: Aim, vacated: Sp
     // A full shelf gives up its last pill, unless the drop was on another.
     index = if to.is_on_pill { to.index } else { layout.shelves[to.shelf].pills.size - 1 }
     displaced = next.lift(to.shelf, index)
+    prove layout.has_pill(displaced)
+    prove every variant in displaced.variants() { layout.has_variant_of(variant) }
     next.put(to.shelf, min(to.index, index), pill)
     action = rehome(edit next, displaced, to.shelf, vacated)
   }
@@ -157,6 +171,7 @@ fn rehome(edit layout: Layout, pill: Pill, closed: Int, vacated: Spot?) -> Actio
       and vacated is some(spot)
       and only_trades(old layout, layout, spot.shelf, closed, pill))
   claim keeps_pills(old layout, layout) and leaves_alone(old layout, layout, closed)
+  claim brings_only(old layout, layout, [pill] + pill.variants())
   claim layout.has_field(pill.field.name) or has_no_opening(layout, pill.variants(), closed)
 
   if vacated is some(spot) and layout.admits(spot.shelf, pill) {
@@ -228,6 +243,7 @@ fn aim(layout: Layout, target: Target) -> Aim fails Refusal {
 
 fn pick_up(catalog: Catalog, layout: Layout, source: Source, to: Aim) -> Dragged fails Refusal {
   proved require to.is_in(layout)
+  claim if succeeds and result is :fresh(pill, _) { catalog.describes(pill) }
 
   match source {
     :pill(name, index) => :placed(layout.find_pill(name, index))
@@ -246,12 +262,12 @@ fn pick_up_field(layout: Layout, best: Pill, to: Aim) -> Dragged {
   proved require to.is_in(layout)
   claim match result {
     :fresh(pill, original) => original == best
-      and pill.field == best.field
+      and pill.is_variant_of(best)
       and layout.rival(to.shelf, pill) is none
       and layout.shelves[to.shelf].accepts(pill) == has_role_for(layout.shelves[to.shelf], best)
       and (pill.role() == best.role() or not layout.shelves[to.shelf].accepts(best))
     :placed(from) => layout.has_spot(from)
-      and layout.pill_at(from).field == best.field
+      and layout.pill_at(from).is_variant_of(best)
       and layout.rival(to.shelf, layout.pill_at(from)) == from
       and layout.shelves[to.shelf].accepts(layout.pill_at(from))
         == has_role_for(layout.shelves[to.shelf], best)
@@ -276,7 +292,7 @@ fn first_accepted(layout: Layout, shelf: Int, pill: Pill) -> Pill {
   proved require 0 <= shelf < layout.shelves.size
   claim layout.shelves[shelf].accepts(result) == has_role_for(layout.shelves[shelf], pill)
   claim result == pill or pill.variants().has(result)
-  claim result.field == pill.field and (result == pill or not layout.shelves[shelf].accepts(pill))
+  claim result.is_variant_of(pill) and (result == pill or not layout.shelves[shelf].accepts(pill))
 
   if layout.shelves[shelf].accepts(pill) { return pill }
   variants = pill.variants()
@@ -287,7 +303,7 @@ fn in_form(pill: Pill, form: Form) -> Pill fails Refusal {
   claim succeeds == pill.field.allowed_forms().has(form)
   claim if succeeds and form == pill.form { result == pill }
   claim if succeeds {
-    result.field == pill.field
+    result.is_variant_of(pill)
       and result.form == form
       and pill.variants().has(result)
       and every variant in pill.variants() { variant.form != form or variant == result }

@@ -56,7 +56,7 @@ pub data Plan { action: Action, layout: Layout, landing: Landing? = none } where
 internal fn landing(layout: Layout, shelf: Int, pill: Pill, original: Pill) -> Landing {
   proved require 0 <= shelf < layout.shelves.size and layout.shelves[shelf].pills.has(pill)
   claim is_at(result, layout, shelf) and result.pill == pill
-  claim if pill.field == original.field { comes_of(result, original) }
+  claim if pill.is_variant_of(original) { comes_of(result, original) }
 
   Landing {
     shelf: layout.shelves[shelf].rule.name,

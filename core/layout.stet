@@ -2,7 +2,7 @@
 // claims on these two types hold whatever the rest of the package decides to do.
 
 import ./outcomes { has_levels, is_ordered_among, only_removes }
-import ./pills { Pill }
+import ./pills { Catalog, Pill }
 import ./refusals { Refusal }
 import ./setup { ChartType, ShelfRule }
 
@@ -157,7 +157,7 @@ internal fn Layout.check_admits(self, shelf: Int, pill: Pill) fails Refusal {
 // The form in which the shelf admits this pill. It's only converted if its role is wrong there.
 internal fn Layout.fit(self, shelf: Int, pill: Pill) -> Pill? {
   proved require 0 <= shelf < @shelves.size
-  claim if result is some(fitted) { @admits(shelf, fitted) and fitted.field == pill.field }
+  claim if result is some(fitted) { @admits(shelf, fitted) and fitted.is_variant_of(pill) }
   claim if result is some(fitted) { fitted == pill or not @shelves[shelf].accepts(pill) }
 
   if @shelves[shelf].accepts(pill) {
@@ -240,13 +240,13 @@ internal fn Layout.reorder(edit self, shelf: Int, pills: [Pill]) fails Refusal {
 }
 
 // Whether these are the chart type's shelves, in its order and with its rules.
-pub spec fn Layout.follows(self, chart: ChartType) -> Bool {
+internal spec fn Layout.follows(self, chart: ChartType) -> Bool {
   @chart == chart.name
     and @shelves.size == chart.shelves.size
     and every at, shelf in @shelves { shelf.rule == chart.shelves[at] }
 }
 
-pub spec fn Layout.follows_one_of(self, charts: [ChartType]) -> Bool {
+internal spec fn Layout.follows_one_of(self, charts: [ChartType]) -> Bool {
   any chart in charts { @follows(chart) }
 }
 
@@ -280,6 +280,24 @@ pub spec fn keeps_pills(before: Layout, after: Layout) -> Bool {
 pub spec fn only_fills(before: Layout, after: Layout) -> Bool {
   same_shelves(before, after)
     and every at, shelf in before.shelves { after.shelves[at].pills.size >= shelf.pills.size }
+}
+
+// Whether every pill on the shelves is one of the developer's fields.
+internal spec fn Layout.comes_from(self, catalog: Catalog) -> Bool {
+  every pill: Pill {
+    if @has_pill(pill) { catalog.describes(pill) }
+  }
+}
+
+// Whether every pill was already on the shelves, in some form.
+pub spec fn invents_nothing(before: Layout, after: Layout) -> Bool {
+  every pill: Pill {
+    if after.has_pill(pill) { before.has_variant_of(pill) }
+  }
+}
+
+internal spec fn Layout.has_variant_of(self, pill: Pill) -> Bool {
+  any other: Pill { @has_pill(other) and pill.is_variant_of(other) }
 }
 
 // Whether every pill that's new to the chart is one of these.

@@ -74,7 +74,7 @@ pub spec fn only_changes_form(
   differs_only_at(before, after, spot.shelf)
     and gains(others, after.shelves[spot.shelf], landed.pill)
     and is_at(landed, after, spot.shelf)
-    and landed.pill.field == original.field
+    and landed.pill.is_variant_of(original)
     and landed.pill.form == form
     and landed.converted_from == if form == original.form { none } else { some(original) }
 }
@@ -130,6 +130,11 @@ internal spec fn arrives(
       and (every other: Pill {
         if rest.has_pill(other) { other == pills[index] or after.has_pill(other) }
       })
+      and (every other: Pill {
+        if after.has_pill(other) {
+          rest.has_pill(other) or other == landed.pill or other.is_variant_of(pills[index])
+        }
+      })
       and (action == :replace
         or (action == :swap
           and vacated is some(spot)
@@ -156,14 +161,14 @@ internal spec fn only_trades(
       at == vacated or at == to or after.shelves[at] == shelf
     })
     and any pill in after.shelves[vacated].pills {
-      pill.field == displaced.field
+      pill.is_variant_of(displaced)
         and gains(rest.shelves[vacated].pills, after.shelves[vacated], pill)
     }
 }
 
 // Whether the landing is of the original's field, and names the original just if its role changed.
 pub spec fn comes_of(landed: Landing, original: Pill) -> Bool {
-  landed.pill.field == original.field
+  landed.pill.is_variant_of(original)
     and landed.converted_from
       == if landed.pill.form.role() == original.form.role() { none } else { some(original) }
 }
@@ -258,11 +263,11 @@ pub spec fn drops_as_said(
   is_what_was_dragged = match source {
     :pill(_, _) => from is not none
     :field_as(name, form) => catalog.get(name) is some(best)
-      and landed.pill.field == best.field
+      and landed.pill.is_variant_of(best)
       and landed.pill.form == form
       and landed.converted_from is none
     :field(name) => catalog.get(name) is some(best)
-      and landed.pill.field == best.field
+      and landed.pill.is_variant_of(best)
       and (from is not none or comes_of(landed, best))
       and (landed.converted_from is none
         or not before.shelves[to.shelf].rule.accepts.has(best.form.role()))
@@ -319,7 +324,7 @@ pub spec fn may_upset_order(
   shelf = layout.shelves[to.shelf]
   target is not :shelf(_) and has_levels(shelf.pills) and match source {
     :field(name) => catalog.get(name) is some(best)
-      and any pill in shelf.pills { pill.field == best.field }
+      and any pill in shelf.pills { pill.is_variant_of(best) }
     :field_as(_, _) => false
     :pill(name, _) => name == shelf.rule.name
   }

@@ -23,9 +23,10 @@ Setup is Equal
 
 // Copies share the developer's description, so it's cheap to keep old panels for undo.
 pub type Panel { setup: Frozen<Setup>, edited: Arrangement, shown: Arrangement }
-  // The shelves are those that the developer described for the chart type, and no gesture changes
-  // that description.
+  // The shelves are those that the developer described for the chart type, the pills are the
+  // developer's fields, and no gesture changes that description.
   claim @edited.layout.follows_one_of(@setup.charts) and @shown.layout.follows_one_of(@setup.charts)
+  claim @edited.comes_from(@setup.catalog) and @shown.comes_from(@setup.catalog)
   claim every method { @setup == old @setup }
   // Every chart type is a view of the arrangement as it was last edited. Switching leaves that
   // alone, which is why switching back restores everything.
@@ -67,7 +68,9 @@ pub fn Preview.changes(self) -> List<Change> {
 pub fn Panel.new(fields: [Field], hierarchies: [List<Text>], charts: [ChartType]) -> Panel
     fails SetupError {
   claim if succeeds {
-    result.setup.charts == charts and result.layout().follows(charts[0])
+    result.setup.charts == charts
+      and result.layout().follows(charts[0])
+      and result.setup.catalog.lists_just(fields)
   }
 
   catalog = Catalog(fields, hierarchies)
@@ -196,13 +199,13 @@ pub fn Panel.preview(self, gesture: Gesture) -> Preview fails Refusal {
 }
 
 fn Panel.preview_plan(self, plan: Plan) -> Preview {
-  proved require same_shelves(@layout(), plan.layout)
+  proved require same_shelves(@layout(), plan.layout) and plan.layout.comes_from(@setup.catalog)
 
   @preview_edit(plan.action, @shown.with_layout(plan.layout), plan.landing)
 }
 
 fn Panel.preview_edit(self, action: Action, edited: Arrangement, landing: Landing?) -> Preview {
-  proved require same_shelves(@layout(), edited.layout)
+  proved require same_shelves(@layout(), edited.layout) and edited.comes_from(@setup.catalog)
 
   // A drag that ends where it began isn't an edit, so other chart types keep their arrangements.
   if edited == @shown {

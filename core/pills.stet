@@ -21,7 +21,7 @@ Pill is Shown {
 pub fn Pill.role(self) -> Role { @form.role() }
 
 // Whether both are one field, with one place in its hierarchy, in whatever forms.
-pub spec fn Pill.is_variant_of(self, other: Pill) -> Bool {
+internal spec fn Pill.is_variant_of(self, other: Pill) -> Bool {
   @field == other.field and @level == other.level
 }
 
@@ -64,12 +64,11 @@ Catalog is Equal
 
 // Each hierarchy lists the names of its fields, from coarse to fine.
 pub fn Catalog.new(fields: [Field], hierarchies: [List<Text>]) -> Catalog fails SetupError {
-  claim if succeeds {
-    every field in fields { result.get(field.name) is some(pill) and pill.field == field }
-  }
+  claim if succeeds { result.lists_just(fields) }
 
   var pills = Map<Text, Pill>()
   for at, field in fields {
+    invariant every _, kept in pills { is_best_of(kept, fields) }
     invariant every done in fields[..at] {
       pills.get(done.name) is some(kept) and kept.field == done
     }
@@ -80,9 +79,11 @@ pub fn Catalog.new(fields: [Field], hierarchies: [List<Text>]) -> Catalog fails 
 
   var levels = Set<Text>()
   for hierarchy in hierarchies {
+    invariant every _, kept in pills { is_best_of(kept, fields) }
     invariant every field in fields { pills.get(field.name) is some(kept) and kept.field == field }
 
     for depth, name in hierarchy {
+      invariant every _, kept in pills { is_best_of(kept, fields) }
       invariant every field in fields {
         pills.get(field.name) is some(kept) and kept.field == field
       }
@@ -105,6 +106,21 @@ fn best_pill(field: Field) -> Pill fails SetupError {
 
   best = forms.first() else fail :field_has_no_forms(field.name)
   Pill { field, form: best, level: Level { top: field.name, depth: 0 } }
+}
+
+// Whether the pill is one of this catalog's fields, in some form.
+pub spec fn Catalog.describes(self, pill: Pill) -> Bool {
+  @get(pill.field.name) is some(best) and pill.is_variant_of(best)
+}
+
+// Whether it has each of these fields in its best form, and no others.
+pub spec fn Catalog.lists_just(self, fields: [Field]) -> Bool {
+  (every field in fields { @get(field.name) is some(pill) and pill.field == field })
+    and every _, pill in @pills { is_best_of(pill, fields) }
+}
+
+spec fn is_best_of(pill: Pill, fields: [Field]) -> Bool {
+  fields.has(pill.field) and pill.field.allowed_forms().first() == pill.form
 }
 
 pub fn Catalog.get(self, name: Str) -> read Pill? {

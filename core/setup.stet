@@ -29,7 +29,7 @@ pub data ShelfRule {
 // When several shelves would do equally well for a field, it goes to the first.
 pub data ChartType { name: Text, shelves: List<ShelfRule> }
 
-pub spec fn ChartType.has_distinct_shelves(self) -> Bool {
+internal spec fn ChartType.has_distinct_shelves(self) -> Bool {
   every later in 0..@shelves.size {
     every earlier in 0..later { @shelves[earlier].name != @shelves[later].name }
   }
