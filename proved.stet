@@ -23,3 +23,18 @@ pub fn switch_and_return(edit panel: Panel, charts: [Text]) {
 
   panel.perform(:switch_chart(start))
 }
+
+// Once a switch is accepted, the panel is of that chart type, and no field has come or gone.
+pub fn switch_keeps_fields(edit panel: Panel, chart: Text) {
+  claim if succeeds {
+    panel.layout().chart == chart
+      and every field: Text { mentions(panel, field) == mentions(old panel, field) }
+  }
+
+  panel.perform(:switch_chart(chart))
+}
+
+spec fn mentions(panel: Panel, field: Str) -> Bool {
+  panel.layout().has_field(field)
+    or any placed in panel.set_aside() { placed.pill.field.name == field }
+}

@@ -7,9 +7,9 @@ import ./layout {
   Layout, Spot, brings_only, invents_nothing, keeps_pills, leaves_alone, same_shelves,
 }
 import ./outcomes {
-  aim_named, arrives, can_change_form, can_cross, can_take, has_levels, has_role_for,
-  may_upset_order, suits, comes_of, crosses, drops_as_said, origin, rearranges, slides, gains,
-  only_trades, only_changes_form, only_removes, spot_named, suits_once_lifted,
+  aim_named, arrives, can_change_form, can_cross, can_take, comes_of, crosses, drops_as_said, gains,
+  has_levels, has_role_for, may_upset_order, only_changes_form, only_removes, only_trades,
+  rearranges, slides, spot_named, suits, suits_once_lifted,
 }
 import ./pills { Catalog, Pill }
 import ./refusals { Refusal }

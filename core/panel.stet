@@ -8,11 +8,11 @@ import ./drops { loses_only_homeless, plan_drop, plan_form_change, plan_removal 
 import ./gestures { Action, Gesture, Landing, Plan }
 import ./layout { Layout, Placed, same_shelves }
 import ./outcomes {
-  can_change_form, can_take, clicks_as_said, may_upset_order, drops_as_said, only_changes_form,
+  can_change_form, can_take, clicks_as_said, drops_as_said, may_upset_order, only_changes_form,
   only_removes, spot_named,
 }
 import ./pills { Catalog }
-import ./query { Query, query_for }
+import ./query { Query, asks_for, query_for }
 import ./refusals { Refusal }
 import ./setup { ChartType, Field, SetupError, are_unambiguous, check_chart_types }
 
@@ -54,7 +54,11 @@ pub fn Preview.layout(self) -> read Layout { @after.shown.layout }
 pub fn Preview.set_aside(self) -> [Placed] { @after.shown.set_aside }
 
 // The data that would be needed afterward, so that a caller can fetch it ahead.
-pub fn Preview.query(self) -> Query { @after.query() }
+pub fn Preview.query(self) -> Query {
+  claim asks_for(result, @layout())
+
+  @after.query()
+}
 
 // Every pill that would arrive on a shelf, leave one or change its form.
 pub fn Preview.changes(self) -> List<Change> {
@@ -87,7 +91,11 @@ pub fn Panel.layout(self) -> read Layout { @shown.layout }
 pub fn Panel.set_aside(self) -> [Placed] { @shown.set_aside }
 
 // The data that's needed to draw the shelves.
-pub fn Panel.query(self) -> Query { query_for(@layout()) }
+pub fn Panel.query(self) -> Query {
+  claim asks_for(result, @layout())
+
+  query_for(@layout())
+}
 
 // Whether the panel reached the chart type with the same fields, and shows all that it has room
 // for. The chart type that was last edited comes back just as it was left.
@@ -226,7 +234,7 @@ fn Panel.preview_switch(self, name: Str) -> Preview fails Refusal {
 pub fn Panel.apply(edit self, preview: Preview) fails Refusal {
   claim fails == (old self != preview.before)
   claim if succeeds {
-    @layout() == preview.layout() and @set_aside() == preview.set_aside()
+    self == preview.after and @layout() == preview.layout() and @set_aside() == preview.set_aside()
   }
 
   claim if fails { identical(self, old self) }
@@ -237,6 +245,12 @@ pub fn Panel.apply(edit self, preview: Preview) fails Refusal {
 
 // Previews a gesture and applies it, for one that nobody hovers over first.
 pub fn Panel.perform(edit self, gesture: Gesture) fails Refusal {
+  claim if (old self).preview(gesture) returns preview {
+    succeeds and self == preview.after
+  } else {
+    fails
+  }
+
   claim if fails { identical(self, old self) }
 
   @apply(@preview(gesture))

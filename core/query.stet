@@ -27,15 +27,17 @@ Query is Shown {
   }
 }
 
+// Whether the query asks for everything on the shelves, once each, and for nothing else.
+pub spec fn asks_for(query: Query, layout: Layout) -> Bool {
+  covers(query.groups, layout.placements().filter(placed => placed.pill.form is not :summary(_)))
+    and covers(
+      query.measures,
+      layout.placements().filter(placed => placed.pill.form is :summary(_)),
+    )
+}
+
 pub fn query_for(layout: Layout) -> Query {
-  claim covers(
-    result.groups,
-    layout.placements().filter(placed => placed.pill.form is not :summary(_)),
-  )
-  claim covers(
-    result.measures,
-    layout.placements().filter(placed => placed.pill.form is :summary(_)),
-  )
+  claim asks_for(result, layout)
 
   placements = layout.placements()
   Query {
