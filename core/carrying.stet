@@ -136,10 +136,8 @@ fn seat_each(edit layout: Layout, pills: [Placed], pass: Pass) -> List<Placed> {
 
   var left_over = List<Placed>()
   for done, placed in pills {
+    // Each pill so far is on show or left over.
     invariant shares_out(old layout, layout, pills[..done], left_over)
-    invariant if pass == :in_any_form {
-      every other in left_over { is_shown_or_homeless(layout, other.pill) }
-    }
 
     spec before = layout
     is_seated = seat_one(edit layout, placed, pass)

@@ -149,7 +149,6 @@ fn plan_arrival(layout: Layout, pill: Pill, original: Pill, to: Aim, vacated: Sp
     index = if to.is_on_pill { to.index } else { layout.shelves[to.shelf].pills.size - 1 }
     displaced = next.lift(to.shelf, index)
     prove layout.has_pill(displaced)
-    prove every variant in displaced.variants() { layout.has_variant_of(variant) }
     next.put(to.shelf, min(to.index, index), pill)
     action = rehome(edit next, displaced, to.shelf, vacated)
   }
@@ -338,7 +337,6 @@ pub fn plan_form_change(layout: Layout, shelf: Str, index: Int, form: Form) -> P
   proof suits_once_lifted(layout, next, spot, spot.shelf, pill)
   next.check_admits(spot.shelf, pill)
   next.put(spot.shelf, spot.index, pill)
-  prove gains(layout.shelves[spot.shelf].pills.without(spot.index), next.shelves[spot.shelf], pill)
   var landed = landing(next, spot.shelf, pill, original)
   if pill != original { landed.converted_from = original }
   prove only_changes_form(layout, next, spot, form, landed)

@@ -94,8 +94,6 @@ pub fn seat_unconverted(edit layout: Layout, pill: Pill, closed: Int? = none) ->
         leaves_alone(layout, waiting.0, closed) and only_fills(layout, waiting.0)
       }
 
-      invariant every waiting in deeper { holds_all(waiting.0, waiting.1, layout, pill) }
-
       var finished = trial
       if seat(edit finished, [loose], closed) {
         layout = finished

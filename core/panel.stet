@@ -101,6 +101,7 @@ pub fn Panel.query(self) -> Query {
 // for. The chart type that was last edited comes back just as it was left.
 spec fn switches_as_said(before: Panel, after: Panel, name: Str) -> Bool {
   after.layout().chart == name
+    and after.edited == before.edited
     and (every field: Text { after.shown.knows(field) == before.shown.knows(field) })
     and if name == before.edited.layout.chart {
       after.shown == before.edited

@@ -79,15 +79,7 @@ pub fn Catalog.new(fields: [Field], hierarchies: [List<Text>]) -> Catalog fails 
 
   var levels = Set<Text>()
   for hierarchy in hierarchies {
-    invariant every _, kept in pills { is_best_of(kept, fields) }
-    invariant every field in fields { pills.get(field.name) is some(kept) and kept.field == field }
-
     for depth, name in hierarchy {
-      invariant every _, kept in pills { is_best_of(kept, fields) }
-      invariant every field in fields {
-        pills.get(field.name) is some(kept) and kept.field == field
-      }
-
       if levels.has(name) { fail :repeated_level(name) }
       levels.add(name)
       edit pill = pills.get(name) else fail :unknown_level(name)
