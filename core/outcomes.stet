@@ -74,6 +74,7 @@ pub spec fn only_changes_form(
   differs_only_at(before, after, spot.shelf)
     and gains(others, after.shelves[spot.shelf], landed.pill)
     and is_at(landed, after, spot.shelf)
+    and (landed.index == spot.index or is_ordered_among(landed.pill, others))
     and landed.pill.is_variant_of(original)
     and landed.pill.form == form
     and landed.converted_from == if form == original.form { none } else { some(original) }
