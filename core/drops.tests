@@ -75,6 +75,8 @@ test "names and positions that don't exist are refused" {
   expect outcome(panel, :drop(:field("town"), :shelf("rows"))) == "There's no field named town."
   expect outcome(panel, :drop(:field("city"), :shelf("size")))
     == "This chart has no shelf named size."
+  expect outcome(panel, :drop(:field_as("town", :each_value), :shelf("rows")))
+    == "There's no field named town."
   expect outcome(panel, :remove("rows", 1)) == "There's no position 1 on rows."
   expect panel.preview(
     :drop(:field("city"), :gap("rows", each(-1, 2, Int.max_value())))

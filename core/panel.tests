@@ -14,6 +14,7 @@ test "a preview is refused once the shelves have changed" {
   panel.perform(:drop(:field("city"), :shelf("rows")))
   expect panel.apply(preview) fails :stale_preview
   expect picture(panel.layout()) == "rows: city"
+  expect "{Refusal.stale_preview}" == "The shelves have changed since that preview was made."
 }
 
 test "a preview is refused by a panel with other fields" {

@@ -1,0 +1,13 @@
+fn wording(mistake: SetupError) -> Text { "{mistake}" }
+
+test wording {
+  :repeated_field("city")                  => "two fields are named city"
+  :field_has_no_forms("city")              => "the field city has no forms"
+  :unsuitable_form("city", :summary(:sum)) => "Sum of city doesn't suit that kind of field"
+  :unknown_level("town")                   => "a hierarchy names town, which isn't a field"
+  :repeated_level("city")                  => "the hierarchies name city more than once"
+  :no_chart_types                          => "there has to be at least one chart type"
+  :repeated_chart_type("pie")              => "two chart types are named pie"
+  :repeated_shelf("pie", "size")           => "pie has two shelves named size"
+  :shelf_accepts_nothing("pie", "size")    => "the shelf size of pie accepts nothing"
+}
