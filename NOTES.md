@@ -12,6 +12,11 @@
 4. A field that I double-click goes to a free suitable shelf, if there is one, and nothing else moves.
 5. No field leaves a shelf without the preview saying so, and a field that's pushed out is only lost if no other shelf has room for it.
 6. The query asks for everything on the shelves, once each, and for nothing else.
+7. A drop that its shelf can take is accepted, unless it would upset a hierarchy's order. It lands on that shelf, and the preview's action and landing are true of the result.
+8. A panel's shelves and fields are those that the developer described.
+9. A switch reaches the chart type that I asked for, and each of my fields is then shown or set aside.
+10. Removing a pill, or changing its form, leaves the other pills alone.
+11. No gesture makes the package panic or loop forever.
 
 ## Other rules
 Dropping

@@ -72,13 +72,42 @@ By default a category is counted when a measure is needed, a date starts as its 
 NOTES.md has the finer rules, such as which home a displaced pill prefers.
 
 ## What's proved
-- Applying a preview gives exactly the shelves that it showed. It's never refused while the panel is unchanged, and a refusal changes nothing.
-- A preview's changes name every pill that leaves a shelf or arrives on one, and no others.
+`Panel.preview` in core/panel.stet has most of these claims, and core/outcomes.stet defines their terms.
+
+**Safety**
+- No call panics or loops forever, whatever description or gesture it's given. That says nothing about time or memory.
+- A panel's shelves are those that you described for its chart type, and every pill is one of your fields.
 - No shelf exceeds its capacity, or holds a role that it doesn't accept or a form that its field doesn't allow. No pill is twice on one shelf, or on two axes.
-- After switching through any chart types, switching back restores the whole panel.
-- If a shelf has room for a double-clicked field, in a form that it accepts and that wouldn't be a duplicate, the field is added and nothing else moves.
-- A drop or a double-click takes a field off the chart only if no shelf has room for it in such a form, apart from the shelf that took the drop.
+
+**Previews**
+- Applying a preview gives exactly the shelves that it showed. It's never refused while the panel is unchanged, and a refusal changes nothing. `perform` does the same as previewing and applying.
+- A preview's changes name every pill that leaves a shelf or arrives on one, and no others. Its action is `:nothing` just when the panel would stay as it is.
 - The query has one column for each distinct pill on the shelves, and no others.
 
+**Drops and double-clicks**
+- A drop is accepted if its source and target exist and the shelf can take what's dragged, and is refused otherwise. The one exception is a drag within a shelf that holds two levels of a hierarchy, which may be refused as out of order.
+- What was dragged lands on the shelf that it was aimed at. It takes the position that it was aimed at too, unless that shelf holds another level of its hierarchy. A drop changes its role only if the shelf doesn't accept that role.
+- The `landing` gives the pill's real shelf and position, and has a `converted_from` just when its role changed.
+- The `action` is true of the shelves. An insert adds one pill and a move moves one, and nothing else changes. A reorder only changes the order of one shelf. A swap only changes the places, and perhaps the forms, of two pills. A replace takes one pill off the target shelf, and every other pill stays on the chart.
+- A pill is only pushed out if the drop was on it, or if it's the last on a full shelf. Its field leaves the chart only if no other shelf has room for it, in a form that the shelf accepts and that wouldn't be a duplicate.
+- If a shelf has room for a double-clicked field in such a form, the field is added and nothing else moves. If none has, it's accepted just when the field isn't on the chart and some shelf accepts one of its forms.
+
+**Other edits**
+- Removing a pill, or changing its form, leaves every other pill on its shelf and in its order. A removal is accepted just when the pill exists, and a change of form just when the field allows the form and the shelf can take it.
+- A pill that's set aside keeps waiting through an edit, unless that brings its field onto the chart, takes it off or is `:clear_set_aside`.
+
+**Switching chart type**
+- A switch to any of your chart types is accepted, and reaches it. Every field that was shown or set aside still is, and no other appears.
+- The chart type that was last edited comes back as it was left. Any other hides a field only if none of its shelves has room for it in any form.
+- After switching through any chart types, switching back restores the whole panel.
+
 ## What's only tested
-Which shelf, position and form are chosen; which levels count as coarser; a preview's `action` and `landing`, and which departure it pairs with which arrival; that a switch reaches the chart type that was asked for, and forgets no field; reopening a saved report; a query's titles and shelf names; and all wording. Besides examples, the tests play random sessions on random chart types, and compare the search for room with brute force. Positions that a caller passes are checked and refused. The package's own indexes are checked at run time, and it isn't proved that they never fail or that the search for room ends.
+- **The choice among allowed outcomes:** which form a conversion takes, which shelf a double-clicked, displaced or carried pill goes to, and which pills are set aside. A switch's proofs are about fields, so that it keeps each form of a field is only tested.
+- **Moving other pills over.** It's proved to lose none of them, but not to find room whenever that's possible. Nor is it proved that a drop which could be a swap isn't a replace.
+- **Hierarchies:** which levels count as coarser, just where a level lands among its own, and which drags are out of order. In a reorder, that the other pills keep their order.
+- **What's said:** which reason a refusal gives, which departure `changes()` pairs with which arrival, a query's titles and shelf names, and all wording.
+- **Setting up:** that a valid description is accepted, and reopening a saved report.
+
+Besides examples, the tests play random sessions with up to 12 fields, three hierarchies, four chart types and capacities up to 6 or none. They check the rules after each gesture, and compare each result with a plain model of the whole panel (tests/model.tests). The search for room is also compared with brute force.
+
+Names and positions that a caller passes are checked at run time, and refused. Some of the package's own indexes are still tested as it runs, though they're proved never to fail. Stet doesn't carry those proofs into an importer's `must not panic`, so use `must only panic explicitly` in the code that calls this package.
