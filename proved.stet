@@ -1,7 +1,7 @@
 // Laws about several calls, each as a function that makes them. Users can't import this file.
 
 import ./core/gestures { Gesture }
-import ./core/panel { Panel }
+import ./core/panel { Panel, is_view_of }
 
 // A preview that's applied straight away is never refused, and gives the shelves that it showed.
 pub fn drop_matches_preview(edit panel: Panel, gesture: Gesture) -> Bool {
@@ -18,6 +18,9 @@ pub fn switch_and_return(edit panel: Panel, charts: [Text]) {
 
   start = copy panel.layout().chart
   for chart in charts {
+    // Switching never touches what the panel's views are worked out from.
+    invariant is_view_of(panel, old panel)
+
     panel.perform(:switch_chart(chart)) catch _ {}
   }
 

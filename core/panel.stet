@@ -97,11 +97,16 @@ pub fn Panel.query(self) -> Query {
   query_for(@layout())
 }
 
+// Whether both have one description and one last edit, whichever chart type each shows.
+pub spec fn is_view_of(panel: Panel, other: Panel) -> Bool {
+  panel.setup == other.setup and panel.edited == other.edited
+}
+
 // Whether the panel reached the chart type with the same fields, and shows all that it has room
 // for. The chart type that was last edited comes back just as it was left.
 spec fn switches_as_said(before: Panel, after: Panel, name: Str) -> Bool {
   after.layout().chart == name
-    and after.edited == before.edited
+    and is_view_of(after, before)
     and (every field: Text { after.shown.knows(field) == before.shown.knows(field) })
     and if name == before.edited.layout.chart {
       after.shown == before.edited
