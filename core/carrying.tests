@@ -86,3 +86,24 @@ test "switching to the same chart type does nothing, and an unknown one is refus
   expect full_pivot().preview(:switch_chart("pivot")).action == :nothing
   expect outcome(full_pivot(), :switch_chart("radar")) == "There's no chart type named radar."
 }
+
+test "a pill that's put back on its shelf stops waiting, and is later set aside just once" {
+  var panel = full_pivot()
+  panel.perform(:drop(:field("ordered"), :shelf("columns")))
+  panel.perform(:switch_chart("line"))
+  expect waiting(panel) == "segment, Quarter of ordered, Sum of profit"
+  panel.perform(:change_form("columns", 0, :period(:quarter)))
+  expect waiting(panel) == "segment, Sum of profit"
+  panel.perform(:switch_chart("pie"))
+  expect waiting(panel) == "Quarter of ordered, segment, Sum of profit"
+}
+
+test "a pill that's put back on its shelf, and then removed, stays removed" {
+  var panel = arranged("bar", [("ordered", "columns"), ("ordered", "columns"), ("ordered", "rows")])
+  panel.perform(:drop(:field("region"), :shelf("color")))
+  panel.perform(:switch_chart("line"))
+  panel.perform(:drop(:field_as("ordered", :period(:quarter)), :shelf("columns")))
+  panel.perform(:remove("columns", 0))
+  panel.perform(:switch_chart("bar"))
+  expect picture(panel.layout()) == "rows: Count of ordered | color: region"
+}
