@@ -1,14 +1,21 @@
 // Carries an arrangement over to another chart type.
 
 import ./homes { seat, seat_unconverted }
-import ./layout { Layout, Placed, brings_only, keeps_pills, only_fills }
+import ./layout { Layout, Placed, brings_only, has_no_repeats, keeps_pills, only_fills }
 import ./outcomes { has_role_for }
 import ./pills { Catalog, Pill }
 import ./setup { ChartType, are_unambiguous }
 
 // A layout, and the pills that are waiting for a chart type with room for them. Each of those
 // remembers the shelf that it was last on.
-pub data Arrangement { layout: Layout, set_aside: List<Placed> = [] }
+pub type Arrangement { pub readonly layout: Layout, pub readonly set_aside: List<Placed> }
+  // No pill waits for a shelf that it's already on, or waits twice for one shelf.
+  claim every placed in @set_aside { not @layout.placements().has(placed) }
+  claim has_no_repeats(@set_aside)
+
+Arrangement is Equal
+
+pub fn Arrangement.new(layout: Layout) -> Arrangement { Arrangement { layout, set_aside: [] } }
 
 // Whether the field is on show or set aside.
 pub spec fn Arrangement.knows(self, field: Str) -> Bool {

@@ -65,6 +65,12 @@ internal fn Layout.empty(chart: ChartType) -> Layout {
 // A pill, and the name of its shelf.
 pub data Placed { shelf: Text, pill: Pill }
 
+pub spec fn has_no_repeats(placements: [Placed]) -> Bool {
+  every later in 0..placements.size {
+    every earlier in 0..later { placements[earlier] != placements[later] }
+  }
+}
+
 // Every pill on the shelves, in order.
 pub fn Layout.placements(self) -> List<Placed> {
   claim every shelf in @shelves {

@@ -80,7 +80,7 @@ pub fn Panel.new(fields: [Field], hierarchies: [List<Text>], charts: [ChartType]
   catalog = Catalog(fields, hierarchies)
   check_chart_types(charts)
   first = charts.first() else fail :no_chart_types
-  empty = Arrangement { layout: Layout.empty(first) }
+  empty = Arrangement(Layout.empty(first))
   Panel { setup: Frozen.of(Setup { catalog, charts }), edited: empty, shown: empty }
 }
 
@@ -208,7 +208,7 @@ pub fn Panel.preview(self, gesture: Gesture) -> Preview fails Refusal {
     :remove(shelf, index) => @preview_plan(plan_removal(layout, shelf, index))
     :change_form(shelf, index, form) => @preview_plan(plan_form_change(layout, shelf, index, form))
     :switch_chart(name) => @preview_switch(name)
-    :clear_set_aside => @preview_edit(:remove, Arrangement { layout }, none)
+    :clear_set_aside => @preview_edit(:remove, Arrangement(layout), none)
   }
 }
 

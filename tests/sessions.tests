@@ -50,6 +50,12 @@ fn check_shelves(world: World, layout: Layout) {
   }
 }
 
+// A pill's place on a shelf is either taken or waited for, and never counted twice.
+fn check_set_aside(panel: Panel) {
+  known = panel.layout().placements() + panel.set_aside()
+  expect known.all(placed => known.count(other => other == placed) == 1)
+}
+
 // Everything that the preview said has to be true of the panel that came of it.
 fn check_preview(before: Panel, preview: Preview, after: Panel) {
   expect after.layout() == preview.layout() and after.query() == preview.query()
@@ -99,6 +105,7 @@ fn check_switches(world: World, panel: Panel) {
     var other = panel
     other.perform(:switch_chart(chart.name))
     check_shelves(world, other.layout())
+    check_set_aside(other)
     shown = field_names(other.layout().placements())
     expect other.layout().chart == chart.name
       and shown.union(field_names(other.set_aside())) == known
