@@ -78,6 +78,7 @@ NOTES.md has the finer rules, such as which home a displaced pill prefers.
 - No call panics or loops forever, whatever description or gesture it's given. That says nothing about time or memory.
 - A panel's shelves are those that you described for its chart type, and every pill is one of your fields.
 - No shelf exceeds its capacity, or holds a role that it doesn't accept or a form that its field doesn't allow. No pill is twice on one shelf, or on two axes.
+- No pill is listed as set aside from a shelf that it's on, or listed twice for one shelf.
 
 **Previews**
 - Applying a preview gives exactly the shelves that it showed. It's never refused while the panel is unchanged, and a refusal changes nothing. `perform` does the same as previewing and applying.
@@ -94,7 +95,7 @@ NOTES.md has the finer rules, such as which home a displaced pill prefers.
 
 **Other edits**
 - Removing a pill, or changing its form, leaves every other pill on its shelf and in its order. A removal is accepted just when the pill exists, and a change of form just when the field allows the form and the shelf can take it.
-- A pill that's set aside keeps waiting through an edit, unless that brings its field onto the chart, takes it off or is `:clear_set_aside`.
+- A pill that's set aside keeps waiting through an edit, unless that puts it back on its shelf, brings its field onto the chart, takes its field off or is `:clear_set_aside`.
 
 **Switching chart type**
 - A switch to any of your chart types is accepted, and reaches it. Every field that was shown or set aside still is, and no other appears.

@@ -99,6 +99,7 @@ pub fn Arrangement.as_chart(self, charts: [ChartType], name: Str) -> Arrangement
     @layout.has_pill(placed.pill) or @set_aside.has(placed)
   }
 
+  prove has_no_repeats(newly_aside + still_aside)
   shown = layout.placements()
   Arrangement {
     layout,
@@ -122,6 +123,7 @@ spec fn shares_out(before: Layout, after: Layout, pills: [Placed], left_over: [P
 fn settle(edit layout: Layout, pills: [Placed]) -> List<Placed> {
   claim shares_out(old layout, layout, pills, result)
   claim every placed in result { is_shown_or_homeless(layout, placed.pill) }
+  claim if has_no_repeats(pills) { has_no_repeats(result) }
 
   moving = seat_each(edit layout, pills, :on_same_shelf)
   converting = seat_each(edit layout, moving, :unconverted)
@@ -133,6 +135,7 @@ type Pass = on_same_shelf | unconverted | in_any_form
 // Returns the pills that this pass found no place for.
 fn seat_each(edit layout: Layout, pills: [Placed], pass: Pass) -> List<Placed> {
   claim shares_out(old layout, layout, pills, result)
+  claim if has_no_repeats(pills) { has_no_repeats(result) }
   claim every field: Text {
     if (old layout).has_field(field) { layout.has_field(field) }
   }
@@ -145,6 +148,7 @@ fn seat_each(edit layout: Layout, pills: [Placed], pass: Pass) -> List<Placed> {
   for done, placed in pills {
     // Each pill so far is on show or left over.
     invariant shares_out(old layout, layout, pills[..done], left_over)
+    invariant if has_no_repeats(pills) { has_no_repeats(left_over) }
 
     spec before = layout
     is_seated = seat_one(edit layout, placed, pass)
@@ -199,12 +203,15 @@ fn keep_shelf(edit layout: Layout, placed: Placed) -> Bool {
 }
 
 // The arrangement after an edit. Once a person adds a field, or takes it off the chart, they've
-// said what they want of it, so its pills that were set aside won't come back.
+// said what they want of it, so its pills that were set aside won't come back. A pill that they put
+// back on its own shelf has nothing left to wait for.
 pub fn Arrangement.with_layout(self, layout: Layout) -> Arrangement {
   claim result.layout == layout
 
+  shown = layout.placements()
   set_aside = @set_aside.filter(placed => {
     layout.has_field(placed.pill.field.name) == @layout.has_field(placed.pill.field.name)
+      and not shown.has(placed)
   })
 
   Arrangement { layout, set_aside }

@@ -314,7 +314,10 @@ fn in_form(pill: Pill, form: Form) -> Pill fails Refusal {
 
 pub fn plan_removal(layout: Layout, shelf: Str, index: Int) -> Plan fails Refusal {
   claim if spot_named(layout, shelf, index) is some(spot) {
-    succeeds and only_removes(layout, result.layout, spot)
+    succeeds
+      and only_removes(layout, result.layout, spot)
+      and result.action == :remove
+      and result.layout != layout
   } else {
     fails
   }

@@ -73,6 +73,7 @@ pub spec fn has_no_repeats(placements: [Placed]) -> Bool {
 
 // Every pill on the shelves, in order.
 pub fn Layout.placements(self) -> List<Placed> {
+  claim has_no_repeats(result)
   claim every shelf in @shelves {
     every pill in shelf.pills { result.has(Placed { shelf: shelf.rule.name, pill }) }
   }

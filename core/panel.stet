@@ -191,11 +191,13 @@ pub fn Panel.preview(self, gesture: Gesture) -> Preview fails Refusal {
     succeeds and result.layout() == @layout() and result.set_aside().is_empty()
   }
 
-  // A pill that's set aside keeps waiting, unless its field comes onto the chart or leaves it.
+  // A pill that's set aside keeps waiting, unless it's put back on its shelf, or its field comes
+  // onto the chart or leaves it.
   claim if succeeds and gesture is not :switch_chart(_) | :clear_set_aside {
     every placed: Placed {
       result.set_aside().has(placed)
         == (@set_aside().has(placed)
+          and not result.layout().placements().has(placed)
           and result.layout().has_field(placed.pill.field.name)
             == @layout().has_field(placed.pill.field.name))
     }
@@ -214,6 +216,8 @@ pub fn Panel.preview(self, gesture: Gesture) -> Preview fails Refusal {
 
 fn Panel.preview_plan(self, plan: Plan) -> Preview {
   proved require same_shelves(@layout(), plan.layout) and plan.layout.comes_from(@setup.catalog)
+  claim result.layout() == plan.layout and result.landing == plan.landing
+  claim result.action == plan.action or (result.action == :nothing and plan.layout == @layout())
 
   @preview_edit(plan.action, @shown.with_layout(plan.layout), plan.landing)
 }

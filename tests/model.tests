@@ -338,8 +338,9 @@ pub fn View.switched(self, world: World, name: Str) -> View {
   View { chart: name, board, aside: aside.filter(tag => not board.tags().has(tag)) }
 }
 
-// A pill stops waiting when an edit brings its field onto the chart, or takes it off.
+// A pill stops waiting when an edit puts it back on its shelf, brings its field onto the chart, or
+// takes that off.
 pub fn View.with_board(self, board: Board) -> View {
   aside = @aside.filter(tag => board.shows(tag.token.field) == @board.shows(tag.token.field))
-  View { chart: @chart, board, aside }
+  View { chart: @chart, board, aside: aside.filter(tag => not board.tags().has(tag)) }
 }
