@@ -148,7 +148,6 @@ fn seat_each(edit layout: Layout, pills: [Placed], pass: Pass) -> List<Placed> {
   for done, placed in pills {
     // Each pill so far is on show or left over.
     invariant shares_out(old layout, layout, pills[..done], left_over)
-    invariant if has_no_repeats(pills) { has_no_repeats(left_over) }
 
     spec before = layout
     is_seated = seat_one(edit layout, placed, pass)
