@@ -1,5 +1,6 @@
 import ./panel { Panel }
-import ./samples { arranged, outcome, picture, story }
+import ./samples { arranged, chart, fields, outcome, picture, story }
+import ./setup { ShelfRule }
 
 fn full_pivot() -> Panel {
   arranged("pivot", [
@@ -106,4 +107,42 @@ test "a pill that's put back on its shelf, and then removed, stays removed" {
   panel.perform(:remove("columns", 0))
   panel.perform(:switch_chart("bar"))
   expect picture(panel.layout()) == "rows: Count of ordered | color: region"
+}
+
+// A pivot table of one measure by region, that's been edited as a list, which takes no measures.
+fn edited_as_list(measure: Str) -> Panel {
+  items = ShelfRule { name: "rows", accepts: [:category], capacity: 2 }
+  values = ShelfRule { name: "values", accepts: [:measure] }
+  var panel = Panel(
+    fields(),
+    [],
+    [
+      chart("pivot"),
+      chart("pie"),
+      ChartType { name: "list", shelves: [items] },
+      ChartType { name: "gauge", shelves: [values] },
+    ],
+  )
+  panel.perform(:drop(:field("region"), :shelf("rows")))
+  panel.perform(:drop(:field(measure), :shelf("values")))
+  panel.perform(:switch_chart("list"))
+  panel.perform(:drop(:field("city"), :shelf("rows")))
+  panel
+}
+
+test "a pill isn't lost by being converted into one that's waiting" {
+  var panel = edited_as_list("region")
+  expect waiting(panel) == "Count of region"
+  panel.perform(:switch_chart("gauge"))
+  panel.perform(:drop(:field("revenue"), :shelf("values")))
+  panel.perform(:switch_chart("pivot"))
+  expect picture(panel.layout())
+    == "rows: region | values: Count of region, Count of city, Sum of revenue"
+}
+
+test "a waiting pill that fits as it is comes before one that has to be converted" {
+  var panel = edited_as_list("margin")
+  panel.perform(:switch_chart("pie"))
+  expect picture(panel.layout()) == "color: region | size: Average of margin"
+  expect waiting(panel) == "city"
 }
