@@ -22,6 +22,23 @@ pub spec fn Arrangement.knows(self, field: Str) -> Bool {
   @layout.has_field(field) or any placed in @set_aside { placed.pill.field.name == field }
 }
 
+// Whether the pill, in just this form, is on show or set aside.
+spec fn Arrangement.has_pill(self, pill: Pill) -> Bool {
+  @layout.has_pill(pill) or any placed in @set_aside { placed.pill == pill }
+}
+
+// Whether each pill is still on show or set aside, unless its field is shown in a new form. Turning
+// it into a pill that was already there would leave one where there had been two.
+pub spec fn keeps_or_converts(before: Arrangement, after: Arrangement) -> Bool {
+  every pill: Pill {
+    if before.has_pill(pill) and not after.has_pill(pill) {
+      any other: Pill {
+        after.layout.has_pill(other) and other.is_variant_of(pill) and not before.has_pill(other)
+      }
+    }
+  }
+}
+
 // Whether every pill, on show or set aside, is one of the developer's fields.
 pub spec fn Arrangement.comes_from(self, catalog: Catalog) -> Bool {
   @layout.comes_from(catalog) and every placed in @set_aside { catalog.describes(placed.pill) }
@@ -58,6 +75,7 @@ pub fn Arrangement.as_chart(self, charts: [ChartType], name: Str) -> Arrangement
     every field: Text { carried.knows(field) == @knows(field) }
   }
 
+  claim if result is some(carried) { keeps_or_converts(self, carried) }
   claim if result is some(carried) { name == @layout.chart or carried.hides_only_homeless() }
   claim if result is some(carried) {
     every catalog: Catalog {

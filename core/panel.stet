@@ -1,7 +1,7 @@
 // The panel's state. Every gesture is first worked out as a preview, and the only way to change
 // a panel is to apply one.
 
-import ./carrying { Arrangement }
+import ./carrying { Arrangement, keeps_or_converts }
 import ./changes { Change, accounts_for, changes_between }
 import ./clicks { can_click, has_free_shelf, only_adds, plan_double_click }
 import ./drops { loses_only_homeless, plan_drop, plan_form_change, plan_removal }
@@ -102,12 +102,13 @@ pub spec fn is_view_of(panel: Panel, other: Panel) -> Bool {
   panel.setup == other.setup and panel.edited == other.edited
 }
 
-// Whether the panel reached the chart type with the same fields, and shows all that it has room
-// for. The chart type that was last edited comes back just as it was left.
+// Whether the panel reached the chart type with the same fields, lost no pill of the last edit, and
+// shows all that it has room for. The chart type that was last edited comes back as it was left.
 spec fn switches_as_said(before: Panel, after: Panel, name: Str) -> Bool {
   after.layout().chart == name
     and is_view_of(after, before)
     and (every field: Text { after.shown.knows(field) == before.shown.knows(field) })
+    and keeps_or_converts(before.edited, after.shown)
     and if name == before.edited.layout.chart {
       after.shown == before.edited
     } else {

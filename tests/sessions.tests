@@ -26,6 +26,11 @@ fn field_names(placements: [Placed]) -> Set<Text> {
   Set.of(placements.map(placed => placed.pill.field.name))
 }
 
+// Each pill just once, however many shelves it's on.
+fn pills_of(placements: [Placed]) -> List<Token> {
+  Set.of(placements.map(placed => token(placed.pill))).keys()
+}
+
 // Labels can repeat, so this goes by the names of the fields.
 fn described(placements: [Placed]) -> List<Text> {
   placements.map(placed => "{placed.shelf} {token(placed.pill)} {placed.pill}").sorted()
@@ -123,6 +128,28 @@ fn check_hidden(world: World, edited: Panel) {
   }
 }
 
+// A switch makes a new pill for each one that goes, and never on a shelf that one of the person's
+// own, which it leaves off the chart, could have had.
+fn check_conversions(world: World, edited: Panel) {
+  own = pills_of(edited.layout().placements() + edited.set_aside())
+  for chart in world.charts {
+    preview = edited.preview(:switch_chart(chart.name))
+    shown = pills_of(preview.layout().placements())
+    hidden = pills_of(preview.set_aside()).filter(pill => not shown.has(pill))
+    gone = own.filter(pill => not shown.has(pill) and not hidden.has(pill))
+    made = shown.filter(pill => not own.has(pill))
+    for field in gone.map(pill => pill.field) {
+      expect gone.count(pill => pill.field == field) <= made.count(pill => pill.field == field)
+    }
+
+    for shelf in preview.layout().shelves {
+      if shelf.pills.any(pill => made.has(token(pill))) {
+        expect not hidden.any(pill => shelf.rule.accepts.has(role_of(pill.form)))
+      }
+    }
+  }
+}
+
 fn check_query(panel: Panel) {
   query = panel.query()
   asked = (query.groups + query.measures).flat_map(column => column.shelves.map(shelf => {
@@ -165,7 +192,10 @@ fn play(seed: u32, make_world: fn(edit Rng) -> World, gestures: Int) -> List<Tex
     check_switches(world, panel)
     check_query(panel)
     check_reopening(world, panel.layout())
-    if preview.action != :switch_chart and preview.action != :nothing { check_hidden(world, panel) }
+    if preview.action != :switch_chart and preview.action != :nothing {
+      check_hidden(world, panel)
+      check_conversions(world, panel)
+    }
 
     if has_free_shelf { expect preview.action == :insert }
     if gesture is :drop(_, target) { check_drop(world, before.layout(), preview, target) }
