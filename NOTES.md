@@ -14,7 +14,7 @@
 6. The query asks for everything on the shelves, once each, and for nothing else.
 7. A drop that its shelf can take is accepted, unless it would upset a hierarchy's order. It lands on that shelf, and the preview's action and landing are true of the result.
 8. A panel's shelves and fields are those that the developer described.
-9. A switch reaches the chart type that I asked for, and each of my fields is then shown or set aside.
+9. A switch reaches the chart type that I asked for, and each of my pills is then shown, set aside or converted into one that I didn't have.
 10. Removing a pill, or changing its form, leaves the other pills alone.
 11. No pill is listed as set aside from a shelf that it's on, or listed twice for one shelf.
 12. No gesture makes the package panic or loop forever.
@@ -43,6 +43,7 @@ Hierarchies
 Switching chart type
 - Each chart type is worked out from the arrangement as it was last edited, so passing through a small one loses nothing. A gesture that changes nothing isn't an edit.
 - Pills stay on shelves of the same name, the rest find homes as displaced pills do, and what's left is set aside. A pill that was on two shelves keeps its second place only on a shelf of the same name.
+- Pills that were already set aside take part too. Every pill that fits as it is gets its shelf before any is converted, and otherwise those on show choose first.
 - An edit makes the current chart type's conversions permanent. Pills that are set aside keep waiting, unless the edit puts them back on their shelf, brings their field onto the chart or takes it off.
 
 Queries

@@ -99,11 +99,12 @@ NOTES.md has the finer rules, such as which home a displaced pill prefers.
 
 **Switching chart type**
 - A switch to any of your chart types is accepted, and reaches it. Every field that was shown or set aside still is, and no other appears.
+- Each pill of the last edit is shown or set aside as it was, unless its field is shown in a new form instead.
 - The chart type that was last edited comes back as it was left. Any other hides a field only if none of its shelves has room for it in any form.
 - After switching through any chart types, switching back restores the whole panel.
 
 ## What's only tested
-- **The choice among allowed outcomes:** which form a conversion takes, which shelf a double-clicked, displaced or carried pill goes to, and which pills are set aside. A switch's proofs are about fields, so that it keeps each form of a field is only tested.
+- **The choice among allowed outcomes:** which form a conversion takes, which shelf a double-clicked, displaced or carried pill goes to, and which pills are set aside. That a switch converts a pill only as a last resort, and makes a new pill for each one that it converts.
 - **Moving other pills over.** It's proved to lose none of them, but not to find room whenever that's possible. Nor is it proved that a drop which could be a swap isn't a replace.
 - **Hierarchies:** which levels count as coarser, just where a level lands among its own, and which drags are out of order. In a reorder, that the other pills keep their order.
 - **What's said:** which reason a refusal gives, which departure `changes()` pairs with which arrival, a query's titles and shelf names, and all wording.

@@ -54,6 +54,19 @@ spec fn is_shown_or_homeless(layout: Layout, pill: Pill) -> Bool {
     or every shelf in layout.shelves { not (shelf.has_room() and has_role_for(shelf, pill)) }
 }
 
+// Whether the pill is on show as it is, or no shelf has room for it as it is.
+spec fn is_settled(layout: Layout, pill: Pill) -> Bool {
+  layout.has_pill(pill)
+    or every shelf in layout.shelves { not (shelf.has_room() and shelf.accepts(pill)) }
+}
+
+// Whether the pill's field is now on show in a form that there was room for.
+spec fn takes_opening(before: Layout, after: Layout, pill: Pill) -> Bool {
+  any other: Pill {
+    after.has_pill(other) and other.is_variant_of(pill) and not is_settled(before, other)
+  }
+}
+
 // Whether every pill that's new to the chart is one of these, in some form.
 spec fn draws_on(before: Layout, after: Layout, pills: [Placed]) -> Bool {
   every pill: Pill {
@@ -86,43 +99,33 @@ pub fn Arrangement.as_chart(self, charts: [ChartType], name: Str) -> Arrangement
   if name == @layout.chart { return self }
   var layout = Layout.empty(try charts.first_where(chart => chart.name == name))
 
-  // What's on show has first choice of the shelves.
-  newly_aside = settle(edit layout, @layout.placements())
-  spec halfway = layout
-  still_aside = settle(edit layout, @set_aside)
-  proof stays_shown_or_homeless(halfway, layout)
+  left_over = settle(edit layout, @layout.placements(), @set_aside)
+  spec pills = @layout.placements() + @set_aside
+  prove has_no_repeats(pills)
+  prove every pill: Pill {
+    @has_pill(pill) == any placed in pills { placed.pill == pill }
+  }
+
+  prove every field: Text {
+    @knows(field) == any placed in pills { placed.pill.field.name == field }
+  }
+
   prove every field: Text {
     if layout.has_field(field) { @knows(field) }
   }
 
-  prove every placed in newly_aside + still_aside {
-    @knows(placed.pill.field.name) and is_shown_or_homeless(layout, placed.pill)
-  }
-
-  prove every field: Text {
-    if @knows(field) {
-      layout.has_field(field)
-        or any placed in newly_aside + still_aside { placed.pill.field.name == field }
-    }
-  }
-
   prove every catalog: Catalog {
-    if @comes_from(catalog) { halfway.comes_from(catalog) and layout.comes_from(catalog) }
+    if @comes_from(catalog) {
+      layout.comes_from(catalog) and every placed in pills { catalog.describes(placed.pill) }
+    }
   } by {
-    prove every placed in @layout.placements() { catalog.describes(placed.pill) }
-    prove halfway.comes_from(catalog)
+    prove every placed in pills { catalog.describes(placed.pill) }
   }
 
-  prove every placed in newly_aside + still_aside {
-    @layout.has_pill(placed.pill) or @set_aside.has(placed)
-  }
-
-  prove has_no_repeats(newly_aside + still_aside)
   shown = layout.placements()
-  Arrangement {
-    layout,
-    set_aside: (newly_aside + still_aside).filter(placed => not shown.has(placed)),
-  }
+  set_aside = left_over.filter(placed => not shown.has(placed))
+  prove every placed in left_over { set_aside.has(placed) or layout.has_pill(placed.pill) }
+  Arrangement { layout, set_aside }
 }
 
 // Whether the shelves only gained some of these pills, and the rest are left over.
@@ -136,19 +139,55 @@ spec fn shares_out(before: Layout, after: Layout, pills: [Placed], left_over: [P
     and every placed in left_over { pills.has(placed) }
 }
 
-// Puts as many of the pills on the shelves as it can, and returns the rest. Each pass is over all
-// of them, so that one that fits as it is never loses its place to one that has to be converted.
-fn settle(edit layout: Layout, pills: [Placed]) -> List<Placed> {
+// Puts as many of the pills on the shelves as it can, and returns the rest. One that fits as it is
+// never loses its place to one that has to be converted. Otherwise those on show have first choice.
+fn settle(edit layout: Layout, shown: [Placed], waiting: [Placed]) -> List<Placed> {
+  spec pills = shown + waiting
   claim shares_out(old layout, layout, pills, result)
   claim every placed in result { is_shown_or_homeless(layout, placed.pill) }
   claim if has_no_repeats(pills) { has_no_repeats(result) }
+  claim every placed in pills {
+    layout.has_pill(placed.pill) or result.has(placed) or any other: Pill {
+      layout.has_pill(other)
+        and other.is_variant_of(placed.pill)
+        and every own in pills { own.pill != other }
+    }
+  }
+
+  from_shown = seat_as_they_are(edit layout, shown)
+  spec halfway = layout
+  from_waiting = seat_as_they_are(edit layout, waiting)
+  proof stays_settled(halfway, layout)
+  unseated = from_shown + from_waiting
+  prove shares_out(old layout, layout, pills, unseated)
+  prove if has_no_repeats(pills) { has_no_repeats(unseated) } by {
+    prove has_no_repeats(shown) and has_no_repeats(waiting)
+    prove every placed in shown { not waiting.has(placed) }
+  }
+
+  prove every placed in pills { layout.has_pill(placed.pill) or unseated.has(placed) }
+
+  // So no form that there's still room for is one of these pills.
+  prove every placed in pills { is_settled(layout, placed.pill) }
+  seat_each(edit layout, unseated, :in_any_form)
+}
+
+// Puts as many of the pills on the shelves as it can without converting any, and returns the rest.
+fn seat_as_they_are(edit layout: Layout, pills: [Placed]) -> List<Placed> {
+  claim shares_out(old layout, layout, pills, result)
+  claim every placed in pills { layout.has_pill(placed.pill) or result.has(placed) }
+  claim every placed in result { is_settled(layout, placed.pill) }
+  claim if has_no_repeats(pills) { has_no_repeats(result) }
 
   moving = seat_each(edit layout, pills, :on_same_shelf)
-  converting = seat_each(edit layout, moving, :unconverted)
-  seat_each(edit layout, converting, :in_any_form)
+  seat_each(edit layout, moving, :unconverted)
 }
 
 type Pass = on_same_shelf | unconverted | in_any_form
+
+spec fn is_seated_by(pass: Pass, before: Layout, after: Layout, pill: Pill) -> Bool {
+  if pass == :in_any_form { takes_opening(before, after, pill) } else { after.has_pill(pill) }
+}
 
 // Returns the pills that this pass found no place for.
 fn seat_each(edit layout: Layout, pills: [Placed], pass: Pass) -> List<Placed> {
@@ -156,6 +195,14 @@ fn seat_each(edit layout: Layout, pills: [Placed], pass: Pass) -> List<Placed> {
   claim if has_no_repeats(pills) { has_no_repeats(result) }
   claim every field: Text {
     if (old layout).has_field(field) { layout.has_field(field) }
+  }
+
+  claim every placed in pills {
+    result.has(placed) or is_seated_by(pass, old layout, layout, placed.pill)
+  }
+
+  claim if pass == :unconverted {
+    every placed in result { is_settled(layout, placed.pill) }
   }
 
   claim if pass == :in_any_form {
@@ -166,10 +213,14 @@ fn seat_each(edit layout: Layout, pills: [Placed], pass: Pass) -> List<Placed> {
   for done, placed in pills {
     // Each pill so far is on show or left over.
     invariant shares_out(old layout, layout, pills[..done], left_over)
+    invariant every earlier in pills[..done] {
+      left_over.has(earlier) or is_seated_by(pass, old layout, layout, earlier.pill)
+    }
 
     spec before = layout
     is_seated = seat_one(edit layout, placed, pass)
-    proof stays_shown_or_homeless(before, layout)
+    proof stays_settled(old layout, before)
+    proof stays_settled(before, layout)
     if not is_seated { left_over.push(placed) }
   }
 
@@ -185,6 +236,8 @@ fn seat_one(edit layout: Layout, placed: Placed, pass: Pass) -> Bool {
   }
 
   claim if result { layout.has_field(placed.pill.field.name) }
+  claim if result { is_seated_by(pass, old layout, layout, placed.pill) }
+  claim if pass == :unconverted { is_settled(layout, placed.pill) }
   claim if pass == :in_any_form { is_shown_or_homeless(layout, placed.pill) }
 
   pill = placed.pill
@@ -196,7 +249,7 @@ fn seat_one(edit layout: Layout, placed: Placed, pass: Pass) -> Bool {
 }
 
 // Seating more pills neither hides a field nor makes room for one.
-proof fn stays_shown_or_homeless(before: Layout, after: Layout) {
+proof fn stays_settled(before: Layout, after: Layout) {
   require only_fills(before, after) and keeps_pills(before, after)
   claim every field: Text {
     if before.has_field(field) { after.has_field(field) }
@@ -204,6 +257,10 @@ proof fn stays_shown_or_homeless(before: Layout, after: Layout) {
 
   claim every pill: Pill {
     if is_shown_or_homeless(before, pill) { is_shown_or_homeless(after, pill) }
+  }
+
+  claim every pill: Pill {
+    if is_settled(before, pill) { is_settled(after, pill) }
   }
 }
 

@@ -55,7 +55,10 @@ pub fn seat(edit layout: Layout, options: [Pill], closed: Int? = none) -> Bool {
   claim keeps_pills(old layout, layout) and leaves_alone(old layout, layout, closed)
   claim only_fills(old layout, layout) and brings_only(old layout, layout, options)
   claim if result {
-    any pill in options { layout.has_pill(pill) }
+    any pill in options {
+      layout.has_pill(pill)
+        and any shelf in 0..layout.shelves.size { is_open(old layout, shelf, pill) }
+    }
   } else {
     layout == old layout and has_no_opening(layout, options, closed)
   }
@@ -74,14 +77,20 @@ pub fn seat_unconverted(edit layout: Layout, pill: Pill, closed: Int? = none) ->
   claim if result {
     layout.has_pill(pill) and keeps_pills(old layout, layout)
   } else {
-    layout == old layout
+    layout == old layout and has_no_opening(layout, [pill], closed)
   }
 
   // This is a breadth-first search, with one more move in each round. Each trial is a layout with
   // one pill still in hand. Entering a shelf again would only push out the same pills, so each is
   // entered once, and there can't be more moves than shelves.
   var trials: List<(Layout, Pill)> = [(layout, pill)], entered = Set<Int>()
-  for _ in 0..=layout.shelves.size {
+  for moves in 0..=layout.shelves.size {
+    invariant if moves == 0 {
+      trials == [(layout, pill)]
+    } else {
+      has_no_opening(layout, [pill], closed)
+    }
+
     invariant every waiting in trials {
       leaves_alone(layout, waiting.0, closed) and only_fills(layout, waiting.0)
     }
@@ -89,7 +98,8 @@ pub fn seat_unconverted(edit layout: Layout, pill: Pill, closed: Int? = none) ->
     invariant every waiting in trials { holds_all(waiting.0, waiting.1, layout, pill) }
 
     var deeper = List<(Layout, Pill)>()
-    for (trial, loose) in trials {
+    for tried, (trial, loose) in trials {
+      invariant (moves == 0 and tried == 0) or has_no_opening(layout, [pill], closed)
       invariant every waiting in deeper {
         leaves_alone(layout, waiting.0, closed) and only_fills(layout, waiting.0)
       }

@@ -295,11 +295,11 @@ fn Board.tags(self) -> List<Tag> {
   @rows.flat_map(row => row.tokens.map(it => Tag { shelf: row.rule.name, token: it }))
 }
 
-// Pills stay on shelves of the same name, then the rest look for room as they are, and then in any
-// form. Returns those that found none.
-fn Board.settle(edit self, world: World, tags: [Tag]) -> List<Tag> {
+// In pass 0 pills stay on shelves of the same name, in pass 1 they look for room as they are, and
+// in pass 2 in any form. Returns those that found none.
+fn Board.settle(edit self, world: World, tags: [Tag], passes: [Int]) -> List<Tag> {
   var waiting = copy tags
-  for pass in 0..3 {
+  for pass in passes {
     var left = List<Tag>()
     for tag in waiting {
       it = tag.token
@@ -333,8 +333,9 @@ pub fn View.switched(self, world: World, name: Str) -> View {
   if name == @chart { return self }
   chart = world.charts.first_where(other => other.name == name) else panic("no such chart type")
   var board = Board { rows: chart.shelves.map(rule => Row { rule }) }
-  var aside = board.settle(world, @board.tags())
-  aside += board.settle(world, @aside)
+  var aside = board.settle(world, @board.tags(), [0, 1])
+  aside += board.settle(world, @aside, [0, 1])
+  aside = board.settle(world, aside, [2])
   View { chart: name, board, aside: aside.filter(tag => not board.tags().has(tag)) }
 }
 
