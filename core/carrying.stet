@@ -160,10 +160,7 @@ fn settle(edit layout: Layout, shown: [Placed], waiting: [Placed]) -> List<Place
   proof stays_settled(halfway, layout)
   unseated = from_shown + from_waiting
   prove shares_out(old layout, layout, pills, unseated)
-  prove if has_no_repeats(pills) { has_no_repeats(unseated) } by {
-    prove has_no_repeats(shown) and has_no_repeats(waiting)
-    prove every placed in shown { not waiting.has(placed) }
-  }
+  prove if has_no_repeats(pills) { has_no_repeats(unseated) }
 
   prove every placed in pills { layout.has_pill(placed.pill) or unseated.has(placed) }
 

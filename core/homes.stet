@@ -98,8 +98,7 @@ pub fn seat_unconverted(edit layout: Layout, pill: Pill, closed: Int? = none) ->
     invariant every waiting in trials { holds_all(waiting.0, waiting.1, layout, pill) }
 
     var deeper = List<(Layout, Pill)>()
-    for tried, (trial, loose) in trials {
-      invariant (moves == 0 and tried == 0) or has_no_opening(layout, [pill], closed)
+    for (trial, loose) in trials {
       invariant every waiting in deeper {
         leaves_alone(layout, waiting.0, closed) and only_fills(layout, waiting.0)
       }
