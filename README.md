@@ -52,7 +52,7 @@ A field on a shelf is a *pill*: the field in one *form*. Each form has a *role*,
 | `:summary(:count)`, `:summary(:distinct_count)` | `:measure` | any |
 | `:summary(:sum)`, and `:average`, `:median`, `:minimum`, `:maximum` | `:measure` | numbers |
 
-By default a category is counted when a measure is needed, a date starts as its year, and a number is summed, or put in 10 bins when a category is needed. To choose otherwise, list a field's `forms`, best first. A hierarchy lists field names from coarse to fine, and they keep that order when they share a shelf. A pill can be on only one shelf that `is_axis`.
+By default a category is counted when a measure is needed, a date starts as its year, and a number is summed, or put in 10 bins when a category is needed. A field only takes its `allowed_forms()`, and the usual ones are fewer than the table's: a date has no week, hour or `:each_value`, and a number no bands or `:each_value`. To choose otherwise, list a field's `forms`, best first. A hierarchy lists field names from coarse to fine, and they keep that order when they share a shelf. A pill can be on only one shelf that `is_axis`.
 
 ## Using it
 | Gesture | What it does |
@@ -61,13 +61,13 @@ By default a category is counted when a measure is needed, a date starts as its 
 | `:double_click(field)` | Puts a field on the best shelf for it. |
 | `:remove(shelf, index)` | Takes a pill off. |
 | `:change_form(shelf, index, form)` | Gives a pill another of its field's `allowed_forms()`. |
-| `:switch_chart(name)` | Carries the pills to another chart type. Those that don't fit are set aside until they do. |
+| `:switch_chart(name)` | Carries the pills to another chart type. Those that don't fit are set aside until a switch finds room for them. |
 | `:clear_set_aside` | Forgets the pills that are set aside. |
 
 - `panel.preview(gesture)` returns a Preview, or fails with a Refusal, whose text is a sentence for the user. A Preview has the `action` (insert, move, swap, replace and so on), the `landing` (where the dragged pill ends up, and what it was converted from) and the `changes()`.
 - `panel.apply(preview)` carries it out, or fails with `:stale_preview` if the panel has changed. `panel.perform(gesture)` does both steps.
 - A panel and a preview each have `layout()`, `set_aside()` and `query()`. A query lists the groups and measures to fetch, and can be written as JSON.
-- A panel is a plain value, so keep a copy for undo. To reopen a saved report, switch an empty panel to its chart type, and drop each pill with `:field_as`.
+- A panel is a plain value, so keep a copy for undo. To reopen a saved report, switch an empty panel to its chart type, and drop each pill with `:field_as`. That restores the shelves, but not what was set aside, or the forms that a switch had converted.
 
 NOTES.md has the finer rules, such as which home a displaced pill prefers.
 
@@ -87,7 +87,7 @@ NOTES.md has the finer rules, such as which home a displaced pill prefers.
 
 **Drops and double-clicks**
 - A drop is accepted if its source and target exist and the shelf can take what's dragged, and is refused otherwise. The one exception is a drag within a shelf that holds two levels of a hierarchy, which may be refused as out of order.
-- What was dragged lands on the shelf that it was aimed at. It takes the position that it was aimed at too, unless that shelf holds another level of its hierarchy. A drop changes its role only if the shelf doesn't accept that role.
+- What was dragged lands on the shelf that it was aimed at. It takes the position that it was aimed at too, unless that shelf holds another level of its hierarchy, or it was already there and was dropped on the shelf as a whole. A drop changes its role only if the shelf doesn't accept that role.
 - The `landing` gives the pill's real shelf and position, and has a `converted_from` just when its role changed.
 - The `action` is true of the shelves. An insert adds one pill and a move moves one, and nothing else changes. A reorder only changes the order of one shelf. A swap only changes the places, and perhaps the forms, of two pills. A replace takes one pill off the target shelf, and every other pill stays on the chart.
 - A pill is only pushed out if the drop was on it, or if it's the last on a full shelf. Its field leaves the chart only if no other shelf has room for it, in a form that the shelf accepts and that wouldn't be a duplicate.
@@ -105,11 +105,14 @@ NOTES.md has the finer rules, such as which home a displaced pill prefers.
 
 ## What's only tested
 - **The choice among allowed outcomes:** which form a conversion takes, which shelf a double-clicked, displaced or carried pill goes to, and which pills are set aside. That a switch converts a pill only as a last resort, and makes a new pill for each one that it converts.
-- **Moving other pills over.** It's proved to lose none of them, but not to find room whenever that's possible. Nor is it proved that a drop which could be a swap isn't a replace.
+- **Moving other pills over.** It's proved to lose none of them, but not to find room whenever that's possible. Nor is it proved that a replace moves as few as it can, that a pill on two shelves keeps both places, or that a drop which could be a swap isn't a replace.
+- **Forms:** which role each has, which kinds of field it suits, and which are a kind's usual ones. The proofs take these as given.
 - **Hierarchies:** which levels count as coarser, just where a level lands among its own, and which drags are out of order. In a reorder, that the other pills keep their order.
 - **What's said:** which reason a refusal gives, which departure `changes()` pairs with which arrival, a query's titles and shelf names, and all wording.
 - **Setting up:** that a valid description is accepted, and reopening a saved report.
 
 Besides examples, the tests play random sessions with up to 12 fields, three hierarchies, four chart types and capacities up to 6 or none. They check the rules after each gesture, and compare each result with a plain model of the whole panel (tests/model.tests). The search for room is also compared with brute force.
+
+A switch onto large shelves that fill up is slow, since the time grows with the square of their capacity: 250 pills onto two shelves of 25 take about 20 ms, and 1,000 onto two of 250 about 7 s.
 
 Names and positions that a caller passes are checked at run time, and refused. Some of the package's own indexes are still tested as it runs, though they're proved never to fail. Stet doesn't carry those proofs into an importer's `must not panic`, so use `must only panic explicitly` in the code that calls this package.

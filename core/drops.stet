@@ -254,9 +254,9 @@ fn pick_up(catalog: Catalog, layout: Layout, source: Source, to: Aim) -> Dragged
   }
 }
 
-// A field that's already on the shelf comes again in its next form, as a quarter follows a year.
-// If that can't be added, or the field is on another axis, the pill that's there is dragged
-// instead.
+// A field comes in the first form that the shelf accepts. If that pill is already on the shelf, the
+// field comes in its next form, as a quarter follows a year. If that can't be added, or the pill is
+// on another axis, the pill that's there is dragged instead.
 fn pick_up_field(layout: Layout, best: Pill, to: Aim) -> Dragged {
   proved require to.is_in(layout)
   claim match result {

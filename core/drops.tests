@@ -167,7 +167,17 @@ test "a displaced pill that's also on another shelf isn't given a new home" {
     == "replace -> columns: region | color: city"
 }
 
-test "a field doesn't push itself off a shelf" {
+test "a field that's there in another form is dropped as a new pill" {
+  var panel = arranged("line", [("ordered", "columns")])
+  panel.perform(:change_form("columns", 0, :period(:month)))
+  expect story(panel, :drop(:field("ordered"), :shelf("columns")))
+    == "Change Month of ordered on columns to Year of ordered"
+  panel.perform(:switch_chart("pivot"))
+  expect outcome(panel, :drop(:field("ordered"), :shelf("rows")))
+    == "insert -> rows: Year of ordered | columns: Month of ordered"
+}
+
+test "a field doesn't push the same pill off a shelf" {
   panel = arranged("pie", [("profit", "size")])
   expect panel.preview(
     :drop(:field("profit"), each(Target.shelf("size"), Target.pill("size", 0)))

@@ -87,7 +87,8 @@ pub fn Panel.new(fields: [Field], hierarchies: [List<Text>], charts: [ChartType]
 // The current chart type's shelves, and what's on them.
 pub fn Panel.layout(self) -> read Layout { @shown.layout }
 
-// The pills that this chart type has no place for. They return when one that has is chosen.
+// The pills that a switch found no place for, each with the shelf that it was last on. They return
+// when a later switch finds one. A pill that was on two shelves may be both here and on show.
 pub fn Panel.set_aside(self) -> [Placed] { @shown.set_aside }
 
 // The data that's needed to draw the shelves.
