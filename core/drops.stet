@@ -328,7 +328,9 @@ pub fn plan_removal(layout: Layout, shelf: Str, index: Int) -> Plan fails Refusa
 
 pub fn plan_form_change(layout: Layout, shelf: Str, index: Int, form: Form) -> Plan fails Refusal {
   claim if spot_named(layout, shelf, index) is some(spot) and can_change_form(layout, spot, form) {
-    succeeds and only_changes_form(layout, result.layout, spot, form, result.landing)
+    succeeds
+      and only_changes_form(layout, result.layout, spot, form, result.landing)
+      and result.action == :change_form
   } else {
     fails
   }
