@@ -1,10 +1,6 @@
 # Notes
 
 ## Open questions
-- **Is a shelf "suitable" for a double-click if the field has to be converted for it?** We say yes. A shelf that takes the field as it is comes first, but Region becomes Count of Region on a free size shelf before it pushes anything off color. So double-clicking Region, City and Revenue on a pie chart ends with Revenue on color, Count of City on size, and no Region.
-- **What does a hierarchy demand?** We say only that its levels run from coarse to fine where they share a shelf. They may be on different shelves, as with Country on rows and City on color. A small chart type may keep City and set Country aside, and its query then merges cities of the same name.
-- **Which pills should a smaller chart type keep?** We keep those that can stay on a shelf of the same name, and then go by the order of the old shelves. So going from bar to pie keeps the measure on size, and sets aside the one on rows. Revenue on both rows and color keeps both shelves, even if that sets Profit aside. And a pill that was waiting returns to a shelf that fits it, even if one on show could have been converted for that shelf, and is now set aside instead.
-- **Does a field from the list count as "already there" in any form?** We say only in the form that the drop would give it. So dropping a date on a full shelf that holds its Month replaces that with Year, and dropping it on another axis adds Year and leaves Month. Otherwise the first would do nothing, and the second would move Month.
 - **Should an edit affect the pills that are set aside by field, or by pill?** We say by field. So adding Count of a date to a pie chart forgets its waiting Year, Quarter and Month, which `changes()` doesn't list. And if I remove Region while Count of Region stays, a Region that's waiting for color still comes back. Going by pill would mend both, but changing Year to Month would then forget a Year that's waiting for another shelf.
 
 ## Rules that must always hold
@@ -26,6 +22,7 @@ Dropping
 - A pill is converted only if its shelf doesn't accept its role. It then takes the first of its field's forms that can go there. A `:field_as` drop is never converted.
 - A drop or a double-click reports `converted_from` just when the pill lands in another role than it began in. A field from the list begins in its best form. A change of form reports the pill as it was.
 - A field from the list comes in the first of its forms that the shelf accepts. If that pill is already on the shelf, the field comes in its next form of the same role (Year, then Quarter; Sum, then Average), if there's one and there's room for it. Otherwise, or if it's dropped on a pill, the pill that's there is the one that's dragged.
+- A field from the list is "already there" only in the form that the drop would give it. So dropping a date on a full shelf that ends with its Month replaces that with Year, and dropping it on another axis adds Year and leaves Month.
 - If the shelf is an axis and that pill is on another, it moves from there. A pill that's dragged to where it would be a duplicate is refused.
 - A pill that's dropped on its own shelf, and not in a gap or on a pill, stays where it is.
 - A drop on a pill replaces it, even if the shelf has room. Any other drop on a full shelf pushes out the last pill.
@@ -35,10 +32,12 @@ Dropping
 - Among free shelves, one that needs no conversion comes first, then one that holds the same hierarchy, then an empty one, and then the first that's listed.
 
 Double-clicking
+- A free shelf is suitable even if the field has to be converted for it. One that takes the field as it is comes first, but Region becomes Count of Region on a free size shelf before it pushes anything off color.
 - A field that's already on the chart is added again if a free shelf can take it, in another form if need be. If none can, it's refused.
 - With no free shelf, any other field is dropped on the first shelf that accepts its best possible form.
 
 Hierarchies
+- A hierarchy only orders levels that share a shelf. They may be on different shelves, as with Country on rows and City on color, and a small chart type may keep City and set Country aside.
 - A field is in at most one hierarchy. A date's periods keep their order like levels, a field's periods, bins and bands come before its `:each_value`, and summaries have no order.
 - A level that arrives on a shelf lands as near to where it was dropped as its hierarchy allows.
 - A level that's dragged along its shelf takes with it the levels that it can't pass. If nothing else is in its way, or if a swap would upset the order, it's refused.
@@ -46,6 +45,7 @@ Hierarchies
 Switching chart type
 - Each chart type is worked out from the arrangement as it was last edited, so passing through a small one loses nothing. A gesture that changes nothing isn't an edit.
 - Pills stay on shelves of the same name, the rest find homes as displaced pills do, and what's left is set aside. A pill that was on two shelves keeps its second place only on a shelf of the same name.
+- A smaller chart type keeps the pills that can stay on a shelf of the same name, and then goes by the order of the old shelves. So going from bar to pie keeps the measure on size, and sets aside the one on rows. Revenue on two shelves that both remain keeps both, even if that sets Profit aside.
 - Pills that were already set aside take part too. Every pill that fits as it is gets its shelf before any is converted, and otherwise those on show choose first.
 - An edit makes the current chart type's conversions permanent. Pills that are set aside keep waiting, unless the edit puts them back on their shelf, brings their field onto the chart or takes it off. They only return on a switch, even if an edit makes room for them.
 
