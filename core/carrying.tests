@@ -146,3 +146,47 @@ test "a waiting pill that fits as it is comes before one that has to be converte
   expect picture(panel.layout()) == "color: region | size: Average of margin"
   expect waiting(panel) == "city"
 }
+
+// Segment by Year, Quarter and Month of ordered, as another chart type shows it.
+fn dated_pivot_as(name: Str) -> Panel {
+  var panel = arranged("pivot", [
+    ("segment", "rows"),
+    ("ordered", "columns"),
+    ("ordered", "columns"),
+    ("ordered", "columns"),
+    ("revenue", "values"),
+  ])
+  panel.perform(:switch_chart(name))
+  panel
+}
+
+test "a field's groupings keep waiting while its summary comes and goes" {
+  dated = "rows: segment | columns: Year of ordered, Quarter of ordered, Month of ordered"
+  var panel = dated_pivot_as("pie")
+  panel.perform(:drop(:field("ordered"), :shelf("size")))
+  expect picture(panel.layout()) == "color: segment | size: Count of ordered"
+  expect outcome(panel, :switch_chart("pivot"))
+    == "switch_chart -> {dated} | values: Count of ordered"
+  panel.perform(:remove("size", 0))
+  expect outcome(panel, :switch_chart("pivot")) == "switch_chart -> {dated}"
+}
+
+test "a grouping that's removed stays removed, though its field's summary is on show" {
+  var panel = arranged("bar", [("segment", "columns"), ("segment", "color"), ("segment", "rows")])
+  panel.perform(:switch_chart("pie"))
+  expect picture(panel.layout()) == "color: segment | size: Count of segment"
+  expect waiting(panel) == "segment"
+  panel.perform(:remove("color", 0))
+  panel.perform(:switch_chart("bar"))
+  expect picture(panel.layout()) == "size: Count of segment"
+}
+
+test "a field's summary keeps waiting when its grouping is added, but not another summary" {
+  var panel = arranged("bar", [("revenue", "rows"), ("segment", "color"), ("profit", "size")])
+  panel.perform(:switch_chart("pie"))
+  expect waiting(panel) == "Sum of revenue"
+  panel.perform(:drop(:field_as("revenue", :bins(10)), :shelf("color")))
+  expect waiting(panel) == "Sum of revenue"
+  panel.perform(:drop(:field_as("revenue", :summary(:average)), :shelf("size")))
+  expect waiting(panel) == ""
+}
