@@ -344,3 +344,27 @@ pub spec fn clicks_as_said(
     and arrives(before, after, none, to, action, landed)
     and comes_of(landed, best)
 }
+
+// Whether both are groupings of one field, or both are summaries of it.
+pub spec fn are_alike(first: Pill, second: Pill) -> Bool {
+  first.field.name == second.field.name
+    and (first.form is :summary(_)) == (second.form is :summary(_))
+}
+
+pub spec fn shows_any_like(layout: Layout, pill: Pill) -> Bool {
+  any shelf in layout.shelves {
+    any other in shelf.pills { are_alike(other, pill) }
+  }
+}
+
+// Whether an edit put the first pill that's like this one on the chart, or took the last one off.
+pub spec fn overrules(before: Layout, after: Layout, waiting: Pill) -> Bool {
+  shows_any_like(before, waiting) != shows_any_like(after, waiting)
+}
+
+// Whether no pill that's like this one came onto the chart or left it.
+pub spec fn keeps_all_like(before: Layout, after: Layout, pill: Pill) -> Bool {
+  every other: Pill {
+    if are_alike(other, pill) { before.has_pill(other) == after.has_pill(other) }
+  }
+}

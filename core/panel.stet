@@ -8,8 +8,8 @@ import ./drops { loses_only_homeless, plan_drop, plan_form_change, plan_removal 
 import ./gestures { Action, Gesture, Landing, Plan }
 import ./layout { Layout, Placed, same_shelves }
 import ./outcomes {
-  can_change_form, can_take, clicks_as_said, drops_as_said, may_upset_order, only_changes_form,
-  only_removes, spot_named,
+  can_change_form, can_take, clicks_as_said, drops_as_said, keeps_all_like, may_upset_order,
+  only_changes_form, only_removes, overrules, spot_named,
 }
 import ./pills { Catalog }
 import ./query { Query, asks_for, query_for }
@@ -193,15 +193,22 @@ pub fn Panel.preview(self, gesture: Gesture) -> Preview fails Refusal {
     succeeds and result.layout() == @layout() and result.set_aside().is_empty()
   }
 
-  // A pill that's set aside keeps waiting, unless it's put back on its shelf, or its field comes
-  // onto the chart or leaves it.
+  // A pill that's set aside keeps waiting, unless it's put back on its shelf or it's overruled.
   claim if succeeds and gesture is not :switch_chart(_) | :clear_set_aside {
     every placed: Placed {
       result.set_aside().has(placed)
         == (@set_aside().has(placed)
           and not result.layout().placements().has(placed)
-          and result.layout().has_field(placed.pill.field.name)
-            == @layout().has_field(placed.pill.field.name))
+          and not overrules(@layout(), result.layout(), placed.pill))
+    }
+  }
+
+  // Whatever happens to a field's summaries costs it no grouping, nor the other way round.
+  claim if succeeds and gesture is not :switch_chart(_) | :clear_set_aside {
+    every placed in @set_aside() {
+      if keeps_all_like(@layout(), result.layout(), placed.pill) {
+        result.set_aside().has(placed) or result.layout().placements().has(placed)
+      }
     }
   }
 

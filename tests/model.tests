@@ -339,9 +339,20 @@ pub fn View.switched(self, world: World, name: Str) -> View {
   View { chart: name, board, aside: aside.filter(tag => not board.tags().has(tag)) }
 }
 
-// A pill stops waiting when an edit puts it back on its shelf, brings its field onto the chart, or
-// takes that off.
+// How many of the field's summaries are on show if this is one, and otherwise of its groupings.
+fn Board.count_like(self, it: Token) -> Int {
+  own = @tags().filter(tag => tag.token.field == it.field)
+  summaries = own.count(tag => role_of(tag.token.form) == :measure)
+  if role_of(it.form) == :measure { summaries } else { own.size - summaries }
+}
+
+// A grouping stops waiting when an edit puts it back on its shelf, puts its field's first grouping
+// on the chart, or takes the last one off. The same goes for a summary.
 pub fn View.with_board(self, board: Board) -> View {
-  aside = @aside.filter(tag => board.shows(tag.token.field) == @board.shows(tag.token.field))
+  aside = @aside.filter(tag => {
+    (was, now) = (@board.count_like(tag.token), board.count_like(tag.token))
+    not (was == 0 and now > 0) and not (was > 0 and now == 0)
+  })
+
   View { chart: @chart, board, aside: aside.filter(tag => not board.tags().has(tag)) }
 }
