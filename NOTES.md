@@ -1,7 +1,7 @@
 # Notes
 
 ## Open questions
-- **Should an edit affect the pills that are set aside by field, or by pill?** We say by field. So adding Count of a date to a pie chart forgets its waiting Year, Quarter and Month, which `changes()` doesn't list. And if I remove Region while Count of Region stays, a Region that's waiting for color still comes back. Going by pill would mend both, but changing Year to Month would then forget a Year that's waiting for another shelf.
+None.
 
 ## Rules that must always hold
 1. A drop does exactly what its preview showed.
@@ -15,7 +15,8 @@
 9. A switch reaches the chart type that I asked for, and each of my pills is then shown, set aside or converted into one that I didn't have.
 10. Removing a pill, or changing its form, leaves the other pills alone.
 11. No pill is listed as set aside from a shelf that it's on, or listed twice for one shelf.
-12. No gesture makes the package panic or loop forever.
+12. Adding or removing a summary of a field never, in itself, forgets a grouping of that field, nor the other way round.
+13. No gesture makes the package panic or loop forever.
 
 ## Other rules
 Dropping
@@ -47,7 +48,12 @@ Switching chart type
 - Pills stay on shelves of the same name, the rest find homes as displaced pills do, and what's left is set aside. A pill that was on two shelves keeps its second place only on a shelf of the same name.
 - A smaller chart type keeps the pills that can stay on a shelf of the same name, and then goes by the order of the old shelves. So going from bar to pie keeps the measure on size, and sets aside the one on rows. Revenue on two shelves that both remain keeps both, even if that sets Profit aside.
 - Pills that were already set aside take part too. Every pill that fits as it is gets its shelf before any is converted, and otherwise those on show choose first.
-- An edit makes the current chart type's conversions permanent. Pills that are set aside keep waiting, unless the edit puts them back on their shelf, brings their field onto the chart or takes it off. They only return on a switch, even if an edit makes room for them.
+- An edit makes the current chart type's conversions permanent. Pills that are set aside only return on a switch, even if an edit makes room for them.
+
+Forgetting what's set aside
+- A field's groupings are its category and time pills, and its summaries are its measures.
+- An edit forgets a field's waiting groupings just when it puts that field's first grouping on the chart, or takes its last one off. The whole chart is compared, before and after, so a pill that's pushed out or converted counts too. The same goes, separately, for its summaries.
+- A pill that an edit puts back on its own shelf stops waiting, and doesn't count as forgotten.
 
 Queries
 - A period is a span on the calendar, such as March 2026, and not a part of a date, such as March of any year.

@@ -95,7 +95,7 @@ NOTES.md has the finer rules, such as which home a displaced pill prefers.
 
 **Other edits**
 - Removing a pill, or changing its form, leaves every other pill on its shelf and in its order. A removal is accepted just when the pill exists, and a change of form just when the field allows the form and the shelf can take it.
-- A pill that's set aside keeps waiting through an edit, unless that puts it back on its shelf, brings its field onto the chart, takes its field off or is `:clear_set_aside`.
+- A pill that's set aside keeps waiting through an edit, unless that puts it back on its shelf or is `:clear_set_aside`, with one more exception. A field's waiting groupings are forgotten just when the edit puts its first grouping on the chart or takes its last one off, and the same goes, separately, for its summaries. So what happens to one of the two never costs a pill of the other.
 
 **Switching chart type**
 - A switch to any of your chart types is accepted, and reaches it. Every field that was shown or set aside still is, and no other appears.

@@ -273,15 +273,15 @@ fn keep_shelf(edit layout: Layout, placed: Placed) -> Bool {
   true
 }
 
-// The arrangement after an edit. Once a person adds a field, or takes it off the chart, they've
-// said what they want of it, so its pills that were set aside won't come back. A pill that they put
-// back on its own shelf has nothing left to wait for.
+// The arrangement after an edit. Once a person starts or stops grouping by a field, they've said
+// how they want it grouped, so its groupings that were set aside won't come back. The same goes for
+// its summaries. A pill that they put back on its own shelf has nothing left to wait for.
 pub fn Arrangement.with_layout(self, layout: Layout) -> Arrangement {
   claim result.layout == layout
 
   shown = layout.placements()
   set_aside = @set_aside.filter(placed => {
-    layout.has_field(placed.pill.field.name) == @layout.has_field(placed.pill.field.name)
+    layout.has_pill_like(placed.pill) == @layout.has_pill_like(placed.pill)
       and not shown.has(placed)
   })
 

@@ -190,3 +190,14 @@ test "a field's summary keeps waiting when its grouping is added, but not anothe
   panel.perform(:drop(:field_as("revenue", :summary(:average)), :shelf("size")))
   expect waiting(panel) == ""
 }
+
+test "a grouping keeps waiting until its field's last one is taken off" {
+  var panel = dated_pivot_as("bar")
+  expect waiting(panel) == "Month of ordered"
+  panel.perform(:change_form("columns", 1, :period(:day)))
+  expect waiting(panel) == "Month of ordered"
+  panel.perform(:remove("columns", 1))
+  expect waiting(panel) == "Month of ordered"
+  panel.perform(:remove("columns", 0))
+  expect waiting(panel) == ""
+}

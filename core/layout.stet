@@ -94,6 +94,11 @@ pub fn Layout.has_field(self, name: Str) -> Bool {
   @shelves.any(shelf => shelf.pills.any(pill => pill.field.name == name))
 }
 
+// Whether some shelf has a grouping of this grouping's field, or a summary of this summary's.
+internal fn Layout.has_pill_like(self, pill: Pill) -> Bool {
+  @shelves.any(shelf => shelf.pills.any(other => other.is_like(pill)))
+}
+
 // A pill or a gap, by its shelf's position and its own.
 internal data Spot { shelf: Int, index: Int }
 

@@ -33,6 +33,11 @@ internal fn Pill.variants(self) -> List<Pill> {
   @field.allowed_forms().map(form => Pill { field: @field, form, level: @level })
 }
 
+// Whether both group the data by one field, or both summarize it.
+internal fn Pill.is_like(self, other: Pill) -> Bool {
+  @field.name == other.field.name and (@role() == :measure) == (other.role() == :measure)
+}
+
 // Whether both group the data by one hierarchy, or by one field. A summary has no place in a
 // hierarchy, since Count of City doesn't divide a Country.
 pub fn Pill.is_related_to(self, other: Pill) -> Bool {
