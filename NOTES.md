@@ -16,7 +16,8 @@ None.
 10. Removing a pill, or changing its form, leaves the other pills alone.
 11. No pill is listed as set aside from a shelf that it's on, or listed twice for one shelf.
 12. Adding or removing a summary of a field never, in itself, forgets a grouping of that field, nor the other way round.
-13. No gesture makes the package panic or loop forever.
+13. No edit forgets a set-aside pill unless its preview listed it, and each one listed is forgotten.
+14. No gesture makes the package panic or loop forever.
 
 ## Other rules
 Dropping

@@ -29,6 +29,7 @@ fn main() {
   }
 
   for change in preview.changes() { Console.print("{change}") }
+  for forgotten in preview.forgotten() { Console.print("{forgotten}") }
 
   // When it's let go, apply that same preview.
   panel.apply(preview)
@@ -65,6 +66,7 @@ By default a category is counted when a measure is needed, a date starts as its 
 | `:clear_set_aside` | Forgets the pills that are set aside. |
 
 - `panel.preview(gesture)` returns a Preview, or fails with a Refusal, whose text is a sentence for the user. A Preview has the `action` (insert, move, swap, replace and so on), the `landing` (where the dragged pill ends up, and what it was converted from) and the `changes()`.
+- `preview.forgotten()` lists the set-aside pills that an edit would forget, in the order that they're set aside. Show them beside the changes: each has its `placed` pill and shelf, and its text is a sentence such as "Forget Month of ordered, set aside from columns". Clearing lists them all, and a switch lists none.
 - `panel.apply(preview)` carries it out, or fails with `:stale_preview` if the panel has changed. `panel.perform(gesture)` does both steps.
 - A panel and a preview each have `layout()`, `set_aside()` and `query()`. A query lists the groups and measures to fetch, and can be written as JSON.
 - A panel is a plain value, so keep a copy for undo. To reopen a saved report, switch an empty panel to its chart type, and drop each pill with `:field_as`. That restores the shelves, but not what was set aside, or the forms that a switch had converted.
@@ -83,6 +85,7 @@ NOTES.md has the finer rules, such as which home a displaced pill prefers.
 **Previews**
 - Applying a preview gives exactly the shelves that it showed. It's never refused while the panel is unchanged, and a refusal changes nothing. `perform` does the same as previewing and applying.
 - A preview's changes name every pill that leaves a shelf or arrives on one, and no others. Its action is `:nothing` just when the panel would stay as it is.
+- An edit's preview lists as forgotten just the pills that would stop waiting without being back on their shelf, in the order that they're set aside. Clearing lists them all, and a switch lists none.
 - The query has one column for each distinct pill on the shelves, and no others.
 
 **Drops and double-clicks**

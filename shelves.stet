@@ -39,6 +39,7 @@ pub type Preview = panel.Preview
 pub type Action = gestures.Action
 pub type Landing = gestures.Landing
 pub type Change = changes.Change
+pub type Forgotten = changes.Forgotten
 pub type Placed = layout.Placed
 pub type Pill = pills.Pill
 pub type Shelf = layout.Shelf

@@ -1,3 +1,4 @@
+import ./gestures { Gesture }
 import ./panel { Panel }
 import ./samples { arranged, chart, fields, outcome, picture, story }
 import ./setup { ShelfRule }
@@ -13,6 +14,11 @@ fn full_pivot() -> Panel {
 }
 
 fn waiting(panel: Panel) -> Text { panel.set_aside().map(placed => "{placed.pill}").join(", ") }
+
+// The sentences for the pills that a gesture's preview lists as forgotten.
+fn warnings(panel: Panel, gesture: Gesture) -> Text {
+  panel.preview(gesture).forgotten().map(forgotten => "{forgotten}").join("; ")
+}
 
 test "pills keep their shelves where they can, and the others find new ones" {
   expect outcome(full_pivot(), :switch_chart("bar"))
@@ -163,10 +169,12 @@ fn dated_pivot_as(name: Str) -> Panel {
 test "a field's groupings keep waiting while its summary comes and goes" {
   dated = "rows: segment | columns: Year of ordered, Quarter of ordered, Month of ordered"
   var panel = dated_pivot_as("pie")
+  expect warnings(panel, :drop(:field("ordered"), :shelf("size"))) == ""
   panel.perform(:drop(:field("ordered"), :shelf("size")))
   expect picture(panel.layout()) == "color: segment | size: Count of ordered"
   expect outcome(panel, :switch_chart("pivot"))
     == "switch_chart -> {dated} | values: Count of ordered"
+  expect warnings(panel, :remove("size", 0)) == ""
   panel.perform(:remove("size", 0))
   expect outcome(panel, :switch_chart("pivot")) == "switch_chart -> {dated}"
 }
@@ -176,6 +184,8 @@ test "a grouping that's removed stays removed, though its field's summary is on 
   panel.perform(:switch_chart("pie"))
   expect picture(panel.layout()) == "color: segment | size: Count of segment"
   expect waiting(panel) == "segment"
+  expect warnings(panel, :remove("color", 0)) == "Forget segment, set aside from columns"
+  expect story(panel, :remove("color", 0)) == "Remove segment from color"
   panel.perform(:remove("color", 0))
   panel.perform(:switch_chart("bar"))
   expect picture(panel.layout()) == "size: Count of segment"
@@ -185,9 +195,11 @@ test "a field's summary keeps waiting when its grouping is added, but not anothe
   var panel = arranged("bar", [("revenue", "rows"), ("segment", "color"), ("profit", "size")])
   panel.perform(:switch_chart("pie"))
   expect waiting(panel) == "Sum of revenue"
+  average: Gesture = :drop(:field_as("revenue", :summary(:average)), :shelf("size"))
+  expect warnings(panel, average) == "Forget Sum of revenue, set aside from rows"
   panel.perform(:drop(:field_as("revenue", :bins(10)), :shelf("color")))
   expect waiting(panel) == "Sum of revenue"
-  panel.perform(:drop(:field_as("revenue", :summary(:average)), :shelf("size")))
+  panel.perform(average)
   expect waiting(panel) == ""
 }
 
@@ -198,6 +210,33 @@ test "a grouping keeps waiting until its field's last one is taken off" {
   expect waiting(panel) == "Month of ordered"
   panel.perform(:remove("columns", 1))
   expect waiting(panel) == "Month of ordered"
+  expect warnings(panel, :remove("columns", 0)) == "Forget Month of ordered, set aside from columns"
   panel.perform(:remove("columns", 0))
   expect waiting(panel) == ""
+}
+
+test "a pill that's put back on its shelf isn't listed as forgotten" {
+  var panel = dated_pivot_as("bar")
+  expect warnings(panel, :change_form("columns", 1, :period(:month))) == ""
+  panel.perform(:change_form("columns", 1, :period(:month)))
+  expect waiting(panel) == ""
+}
+
+test "a field's last grouping counts as taken off if it's pushed out or made a summary" {
+  var panel = arranged("bar", [("segment", "columns"), ("segment", "color"), ("profit", "size")])
+  panel.perform(:switch_chart("pie"))
+  gesture: Gesture = each(:double_click("region"), :change_form("color", 0, :summary(:count)))
+  expect warnings(panel, gesture) == "Forget segment, set aside from columns"
+}
+
+test "a switch lists nothing as forgotten, and clearing lists all that's set aside" {
+  expect warnings(dated_pivot_as("pivot"), :switch_chart("pie")) == ""
+  panel = dated_pivot_as("pie")
+  expect warnings(panel, :switch_chart("line")) == ""
+  expect story(panel, :clear_set_aside) == ""
+  expect panel.preview(:clear_set_aside).forgotten().map(forgotten => "{forgotten}") == [
+    "Forget Year of ordered, set aside from columns",
+    "Forget Quarter of ordered, set aside from columns",
+    "Forget Month of ordered, set aside from columns",
+  ]
 }

@@ -37,6 +37,13 @@ pub fn Change.destination(self) -> Placed? {
   }
 }
 
+// A pill that's set aside, and that an edit would keep from ever coming back.
+pub data Forgotten { placed: Placed }
+
+Forgotten is Shown {
+  fn text(self) -> Text { "Forget {@placed.pill}, set aside from {@placed.shelf}" }
+}
+
 // Whether the changes name every pill that leaves a shelf or arrives on one, and no others.
 pub spec fn accounts_for(changes: [Change], before: [Placed], after: [Placed]) -> Bool {
   (every placed in before {

@@ -2,7 +2,7 @@
 // a panel is to apply one.
 
 import ./carrying { Arrangement, keeps_or_converts }
-import ./changes { Change, accounts_for, changes_between }
+import ./changes { Change, Forgotten, accounts_for, changes_between }
 import ./clicks { can_click, has_free_shelf, only_adds, plan_double_click }
 import ./drops { loses_only_homeless, plan_drop, plan_form_change, plan_removal }
 import ./gestures { Action, Gesture, Landing, Plan }
@@ -65,6 +65,16 @@ pub fn Preview.changes(self) -> List<Change> {
   claim accounts_for(result, @before.layout().placements(), @layout().placements())
 
   changes_between(@before.layout().placements(), @layout().placements())
+}
+
+// The pills that would be forgotten, in the order that they're set aside. One that's put back on
+// its own shelf isn't among them, and nor is one that a switch finds a place for.
+pub fn Preview.forgotten(self) -> List<Forgotten> {
+  if @action == :switch_chart { return [] }
+  shown = @layout().placements()
+  @before.set_aside()
+    .filter(placed => not @set_aside().has(placed) and not shown.has(placed))
+    .map(placed => Forgotten { placed })
 }
 
 // Makes a panel with the empty shelves of the first chart type. Each hierarchy lists the names of
@@ -210,6 +220,19 @@ pub fn Panel.preview(self, gesture: Gesture) -> Preview fails Refusal {
         result.set_aside().has(placed) or result.layout().placements().has(placed)
       }
     }
+  }
+
+  // An edit lists just the pills that were set aside and now have no place at all, in their order.
+  // It becomes the last edit, so no switch can bring them back.
+  claim if succeeds and gesture is not :switch_chart(_) {
+    result.forgotten().map(forgotten => forgotten.placed) == @set_aside().filter(placed => {
+      not result.set_aside().has(placed) and not result.layout().placements().has(placed)
+    }) and (result.after == self or result.after.edited == result.after.shown)
+  }
+
+  claim if succeeds and gesture is :switch_chart(_) { result.forgotten().is_empty() }
+  claim if succeeds and gesture is :clear_set_aside {
+    result.forgotten().map(forgotten => forgotten.placed) == @set_aside()
   }
 
   layout = @layout()

@@ -37,6 +37,7 @@ fn play(edit panel: Panel, caption: Str, gesture: Gesture) {
   }
 
   for change in preview.changes() { Console.print("  - {change}") }
+  for forgotten in preview.forgotten() { Console.print("  - {forgotten}") }
   panel.apply(preview)
   draw(panel)
 }

@@ -2,7 +2,7 @@
 // after each one. The checks are written from the rules, and share no logic with the package.
 
 import random { Rng }
-import shelves { ChartType, Layout, Panel, Placed, Preview, Target }
+import shelves { ChartType, Gesture, Layout, Panel, Placed, Preview, Target }
 import ./worlds { Token, World, crowded_world, role_of, token, varied_world }
 
 // The names of the shelves that could take the field without anything moving.
@@ -89,6 +89,18 @@ fn check_preview(before: Panel, preview: Preview, after: Panel) {
     :nothing | :reorder => expect changes.is_empty()
     :swap | :replace | :remove | :switch_chart => {}
   }
+}
+
+// Whatever stops waiting in an edit is back on its shelf or else was listed, and never both.
+fn check_forgotten(before: Panel, gesture: Gesture, preview: Preview, after: Panel) {
+  listed = preview.forgotten().map(forgotten => forgotten.placed)
+  if gesture is :switch_chart(_) {
+    expect listed.is_empty()
+    return
+  }
+
+  kept = after.layout().placements() + after.set_aside()
+  expect listed == before.set_aside().filter(placed => not kept.has(placed))
 }
 
 // A drop lands where it was aimed, and loses a field only if no other shelf has room for it.
@@ -189,6 +201,7 @@ fn play(seed: u32, make_world: fn(edit Rng) -> World, gestures: Int) -> List<Tex
     actions.push(preview.action.name)
     check_shelves(world, panel.layout())
     check_preview(before, preview, panel)
+    check_forgotten(before, gesture, preview, panel)
     check_switches(world, panel)
     check_query(panel)
     check_reopening(world, panel.layout())
