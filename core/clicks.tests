@@ -39,6 +39,25 @@ test "with no free shelf, it takes the first that suits it as it is" {
     == "columns: Year of ordered | rows: Sum of profit | color: region"
 }
 
+test "a full pie keeps its slices when a measure is double-clicked" {
+  expect after_clicks("pie", ["segment", "product", "revenue"])
+    == "color: segment | size: Sum of revenue"
+  expect after_clicks("pie", ["segment", "product", "revenue", "profit"])
+    == "color: segment | size: Sum of profit"
+  expect after_clicks("pie", ["segment", "product", "revenue", "profit", "country"])
+    == "color: country | size: Sum of profit"
+}
+
+test "a pill that's out of its field's best role is pushed out first" {
+  names: List<Str> = ["revenue", "segment", "product", "country", "state"]
+  expect after_clicks("bar", names)
+    == "columns: segment, country | rows: Sum of revenue | color: product | size: Count of state"
+  expect after_clicks("bar", names + ["profit"])
+    == "columns: segment, country | rows: Sum of revenue | color: product | size: Sum of profit"
+  expect after_clicks("bar", names + ["profit", "qty"])
+    == "columns: segment, country | rows: Sum of qty | color: product | size: Sum of profit"
+}
+
 test "a field that's already on show displaces nothing" {
   panel = arranged("pie", [("region", "color"), ("profit", "size")])
   expect outcome(panel, :double_click("profit")) == "Sum of profit is already on size."

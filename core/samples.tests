@@ -11,12 +11,14 @@ pub fn fields() -> List<Field> {
   [
     Field { name: "region", kind: :category },
     Field { name: "segment", kind: :category },
+    Field { name: "product", kind: :category },
     Field { name: "country", kind: :category },
     Field { name: "state", kind: :category },
     Field { name: "city", kind: :category },
     Field { name: "ordered", kind: :date },
     Field { name: "revenue", kind: :number },
     Field { name: "profit", kind: :number },
+    Field { name: "qty", kind: :number },
     Field { name: "margin", kind: :number, forms: [:summary(:average)] },
   ]
 }
