@@ -1,10 +1,10 @@
 // Works out what double-clicking a field would do.
 
 import ./drops { loses_only_homeless, plan_drop }
-import ./gestures { Plan, landing }
+import ./gestures { Landing, Plan, landing }
 import ./homes { best_opening }
 import ./layout { Layout, differs_only_at, same_shelves }
-import ./outcomes { clicks_as_said, has_role_for }
+import ./outcomes { clicks_as_said, has_role_for, shelf_named }
 import ./pills { Catalog, Pill }
 import ./refusals { Refusal }
 
@@ -40,9 +40,57 @@ pub spec fn only_adds(before: Layout, after: Layout, best: Pill) -> Bool {
   }
 }
 
+// Whether the pill is in another role than its field's best form, as Count of product is.
+spec fn is_out_of_role(pill: Pill) -> Bool {
+  pill.field.allowed_forms().first() is some(best) and best.role() != pill.form.role()
+}
+
+// Whether the first pill should be pushed out rather than the second, whatever their shelves.
+spec fn goes_sooner(first: Pill, second: Pill, arriving: Pill) -> Bool {
+  if is_out_of_role(first) != is_out_of_role(second) { return is_out_of_role(first) }
+  first.form.role() == arriving.form.role() and second.form.role() != arriving.form.role()
+}
+
+// Whether the field came in its best form that any shelf accepts, and took the first of those
+// shelves whose last pill goes soonest.
+pub spec fn displaces_as_said(before: Layout, best: Pill, landed: Landing) -> Bool {
+  to = shelf_named(before, landed.shelf) else return false
+  displaced = before.shelves[to].pills.last() else return false
+  best.variants().first_where(pill => before.shelves.any(shelf => shelf.accepts(pill)))
+      == landed.pill
+    and every at, shelf in before.shelves {
+      if shelf.accepts(landed.pill) and shelf.pills.last() is some(spared) {
+        if at < to {
+          goes_sooner(displaced, spared, landed.pill)
+        } else {
+          not goes_sooner(spared, displaced, landed.pill)
+        }
+      }
+    }
+}
+
+// Whether a pill in its field's own role is gone for the sake of one in another role, though the
+// newcomer could have replaced its like. That's how a pie chart would lose its slices to a measure.
+pub spec fn loses_role_needlessly(before: Layout, after: Layout, arriving: Pill) -> Bool {
+  role = arriving.form.role()
+  (any shelf in before.shelves {
+    shelf.pills.last() is some(last) and last.form.role() == role
+  })
+    and any pill: Pill {
+      before.has_pill(pill)
+        and not after.has_pill(pill)
+        and pill.form.role() != role
+        and not is_out_of_role(pill)
+    }
+}
+
 pub fn plan_double_click(catalog: Catalog, layout: Layout, name: Str) -> Plan fails Refusal {
   claim if catalog.get(name) is some(best) and has_free_shelf(layout, best) {
     succeeds and only_adds(layout, result.layout, best)
+  }
+
+  claim if succeeds and catalog.get(name) is some(best) and not has_free_shelf(layout, best) {
+    result.landing is some(landed) and displaces_as_said(layout, best, landed)
   }
 
   claim if succeeds { same_shelves(layout, result.layout) }

@@ -3,7 +3,9 @@
 
 import ./carrying { Arrangement, keeps_or_converts }
 import ./changes { Change, Forgotten, accounts_for, changes_between }
-import ./clicks { can_click, has_free_shelf, only_adds, plan_double_click }
+import ./clicks {
+  can_click, displaces_as_said, has_free_shelf, loses_role_needlessly, only_adds, plan_double_click,
+}
 import ./drops { loses_only_homeless, plan_drop, plan_form_change, plan_removal }
 import ./gestures { Action, Gesture, Landing, Plan }
 import ./layout { Layout, Placed, same_shelves }
@@ -137,6 +139,15 @@ pub fn Panel.preview(self, gesture: Gesture) -> Preview fails Refusal {
       and @setup.catalog.get(name) is some(best)
       and has_free_shelf(@layout(), best) {
     succeeds and only_adds(@layout(), result.layout(), best)
+  }
+
+  claim if succeeds
+      and gesture is :double_click(name)
+      and @setup.catalog.get(name) is some(best)
+      and not has_free_shelf(@layout(), best) {
+    result.landing is some(landed)
+      and displaces_as_said(@layout(), best, landed)
+      and not loses_role_needlessly(@layout(), result.layout(), landed.pill)
   }
 
   claim if succeeds and gesture is :drop(_, _) | :double_click(_) {

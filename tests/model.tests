@@ -252,8 +252,16 @@ fn Board.double_click(self, world: World, field: Str) -> Outcome? {
 
   if @shows(field) { return none }
   best = try options.first_where(option => @rows.any(row => row.accepts(option)))
-  row = try @rows.first_where(other => other.accepts(best))
-  @drop(world, :field(field), :shelf(row.rule.name))
+  var rows = @rows.filter(row => row.accepts(best))
+  rows = preferring(rows, last => role_of(last.form) != role_of(world.forms_of(last.field)[0]))
+  rows = preferring(rows, last => role_of(last.form) == role_of(best.form))
+  @drop(world, :field(field), :shelf(rows[0].rule.name))
+}
+
+// The full rows whose last pill passes the test, or all of them if none does.
+fn preferring(rows: [Row], is_preferred: fn(Token) -> Bool) -> List<Row> {
+  preferred = rows.filter(row => is_preferred(row.tokens[row.tokens.size - 1]))
+  if preferred.is_empty() { copy rows } else { preferred }
 }
 
 fn Board.change_form(self, world: World, place: Place, form: Form) -> Outcome? {
