@@ -36,7 +36,7 @@ Dropping
 Double-clicking
 - A free shelf is suitable even if the field has to be converted for it. One that takes the field as it is comes first, but Region becomes Count of Region on a free size shelf before it pushes anything off color.
 - A field that's already on the chart is added again if a free shelf can take it, in another form if need be. If none can, it's refused.
-- With no free shelf, any other field is dropped on the first shelf that accepts its best possible form.
+- With no free shelf, any other field comes in its best form that some shelf accepts. Among the shelves that accept that form, it goes by the last pill on each, which is the one that would be pushed out. First comes a pill in another role than its own field's best form, whoever chose that, then one in the same role as the arriving pill, and then the first shelf that's listed.
 
 Hierarchies
 - A hierarchy only orders levels that share a shelf. They may be on different shelves, as with Country on rows and City on color, and a small chart type may keep City and set Country aside.

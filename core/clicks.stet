@@ -1,9 +1,9 @@
 // Works out what double-clicking a field would do.
 
-import ./drops { loses_only_homeless, plan_drop }
-import ./gestures { Landing, Plan, landing }
+import ./drops { loses_only_homeless, plan_arrival }
+import ./gestures { Aim, Landing, Plan, landing }
 import ./homes { best_opening }
-import ./layout { Layout, differs_only_at, same_shelves }
+import ./layout { Layout, Shelf, differs_only_at, same_shelves }
 import ./outcomes { clicks_as_said, has_role_for, shelf_named }
 import ./pills { Catalog, Pill }
 import ./refusals { Refusal }
@@ -51,22 +51,28 @@ spec fn goes_sooner(first: Pill, second: Pill, arriving: Pill) -> Bool {
   first.form.role() == arriving.form.role() and second.form.role() != arriving.form.role()
 }
 
-// Whether the field came in its best form that any shelf accepts, and took the first of those
-// shelves whose last pill goes soonest.
-pub spec fn displaces_as_said(before: Layout, best: Pill, landed: Landing) -> Bool {
-  to = shelf_named(before, landed.shelf) else return false
-  displaced = before.shelves[to].pills.last() else return false
-  best.variants().first_where(pill => before.shelves.any(shelf => shelf.accepts(pill)))
-      == landed.pill
-    and every at, shelf in before.shelves {
-      if shelf.accepts(landed.pill) and shelf.pills.last() is some(spared) {
-        if at < to {
-          goes_sooner(displaced, spared, landed.pill)
-        } else {
-          not goes_sooner(spared, displaced, landed.pill)
-        }
+// Whether this is the first of the shelves that accept the pill whose last pill goes soonest.
+spec fn gives_way_first(layout: Layout, to: Int, arriving: Pill) -> Bool {
+  if not (0 <= to < layout.shelves.size and layout.shelves[to].accepts(arriving)) { return false }
+  displaced = layout.shelves[to].pills.last() else return false
+  every at, shelf in layout.shelves {
+    if shelf.accepts(arriving) and shelf.pills.last() is some(spared) {
+      if at < to {
+        goes_sooner(displaced, spared, arriving)
+      } else {
+        not goes_sooner(spared, displaced, arriving)
       }
     }
+  }
+}
+
+// Whether the field came in its best form that any shelf accepts, and took the shelf that gives
+// way first.
+pub spec fn displaces_as_said(before: Layout, best: Pill, landed: Landing) -> Bool {
+  to = shelf_named(before, landed.shelf) else return false
+  gives_way_first(before, to, landed.pill)
+    and landed.pill
+      == best.variants().first_where(pill => before.shelves.any(shelf => shelf.accepts(pill)))
 }
 
 // Whether a pill in its field's own role is gone for the sake of one in another role, though the
@@ -122,11 +128,36 @@ pub fn plan_double_click(catalog: Catalog, layout: Layout, name: Str) -> Plan fa
   }
 
   prove not layout.has_field(name)
-  for pill in variants {
-    if layout.shelves.first_where(shelf => shelf.accepts(pill)) is some(shelf) {
-      return plan_drop(catalog, layout, :field(name), :shelf(shelf.rule.name))
-    }
+  pill = variants.first_where(variant => layout.shelves.any(shelf => shelf.accepts(variant)))
+    else fail :no_suitable_shelf(best, layout.chart)
+  prove not layout.has_pill(pill)
+  prove every at, shelf in layout.shelves {
+    if shelf.accepts(pill) { layout.admits(at, pill) and not shelf.has_room() }
   }
 
-  fail :no_suitable_shelf(best, layout.chart)
+  shelf = cheapest_shelf(layout, pill)
+  end = Aim { shelf, index: layout.shelves[shelf].pills.size }
+  plan_arrival(layout, pill, best, end, vacated: none)
+}
+
+// Of the shelves that accept the pill, which are all full, the one that it should go to.
+fn cheapest_shelf(layout: Layout, pill: Pill) -> Int {
+  proved require any shelf in layout.shelves { shelf.accepts(pill) }
+  proved require every shelf in layout.shelves { not (shelf.accepts(pill) and shelf.has_room()) }
+  claim gives_way_first(layout, result, pill)
+
+  costs = layout.shelves.map(shelf => cost_of_displacing(shelf, pill))
+  prove every at, shelf in layout.shelves { costs[at] == cost_of_displacing(shelf, pill) }
+  costs.find_min_by(cost => cost) else never
+}
+
+// Lower is better. The shelf has to accept the arriving pill. Then its last pill is missed least if
+// it's out of its field's best role, and after that if the arriving one takes over its role.
+fn cost_of_displacing(shelf: Shelf, arriving: Pill) -> (Bool, Bool, Bool) {
+  proved require not (shelf.accepts(arriving) and shelf.has_room())
+
+  if not shelf.accepts(arriving) { return (true, true, true) }
+  last = shelf.pills.last() else never
+  best_form = last.field.allowed_forms().first() else never
+  (false, last.role() == best_form.role(), last.role() != arriving.role())
 }

@@ -1,5 +1,5 @@
 import ./panel { Panel }
-import ./samples { arranged, chart, outcome, picture, pill }
+import ./samples { arranged, chart, outcome, picture, pill, story }
 import ./setup { Field }
 
 fn after_clicks(chart_name: Str, names: [Str]) -> Text {
@@ -32,7 +32,7 @@ test "a field's next form isn't called a conversion, but a new role is" {
   expect colored.preview(:double_click("city")).landing?.converted_from == pill("city")
 }
 
-test "with no free shelf, it takes the first that suits it as it is" {
+test "with no free shelf, it takes one that suits it as it is" {
   expect after_clicks("line", ["ordered", "revenue", "region", "city"])
     == "columns: Year of ordered | rows: Sum of revenue | color: city"
   expect after_clicks("line", ["revenue", "region", "ordered", "profit"])
@@ -56,6 +56,30 @@ test "a pill that's out of its field's best role is pushed out first" {
     == "columns: segment, country | rows: Sum of revenue | color: product | size: Sum of profit"
   expect after_clicks("bar", names + ["profit", "qty"])
     == "columns: segment, country | rows: Sum of qty | color: product | size: Sum of profit"
+}
+
+test "a number in bins goes before a measure, even if the person chose that form" {
+  var panel = arranged("bar", [("profit", "rows"), ("qty", "size")])
+  panel.perform(:drop(:field_as("revenue", :bins(10)), :shelf("color")))
+  expect outcome(panel, :double_click("margin"))
+    == "replace -> columns: revenue in 10 bins | rows: Sum of profit | color: Average of margin | size: Sum of qty"
+}
+
+test "only a shelf's last pill counts" {
+  panel = arranged("bar", [
+    ("revenue", "columns"),
+    ("ordered", "columns"),
+    ("profit", "rows"),
+    ("region", "color"),
+    ("qty", "size"),
+  ])
+  expect story(panel, :double_click("segment")) == "Add segment to color; Remove region from color"
+}
+
+test "a field that's converted prefers a pill in the role that it arrives in" {
+  panel = arranged("pie", [("region", "color"), ("profit", "size")])
+  expect outcome(panel, :double_click("ordered"))
+    == "replace -> color: region | size: Count of ordered"
 }
 
 test "a field that's already on show displaces nothing" {

@@ -110,8 +110,13 @@ fn plan_move(layout: Layout, from: Spot, to: Aim) -> Plan fails Refusal {
 }
 
 // Lands a pill that isn't in the layout. If it was lifted from a shelf, `vacated` is where.
-fn plan_arrival(layout: Layout, pill: Pill, original: Pill, to: Aim, vacated: Spot?) -> Plan
-    fails Refusal {
+internal fn plan_arrival(
+  layout: Layout,
+  pill: Pill,
+  original: Pill,
+  to: Aim,
+  vacated: Spot?,
+) -> Plan fails Refusal {
   proved require to.is_in(layout)
   proved require if vacated is some(spot) {
     layout.has_gap(spot.shelf, spot.index)
