@@ -2,7 +2,7 @@
 
 import ./homes { seat, seat_unconverted }
 import ./layout { Layout, Placed, brings_only, has_no_repeats, keeps_pills, only_fills }
-import ./outcomes { has_role_for }
+import ./outcomes { has_role_for, keeps_all_like, overrules }
 import ./pills { Catalog, Pill }
 import ./setup { ChartType, are_unambiguous }
 
@@ -278,6 +278,18 @@ fn keep_shelf(edit layout: Layout, placed: Placed) -> Bool {
 // its summaries. A pill that they put back on its own shelf has nothing left to wait for.
 pub fn Arrangement.with_layout(self, layout: Layout) -> Arrangement {
   claim result.layout == layout
+  claim every placed: Placed {
+    result.set_aside.has(placed)
+      == (@set_aside.has(placed)
+        and not layout.placements().has(placed)
+        and not overrules(@layout, layout, placed.pill))
+  }
+
+  claim every placed in @set_aside {
+    if keeps_all_like(@layout, layout, placed.pill) {
+      result.set_aside.has(placed) or layout.placements().has(placed)
+    }
+  }
 
   shown = layout.placements()
   set_aside = @set_aside.filter(placed => {

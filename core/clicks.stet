@@ -96,7 +96,9 @@ pub fn plan_double_click(catalog: Catalog, layout: Layout, name: Str) -> Plan fa
   }
 
   claim if succeeds and catalog.get(name) is some(best) and not has_free_shelf(layout, best) {
-    result.landing is some(landed) and displaces_as_said(layout, best, landed)
+    result.landing is some(landed)
+      and displaces_as_said(layout, best, landed)
+      and not loses_role_needlessly(layout, result.layout, landed.pill)
   }
 
   claim if succeeds { same_shelves(layout, result.layout) }

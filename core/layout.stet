@@ -1,7 +1,7 @@
 // The shelves of one chart, and the pills on them. Only this module can change a shelf, so the
 // claims on these two types hold whatever the rest of the package decides to do.
 
-import ./outcomes { has_levels, is_ordered_among, only_removes }
+import ./outcomes { has_levels, is_ordered_among, only_removes, shows_any_like }
 import ./pills { Catalog, Pill }
 import ./refusals { Refusal }
 import ./setup { ChartType, ShelfRule }
@@ -96,6 +96,8 @@ pub fn Layout.has_field(self, name: Str) -> Bool {
 
 // Whether some shelf has a grouping of this grouping's field, or a summary of this summary's.
 internal fn Layout.has_pill_like(self, pill: Pill) -> Bool {
+  claim result == shows_any_like(self, pill)
+
   @shelves.any(shelf => shelf.pills.any(other => other.is_like(pill)))
 }
 
