@@ -149,7 +149,6 @@ fn cheapest_shelf(layout: Layout, pill: Pill) -> Int {
   claim gives_way_first(layout, result, pill)
 
   costs = layout.shelves.map(shelf => cost_of_displacing(shelf, pill))
-  prove every at, shelf in layout.shelves { costs[at] == cost_of_displacing(shelf, pill) }
   costs.find_min_by(cost => cost) else never
 }
 

@@ -74,6 +74,8 @@ pub fn Catalog.new(fields: [Field], hierarchies: [List<Text>]) -> Catalog fails 
   var pills = Map<Text, Pill>()
   for at, field in fields {
     invariant every _, kept in pills { is_best_of(kept, fields) }
+
+    // Each field so far is in the catalog, under its own name.
     invariant every done in fields[..at] {
       pills.get(done.name) is some(kept) and kept.field == done
     }
