@@ -95,10 +95,12 @@ NOTES.md has the finer rules, such as which home a displaced pill prefers.
 - The `action` is true of the shelves. An insert adds one pill and a move moves one, and nothing else changes. A reorder only changes the order of one shelf. A swap only changes the places, and perhaps the forms, of two pills. A replace takes one pill off the target shelf, and every other pill stays on the chart.
 - A pill is only pushed out if the drop was on it, or if it's the last on a full shelf. Its field leaves the chart only if no other shelf has room for it, in a form that the shelf accepts and that wouldn't be a duplicate.
 - If a shelf has room for a double-clicked field in such a form, the field is added and nothing else moves. If none has, it's accepted just when the field isn't on the chart and some shelf accepts one of its forms.
+- With no free shelf, a double-clicked field comes in its best form that some shelf accepts. Of the shelves that accept that form, it prefers one whose last pill is out of its field's best role, then one whose last pill has the arriving role, and then the first. So if some shelf ends with a measure, a double-clicked measure never costs the chart a category or date that's in its field's best role.
 
 **Other edits**
 - Removing a pill, or changing its form, leaves every other pill on its shelf and in its order. A removal is accepted just when the pill exists, and a change of form just when the field allows the form and the shelf can take it.
-- A pill that's set aside keeps waiting through an edit, unless that puts it back on its shelf or is `:clear_set_aside`, with one more exception. A field's waiting groupings are forgotten just when the edit puts its first grouping on the chart or takes its last one off, and the same goes, separately, for its summaries. So what happens to one of the two never costs a pill of the other.
+- An edit forgets a field's waiting groupings (its category and time pills) just when it puts that field's first grouping on the chart, or takes its last one off. The same goes, separately, for its summaries. Any other pill keeps waiting, unless it's put back on its shelf or the gesture is `:clear_set_aside`.
+- So an edit that leaves a field's groupings on the chart as they are forgets none of those that are waiting, whatever it does to its summaries, nor the other way round.
 
 **Switching chart type**
 - A switch to any of your chart types is accepted, and reaches it. Every field that was shown or set aside still is, and no other appears.
@@ -107,7 +109,7 @@ NOTES.md has the finer rules, such as which home a displaced pill prefers.
 - After switching through any chart types, switching back restores the whole panel.
 
 ## What's only tested
-- **The choice among allowed outcomes:** which form a conversion takes, which shelf a double-clicked, displaced or carried pill goes to, and which pills are set aside. That a switch converts a pill only as a last resort, and makes a new pill for each one that it converts.
+- **The choice among allowed outcomes:** which form a conversion takes (apart from a double-click with no free shelf), which free shelf a double-clicked field goes to, which shelf a displaced or carried pill goes to, and which pills are set aside. That a switch converts a pill only as a last resort, and makes a new pill for each one that it converts.
 - **Moving other pills over.** It's proved to lose none of them, but not to find room whenever that's possible. Nor is it proved that a replace moves as few as it can, that a pill on two shelves keeps both places, or that a drop which could be a swap isn't a replace.
 - **Forms:** which role each has, which kinds of field it suits, and which are a kind's usual ones. The proofs take these as given.
 - **Hierarchies:** which levels count as coarser, just where a level lands among its own, and which drags are out of order. In a reorder, that the other pills keep their order.
