@@ -1,7 +1,7 @@
 # Notes
 
 ## Open questions
-- **Should a preview warn that an edit makes a switch's conversion permanent?** We say no, since a converted pill is on show and not set aside. Take segment by Year, Quarter and Month, with no measure, to a pie chart: Year becomes Count of ordered, and the other two wait. After any edit there, even removing that Count, the pivot table gets back Quarter and Month but not Year, and `forgotten()` doesn't list it.
+- **Should a preview warn that an edit makes a switch's conversion permanent?** We say no, since a converted pill is on show and not set aside. Take segment by Year, Quarter and Month, with no measure, to a pie chart: Year becomes Count of ordered, and the other two wait. If I then edit the shelves, even to remove that Count, the pivot table gets back Quarter and Month but not Year, and `forgotten()` doesn't list it.
 
 ## Rules that must always hold
 1. A drop does exactly what its preview showed.
