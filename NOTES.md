@@ -1,7 +1,9 @@
 # Notes
 
 ## Open questions
-- **Should a preview warn that an edit makes a switch's conversion permanent?** We say no, since a converted pill is on show and not set aside. Take segment by Year, Quarter and Month, with no measure, to a pie chart: Year becomes Count of ordered, and the other two wait. If I then edit the shelves, even to remove that Count, the pivot table gets back Quarter and Month but not Year, and `forgotten()` doesn't list it.
+- **Should a switch convert a spare pill for a short shelf when its field is already on show?** We say no, as on a chart type with no needs. So Year and Quarter, with no measure, make a line chart with Year on columns, Quarter waiting and rows short, and not one of Count of ordered.
+- **With no free shelf, should a double-click take another form to leave fewer pills missing?** We say no: the form is chosen first, and needs only choose among the shelves that accept it. So on a pie of two measures, a third replaces one of them, and doesn't come in bins for color.
+- **Should pills that stay on a shelf keep their order when only a later one is needed?** We put the needed one first, since it's placed first. So segment and Year become Year and segment on columns that need a date.
 
 ## Rules that must always hold
 1. A drop does exactly what its preview showed.
@@ -12,14 +14,21 @@
 6. The query asks for everything on the shelves, once each, and for nothing else.
 7. A drop that its shelf can take is accepted, unless it would upset a hierarchy's order. It lands on that shelf, and the preview's action and landing are true of the result.
 8. A panel's shelves and fields are those that the developer described.
-9. A switch reaches the chart type that I asked for, and each of my pills is then shown, set aside or converted into one that I didn't have.
+9. A switch reaches the chart type that I asked for, and each pill of my last edit is then shown or set aside in the form that it had.
 10. Removing a pill, or changing its form, leaves the other pills alone.
 11. No pill is listed as set aside from a shelf that it's on, or listed twice for one shelf.
 12. Adding or removing a summary of a field never, in itself, forgets a grouping of that field, nor the other way round.
 13. No edit forgets a set-aside pill unless its preview listed it, and each one listed is forgotten.
 14. No gesture makes the package panic or loop forever.
+15. After a switch to any chart type but the last edited, no way of placing my pills as they are, once each, would leave fewer missing.
+16. A shelf is listed as missing pills just when it's short, and by the right number.
+17. Moving pills over never leaves any shelf missing more.
 
 ## Other rules
+Needs
+- An edit that leaves a shelf short is accepted, and nothing extra moves to fill it.
+- A short shelf's sentence names its need's roles in the order that the developer listed them.
+
 Dropping
 - A pill is converted only if its shelf doesn't accept its role. It then takes the first of its field's forms that can go there. A `:field_as` drop is never converted.
 - A drop or a double-click reports `converted_from` just when the pill lands in another role than it began in. A field from the list begins in its best form. A change of form reports the pill as it was.
@@ -28,15 +37,15 @@ Dropping
 - If the shelf is an axis and that pill is on another, it moves from there. A pill that's dragged to where it would be a duplicate is refused.
 - A pill that's dropped on its own shelf, and not in a gap or on a pill, stays where it is.
 - A drop on a pill replaces it, even if the shelf has room. Any other drop on a full shelf pushes out the last pill.
-- A displaced pill tries these in order: the place that the dragged pill left; a free shelf; a full shelf whose pills can move over unconverted; the place that was left, converted; a free shelf, converted. Then it's removed, and isn't set aside.
+- A displaced pill tries these in order: the place that the dragged pill left; a free shelf; a full shelf whose pills can move over unconverted, and leave no shelf missing more; the place that was left, converted; a free shelf, converted. Then it's removed, and isn't set aside.
 - A displaced pill that's repeated on another shelf only tries the first of those, and one whose field is on the chart in another form doesn't try the last.
 - When pills move over, as few move as possible. The first shelf that's listed is tried first, starting with its last pill.
-- Among free shelves, one that needs no conversion comes first, then one that holds the same hierarchy, then an empty one, and then the first that's listed.
+- Among free shelves, one that needs no conversion comes first, then a short one on which the pill counts, then one that holds the same hierarchy, then an empty one, and then the first that's listed.
 
 Double-clicking
 - A free shelf is suitable even if the field has to be converted for it. One that takes the field as it is comes first, but Region becomes Count of Region on a free size shelf before it pushes anything off color.
 - A field that's already on the chart is added again if a free shelf can take it, in another form if need be. If none can, it's refused.
-- With no free shelf, any other field comes in its best form that some shelf accepts. Among the shelves that accept that form, it goes by the last pill on each, which is the one that would be pushed out. First comes a pill in another role than its own field's best form, whoever chose that, then one in the same role as the arriving pill, and then the first shelf that's listed.
+- With no free shelf, any other field comes in its best form that some shelf accepts. Among the shelves that accept that form, it goes by the last pill on each, which is the one that would be pushed out. First comes the one whose replacement leaves the fewest pills missing from the chart, before it finds a home, then a pill in another role than its own field's best form, whoever chose that, then one in the same role as the arriving pill, and then the first shelf that's listed.
 
 Hierarchies
 - A hierarchy only orders levels that share a shelf. They may be on different shelves, as with Country on rows and City on color, and a small chart type may keep City and set Country aside.
@@ -46,10 +55,16 @@ Hierarchies
 
 Switching chart type
 - Each chart type is worked out from the arrangement as it was last edited, so passing through a small one loses nothing. A gesture that changes nothing isn't an edit.
+- Any chart type but the last edited meets its needs first, with the pills as they are. They choose in three groups, each in its old order: those on shelves that had needs, the others on show, and those set aside.
+- Within a group, first each pill that counts on a short shelf of its old shelf's name stays there. Then each other pill takes the first short shelf on which it counts. A choice is skipped if it would lower the number of needed places that can be filled in all.
+- Meeting needs uses each distinct pill once. One that had two places, shown or waiting, has a turn for each until it lands. If it lands on either's shelf, it has stayed there, and the other is its second place. Otherwise it has left the place whose turn it was.
+- The remaining pills and second places are then carried by the rules below, and go after the needed pills on a shelf, as far as their hierarchies allow.
 - Pills stay on shelves of the same name, the rest find homes as displaced pills do, and what's left is set aside. A pill that was on two shelves keeps its second place only on a shelf of the same name.
-- A smaller chart type keeps the pills that can stay on a shelf of the same name, and then goes by the order of the old shelves. So going from bar to pie keeps the measure on size, and sets aside the one on rows. Revenue on two shelves that both remain keeps both, even if that sets Profit aside.
+- A smaller chart type keeps the pills that can stay on a shelf of the same name, and then goes by the order of the old shelves. So going from bar to a pie with no needs keeps the measure on size, and sets aside the one on rows. Revenue on two shelves that both remain keeps both, even if that sets Profit aside.
 - Pills that were already set aside take part too. Every pill that fits as it is gets its shelf before any is converted, and otherwise those on show choose first.
-- An edit makes the current chart type's conversions permanent. Pills that are set aside only return on a switch, even if an edit makes room for them.
+- A switch only converts a pill whose field isn't on show. On a chart type with any need, it only does so to count on a short shelf with room.
+- When a switch converts a pill, the original is set aside too, in the order that it would have had unconverted. It returns or is forgotten like any other.
+- After an edit, a converted pill that's still on show is carried like any other. Pills that are set aside only return on a switch, even if an edit makes room for them.
 
 Forgetting what's set aside
 - A field's groupings are its category and time pills, and its summaries are its measures.
