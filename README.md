@@ -62,14 +62,14 @@ By default a category is counted when a measure is needed, a date starts as its 
 | `:double_click(field)` | Puts a field on the best shelf for it. |
 | `:remove(shelf, index)` | Takes a pill off. |
 | `:change_form(shelf, index, form)` | Gives a pill another of its field's `allowed_forms()`. |
-| `:switch_chart(name)` | Carries the pills to another chart type. Those that don't fit are set aside until a switch finds room for them. |
+| `:switch_chart(name)` | Carries the pills to another chart type. Those that don't fit as they are, even if they're shown converted, are set aside until a switch finds room for them. |
 | `:clear_set_aside` | Forgets the pills that are set aside. |
 
 - `panel.preview(gesture)` returns a Preview, or fails with a Refusal, whose text is a sentence for the user. A Preview has the `action` (insert, move, swap, replace and so on), the `landing` (where the dragged pill ends up, and what it was converted from) and the `changes()`.
 - `preview.forgotten()` lists the set-aside pills that an edit would forget, in the order that they're set aside. Show them beside the changes: each has its `placed` pill and shelf, and its text is a sentence such as "Forget Month of ordered, set aside from columns". Clearing lists them all, and a switch lists none.
 - `panel.apply(preview)` carries it out, or fails with `:stale_preview` if the panel has changed. `panel.perform(gesture)` does both steps.
 - A panel and a preview each have `layout()`, `set_aside()` and `query()`. A query lists the groups and measures to fetch, and can be written as JSON.
-- A panel is a plain value, so keep a copy for undo. To reopen a saved report, switch an empty panel to its chart type, and drop each pill with `:field_as`. That restores the shelves, but not what was set aside, or the forms that a switch had converted.
+- A panel is a plain value, so keep a copy for undo. To reopen a saved report, switch an empty panel to its chart type, and drop each pill with `:field_as`. That restores the shelves, but not what was set aside.
 
 NOTES.md has the finer rules, such as which home a displaced pill prefers.
 
@@ -104,12 +104,12 @@ NOTES.md has the finer rules, such as which home a displaced pill prefers.
 
 **Switching chart type**
 - A switch to any of your chart types is accepted, and reaches it. Every field that was shown or set aside still is, and no other appears.
-- Each pill of the last edit is shown or set aside as it was, unless its field is shown in a new form instead.
+- Each pill of the last edit is shown or set aside in the form that it had.
 - The chart type that was last edited comes back as it was left. Any other hides a field only if none of its shelves has room for it in any form.
 - After switching through any chart types, switching back restores the whole panel.
 
 ## What's only tested
-- **The choice among allowed outcomes:** which form a conversion takes (apart from a double-click with no free shelf), which free shelf a double-clicked field goes to, which shelf a displaced or carried pill goes to, and which pills are set aside. That a switch converts a pill only as a last resort, and makes a new pill for each one that it converts.
+- **The choice among allowed outcomes:** which form a conversion takes (apart from a double-click with no free shelf), which free shelf a double-clicked field goes to, which shelf a displaced or carried pill goes to, and which pills are set aside. That a switch converts a pill only as a last resort.
 - **Moving other pills over.** It's proved to lose none of them, but not to find room whenever that's possible. Nor is it proved that a replace moves as few as it can, that a pill on two shelves keeps both places, or that a drop which could be a swap isn't a replace.
 - **Forms:** which role each has, which kinds of field it suits, and which are a kind's usual ones. The proofs take these as given.
 - **Hierarchies:** which levels count as coarser, just where a level lands among its own, and which drags are out of order. In a reorder, that the other pills keep their order.

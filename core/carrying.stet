@@ -27,15 +27,10 @@ spec fn Arrangement.has_pill(self, pill: Pill) -> Bool {
   @layout.has_pill(pill) or any placed in @set_aside { placed.pill == pill }
 }
 
-// Whether each pill is still on show or set aside, unless its field is shown in a new form. Turning
-// it into a pill that was already there would leave one where there had been two.
-pub spec fn keeps_or_converts(before: Arrangement, after: Arrangement) -> Bool {
+// Whether each pill is still on show or set aside, in the form that it had.
+pub spec fn loses_no_pill(before: Arrangement, after: Arrangement) -> Bool {
   every pill: Pill {
-    if before.has_pill(pill) and not after.has_pill(pill) {
-      any other: Pill {
-        after.layout.has_pill(other) and other.is_variant_of(pill) and not before.has_pill(other)
-      }
-    }
+    if before.has_pill(pill) { after.has_pill(pill) }
   }
 }
 
@@ -60,13 +55,6 @@ spec fn is_settled(layout: Layout, pill: Pill) -> Bool {
     or every shelf in layout.shelves { not (shelf.has_room() and shelf.accepts(pill)) }
 }
 
-// Whether the pill's field is now on show in a form that there was room for.
-spec fn takes_opening(before: Layout, after: Layout, pill: Pill) -> Bool {
-  any other: Pill {
-    after.has_pill(other) and other.is_variant_of(pill) and not is_settled(before, other)
-  }
-}
-
 // Whether every pill that's new to the chart is one of these, in some form.
 spec fn draws_on(before: Layout, after: Layout, pills: [Placed]) -> Bool {
   every pill: Pill {
@@ -88,7 +76,7 @@ pub fn Arrangement.as_chart(self, charts: [ChartType], name: Str) -> Arrangement
     every field: Text { carried.knows(field) == @knows(field) }
   }
 
-  claim if result is some(carried) { keeps_or_converts(self, carried) }
+  claim if result is some(carried) { loses_no_pill(self, carried) }
   claim if result is some(carried) { name == @layout.chart or carried.hides_only_homeless() }
   claim if result is some(carried) {
     every catalog: Catalog {
@@ -146,13 +134,7 @@ fn settle(edit layout: Layout, shown: [Placed], waiting: [Placed]) -> List<Place
   claim shares_out(old layout, layout, pills, result)
   claim every placed in result { is_shown_or_homeless(layout, placed.pill) }
   claim if has_no_repeats(pills) { has_no_repeats(result) }
-  claim every placed in pills {
-    layout.has_pill(placed.pill) or result.has(placed) or any other: Pill {
-      layout.has_pill(other)
-        and other.is_variant_of(placed.pill)
-        and every own in pills { own.pill != other }
-    }
-  }
+  claim every placed in pills { layout.has_pill(placed.pill) or result.has(placed) }
 
   from_shown = seat_as_they_are(edit layout, shown)
   spec halfway = layout
@@ -163,9 +145,6 @@ fn settle(edit layout: Layout, shown: [Placed], waiting: [Placed]) -> List<Place
   prove if has_no_repeats(pills) { has_no_repeats(unseated) }
 
   prove every placed in pills { layout.has_pill(placed.pill) or unseated.has(placed) }
-
-  // So no form that there's still room for is one of these pills.
-  prove every placed in pills { is_settled(layout, placed.pill) }
   seat_each(edit layout, unseated, :in_any_form)
 }
 
@@ -182,11 +161,7 @@ fn seat_as_they_are(edit layout: Layout, pills: [Placed]) -> List<Placed> {
 
 type Pass = on_same_shelf | unconverted | in_any_form
 
-spec fn is_seated_by(pass: Pass, before: Layout, after: Layout, pill: Pill) -> Bool {
-  if pass == :in_any_form { takes_opening(before, after, pill) } else { after.has_pill(pill) }
-}
-
-// Returns the pills that this pass found no place for.
+// Returns the pills that this pass found no place for as they are. That includes any it converted.
 fn seat_each(edit layout: Layout, pills: [Placed], pass: Pass) -> List<Placed> {
   claim shares_out(old layout, layout, pills, result)
   claim if has_no_repeats(pills) { has_no_repeats(result) }
@@ -194,10 +169,7 @@ fn seat_each(edit layout: Layout, pills: [Placed], pass: Pass) -> List<Placed> {
     if (old layout).has_field(field) { layout.has_field(field) }
   }
 
-  claim every placed in pills {
-    result.has(placed) or is_seated_by(pass, old layout, layout, placed.pill)
-  }
-
+  claim every placed in pills { result.has(placed) or layout.has_pill(placed.pill) }
   claim if pass == :unconverted {
     every placed in result { is_settled(layout, placed.pill) }
   }
@@ -211,7 +183,7 @@ fn seat_each(edit layout: Layout, pills: [Placed], pass: Pass) -> List<Placed> {
     // Each pill so far is on show or left over.
     invariant shares_out(old layout, layout, pills[..done], left_over)
     invariant every earlier in pills[..done] {
-      left_over.has(earlier) or is_seated_by(pass, old layout, layout, earlier.pill)
+      left_over.has(earlier) or layout.has_pill(earlier.pill)
     }
 
     spec before = layout
@@ -224,6 +196,7 @@ fn seat_each(edit layout: Layout, pills: [Placed], pass: Pass) -> List<Placed> {
   left_over
 }
 
+// Returns whether the pill was given a place as it is.
 fn seat_one(edit layout: Layout, placed: Placed, pass: Pass) -> Bool {
   claim only_fills(old layout, layout) and keeps_pills(old layout, layout)
   claim every other: Pill {
@@ -233,7 +206,7 @@ fn seat_one(edit layout: Layout, placed: Placed, pass: Pass) -> Bool {
   }
 
   claim if result { layout.has_field(placed.pill.field.name) }
-  claim if result { is_seated_by(pass, old layout, layout, placed.pill) }
+  claim if result { layout.has_pill(placed.pill) }
   claim if pass == :unconverted { is_settled(layout, placed.pill) }
   claim if pass == :in_any_form { is_shown_or_homeless(layout, placed.pill) }
 
@@ -241,7 +214,10 @@ fn seat_one(edit layout: Layout, placed: Placed, pass: Pass) -> Bool {
   match pass {
     :on_same_shelf => keep_shelf(edit layout, placed)
     :unconverted => not layout.has_pill(pill) and seat_unconverted(edit layout, pill)
-    :in_any_form => not layout.has_field(pill.field.name) and seat(edit layout, pill.variants())
+    :in_any_form => {
+      if not layout.has_field(pill.field.name) { _ = seat(edit layout, pill.variants()) }
+      false
+    }
   }
 }
 

@@ -143,7 +143,7 @@ test "a pill isn't lost by being converted into one that's waiting" {
   panel.perform(:drop(:field("revenue"), :shelf("values")))
   panel.perform(:switch_chart("pivot"))
   expect picture(panel.layout())
-    == "rows: region | values: Count of region, Count of city, Sum of revenue"
+    == "rows: region, city | values: Count of region, Count of city, Sum of revenue"
 }
 
 test "a waiting pill that fits as it is comes before one that has to be converted" {
@@ -239,4 +239,27 @@ test "a switch lists nothing as forgotten, and clearing lists all that's set asi
     "Forget Quarter of ordered, set aside from columns",
     "Forget Month of ordered, set aside from columns",
   ]
+}
+
+test "a converted pill's original waits in its turn, and returns after an edit" {
+  var panel = arranged("pivot", [("segment", "rows")])
+  for _ in 0..3 { panel.perform(:drop(:field("ordered"), :shelf("columns"))) }
+  panel.perform(:switch_chart("pie"))
+  expect picture(panel.layout()) == "color: segment | size: Count of ordered"
+  periods = "Year of ordered, Quarter of ordered, Month of ordered"
+  expect waiting(panel) == periods
+  expect warnings(panel, :double_click("revenue")) == ""
+  panel.perform(:double_click("revenue"))
+  expect picture(panel.layout()) == "color: segment | size: Sum of revenue"
+  panel.perform(:switch_chart("pivot"))
+  expect picture(panel.layout()) == "rows: segment | columns: {periods} | values: Sum of revenue"
+}
+
+test "a converted pill's original is forgotten like any other" {
+  var panel = arranged("pivot", [("segment", "rows"), ("region", "columns")])
+  panel.perform(:switch_chart("pie"))
+  expect picture(panel.layout()) == "color: segment | size: Count of region"
+  expect warnings(panel, :remove("size", 0)) == ""
+  expect warnings(panel, :drop(:field("region"), :shelf("color")))
+    == "Forget region, set aside from columns"
 }

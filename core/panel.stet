@@ -1,7 +1,7 @@
 // The panel's state. Every gesture is first worked out as a preview, and the only way to change
 // a panel is to apply one.
 
-import ./carrying { Arrangement, keeps_or_converts }
+import ./carrying { Arrangement, loses_no_pill }
 import ./changes { Change, Forgotten, accounts_for, changes_between }
 import ./clicks {
   can_click, displaces_as_said, has_free_shelf, loses_role_needlessly, only_adds, plan_double_click,
@@ -121,7 +121,7 @@ spec fn switches_as_said(before: Panel, after: Panel, name: Str) -> Bool {
   after.layout().chart == name
     and is_view_of(after, before)
     and (every field: Text { after.shown.knows(field) == before.shown.knows(field) })
-    and keeps_or_converts(before.edited, after.shown)
+    and loses_no_pill(before.edited, after.shown)
     and if name == before.edited.layout.chart {
       after.shown == before.edited
     } else {

@@ -343,7 +343,7 @@ pub fn View.switched(self, world: World, name: Str) -> View {
   var board = Board { rows: chart.shelves.map(rule => Row { rule }) }
   var aside = board.settle(world, @board.tags(), [0, 1])
   aside += board.settle(world, @aside, [0, 1])
-  aside = board.settle(world, aside, [2])
+  _ = board.settle(world, aside, [2])  // A pill that's converted is set aside too.
   View { chart: name, board, aside: aside.filter(tag => not board.tags().has(tag)) }
 }
 

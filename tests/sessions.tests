@@ -140,20 +140,16 @@ fn check_hidden(world: World, edited: Panel) {
   }
 }
 
-// A switch makes a new pill for each one that goes, and never on a shelf that one of the person's
-// own, which it leaves off the chart, could have had.
+// A switch keeps each pill in the form that it had. It never makes a new one on a shelf that one of
+// the person's own, which it leaves off the chart, could have had.
 fn check_conversions(world: World, edited: Panel) {
   own = pills_of(edited.layout().placements() + edited.set_aside())
   for chart in world.charts {
     preview = edited.preview(:switch_chart(chart.name))
     shown = pills_of(preview.layout().placements())
     hidden = pills_of(preview.set_aside()).filter(pill => not shown.has(pill))
-    gone = own.filter(pill => not shown.has(pill) and not hidden.has(pill))
+    expect own.all(pill => shown.has(pill) or hidden.has(pill))
     made = shown.filter(pill => not own.has(pill))
-    for field in gone.map(pill => pill.field) {
-      expect gone.count(pill => pill.field == field) <= made.count(pill => pill.field == field)
-    }
-
     for shelf in preview.layout().shelves {
       if shelf.pills.any(pill => made.has(token(pill))) {
         expect not hidden.any(pill => shelf.rule.accepts.has(role_of(pill.form)))
