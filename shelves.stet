@@ -10,6 +10,7 @@ import ./core/changes
 import ./core/forms
 import ./core/gestures
 import ./core/layout
+import ./core/needs
 import ./core/panel
 import ./core/pills
 import ./core/query
@@ -24,6 +25,7 @@ pub type Summary = forms.Summary
 pub type Period = forms.Period
 pub type Positive = forms.Positive
 pub type Role = forms.Role
+pub type Need = setup.Need
 pub type ShelfRule = setup.ShelfRule
 pub type ChartType = setup.ChartType
 pub type SetupError = setup.SetupError
@@ -40,6 +42,7 @@ pub type Action = gestures.Action
 pub type Landing = gestures.Landing
 pub type Change = changes.Change
 pub type Forgotten = changes.Forgotten
+pub type Missing = needs.Missing
 pub type Placed = layout.Placed
 pub type Pill = pills.Pill
 pub type Shelf = layout.Shelf

@@ -4,10 +4,10 @@
 pub type Kind = category | date | number
 
 // What a form does in a chart. A shelf says which of these it accepts.
-pub table Role | plural: Str {
-  category     | "categories"
-  time         | "dates"
-  measure      | "measures"
+pub table Role | singular: Str | plural: Str {
+  category     | "category"    | "categories"
+  time         | "date"        | "dates"
+  measure      | "measure"     | "measures"
 }
 
 pub table Summary | title: Str {

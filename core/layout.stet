@@ -24,6 +24,16 @@ pub fn Shelf.has_room(self) -> Bool {
 
 pub fn Shelf.accepts(self, pill: Pill) -> Bool { @rule.accepts.has(pill.role()) }
 
+// Whether the pill counts toward the shelf's need.
+internal fn Shelf.counts(self, pill: Pill) -> Bool { @rule.needed_roles().has(pill.role()) }
+
+// How many pills the shelf is missing. It's short if that's any at all.
+internal fn Shelf.lack(self) -> Int {
+  need = @rule.need else return 0
+  held = @pills.count(pill => need.roles.has(pill.role()))
+  if held < need.count { need.count - held } else { 0 }
+}
+
 // The gap nearest to the wanted one that has all coarser pills before it, and all finer ones after.
 fn Shelf.nearest_gap(self, pill: Pill, wanted: Int) -> Int {
   require 0 <= wanted <= @pills.size

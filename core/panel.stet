@@ -9,6 +9,7 @@ import ./clicks {
 import ./drops { loses_only_homeless, plan_drop, plan_form_change, plan_removal }
 import ./gestures { Action, Gesture, Landing, Plan }
 import ./layout { Layout, Placed, same_shelves }
+import ./needs { Missing, missing_from }
 import ./outcomes {
   can_change_form, can_take, clicks_as_said, drops_as_said, keeps_all_like, may_upset_order,
   only_changes_form, only_removes, overrules, spot_named,
@@ -55,6 +56,9 @@ pub fn Preview.layout(self) -> read Layout { @after.shown.layout }
 // The pills that would be set aside afterward.
 pub fn Preview.set_aside(self) -> [Placed] { @after.shown.set_aside }
 
+// The shelves that would be short afterward, in order.
+pub fn Preview.missing(self) -> List<Missing> { @after.missing() }
+
 // The data that would be needed afterward, so that a caller can fetch it ahead.
 pub fn Preview.query(self) -> Query {
   claim asks_for(result, @layout())
@@ -99,9 +103,13 @@ pub fn Panel.new(fields: [Field], hierarchies: [List<Text>], charts: [ChartType]
 // The current chart type's shelves, and what's on them.
 pub fn Panel.layout(self) -> read Layout { @shown.layout }
 
-// The pills that a switch found no place for, each with the shelf that it was last on. They return
-// when a later switch finds one. A pill that was on two shelves may be both here and on show.
+// The pills that a switch found no place for as they were, each with the shelf that it was last on.
+// They return when a later switch finds one. A pill that was on two shelves may be both here and on
+// show, and one that was converted is here in the form that it had.
 pub fn Panel.set_aside(self) -> [Placed] { @shown.set_aside }
+
+// The shelves that are short, in order.
+pub fn Panel.missing(self) -> List<Missing> { missing_from(@layout()) }
 
 // The data that's needed to draw the shelves.
 pub fn Panel.query(self) -> Query {

@@ -1,11 +1,11 @@
 // The fields and chart types that the tests share.
 
-import ./forms { Form }
+import ./forms { Form, Role }
 import ./gestures { Gesture }
 import ./layout { Layout }
 import ./panel { Panel }
 import ./pills { Catalog, Pill }
-import ./setup { ChartType, Field, ShelfRule }
+import ./setup { ChartType, Field, Need, ShelfRule }
 
 pub fn fields() -> List<Field> {
   [
@@ -58,6 +58,71 @@ pub fn chart(name: Str) -> ChartType {
   all = charts()
   all.first_where(chart => chart.name == name) else panic("no such chart type")
 }
+
+// A shelf that holds one pill, and needs one if any roles are needed.
+pub fn shelf_for(name: Str, accepts: [Role], needed: [Role] = []) -> ShelfRule {
+  ShelfRule {
+    name,
+    accepts,
+    capacity: 1,
+    is_axis: name == "rows" or name == "columns",
+    need: if needed.is_empty() { none } else { Need { count: 1, roles: needed } },
+  }
+}
+
+// Chart types that all have needs, apart from the pivot table.
+pub fn charts_with_needs() -> List<ChartType> {
+  columns = shelf_for("columns", [:category, :time], needed: [:category, :time])
+  rows = shelf_for("rows", [:measure], needed: [:measure])
+  size = shelf_for("size", [:measure])
+  [
+    ChartType {
+      name: "bar",
+      shelves: [
+        ShelfRule { ..columns, capacity: 2 },
+        rows,
+        shelf_for("color", [:category, :measure]),
+        size,
+      ],
+    },
+    ChartType {
+      name: "pie",
+      shelves: [
+        shelf_for("color", [:category, :measure], needed: [:category]),
+        shelf_for("size", [:measure], needed: [:measure]),
+      ],
+    },
+    ChartType {
+      name: "line",
+      shelves: [
+        shelf_for("columns", [:time], needed: [:time]),
+        ShelfRule { ..rows, capacity: 2 },
+        shelf_for("color", [:category]),
+      ],
+    },
+    ChartType {
+      name: "heatmap",
+      shelves: [
+        columns,
+        shelf_for("rows", [:category], needed: [:category]),
+        shelf_for("color", [:category, :measure], needed: [:measure]),
+        size,
+      ],
+    },
+    chart("pivot"),
+  ]
+}
+
+// A panel of one of those chart types, after each field has been double-clicked.
+pub fn clicked(name: Str, clicks: [Str] = []) -> Panel {
+  var panel = Panel(fields(), hierarchies(), charts_with_needs())
+  panel.perform(:switch_chart(name))
+  for field in clicks { panel.perform(:double_click(field)) }
+  panel
+}
+
+// The sentences for a panel's short shelves.
+pub fn lacks(panel: Panel) -> Text { panel.missing().map(missing => "{missing}").join("; ") }
 
 // The shelves that hold something, as in "rows: region, city | values: Sum of revenue".
 pub fn picture(layout: Layout) -> Text {

@@ -16,6 +16,9 @@ pub fn Field.title(self) -> Str { @label else @name }
 
 pub fn Field.allowed_forms(self) -> List<Form> { @forms else @kind.usual_forms() }
 
+// How many pills a shelf has to hold before its chart can be drawn, and which of its roles count.
+pub data Need { count: Int, roles: List<Role> }
+
 pub data ShelfRule {
   // When the chart type changes, pills stay on a shelf of the same name if they can.
   name: Text,
@@ -24,6 +27,12 @@ pub data ShelfRule {
   capacity: Positive? = none,
   // A pill can be on only one axis, such as rows or columns. Other shelves may repeat it.
   is_axis: Bool = false,
+  // The shelf is short while it holds fewer pills that count than this asks for.
+  need: Need? = none,
+}
+
+internal fn ShelfRule.needed_roles(self) -> [Role] {
+  if @need is some(need) { need.roles } else { [] }
 }
 
 // When several shelves would do equally well for a field, it goes to the first.
@@ -53,7 +62,22 @@ pub fn check_chart_types(charts: [ChartType]) fails SetupError {
       if chart.shelves[..index].any(other => other.name == rule.name) {
         fail :repeated_shelf(chart.name, rule.name)
       }
+
+      check_need(chart.name, rule)
     }
+  }
+}
+
+fn check_need(chart: Str, rule: ShelfRule) fails SetupError {
+  need = rule.need else return
+  if need.count < 1 { fail :need_below_one(chart, rule.name) }
+  if rule.capacity is some(capacity) and need.count > capacity {
+    fail :need_above_capacity(chart, rule.name)
+  }
+
+  if need.roles.is_empty() { fail :need_has_no_roles(chart, rule.name) }
+  if need.roles.first_where(role => not rule.accepts.has(role)) is some(role) {
+    fail :need_not_accepted(chart, rule.name, role)
   }
 }
 
@@ -68,6 +92,10 @@ pub type SetupError =
   | repeated_chart_type(Text)
   | repeated_shelf(chart: Text, shelf: Text)
   | shelf_accepts_nothing(chart: Text, shelf: Text)
+  | need_below_one(chart: Text, shelf: Text)
+  | need_above_capacity(chart: Text, shelf: Text)
+  | need_has_no_roles(chart: Text, shelf: Text)
+  | need_not_accepted(chart: Text, shelf: Text, role: Role)
 
 SetupError is Shown {
   fn text(self) -> Text {
@@ -81,6 +109,11 @@ SetupError is Shown {
       :repeated_chart_type(chart) => "two chart types are named {chart}"
       :repeated_shelf(chart, shelf) => "{chart} has two shelves named {shelf}"
       :shelf_accepts_nothing(chart, shelf) => "the shelf {shelf} of {chart} accepts nothing"
+      :need_below_one(chart, shelf) => "the shelf {shelf} of {chart} has a need below 1"
+      :need_above_capacity(chart, shelf) => "the shelf {shelf} of {chart} needs more than it holds"
+      :need_has_no_roles(chart, shelf) => "the shelf {shelf} of {chart} has a need with no roles"
+      :need_not_accepted(chart, shelf, role) =>
+        "the shelf {shelf} of {chart} needs {role.plural}, which it doesn't accept"
     }
   }
 }

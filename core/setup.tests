@@ -10,4 +10,10 @@ test wording {
   :repeated_chart_type("pie")              => "two chart types are named pie"
   :repeated_shelf("pie", "size")           => "pie has two shelves named size"
   :shelf_accepts_nothing("pie", "size")    => "the shelf size of pie accepts nothing"
+  :need_below_one("pie", "size")           => "the shelf size of pie has a need below 1"
+  :need_above_capacity("pie", "size")      => "the shelf size of pie needs more than it holds"
+  :need_has_no_roles("pie", "size")        => "the shelf size of pie has a need with no roles"
 }
+
+expect wording(:need_not_accepted("pie", "size", :time))
+  == "the shelf size of pie needs dates, which it doesn't accept"
