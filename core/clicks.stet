@@ -153,12 +153,14 @@ fn cheapest_shelf(layout: Layout, pill: Pill) -> Int {
 }
 
 // Lower is better. The shelf has to accept the arriving pill. Then its last pill is missed least if
-// it's out of its field's best role, and after that if the arriving one takes over its role.
-fn cost_of_displacing(shelf: Shelf, arriving: Pill) -> (Bool, Bool, Bool) {
+// replacing it leaves the fewest pills missing, then if it's out of its field's best role, and
+// after that if the arriving one takes over its role.
+fn cost_of_displacing(shelf: Shelf, arriving: Pill) -> (Bool, Int, Bool, Bool) {
   proved require not (shelf.accepts(arriving) and shelf.has_room())
 
-  if not shelf.accepts(arriving) { return (true, true, true) }
+  if not shelf.accepts(arriving) { return (true, 0, true, true) }
   last = shelf.pills.last() else never
   best_form = last.field.allowed_forms().first() else never
-  (false, last.role() == best_form.role(), last.role() != arriving.role())
+  more_missing = shelf.lack_once_replaced(shelf.pills.size - 1, arriving) - shelf.lack()
+  (false, more_missing, last.role() == best_form.role(), last.role() != arriving.role())
 }

@@ -1,6 +1,8 @@
 import ./panel { Panel }
-import ./samples { arranged, chart, outcome, picture, pill, story }
-import ./setup { Field }
+import ./samples {
+  arranged, chart, clicked, fields, lacks, outcome, picture, pill, shelf_for, story,
+}
+import ./setup { ChartType, Field }
 
 fn after_clicks(chart_name: Str, names: [Str]) -> Text {
   var panel = arranged(chart_name)
@@ -91,4 +93,48 @@ test "a field that no shelf takes is refused" {
   panel = Panel([Field { name: "day", kind: :date, forms: [:period(:day)] }], [], [chart("pie")])
   expect outcome(panel, :double_click("day")) == "No shelf of the pie chart takes day."
   expect outcome(panel, :double_click("night")) == "There's no field named night."
+}
+
+test "a double-click prefers a short shelf on which it counts" {
+  var panel = clicked("pie")
+  preview = panel.preview(:double_click("revenue"))
+  expect picture(preview.layout()) == "size: Sum of revenue"
+  expect preview.missing().map(missing => "{missing}") == ["color needs 1 more category"]
+  panel.apply(preview)
+  panel.perform(:double_click("segment"))
+  expect picture(panel.layout()) == "color: segment | size: Sum of revenue" and lacks(panel) == ""
+}
+
+test "a field keeps its role on a free shelf, though it would count on another if converted" {
+  panel = clicked("bar", ["segment", "product"])
+  expect picture(panel.layout()) == "columns: segment | color: product"
+  expect lacks(panel) == "rows needs 1 more measure"
+}
+
+test "a displaced pill prefers a short shelf on which it counts" {
+  shelves = [
+    shelf_for("color", [:category, :measure]),
+    shelf_for("size", [:measure]),
+    shelf_for("rows", [:measure], needed: [:measure]),
+  ]
+  var panel = Panel(fields(), [], [ChartType { name: "dots", shelves }])
+  panel.perform(:drop(:field("revenue"), :shelf("color")))
+  expect outcome(panel, :drop(:field("segment"), :shelf("color")))
+    == "replace -> color: segment | rows: Sum of revenue"
+}
+
+test "with no free shelf, a double-click spares a pill that's needed" {
+  var panel = clicked("pie")
+  panel.perform(:drop(:field_as("qty", :bins(10)), :shelf("color")))
+  panel.perform(:double_click("revenue"))
+  expect outcome(panel, :double_click("profit"))
+    == "replace -> color: qty in 10 bins | size: Sum of profit"
+}
+
+test "with no free shelf, a double-click replaces a pill that doesn't count where it would" {
+  var panel = clicked("heatmap", ["segment", "product"])
+  panel.perform(:drop(:field("state"), :shelf("color")))
+  panel.perform(:drop(:field("region"), :shelf("size")))
+  expect story(panel, :double_click("profit"))
+    == "Add Sum of profit to color; Remove state from color"
 }

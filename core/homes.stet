@@ -40,14 +40,15 @@ pub fn best_opening(layout: Layout, options: [Pill], closed: Int? = none) -> Ope
   openings.min_by(opening => rank(layout, options, opening))
 }
 
-// Lower is better. Keeping the field's role matters most, then joining its hierarchy, and then
-// having a shelf to itself.
-fn rank(layout: Layout, options: [Pill], opening: Opening) -> (Int, Bool, Bool) {
+// Lower is better. Keeping the field's role matters most, then counting on a short shelf, then
+// joining its hierarchy, and then having a shelf to itself.
+fn rank(layout: Layout, options: [Pill], opening: Opening) -> (Int, Bool, Bool, Bool) {
   proved require 0 <= opening.shelf < layout.shelves.size and options.has(opening.pill)
 
-  neighbors = layout.shelves[opening.shelf].pills
+  shelf = layout.shelves[opening.shelf]
   role = options.find_where(pill => pill.role() == opening.pill.role()) else never
-  (role, not neighbors.any(other => other.is_related_to(opening.pill)), not neighbors.is_empty())
+  has_relative = shelf.pills.any(other => other.is_related_to(opening.pill))
+  (role, not shelf.wants(opening.pill), not has_relative, not shelf.pills.is_empty())
 }
 
 // Puts one of these forms in the best free place, and returns false if there's none.

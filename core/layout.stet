@@ -27,12 +27,20 @@ pub fn Shelf.accepts(self, pill: Pill) -> Bool { @rule.accepts.has(pill.role()) 
 // Whether the pill counts toward the shelf's need.
 internal fn Shelf.counts(self, pill: Pill) -> Bool { @rule.needed_roles().has(pill.role()) }
 
+fn Shelf.counted(self) -> Int { @pills.count(pill => @counts(pill)) }
+
 // How many pills the shelf is missing. It's short if that's any at all.
-internal fn Shelf.lack(self) -> Int {
-  need = @rule.need else return 0
-  held = @pills.count(pill => need.roles.has(pill.role()))
-  if held < need.count { need.count - held } else { 0 }
+internal fn Shelf.lack(self) -> Int { @rule.lack_with(@counted()) }
+
+// How many it would be missing if this pill took the place of one of its own.
+internal fn Shelf.lack_once_replaced(self, index: Int, pill: Pill) -> Int {
+  proved require 0 <= index < @pills.size
+
+  @rule.lack_with(@counted() - Int(@counts(@pills[index])) + Int(@counts(pill)))
 }
+
+// Whether the shelf is short, and the pill would count on it.
+internal fn Shelf.wants(self, pill: Pill) -> Bool { @counts(pill) and @lack() > 0 }
 
 // The gap nearest to the wanted one that has all coarser pills before it, and all finer ones after.
 fn Shelf.nearest_gap(self, pill: Pill, wanted: Int) -> Int {

@@ -35,6 +35,13 @@ internal fn ShelfRule.needed_roles(self) -> [Role] {
   if @need is some(need) { need.roles } else { [] }
 }
 
+// How many pills the shelf is missing while it holds this many that count.
+internal fn ShelfRule.lack_with(self, counted: Int) -> Int {
+  proved require counted >= 0
+
+  if @need is some(need) and counted < need.count { need.count - counted } else { 0 }
+}
+
 // When several shelves would do equally well for a field, it goes to the first.
 pub data ChartType { name: Text, shelves: List<ShelfRule> }
 

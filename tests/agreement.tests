@@ -3,7 +3,9 @@
 import random { Rng }
 import shelves { Gesture, Panel }
 import ./model { Tag, View, board_of }
-import ./worlds { World, crowded_world, token, varied_world }
+import ./worlds {
+  World, crowded_world, crowded_world_with_needs, token, varied_world, varied_world_with_needs,
+}
 
 fn view_of(panel: Panel) -> View {
   View {
@@ -52,7 +54,7 @@ fn play(seed: u32, make_world: fn(edit Rng) -> World) {
     if gesture is not :switch_chart(_) and next != shown { edited = next }
     shown = next
     panel.perform(gesture) catch _ {}
-    expect view_of(panel) == shown
+    expect view_of(panel) == shown and panel.missing() == shown.board.missing()
   }
 }
 
@@ -61,4 +63,14 @@ test "a crowded panel agrees with the plain model" (seed: u32) { play(seed, crow
 test "any panel agrees with the plain model" (seed: u32) {
   set_time_limit(120s)
   play(seed, varied_world)
+}
+
+test "a crowded panel with needs agrees with the plain model" (seed: u32) {
+  set_time_limit(120s)
+  play(seed, crowded_world_with_needs)
+}
+
+test "any panel with needs agrees with the plain model" (seed: u32) {
+  set_time_limit(120s)
+  play(seed, varied_world_with_needs)
 }

@@ -1,6 +1,6 @@
 // A slow, plain panel that follows NOTES.md, and shares no code with the package.
 
-import shelves { Action, Form, Gesture, Layout, ShelfRule, Source, Target }
+import shelves { Action, Form, Gesture, Layout, Missing, Role, ShelfRule, Source, Target }
 import ./worlds { Token, World, role_of, token }
 
 pub data Row { rule: ShelfRule, tokens: List<Token> = [] }
@@ -24,6 +24,28 @@ data Place { row: Int, index: Int }
 fn Row.has_room(self) -> Bool { @tokens.size != @rule.capacity }
 
 fn Row.accepts(self, it: Token) -> Bool { @rule.accepts.has(role_of(it.form)) }
+
+// The roles that could fill each of the row's needed places that's still empty.
+fn Row.empty_places(self) -> List<List<Role>> {
+  need = @rule.need else return []
+  var places = List.filled(need.count, need.roles)
+  for it in @tokens {
+    if need.roles.has(role_of(it.form)) { _ = places.pop() }
+  }
+
+  places
+}
+
+fn Row.wants(self, it: Token) -> Bool { @empty_places().any(roles => roles.has(role_of(it.form))) }
+
+pub fn Board.empty_places(self) -> List<List<Role>> { @rows.flat_map(row => row.empty_places()) }
+
+pub fn Board.missing(self) -> List<Missing> {
+  @rows.filter_map(row => {
+    places = row.empty_places()
+    Missing { shelf: row.rule.name, roles: try places.first(), count: places.size }
+  })
+}
 
 pub fn Board.has(self, it: Token) -> Bool { @rows.any(row => row.tokens.has(it)) }
 
@@ -99,6 +121,8 @@ fn Board.free_place(self, world: World, options: [Token], closed: Int?) -> (Int,
     }
 
     if found.is_empty() { continue }
+    needed = found.filter(((at, it)) => @rows[at].wants(it))
+    if not needed.is_empty() { found = needed }
     return found.first_where(
       ((at, it)) => @rows[at].tokens.any(other => world.are_related(it, other))
     )
@@ -253,9 +277,17 @@ fn Board.double_click(self, world: World, field: Str) -> Outcome? {
   if @shows(field) { return none }
   best = try options.first_where(option => @rows.any(row => row.accepts(option)))
   var rows = @rows.filter(row => row.accepts(best))
+  fewest = rows.map(row => @missing_with_last(row, best)).min()
+  rows.retain(row => @missing_with_last(row, best) == fewest)
   rows = preferring(rows, last => role_of(last.form) != role_of(world.forms_of(last.field)[0]))
   rows = preferring(rows, last => role_of(last.form) == role_of(best.form))
   @drop(world, :field(field), :shelf(rows[0].rule.name))
+}
+
+// How many pills the whole chart would be missing, with this one in place of the row's last.
+fn Board.missing_with_last(self, row: Row, it: Token) -> Int {
+  replaced = Row { ..row, tokens: row.tokens[..row.tokens.size - 1] + [it] }
+  @rows.sum(other => (if other == row { replaced } else { other }).empty_places().size)
 }
 
 // The full rows whose last pill passes the test, or all of them if none does.

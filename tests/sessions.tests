@@ -3,7 +3,10 @@
 
 import random { Rng }
 import shelves { ChartType, Gesture, Layout, Panel, Placed, Preview, Target }
-import ./worlds { Token, World, crowded_world, role_of, token, varied_world }
+import ./worlds {
+  Token, World, crowded_world, crowded_world_with_needs, role_of, token, varied_world,
+  varied_world_with_needs,
+}
 
 // The names of the shelves that could take the field without anything moving.
 fn free_shelves(world: World, layout: Layout, field: Str) -> List<Text> {
@@ -64,6 +67,7 @@ fn check_set_aside(panel: Panel) {
 // Everything that the preview said has to be true of the panel that came of it.
 fn check_preview(before: Panel, preview: Preview, after: Panel) {
   expect after.layout() == preview.layout() and after.query() == preview.query()
+  expect after.missing() == preview.missing()
   expect (preview.action == :nothing) == (after == before)
 
   var replayed = before.layout().placements()
@@ -221,6 +225,16 @@ test "the rules hold through any session on crowded shelves" (seed: u32) {
 test "the rules hold through any session, with any fields and hierarchies" (seed: u32) {
   set_time_limit(120s)
   _ = play(seed, varied_world, gestures: 80)
+}
+
+test "the rules hold through any session on crowded shelves with needs" (seed: u32) {
+  set_time_limit(120s)
+  _ = play(seed, crowded_world_with_needs, gestures: 40)
+}
+
+test "the rules hold through any session, with any needs" (seed: u32) {
+  set_time_limit(120s)
+  _ = play(seed, varied_world_with_needs, gestures: 80)
 }
 
 test "the sessions reach every kind of action" {

@@ -3,7 +3,8 @@
 
 import random { Rng }
 import shelves {
-  ChartType, Field, Form, Gesture, Kind, Layout, Panel, Period, Role, ShelfRule, Source, Target,
+  ChartType, Field, Form, Gesture, Kind, Layout, Need, Panel, Period, Role, ShelfRule, Source,
+  Target,
 }
 
 // All that a developer describes.
@@ -44,6 +45,28 @@ pub fn varied_world(edit rng: Rng) -> World {
   })
 
   World { fields, hierarchies, charts }
+}
+
+// Gives needs to about half of the shelves.
+fn World.with_needs(take self, edit rng: Rng) -> World {
+  for edit chart in @charts {
+    for edit rule in chart.shelves {
+      if rng.below(2) == 0 { continue }
+      var roles = List<Role>()
+      for _ in 0..=rng.below(3) { roles.push_unique(one_of(edit rng, rule.accepts)) }
+      rule.need = Need { count: 1 + rng.below(rule.capacity else 3), roles }
+    }
+  }
+
+  self
+}
+
+pub fn crowded_world_with_needs(edit rng: Rng) -> World {
+  crowded_world(edit rng).with_needs(edit rng)
+}
+
+pub fn varied_world_with_needs(edit rng: Rng) -> World {
+  varied_world(edit rng).with_needs(edit rng)
 }
 
 fn suitable_forms(kind: Kind) -> List<Form> {
