@@ -161,6 +161,6 @@ fn cost_of_displacing(shelf: Shelf, arriving: Pill) -> (Bool, Int, Bool, Bool) {
   if not shelf.accepts(arriving) { return (true, 0, true, true) }
   last = shelf.pills.last() else never
   best_form = last.field.allowed_forms().first() else never
-  more_missing = shelf.lack_once_replaced(shelf.pills.size - 1, arriving) - shelf.lack()
+  more_missing = shelf.added_lack(shelf.pills.size - 1, arriving)
   (false, more_missing, last.role() == best_form.role(), last.role() != arriving.role())
 }

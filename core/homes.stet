@@ -70,8 +70,8 @@ pub fn seat(edit layout: Layout, options: [Pill], closed: Int? = none) -> Bool {
 }
 
 // Finds a place for the pill as it is. If every shelf that would take it is full, other pills move
-// over to make room, as few as possible and none of them converted. Returns false, and changes
-// nothing, if that can't be done.
+// over to make room, as few as possible, none of them converted and with no shelf left missing
+// more. Returns false, and changes nothing, if that can't be done.
 pub fn seat_unconverted(edit layout: Layout, pill: Pill, closed: Int? = none) -> Bool {
   claim leaves_alone(old layout, layout, closed)
   claim only_fills(old layout, layout) and brings_only(old layout, layout, [pill])
@@ -82,10 +82,10 @@ pub fn seat_unconverted(edit layout: Layout, pill: Pill, closed: Int? = none) ->
   }
 
   // This is a breadth-first search, with one more move in each round. Each trial is a layout with
-  // one pill still in hand. Entering a shelf again would only push out the same pills, so each is
-  // entered once, and there can't be more moves than shelves.
-  var trials: List<(Layout, Pill)> = [(layout, pill)], entered = Set<Int>()
-  for moves in 0..=layout.shelves.size {
+  // one pill still in hand. Which pills it may push off a shelf only depends on whether it counts
+  // there, so each shelf is entered once each way, and there can't be more moves than that.
+  var trials: List<(Layout, Pill)> = [(layout, pill)], entered = Set<(Int, Bool)>()
+  for moves in 0..=2 * layout.shelves.size {
     invariant if moves == 0 {
       trials == [(layout, pill)]
     } else {
@@ -111,9 +111,12 @@ pub fn seat_unconverted(edit layout: Layout, pill: Pill, closed: Int? = none) ->
       }
 
       for shelf in 0..trial.shelves.size {
-        if shelf == closed or entered.has(shelf) or not trial.admits(shelf, loose) { continue }
-        entered.add(shelf)
-        for index in reverse 0..trial.shelves[shelf].pills.size {
+        full = trial.shelves[shelf]
+        entry = (shelf, full.counts(loose))
+        if shelf == closed or entered.has(entry) or not trial.admits(shelf, loose) { continue }
+        entered.add(entry)
+        for index in reverse 0..full.pills.size {
+          if full.added_lack(index, loose) > 0 { continue }
           var next = trial
           pushed_out = next.exchange(shelf, index, loose)
           deeper.push((next, pushed_out))

@@ -1,7 +1,7 @@
 import random
 import ./forms { Role }
-import ./samples { picture, pill }
-import ./setup { ChartType, ShelfRule }
+import ./samples { picture, pill, shelf_for }
+import ./setup { ChartType, Need, ShelfRule }
 
 test "a chain of moves can be as long as it has to be" {
   accepted: List<List<Role>> = [[:category, :time], [:time, :measure], [:measure]]
@@ -9,6 +9,40 @@ test "a chain of moves can be as long as it has to be" {
   var layout = Layout.empty(ChartType { name: "chain", shelves })
   for name in ["ordered", "profit", "region"] { expect seat_unconverted(edit layout, pill(name)) }
   expect picture(layout) == "0: region | 1: Year of ordered | 2: Sum of profit"
+}
+
+test "a needed pill only moves over for one that counts in its place" {
+  shelves = [
+    shelf_for("color", [:category, :time, :measure], needed: [:category, :time]),
+    shelf_for("shape", [:category]),
+  ]
+  var layout = Layout.empty(ChartType { name: "dots", shelves })
+  layout.put(0, 0, pill("region"))
+  expect not seat_unconverted(edit layout, pill("profit")) and picture(layout) == "color: region"
+  expect seat_unconverted(edit layout, pill("ordered"))
+  expect picture(layout) == "color: Year of ordered | shape: region"
+}
+
+test "a pill that counts moves over if its shelf has enough without it" {
+  color = shelf_for("color", [:category, :measure], needed: [:category])
+  shelves = [ShelfRule { ..color, capacity: 2 }, ShelfRule { name: "detail", accepts: [:category] }]
+  var layout = Layout.empty(ChartType { name: "dots", shelves })
+  for name in ["segment", "region"] { layout.put(0, 0, pill(name)) }
+  expect seat_unconverted(edit layout, pill("profit"))
+  expect not seat_unconverted(edit layout, pill("revenue"))
+  expect picture(layout) == "color: region, Sum of profit | detail: segment"
+}
+
+test "a shelf that one pill can't free may still be freed later in the chain" {
+  shelves = [
+    shelf_for("color", [:category, :time, :measure], needed: [:category, :time]),
+    shelf_for("size", [:time, :measure]),
+    shelf_for("shape", [:category]),
+  ]
+  var layout = Layout.empty(ChartType { name: "dots", shelves })
+  for at, name in ["region", "ordered"] { layout.put(at, 0, pill(name)) }
+  expect seat_unconverted(edit layout, pill("profit"))
+  expect picture(layout) == "color: Year of ordered | size: Sum of profit | shape: region"
 }
 
 // Tries every way to give each role a place of its own, where a place lists the roles it takes.

@@ -32,11 +32,12 @@ fn Shelf.counted(self) -> Int { @pills.count(pill => @counts(pill)) }
 // How many pills the shelf is missing. It's short if that's any at all.
 internal fn Shelf.lack(self) -> Int { @rule.lack_with(@counted()) }
 
-// How many it would be missing if this pill took the place of one of its own.
-internal fn Shelf.lack_once_replaced(self, index: Int, pill: Pill) -> Int {
+// How many more it would be missing if this pill took the place of one of its own: 1, 0 or -1.
+internal fn Shelf.added_lack(self, index: Int, pill: Pill) -> Int {
   proved require 0 <= index < @pills.size
 
-  @rule.lack_with(@counted() - Int(@counts(@pills[index])) + Int(@counts(pill)))
+  gained = Int(@counts(pill)) - Int(@counts(@pills[index]))
+  if gained == 0 { 0 } else { @rule.lack_with(@counted() + gained) - @lack() }
 }
 
 // Whether the shelf is short, and the pill would count on it.

@@ -140,20 +140,30 @@ fn Board.seated(self, world: World, options: [Token], closed: Int?) -> Board? {
 
 // Tries every chain of no moves, then every chain of one move, and so on.
 fn Board.seated_as_is(self, world: World, it: Token, closed: Int?) -> Board? {
-  for moves in 0..@rows.size {
+  for moves in 0..@rows.size + @rows.count(row => row.rule.need is not none) {
     if @chain(world, it, closed, [], moves) is some(board) { return board }
   }
 
   none
 }
 
-fn Board.chain(self, world: World, it: Token, closed: Int?, used: [Int], moves: Int) -> Board? {
+// A chain may cross a row twice, with a pill that counts there and with one that doesn't.
+fn Board.chain(
+  self,
+  world: World,
+  it: Token,
+  closed: Int?,
+  used: [(Int, Bool)],
+  moves: Int,
+) -> Board? {
   if moves == 0 { return @seated(world, [it], closed) }
   for at, row in @rows {
-    if at == closed or used.has(at) or not @takes(at, it) { continue }
+    way = (at, row.rule.need is some(need) and need.roles.has(role_of(it.form)))
+    if at == closed or used.has(way) or not @takes(at, it) { continue }
     for index, pushed in reverse row.tokens {
       next = @without(Place { row: at, index }).with_token(world, at, index, it)
-      if next.chain(world, pushed, closed, used + [at], moves - 1) is some(board) { return board }
+      if next.rows[at].empty_places().size > row.empty_places().size { continue }
+      if next.chain(world, pushed, closed, used + [way], moves - 1) is some(board) { return board }
     }
   }
 
