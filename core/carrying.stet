@@ -1,5 +1,6 @@
 // Carries an arrangement over to another chart type.
 
+import ./filling { meet_needs }
 import ./homes { seat, seat_unconverted }
 import ./layout { Layout, Placed, brings_only, has_no_repeats, keeps_pills, only_fills }
 import ./outcomes { has_role_for, keeps_all_like, overrules }
@@ -87,7 +88,12 @@ pub fn Arrangement.as_chart(self, charts: [ChartType], name: Str) -> Arrangement
   if name == @layout.chart { return self }
   var layout = Layout.empty(try charts.first_where(chart => chart.name == name))
 
-  left_over = settle(edit layout, @layout.placements(), @set_aside)
+  used = meet_needs(edit layout, @groups())
+  left_over = settle(
+    edit layout,
+    @layout.placements().filter(placed => not used.has(placed)),
+    @set_aside.filter(placed => not used.has(placed)),
+  )
   spec pills = @layout.placements() + @set_aside
   prove has_no_repeats(pills)
   prove every pill: Pill {
@@ -114,6 +120,19 @@ pub fn Arrangement.as_chart(self, charts: [ChartType], name: Str) -> Arrangement
   set_aside = left_over.filter(placed => not shown.has(placed))
   prove every placed in left_over { set_aside.has(placed) or layout.has_pill(placed.pill) }
   Arrangement { layout, set_aside }
+}
+
+// The pills in the order that they're offered a new chart's needed places: those on shelves that
+// have needs, the others on show, and those that are set aside.
+fn Arrangement.groups(self) -> List<List<Placed>> {
+  with_needs =
+    @layout.shelves.filter(shelf => shelf.rule.need is not none).map(shelf => shelf.rule.name)
+  shown = @layout.placements()
+  [
+    shown.filter(placed => with_needs.has(placed.shelf)),
+    shown.filter(placed => not with_needs.has(placed.shelf)),
+    @set_aside,
+  ]
 }
 
 // Whether the shelves only gained some of these pills, and the rest are left over.

@@ -108,6 +108,8 @@ pub fn Layout.placements(self) -> List<Placed> {
 
 pub fn Layout.has_pill(self, pill: Pill) -> Bool { @shelves.any(shelf => shelf.pills.has(pill)) }
 
+internal fn Layout.has_needs(self) -> Bool { @shelves.any(shelf => shelf.rule.need is not none) }
+
 // Whether the field is on any shelf, in any form.
 pub fn Layout.has_field(self, name: Str) -> Bool {
   @shelves.any(shelf => shelf.pills.any(pill => pill.field.name == name))

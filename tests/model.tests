@@ -378,13 +378,62 @@ fn Board.kept(self, world: World, tag: Tag) -> Board? {
   @with_token(world, row, @rows[row].tokens.size, tag.token)
 }
 
+// The fewest pills that could still be missing, once those that aren't on the board yet are placed.
+// It tries every way, and keeps how many pills of each role each way has left.
+pub fn Board.fewest_missing(self, tokens: [Token]) -> Int {
+  spare = Set.of(tokens).keys().filter(it => not @has(it))
+  places = @empty_places()
+  var ways = Set.of([Role.all.map(role => spare.count(it => role_of(it.form) == role))])
+  for place in places {
+    for left in ways.keys() {
+      for role in place.filter(role => left[Int(role)] > 0) {
+        var next = copy left
+        next[Int(role)] -= 1
+        ways.add(next)
+      }
+    }
+  }
+
+  places.size - spare.size + (ways.map(left => left.sum()).min() else panic("there's a way"))
+}
+
+// Returns the old places that were used up.
+fn Board.meet_needs(edit self, world: World, groups: [List<Tag>]) -> List<Tag> {
+  tags = groups.flat_map(group => copy group)
+  tokens = tags.map(tag => tag.token)
+  fewest = @fewest_missing(tokens)
+  var used = List<Tag>()
+  for group in groups {
+    for must_stay in [true, false] {
+      for tag in group {
+        for at in 0..@rows.size {
+          here = Tag { shelf: @rows[at].rule.name, token: tag.token }
+          if (must_stay and here != tag) or @has(tag.token) or not @rows[at].wants(tag.token) {
+            continue
+          }
+
+          next = @kept(world, here) else panic("a needed place is free")
+          if next.fewest_missing(tokens) > fewest { continue }
+          self = next
+          used.push(if tags.has(here) { here } else { tag })
+        }
+      }
+    }
+  }
+
+  used
+}
+
 // How the arrangement that was last edited looks as another chart type.
 pub fn View.switched(self, world: World, name: Str) -> View {
   if name == @chart { return self }
   chart = world.charts.first_where(other => other.name == name) else panic("no such chart type")
   var board = Board { rows: chart.shelves.map(rule => Row { rule }) }
-  var aside = board.settle(world, @board.tags(), [0, 1])
-  aside += board.settle(world, @aside, [0, 1])
+  had_needs = Board { rows: @board.rows.filter(row => row.rule.need is not none) }
+  others = Board { rows: @board.rows.filter(row => row.rule.need is none) }
+  used = board.meet_needs(world, [had_needs.tags(), others.tags(), @aside])
+  var aside = board.settle(world, @board.tags().filter(tag => not used.has(tag)), [0, 1])
+  aside += board.settle(world, @aside.filter(tag => not used.has(tag)), [0, 1])
   _ = board.settle(world, aside, [2])  // A pill that's converted is set aside too.
   View { chart: name, board, aside: aside.filter(tag => not board.tags().has(tag)) }
 }

@@ -3,6 +3,7 @@
 
 import random { Rng }
 import shelves { ChartType, Gesture, Layout, Panel, Placed, Preview, Target }
+import ./model { Board, Row }
 import ./worlds {
   Token, World, crowded_world, crowded_world_with_needs, role_of, token, varied_world,
   varied_world_with_needs,
@@ -162,6 +163,16 @@ fn check_conversions(world: World, edited: Panel) {
   }
 }
 
+// No way of placing the pills as they are, once each, would leave another chart type missing fewer.
+fn check_needs_met(world: World, edited: Panel) {
+  own = pills_of(edited.layout().placements() + edited.set_aside())
+  for chart in world.charts.filter(chart => chart.name != edited.layout().chart) {
+    empty = Board { rows: chart.shelves.map(rule => Row { rule }) }
+    expect edited.preview(:switch_chart(chart.name)).missing().sum(missing => missing.count)
+      <= empty.fewest_missing(own)
+  }
+}
+
 fn check_query(panel: Panel) {
   query = panel.query()
   asked = (query.groups + query.measures).flat_map(column => column.shelves.map(shelf => {
@@ -208,6 +219,7 @@ fn play(seed: u32, make_world: fn(edit Rng) -> World, gestures: Int) -> List<Tex
     if preview.action != :switch_chart and preview.action != :nothing {
       check_hidden(world, panel)
       check_conversions(world, panel)
+      check_needs_met(world, panel)
     }
 
     if has_free_shelf { expect preview.action == :insert }

@@ -1,0 +1,69 @@
+import ./panel { Panel }
+import ./samples { chart, clicked, fields, lacks, outcome, picture, shelf_for }
+import ./setup { ChartType, Need, ShelfRule }
+
+fn waiting(panel: Panel) -> Text {
+  panel.set_aside().map(placed => "{placed.pill} for {placed.shelf}").join(", ")
+}
+
+test "a pie's pills go on a bar chart's axes" {
+  expect outcome(clicked("pie", ["revenue", "segment"]), :switch_chart("bar"))
+    == "switch_chart -> columns: segment | rows: Sum of revenue"
+}
+
+test "pills that were needed choose first, but the last edit comes back as it was left" {
+  var panel = clicked("bar", ["revenue", "segment"])
+  panel.perform(:drop(:field("profit"), :shelf("size")))
+  panel.perform(:switch_chart("pie"))
+  expect picture(panel.layout()) == "color: segment | size: Sum of revenue"
+  expect waiting(panel) == "Sum of profit for size"
+  panel.perform(:change_form("size", 0, :summary(:average)))
+  panel.perform(:switch_chart("bar"))
+  expect picture(panel.layout())
+    == "columns: segment | rows: Average of revenue | size: Sum of profit"
+  panel.perform(:remove("rows", 0))
+  expect picture(panel.layout()) == "columns: segment | size: Sum of profit"
+  expect lacks(panel) == "rows needs 1 more measure"
+  left = panel
+  for name in ["pie", "bar"] { panel.perform(:switch_chart(name)) }
+  expect panel == left
+}
+
+test "a pill leaves its shelf if it's the only one that could fill another" {
+  var panel = clicked("bar", ["segment", "ordered", "revenue"])
+  expect picture(panel.layout()) == "columns: segment, Year of ordered | rows: Sum of revenue"
+  panel.perform(:switch_chart("heatmap"))
+  expect picture(panel.layout())
+    == "columns: Year of ordered | rows: segment | color: Sum of revenue"
+  expect lacks(panel) == "" and waiting(panel) == ""
+}
+
+test "within a group, pills that can stay choose before those that move" {
+  expect outcome(clicked("pivot", ["segment", "product", "revenue"]), :switch_chart("bar"))
+    == "switch_chart -> columns: product | rows: Sum of revenue | color: segment"
+}
+
+test "a pill that lands on either of its two shelves has the other as its second place" {
+  var panel = clicked("bar", ["revenue", "segment"])
+  panel.perform(:drop(:field("segment"), :shelf("color")))
+  panel.perform(:switch_chart("pie"))
+  expect picture(panel.layout()) == "color: segment | size: Sum of revenue"
+  expect waiting(panel) == "segment for columns"
+  panel.perform(:change_form("size", 0, :summary(:average)))
+  panel.perform(:switch_chart("bar"))
+  expect picture(panel.layout()) == "columns: segment | rows: Average of revenue | color: segment"
+  expect waiting(panel) == ""
+}
+
+test "needs can be as large as an Int" {
+  var vast = chart("pivot")
+  for edit rule in vast.shelves {
+    rule.need = Need { count: Int.max_value(), roles: rule.accepts }
+  }
+
+  var panel = Panel(fields(), [], [chart("pie"), vast])
+  for field in ["segment", "revenue"] { panel.perform(:double_click(field)) }
+  panel.perform(:switch_chart("pivot"))
+  expect picture(panel.layout()) == "rows: segment | values: Sum of revenue"
+  expect panel.missing().map(missing => Int.max_value() - missing.count) == [1, 0, 1]
+}
