@@ -2,7 +2,7 @@
 
 import ./filling { meet_needs }
 import ./homes { seat, seat_unconverted }
-import ./layout { Layout, Placed, brings_only, has_no_repeats, keeps_pills, only_fills }
+import ./layout { Layout, Placed, Shelf, brings_only, has_no_repeats, keeps_pills, only_fills }
 import ./outcomes { has_role_for, keeps_all_like, overrules }
 import ./pills { Catalog, Pill }
 import ./setup { ChartType, are_unambiguous }
@@ -40,14 +40,21 @@ pub spec fn Arrangement.comes_from(self, catalog: Catalog) -> Bool {
   @layout.comes_from(catalog) and every placed in @set_aside { catalog.describes(placed.pill) }
 }
 
-// Whether each field that's set aside is on show as well, or has no shelf with room for it.
+// Whether each field that's set aside is on show as well, or has no shelf with room for it. On a
+// chart with needs, room for another form only counts if that form is missing there.
 pub spec fn Arrangement.hides_only_homeless(self) -> Bool {
   every placed in @set_aside { is_shown_or_homeless(@layout, placed.pill) }
 }
 
 spec fn is_shown_or_homeless(layout: Layout, pill: Pill) -> Bool {
-  layout.has_field(pill.field.name)
-    or every shelf in layout.shelves { not (shelf.has_room() and has_role_for(shelf, pill)) }
+  layout.has_field(pill.field.name) or every shelf in layout.shelves {
+    not (shelf.has_room() and may_carry_to(layout, shelf, pill))
+  }
+}
+
+spec fn may_carry_to(layout: Layout, shelf: Shelf, pill: Pill) -> Bool {
+  if not layout.has_needs() { return has_role_for(shelf, pill) }
+  shelf.accepts(pill) or any variant in pill.variants() { shelf.wants(variant) }
 }
 
 // Whether the pill is on show as it is, or no shelf has room for it as it is.
@@ -234,10 +241,18 @@ fn seat_one(edit layout: Layout, placed: Placed, pass: Pass) -> Bool {
     :on_same_shelf => keep_shelf(edit layout, placed)
     :unconverted => not layout.has_pill(pill) and seat_unconverted(edit layout, pill)
     :in_any_form => {
-      if not layout.has_field(pill.field.name) { _ = seat(edit layout, pill.variants()) }
+      if not layout.has_field(pill.field.name) { _ = seat(edit layout, conversions(layout, pill)) }
       false
     }
   }
+}
+
+// The forms that a switch may convert a pill to. On a chart with needs, those have to count on a
+// short shelf with room, and `seat` prefers such a shelf to any other.
+fn conversions(layout: Layout, pill: Pill) -> List<Pill> {
+  if not layout.has_needs() { return pill.variants() }
+  pill.variants()
+    .filter(variant => layout.shelves.any(shelf => shelf.has_room() and shelf.wants(variant)))
 }
 
 // Seating more pills neither hides a field nor makes room for one.

@@ -1,6 +1,6 @@
 import ./panel { Panel }
-import ./samples { chart, clicked, fields, lacks, outcome, picture, shelf_for }
-import ./setup { ChartType, Need, ShelfRule }
+import ./samples { chart, clicked, fields, lacks, outcome, picture }
+import ./setup { Need }
 
 fn waiting(panel: Panel) -> Text {
   panel.set_aside().map(placed => "{placed.pill} for {placed.shelf}").join(", ")
@@ -53,6 +53,33 @@ test "a pill that lands on either of its two shelves has the other as its second
   panel.perform(:switch_chart("bar"))
   expect picture(panel.layout()) == "columns: segment | rows: Average of revenue | color: segment"
   expect waiting(panel) == ""
+}
+
+test "a chart with needs converts nothing for a shelf that isn't short" {
+  var panel = clicked("bar", ["revenue", "segment", "product", "state"])
+  panel.perform(:switch_chart("line"))
+  expect picture(panel.layout()) == "rows: Sum of revenue | color: product"
+  expect waiting(panel) == "segment for columns, state for columns"
+  expect lacks(panel) == "columns needs 1 more date"
+  panel.perform(:double_click("ordered"))
+  panel.perform(:switch_chart("bar"))
+  expect picture(panel.layout())
+    == "columns: Year of ordered, segment | rows: Sum of revenue | color: product"
+  expect waiting(panel) == "state for columns"
+}
+
+test "a pill is converted to count on a short shelf, and its original waits" {
+  var panel = clicked("pivot", ["segment"])
+  for _ in 0..3 { panel.perform(:drop(:field("ordered"), :shelf("columns"))) }
+  panel.perform(:switch_chart("pie"))
+  expect picture(panel.layout()) == "color: segment | size: Count of ordered"
+  periods = "Year of ordered, Quarter of ordered, Month of ordered"
+  expect waiting(panel) == periods.replace("ordered", "ordered for columns")
+  expect panel.preview(:double_click("revenue")).forgotten().is_empty()
+  panel.perform(:double_click("revenue"))
+  expect picture(panel.layout()) == "color: segment | size: Sum of revenue"
+  panel.perform(:switch_chart("pivot"))
+  expect picture(panel.layout()) == "rows: segment | columns: {periods} | values: Sum of revenue"
 }
 
 test "needs can be as large as an Int" {

@@ -1,7 +1,7 @@
 import random
 import ./forms { Role }
 import ./samples { picture, pill, shelf_for }
-import ./setup { ChartType, Need, ShelfRule }
+import ./setup { ChartType, ShelfRule }
 
 test "a chain of moves can be as long as it has to be" {
   accepted: List<List<Role>> = [[:category, :time], [:time, :measure], [:measure]]

@@ -356,11 +356,7 @@ fn Board.settle(edit self, world: World, tags: [Tag], passes: [Int]) -> List<Tag
       next = match pass {
         0 => @kept(world, tag)
         1 => if @has(it) { none } else { @seated_as_is(world, it, none) }
-        else => if @shows(it.field) {
-          none
-        } else {
-          @seated(world, variants(world, it.field), none)
-        }
+        else => if @shows(it.field) { none } else { @converted(world, it.field) }
       }
 
       if next is some(board) { self = board } else { left.push(tag) }
@@ -370,6 +366,19 @@ fn Board.settle(edit self, world: World, tags: [Tag], passes: [Int]) -> List<Tag
   }
 
   waiting
+}
+
+// On a chart with any need, a row only takes a converted pill in a role that it's short of.
+fn Board.converted(self, world: World, field: Str) -> Board? {
+  var choosy = copy self
+  if @rows.any(row => row.rule.need is not none) {
+    for edit row in choosy.rows {
+      row.rule.accepts = row.empty_places().flat_map(roles => copy roles)
+    }
+  }
+
+  (row, it) = try choosy.free_place(world, variants(world, field), none)
+  @with_token(world, row, @rows[row].tokens.size, it)
 }
 
 fn Board.kept(self, world: World, tag: Tag) -> Board? {

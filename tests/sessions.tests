@@ -2,7 +2,7 @@
 // after each one. The checks are written from the rules, and share no logic with the package.
 
 import random { Rng }
-import shelves { ChartType, Gesture, Layout, Panel, Placed, Preview, Target }
+import shelves { ChartType, Gesture, Layout, Panel, Placed, Preview, Shelf, Target }
 import ./model { Board, Row }
 import ./worlds {
   Token, World, crowded_world, crowded_world_with_needs, role_of, token, varied_world,
@@ -136,12 +136,26 @@ fn check_switches(world: World, panel: Panel) {
   }
 }
 
-// Another chart type only hides a field that none of its shelves has room for.
+// Another chart type only hides a field that none of its shelves has room for. If it has needs,
+// that's room for the pill as it is, or for a form that the shelf is short of.
 fn check_hidden(world: World, edited: Panel) {
   for chart in world.charts.filter(chart => chart.name != edited.layout().chart) {
     preview = edited.preview(:switch_chart(chart.name))
     hidden = field_names(preview.set_aside()).difference(field_names(preview.layout().placements()))
-    expect hidden.all(field => free_shelves(world, preview.layout(), field).is_empty())
+    if chart.shelves.all(rule => rule.need is none) {
+      expect hidden.all(field => free_shelves(world, preview.layout(), field).is_empty())
+    }
+
+    for placed in preview.set_aside().filter(placed => hidden.has(placed.pill.field.name)) {
+      roles = world.forms_of(placed.pill.field.name).map(form => role_of(form))
+      for shelf in preview.layout().shelves
+          .filter(shelf => shelf.pills.size != shelf.rule.capacity) {
+        expect not shelf.rule.accepts.has(role_of(placed.pill.form))
+        expect not preview.missing().any(missing => {
+          missing.shelf == shelf.rule.name and missing.roles.any(role => roles.has(role))
+        })
+      }
+    }
   }
 }
 
@@ -158,9 +172,17 @@ fn check_conversions(world: World, edited: Panel) {
     for shelf in preview.layout().shelves {
       if shelf.pills.any(pill => made.has(token(pill))) {
         expect not hidden.any(pill => shelf.rule.accepts.has(role_of(pill.form)))
+        if chart.shelves.any(rule => rule.need is not none) { check_all_needed(shelf, made) }
       }
     }
   }
+}
+
+// The shelf would be missing more without any one of these pills that it holds.
+fn check_all_needed(shelf: Shelf, made: [Token]) {
+  need = shelf.rule.need else panic("{shelf.rule.name} has no need")
+  expect shelf.pills.all(pill => need.roles.has(role_of(pill.form)) or not made.has(token(pill)))
+  expect shelf.pills.count(pill => need.roles.has(role_of(pill.form))) <= need.count
 }
 
 // No way of placing the pills as they are, once each, would leave another chart type missing fewer.
