@@ -5,7 +5,7 @@ A Stet package that runs the field-dragging panel of a chart or pivot builder. Y
 Add it to your project with `stet add PATH/TO/THIS/FOLDER acme/shelves`. For a longer tour, run `stet run demo/main.stet` here.
 
 ```stet
-import acme/shelves { ChartType, Field, Panel, ShelfRule }
+import acme/shelves { ChartType, Field, Need, Panel, ShelfRule }
 
 fn main() {
   fields = [
@@ -15,10 +15,12 @@ fn main() {
   ]
 
   columns = ShelfRule { name: "columns", accepts: [:category, :time], capacity: 1, is_axis: true }
-  rows = ShelfRule { name: "rows", accepts: [:measure], is_axis: true }
+  a_measure = Need { count: 1, roles: [:measure] }
+  rows = ShelfRule { name: "rows", accepts: [:measure], is_axis: true, need: a_measure }
   color = ShelfRule { name: "color", accepts: [:category], capacity: 1 }
   bar = ChartType { name: "bar", shelves: [columns, rows, color] }
   var panel = Panel.new(fields, [["country", "city"]], [bar])
+  for missing in panel.missing() { Console.print("{missing}") }
   panel.perform(:double_click("revenue"))
   panel.perform(:double_click("country"))
 
@@ -37,6 +39,7 @@ fn main() {
 }
 ```
 ```text
+rows needs 1 more measure
 Add city to columns
 Move country from columns to color
 Sum of revenue by city, country
@@ -55,6 +58,8 @@ A field on a shelf is a *pill*: the field in one *form*. Each form has a *role*,
 
 By default a category is counted when a measure is needed, a date starts as its year, and a number is summed, or put in 10 bins when a category is needed. A field only takes its `allowed_forms()`, and the usual ones are fewer than the table's: a date has no week, hour or `:each_value`, and a number no bands or `:each_value`. To choose otherwise, list a field's `forms`, best first. A hierarchy lists field names from coarse to fine, and they keep that order when they share a shelf. A pill can be on only one shelf that `is_axis`.
 
+A shelf may have a `need`: how many pills, and which of its roles count. It's *short* while it holds fewer such pills. Double-clicked and displaced pills prefer a short shelf on which they count. A switch meets the new chart type's needs before it carries the other pills, and on a chart type with any need it only converts a pill for a short shelf. `Panel.new` refuses a need that's below 1, is above the capacity, has no roles, or has a role that its shelf doesn't accept.
+
 ## Using it
 | Gesture | What it does |
 |-|-|
@@ -69,6 +74,7 @@ By default a category is counted when a measure is needed, a date starts as its 
 - `preview.forgotten()` lists the set-aside pills that an edit would forget, in the order that they're set aside. Show them beside the changes: each has its `placed` pill and shelf, and its text is a sentence such as "Forget Month of ordered, set aside from columns". Clearing lists them all, and a switch lists none.
 - `panel.apply(preview)` carries it out, or fails with `:stale_preview` if the panel has changed. `panel.perform(gesture)` does both steps.
 - A panel and a preview each have `layout()`, `set_aside()` and `query()`. A query lists the groups and measures to fetch, and can be written as JSON.
+- They each have `missing()` too, which lists the short shelves in order. Each has its `shelf`, the `roles` that count and the `count` that's still needed, and its text is a sentence such as "columns needs 2 more categories or dates". An edit that leaves a shelf short is accepted.
 - A panel is a plain value, so keep a copy for undo. To reopen a saved report, switch an empty panel to its chart type, and drop each pill with `:field_as`. That restores the shelves, but not what was set aside.
 
 NOTES.md has the finer rules, such as which home a displaced pill prefers.
@@ -118,6 +124,6 @@ NOTES.md has the finer rules, such as which home a displaced pill prefers.
 
 Besides examples, the tests play random sessions with up to 12 fields, three hierarchies, four chart types and capacities up to 6 or none. They check the rules after each gesture, and compare each result with a plain model of the whole panel (tests/model.tests). The search for room is also compared with brute force.
 
-A switch onto large shelves that fill up is slow, since the time grows with the square of their capacity: 250 pills onto two shelves of 25 take about 20 ms, and 1,000 onto two of 250 about 7 s.
+A switch onto large shelves that fill up is slow, since the time grows with the square of their capacity: 250 pills onto two shelves of 25 take about 20 ms, and 1,000 onto two of 250 about 7 s. A switch of 200 pills onto ten shelves that each need and hold three takes about 10 ms, and test/large_switch.stet checks that it's under a second.
 
 Names and positions that a caller passes are checked at run time, and refused. Some of the package's own indexes are still tested as it runs, though they're proved never to fail. Stet doesn't carry those proofs into an importer's `must not panic`, so use `must only panic explicitly` in the code that calls this package.

@@ -1,6 +1,6 @@
 // A sales report is built by a few gestures, and the panel is printed after each.
 
-import shelves { ChartType, Field, Gesture, Panel, ShelfRule }
+import shelves { ChartType, Field, Gesture, Need, Panel, ShelfRule }
 
 fn sales_panel() -> Panel {
   fields = [
@@ -16,12 +16,17 @@ fn sales_panel() -> Panel {
   rows = ShelfRule { name: "rows", accepts: [:category, :time], is_axis: true }
   columns = ShelfRule { ..rows, name: "columns" }
   values = ShelfRule { name: "values", accepts: [:measure] }
-  height = ShelfRule { name: "rows", accepts: [:measure], capacity: 1, is_axis: true }
   color = ShelfRule { name: "color", accepts: [:category, :measure], capacity: 1 }
   size = ShelfRule { name: "size", accepts: [:measure], capacity: 1 }
+
+  // A bar chart can't be drawn without both axes, nor a pie chart without slices and their sizes.
+  a_measure = Need { count: 1, roles: [:measure] }
+  bars = ShelfRule { ..columns, capacity: 2, need: Need { count: 1, roles: [:category, :time] } }
+  height = ShelfRule { ..rows, accepts: [:measure], capacity: 1, need: a_measure }
+  slices = ShelfRule { ..color, need: Need { count: 1, roles: [:category] } }
   charts = [
-    ChartType { name: "bar", shelves: [ShelfRule { ..columns, capacity: 2 }, height, color, size] },
-    ChartType { name: "pie", shelves: [color, size] },
+    ChartType { name: "bar", shelves: [bars, height, color, size] },
+    ChartType { name: "pie", shelves: [slices, ShelfRule { ..size, need: a_measure }] },
     ChartType { name: "pivot", shelves: [rows, columns, values] },
   ]
 
@@ -49,6 +54,7 @@ fn draw(panel: Panel) {
   }
 
   for placed in panel.set_aside() { Console.print("    Set aside: {placed.pill}") }
+  for missing in panel.missing() { Console.print("    Missing: {missing}") }
   Console.print("    Query: {panel.query()}\n")
 }
 
