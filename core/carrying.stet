@@ -1,11 +1,12 @@
 // Carries an arrangement over to another chart type.
 
-import ./filling { meet_needs }
+import ./filling { is_among, is_blank, meet_needs }
 import ./homes { seat, seat_unconverted }
 import ./layout { Layout, Placed, Shelf, brings_only, has_no_repeats, keeps_pills, only_fills }
+import ./needs { misses_no_more, missing_on }
 import ./outcomes { has_role_for, keeps_all_like, overrules }
 import ./pills { Catalog, Pill }
-import ./setup { ChartType, are_unambiguous }
+import ./setup { ChartType, are_unambiguous, have_sound_needs }
 
 // A layout, and the pills that are waiting for a chart type with room for them. Each of those
 // remembers the shelf that it was last on.
@@ -40,21 +41,26 @@ pub spec fn Arrangement.comes_from(self, catalog: Catalog) -> Bool {
   @layout.comes_from(catalog) and every placed in @set_aside { catalog.describes(placed.pill) }
 }
 
-// Whether each field that's set aside is on show as well, or has no shelf with room for it. On a
-// chart with needs, room for another form only counts if that form is missing there.
+// Whether each pill that's set aside is on show as well, or has no shelf with room for it. If its
+// whole field is hidden, nor has any shelf that it may be converted for.
 pub spec fn Arrangement.hides_only_homeless(self) -> Bool {
-  every placed in @set_aside { is_shown_or_homeless(@layout, placed.pill) }
+  every placed in @set_aside {
+    is_settled(@layout, placed.pill) and is_shown_or_homeless(@layout, placed.pill)
+  }
 }
 
 spec fn is_shown_or_homeless(layout: Layout, pill: Pill) -> Bool {
   layout.has_field(pill.field.name) or every shelf in layout.shelves {
-    not (shelf.has_room() and may_carry_to(layout, shelf, pill))
+    not (shelf.has_room() and may_convert_for(layout, shelf, pill))
   }
 }
 
-spec fn may_carry_to(layout: Layout, shelf: Shelf, pill: Pill) -> Bool {
-  if not layout.has_needs() { return has_role_for(shelf, pill) }
-  shelf.accepts(pill) or any variant in pill.variants() { shelf.wants(variant) }
+spec fn may_convert_for(layout: Layout, shelf: Shelf, pill: Pill) -> Bool {
+  if every other in layout.shelves { other.rule.need is none } { return has_role_for(shelf, pill) }
+  need = shelf.rule.need else return false
+  missing_on(shelf) > 0 and any form in pill.field.allowed_forms() {
+    shelf.rule.accepts.has(form.role()) and need.roles.has(form.role())
+  }
 }
 
 // Whether the pill is on show as it is, or no shelf has room for it as it is.
@@ -74,7 +80,8 @@ spec fn draws_on(before: Layout, after: Layout, pills: [Placed]) -> Bool {
 
 // How an arrangement looks as the named chart type, if there is one.
 pub fn Arrangement.as_chart(self, charts: [ChartType], name: Str) -> Arrangement? {
-  proved require are_unambiguous(charts) and @layout.follows_one_of(charts)
+  proved require are_unambiguous(charts) and have_sound_needs(charts)
+  proved require @layout.follows_one_of(charts)
   claim (result is not none) == any chart in charts { chart.name == name }
   claim if result is some(carried) {
     carried.layout.chart == name and carried.layout.follows_one_of(charts)
@@ -95,12 +102,7 @@ pub fn Arrangement.as_chart(self, charts: [ChartType], name: Str) -> Arrangement
   if name == @layout.chart { return self }
   var layout = Layout.empty(try charts.first_where(chart => chart.name == name))
 
-  used = meet_needs(edit layout, @groups())
-  left_over = settle(
-    edit layout,
-    @layout.placements().filter(placed => not used.has(placed)),
-    @set_aside.filter(placed => not used.has(placed)),
-  )
+  left_over = @carry_to(edit layout)
   spec pills = @layout.placements() + @set_aside
   prove has_no_repeats(pills)
   prove every pill: Pill {
@@ -129,9 +131,38 @@ pub fn Arrangement.as_chart(self, charts: [ChartType], name: Str) -> Arrangement
   Arrangement { layout, set_aside }
 }
 
+// Puts the pills on an empty layout, needs first, and returns the old places that are left over.
+fn Arrangement.carry_to(self, edit layout: Layout) -> List<Placed> {
+  proved require is_blank(layout)
+  spec pills = @layout.placements() + @set_aside
+  claim shares_out(old layout, layout, pills, result) and has_no_repeats(result)
+  claim every placed in result { is_shown_or_homeless(layout, placed.pill) }
+  claim every placed in result { is_settled(layout, placed.pill) }
+  claim every placed in pills { layout.has_pill(placed.pill) or result.has(placed) }
+
+  used = meet_needs(edit layout, @groups())
+  shown = @layout.placements().filter(placed => not used.has(placed))
+  waiting = @set_aside.filter(placed => not used.has(placed))
+  prove every pill: Pill {
+    @has_pill(pill) == any placed in pills { placed.pill == pill }
+  }
+
+  prove draws_on(old layout, layout, pills)
+  prove misses_no_more(old layout, layout)
+  prove has_no_repeats(shown + waiting)
+  prove every placed in shown + waiting { pills.has(placed) }
+  prove every placed in pills {
+    layout.has_pill(placed.pill) or (shown + waiting).has(placed)
+  }
+
+  settle(edit layout, shown, waiting)
+}
+
 // The pills in the order that they're offered a new chart's needed places: those on shelves that
 // have needs, the others on show, and those that are set aside.
 fn Arrangement.groups(self) -> List<List<Placed>> {
+  claim every pill: Pill { is_among(pill, result) == @has_pill(pill) }
+
   with_needs =
     @layout.shelves.filter(shelf => shelf.rule.need is not none).map(shelf => shelf.rule.name)
   shown = @layout.placements()
@@ -146,6 +177,7 @@ fn Arrangement.groups(self) -> List<List<Placed>> {
 spec fn shares_out(before: Layout, after: Layout, pills: [Placed], left_over: [Placed]) -> Bool {
   only_fills(before, after)
     and keeps_pills(before, after)
+    and misses_no_more(before, after)
     and draws_on(before, after, pills)
     and (every placed in pills {
       after.has_field(placed.pill.field.name) or left_over.has(placed)
@@ -159,6 +191,7 @@ fn settle(edit layout: Layout, shown: [Placed], waiting: [Placed]) -> List<Place
   spec pills = shown + waiting
   claim shares_out(old layout, layout, pills, result)
   claim every placed in result { is_shown_or_homeless(layout, placed.pill) }
+  claim every placed in result { is_settled(layout, placed.pill) }
   claim if has_no_repeats(pills) { has_no_repeats(result) }
   claim every placed in pills { layout.has_pill(placed.pill) or result.has(placed) }
 
@@ -171,7 +204,11 @@ fn settle(edit layout: Layout, shown: [Placed], waiting: [Placed]) -> List<Place
   prove if has_no_repeats(pills) { has_no_repeats(unseated) }
 
   prove every placed in pills { layout.has_pill(placed.pill) or unseated.has(placed) }
-  seat_each(edit layout, unseated, :in_any_form)
+  prove every placed in unseated { is_settled(layout, placed.pill) }
+  spec unconverted = layout
+  left_over = seat_each(edit layout, unseated, :in_any_form)
+  proof stays_settled(unconverted, layout)
+  left_over
 }
 
 // Puts as many of the pills on the shelves as it can without converting any, and returns the rest.
@@ -225,6 +262,7 @@ fn seat_each(edit layout: Layout, pills: [Placed], pass: Pass) -> List<Placed> {
 // Returns whether the pill was given a place as it is.
 fn seat_one(edit layout: Layout, placed: Placed, pass: Pass) -> Bool {
   claim only_fills(old layout, layout) and keeps_pills(old layout, layout)
+  claim misses_no_more(old layout, layout)
   claim every other: Pill {
     if layout.has_pill(other) {
       (old layout).has_pill(other) or other.is_variant_of(placed.pill)
@@ -250,6 +288,13 @@ fn seat_one(edit layout: Layout, placed: Placed, pass: Pass) -> Bool {
 // The forms that a switch may convert a pill to. On a chart with needs, those have to count on a
 // short shelf with room, and `seat` prefers such a shelf to any other.
 fn conversions(layout: Layout, pill: Pill) -> List<Pill> {
+  claim every variant in result { variant.is_variant_of(pill) }
+  claim every shelf in layout.shelves {
+    if shelf.has_room() and may_convert_for(layout, shelf, pill) {
+      any variant in result { shelf.accepts(variant) }
+    }
+  }
+
   if not layout.has_needs() { return pill.variants() }
   pill.variants()
     .filter(variant => layout.shelves.any(shelf => shelf.has_room() and shelf.wants(variant)))
@@ -257,7 +302,7 @@ fn conversions(layout: Layout, pill: Pill) -> List<Pill> {
 
 // Seating more pills neither hides a field nor makes room for one.
 proof fn stays_settled(before: Layout, after: Layout) {
-  require only_fills(before, after) and keeps_pills(before, after)
+  require only_fills(before, after) and keeps_pills(before, after) and misses_no_more(before, after)
   claim every field: Text {
     if before.has_field(field) { after.has_field(field) }
   }
@@ -274,6 +319,7 @@ proof fn stays_settled(before: Layout, after: Layout) {
 // Puts a pill on the shelf with the same name as its old one, if that takes it as it is.
 fn keep_shelf(edit layout: Layout, placed: Placed) -> Bool {
   claim only_fills(old layout, layout) and keeps_pills(old layout, layout)
+  claim misses_no_more(old layout, layout)
   claim brings_only(old layout, layout, [placed.pill])
     and if result { layout.has_pill(placed.pill) }
 

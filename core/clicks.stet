@@ -4,6 +4,7 @@ import ./drops { loses_only_homeless, plan_arrival }
 import ./gestures { Aim, Landing, Plan, landing }
 import ./homes { best_opening }
 import ./layout { Layout, Shelf, differs_only_at, same_shelves }
+import ./needs { missing_on, missing_with }
 import ./outcomes { clicks_as_said, has_role_for, shelf_named }
 import ./pills { Catalog, Pill }
 import ./refusals { Refusal }
@@ -51,13 +52,25 @@ spec fn goes_sooner(first: Pill, second: Pill, arriving: Pill) -> Bool {
   first.form.role() == arriving.form.role() and second.form.role() != arriving.form.role()
 }
 
-// Whether this is the first of the shelves that accept the pill whose last pill goes soonest.
+// How many more pills the chart would be missing with this one in place of the shelf's last.
+spec fn more_missing(shelf: Shelf, arriving: Pill) -> Int {
+  require not shelf.pills.is_empty()
+
+  missing_with(shelf.rule, shelf.pills.with_item_at(shelf.pills.size - 1, arriving))
+    - missing_on(shelf)
+}
+
+// Of the shelves that accept the pill and would leave the fewest missing, whether this is the first
+// whose last pill goes soonest.
 spec fn gives_way_first(layout: Layout, to: Int, arriving: Pill) -> Bool {
   if not (0 <= to < layout.shelves.size and layout.shelves[to].accepts(arriving)) { return false }
   displaced = layout.shelves[to].pills.last() else return false
+  harm = more_missing(layout.shelves[to], arriving)
   every at, shelf in layout.shelves {
     if shelf.accepts(arriving) and shelf.pills.last() is some(spared) {
-      if at < to {
+      if harm != more_missing(shelf, arriving) {
+        harm < more_missing(shelf, arriving)
+      } else if at < to {
         goes_sooner(displaced, spared, arriving)
       } else {
         not goes_sooner(spared, displaced, arriving)
@@ -77,6 +90,7 @@ pub spec fn displaces_as_said(before: Layout, best: Pill, landed: Landing) -> Bo
 
 // Whether a pill in its field's own role is gone for the sake of one in another role, though the
 // newcomer could have replaced its like. That's how a pie chart would lose its slices to a measure.
+// It isn't needless if it leaves fewer pills missing.
 pub spec fn loses_role_needlessly(before: Layout, after: Layout, arriving: Pill) -> Bool {
   role = arriving.form.role()
   (any shelf in before.shelves {
@@ -87,6 +101,9 @@ pub spec fn loses_role_needlessly(before: Layout, after: Layout, arriving: Pill)
         and not after.has_pill(pill)
         and pill.form.role() != role
         and not is_out_of_role(pill)
+        and every shelf in before.shelves {
+          if shelf.pills.last() == pill { more_missing(shelf, arriving) >= 0 }
+        }
     }
 }
 
@@ -161,6 +178,6 @@ fn cost_of_displacing(shelf: Shelf, arriving: Pill) -> (Bool, Int, Bool, Bool) {
   if not shelf.accepts(arriving) { return (true, 0, true, true) }
   last = shelf.pills.last() else never
   best_form = last.field.allowed_forms().first() else never
-  more_missing = shelf.added_lack(shelf.pills.size - 1, arriving)
-  (false, more_missing, last.role() == best_form.role(), last.role() != arriving.role())
+  added_lack = shelf.added_lack(shelf.pills.size - 1, arriving)
+  (false, added_lack, last.role() == best_form.role(), last.role() != arriving.role())
 }

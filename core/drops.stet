@@ -6,6 +6,7 @@ import ./homes { has_no_opening, is_open, seat, seat_unconverted }
 import ./layout {
   Layout, Spot, brings_only, invents_nothing, keeps_pills, leaves_alone, same_shelves,
 }
+import ./needs { misses_no_more }
 import ./outcomes {
   aim_named, arrives, can_change_form, can_cross, can_take, comes_of, crosses, drops_as_said, gains,
   has_levels, has_role_for, may_upset_order, only_changes_form, only_removes, only_trades,
@@ -176,6 +177,7 @@ fn rehome(edit layout: Layout, pill: Pill, closed: Int, vacated: Spot?) -> Actio
       and only_trades(old layout, layout, spot.shelf, closed, pill))
   claim keeps_pills(old layout, layout) and leaves_alone(old layout, layout, closed)
   claim brings_only(old layout, layout, [pill] + pill.variants())
+  claim misses_no_more(old layout, layout)
   claim layout.has_field(pill.field.name) or has_no_opening(layout, pill.variants(), closed)
 
   if vacated is some(spot) and layout.admits(spot.shelf, pill) {

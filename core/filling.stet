@@ -5,21 +5,59 @@
 // will be missing at best (Hall's theorem), and there are only eight sets of roles to try.
 
 import ./forms { Role }
-import ./layout { Layout, Placed, Shelf }
+import ./layout { Layout, Placed, Shelf, same_shelves }
+import ./needs { missing_on }
 import ./pills { Pill }
 
 // A pill's chance to take a needed place, on a shelf of its old shelf's name or else on any.
 data Turn { placed: Placed, may_move: Bool }
 
+pub spec fn is_among(pill: Pill, groups: [List<Placed>]) -> Bool {
+  any group in groups {
+    any placed in group { placed.pill == pill }
+  }
+}
+
+// Whether the shelves are empty, and each could hold what it needs.
+pub spec fn is_blank(layout: Layout) -> Bool {
+  every shelf in layout.shelves { shelf.pills.is_empty() and shelf.rule.has_sound_need() }
+}
+
 // Puts pills on an empty layout's short shelves, a group at a time and each distinct pill once.
 // Returns the old place that each of them used up.
 pub fn meet_needs(edit layout: Layout, groups: [List<Placed>]) -> List<Placed> {
+  proved require is_blank(layout)
+  claim same_shelves(old layout, layout)
+  claim every placed in result { layout.has_pill(placed.pill) }
+  claim every pill: Pill {
+    if layout.has_pill(pill) { is_among(pill, groups) }
+  }
+
   if not layout.has_needs() { return [] }
   places = groups.flat_map(group => copy group)
-  var spare = List<Pill>(), used = List<Placed>()
-  for placed in places { spare.push_unique(placed.pill) }
+  prove every group in groups {
+    every placed in group { places.has(placed) }
+  }
 
+  prove every placed in places {
+    any group in groups { group.has(placed) }
+  }
+
+  var spare = distinct_pills(places), used = List<Placed>()
   for turn in groups.flat_map(group => turns_of(group)) {
+    invariant same_shelves(old layout, layout)
+    invariant every placed in used { layout.has_pill(placed.pill) }
+    invariant spare.all_distinct(other => other)
+    invariant every other in spare { not layout.has_pill(other) }
+    invariant every other: Pill {
+      is_among(other, groups) == (spare.has(other) or layout.has_pill(other))
+    }
+
+    // Only needed places are taken, so a short shelf has room.
+    invariant every shelf in layout.shelves {
+      if shelf.rule.need is some(need) { shelf.pills.size + missing_on(shelf) == need.count }
+    }
+
     pill = turn.placed.pill
     at = spare.find(pill) else continue
     shelf = choose_shelf(layout, spare, turn) else continue
@@ -31,6 +69,18 @@ pub fn meet_needs(edit layout: Layout, groups: [List<Placed>]) -> List<Placed> {
   }
 
   used
+}
+
+fn distinct_pills(places: [Placed]) -> List<Pill> {
+  claim result.all_distinct(pill => pill)
+  claim every placed in places { result.has(placed.pill) }
+  claim every pill in result {
+    any placed in places { placed.pill == pill }
+  }
+
+  var pills = List<Pill>()
+  for placed in places { pills.push_unique(placed.pill) }
+  pills
 }
 
 fn turns_of(group: [Placed]) -> List<Turn> {

@@ -1,6 +1,7 @@
 // Finds a shelf for a pill that nobody has chosen one for.
 
 import ./layout { Layout, brings_only, keeps_pills, leaves_alone, only_fills }
+import ./needs { misses_no_more }
 import ./pills { Pill }
 
 // A shelf that has room, and the form in which it would take a field.
@@ -55,6 +56,7 @@ fn rank(layout: Layout, options: [Pill], opening: Opening) -> (Int, Bool, Bool, 
 pub fn seat(edit layout: Layout, options: [Pill], closed: Int? = none) -> Bool {
   claim keeps_pills(old layout, layout) and leaves_alone(old layout, layout, closed)
   claim only_fills(old layout, layout) and brings_only(old layout, layout, options)
+  claim misses_no_more(old layout, layout)
   claim if result {
     any pill in options {
       layout.has_pill(pill)
@@ -73,7 +75,7 @@ pub fn seat(edit layout: Layout, options: [Pill], closed: Int? = none) -> Bool {
 // over to make room, as few as possible, none of them converted and with no shelf left missing
 // more. Returns false, and changes nothing, if that can't be done.
 pub fn seat_unconverted(edit layout: Layout, pill: Pill, closed: Int? = none) -> Bool {
-  claim leaves_alone(old layout, layout, closed)
+  claim leaves_alone(old layout, layout, closed) and misses_no_more(old layout, layout)
   claim only_fills(old layout, layout) and brings_only(old layout, layout, [pill])
   claim if result {
     layout.has_pill(pill) and keeps_pills(old layout, layout)
@@ -96,6 +98,7 @@ pub fn seat_unconverted(edit layout: Layout, pill: Pill, closed: Int? = none) ->
       leaves_alone(layout, waiting.0, closed) and only_fills(layout, waiting.0)
     }
 
+    invariant every waiting in trials { misses_no_more(layout, waiting.0) }
     invariant every waiting in trials { holds_all(waiting.0, waiting.1, layout, pill) }
 
     var deeper = List<(Layout, Pill)>()
@@ -103,6 +106,8 @@ pub fn seat_unconverted(edit layout: Layout, pill: Pill, closed: Int? = none) ->
       invariant every waiting in deeper {
         leaves_alone(layout, waiting.0, closed) and only_fills(layout, waiting.0)
       }
+
+      invariant every waiting in deeper { misses_no_more(layout, waiting.0) }
 
       var finished = trial
       if seat(edit finished, [loose], closed) {

@@ -1,6 +1,7 @@
 // The shelves of one chart, and the pills on them. Only this module can change a shelf, so the
 // claims on these two types hold whatever the rest of the package decides to do.
 
+import ./needs { misses_no_more, missing_on, missing_with }
 import ./outcomes { has_levels, is_ordered_among, only_removes, shows_any_like }
 import ./pills { Catalog, Pill }
 import ./refusals { Refusal }
@@ -30,11 +31,16 @@ internal fn Shelf.counts(self, pill: Pill) -> Bool { @rule.needed_roles().has(pi
 fn Shelf.counted(self) -> Int { @pills.count(pill => @counts(pill)) }
 
 // How many pills the shelf is missing. It's short if that's any at all.
-internal fn Shelf.lack(self) -> Int { @rule.lack_with(@counted()) }
+internal fn Shelf.lack(self) -> Int {
+  claim result == missing_on(self)
+
+  @rule.lack_with(@counted())
+}
 
 // How many more it would be missing if this pill took the place of one of its own: 1, 0 or -1.
 internal fn Shelf.added_lack(self, index: Int, pill: Pill) -> Int {
   proved require 0 <= index < @pills.size
+  claim result == missing_with(@rule, @pills.with_item_at(index, pill)) - missing_on(self)
 
   gained = Int(@counts(pill)) - Int(@counts(@pills[index]))
   if gained == 0 { 0 } else { @rule.lack_with(@counted() + gained) - @lack() }
@@ -209,7 +215,9 @@ internal fn Layout.put(edit self, shelf: Int, gap: Int, pill: Pill) {
   proved require @shelves[shelf].has_room() and @admits(shelf, pill)
   claim differs_only_at(old self, self, shelf)
   claim @shelves[shelf].pills.has(pill) and keeps_pills(old self, self)
-  claim brings_only(old self, self, [pill])
+  claim brings_only(old self, self, [pill]) and misses_no_more(old self, self)
+  claim missing_on(@shelves[shelf])
+    == missing_on((old self).shelves[shelf]) - Int((old self).shelves[shelf].wants(pill))
   claim @shelves[shelf].pills.filter(other => other != pill) == (old self).shelves[shelf].pills
   claim @shelves[shelf].pills.size == (old self).shelves[shelf].pills.size + 1
   claim @shelves[shelf].pills[gap] == pill
@@ -249,6 +257,8 @@ internal fn Layout.exchange(edit self, shelf: Int, index: Int, pill: Pill) -> Pi
   claim every other: Pill {
     if (old self).has_pill(other) { other == result or @has_pill(other) }
   }
+
+  claim if (old self).shelves[shelf].added_lack(index, pill) <= 0 { misses_no_more(old self, self) }
 
   pushed_out = @lift(shelf, index)
   @put(shelf, index, pill)

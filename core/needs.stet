@@ -1,7 +1,9 @@
 // What a chart still needs before it can be drawn.
 
 import ./forms { Role }
-import ./layout { Layout }
+import ./layout { Layout, Shelf, same_shelves }
+import ./pills { Pill }
+import ./setup { ShelfRule }
 
 // A short shelf, the roles that count on it, and how many more such pills it needs.
 pub data Missing { shelf: Text, roles: List<Role>, count: Int }
@@ -13,7 +15,35 @@ Missing is Shown {
   }
 }
 
+// How many more pills a shelf with these on it would need. This is written from the rules alone, as
+// a check on the code.
+pub spec fn missing_with(rule: ShelfRule, pills: [Pill]) -> Int {
+  need = rule.need else return 0
+  max(0, need.count - pills.count(pill => need.roles.has(pill.form.role())))
+}
+
+pub spec fn missing_on(shelf: Shelf) -> Int { missing_with(shelf.rule, shelf.pills) }
+
+// Whether no shelf is missing more pills than it was.
+pub spec fn misses_no_more(before: Layout, after: Layout) -> Bool {
+  same_shelves(before, after)
+    and every at, shelf in before.shelves { missing_on(after.shelves[at]) <= missing_on(shelf) }
+}
+
+// Whether these are just the short shelves, in order, each with its roles and the right number.
+pub spec fn lists_short_shelves(listed: [Missing], layout: Layout) -> Bool {
+  short = layout.shelves.filter(shelf => missing_on(shelf) > 0)
+  listed.size == short.size and every at, shelf in short {
+    listed[at].shelf == shelf.rule.name
+      and listed[at].count == missing_on(shelf)
+      and shelf.rule.need is some(need)
+      and listed[at].roles == need.roles
+  }
+}
+
 pub fn missing_from(layout: Layout) -> List<Missing> {
+  claim lists_short_shelves(result, layout)
+
   layout.shelves.filter(shelf => shelf.lack() > 0).map(shelf => Missing {
     shelf: shelf.rule.name,
     roles: shelf.rule.needed_roles(),

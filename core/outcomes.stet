@@ -4,6 +4,7 @@
 import ./forms { Form }
 import ./gestures { Action, Aim, Landing, Source, Target }
 import ./layout { Layout, Shelf, Spot, differs_only_at, same_shelves }
+import ./needs { missing_on }
 import ./pills { Catalog, Pill }
 
 // The position of the shelf with this name, and of a pill on it, if there is one.
@@ -114,6 +115,7 @@ internal spec fn pushed_out(layout: Layout, to: Aim) -> Int? {
 
 // Whether a pill that wasn't on the shelf has arrived where it was aimed, as the action says. If it
 // came from another shelf, `rest` is the layout once it was lifted, and `vacated` is where from.
+// Finding a home for a pill that it pushes out leaves no other shelf missing more.
 internal spec fn arrives(
   rest: Layout,
   after: Layout,
@@ -135,6 +137,9 @@ internal spec fn arrives(
         if after.has_pill(other) {
           rest.has_pill(other) or other == landed.pill or other.is_variant_of(pills[index])
         }
+      })
+      and (every at, shelf in rest.shelves {
+        at == to.shelf or missing_on(after.shelves[at]) <= missing_on(shelf)
       })
       and (action == :replace
         or (action == :swap

@@ -9,7 +9,7 @@ import ./clicks {
 import ./drops { loses_only_homeless, plan_drop, plan_form_change, plan_removal }
 import ./gestures { Action, Gesture, Landing, Plan }
 import ./layout { Layout, Placed, same_shelves }
-import ./needs { Missing, missing_from }
+import ./needs { Missing, lists_short_shelves, missing_from }
 import ./outcomes {
   can_change_form, can_take, clicks_as_said, drops_as_said, keeps_all_like, may_upset_order,
   only_changes_form, only_removes, overrules, spot_named,
@@ -17,10 +17,12 @@ import ./outcomes {
 import ./pills { Catalog }
 import ./query { Query, asks_for, query_for }
 import ./refusals { Refusal }
-import ./setup { ChartType, Field, SetupError, are_unambiguous, check_chart_types }
+import ./setup {
+  ChartType, Field, SetupError, are_unambiguous, check_chart_types, have_sound_needs,
+}
 
 type Setup { catalog: Catalog, charts: List<ChartType> }
-  claim are_unambiguous(@charts)
+  claim are_unambiguous(@charts) and have_sound_needs(@charts)
 
 Setup is Equal
 
@@ -57,7 +59,11 @@ pub fn Preview.layout(self) -> read Layout { @after.shown.layout }
 pub fn Preview.set_aside(self) -> [Placed] { @after.shown.set_aside }
 
 // The shelves that would be short afterward, in order.
-pub fn Preview.missing(self) -> List<Missing> { @after.missing() }
+pub fn Preview.missing(self) -> List<Missing> {
+  claim lists_short_shelves(result, @layout())
+
+  @after.missing()
+}
 
 // The data that would be needed afterward, so that a caller can fetch it ahead.
 pub fn Preview.query(self) -> Query {
@@ -109,7 +115,11 @@ pub fn Panel.layout(self) -> read Layout { @shown.layout }
 pub fn Panel.set_aside(self) -> [Placed] { @shown.set_aside }
 
 // The shelves that are short, in order.
-pub fn Panel.missing(self) -> List<Missing> { missing_from(@layout()) }
+pub fn Panel.missing(self) -> List<Missing> {
+  claim lists_short_shelves(result, @layout())
+
+  missing_from(@layout())
+}
 
 // The data that's needed to draw the shelves.
 pub fn Panel.query(self) -> Query {

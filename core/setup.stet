@@ -42,6 +42,15 @@ internal fn ShelfRule.lack_with(self, counted: Int) -> Int {
   if @need is some(need) and counted < need.count { need.count - counted } else { 0 }
 }
 
+// Whether its need, if it has one, asks for something that the shelf can hold.
+internal spec fn ShelfRule.has_sound_need(self) -> Bool {
+  need = @need else return true
+  need.count >= 1
+    and (if @capacity is some(capacity) { need.count <= capacity })
+    and not need.roles.is_empty()
+    and every role in need.roles { @accepts.has(role) }
+}
+
 // When several shelves would do equally well for a field, it goes to the first.
 pub data ChartType { name: Text, shelves: List<ShelfRule> }
 
@@ -59,8 +68,14 @@ pub spec fn are_unambiguous(charts: [ChartType]) -> Bool {
   }
 }
 
+pub spec fn have_sound_needs(charts: [ChartType]) -> Bool {
+  every chart in charts {
+    every rule in chart.shelves { rule.has_sound_need() }
+  }
+}
+
 pub fn check_chart_types(charts: [ChartType]) fails SetupError {
-  claim if succeeds { are_unambiguous(charts) }
+  claim if succeeds { are_unambiguous(charts) and have_sound_needs(charts) }
 
   for at, chart in charts {
     if charts[..at].any(other => other.name == chart.name) { fail :repeated_chart_type(chart.name) }
@@ -76,6 +91,8 @@ pub fn check_chart_types(charts: [ChartType]) fails SetupError {
 }
 
 fn check_need(chart: Str, rule: ShelfRule) fails SetupError {
+  claim succeeds == rule.has_sound_need()
+
   need = rule.need else return
   if need.count < 1 { fail :need_below_one(chart, rule.name) }
   if rule.capacity is some(capacity) and need.count > capacity {
