@@ -2,8 +2,10 @@
 
 import ./filling { is_among, is_blank, meet_needs }
 import ./homes { seat, seat_unconverted }
-import ./layout { Layout, Placed, Shelf, brings_only, has_no_repeats, keeps_pills, only_fills }
-import ./needs { misses_no_more, missing_on }
+import ./layout {
+  Layout, Placed, Shelf, brings_only, has_no_repeats, keeps_pills, only_fills, same_shelves,
+}
+import ./needs { misses_no_more, missing_on, share_no_pill, total_missing, totals_no_more }
 import ./outcomes { has_role_for, keeps_all_like, overrules }
 import ./pills { Catalog, Pill }
 import ./setup { ChartType, are_unambiguous, have_sound_needs }
@@ -33,6 +35,20 @@ spec fn Arrangement.has_pill(self, pill: Pill) -> Bool {
 pub spec fn loses_no_pill(before: Arrangement, after: Arrangement) -> Bool {
   every pill: Pill {
     if before.has_pill(pill) { after.has_pill(pill) }
+  }
+}
+
+// Whether no way of putting the arrangement's pills on these shelves, as they are and once each,
+// would leave fewer missing.
+pub spec fn misses_fewest(before: Arrangement, after: Layout) -> Bool {
+  every way: Layout {
+    if same_shelves(after, way)
+        and share_no_pill(way.shelves)
+        and (every pill: Pill {
+          if way.has_pill(pill) { before.has_pill(pill) }
+        }) {
+      total_missing(after.shelves) <= total_missing(way.shelves)
+    }
   }
 }
 
@@ -93,6 +109,7 @@ pub fn Arrangement.as_chart(self, charts: [ChartType], name: Str) -> Arrangement
 
   claim if result is some(carried) { loses_no_pill(self, carried) }
   claim if result is some(carried) { name == @layout.chart or carried.hides_only_homeless() }
+  claim if result is some(carried) { name == @layout.chart or misses_fewest(self, carried.layout) }
   claim if result is some(carried) {
     every catalog: Catalog {
       if @comes_from(catalog) { carried.comes_from(catalog) }
@@ -139,6 +156,7 @@ fn Arrangement.carry_to(self, edit layout: Layout) -> List<Placed> {
   claim every placed in result { is_shown_or_homeless(layout, placed.pill) }
   claim every placed in result { is_settled(layout, placed.pill) }
   claim every placed in pills { layout.has_pill(placed.pill) or result.has(placed) }
+  claim misses_fewest(self, layout)
 
   used = meet_needs(edit layout, @groups())
   shown = @layout.placements().filter(placed => not used.has(placed))
@@ -155,7 +173,11 @@ fn Arrangement.carry_to(self, edit layout: Layout) -> List<Placed> {
     layout.has_pill(placed.pill) or (shown + waiting).has(placed)
   }
 
-  settle(edit layout, shown, waiting)
+  prove misses_fewest(self, layout)
+  spec filled = layout
+  left_over = settle(edit layout, shown, waiting)
+  proof totals_no_more(filled.shelves, layout.shelves)
+  left_over
 }
 
 // The pills in the order that they're offered a new chart's needed places: those on shelves that

@@ -4,9 +4,11 @@
 // left in those roles, the difference can't be filled. The largest such shortfall is just how many
 // will be missing at best (Hall's theorem), and there are only eight sets of roles to try.
 
+part proofs/filling
+
 import ./forms { Role }
-import ./layout { Layout, Placed, Shelf, same_shelves }
-import ./needs { missing_on }
+import ./layout { Layout, Placed, Shelf, differs_only_at, same_shelves }
+import ./needs { missing_on, share_no_pill, total_missing }
 import ./pills { Pill }
 
 // A pill's chance to take a needed place, on a shelf of its old shelf's name or else on any.
@@ -23,6 +25,13 @@ pub spec fn is_blank(layout: Layout) -> Bool {
   every shelf in layout.shelves { shelf.pills.is_empty() and shelf.rule.has_sound_need() }
 }
 
+// Whether it's a way to put some of these pills on the blank layout, as they are and once each.
+pub spec fn is_a_way(way: Layout, blank: Layout, groups: [List<Placed>]) -> Bool {
+  same_shelves(blank, way) and share_no_pill(way.shelves) and every pill: Pill {
+    if way.has_pill(pill) { is_among(pill, groups) }
+  }
+}
+
 // Puts pills on an empty layout's short shelves, a group at a time and each distinct pill once.
 // Returns the old place that each of them used up.
 pub fn meet_needs(edit layout: Layout, groups: [List<Placed>]) -> List<Placed> {
@@ -31,6 +40,12 @@ pub fn meet_needs(edit layout: Layout, groups: [List<Placed>]) -> List<Placed> {
   claim every placed in result { layout.has_pill(placed.pill) }
   claim every pill: Pill {
     if layout.has_pill(pill) { is_among(pill, groups) }
+  }
+
+  claim every way: Layout {
+    if is_a_way(way, old layout, groups) {
+      total_missing(layout.shelves) <= total_missing(way.shelves)
+    }
   }
 
   if not layout.has_needs() { return [] }
@@ -44,7 +59,18 @@ pub fn meet_needs(edit layout: Layout, groups: [List<Placed>]) -> List<Placed> {
   }
 
   var spare = distinct_pills(places), used = List<Placed>()
-  for turn in groups.flat_map(group => turns_of(group)) {
+  spec all = spare
+  spec hardest = scarcest(layout, spare)[0]
+  spec limit = deficit(layout, spare, hardest)
+  turns = turns_of(groups)
+  for done, turn in turns {
+    invariant every roles: RoleSet { deficit(layout, spare, roles) <= limit }
+    invariant every earlier in turns[..done] {
+      if earlier.may_move and spare.has(earlier.placed.pill) {
+        is_unwanted(layout, earlier.placed.pill)
+      }
+    }
+
     invariant same_shelves(old layout, layout)
     invariant every placed in used { layout.has_pill(placed.pill) }
     invariant spare.all_distinct(other => other)
@@ -61,11 +87,23 @@ pub fn meet_needs(edit layout: Layout, groups: [List<Placed>]) -> List<Placed> {
     pill = turn.placed.pill
     at = spare.find(pill) else continue
     shelf = choose_shelf(layout, spare, turn) else continue
+    spec before = layout
+    spec unplaced = spare
     layout.put(shelf, layout.shelves[shelf].pills.size, spare.remove(at))
+    proof safe_choice_keeps_limit(before, layout, shelf, unplaced, at, limit)
+    prove spare == unplaced.without(at)
 
     // A pill that lands on either of its old shelves has stayed there.
     landed = Placed { shelf: layout.shelves[shelf].rule.name, pill }
     used.push(if places.has(landed) { landed } else { turn.placed })
+  }
+
+  prove every pill in spare { is_unwanted(layout, pill) }
+  proof only_shortfall_is_left(layout, spare, limit)
+  prove every way: Layout {
+    if is_a_way(way, old layout, groups) { limit <= total_missing(way.shelves) }
+  } by {
+    shortfall_is_missing((old layout).shelves, way.shelves, all, hardest)
   }
 
   used
@@ -83,18 +121,38 @@ fn distinct_pills(places: [Placed]) -> List<Pill> {
   pills
 }
 
-fn turns_of(group: [Placed]) -> List<Turn> {
-  group.map(placed => Turn { placed, may_move: false })
-    + group.map(placed => Turn { placed, may_move: true })
+// In each group, every pill has its turn to stay before any has its turn to move.
+fn turns_of(groups: [List<Placed>]) -> List<Turn> {
+  claim every group in groups {
+    every placed in group { result.has(Turn { placed, may_move: true }) }
+  }
+
+  groups.flat_map(group => {
+    group.map(placed => Turn { placed, may_move: false })
+      + group.map(placed => Turn { placed, may_move: true })
+  })
 }
 
 // The first short shelf on which the pill counts, and that leaves as many places fillable.
 fn choose_shelf(layout: Layout, spare: [Pill], turn: Turn) -> Int? {
+  proved require spare.has(turn.placed.pill)
+  claim if result is some(at) {
+    0 <= at < layout.shelves.size and is_safe(layout, spare, layout.shelves[at], turn.placed.pill)
+  } else {
+    not turn.may_move or is_unwanted(layout, turn.placed.pill)
+  }
+
   pill = turn.placed.pill
   if not layout.shelves.any(shelf => shelf.wants(pill)) { return none }
 
   // A pill in a scarce role has to go where no other role would do, or the shortfall would grow.
   scarce = scarcest(layout, spare).filter(roles => roles.has(pill.role()))
+  prove if scarce.size > 0 {
+    any shelf in layout.shelves { is_safe(layout, spare, shelf, pill) }
+  } by {
+    scarce_pill_has_safe_shelf(layout, spare, scarce[0], pill)
+  }
+
   layout.shelves.find_where(shelf => {
     (turn.may_move or shelf.rule.name == turn.placed.shelf)
       and shelf.wants(pill)
@@ -122,12 +180,18 @@ fn relies_on(shelf: Shelf, roles: RoleSet) -> Bool {
 
 // The sets of roles with the largest shortfall.
 fn scarcest(layout: Layout, spare: [Pill]) -> List<RoleSet> {
+  claim every roles: RoleSet { result.has(roles) == is_scarcest(layout, spare, roles) }
+  claim result.size > 0
+
+  proof lists_every_set()
   largest = role_sets.map(roles => shortfall(layout, spare, roles)).max()
   role_sets.filter(roles => shortfall(layout, spare, roles) == largest)
 }
 
 // A need can be any Int, so their total may not fit in one.
 fn shortfall(layout: Layout, spare: [Pill], roles: RoleSet) -> i128 {
+  claim result == deficit(layout, spare, roles)
+
   layout.shelves.sum(shelf => i128(if relies_on(shelf, roles) { shelf.lack() } else { 0 }))
     - spare.count(pill => roles.has(pill.role()))
 }

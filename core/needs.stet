@@ -30,6 +30,26 @@ pub spec fn misses_no_more(before: Layout, after: Layout) -> Bool {
     and every at, shelf in before.shelves { missing_on(after.shelves[at]) <= missing_on(shelf) }
 }
 
+pub spec fn total_missing(shelves: [Shelf]) -> Int { shelves.sum(shelf => missing_on(shelf)) }
+
+pub proof fn totals_no_more(before: [Shelf], after: [Shelf]) {
+  require after.size == before.size
+  require every at, shelf in before { missing_on(after[at]) <= missing_on(shelf) }
+  claim total_missing(after) <= total_missing(before)
+
+  if before.size > 0 {
+    totals_no_more(before[..before.size - 1], after[..before.size - 1])
+  }
+}
+
+pub spec fn share_no_pill(shelves: [Shelf]) -> Bool {
+  every later in 0..shelves.size {
+    every earlier in 0..later {
+      every pill in shelves[earlier].pills { not shelves[later].pills.has(pill) }
+    }
+  }
+}
+
 // Whether these are just the short shelves, in order, each with its roles and the right number.
 pub spec fn lists_short_shelves(listed: [Missing], layout: Layout) -> Bool {
   short = layout.shelves.filter(shelf => missing_on(shelf) > 0)

@@ -1,7 +1,7 @@
 // The panel's state. Every gesture is first worked out as a preview, and the only way to change
 // a panel is to apply one.
 
-import ./carrying { Arrangement, loses_no_pill }
+import ./carrying { Arrangement, loses_no_pill, misses_fewest }
 import ./changes { Change, Forgotten, accounts_for, changes_between }
 import ./clicks {
   can_click, displaces_as_said, has_free_shelf, loses_role_needlessly, only_adds, plan_double_click,
@@ -133,8 +133,9 @@ pub spec fn is_view_of(panel: Panel, other: Panel) -> Bool {
   panel.setup == other.setup and panel.edited == other.edited
 }
 
-// Whether the panel reached the chart type with the same fields, lost no pill of the last edit, and
-// shows all that it has room for. The chart type that was last edited comes back as it was left.
+// Whether the panel reached the chart type with the same fields, lost no pill of the last edit,
+// shows all that it has room for, and is missing as few as it can. The chart type that was last
+// edited comes back as it was left.
 spec fn switches_as_said(before: Panel, after: Panel, name: Str) -> Bool {
   after.layout().chart == name
     and is_view_of(after, before)
@@ -143,7 +144,7 @@ spec fn switches_as_said(before: Panel, after: Panel, name: Str) -> Bool {
     and if name == before.edited.layout.chart {
       after.shown == before.edited
     } else {
-      after.shown.hides_only_homeless()
+      after.shown.hides_only_homeless() and misses_fewest(before.edited, after.layout())
     }
 }
 
