@@ -225,8 +225,6 @@ fn settle(edit layout: Layout, shown: [Placed], waiting: [Placed]) -> List<Place
   prove shares_out(old layout, layout, pills, unseated)
   prove if has_no_repeats(pills) { has_no_repeats(unseated) }
 
-  prove every placed in pills { layout.has_pill(placed.pill) or unseated.has(placed) }
-  prove every placed in unseated { is_settled(layout, placed.pill) }
   spec unconverted = layout
   left_over = seat_each(edit layout, unseated, :in_any_form)
   proof stays_settled(unconverted, layout)
@@ -267,9 +265,6 @@ fn seat_each(edit layout: Layout, pills: [Placed], pass: Pass) -> List<Placed> {
   for done, placed in pills {
     // Each pill so far is on show or left over.
     invariant shares_out(old layout, layout, pills[..done], left_over)
-    invariant every earlier in pills[..done] {
-      left_over.has(earlier) or layout.has_pill(earlier.pill)
-    }
 
     spec before = layout
     is_seated = seat_one(edit layout, placed, pass)

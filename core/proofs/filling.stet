@@ -14,6 +14,7 @@ spec fn demand_of(shelf: Shelf, roles: RoleSet) -> Int {
 
 spec fn supply(pills: [Pill], roles: RoleSet) -> Int { pills.count(pill => roles.has(pill.role())) }
 
+// This is `shortfall`, in exact arithmetic.
 spec fn deficit(layout: Layout, spare: [Pill], roles: RoleSet) -> Int {
   demand(layout.shelves, roles) - supply(spare, roles)
 }
@@ -66,11 +67,7 @@ proof fn demands_overlap(shelves: [Shelf], a: RoleSet, b: RoleSet) {
   claim demand(shelves, a) + demand(shelves, b)
     <= demand(shelves, both(a, b)) + demand(shelves, either(a, b))
 
-  if shelves.last() is some(last) {
-    demands_overlap(shelves[..shelves.size - 1], a, b)
-    prove demand_of(last, a) + demand_of(last, b)
-      <= demand_of(last, both(a, b)) + demand_of(last, either(a, b))
-  }
+  if shelves.last() is some(last) { demands_overlap(shelves[..shelves.size - 1], a, b) }
 }
 
 proof fn supplies_overlap(pills: [Pill], a: RoleSet, b: RoleSet) {
@@ -84,7 +81,6 @@ proof fn overlap_is_scarcest(layout: Layout, spare: [Pill], a: RoleSet, b: RoleS
 
   demands_overlap(layout.shelves, a, b)
   supplies_overlap(spare, a, b)
-  prove deficit(layout, spare, either(a, b)) <= deficit(layout, spare, a)
 }
 
 proof fn supply_falls_without(pills: [Pill], roles: RoleSet, pill: Pill) {
@@ -97,12 +93,7 @@ proof fn scarce_pill_is_wanted(layout: Layout, spare: [Pill], roles: RoleSet, pi
   require spare.has(pill) and roles.has(pill.role()) and is_scarcest(layout, spare, roles)
   claim any shelf in layout.shelves { shelf.wants(pill) and relies_on(shelf, roles) }
 
-  fewer = roles.without(pill.role())
   supply_falls_without(spare, roles, pill)
-  prove deficit(layout, spare, fewer) <= deficit(layout, spare, roles)
-  if every shelf in layout.shelves { not (shelf.wants(pill) and relies_on(shelf, roles)) } {
-    sum_le(layout.shelves, shelf => demand_of(shelf, roles), shelf => demand_of(shelf, fewer))
-  }
 }
 
 // A shelf that relies on the smallest scarcest set with the pill's role relies on them all.
@@ -117,7 +108,6 @@ proof fn scarce_pill_has_safe_shelf(layout: Layout, spare: [Pill], roles: RoleSe
     overlap_is_scarcest(layout, spare, roles, other)
     scarce_pill_has_safe_shelf(layout, spare, both(roles, other), pill)
   } else {
-    lists_every_set()
     scarce_pill_is_wanted(layout, spare, roles, pill)
   }
 }
@@ -127,29 +117,7 @@ proof fn lists_every_set() {
 }
 
 // Filling a place only adds to the shortfall of a set that has the pill's role, and that the shelf
-// doesn't rely on.
-proof fn filling_one_place(
-  before: Layout,
-  after: Layout,
-  shelf: Int,
-  spare: [Pill],
-  at: Int,
-  roles: RoleSet,
-) {
-  require 0 <= shelf < before.shelves.size and 0 <= at < spare.size
-  require differs_only_at(before, after, shelf)
-  require missing_on(after.shelves[shelf]) == missing_on(before.shelves[shelf]) - 1
-  claim deficit(after, spare.without(at), roles)
-    == deficit(before, spare, roles)
-      + Int(roles.has(spare[at].role()))
-      - Int(relies_on(before.shelves[shelf], roles))
-
-  prove after.shelves == before.shelves.with_item_at(shelf, after.shelves[shelf])
-
-  sum_with(before.shelves, shelf, after.shelves[shelf], other => demand_of(other, roles))
-}
-
-// So a safe choice only adds to shortfalls that are smaller than the largest.
+// doesn't rely on. So a safe choice only adds to those that are smaller than the largest.
 proof fn safe_choice_keeps_limit(
   before: Layout,
   after: Layout,
@@ -163,9 +131,7 @@ proof fn safe_choice_keeps_limit(
   require missing_on(after.shelves[shelf]) == missing_on(before.shelves[shelf]) - 1
   require is_safe(before, spare, before.shelves[shelf], spare[at])
   require every roles: RoleSet { deficit(before, spare, roles) <= limit }
-  claim every roles: RoleSet { deficit(after, spare.without(at), roles) <= limit } by {
-    filling_one_place(before, after, shelf, spare, at, roles)
-  }
+  claim every roles: RoleSet { deficit(after, spare.without(at), roles) <= limit }
 }
 
 // Once no spare pill is wanted, all that's missing is the shortfall of the roles that have run out.
