@@ -80,7 +80,7 @@ A shelf may have a `need`: how many pills, and which of its roles count. It's *s
 NOTES.md has the finer rules, such as which home a displaced pill prefers.
 
 ## What's proved
-`Panel.preview` in core/panel.stet has most of these claims, and core/outcomes.stet defines their terms.
+`Panel.preview` in core/panel.stet has most of these claims, and core/outcomes.stet and core/needs.stet define most of their terms.
 
 **Safety**
 - No call panics or loops forever, whatever description or gesture it's given. That says nothing about time or memory.
@@ -94,6 +94,12 @@ NOTES.md has the finer rules, such as which home a displaced pill prefers.
 - An edit's preview lists as forgotten just the pills that would stop waiting without being back on their shelf, in the order that they're set aside. Clearing lists them all, and a switch lists none.
 - The query has one column for each distinct pill on the shelves, and no others.
 
+**Needs**
+- A panel and a preview list just the short shelves, in order, each with its need's roles and the right number.
+- After a switch to any chart type but the last edited, no way of placing the last edit's pills (shown or set aside) as they are, once each, would leave fewer missing.
+- After a drop or a double-click, no shelf is missing more, apart from the one that the pill landed on and any that it was dragged from.
+- No description is accepted with a need that's below 1, is above the capacity, has no roles, or has a role that its shelf doesn't accept.
+
 **Drops and double-clicks**
 - A drop is accepted if its source and target exist and the shelf can take what's dragged, and is refused otherwise. The one exception is a drag within a shelf that holds two levels of a hierarchy, which may be refused as out of order.
 - What was dragged lands on the shelf that it was aimed at. It takes the position that it was aimed at too, unless that shelf holds another level of its hierarchy, or it was already there and was dropped on the shelf as a whole. A drop changes its role only if the shelf doesn't accept that role.
@@ -101,7 +107,7 @@ NOTES.md has the finer rules, such as which home a displaced pill prefers.
 - The `action` is true of the shelves. An insert adds one pill and a move moves one, and nothing else changes. A reorder only changes the order of one shelf. A swap only changes the places, and perhaps the forms, of two pills. A replace takes one pill off the target shelf, and every other pill stays on the chart.
 - A pill is only pushed out if the drop was on it, or if it's the last on a full shelf. Its field leaves the chart only if no other shelf has room for it, in a form that the shelf accepts and that wouldn't be a duplicate.
 - If a shelf has room for a double-clicked field in such a form, the field is added and nothing else moves. If none has, it's accepted just when the field isn't on the chart and some shelf accepts one of its forms.
-- With no free shelf, a double-clicked field comes in its best form that some shelf accepts. Of the shelves that accept that form, it prefers one whose last pill is out of its field's best role, then one whose last pill has the arriving role, and then the first. So if some shelf ends with a measure, a double-clicked measure never costs the chart a category or date that's in its field's best role.
+- With no free shelf, a double-clicked field comes in its best form that some shelf accepts. Of the shelves that accept that form, it prefers one where replacing the last pill leaves the fewest pills missing, then one whose last pill is out of its field's best role, then one whose last pill has the arriving role, and then the first. So if some shelf ends with a measure, a double-clicked measure never costs the chart a category or date that's in its field's best role, unless replacing that leaves fewer missing.
 
 **Other edits**
 - Removing a pill, or changing its form, leaves every other pill on its shelf and in its order. A removal is accepted just when the pill exists, and a change of form just when the field allows the form and the shelf can take it.
@@ -111,16 +117,16 @@ NOTES.md has the finer rules, such as which home a displaced pill prefers.
 **Switching chart type**
 - A switch to any of your chart types is accepted, and reaches it. Every field that was shown or set aside still is, and no other appears.
 - Each pill of the last edit is shown or set aside in the form that it had.
-- The chart type that was last edited comes back as it was left. Any other hides a field only if none of its shelves has room for it in any form.
+- The chart type that was last edited comes back as it was left. Any other leaves a pill off the chart only if none of its shelves has room for it as it is. One with no needs hides a whole field only if none has room for it in any form, and one with needs only if no short shelf has room for it in a form that counts there.
 - After switching through any chart types, switching back restores the whole panel.
 
 ## What's only tested
-- **The choice among allowed outcomes:** which form a conversion takes (apart from a double-click with no free shelf), which free shelf a double-clicked field goes to, which shelf a displaced or carried pill goes to, and which pills are set aside. That a switch converts a pill only as a last resort.
+- **The choice among allowed outcomes:** which form a conversion takes (apart from a double-click with no free shelf), which free shelf a double-clicked field goes to, which shelf a displaced or carried pill goes to, and which pills are set aside. That covers which pills meet which needs, and which of a pill's two places is its second. That a switch converts a pill only as a last resort, and on a chart type with needs only for a short shelf.
 - **Moving other pills over.** It's proved to lose none of them, but not to find room whenever that's possible. Nor is it proved that a replace moves as few as it can, that a pill on two shelves keeps both places, or that a drop which could be a swap isn't a replace.
 - **Forms:** which role each has, which kinds of field it suits, and which are a kind's usual ones. The proofs take these as given.
 - **Hierarchies:** which levels count as coarser, just where a level lands among its own, and which drags are out of order. In a reorder, that the other pills keep their order.
 - **What's said:** which reason a refusal gives, which departure `changes()` pairs with which arrival, a query's titles and shelf names, and all wording.
-- **Setting up:** that a valid description is accepted, and reopening a saved report.
+- **Setting up:** that a valid description is accepted, which chart type and shelf a mistake names, and reopening a saved report.
 
 Besides examples, the tests play random sessions with up to 12 fields, three hierarchies, four chart types and capacities up to 6 or none. They check the rules after each gesture, and compare each result with a plain model of the whole panel (tests/model.tests). The search for room is also compared with brute force.
 
