@@ -82,6 +82,12 @@ pub fn Preview.changes(self) -> List<Change> {
 // The pills that would be forgotten, in the order that they're set aside. One that's put back on
 // its own shelf isn't among them, and nor is one that a switch finds a place for.
 pub fn Preview.forgotten(self) -> List<Forgotten> {
+  claim if @action != :switch_chart {
+    result.map(forgotten => forgotten.placed) == @before.set_aside().filter(placed => {
+      not @set_aside().has(placed) and not @layout().placements().has(placed)
+    })
+  }
+
   if @action == :switch_chart { return [] }
   shown = @layout().placements()
   @before.set_aside()
