@@ -1,9 +1,7 @@
 # Notes
 
 ## Open questions
-- **Should a switch convert a spare pill for a short shelf when its field is already on show?** We say no, as on a chart type with no needs. So Year and Quarter, with no measure, make a line chart with Year on columns, Quarter waiting and rows short, and not one of Count of ordered.
-- **With no free shelf, should a double-click take another form to leave fewer pills missing?** We say no: the form is chosen first, and needs only choose among the shelves that accept it. So on a pie of two measures, a third replaces one of them, and doesn't come in bins for color.
-- **Should pills that stay on a shelf keep their order when only a later one is needed?** We put the needed one first, since it's placed first. So segment and Year become Year and segment on columns that need a date.
+- **Should a switch to the chart type that was last edited fill its short shelves?** We say no, since rule 3 outranks "whenever a switch leaves shelves short". It comes back as it was left, even by way of several other chart types. So a date that I took off a line chart stays off, until I edit another chart type and switch to line again.
 
 ## Rules that must always hold
 1. A drop does exactly what its preview showed.
@@ -23,6 +21,8 @@
 15. After a switch to any chart type but the last edited, no way of placing my pills as they are, once each, would leave fewer missing.
 16. A shelf is listed as missing pills just when it's short, and by the right number.
 17. Moving pills over never leaves any shelf missing more.
+18. A default never moves, pushes out or sets aside one of my own pills.
+19. The only new field that a switch ever shows is a default, on a shelf that lists it and would otherwise be short.
 
 ## Other rules
 Needs
@@ -45,7 +45,7 @@ Dropping
 Double-clicking
 - A free shelf is suitable even if the field has to be converted for it. One that takes the field as it is comes first, but Region becomes Count of Region on a free size shelf before it pushes anything off color.
 - A field that's already on the chart is added again if a free shelf can take it, in another form if need be. If none can, it's refused.
-- With no free shelf, any other field comes in its best form that some shelf accepts. Among the shelves that accept that form, it goes by the last pill on each, which is the one that would be pushed out. First comes the one whose replacement leaves the fewest pills missing from the chart, before it finds a home, then a pill in another role than its own field's best form, whoever chose that, then one in the same role as the arriving pill, and then the first shelf that's listed.
+- With no free shelf, any other field comes in its best form that some shelf accepts, even if another would leave fewer pills missing. Among the shelves that accept that form, it goes by the last pill on each, which is the one that would be pushed out. First comes the one whose replacement leaves the fewest pills missing from the chart, before it finds a home, then a pill in another role than its own field's best form, whoever chose that, then one in the same role as the arriving pill, and then the first shelf that's listed.
 
 Hierarchies
 - A hierarchy only orders levels that share a shelf. They may be on different shelves, as with Country on rows and City on color, and a small chart type may keep City and set Country aside.
@@ -58,13 +58,20 @@ Switching chart type
 - Any chart type but the last edited meets its needs first, with the pills as they are. They choose in three groups, each in its old order: those on shelves that had needs, the others on show, and those set aside.
 - Within a group, first each pill that counts on a short shelf of its old shelf's name stays there. Then each other pill takes the first short shelf on which it counts. A choice is skipped if it would lower the number of needed places that can be filled in all.
 - Meeting needs uses each distinct pill once. One that had two places, shown or waiting, has a turn for each until it lands. If it lands on either's shelf, it has stayed there, and the other is its second place. Otherwise it has left the place whose turn it was.
-- The remaining pills and second places are then carried by the rules below, and go after the needed pills on a shelf, as far as their hierarchies allow.
+- The remaining pills and second places are then carried by the rules below, and go after the needed pills on a shelf, as far as their hierarchies allow. So segment and Year become Year and segment on columns that need a date.
 - Pills stay on shelves of the same name, the rest find homes as displaced pills do, and what's left is set aside. A pill that was on two shelves keeps its second place only on a shelf of the same name.
 - A smaller chart type keeps the pills that can stay on a shelf of the same name, and then goes by the order of the old shelves. So going from bar to a pie with no needs keeps the measure on size, and sets aside the one on rows. Revenue on two shelves that both remain keeps both, even if that sets Profit aside.
 - Pills that were already set aside take part too. Every pill that fits as it is gets its shelf before any is converted, and otherwise those on show choose first.
-- A switch only converts a pill whose field isn't on show. On a chart type with any need, it only does so to count on a short shelf with room.
+- A switch only converts a pill whose field isn't on show, even if that leaves a shelf short. On a chart type with any need, it only does so to count on a short shelf with room.
 - When a switch converts a pill, the original is set aside too, in the order that it would have had unconverted. It returns or is forgotten like any other.
 - After an edit, a converted pill that's still on show is carried like any other. Pills that are set aside only return on a switch, even if an edit makes room for them.
+
+Defaults
+- A switch to any chart type but the last edited ends by filling the short shelves, in order. Each takes its defaults in order, until it's no longer short, is full or has none left. So a shelf that's full of pills that don't count stays short.
+- A default comes in the first of its field's forms that counts there. If that pill is already on any shelf, the default is skipped, and no other form is tried. Its field may be on the chart in another form.
+- It goes after the shelf's other pills, as far as its hierarchy allows.
+- A panel with no pills, shown or set aside, gets none, and an edit never brings one.
+- Defaults stay behind on the next switch, and aren't set aside, unless the chart was edited first. Clearing pills that are set aside is an edit too.
 
 Forgetting what's set aside
 - A field's groupings are its category and time pills, and its summaries are its measures.
