@@ -6,6 +6,7 @@ import ./changes { Change, Forgotten, accounts_for, changes_between }
 import ./clicks {
   can_click, displaces_as_said, has_free_shelf, loses_role_needlessly, only_adds, plan_double_click,
 }
+import ./defaults { check_defaults }
 import ./drops { loses_only_homeless, plan_drop, plan_form_change, plan_removal }
 import ./gestures { Action, Gesture, Landing, Plan }
 import ./layout { Layout, Placed, same_shelves }
@@ -107,6 +108,7 @@ pub fn Panel.new(fields: [Field], hierarchies: [List<Text>], charts: [ChartType]
 
   catalog = Catalog(fields, hierarchies)
   check_chart_types(charts)
+  check_defaults(catalog, charts)
   first = charts.first() else fail :no_chart_types
   empty = Arrangement(Layout.empty(first))
   Panel { setup: Frozen.of(Setup { catalog, charts }), edited: empty, shown: empty }

@@ -17,7 +17,12 @@ pub fn Field.title(self) -> Str { @label else @name }
 pub fn Field.allowed_forms(self) -> List<Form> { @forms else @kind.usual_forms() }
 
 // How many pills a shelf has to hold before its chart can be drawn, and which of its roles count.
-pub data Need { count: Int, roles: List<Role> }
+pub data Need {
+  count: Int,
+  roles: List<Role>,
+  // The names of the fields that a switch brings if it would leave the shelf short, best first.
+  defaults: List<Text> = [],
+}
 
 pub data ShelfRule {
   // When the chart type changes, pills stay on a shelf of the same name if they can.
@@ -33,6 +38,10 @@ pub data ShelfRule {
 
 internal fn ShelfRule.needed_roles(self) -> [Role] {
   if @need is some(need) { need.roles } else { [] }
+}
+
+internal fn ShelfRule.defaults(self) -> [Text] {
+  if @need is some(need) { need.defaults } else { [] }
 }
 
 // How many pills the shelf is missing while it holds this many that count.
@@ -120,6 +129,8 @@ pub type SetupError =
   | need_above_capacity(chart: Text, shelf: Text)
   | need_has_no_roles(chart: Text, shelf: Text)
   | need_not_accepted(chart: Text, shelf: Text, role: Role)
+  | unknown_default(chart: Text, shelf: Text, field: Text)
+  | default_never_counts(chart: Text, shelf: Text, field: Text)
 
 SetupError is Shown {
   fn text(self) -> Text {
@@ -138,6 +149,10 @@ SetupError is Shown {
       :need_has_no_roles(chart, shelf) => "the shelf {shelf} of {chart} has a need with no roles"
       :need_not_accepted(chart, shelf, role) =>
         "the shelf {shelf} of {chart} needs {role.plural}, which it doesn't accept"
+      :unknown_default(chart, shelf, field) =>
+        "the shelf {shelf} of {chart} has the default {field}, which isn't a field"
+      :default_never_counts(chart, shelf, field) =>
+        "the shelf {shelf} of {chart} has the default {field}, which has no form that counts there"
     }
   }
 }

@@ -17,3 +17,9 @@ test wording {
 
 expect wording(:need_not_accepted("pie", "size", :time))
   == "the shelf size of pie needs dates, which it doesn't accept"
+
+expect wording(:unknown_default("line", "columns", "shipped"))
+  == "the shelf columns of line has the default shipped, which isn't a field"
+
+expect wording(:default_never_counts("line", "columns", "segment"))
+  == "the shelf columns of line has the default segment, which has no form that counts there"
