@@ -1,5 +1,6 @@
 // Carries an arrangement over to another chart type.
 
+import ./defaults { add_defaults }
 import ./filling { is_among, is_blank, meet_needs }
 import ./homes { seat, seat_unconverted }
 import ./layout {
@@ -146,6 +147,14 @@ pub fn Arrangement.as_chart(self, charts: [ChartType], name: Str) -> Arrangement
   set_aside = left_over.filter(placed => not shown.has(placed))
   prove every placed in left_over { set_aside.has(placed) or layout.has_pill(placed.pill) }
   Arrangement { layout, set_aside }
+}
+
+// The arrangement once its short shelves have taken their defaults. One with no pills gets none, so
+// that a saved report can be reopened on empty shelves.
+pub fn Arrangement.with_defaults(take self, catalog: Catalog) -> Arrangement {
+  if @set_aside.is_empty() and @layout.shelves.all(shelf => shelf.pills.is_empty()) { return self }
+  add_defaults(edit @layout, catalog)
+  self
 }
 
 // Puts the pills on an empty layout, needs first, and returns the old places that are left over.

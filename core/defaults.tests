@@ -1,6 +1,6 @@
 import ./forms { Role }
 import ./panel { Panel }
-import ./samples { chart, fields, hierarchies, shelf_for }
+import ./samples { chart, fields, hierarchies, lacks, picture, shelf_for, story }
 import ./setup { Need }
 
 // A shelf that holds one pill, and needs one in any role that it accepts.
@@ -19,6 +19,48 @@ fn line(on_columns: [Text] = ["ordered"], on_rows: [Text] = ["revenue"]) -> Char
   }
 }
 
+fn bar() -> ChartType {
+  ChartType {
+    name: "bar",
+    shelves: [
+      ShelfRule { ..needing_one("columns", [:category, :time], ["product"]), capacity: 2 },
+      needing_one("rows", [:measure], ["revenue"]),
+      shelf_for("color", [:category, :measure]),
+      shelf_for("size", [:measure]),
+    ],
+  }
+}
+
+fn scatter() -> ChartType {
+  ChartType {
+    name: "scatter",
+    shelves: [
+      needing_one("columns", [:measure], ["revenue", "profit"]),
+      needing_one("rows", [:measure], ["revenue", "profit"]),
+      shelf_for("color", [:category, :time]),
+      shelf_for("size", [:measure]),
+    ],
+  }
+}
+
+fn treemap() -> ChartType {
+  need = Need { count: 2, roles: [:category], defaults: ["country", "segment"] }
+  levels = ShelfRule { name: "levels", accepts: [:category], need }
+  ChartType { name: "treemap", shelves: [levels, shelf_for("size", [:measure])] }
+}
+
+// A panel that began on bar and was switched to this chart type, after each field's double-click.
+fn clicked(name: Str, clicks: [Str] = []) -> Panel {
+  var panel = Panel(fields(), hierarchies(), [bar(), line(), scatter(), treemap(), chart("pivot")])
+  panel.perform(:switch_chart(name))
+  for field in clicks { panel.perform(:double_click(field)) }
+  panel
+}
+
+fn shown_as(panel: Panel, name: Str) -> Text {
+  picture(panel.preview(:switch_chart(name)).layout())
+}
+
 // An empty pivot table that can be switched to this chart type.
 fn pivot_and(other: ChartType) -> Panel { Panel(fields(), hierarchies(), [chart("pivot"), other]) }
 
@@ -34,4 +76,129 @@ test "a default has to count on its shelf, and not just be accepted there" {
   expect pivot_and(pie) fails :default_never_counts("pie", "color", "margin")
 }
 
-test "a default may count in any of its field's forms" { _ = pivot_and(line(on_rows: ["segment"])) }
+test "a default comes in the first of its field's forms that counts" {
+  var panel = pivot_and(line(on_rows: ["segment"]))
+  panel.perform(:double_click("ordered"))
+  expect shown_as(panel, "line") == "columns: Year of ordered | rows: Count of segment"
+}
+
+test "a switch brings a default, which stays behind on the next" {
+  var panel = clicked("bar", ["revenue"])
+  expect picture(panel.layout()) == "rows: Sum of revenue"
+  panel.perform(:double_click("segment"))
+  expect story(panel, :switch_chart("line"))
+    == "Add Year of ordered to columns; Move segment from columns to color"
+  panel.perform(:switch_chart("line"))
+  expect picture(panel.layout())
+    == "columns: Year of ordered | rows: Sum of revenue | color: segment"
+  expect "{panel.query()}" == "Sum of revenue by Year of ordered, segment" and lacks(panel) == ""
+  expect story(panel, :switch_chart("pivot")).ends_with("Remove Year of ordered from columns")
+  panel.perform(:switch_chart("pivot"))
+  expect picture(panel.layout()) == "columns: segment | values: Sum of revenue"
+  expect panel.set_aside().is_empty()
+  panel.perform(:switch_chart("bar"))
+  expect picture(panel.layout()) == "columns: segment | rows: Sum of revenue"
+}
+
+// A bar chart of revenue by segment, that's been switched to a line chart.
+fn dated_line() -> Panel {
+  var panel = clicked("bar", ["revenue", "segment"])
+  panel.perform(:switch_chart("line"))
+  panel
+}
+
+test "once its chart is edited, a default is carried like any other pill" {
+  var panel = dated_line()
+  panel.perform(:double_click("profit"))
+  expect shown_as(panel, "pivot")
+    == "rows: segment | columns: Year of ordered | values: Sum of revenue, Sum of profit"
+}
+
+test "a drag that changes nothing doesn't keep a default" {
+  var panel = dated_line()
+  panel.perform(:drop(:pill("columns", 0), :shelf("columns")))
+  expect shown_as(panel, "pivot") == "columns: segment | values: Sum of revenue"
+}
+
+test "a default that's removed stays off, even after switching away and back" {
+  var panel = dated_line()
+  panel.perform(:remove("columns", 0))
+  expect picture(panel.layout()) == "rows: Sum of revenue | color: segment"
+  expect lacks(panel) == "columns needs 1 more date"
+  left = panel
+  for name in ["line", "pivot", "line", "scatter", "bar", "line"] {
+    panel.perform(:switch_chart(name))
+    if name == "line" { expect panel == left }
+  }
+}
+
+test "a default is skipped if that pill is already on the chart" {
+  expect shown_as(clicked("pivot", ["revenue"]), "scatter")
+    == "columns: Sum of revenue | rows: Sum of profit"
+  expect shown_as(clicked("pivot", ["qty"]), "scatter")
+    == "columns: Sum of qty | rows: Sum of revenue"
+}
+
+test "short shelves go in order, and a later one skips what an earlier one took" {
+  expect shown_as(clicked("pivot", ["segment"]), "scatter")
+    == "columns: Sum of revenue | rows: Sum of profit | color: segment"
+}
+
+test "a pill is converted before any default is brought" {
+  var panel = clicked("pivot")
+  for field in ["segment", "product"] { panel.perform(:drop(:field(field), :shelf("rows"))) }
+  panel.perform(:switch_chart("line"))
+  expect picture(panel.layout())
+    == "columns: Year of ordered | rows: Count of product | color: segment"
+  expect panel.set_aside().map(placed => "{placed.pill} for {placed.shelf}") == ["product for rows"]
+}
+
+test "a shelf takes just the defaults that it's short of, as late as their hierarchy allows" {
+  expect shown_as(clicked("pivot", ["city"]), "treemap") == "levels: country, city"
+  expect shown_as(clicked("pivot", ["product"]), "treemap") == "levels: product, country"
+  expect shown_as(clicked("pivot", ["revenue"]), "treemap")
+    == "levels: country, segment | size: Sum of revenue"
+}
+
+test "an empty panel gets no defaults" {
+  var panel = clicked("line")
+  expect picture(panel.layout()) == ""
+  expect lacks(panel) == "columns needs 1 more date; rows needs 1 more measure"
+}
+
+test "a panel whose pills are all set aside gets defaults" {
+  var panel = pivot_and(ChartType { name: "line", shelves: line().shelves.first_items(1) })
+  panel.perform(:double_click("revenue"))
+  panel.perform(:switch_chart("line"))
+  expect picture(panel.layout()) == "columns: Year of ordered" and panel.set_aside().size == 1
+
+  // Clearing is an edit, so the default is kept.
+  panel.perform(:clear_set_aside)
+  expect shown_as(panel, "pivot") == "columns: Year of ordered"
+}
+
+test "a default's field may be on the chart in another form" {
+  var panel = clicked("pivot")
+  panel.perform(:drop(:field("ordered"), :shelf("values")))
+  expect shown_as(panel, "line") == "columns: Year of ordered | rows: Count of ordered"
+}
+
+test "a shelf stays short if its defaults are on the chart, and takes no other form of them" {
+  var described = line()
+  described.shelves[1].need = Need { count: 2, roles: [:measure], defaults: ["revenue", "revenue"] }
+  var panel = pivot_and(described)
+  panel.perform(:double_click("ordered"))
+  panel.perform(:switch_chart("line"))
+  expect picture(panel.layout()) == "columns: Year of ordered | rows: Sum of revenue"
+  expect lacks(panel) == "rows needs 1 more measure"
+}
+
+test "a default doesn't push out a pill that fills a short shelf" {
+  var pie = chart("pie")
+  pie.shelves[0].need = Need { count: 1, roles: [:category], defaults: ["segment"] }
+  var panel = pivot_and(pie)
+  for field in ["revenue", "profit"] { panel.perform(:double_click(field)) }
+  panel.perform(:switch_chart("pie"))
+  expect picture(panel.layout()) == "color: Sum of revenue | size: Sum of profit"
+  expect lacks(panel) == "color needs 1 more category"
+}

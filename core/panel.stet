@@ -27,6 +27,13 @@ type Setup { catalog: Catalog, charts: List<ChartType> }
 
 Setup is Equal
 
+// How the last edit looks as the named chart type, if there is one. Its own chart type gets no
+// defaults, since that has to come back as it was left.
+fn Setup.view(self, edited: Arrangement, name: Str) -> Arrangement? {
+  carried = try edited.as_chart(@charts, name)
+  if name == edited.layout.chart { carried } else { carried.with_defaults(@catalog) }
+}
+
 // Copies share the developer's description, so it's cheap to keep old panels for undo.
 pub type Panel { setup: Frozen<Setup>, edited: Arrangement, shown: Arrangement }
   // The shelves are those that the developer described for the chart type, the pills are the
@@ -39,7 +46,7 @@ pub type Panel { setup: Frozen<Setup>, edited: Arrangement, shown: Arrangement }
   claim if @shown.layout.chart == @edited.layout.chart {
     @shown == @edited
   } else {
-    @edited.as_chart(@setup.charts, @shown.layout.chart) == @shown
+    @setup.view(@edited, @shown.layout.chart) == @shown
   }
 
 Panel is Equal
@@ -304,7 +311,7 @@ fn Panel.preview_edit(self, action: Action, edited: Arrangement, landing: Landin
 }
 
 fn Panel.preview_switch(self, name: Str) -> Preview fails Refusal {
-  shown = @edited.as_chart(@setup.charts, name) else fail :unknown_chart_type(name)
+  shown = @setup.view(@edited, name) else fail :unknown_chart_type(name)
   action: Action = if name == @layout().chart { :nothing } else { :switch_chart }
   Preview { action, landing: none, before: self, after: Panel { ..self, shown } }
 }
