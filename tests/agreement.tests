@@ -4,7 +4,8 @@ import random { Rng }
 import shelves { Gesture, Panel }
 import ./model { Tag, View, board_of }
 import ./worlds {
-  World, crowded_world, crowded_world_with_needs, token, varied_world, varied_world_with_needs,
+  World, crowded_world, crowded_world_with_defaults, crowded_world_with_needs, token, varied_world,
+  varied_world_with_defaults, varied_world_with_needs,
 }
 
 fn view_of(panel: Panel) -> View {
@@ -73,4 +74,14 @@ test "a crowded panel with needs agrees with the plain model" (seed: u32) {
 test "any panel with needs agrees with the plain model" (seed: u32) {
   set_time_limit(120s)
   play(seed, varied_world_with_needs)
+}
+
+test "a crowded panel with defaults agrees with the plain model" (seed: u32) {
+  set_time_limit(120s)
+  play(seed, crowded_world_with_defaults)
+}
+
+test "any panel with defaults agrees with the plain model" (seed: u32) {
+  set_time_limit(120s)
+  play(seed, varied_world_with_defaults)
 }

@@ -433,6 +433,17 @@ fn Board.meet_needs(edit self, world: World, groups: [List<Tag>]) -> List<Tag> {
   used
 }
 
+fn Board.add_defaults(edit self, world: World) {
+  for at in 0..@rows.size {
+    need = @rows[at].rule.need else continue
+    for field in need.defaults {
+      it = world.default_for(need, field) else panic("a default counts on its shelf")
+      if @has(it) or not @rows[at].wants(it) { continue }
+      if @kept(world, Tag { shelf: @rows[at].rule.name, token: it }) is some(next) { self = next }
+    }
+  }
+}
+
 // How the arrangement that was last edited looks as another chart type.
 pub fn View.switched(self, world: World, name: Str) -> View {
   if name == @chart { return self }
@@ -444,7 +455,9 @@ pub fn View.switched(self, world: World, name: Str) -> View {
   var aside = board.settle(world, @board.tags().filter(tag => not used.has(tag)), [0, 1])
   aside += board.settle(world, @aside.filter(tag => not used.has(tag)), [0, 1])
   _ = board.settle(world, aside, [2])  // A pill that's converted is set aside too.
-  View { chart: name, board, aside: aside.filter(tag => not board.tags().has(tag)) }
+  aside.retain(tag => not board.tags().has(tag))
+  if @board.tags().size + @aside.size > 0 { board.add_defaults(world) }
+  View { chart: name, board, aside }
 }
 
 // How many of the field's summaries are on show if this is one, and otherwise of its groupings.

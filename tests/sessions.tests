@@ -5,8 +5,8 @@ import random { Rng }
 import shelves { ChartType, Gesture, Layout, Panel, Placed, Preview, Shelf, Target }
 import ./model { Board, Row }
 import ./worlds {
-  Token, World, crowded_world, crowded_world_with_needs, role_of, token, varied_world,
-  varied_world_with_needs,
+  Token, World, crowded_world, crowded_world_with_defaults, crowded_world_with_needs, role_of,
+  token, varied_world, varied_world_with_defaults, varied_world_with_needs,
 }
 
 // The names of the shelves that could take the field without anything moving.
@@ -120,15 +120,29 @@ fn check_drop(world: World, before: Layout, preview: Preview, target: Target?) {
   }
 }
 
-// Switching forgets no field, and switching back restores everything.
-fn check_switches(world: World, panel: Panel) {
-  known = field_names(panel.layout().placements() + panel.set_aside())
+// Whether the shelf lists the pill's field as a default, and would be short without the pill.
+fn is_needed_default(shelf: Shelf, it: Token) -> Bool {
+  need = shelf.rule.need else return false
+  need.defaults.has(it.field)
+    and need.roles.has(role_of(it.form))
+    and shelf.pills.count(pill => need.roles.has(role_of(pill.form))) <= need.count
+}
+
+// Switching forgets no field of the last edit, and adds none but a default that's needed. Switching
+// back restores everything.
+fn check_switches(world: World, edited: Panel, panel: Panel) {
+  known = field_names(edited.layout().placements() + edited.set_aside())
   for chart in world.charts {
     var other = panel
     other.perform(:switch_chart(chart.name))
     check_shelves(world, other.layout())
     check_set_aside(other)
-    shown = field_names(other.layout().placements())
+    shown = Set.of(other.layout().shelves.flat_map(shelf => {
+      shelf.pills
+        .filter(pill => known.has(pill.field.name) or not is_needed_default(shelf, token(pill)))
+        .map(pill => pill.field.name)
+    }))
+
     expect other.layout().chart == chart.name
       and shown.union(field_names(other.set_aside())) == known
     other.perform(:switch_chart(panel.layout().chart))
@@ -195,6 +209,24 @@ fn check_needs_met(world: World, edited: Panel) {
   }
 }
 
+// The person's own pills go just where they would if the description had no defaults.
+fn check_defaults(world: World, edited: Panel) {
+  var plain = reopened(world.without_defaults(), edited.layout())
+  var panel = reopened(world, edited.layout())
+  for chart in world.charts {
+    plain.perform(:switch_chart(chart.name))
+    panel.perform(:switch_chart(chart.name))
+    own = plain.layout().placements()
+    expect panel.layout().placements().filter(placed => own.has(placed)) == own
+    expect panel.set_aside() == plain.set_aside()
+    for shelf in panel.layout().shelves {
+      for pill in shelf.pills.filter(pill => not own.has(Placed { shelf: shelf.rule.name, pill })) {
+        expect is_needed_default(shelf, token(pill)) and not plain.layout().has_pill(pill)
+      }
+    }
+  }
+}
+
 fn check_query(panel: Panel) {
   query = panel.query()
   asked = (query.groups + query.measures).flat_map(column => column.shelves.map(shelf => {
@@ -204,22 +236,22 @@ fn check_query(panel: Panel) {
   expect asked.sorted() == described(panel.layout().placements())
 }
 
-// Dropping each pill on an empty panel gives the same shelves, as the README says it does.
-fn check_reopening(world: World, layout: Layout) {
+// Drops each pill on an empty panel, which the README says gives the same shelves.
+fn reopened(world: World, layout: Layout) -> Panel {
   var panel = world.empty_panel()
   panel.perform(:switch_chart(layout.chart))
   for placed in layout.placements() {
     panel.perform(:drop(:field_as(placed.pill.field.name, placed.pill.form), :shelf(placed.shelf)))
   }
 
-  expect panel.layout() == layout
+  panel
 }
 
 // Returns what each gesture turned out to do.
 fn play(seed: u32, make_world: fn(edit Rng) -> World, gestures: Int) -> List<Text> {
   var rng = random.new(seed), actions = List<Text>()
   world = make_world(edit rng)
-  var panel = world.empty_panel()
+  var panel = world.empty_panel(), edited = panel
   for _ in 0..gestures {
     gesture = world.random_gesture(edit rng, panel.layout())
     has_free_shelf =
@@ -232,16 +264,19 @@ fn play(seed: u32, make_world: fn(edit Rng) -> World, gestures: Int) -> List<Tex
     before = panel
     panel.apply(preview)
     actions.push(preview.action.name)
+    is_edit = preview.action != :switch_chart and preview.action != :nothing
+    if is_edit { edited = panel }
     check_shelves(world, panel.layout())
     check_preview(before, preview, panel)
     check_forgotten(before, gesture, preview, panel)
-    check_switches(world, panel)
+    check_switches(world, edited, panel)
     check_query(panel)
-    check_reopening(world, panel.layout())
-    if preview.action != :switch_chart and preview.action != :nothing {
+    expect reopened(world, panel.layout()).layout() == panel.layout()
+    if is_edit {
       check_hidden(world, panel)
       check_conversions(world, panel)
       check_needs_met(world, panel)
+      check_defaults(world, panel)
     }
 
     if has_free_shelf { expect preview.action == :insert }
@@ -269,6 +304,16 @@ test "the rules hold through any session on crowded shelves with needs" (seed: u
 test "the rules hold through any session, with any needs" (seed: u32) {
   set_time_limit(120s)
   _ = play(seed, varied_world_with_needs, gestures: 80)
+}
+
+test "the rules hold through any session on crowded shelves with defaults" (seed: u32) {
+  set_time_limit(120s)
+  _ = play(seed, crowded_world_with_defaults, gestures: 40)
+}
+
+test "the rules hold through any session, with any defaults" (seed: u32) {
+  set_time_limit(120s)
+  _ = play(seed, varied_world_with_defaults, gestures: 80)
 }
 
 test "the sessions reach every kind of action" {

@@ -69,6 +69,39 @@ pub fn varied_world_with_needs(edit rng: Rng) -> World {
   varied_world(edit rng).with_needs(edit rng)
 }
 
+// Gives each need up to three defaults, which may repeat.
+fn World.with_defaults(self, edit rng: Rng) -> World {
+  var world = copy self
+  for edit chart in world.charts {
+    for edit rule in chart.shelves {
+      edit need = rule.need else continue
+      fields = @fields.filter(field => @default_for(need, field.name) is not none)
+      if fields.is_empty() { continue }
+      need.defaults = List.filled_by(rng.below(4), _ => one_of(edit rng, fields).name)
+    }
+  }
+
+  world
+}
+
+pub fn crowded_world_with_defaults(edit rng: Rng) -> World {
+  crowded_world_with_needs(edit rng).with_defaults(edit rng)
+}
+
+pub fn varied_world_with_defaults(edit rng: Rng) -> World {
+  varied_world_with_needs(edit rng).with_defaults(edit rng)
+}
+
+pub fn World.without_defaults(take self) -> World {
+  for edit chart in @charts {
+    for edit rule in chart.shelves {
+      if edit rule.need is some(need) { need.defaults = [] }
+    }
+  }
+
+  self
+}
+
 fn suitable_forms(kind: Kind) -> List<Form> {
   for_any: List<Form> = [:each_value, :summary(:count), :summary(:distinct_count)]
   for_numbers: List<Form> = [:summary(:sum), :summary(:median), :bins(5), :bins(10), :bands(5)]
@@ -167,6 +200,12 @@ pub fn World.forms_of(self, name: Str) -> List<Form> {
 pub data Token { field: Text, form: Form }
 
 pub fn token(pill: shelves.Pill) -> Token { Token { field: pill.field.name, form: pill.form } }
+
+// The field in the first of its forms that counts toward the need.
+pub fn World.default_for(self, need: Need, field: Str) -> Token? {
+  forms = @forms_of(field)
+  Token { field, form: try forms.first_where(form => need.roles.has(role_of(form))) }
+}
 
 // Whether both group the data, by one field or by two levels of one hierarchy.
 pub fn World.are_related(self, a: Token, b: Token) -> Bool {
