@@ -11,6 +11,7 @@ fn main() {
   fields = [
     Field { name: "country", kind: :category },
     Field { name: "city", kind: :category },
+    Field { name: "ordered", kind: :date },
     Field { name: "revenue", kind: :number },
   ]
 
@@ -19,7 +20,10 @@ fn main() {
   rows = ShelfRule { name: "rows", accepts: [:measure], is_axis: true, need: a_measure }
   color = ShelfRule { name: "color", accepts: [:category], capacity: 1 }
   bar = ChartType { name: "bar", shelves: [columns, rows, color] }
-  var panel = Panel.new(fields, [["country", "city"]], [bar])
+  a_date = Need { count: 1, roles: [:time], defaults: ["ordered"] }
+  timeline = ShelfRule { ..columns, accepts: [:time], need: a_date }
+  line = ChartType { name: "line", shelves: [timeline, rows, color] }
+  var panel = Panel.new(fields, [["country", "city"]], [bar, line])
   for missing in panel.missing() { Console.print("{missing}") }
   panel.perform(:double_click("revenue"))
   panel.perform(:double_click("country"))
@@ -36,6 +40,10 @@ fn main() {
   // When it's let go, apply that same preview.
   panel.apply(preview)
   Console.print("{panel.query()}")
+
+  // A line chart needs a date, so the switch brings its default.
+  panel.perform(:switch_chart("line"))
+  Console.print("{panel.query()}")
 }
 ```
 ```text
@@ -43,6 +51,7 @@ rows needs 1 more measure
 Add city to columns
 Move country from columns to color
 Sum of revenue by city, country
+Sum of revenue by Year of ordered, country
 ```
 
 ## Describing a panel
@@ -60,6 +69,8 @@ By default a category is counted when a measure is needed, a date starts as its 
 
 A shelf may have a `need`: how many pills, and which of its roles count. It's *short* while it holds fewer such pills. Double-clicked and displaced pills prefer a short shelf on which they count. A switch meets the new chart type's needs before it carries the other pills, and on a chart type with any need it only converts a pill for a short shelf. `Panel.new` refuses a need that's below 1, is above the capacity, has no roles, or has a role that its shelf doesn't accept.
 
+A need may list `defaults`: field names, best first. If a switch leaves the shelf short after carrying and converting your own pills, the shelf takes its defaults in order while it's short and has room. Each comes in the first of its field's forms that counts there, and is skipped if that pill is already on the chart. Defaults stay behind on the next switch, unless you edit the chart first, which makes them pills like the rest. An edit never brings one, a panel with no pills gets none, and the chart type that was last edited comes back as it was left. `Panel.new` refuses a default that isn't a field, or has no form that counts on its shelf.
+
 ## Using it
 | Gesture | What it does |
 |-|-|
@@ -67,7 +78,7 @@ A shelf may have a `need`: how many pills, and which of its roles count. It's *s
 | `:double_click(field)` | Puts a field on the best shelf for it. |
 | `:remove(shelf, index)` | Takes a pill off. |
 | `:change_form(shelf, index, form)` | Gives a pill another of its field's `allowed_forms()`. |
-| `:switch_chart(name)` | Carries the pills to another chart type. Those that don't fit as they are, even if they're shown converted, are set aside until a switch finds room for them. |
+| `:switch_chart(name)` | Carries the pills to another chart type. Those that don't fit as they are, even if they're shown converted, are set aside until a switch finds room for them. Shelves that are still short take their defaults. |
 | `:clear_set_aside` | Forgets the pills that are set aside. |
 
 - `panel.preview(gesture)` returns a Preview, or fails with a Refusal, whose text is a sentence for the user. A Preview has the `action` (insert, move, swap, replace and so on), the `landing` (where the dragged pill ends up, and what it was converted from) and the `changes()`.

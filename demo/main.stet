@@ -24,8 +24,13 @@ fn sales_panel() -> Panel {
   bars = ShelfRule { ..columns, capacity: 2, need: Need { count: 1, roles: [:category, :time] } }
   height = ShelfRule { ..rows, accepts: [:measure], capacity: 1, need: a_measure }
   slices = ShelfRule { ..color, need: Need { count: 1, roles: [:category] } }
+
+  // A line chart needs a date, and a switch that finds none brings the order date.
+  a_date = Need { count: 1, roles: [:time], defaults: ["ordered"] }
+  timeline = ShelfRule { ..columns, accepts: [:time], capacity: 1, need: a_date }
   charts = [
     ChartType { name: "bar", shelves: [bars, height, color, size] },
+    ChartType { name: "line", shelves: [timeline, height, color] },
     ChartType { name: "pie", shelves: [slices, ShelfRule { ..size, need: a_measure }] },
     ChartType { name: "pivot", shelves: [rows, columns, values] },
   ]
@@ -62,6 +67,8 @@ fn main() {
   var panel = sales_panel()
   play(edit panel, "Double-click Revenue", :double_click("revenue"))
   play(edit panel, "Double-click City", :double_click("city"))
+  play(edit panel, "Switch to a line chart", :switch_chart("line"))
+  play(edit panel, "Switch back", :switch_chart("bar"))
   play(edit panel, "Drop Country after City", :drop(:field("country"), :gap("columns", 1)))
   play(edit panel, "Drop Margin on columns", :drop(:field("margin"), :shelf("columns")))
   play(edit panel, "Drop Margin on color", :drop(:field("margin"), :shelf("color")))
