@@ -1,5 +1,6 @@
 // Laws about several calls, each as a function that makes them. Users can't import this file.
 
+import ./core/defaults { is_needed_default }
 import ./core/gestures { Gesture }
 import ./core/panel { Panel, is_view_of }
 
@@ -27,11 +28,15 @@ pub fn switch_and_return(edit panel: Panel, charts: [Text]) {
   panel.perform(:switch_chart(start))
 }
 
-// Once a switch is accepted, the panel is of that chart type, and no field has come or gone.
+// Once a switch is accepted, the panel is of that chart type, and no field has come or gone but a
+// default that its shelf needs.
 pub fn switch_keeps_fields(edit panel: Panel, chart: Text) {
   claim if succeeds {
-    panel.layout().chart == chart
-      and every field: Text { mentions(panel, field) == mentions(old panel, field) }
+    panel.layout().chart == chart and every field: Text {
+      mentions(panel, field) == mentions(old panel, field)
+        or shows_as_default(panel, field)
+        or shows_as_default(old panel, field)
+    }
   }
 
   panel.perform(:switch_chart(chart))
@@ -40,4 +45,10 @@ pub fn switch_keeps_fields(edit panel: Panel, chart: Text) {
 spec fn mentions(panel: Panel, field: Str) -> Bool {
   panel.layout().has_field(field)
     or any placed in panel.set_aside() { placed.pill.field.name == field }
+}
+
+spec fn shows_as_default(panel: Panel, field: Str) -> Bool {
+  any shelf in panel.layout().shelves {
+    any pill in shelf.pills { pill.field.name == field and is_needed_default(shelf, pill) }
+  }
 }

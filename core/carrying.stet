@@ -1,6 +1,8 @@
 // Carries an arrangement over to another chart type.
 
-import ./defaults { add_defaults }
+import ./defaults {
+  add_defaults, has_sound_defaults, is_done_with_defaults, is_needed_default, only_gains_defaults,
+}
 import ./filling { is_among, is_blank, meet_needs }
 import ./homes { seat, seat_unconverted }
 import ./layout {
@@ -37,6 +39,31 @@ pub spec fn loses_no_pill(before: Arrangement, after: Arrangement) -> Bool {
   every pill: Pill {
     if before.has_pill(pill) { after.has_pill(pill) }
   }
+}
+
+// Whether the fields are the same, apart from needed defaults that are on show.
+pub spec fn only_adds_default_fields(before: Arrangement, after: Arrangement) -> Bool {
+  (every field: Text {
+    if before.knows(field) { after.knows(field) }
+  })
+    and (every placed in after.set_aside { before.knows(placed.pill.field.name) })
+    and every shelf in after.layout.shelves {
+      every pill in shelf.pills {
+        before.knows(pill.field.name) or is_needed_default(shelf, pill)
+      }
+    }
+}
+
+// Whether the short shelves took all the defaults that they could, and nothing else changed. An
+// arrangement with no pills takes none.
+pub spec fn takes_defaults(before: Arrangement, after: Arrangement) -> Bool {
+  if before.set_aside.is_empty() and before.layout.placements().is_empty() {
+    return after == before
+  }
+
+  only_gains_defaults(before.layout, after.layout)
+    and after.set_aside == before.set_aside
+    and every shelf in after.layout.shelves { is_done_with_defaults(after.layout, shelf) }
 }
 
 // Whether no way of putting the arrangement's pills on these shelves, as they are and once each,
@@ -151,10 +178,30 @@ pub fn Arrangement.as_chart(self, charts: [ChartType], name: Str) -> Arrangement
 
 // The arrangement once its short shelves have taken their defaults. One with no pills gets none, so
 // that a saved report can be reopened on empty shelves.
-pub fn Arrangement.with_defaults(take self, catalog: Catalog) -> Arrangement {
-  if @set_aside.is_empty() and @layout.shelves.all(shelf => shelf.pills.is_empty()) { return self }
-  add_defaults(edit @layout, catalog)
-  self
+pub fn Arrangement.with_defaults(self, catalog: Catalog) -> Arrangement {
+  proved require every shelf in @layout.shelves {
+    shelf.rule.has_sound_need() and has_sound_defaults(shelf.rule, catalog)
+  }
+
+  proved require @hides_only_homeless()
+  claim takes_defaults(self, result) and only_adds_default_fields(self, result)
+  claim loses_no_pill(self, result) and result.hides_only_homeless()
+  claim misses_no_more(@layout, result.layout)
+  claim if @comes_from(catalog) { result.comes_from(catalog) }
+
+  if @layout.placements().is_empty() and @set_aside.is_empty() { return self }
+  var layout = @layout
+  add_defaults(edit layout, catalog)
+  proof stays_settled(@layout, layout)
+
+  // A pill that's waiting and isn't on show has no shelf with room, so it can't be a default.
+  prove every placed in @set_aside {
+    every at, shelf in layout.shelves {
+      if shelf.pills.has(placed.pill) { @layout.shelves[at].pills.has(placed.pill) }
+    }
+  }
+
+  Arrangement { layout, set_aside: @set_aside }
 }
 
 // Puts the pills on an empty layout, needs first, and returns the old places that are left over.

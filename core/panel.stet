@@ -1,16 +1,18 @@
 // The panel's state. Every gesture is first worked out as a preview, and the only way to change
 // a panel is to apply one.
 
-import ./carrying { Arrangement, loses_no_pill, misses_fewest }
+import ./carrying {
+  Arrangement, loses_no_pill, misses_fewest, only_adds_default_fields, takes_defaults,
+}
 import ./changes { Change, Forgotten, accounts_for, changes_between }
 import ./clicks {
   can_click, displaces_as_said, has_free_shelf, loses_role_needlessly, only_adds, plan_double_click,
 }
-import ./defaults { check_defaults }
+import ./defaults { check_defaults, have_sound_defaults }
 import ./drops { loses_only_homeless, plan_drop, plan_form_change, plan_removal }
 import ./gestures { Action, Gesture, Landing, Plan }
 import ./layout { Layout, Placed, same_shelves }
-import ./needs { Missing, lists_short_shelves, missing_from }
+import ./needs { Missing, lists_short_shelves, missing_from, totals_no_more }
 import ./outcomes {
   can_change_form, can_take, clicks_as_said, drops_as_said, keeps_all_like, may_upset_order,
   only_changes_form, only_removes, overrules, spot_named,
@@ -24,14 +26,31 @@ import ./setup {
 
 type Setup { catalog: Catalog, charts: List<ChartType> }
   claim are_unambiguous(@charts) and have_sound_needs(@charts)
+  claim have_sound_defaults(@charts, @catalog)
 
 Setup is Equal
 
 // How the last edit looks as the named chart type, if there is one. Its own chart type gets no
 // defaults, since that has to come back as it was left.
 fn Setup.view(self, edited: Arrangement, name: Str) -> Arrangement? {
+  proved require edited.layout.follows_one_of(@charts) and edited.comes_from(@catalog)
+  claim (result is not none) == any chart in @charts { chart.name == name }
+  claim if result is some(shown) {
+    shown.layout.follows_one_of(@charts) and shown.comes_from(@catalog)
+  }
+
+  claim if result is some(shown) { is_carried_to(name, edited, shown) }
+
+  // The person's own pills are placed first, and defaults leave them just as they are.
+  claim if result is some(shown) and name != edited.layout.chart {
+    edited.as_chart(@charts, name) is some(carried) and takes_defaults(carried, shown)
+  }
+
   carried = try edited.as_chart(@charts, name)
-  if name == edited.layout.chart { carried } else { carried.with_defaults(@catalog) }
+  if name == edited.layout.chart { return carried }
+  shown = carried.with_defaults(@catalog)
+  proof totals_no_more(carried.layout.shelves, shown.layout.shelves)
+  shown
 }
 
 // Copies share the developer's description, so it's cheap to keep old panels for undo.
@@ -148,19 +167,22 @@ pub spec fn is_view_of(panel: Panel, other: Panel) -> Bool {
   panel.setup == other.setup and panel.edited == other.edited
 }
 
-// Whether the panel reached the chart type with the same fields, lost no pill of the last edit,
-// shows all that it has room for, and is missing as few as it can. The chart type that was last
-// edited comes back as it was left.
-spec fn switches_as_said(before: Panel, after: Panel, name: Str) -> Bool {
-  after.layout().chart == name
-    and is_view_of(after, before)
-    and (every field: Text { after.shown.knows(field) == before.shown.knows(field) })
-    and loses_no_pill(before.edited, after.shown)
-    and if name == before.edited.layout.chart {
-      after.shown == before.edited
+// Whether the last edit reached the chart type with no new field but a needed default, lost no
+// pill, shows all that it has room for, and is missing as few as it can. Its own chart type comes
+// back as it was left.
+spec fn is_carried_to(name: Str, edited: Arrangement, shown: Arrangement) -> Bool {
+  shown.layout.chart == name
+    and only_adds_default_fields(edited, shown)
+    and loses_no_pill(edited, shown)
+    and if name == edited.layout.chart {
+      shown == edited
     } else {
-      after.shown.hides_only_homeless() and misses_fewest(before.edited, after.layout())
+      shown.hides_only_homeless() and misses_fewest(edited, shown.layout)
     }
+}
+
+spec fn switches_as_said(before: Panel, after: Panel, name: Str) -> Bool {
+  is_view_of(after, before) and is_carried_to(name, before.edited, after.shown)
 }
 
 // Works out what a gesture would do, or why it can't be done.
