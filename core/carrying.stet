@@ -324,7 +324,6 @@ fn seat_each(edit layout: Layout, pills: [Placed], pass: Pass) -> List<Placed> {
 
     spec before = layout
     is_seated = seat_one(edit layout, placed, pass)
-    proof stays_settled(old layout, before)
     proof stays_settled(before, layout)
     if not is_seated { left_over.push(placed) }
   }

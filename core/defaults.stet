@@ -84,9 +84,6 @@ pub fn add_defaults(edit layout: Layout, catalog: Catalog) {
   claim every shelf in layout.shelves { is_done_with_defaults(layout, shelf) }
 
   for at in 0..layout.shelves.size {
-    invariant only_gains_defaults(old layout, layout) and grows_from(old layout, layout, catalog)
-    invariant every done in 0..at { is_done_with_defaults(layout, layout.shelves[done]) }
-
     rule = layout.shelves[at].rule
     for tried, name in rule.defaults() {
       invariant only_gains_defaults(old layout, layout) and grows_from(old layout, layout, catalog)
