@@ -91,7 +91,7 @@ A need may list `defaults`: field names, best first. If a switch leaves the shel
 NOTES.md has the finer rules, such as which home a displaced pill prefers.
 
 ## What's proved
-`Panel.preview` in core/panel.stet has most of these claims, and core/outcomes.stet and core/needs.stet define most of their terms.
+`Panel.preview` in core/panel.stet has most of these claims, and core/outcomes.stet, core/needs.stet and core/defaults.stet define most of their terms.
 
 **Safety**
 - No call panics or loops forever, whatever description or gesture it's given. That says nothing about time or memory.
@@ -111,6 +111,12 @@ NOTES.md has the finer rules, such as which home a displaced pill prefers.
 - After a drop or a double-click, no shelf is missing more, apart from the one that the pill landed on and any that it was dragged from.
 - No description is accepted with a need that's below 1, is above the capacity, has no roles, or has a role that its shelf doesn't accept.
 
+**Defaults**
+- Defaults come after your own pills are carried and converted, and leave each of those on its shelf and in its order. They don't change what's set aside.
+- Each one is on a shelf that lists it and would be short without it, in the first of its field's forms that counts there, and isn't a pill that you already have on the chart.
+- A switch only leaves a shelf short if it's full, or each of its defaults is on the chart in that form. The exceptions get no defaults at all: the chart type that was last edited, and a panel with no pills.
+- No description is accepted with a default that isn't a field, or has no form that counts on its shelf.
+
 **Drops and double-clicks**
 - A drop is accepted if its source and target exist and the shelf can take what's dragged, and is refused otherwise. The one exception is a drag within a shelf that holds two levels of a hierarchy, which may be refused as out of order.
 - What was dragged lands on the shelf that it was aimed at. It takes the position that it was aimed at too, unless that shelf holds another level of its hierarchy, or it was already there and was dropped on the shelf as a whole. A drop changes its role only if the shelf doesn't accept that role.
@@ -126,21 +132,22 @@ NOTES.md has the finer rules, such as which home a displaced pill prefers.
 - So an edit that leaves a field's groupings on the chart as they are forgets none of those that are waiting, whatever it does to its summaries, nor the other way round.
 
 **Switching chart type**
-- A switch to any of your chart types is accepted, and reaches it. Every field that was shown or set aside still is, and no other appears.
+- A switch to any of your chart types is accepted, and reaches it. Every field of the last edit is still shown or set aside. Any other is a default, on a shelf that lists it and would be short without it, and is never set aside.
 - Each pill of the last edit is shown or set aside in the form that it had.
 - The chart type that was last edited comes back as it was left. Any other leaves a pill off the chart only if none of its shelves has room for it as it is. One with no needs hides a whole field only if none has room for it in any form, and one with needs only if no short shelf has room for it in a form that counts there.
 - After switching through any chart types, switching back restores the whole panel.
 
 ## What's only tested
 - **The choice among allowed outcomes:** which form a conversion takes (apart from a double-click with no free shelf), which free shelf a double-clicked field goes to, which shelf a displaced or carried pill goes to, and which pills are set aside. That covers which pills meet which needs, and which of a pill's two places is its second. That a switch converts a pill only as a last resort, and on a chart type with needs only for a short shelf.
+- **The order of defaults:** which shelf chooses first, which defaults it takes when it needs only some, where on the shelf they go, and that two shelves don't take the same one. That your own pills are carried just as they would be if no defaults were listed.
 - **Moving other pills over.** It's proved to lose none of them, but not to find room whenever that's possible. Nor is it proved that a replace moves as few as it can, that a pill on two shelves keeps both places, or that a drop which could be a swap isn't a replace.
 - **Forms:** which role each has, which kinds of field it suits, and which are a kind's usual ones. The proofs take these as given.
 - **Hierarchies:** which levels count as coarser, just where a level lands among its own, and which drags are out of order. In a reorder, that the other pills keep their order.
 - **What's said:** which reason a refusal gives, which departure `changes()` pairs with which arrival, a query's titles and shelf names, and all wording.
-- **Setting up:** that a valid description is accepted, which chart type and shelf a mistake names, and reopening a saved report.
+- **Setting up:** that a valid description is accepted, which chart type, shelf and field a mistake names, and reopening a saved report.
 
 Besides examples, the tests play random sessions with up to 12 fields, three hierarchies, four chart types and capacities up to 6 or none. They check the rules after each gesture, and compare each result with a plain model of the whole panel (tests/model.tests). The search for room is also compared with brute force.
 
-A switch onto large shelves that fill up is slow, since the time grows with the square of their capacity: 250 pills onto two shelves of 25 take about 20 ms, and 1,000 onto two of 250 about 7 s. A switch of 200 pills onto ten shelves that each need and hold three takes about 10 ms, and test/large_switch.stet checks that it's under a second.
+A switch onto large shelves that fill up is slow, since the time grows with the square of their capacity: 250 pills onto two shelves of 25 take about 20 ms, and 1,000 onto two of 250 about 7 s. A switch of 200 pills onto ten shelves that each need and hold three takes about 10 ms, and test/large_switch.stet checks that it's under a second. Long lists of defaults add to that: about 60 ms with 67 on each of those shelves. Bringing 1,000 defaults takes about 10 ms (test/large_defaults.stet).
 
 Names and positions that a caller passes are checked at run time, and refused. Some of the package's own indexes are still tested as it runs, though they're proved never to fail. Stet doesn't carry those proofs into an importer's `must not panic`, so use `must only panic explicitly` in the code that calls this package.
