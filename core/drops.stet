@@ -320,6 +320,7 @@ fn in_form(pill: Pill, form: Form) -> Pill fails Refusal {
 }
 
 pub fn plan_removal(layout: Layout, shelf: Str, index: Int) -> Plan fails Refusal {
+  claim if succeeds { invents_nothing(layout, result.layout) }
   claim if spot_named(layout, shelf, index) is some(spot) {
     succeeds
       and only_removes(layout, result.layout, spot)
@@ -334,6 +335,7 @@ pub fn plan_removal(layout: Layout, shelf: Str, index: Int) -> Plan fails Refusa
 }
 
 pub fn plan_form_change(layout: Layout, shelf: Str, index: Int, form: Form) -> Plan fails Refusal {
+  claim if succeeds { invents_nothing(layout, result.layout) }
   claim if spot_named(layout, shelf, index) is some(spot) and can_change_form(layout, spot, form) {
     succeeds
       and only_changes_form(layout, result.layout, spot, form, result.landing)
