@@ -25,3 +25,32 @@ Each of these follows a ticket or NOTES.md, so none is counted as a bug.
 - **A swap can turn Sum into Average.** On pivot, drop revenue on values and on rows, and drag its bins onto Sum of revenue. The bins are still on rows, and values has Average of revenue in place of Sum. The preview says so.
 - **NOTES.md misstates the choice among free shelves.** It puts a short shelf right after one that needs no conversion. But give a date the forms Year, `:each_value` and Count, and double-click it on a chart with color (a category) and size (a measure, needed). It goes on color, and size stays short. The ticket on needs has the role chosen first, so it's the note that seems wrong.
 - **Long lists of defaults slow a switch, even if none is brought.** 200 pills onto ten shelves that each need and hold three took 16 ms with no defaults, 0.8 s with 1,000 on each shelf, and 5.7 s with 5,000. The other gap that README.md names is as it says: 1,000 pills onto two shelves of 250 took 9 s.
+
+## 2027-01-09, of commit 5421708
+This looked where the review above didn't, again from a separate project that imports the package:
+- 230,000 random sessions of 25 gestures, on the ticket's chart types and on random ones. After each gesture I reopened the report as README.md says, compared `changes()` with what was dragged, and searched by brute force for a short chain of moves that would have kept a pill that was lost or set aside. Every report reopened, and no such chain was missed. Each chart type also had a twin with the same shelves, to switch to.
+- Drags among levels, swapping there and back, the wording of refusals, and applying a preview twice or to another panel.
+- 2,000 sessions built natively, as JavaScript and as WebAssembly, which all printed the same. README's example also passes a release under `must only panic explicitly`.
+- Timings of drops, swaps, reorders and switches with 2,000 pills and a hierarchy of 1,000 levels, where the slowest preview took 0.12 s, and of a field with up to 10,000 forms.
+
+That found one small bug. The examples are set up as in the review above.
+
+### Bug: a switch can move a pill's second place to a shelf of another name
+**Input.** Add the chart type dots, with no needs: columns (a category), color (a category or measure) and shape (a category).
+1. Double-click revenue and segment, and drop segment on color too. Segment is on columns and color.
+2. Switch to dots.
+3. Change revenue to Average, and switch to bar.
+
+**Right answer.** NOTES.md says that a pill on two shelves "keeps its second place only on a shelf of the same name". So after step 2, segment isn't on shape: it either stays on color or waits for color. After step 3, it's on columns and color again. That's what happens if dots' color takes only measures.
+
+**What it did.** Step 2 put segment on columns and shape, and revenue on color. After step 3, bar's color is empty, and segment waits for shape, which bar doesn't have. The previews did list the move and the removal. If the owner wants second places to move over like other pills, it's NOTES.md that has to change.
+
+### For the owner to decide
+None of these breaks a rule in a ticket or NOTES.md, so none is counted as a bug.
+- **A pill that I removed can come back.** On bar, put revenue on rows and size, and Average of revenue on color. Switch to line, remove Sum of revenue, and switch to bar. Sum of revenue is on size again, since it went on waiting while Average was on show. Should removing a pill forget its own second place?
+- **A preview can describe a default as one of my pills, converted.** On bar, drop ordered on rows and on color, and switch to line. The preview says "Move Count of ordered from color to columns, as Year of ordered". In fact Year is the default, and Count of ordered waits for color. README.md names this pairing as only tested.
+- **A complete chart can change on a switch to one with the same shelves.** Take two chart types with size and color (each a measure, needed) and label (a measure). Put revenue on size and color, and profit on label, and switch. Profit moves to color, label is empty, and revenue waits for color, since needs use each pill once.
+- **Dragging a field onto its own count changes what's counted.** On bar, drop country on size, switch to treemap, and drag country from levels to size. It's reported as a swap, but country stays on levels, and Count of country becomes Distinct count. The preview says so. It's akin to Sum becoming Average, above.
+- **`:field_as` doesn't move a pill between axes, though `:field` does.** With Year of ordered on pivot's rows, dropping ordered on columns moves it. Dropping it as Year is refused: "Year of ordered is already on rows." That matters to a builder whose field list shows each period.
+- **A field with thousands of forms is costly.** A box for any band width needs every width in the field's `forms`. With 1,000 widths, the slowest preview (a double-click) took 8 ms and the program used 28 MB. With 3,000 it was 0.14 s and 240 MB, and with 10,000 it was 1.8 s and 2.6 GB.
+- **A role that's listed twice is said twice,** as in "needs 1 more measure or measure". `Panel.new` accepts that description.
