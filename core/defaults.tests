@@ -1,61 +1,6 @@
-import ./forms { Role }
 import ./panel { Panel }
-import ./samples { chart, fields, hierarchies, lacks, picture, shelf_for, story }
+import ./samples { chart, clicked_with_defaults, fields, hierarchies, lacks, line, picture, story }
 import ./setup { Need }
-
-// A shelf that holds one pill, and needs one in any role that it accepts.
-fn needing_one(name: Str, roles: [Role], defaults: [Text]) -> ShelfRule {
-  ShelfRule { ..shelf_for(name, roles), need: Need { count: 1, roles, defaults } }
-}
-
-fn line(on_columns: [Text] = ["ordered"], on_rows: [Text] = ["revenue"]) -> ChartType {
-  ChartType {
-    name: "line",
-    shelves: [
-      needing_one("columns", [:time], on_columns),
-      ShelfRule { ..needing_one("rows", [:measure], on_rows), capacity: 2 },
-      shelf_for("color", [:category]),
-    ],
-  }
-}
-
-fn bar() -> ChartType {
-  ChartType {
-    name: "bar",
-    shelves: [
-      ShelfRule { ..needing_one("columns", [:category, :time], ["product"]), capacity: 2 },
-      needing_one("rows", [:measure], ["revenue"]),
-      shelf_for("color", [:category, :measure]),
-      shelf_for("size", [:measure]),
-    ],
-  }
-}
-
-fn scatter() -> ChartType {
-  ChartType {
-    name: "scatter",
-    shelves: [
-      needing_one("columns", [:measure], ["revenue", "profit"]),
-      needing_one("rows", [:measure], ["revenue", "profit"]),
-      shelf_for("color", [:category, :time]),
-      shelf_for("size", [:measure]),
-    ],
-  }
-}
-
-fn treemap() -> ChartType {
-  need = Need { count: 2, roles: [:category], defaults: ["country", "segment"] }
-  levels = ShelfRule { name: "levels", accepts: [:category], need }
-  ChartType { name: "treemap", shelves: [levels, shelf_for("size", [:measure])] }
-}
-
-// A panel that began on bar and was switched to this chart type, after each field's double-click.
-fn clicked(name: Str, clicks: [Str] = []) -> Panel {
-  var panel = Panel(fields(), hierarchies(), [bar(), line(), scatter(), treemap(), chart("pivot")])
-  panel.perform(:switch_chart(name))
-  for field in clicks { panel.perform(:double_click(field)) }
-  panel
-}
 
 fn shown_as(panel: Panel, name: Str) -> Text {
   picture(panel.preview(:switch_chart(name)).layout())
@@ -65,7 +10,7 @@ fn shown_as(panel: Panel, name: Str) -> Text {
 fn pivot_and(other: ChartType) -> Panel { Panel(fields(), hierarchies(), [chart("pivot"), other]) }
 
 test "a default that isn't a field, or never counts on its shelf, is refused" {
-  expect pivot_and(line(["shipped"])) fails :unknown_default("line", "columns", "shipped")
+  expect pivot_and(line(["paid"])) fails :unknown_default("line", "columns", "paid")
   expect pivot_and(line(["segment"])) fails :default_never_counts("line", "columns", "segment")
   expect pivot_and(line(on_rows: ["revenue", ""])) fails :unknown_default("line", "rows", "")
 }
@@ -83,7 +28,7 @@ test "a default comes in the first of its field's forms that counts" {
 }
 
 test "a switch brings a default, which stays behind on the next" {
-  var panel = clicked("bar", ["revenue"])
+  var panel = clicked_with_defaults("bar", ["revenue"])
   expect picture(panel.layout()) == "rows: Sum of revenue"
   panel.perform(:double_click("segment"))
   expect story(panel, :switch_chart("line"))
@@ -102,7 +47,7 @@ test "a switch brings a default, which stays behind on the next" {
 
 // A bar chart of revenue by segment, that's been switched to a line chart.
 fn dated_line() -> Panel {
-  var panel = clicked("bar", ["revenue", "segment"])
+  var panel = clicked_with_defaults("bar", ["revenue", "segment"])
   panel.perform(:switch_chart("line"))
   panel
 }
@@ -133,19 +78,19 @@ test "a default that's removed stays off, even after switching away and back" {
 }
 
 test "a default is skipped if that pill is already on the chart" {
-  expect shown_as(clicked("pivot", ["revenue"]), "scatter")
+  expect shown_as(clicked_with_defaults("pivot", ["revenue"]), "scatter")
     == "columns: Sum of revenue | rows: Sum of profit"
-  expect shown_as(clicked("pivot", ["qty"]), "scatter")
+  expect shown_as(clicked_with_defaults("pivot", ["qty"]), "scatter")
     == "columns: Sum of qty | rows: Sum of revenue"
 }
 
 test "short shelves go in order, and a later one skips what an earlier one took" {
-  expect shown_as(clicked("pivot", ["segment"]), "scatter")
+  expect shown_as(clicked_with_defaults("pivot", ["segment"]), "scatter")
     == "columns: Sum of revenue | rows: Sum of profit | color: segment"
 }
 
 test "a pill is converted before any default is brought" {
-  var panel = clicked("pivot")
+  var panel = clicked_with_defaults("pivot")
   for field in ["segment", "product"] { panel.perform(:drop(:field(field), :shelf("rows"))) }
   panel.perform(:switch_chart("line"))
   expect picture(panel.layout())
@@ -154,14 +99,15 @@ test "a pill is converted before any default is brought" {
 }
 
 test "a shelf takes just the defaults that it's short of, as late as their hierarchy allows" {
-  expect shown_as(clicked("pivot", ["city"]), "treemap") == "levels: country, city"
-  expect shown_as(clicked("pivot", ["product"]), "treemap") == "levels: product, country"
-  expect shown_as(clicked("pivot", ["revenue"]), "treemap")
+  expect shown_as(clicked_with_defaults("pivot", ["city"]), "treemap") == "levels: country, city"
+  expect shown_as(clicked_with_defaults("pivot", ["product"]), "treemap")
+    == "levels: product, country"
+  expect shown_as(clicked_with_defaults("pivot", ["revenue"]), "treemap")
     == "levels: country, segment | size: Sum of revenue"
 }
 
 test "an empty panel gets no defaults" {
-  var panel = clicked("line")
+  var panel = clicked_with_defaults("line")
   expect picture(panel.layout()) == ""
   expect lacks(panel) == "columns needs 1 more date; rows needs 1 more measure"
 }
@@ -178,7 +124,7 @@ test "a panel whose pills are all set aside gets defaults" {
 }
 
 test "a default's field may be on the chart in another form" {
-  var panel = clicked("pivot")
+  var panel = clicked_with_defaults("pivot")
   panel.perform(:drop(:field("ordered"), :shelf("values")))
   expect shown_as(panel, "line") == "columns: Year of ordered | rows: Count of ordered"
 }

@@ -1,10 +1,6 @@
 import ./panel { Panel }
-import ./samples { chart, clicked, fields, lacks, outcome, picture }
+import ./samples { chart, clicked, fields, lacks, outcome, picture, waiting_for }
 import ./setup { Need }
-
-fn waiting(panel: Panel) -> Text {
-  panel.set_aside().map(placed => "{placed.pill} for {placed.shelf}").join(", ")
-}
 
 test "a pie's pills go on a bar chart's axes" {
   expect outcome(clicked("pie", ["revenue", "segment"]), :switch_chart("bar"))
@@ -16,7 +12,7 @@ test "pills that were needed choose first, but the last edit comes back as it wa
   panel.perform(:drop(:field("profit"), :shelf("size")))
   panel.perform(:switch_chart("pie"))
   expect picture(panel.layout()) == "color: segment | size: Sum of revenue"
-  expect waiting(panel) == "Sum of profit for size"
+  expect waiting_for(panel) == "Sum of profit for size"
   panel.perform(:change_form("size", 0, :summary(:average)))
   panel.perform(:switch_chart("bar"))
   expect picture(panel.layout())
@@ -35,7 +31,7 @@ test "a pill leaves its shelf if it's the only one that could fill another" {
   panel.perform(:switch_chart("heatmap"))
   expect picture(panel.layout())
     == "columns: Year of ordered | rows: segment | color: Sum of revenue"
-  expect lacks(panel) == "" and waiting(panel) == ""
+  expect lacks(panel) == "" and waiting_for(panel) == ""
 }
 
 test "within a group, pills that can stay choose before those that move" {
@@ -48,24 +44,24 @@ test "a pill that lands on either of its two shelves has the other as its second
   panel.perform(:drop(:field("segment"), :shelf("color")))
   panel.perform(:switch_chart("pie"))
   expect picture(panel.layout()) == "color: segment | size: Sum of revenue"
-  expect waiting(panel) == "segment for columns"
+  expect waiting_for(panel) == "segment for columns"
   panel.perform(:change_form("size", 0, :summary(:average)))
   panel.perform(:switch_chart("bar"))
   expect picture(panel.layout()) == "columns: segment | rows: Average of revenue | color: segment"
-  expect waiting(panel) == ""
+  expect waiting_for(panel) == ""
 }
 
 test "a chart with needs converts nothing for a shelf that isn't short" {
   var panel = clicked("bar", ["revenue", "segment", "product", "state"])
   panel.perform(:switch_chart("line"))
   expect picture(panel.layout()) == "rows: Sum of revenue | color: product"
-  expect waiting(panel) == "segment for columns, state for columns"
+  expect waiting_for(panel) == "segment for columns, state for columns"
   expect lacks(panel) == "columns needs 1 more date"
   panel.perform(:double_click("ordered"))
   panel.perform(:switch_chart("bar"))
   expect picture(panel.layout())
     == "columns: Year of ordered, segment | rows: Sum of revenue | color: product"
-  expect waiting(panel) == "state for columns"
+  expect waiting_for(panel) == "state for columns"
 }
 
 test "a pill is converted to count on a short shelf, and its original waits" {
@@ -74,7 +70,7 @@ test "a pill is converted to count on a short shelf, and its original waits" {
   panel.perform(:switch_chart("pie"))
   expect picture(panel.layout()) == "color: segment | size: Count of ordered"
   periods = "Year of ordered, Quarter of ordered, Month of ordered"
-  expect waiting(panel) == periods.replace("ordered", "ordered for columns")
+  expect waiting_for(panel) == periods.replace("ordered", "ordered for columns")
   expect panel.preview(:double_click("revenue")).forgotten().is_empty()
   panel.perform(:double_click("revenue"))
   expect picture(panel.layout()) == "color: segment | size: Sum of revenue"

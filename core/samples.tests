@@ -16,6 +16,7 @@ pub fn fields() -> List<Field> {
     Field { name: "state", kind: :category },
     Field { name: "city", kind: :category },
     Field { name: "ordered", kind: :date },
+    Field { name: "shipped", kind: :date },
     Field { name: "revenue", kind: :number },
     Field { name: "profit", kind: :number },
     Field { name: "qty", kind: :number },
@@ -119,6 +120,77 @@ pub fn clicked(name: Str, clicks: [Str] = []) -> Panel {
   panel.perform(:switch_chart(name))
   for field in clicks { panel.perform(:double_click(field)) }
   panel
+}
+
+// A shelf that holds one pill, and needs one in any role that it accepts.
+fn needing_one(name: Str, roles: [Role], defaults: [Text]) -> ShelfRule {
+  ShelfRule { ..shelf_for(name, roles), need: Need { count: 1, roles, defaults } }
+}
+
+pub fn line(on_columns: [Text] = ["ordered"], on_rows: [Text] = ["revenue"]) -> ChartType {
+  ChartType {
+    name: "line",
+    shelves: [
+      needing_one("columns", [:time], on_columns),
+      ShelfRule { ..needing_one("rows", [:measure], on_rows), capacity: 2 },
+      shelf_for("color", [:category]),
+    ],
+  }
+}
+
+fn bar() -> ChartType {
+  ChartType {
+    name: "bar",
+    shelves: [
+      ShelfRule { ..needing_one("columns", [:category, :time], ["product"]), capacity: 2 },
+      needing_one("rows", [:measure], ["revenue"]),
+      shelf_for("color", [:category, :measure]),
+      shelf_for("size", [:measure]),
+    ],
+  }
+}
+
+fn scatter() -> ChartType {
+  ChartType {
+    name: "scatter",
+    shelves: [
+      needing_one("columns", [:measure], ["revenue", "profit"]),
+      needing_one("rows", [:measure], ["revenue", "profit"]),
+      shelf_for("color", [:category, :time]),
+      shelf_for("size", [:measure]),
+    ],
+  }
+}
+
+fn treemap() -> ChartType {
+  need = Need { count: 2, roles: [:category], defaults: ["country", "segment"] }
+  levels = ShelfRule { name: "levels", accepts: [:category], need }
+  ChartType { name: "treemap", shelves: [levels, shelf_for("size", [:measure])] }
+}
+
+fn dots() -> ChartType {
+  ChartType {
+    name: "dots",
+    shelves: [
+      shelf_for("columns", [:category]),
+      shelf_for("color", [:category, :measure]),
+      shelf_for("shape", [:category]),
+    ],
+  }
+}
+
+// A panel that began on bar and was switched to this chart type, after each field's double-click.
+pub fn clicked_with_defaults(name: Str, clicks: [Str] = []) -> Panel {
+  described = [bar(), line(), scatter(), treemap(), chart("pivot"), dots()]
+  var panel = Panel(fields(), hierarchies(), described)
+  panel.perform(:switch_chart(name))
+  for field in clicks { panel.perform(:double_click(field)) }
+  panel
+}
+
+// The pills that are set aside, as in "segment for columns, Sum of profit for size".
+pub fn waiting_for(panel: Panel) -> Text {
+  panel.set_aside().map(placed => "{placed.pill} for {placed.shelf}").join(", ")
 }
 
 // The sentences for a panel's short shelves.
