@@ -1,7 +1,7 @@
 # Notes
 
 ## Open questions
-- **Should a switch to the chart type that was last edited fill its short shelves?** We say no, since rule 3 outranks "whenever a switch leaves shelves short". It comes back as it was left, even by way of several other chart types. So a date that I took off a line chart stays off, until I edit another chart type and switch to line again.
+None.
 
 ## Rules that must always hold
 1. A drop does exactly what its preview showed.
@@ -40,7 +40,7 @@ Dropping
 - A displaced pill tries these in order: the place that the dragged pill left; a free shelf; a full shelf whose pills can move over unconverted, and leave no shelf missing more; the place that was left, converted; a free shelf, converted. Then it's removed, and isn't set aside.
 - A displaced pill that's repeated on another shelf only tries the first of those, and one whose field is on the chart in another form doesn't try the last.
 - When pills move over, as few move as possible. The first shelf that's listed is tried first, starting with its last pill.
-- Among free shelves, one that needs no conversion comes first, then a short one on which the pill counts, then one that holds the same hierarchy, then an empty one, and then the first that's listed.
+- Among free shelves, the role is chosen first: the pill's own, or else that of the first of its field's forms that one of them can take. For that role, a short shelf on which the pill counts comes first, then one that holds the same hierarchy, then an empty one, and then the first that's listed.
 
 Double-clicking
 - A free shelf is suitable even if the field has to be converted for it. One that takes the field as it is comes first, but Region becomes Count of Region on a free size shelf before it pushes anything off color.
@@ -59,7 +59,7 @@ Switching chart type
 - Within a group, first each pill that counts on a short shelf of its old shelf's name stays there. Then each other pill takes the first short shelf on which it counts. A choice is skipped if it would lower the number of needed places that can be filled in all.
 - Meeting needs uses each distinct pill once. One that had two places, shown or waiting, has a turn for each until it lands. If it lands on either's shelf, it has stayed there, and the other is its second place. Otherwise it has left the place whose turn it was.
 - The remaining pills and second places are then carried by the rules below, and go after the needed pills on a shelf, as far as their hierarchies allow. So segment and Year become Year and segment on columns that need a date.
-- Pills stay on shelves of the same name, the rest find homes as displaced pills do, and what's left is set aside. A pill that was on two shelves keeps its second place only on a shelf of the same name.
+- Pills stay on shelves of the same name, the rest find homes as displaced pills do, and what's left is set aside. A pill that was on two shelves is only given its second place on a shelf of the same name. From there it may move over to make room, like any pill.
 - A smaller chart type keeps the pills that can stay on a shelf of the same name, and then goes by the order of the old shelves. So going from bar to a pie with no needs keeps the measure on size, and sets aside the one on rows. Revenue on two shelves that both remain keeps both, even if that sets Profit aside.
 - Pills that were already set aside take part too. Every pill that fits as it is gets its shelf before any is converted, and otherwise those on show choose first.
 - A switch only converts a pill whose field isn't on show, even if that leaves a shelf short. On a chart type with any need, it only does so to count on a short shelf with room.
@@ -68,6 +68,7 @@ Switching chart type
 
 Defaults
 - A switch to any chart type but the last edited ends by filling the short shelves, in order. Each takes its defaults in order, until it's no longer short, is full or has none left. So a shelf that's full of pills that don't count stays short.
+- The chart type that was last edited gets no defaults, even by way of several others. So a date that I took off a line chart stays off, until I edit another chart type and switch to line again.
 - A default comes in the first of its field's forms that counts there. If that pill is already on any shelf, the default is skipped, and no other form is tried. Its field may be on the chart in another form.
 - It goes after the shelf's other pills, as far as its hierarchy allows.
 - A panel with no pills, shown or set aside, gets none, and an edit never brings one.

@@ -154,4 +154,6 @@ Besides examples, the tests play random sessions with up to 12 fields, three hie
 
 A switch onto large shelves that fill up is slow, since the time grows with the square of their capacity: 250 pills onto two shelves of 25 take about 20 ms, and 1,000 onto two of 250 about 7 s. A switch of 200 pills onto ten shelves that each need and hold three takes about 10 ms, and test/large_switch.stet checks that it's under a second. Long lists of defaults add to that: about 60 ms with 67 on each of those shelves. Bringing 1,000 defaults takes about 10 ms (test/large_defaults.stet).
 
+A field with thousands of `forms` is costly in time and memory, since both grow with the square of their number. With 1,000 band widths a double-click's preview takes about 8 ms and 28 MB, and with 10,000 about 2 s and 2.6 GB.
+
 Names and positions that a caller passes are checked at run time, and refused. Some of the package's own indexes are still tested as it runs, though they're proved never to fail. Stet doesn't carry those proofs into an importer's `must not panic`, so use `must only panic explicitly` in the code that calls this package.

@@ -1,6 +1,8 @@
 import ./gestures { Gesture }
 import ./panel { Panel }
-import ./samples { arranged, chart, fields, outcome, picture, story }
+import ./samples {
+  arranged, chart, clicked_with_defaults, fields, outcome, picture, story, waiting_for,
+}
 import ./setup { ShelfRule }
 
 fn full_pivot() -> Panel {
@@ -262,4 +264,18 @@ test "a converted pill's original is forgotten like any other" {
   expect warnings(panel, :remove("size", 0)) == ""
   expect warnings(panel, :drop(:field("region"), :shelf("color")))
     == "Forget region, set aside from columns"
+}
+
+// A bar chart of revenue, with segment on both columns and color.
+fn segment_twice() -> Panel {
+  var panel = clicked_with_defaults("bar", ["revenue", "segment"])
+  panel.perform(:drop(:field("segment"), :shelf("color")))
+  panel
+}
+
+test "a second place moves over to make room, like any pill" {
+  var panel = segment_twice()
+  panel.perform(:switch_chart("dots"))
+  expect picture(panel.layout()) == "columns: segment | color: Sum of revenue | shape: segment"
+  expect waiting_for(panel) == ""
 }
