@@ -1,7 +1,7 @@
 import ./gestures { Gesture }
 import ./panel { Panel }
 import ./samples {
-  arranged, chart, clicked_with_defaults, fields, outcome, picture, story, waiting_for,
+  arranged, chart, clicked_with_defaults, fields, outcome, picture, shelf_for, story, waiting_for,
 }
 import ./setup { ShelfRule }
 
@@ -278,4 +278,72 @@ test "a second place moves over to make room, like any pill" {
   panel.perform(:switch_chart("dots"))
   expect picture(panel.layout()) == "columns: segment | color: Sum of revenue | shape: segment"
   expect waiting_for(panel) == ""
+}
+
+test "a pill that lands where it was waiting then waits for the shelf that it left" {
+  var panel = segment_twice()
+  panel.perform(:switch_chart("pivot"))
+  panel.perform(:change_form("values", 0, :summary(:average)))
+  expect picture(panel.layout()) == "columns: segment | values: Average of revenue"
+  expect waiting_for(panel) == "segment for color"
+  panel.perform(:switch_chart("line"))
+  expect picture(panel.layout())
+    == "columns: Year of ordered | rows: Average of revenue | color: segment"
+  expect waiting_for(panel) == "segment for columns"
+  panel.perform(:change_form("rows", 0, :summary(:sum)))
+  panel.perform(:switch_chart("bar"))
+  expect picture(panel.layout())
+    == "columns: Year of ordered, segment | rows: Sum of revenue | color: segment"
+  expect waiting_for(panel) == ""
+}
+
+test "a pill that moves over to where it was waiting then waits for the shelf that it left" {
+  var panel = clicked_with_defaults("dots", ["segment", "segment"])
+  panel.perform(:switch_chart("line"))
+  panel.perform(:double_click("profit"))
+  expect waiting_for(panel) == "segment for columns"
+  panel.perform(:switch_chart("dots"))
+  expect picture(panel.layout())
+    == "columns: segment | color: Sum of revenue | shape: profit in 10 bins"
+  expect waiting_for(panel)
+    == "Year of ordered for columns, Sum of profit for rows, segment for color"
+}
+
+// Segment is on label and color, and waits for shape. The chart type "new" has the given shelves.
+fn segment_thrice(shelves: [ShelfRule]) -> Panel {
+  names = ["label", "color", "shape"]
+  roomy = [shelf_for("size", [:measure])] + names.map(name => shelf_for(name, [:category]))
+  var panel = Panel(
+    fields(),
+    [],
+    [
+      ChartType { name: "roomy", shelves: roomy },
+      ChartType { name: "small", shelves: roomy.first_items(3) },
+      ChartType { name: "new", shelves },
+    ],
+  )
+  for _ in names { panel.perform(:double_click("segment")) }
+  panel.perform(:switch_chart("small"))
+  panel.perform(:double_click("revenue"))
+  panel
+}
+
+test "the place that a pill left waits in its old order" {
+  var panel = segment_thrice([shelf_for("shape", [:category])])
+  panel.perform(:switch_chart("new"))
+  expect picture(panel.layout()) == "shape: segment"
+  expect waiting_for(panel) == "Sum of revenue for size, segment for label, segment for color"
+}
+
+test "a pill that left two shelves waits for the one that the preview says it came from" {
+  shelves: List<ShelfRule> = [
+    shelf_for("detail", [:category], needed: [:category]),
+    shelf_for("color", [:category, :measure]),
+    shelf_for("shape", [:category]),
+  ]
+  (order, left) = each((shelves, "color"), (shelves.reversed(), "label"))
+  var panel = segment_thrice(order)
+  expect story(panel, :switch_chart("new")).contains("Move segment from {left} to shape")
+  panel.perform(:switch_chart("new"))
+  expect waiting_for(panel) == "segment for {left}"
 }
