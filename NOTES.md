@@ -12,7 +12,7 @@ None.
 6. The query asks for everything on the shelves, once each, and for nothing else.
 7. A drop that its shelf can take is accepted, unless it would upset a hierarchy's order. It lands on that shelf, and the preview's action and landing are true of the result.
 8. A panel's shelves and fields are those that the developer described.
-9. A switch reaches the chart type that I asked for, and each pill of my last edit is then shown or set aside in the form that it had.
+9. A switch reaches the chart type that I asked for, and each pill of my last edit then has as many places, shown or waiting, as it had, in the form that it had.
 10. Removing a pill, or changing its form, leaves the other pills alone.
 11. No pill is listed as set aside from a shelf that it's on, or listed twice for one shelf.
 12. Adding or removing a summary of a field never, in itself, forgets a grouping of that field, nor the other way round.

@@ -7,6 +7,7 @@ import ./filling { is_among, is_blank, meet_needs }
 import ./homes { seat, seat_unconverted }
 import ./layout {
   Layout, Placed, Shelf, brings_only, has_no_repeats, keeps_pills, only_fills, same_shelves,
+  times_listed,
 }
 import ./needs { misses_no_more, missing_on, share_no_pill, total_missing, totals_no_more }
 import ./outcomes { has_role_for, keeps_all_like, overrules }
@@ -34,10 +35,17 @@ spec fn Arrangement.has_pill(self, pill: Pill) -> Bool {
   @layout.has_pill(pill) or any placed in @set_aside { placed.pill == pill }
 }
 
-// Whether each pill is still on show or set aside, in the form that it had.
-pub spec fn loses_no_pill(before: Arrangement, after: Arrangement) -> Bool {
+// How many shelves the pill is on or is waiting for.
+spec fn Arrangement.places_of(self, pill: Pill) -> Int {
+  @layout.times_shown(pill) + times_listed(@set_aside, pill)
+}
+
+// Whether each pill is still on show or set aside, in the form that it had and in as many places.
+pub spec fn loses_no_place(before: Arrangement, after: Arrangement) -> Bool {
   every pill: Pill {
-    if before.has_pill(pill) { after.has_pill(pill) }
+    if before.has_pill(pill) {
+      after.has_pill(pill) and after.places_of(pill) == before.places_of(pill)
+    }
   }
 }
 
@@ -135,7 +143,7 @@ pub fn Arrangement.as_chart(self, charts: [ChartType], name: Str) -> Arrangement
     every field: Text { carried.knows(field) == @knows(field) }
   }
 
-  claim if result is some(carried) { loses_no_pill(self, carried) }
+  claim if result is some(carried) { loses_no_place(self, carried) }
   claim if result is some(carried) { name == @layout.chart or carried.hides_only_homeless() }
   claim if result is some(carried) { name == @layout.chart or misses_fewest(self, carried.layout) }
   claim if result is some(carried) {
@@ -185,7 +193,7 @@ pub fn Arrangement.with_defaults(self, catalog: Catalog) -> Arrangement {
 
   proved require @hides_only_homeless()
   claim takes_defaults(self, result) and only_adds_default_fields(self, result)
-  claim loses_no_pill(self, result) and result.hides_only_homeless()
+  claim loses_no_place(self, result) and result.hides_only_homeless()
   claim misses_no_more(@layout, result.layout)
   claim if @comes_from(catalog) { result.comes_from(catalog) }
 

@@ -96,6 +96,14 @@ pub spec fn has_no_repeats(placements: [Placed]) -> Bool {
   }
 }
 
+pub spec fn times_listed(placements: [Placed], pill: Pill) -> Int {
+  placements.count(placed => placed.pill == pill)
+}
+
+internal spec fn Layout.times_shown(self, pill: Pill) -> Int {
+  @shelves.count(shelf => shelf.pills.has(pill))
+}
+
 // Every pill on the shelves, in order.
 pub fn Layout.placements(self) -> List<Placed> {
   claim has_no_repeats(result)

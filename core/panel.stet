@@ -2,7 +2,7 @@
 // a panel is to apply one.
 
 import ./carrying {
-  Arrangement, loses_no_pill, misses_fewest, only_adds_default_fields, takes_defaults,
+  Arrangement, loses_no_place, misses_fewest, only_adds_default_fields, takes_defaults,
 }
 import ./changes { Change, Forgotten, accounts_for, changes_between }
 import ./clicks {
@@ -168,12 +168,12 @@ pub spec fn is_view_of(panel: Panel, other: Panel) -> Bool {
 }
 
 // Whether the last edit reached the chart type with no new field but a needed default, lost no
-// pill, shows all that it has room for, and is missing as few as it can. Its own chart type comes
+// place, shows all that it has room for, and is missing as few as it can. Its own chart type comes
 // back as it was left.
 spec fn is_carried_to(name: Str, edited: Arrangement, shown: Arrangement) -> Bool {
   shown.layout.chart == name
     and only_adds_default_fields(edited, shown)
-    and loses_no_pill(edited, shown)
+    and loses_no_place(edited, shown)
     and if name == edited.layout.chart {
       shown == edited
     } else {

@@ -192,6 +192,19 @@ fn check_conversions(world: World, edited: Panel) {
   }
 }
 
+// A switch leaves each pill with as many places, shown or waiting, as it had.
+fn check_places(world: World, edited: Panel) {
+  before = edited.layout().placements() + edited.set_aside()
+  for chart in world.charts {
+    preview = edited.preview(:switch_chart(chart.name))
+    after = preview.layout().placements() + preview.set_aside()
+    for pill in before.map(placed => placed.pill) {
+      expect after.count(placed => placed.pill == pill)
+        == before.count(placed => placed.pill == pill)
+    }
+  }
+}
+
 // The shelf would be missing more without any one of these pills that it holds.
 fn check_all_needed(shelf: Shelf, made: [Token]) {
   need = shelf.rule.need else panic("{shelf.rule.name} has no need")
@@ -275,6 +288,7 @@ fn play(seed: u32, make_world: fn(edit Rng) -> World, gestures: Int) -> List<Tex
     if is_edit {
       check_hidden(world, panel)
       check_conversions(world, panel)
+      check_places(world, panel)
       check_needs_met(world, panel)
       check_defaults(world, panel)
     }
