@@ -60,6 +60,7 @@ Switching chart type
 - Meeting needs uses each distinct pill once. One that had two places, shown or waiting, has a turn for each until it lands. If it lands on either's shelf, it has stayed there, and the other is its second place. Otherwise it has left the place whose turn it was.
 - The remaining pills and second places are then carried by the rules below, and go after the needed pills on a shelf, as far as their hierarchies allow. So segment and Year become Year and segment on columns that need a date.
 - Pills stay on shelves of the same name, the rest find homes as displaced pills do, and what's left is set aside. A pill that was on two shelves is only given its second place on a shelf of the same name. From there it may move over to make room, like any pill.
+- A pill that ends a switch on the shelf of another of its places, shown or waiting, has stayed there, even if it moved over to get there. The place that it left waits, in that place's old order. If it left several, they go with its new shelves in order, as in a preview's changes.
 - A smaller chart type keeps the pills that can stay on a shelf of the same name, and then goes by the order of the old shelves. So going from bar to a pie with no needs keeps the measure on size, and sets aside the one on rows. Revenue on two shelves that both remain keeps both, even if that sets Profit aside.
 - Pills that were already set aside take part too. Every pill that fits as it is gets its shelf before any is converted, and otherwise those on show choose first.
 - A switch only converts a pill whose field isn't on show, even if that leaves a shelf short. On a chart type with any need, it only does so to count on a short shelf with room.

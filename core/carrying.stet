@@ -12,6 +12,7 @@ import ./layout {
 import ./needs { misses_no_more, missing_on, share_no_pill, total_missing, totals_no_more }
 import ./outcomes { has_role_for, keeps_all_like, overrules }
 import ./pills { Catalog, Pill }
+import ./places { waiting_places }
 import ./setup { ChartType, are_unambiguous, have_sound_needs }
 
 // A layout, and the pills that are waiting for a chart type with room for them. Each of those
@@ -156,7 +157,7 @@ pub fn Arrangement.as_chart(self, charts: [ChartType], name: Str) -> Arrangement
   var layout = Layout.empty(try charts.first_where(chart => chart.name == name))
 
   left_over = @carry_to(edit layout)
-  spec pills = @layout.placements() + @set_aside
+  pills = @layout.placements() + @set_aside
   prove has_no_repeats(pills)
   prove every pill: Pill {
     @has_pill(pill) == any placed in pills { placed.pill == pill }
@@ -178,8 +179,7 @@ pub fn Arrangement.as_chart(self, charts: [ChartType], name: Str) -> Arrangement
     prove every placed in pills { catalog.describes(placed.pill) }
   }
 
-  shown = layout.placements()
-  set_aside = left_over.filter(placed => not shown.has(placed))
+  set_aside = waiting_places(pills, left_over, layout.placements())
   prove every placed in left_over { set_aside.has(placed) or layout.has_pill(placed.pill) }
   Arrangement { layout, set_aside }
 }

@@ -444,6 +444,18 @@ fn Board.add_defaults(edit self, world: World) {
   }
 }
 
+// A pill that's on the shelf of a place that found no room waits for the place that it left. Its
+// first new shelf goes with the first place that it left, and so on.
+fn Board.still_waiting(self, places: [Tag], unplaced: [Tag]) -> List<Tag> {
+  placed = places.filter(tag => not unplaced.has(tag))
+  places.filter(tag => {
+    if @tags().has(tag) { return false }
+    left = placed.filter(other => other.token == tag.token and not @tags().has(other))
+    taken = @tags().filter(other => other.token == tag.token and not placed.has(other))
+    unplaced.has(if left.find(tag) is some(at) { taken[at] } else { tag })
+  })
+}
+
 // How the arrangement that was last edited looks as another chart type.
 pub fn View.switched(self, world: World, name: Str) -> View {
   if name == @chart { return self }
@@ -455,7 +467,7 @@ pub fn View.switched(self, world: World, name: Str) -> View {
   var aside = board.settle(world, @board.tags().filter(tag => not used.has(tag)), [0, 1])
   aside += board.settle(world, @aside.filter(tag => not used.has(tag)), [0, 1])
   _ = board.settle(world, aside, [2])  // A pill that's converted is set aside too.
-  aside.retain(tag => not board.tags().has(tag))
+  aside = board.still_waiting(@board.tags() + @aside, aside)
   if @board.tags().size + @aside.size > 0 { board.add_defaults(world) }
   View { chart: name, board, aside }
 }

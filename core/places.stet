@@ -1,0 +1,31 @@
+// Works out which of their old places the pills wait for after a switch.
+
+import ./layout { Placed, has_no_repeats, times_listed }
+import ./pills { Pill }
+
+// The old places that wait, in their order, given those that were left over. A pill that ends up on
+// the shelf of one of those has stayed there, so the place that it left waits instead. If it left
+// several, they go with its new shelves in order, as they do in a preview's changes.
+pub fn waiting_places(places: [Placed], left_over: [Placed], shown: [Placed]) -> List<Placed> {
+  proved require has_no_repeats(places) and has_no_repeats(left_over) and has_no_repeats(shown)
+  proved require every placed in left_over { places.has(placed) }
+  claim has_no_repeats(result)
+  claim every placed in result { places.has(placed) and not shown.has(placed) }
+  claim every placed in left_over { shown.has(placed) or result.has(placed) }
+  claim every pill: Pill {
+    if times_listed(shown, pill) + times_listed(left_over, pill) == times_listed(places, pill) {
+      times_listed(result, pill) == times_listed(left_over, pill)
+    }
+  }
+
+  var waiting = places.filter(placed => not shown.has(placed))
+  var leaving = waiting.filter(placed => not left_over.has(placed))
+  arriving = shown.filter(placed => left_over.has(placed) or not places.has(placed))
+  for to in arriving {
+    // A converted pill has no place to leave.
+    from = leaving.remove(leaving.find_where(placed => placed.pill == to.pill) else continue)
+    if not left_over.has(to) { waiting.retain(placed => placed != from) }
+  }
+
+  waiting
+}
