@@ -1,6 +1,8 @@
 import ./panel { Panel }
-import ./samples { chart, clicked_with_defaults, fields, hierarchies, lacks, line, picture, story }
-import ./setup { Need }
+import ./samples {
+  chart, clicked_with_defaults, fields, hierarchies, lacks, line, outcome, picture, story,
+}
+import ./setup { Field, Need }
 
 fn shown_as(panel: Panel, name: Str) -> Text {
   picture(panel.preview(:switch_chart(name)).layout())
@@ -147,4 +149,65 @@ test "a default doesn't push out a pill that fills a short shelf" {
   panel.perform(:switch_chart("pie"))
   expect picture(panel.layout()) == "color: Sum of revenue | size: Sum of profit"
   expect lacks(panel) == "color needs 1 more category"
+}
+
+test "a default that the first edit pushes out is removed, and isn't converted" {
+  var panel = dated_line()
+  preview = panel.preview(:drop(:field("shipped"), :shelf("columns")))
+  expect preview.action == :replace
+  expect preview.changes().map(change => "{change}")
+    == ["Add Year of shipped to columns", "Remove Year of ordered from columns"]
+  panel.apply(preview)
+  expect picture(panel.layout())
+    == "columns: Year of shipped | rows: Sum of revenue | color: segment"
+  expect panel.set_aside().is_empty()
+}
+
+test "after any edit, a default that's pushed out finds a home like any other pill" {
+  var panel = dated_line()
+  panel.perform(:change_form("rows", 0, :summary(:average)))
+  expect outcome(panel, :drop(:field("shipped"), :shelf("columns")))
+    == "replace -> columns: Year of shipped | rows: Average of revenue, Count of ordered | color: segment"
+}
+
+test "a drag that changes nothing leaves a default to be replaced" {
+  var panel = dated_line()
+  panel.perform(:drop(:pill("columns", 0), :shelf("columns")))
+  expect story(panel, :drop(:field("shipped"), :shelf("columns")))
+    == "Add Year of shipped to columns; Remove Year of ordered from columns"
+}
+
+test "a default is removed though another shelf has room, unless it can swap as it is" {
+  var panel = clicked_with_defaults("pivot", ["qty"])
+  panel.perform(:switch_chart("scatter"))
+  expect picture(panel.layout()) == "columns: Sum of qty | rows: Sum of revenue"
+  expect outcome(panel, :drop(:field("profit"), :shelf("rows")))
+    == "replace -> columns: Sum of qty | rows: Sum of profit"
+  expect outcome(panel, :drop(:pill("columns", 0), :shelf("rows")))
+    == "swap -> columns: Sum of revenue | rows: Sum of qty"
+}
+
+test "a default isn't converted for the place that the dragged pill left" {
+  var panel = clicked_with_defaults("pivot", ["shipped"])
+  panel.perform(:switch_chart("bar"))
+  expect picture(panel.layout()) == "columns: Year of shipped | rows: Sum of revenue"
+  expect outcome(panel, :drop(:pill("columns", 0), :shelf("rows")))
+    == "replace -> rows: Count of shipped"
+}
+
+test "a default that a double-click pushes out is removed too" {
+  paid = Field { name: "paid", kind: :date, forms: [:period(:year)] }
+  var panel = Panel(fields() + [paid], [], [chart("pivot"), line()])
+  panel.perform(:double_click("revenue"))
+  panel.perform(:switch_chart("line"))
+  expect outcome(panel, :double_click("paid"))
+    == "replace -> columns: Year of paid | rows: Sum of revenue"
+}
+
+test "a pill that a switch converted isn't a default, though its shelf lists its field" {
+  var panel = pivot_and(line(on_rows: ["product"]))
+  for field in ["segment", "product"] { panel.perform(:drop(:field(field), :shelf("rows"))) }
+  panel.perform(:switch_chart("line"))
+  expect outcome(panel, :drop(:pill("color", 0), :pill("rows", 0)))
+    == "swap -> columns: Year of ordered | rows: Count of segment | color: product"
 }
