@@ -26,7 +26,7 @@ fn check_edit(world: World, panel: Panel, shown: View, gesture: Gesture) -> View
   }
 
   outcome = expected else panic("{gesture} should be refused on {before}")
-  expect board_of(preview.layout()) == outcome.board
+  expect board_of(preview.layout()).rows == outcome.board.rows
   expect preview.action == if outcome.board == before { :nothing } else { outcome.action }
   expect (preview.landing is none) == (outcome.landed is none)
   if preview.landing is some(landing) and outcome.landed is some(landed) {
@@ -52,10 +52,11 @@ fn play(seed: u32, make_world: fn(edit Rng) -> World) {
       else => check_edit(world, panel, shown, gesture)
     }
 
-    if gesture is not :switch_chart(_) and next != shown { edited = next }
-    shown = next
+    is_edit = gesture is not :switch_chart(_) and next != shown
+    shown = if is_edit { next.adopted() } else { next }
+    if is_edit { edited = shown }
     panel.perform(gesture) catch _ {}
-    expect view_of(panel) == shown and panel.missing() == shown.board.missing()
+    expect view_of(panel) == shown.adopted() and panel.missing() == shown.board.missing()
   }
 }
 

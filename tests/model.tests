@@ -4,7 +4,9 @@ import shelves { Action, Form, Gesture, Layout, Missing, Role, ShelfRule, Source
 import ./worlds { Token, World, role_of, token }
 
 pub data Row { rule: ShelfRule, tokens: List<Token> = [] }
-pub data Board { rows: List<Row> }
+
+// `defaults` are those that the last switch brought, until there's an edit.
+pub data Board { rows: List<Row>, defaults: List<Token> = [] }
 
 pub fn board_of(layout: Layout) -> Board {
   Board {
@@ -176,7 +178,7 @@ fn Board.rehomed(self, world: World, it: Token, closed: Int, left: Place?) -> (A
     return (:swap, @with_token(world, place.row, place.index, it))
   }
 
-  if @has(it) { return (:replace, self) }
+  if @defaults.has(it) or @has(it) { return (:replace, self) }
   if @seated_as_is(world, it, closed) is some(board) { return (:replace, board) }
   if left is some(place) and @fitted(world, place.row, it) is some(converted) {
     return (:swap, @with_token(world, place.row, place.index, converted))
@@ -341,6 +343,9 @@ pub data Tag { shelf: Text, token: Token }
 
 pub data View { chart: Text, board: Board, aside: List<Tag> = [] }
 
+// The same view, with its defaults as pills like the rest.
+pub fn View.adopted(self) -> View { View { ..self, board: Board { rows: @board.rows } } }
+
 fn Board.tags(self) -> List<Tag> {
   @rows.flat_map(row => row.tokens.map(it => Tag { shelf: row.rule.name, token: it }))
 }
@@ -439,7 +444,8 @@ fn Board.add_defaults(edit self, world: World) {
     for field in need.defaults {
       it = world.default_for(need, field) else panic("a default counts on its shelf")
       if @has(it) or not @rows[at].wants(it) { continue }
-      if @kept(world, Tag { shelf: @rows[at].rule.name, token: it }) is some(next) { self = next }
+      self = @kept(world, Tag { shelf: @rows[at].rule.name, token: it }) else continue
+      @defaults.push(it)
     }
   }
 }
