@@ -8,7 +8,7 @@ None.
 2. No shelf ever holds more than its capacity, or a field that doesn't suit it.
 3. If I switch chart type and straight back, everything is where I left it.
 4. A field that I double-click goes to a free suitable shelf, if there is one, and nothing else moves.
-5. No field leaves a shelf without the preview saying so, and a field that's pushed out is only lost if no other shelf has room for it.
+5. No field leaves a shelf without the preview saying so, and a field that's pushed out is only lost if no other shelf has room for it. The one exception is a default that the first edit after a switch pushes out.
 6. The query asks for everything on the shelves, once each, and for nothing else.
 7. A drop that its shelf can take is accepted, unless it would upset a hierarchy's order. It lands on that shelf, and the preview's action and landing are true of the result.
 8. A panel's shelves and fields are those that the developer described.
@@ -73,6 +73,7 @@ Defaults
 - A default comes in the first of its field's forms that counts there. If that pill is already on any shelf, the default is skipped, and no other form is tried. Its field may be on the chart in another form.
 - It goes after the shelf's other pills, as far as its hierarchy allows.
 - A panel with no pills, shown or set aside, gets none, and an edit never brings one.
+- If the first edit after a switch, a drop or a double-click, pushes out a default, that takes the place that the dragged pill left if it can go there unconverted. Otherwise it's removed. A default that only has to move over for another displaced pill does so like any other.
 - Defaults stay behind on the next switch, and aren't set aside, unless the chart was edited first. Clearing pills that are set aside is an edit too.
 
 Forgetting what's set aside

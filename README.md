@@ -69,7 +69,7 @@ By default a category is counted when a measure is needed, a date starts as its 
 
 A shelf may have a `need`: how many pills, and which of its roles count. It's *short* while it holds fewer such pills. Double-clicked and displaced pills prefer a short shelf on which they count. A switch meets the new chart type's needs before it carries the other pills, and on a chart type with any need it only converts a pill for a short shelf. `Panel.new` refuses a need that's below 1, is above the capacity, has no roles, or has a role that its shelf doesn't accept.
 
-A need may list `defaults`: field names, best first. If a switch leaves the shelf short after carrying and converting your own pills, the shelf takes its defaults in order while it's short and has room. Each comes in the first of its field's forms that counts there, and is skipped if that pill is already on the chart. Defaults stay behind on the next switch, unless you edit the chart first, which makes them pills like the rest. An edit never brings one, a panel with no pills gets none, and the chart type that was last edited comes back as it was left. `Panel.new` refuses a default that isn't a field, or has no form that counts on its shelf.
+A need may list `defaults`: field names, best first. If a switch leaves the shelf short after carrying and converting your own pills, the shelf takes its defaults in order while it's short and has room. Each comes in the first of its field's forms that counts there, and is skipped if that pill is already on the chart. Defaults stay behind on the next switch, unless you edit the chart first, which makes them pills like the rest. If that first edit pushes a default out, it takes the place that the dragged pill left if it can go there unconverted, and is otherwise removed, even if another shelf has room. An edit never brings one, a panel with no pills gets none, and the chart type that was last edited comes back as it was left. `Panel.new` refuses a default that isn't a field, or has no form that counts on its shelf.
 
 ## Using it
 | Gesture | What it does |

@@ -17,7 +17,12 @@ import ./setup { ChartType, are_unambiguous, have_sound_needs }
 
 // A layout, and the pills that are waiting for a chart type with room for them. Each of those
 // remembers the shelf that it was last on.
-pub type Arrangement { pub readonly layout: Layout, pub readonly set_aside: List<Placed> }
+pub type Arrangement {
+  pub readonly layout: Layout,
+  pub readonly set_aside: List<Placed>,
+  // The pills that a switch brought as defaults. After an edit they're the person's own.
+  pub readonly defaults: List<Pill> = [],
+}
   // No pill waits for a shelf that it's already on, or waits twice for one shelf.
   claim every placed in @set_aside { not @layout.placements().has(placed) }
   claim has_no_repeats(@set_aside)
@@ -63,8 +68,8 @@ pub spec fn only_adds_default_fields(before: Arrangement, after: Arrangement) ->
     }
 }
 
-// Whether the short shelves took all the defaults that they could, and nothing else changed. An
-// arrangement with no pills takes none.
+// Whether the short shelves took all the defaults that they could, just those pills are known as
+// defaults, and nothing else changed. An arrangement with no pills takes none.
 pub spec fn takes_defaults(before: Arrangement, after: Arrangement) -> Bool {
   if before.set_aside.is_empty() and before.layout.placements().is_empty() {
     return after == before
@@ -72,6 +77,9 @@ pub spec fn takes_defaults(before: Arrangement, after: Arrangement) -> Bool {
 
   only_gains_defaults(before.layout, after.layout)
     and after.set_aside == before.set_aside
+    and (every pill: Pill {
+      after.defaults.has(pill) == (after.layout.has_pill(pill) and not before.layout.has_pill(pill))
+    })
     and every shelf in after.layout.shelves { is_done_with_defaults(after.layout, shelf) }
 }
 
@@ -144,6 +152,7 @@ pub fn Arrangement.as_chart(self, charts: [ChartType], name: Str) -> Arrangement
     every field: Text { carried.knows(field) == @knows(field) }
   }
 
+  claim if result is some(carried) { name == @layout.chart or carried.defaults.is_empty() }
   claim if result is some(carried) { loses_no_place(self, carried) }
   claim if result is some(carried) { name == @layout.chart or carried.hides_only_homeless() }
   claim if result is some(carried) { name == @layout.chart or misses_fewest(self, carried.layout) }
@@ -209,7 +218,9 @@ pub fn Arrangement.with_defaults(self, catalog: Catalog) -> Arrangement {
     }
   }
 
-  Arrangement { layout, set_aside: @set_aside }
+  defaults =
+    layout.placements().map(placed => placed.pill).filter(pill => not @layout.has_pill(pill))
+  Arrangement { layout, set_aside: @set_aside, defaults }
 }
 
 // Puts the pills on an empty layout, needs first, and returns the old places that are left over.
@@ -413,7 +424,7 @@ fn keep_shelf(edit layout: Layout, placed: Placed) -> Bool {
 // how they want it grouped, so its groupings that were set aside won't come back. The same goes for
 // its summaries. A pill that they put back on its own shelf has nothing left to wait for.
 pub fn Arrangement.with_layout(self, layout: Layout) -> Arrangement {
-  claim result.layout == layout
+  claim result.layout == layout and result.defaults.is_empty()
   claim every placed: Placed {
     result.set_aside.has(placed)
       == (@set_aside.has(placed)

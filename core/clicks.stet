@@ -107,7 +107,8 @@ pub spec fn loses_role_needlessly(before: Layout, after: Layout, arriving: Pill)
     }
 }
 
-pub fn plan_double_click(catalog: Catalog, layout: Layout, name: Str) -> Plan fails Refusal {
+pub fn plan_double_click(catalog: Catalog, layout: Layout, defaults: [Pill], name: Str) -> Plan
+    fails Refusal {
   claim if catalog.get(name) is some(best) and has_free_shelf(layout, best) {
     succeeds and only_adds(layout, result.layout, best)
   }
@@ -119,10 +120,13 @@ pub fn plan_double_click(catalog: Catalog, layout: Layout, name: Str) -> Plan fa
   }
 
   claim if succeeds { same_shelves(layout, result.layout) }
-  claim if succeeds { loses_only_homeless(layout, result.layout, result.landing) }
+  claim if succeeds {
+    loses_only_homeless(layout, defaults, result.layout, result.landing)
+  }
+
   claim if succeeds {
     catalog.get(name) is some(best)
-      and clicks_as_said(layout, result.layout, best, result.action, result.landing)
+      and clicks_as_said(layout, defaults, result.layout, best, result.action, result.landing)
   }
 
   claim if succeeds and layout.comes_from(catalog) { result.layout.comes_from(catalog) }
@@ -156,7 +160,7 @@ pub fn plan_double_click(catalog: Catalog, layout: Layout, name: Str) -> Plan fa
 
   shelf = cheapest_shelf(layout, pill)
   end = Aim { shelf, index: layout.shelves[shelf].pills.size }
-  plan_arrival(layout, pill, best, end, vacated: none)
+  plan_arrival(layout, defaults, pill, best, end, vacated: none)
 }
 
 // Of the shelves that accept the pill, which are all full, the one that it should go to.

@@ -19,11 +19,17 @@ import ./refusals { Refusal }
 // in.
 type Dragged = placed(Spot) | fresh(pill: Pill, original: Pill)
 
-// Whether each field is still on the chart, unless no shelf has room for it in any form. The shelf
-// that took the drop doesn't count, since the person chose to replace what was there.
-pub spec fn loses_only_homeless(before: Layout, after: Layout, landing: Landing?) -> Bool {
+// Whether each field is still on the chart, unless it was only there as a default or no shelf has
+// room for it in any form. The shelf that took the drop doesn't count, since the person chose to
+// replace what was there.
+pub spec fn loses_only_homeless(
+  before: Layout,
+  defaults: [Pill],
+  after: Layout,
+  landing: Landing?,
+) -> Bool {
   landing is some(landed) and every pill: Pill {
-    if before.has_pill(pill) and not after.has_field(pill.field.name) {
+    if before.has_pill(pill) and not defaults.has(pill) and not after.has_field(pill.field.name) {
       every at, shelf in after.shelves {
         shelf.rule.name == landed.shelf
           or every variant in pill.variants() { not is_open(after, at, variant) }
@@ -32,12 +38,22 @@ pub spec fn loses_only_homeless(before: Layout, after: Layout, landing: Landing?
   }
 }
 
-pub fn plan_drop(catalog: Catalog, layout: Layout, source: Source, target: Target) -> Plan
-    fails Refusal {
+pub fn plan_drop(
+  catalog: Catalog,
+  layout: Layout,
+  defaults: [Pill],
+  source: Source,
+  target: Target,
+) -> Plan fails Refusal {
   claim if succeeds { same_shelves(layout, result.layout) }
-  claim if succeeds { loses_only_homeless(layout, result.layout, result.landing) }
   claim if succeeds {
-    drops_as_said(catalog, layout, result.layout, source, target, result.action, result.landing)
+    loses_only_homeless(layout, defaults, result.layout, result.landing)
+  }
+
+  claim if succeeds {
+    drops_as_said(
+      catalog, layout, defaults, result.layout, source, target, result.action, result.landing,
+    )
   }
 
   claim if succeeds and layout.comes_from(catalog) { result.layout.comes_from(catalog) }
@@ -49,8 +65,8 @@ pub fn plan_drop(catalog: Catalog, layout: Layout, source: Source, target: Targe
 
   to = aim(layout, target)
   match pick_up(catalog, layout, source, to) {
-    :fresh(pill, original) => plan_arrival(layout, pill, original, to, vacated: none)
-    :placed(from) if from.shelf != to.shelf => plan_move(layout, from, to)
+    :fresh(pill, original) => plan_arrival(layout, defaults, pill, original, to, vacated: none)
+    :placed(from) if from.shelf != to.shelf => plan_move(layout, defaults, from, to)
     :placed(from) => plan_rearrangement(layout, from, target)
   }
 }
@@ -87,15 +103,18 @@ fn plan_rearrangement(layout: Layout, from: Spot, target: Target) -> Plan fails 
   Plan { action, landing: landing(next, from.shelf, dragged, dragged), layout: next }
 }
 
-fn plan_move(layout: Layout, from: Spot, to: Aim) -> Plan fails Refusal {
+fn plan_move(layout: Layout, defaults: [Pill], from: Spot, to: Aim) -> Plan fails Refusal {
   proved require layout.has_spot(from) and to.is_in(layout) and from.shelf != to.shelf
   claim succeeds == can_cross(layout, from, to.shelf)
   claim if succeeds { invents_nothing(layout, result.layout) }
   claim if succeeds { same_shelves(layout, result.layout) }
-  claim if succeeds { loses_only_homeless(layout, result.layout, result.landing) }
+  claim if succeeds {
+    loses_only_homeless(layout, defaults, result.layout, result.landing)
+  }
+
   claim if succeeds {
     result.landing is some(landed)
-      and crosses(layout, result.layout, from, to, result.action, landed)
+      and crosses(layout, defaults, result.layout, from, to, result.action, landed)
   }
 
   rest = layout.without(from)
@@ -107,12 +126,13 @@ fn plan_move(layout: Layout, from: Spot, to: Aim) -> Plan fails Refusal {
   }
 
   pill = rest.fit(to.shelf, original) else first_accepted(rest, to.shelf, original)
-  plan_arrival(rest, pill, original, to, vacated: from)
+  plan_arrival(rest, defaults, pill, original, to, vacated: from)
 }
 
 // Lands a pill that isn't in the layout. If it was lifted from a shelf, `vacated` is where.
 internal fn plan_arrival(
   layout: Layout,
+  defaults: [Pill],
   pill: Pill,
   original: Pill,
   to: Aim,
@@ -134,12 +154,13 @@ internal fn plan_arrival(
 
   claim if succeeds { same_shelves(layout, result.layout) }
   claim if succeeds {
-    result.layout.has_pill(pill) and loses_only_homeless(layout, result.layout, result.landing)
+    result.layout.has_pill(pill)
+      and loses_only_homeless(layout, defaults, result.layout, result.landing)
   }
 
   claim if succeeds {
     result.landing is some(landed)
-      and arrives(layout, result.layout, vacated, to, result.action, landed)
+      and arrives(layout, defaults, result.layout, vacated, to, result.action, landed)
       and landed.pill == pill
       and if pill.is_variant_of(original) { comes_of(landed, original) }
   }
@@ -156,7 +177,7 @@ internal fn plan_arrival(
     displaced = next.lift(to.shelf, index)
     prove layout.has_pill(displaced)
     next.put(to.shelf, min(to.index, index), pill)
-    action = rehome(edit next, displaced, to.shelf, vacated)
+    action = rehome(edit next, displaced, to.shelf, vacated, defaults.has(displaced))
   }
 
   Plan { action, landing: landing(next, to.shelf, pill, original), layout: next }
@@ -164,7 +185,14 @@ internal fn plan_arrival(
 
 // Finds a home for a pill that was pushed off the closed shelf. It trades places with the dragged
 // pill if it can, and any home where it stays as it is comes before one where it's converted.
-fn rehome(edit layout: Layout, pill: Pill, closed: Int, vacated: Spot?) -> Action {
+// Nobody asked for a default, so one that can't trade places as it is gets no home.
+fn rehome(
+  edit layout: Layout,
+  pill: Pill,
+  closed: Int,
+  vacated: Spot?,
+  is_default: Bool,
+) -> Action {
   proved require if vacated is some(spot) {
     layout.has_gap(spot.shelf, spot.index)
       and spot.shelf != closed
@@ -178,12 +206,23 @@ fn rehome(edit layout: Layout, pill: Pill, closed: Int, vacated: Spot?) -> Actio
   claim keeps_pills(old layout, layout) and leaves_alone(old layout, layout, closed)
   claim brings_only(old layout, layout, [pill] + pill.variants())
   claim misses_no_more(old layout, layout)
-  claim layout.has_field(pill.field.name) or has_no_opening(layout, pill.variants(), closed)
+  claim is_default
+    or layout.has_field(pill.field.name)
+    or has_no_opening(layout, pill.variants(), closed)
+  claim if is_default {
+    if vacated is some(spot) and (old layout).admits(spot.shelf, pill) {
+      result == :swap and layout.shelves[spot.shelf].pills.has(pill)
+    } else {
+      result == :replace and layout == old layout
+    }
+  }
 
   if vacated is some(spot) and layout.admits(spot.shelf, pill) {
     layout.put(spot.shelf, spot.index, pill)
     return :swap
   }
+
+  if is_default { return :replace }
 
   // A pill that another shelf repeats isn't lost, so it needs no new home.
   if layout.has_pill(pill) or seat_unconverted(edit layout, pill, closed) { return :replace }

@@ -118,6 +118,7 @@ internal spec fn pushed_out(layout: Layout, to: Aim) -> Int? {
 // Finding a home for a pill that it pushes out leaves no other shelf missing more.
 internal spec fn arrives(
   rest: Layout,
+  defaults: [Pill],
   after: Layout,
   vacated: Spot?,
   to: Aim,
@@ -141,6 +142,9 @@ internal spec fn arrives(
       and (every at, shelf in rest.shelves {
         at == to.shelf or missing_on(after.shelves[at]) <= missing_on(shelf)
       })
+      and (if defaults.has(pills[index]) {
+        swaps_or_goes(rest, after, Spot { shelf: to.shelf, index }, vacated, action)
+      })
       and (action == :replace
         or (action == :swap
           and vacated is some(spot)
@@ -150,6 +154,25 @@ internal spec fn arrives(
       and (landed.index == to.index or is_ordered_among(landed.pill, pills))
       and differs_only_at(rest, after, to.shelf)
       and action == if vacated is none { :insert } else { :move }
+  }
+}
+
+// Whether the pill that was pushed out took the vacated place, if it could as it is, and otherwise
+// went to no shelf at all.
+spec fn swaps_or_goes(
+  rest: Layout,
+  after: Layout,
+  pushed: Spot,
+  vacated: Spot?,
+  action: Action,
+) -> Bool {
+  require rest.has_spot(pushed) and same_shelves(rest, after)
+
+  pill = rest.pill_at(pushed)
+  if vacated is some(spot) and suits(rest, spot.shelf, pill, pushed) {
+    action == :swap and after.shelves[spot.shelf].pills.has(pill)
+  } else {
+    action == :replace and differs_only_at(rest, after, pushed.shelf)
   }
 }
 
@@ -226,6 +249,7 @@ internal spec fn rearranges(
 // Whether a pill went to another shelf as the action says, converted only if it had to be.
 internal spec fn crosses(
   before: Layout,
+  defaults: [Pill],
   after: Layout,
   from: Spot,
   to: Aim,
@@ -234,7 +258,7 @@ internal spec fn crosses(
 ) -> Bool {
   if not (before.has_spot(from) and to.is_in(before)) { return false }
   original = before.pill_at(from)
-  arrives(before.without(from), after, from, to, action, landed)
+  arrives(before.without(from), defaults, after, from, to, action, landed)
     and comes_of(landed, original)
     and (landed.pill == original
       or not before.shelves[to.shelf].rule.accepts.has(original.form.role()))
@@ -257,6 +281,7 @@ internal spec fn origin(before: Layout, source: Source, to: Aim, landed: Pill) -
 pub spec fn drops_as_said(
   catalog: Catalog,
   before: Layout,
+  defaults: [Pill],
   after: Layout,
   source: Source,
   target: Target,
@@ -280,9 +305,9 @@ pub spec fn drops_as_said(
   }
 
   is_what_was_dragged and match from {
-    none => arrives(before, after, none, to, action, landed)
+    none => arrives(before, defaults, after, none, to, action, landed)
     some(spot) if spot.shelf == to.shelf => rearranges(before, after, spot, target, action, landed)
-    some(spot) => crosses(before, after, spot, to, action, landed)
+    some(spot) => crosses(before, defaults, after, spot, to, action, landed)
   }
 }
 
@@ -339,6 +364,7 @@ pub spec fn may_upset_order(
 // Whether a double-click's action and landing are true of the shelves that result.
 pub spec fn clicks_as_said(
   before: Layout,
+  defaults: [Pill],
   after: Layout,
   best: Pill,
   action: Action,
@@ -346,7 +372,7 @@ pub spec fn clicks_as_said(
 ) -> Bool {
   landed = landing else return false
   aim_named(before, :shelf(landed.shelf)) is some(to)
-    and arrives(before, after, none, to, action, landed)
+    and arrives(before, defaults, after, none, to, action, landed)
     and comes_of(landed, best)
 }
 

@@ -60,6 +60,8 @@ pub type Panel { setup: Frozen<Setup>, edited: Arrangement, shown: Arrangement }
   claim @edited.layout.follows_one_of(@setup.charts) and @shown.layout.follows_one_of(@setup.charts)
   claim @edited.comes_from(@setup.catalog) and @shown.comes_from(@setup.catalog)
   claim every method { @setup == old @setup }
+  // An edit makes every pill the person's own.
+  claim @edited.defaults.is_empty()
   // Every chart type is a view of the arrangement as it was last edited. Switching leaves that
   // alone, which is why switching back restores everything.
   claim if @shown.layout.chart == @edited.layout.chart {
@@ -207,13 +209,14 @@ pub fn Panel.preview(self, gesture: Gesture) -> Preview fails Refusal {
   }
 
   claim if succeeds and gesture is :drop(_, _) | :double_click(_) {
-    loses_only_homeless(@layout(), result.layout(), result.landing)
+    loses_only_homeless(@layout(), @shown.defaults, result.layout(), result.landing)
   }
 
   claim if succeeds and gesture is :drop(source, target) {
     drops_as_said(
       @setup.catalog,
       @layout(),
+      @shown.defaults,
       result.layout(),
       source,
       target,
@@ -234,7 +237,15 @@ pub fn Panel.preview(self, gesture: Gesture) -> Preview fails Refusal {
 
   claim if gesture is :double_click(name) {
     if @setup.catalog.get(name) is some(best) and can_click(@layout(), best) {
-      succeeds and clicks_as_said(@layout(), result.layout(), best, result.action, result.landing)
+      succeeds
+        and clicks_as_said(
+          @layout(),
+          @shown.defaults,
+          result.layout(),
+          best,
+          result.action,
+          result.landing,
+        )
     } else {
       fails
     }
@@ -303,9 +314,11 @@ pub fn Panel.preview(self, gesture: Gesture) -> Preview fails Refusal {
   }
 
   layout = @layout()
+  defaults = @shown.defaults
   match gesture {
-    :drop(source, target) => @preview_plan(plan_drop(@setup.catalog, layout, source, target))
-    :double_click(name) => @preview_plan(plan_double_click(@setup.catalog, layout, name))
+    :drop(source, target) =>
+      @preview_plan(plan_drop(@setup.catalog, layout, defaults, source, target))
+    :double_click(name) => @preview_plan(plan_double_click(@setup.catalog, layout, defaults, name))
     :remove(shelf, index) => @preview_plan(plan_removal(layout, shelf, index))
     :change_form(shelf, index, form) => @preview_plan(plan_form_change(layout, shelf, index, form))
     :switch_chart(name) => @preview_switch(name)
@@ -323,9 +336,10 @@ fn Panel.preview_plan(self, plan: Plan) -> Preview {
 
 fn Panel.preview_edit(self, action: Action, edited: Arrangement, landing: Landing?) -> Preview {
   proved require same_shelves(@layout(), edited.layout) and edited.comes_from(@setup.catalog)
+  proved require edited.defaults.is_empty()
 
   // A drag that ends where it began isn't an edit, so other chart types keep their arrangements.
-  if edited == @shown {
+  if edited.layout == @layout() and edited.set_aside == @shown.set_aside {
     return Preview { action: :nothing, landing, before: self, after: self }
   }
 

@@ -108,15 +108,21 @@ fn check_forgotten(before: Panel, gesture: Gesture, preview: Preview, after: Pan
   expect listed == before.set_aside().filter(placed => not kept.has(placed))
 }
 
-// A drop lands where it was aimed, and loses a field only if no other shelf has room for it.
-fn check_drop(world: World, before: Layout, preview: Preview, target: Target?) {
+// A drop lands where it was aimed, and loses a field only if no other shelf has room for it, or it
+// was a default that the last edit didn't have.
+fn check_drop(world: World, own: [Token], before: Layout, preview: Preview, target: Target?) {
   landing = preview.landing else panic("a drop has a landing")
   if target is some(:shelf(name) | :gap(name, _) | :pill(name, _)) { expect landing.shelf == name }
   lost = field_names(before.placements()).difference(field_names(preview.layout().placements()))
   expect lost.size <= 1
   for field in lost {
     expect preview.action == :replace
-    expect free_shelves(world, preview.layout(), field).all(shelf => shelf == landing.shelf)
+    was_default = before.shelves.any(shelf => shelf.pills.map(pill => token(pill)).any(it => {
+      it.field == field and not own.has(it) and is_needed_default(shelf, it)
+    }))
+
+    expect was_default
+      or free_shelves(world, preview.layout(), field).all(shelf => shelf == landing.shelf)
   }
 }
 
@@ -275,6 +281,7 @@ fn play(seed: u32, make_world: fn(edit Rng) -> World, gestures: Int) -> List<Tex
     }
 
     before = panel
+    own = pills_of(edited.layout().placements() + edited.set_aside())
     panel.apply(preview)
     actions.push(preview.action.name)
     is_edit = preview.action != :switch_chart and preview.action != :nothing
@@ -294,8 +301,8 @@ fn play(seed: u32, make_world: fn(edit Rng) -> World, gestures: Int) -> List<Tex
     }
 
     if has_free_shelf { expect preview.action == :insert }
-    if gesture is :drop(_, target) { check_drop(world, before.layout(), preview, target) }
-    if gesture is :double_click(_) { check_drop(world, before.layout(), preview, none) }
+    if gesture is :drop(_, target) { check_drop(world, own, before.layout(), preview, target) }
+    if gesture is :double_click(_) { check_drop(world, own, before.layout(), preview, none) }
   }
 
   actions
