@@ -1,5 +1,5 @@
 import ./gestures { Landing }
-import ./samples { arranged, outcome, pill, story }
+import ./samples { arranged, clicked_with_defaults, outcome, pill, story }
 
 test "a field goes in the gap that it's dropped in, or else at the end" {
   panel = arranged("pivot", [("region", "rows"), ("segment", "rows")])
@@ -182,4 +182,34 @@ test "a field doesn't push the same pill off a shelf" {
   expect panel.preview(
     :drop(:field("profit"), each(Target.shelf("size"), Target.pill("size", 0)))
   ).action == :nothing
+}
+
+test "a pill isn't converted to replace one of its own field, but may join it" {
+  panel = arranged("pivot", [("revenue", "values"), ("revenue", "rows")])
+  expect outcome(panel, :drop(:pill("rows", 0), :pill("values", 0)))
+    == "Sum of revenue is already on values."
+  expect outcome(panel, :drop(:pill("rows", 0), :shelf("values")))
+    == "move -> values: Sum of revenue, Average of revenue"
+}
+
+test "nor is it converted to push one of its own field off a full shelf" {
+  var panel = clicked_with_defaults("bar")
+  panel.perform(:drop(:field("country"), :shelf("size")))
+  panel.perform(:switch_chart("treemap"))
+  target: Target = each(:shelf("size"), :gap("size", 0), :pill("size", 0))
+  expect outcome(panel, :drop(:pill("levels", 0), target)) == "Count of country is already on size."
+}
+
+test "that refusal names the pill that would have been replaced" {
+  panel = arranged("pivot", [("region", "values"), ("region", "values"), ("region", "rows")])
+  expect outcome(panel, :drop(:pill("rows", 0), :pill("values", 1)))
+    == "Distinct count of region is already on values."
+}
+
+test "two pills of one field still swap, if the dragged one needn't be converted" {
+  var panel = clicked_with_defaults("bar", ["revenue"])
+  panel.perform(:drop(:field_as("revenue", :summary(:average)), :shelf("size")))
+  (from, to) = each(("rows", "size"), ("size", "rows"))
+  expect outcome(panel, :drop(:pill(from, 0), :pill(to, 0)))
+    == "swap -> rows: Average of revenue | size: Sum of revenue"
 }
