@@ -10,7 +10,7 @@ None.
 4. A field that I double-click goes to a free suitable shelf, if there is one, and nothing else moves.
 5. No field leaves a shelf without the preview saying so, and a field that's pushed out is only lost if no other shelf has room for it. The one exception is a default that the first edit after a switch pushes out.
 6. The query asks for everything on the shelves, once each, and for nothing else.
-7. A drop that its shelf can take is accepted, unless it would upset a hierarchy's order. It lands on that shelf, and the preview's action and landing are true of the result.
+7. A drop that its shelf can take is accepted, unless it would upset a hierarchy's order or break rule 20. It lands on that shelf, and the preview's action and landing are true of the result.
 8. A panel's shelves and fields are those that the developer described.
 9. A switch reaches the chart type that I asked for, and each pill of my last edit then has as many places, shown or waiting, as it had, in the form that it had.
 10. Removing a pill, or changing its form, leaves the other pills alone.
@@ -23,6 +23,7 @@ None.
 17. Moving pills over never leaves any shelf missing more.
 18. A default never moves, pushes out or sets aside one of my own pills.
 19. The only new field that a switch ever shows is a default, on a shelf that lists it and would otherwise be short.
+20. A pill that I drag from a shelf is never converted to replace a pill of its own field.
 
 ## Other rules
 Needs

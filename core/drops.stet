@@ -10,7 +10,7 @@ import ./needs { misses_no_more }
 import ./outcomes {
   aim_named, arrives, can_change_form, can_cross, can_take, comes_of, crosses, drops_as_said, gains,
   has_levels, has_role_for, may_upset_order, only_changes_form, only_removes, only_trades,
-  rearranges, slides, spot_named, suits, suits_once_lifted,
+  rearranges, slides, spares_own_field, spot_named, suits, suits_once_lifted,
 }
 import ./pills { Catalog, Pill }
 import ./refusals { Refusal }
@@ -105,7 +105,7 @@ fn plan_rearrangement(layout: Layout, from: Spot, target: Target) -> Plan fails 
 
 fn plan_move(layout: Layout, defaults: [Pill], from: Spot, to: Aim) -> Plan fails Refusal {
   proved require layout.has_spot(from) and to.is_in(layout) and from.shelf != to.shelf
-  claim succeeds == can_cross(layout, from, to.shelf)
+  claim succeeds == can_cross(layout, from, to)
   claim if succeeds { invents_nothing(layout, result.layout) }
   claim if succeeds { same_shelves(layout, result.layout) }
   claim if succeeds {
@@ -115,6 +115,10 @@ fn plan_move(layout: Layout, defaults: [Pill], from: Spot, to: Aim) -> Plan fail
   claim if succeeds {
     result.landing is some(landed)
       and crosses(layout, defaults, result.layout, from, to, result.action, landed)
+  }
+
+  claim if succeeds and result.landing is some(landed) and landed.converted_from is not none {
+    spares_own_field(layout, result.layout, landed)
   }
 
   rest = layout.without(from)

@@ -311,14 +311,25 @@ pub spec fn drops_as_said(
   }
 }
 
-// Whether the pill could go from its place to the shelf, as it is or else in a role that suits.
-internal spec fn can_cross(layout: Layout, from: Spot, to: Int) -> Bool {
-  if not (layout.has_spot(from) and 0 <= to < layout.shelves.size) { return false }
+// Whether the pill could go from its place to the shelf, as it is or else in a role that suits. It
+// can't be converted to replace a pill of its own field.
+internal spec fn can_cross(layout: Layout, from: Spot, to: Aim) -> Bool {
+  if not (layout.has_spot(from) and to.is_in(layout)) { return false }
   pill = layout.pill_at(from)
-  if layout.shelves[to].rule.accepts.has(pill.form.role()) {
-    suits(layout, to, pill, from)
-  } else {
-    any variant in pill.variants() { suits(layout, to, variant, from) }
+  shelf = layout.shelves[to.shelf]
+  if shelf.rule.accepts.has(pill.form.role()) { return suits(layout, to.shelf, pill, from) }
+  (if pushed_out(layout, to) is some(index) { shelf.pills[index].field.name != pill.field.name })
+    and any variant in pill.variants() { suits(layout, to.shelf, variant, from) }
+}
+
+// Whether the field's pills on the shelf that it landed on are all still there, as they were.
+pub spec fn spares_own_field(before: Layout, after: Layout, landed: Landing) -> Bool {
+  same_shelves(before, after) and every at, shelf in before.shelves {
+    every pill in shelf.pills {
+      if shelf.rule.name == landed.shelf and pill.field.name == landed.pill.field.name {
+        after.shelves[at].pills.has(pill)
+      }
+    }
   }
 }
 
@@ -331,7 +342,7 @@ pub spec fn can_take(catalog: Catalog, layout: Layout, source: Source, target: T
     :field_as(name, form) => catalog.get(name) is some(best)
       and any pill in best.variants() { pill.form == form and suits(layout, to.shelf, pill, none) }
     :pill(name, index) => spot_named(layout, name, index) is some(from)
-      and (from.shelf == to.shelf or can_cross(layout, from, to.shelf))
+      and (from.shelf == to.shelf or can_cross(layout, from, to))
   }
 }
 

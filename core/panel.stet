@@ -15,7 +15,7 @@ import ./layout { Layout, Placed, same_shelves }
 import ./needs { Missing, lists_short_shelves, missing_from, totals_no_more }
 import ./outcomes {
   can_change_form, can_take, clicks_as_said, drops_as_said, keeps_all_like, may_upset_order,
-  only_changes_form, only_removes, overrules, spot_named,
+  only_changes_form, only_removes, overrules, spares_own_field, spot_named,
 }
 import ./pills { Catalog }
 import ./query { Query, asks_for, query_for }
@@ -223,6 +223,11 @@ pub fn Panel.preview(self, gesture: Gesture) -> Preview fails Refusal {
       result.action,
       result.landing,
     )
+  }
+
+  // A pill that's dragged from a shelf is never converted to replace one of its own field.
+  claim if succeeds and gesture is :drop(:pill(_, _), _) and result.landing is some(landed) {
+    landed.converted_from is none or spares_own_field(@layout(), result.layout(), landed)
   }
 
   claim if gesture is :drop(source, target) {
