@@ -38,6 +38,7 @@ Dropping
 - If the shelf is an axis and that pill is on another, it moves from there. A pill that's dragged to where it would be a duplicate is refused.
 - A pill that's dropped on its own shelf, and not in a gap or on a pill, stays where it is.
 - A drop on a pill replaces it, even if the shelf has room. Any other drop on a full shelf pushes out the last pill.
+- A drag that rule 20 refuses names the pill that it would have replaced: "Sum of revenue is already on values." A field from the list may still replace one of its own pills, and a displaced pill may still be converted.
 - A displaced pill tries these in order: the place that the dragged pill left; a free shelf; a full shelf whose pills can move over unconverted, and leave no shelf missing more; the place that was left, converted; a free shelf, converted. Then it's removed, and isn't set aside.
 - A displaced pill that's repeated on another shelf only tries the first of those, and one whose field is on the chart in another form doesn't try the last.
 - When pills move over, as few move as possible. The first shelf that's listed is tried first, starting with its last pill.

@@ -74,7 +74,7 @@ A need may list `defaults`: field names, best first. If a switch leaves the shel
 ## Using it
 | Gesture | What it does |
 |-|-|
-| `:drop(source, target)` | Drags `:field(name)`, `:field_as(name, form)` or `:pill(shelf, index)` to `:shelf(name)`, `:gap(shelf, index)` or `:pill(shelf, index)`. |
+| `:drop(source, target)` | Drags `:field(name)`, `:field_as(name, form)` or `:pill(shelf, index)` to `:shelf(name)`, `:gap(shelf, index)` or `:pill(shelf, index)`. It's refused if a pill from another shelf would have to be converted, and would replace a pill of its own field. |
 | `:double_click(field)` | Puts a field on the best shelf for it. |
 | `:remove(shelf, index)` | Takes a pill off. |
 | `:change_form(shelf, index, form)` | Gives a pill another of its field's `allowed_forms()`. |

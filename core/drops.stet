@@ -121,8 +121,18 @@ fn plan_move(layout: Layout, defaults: [Pill], from: Spot, to: Aim) -> Plan fail
     spares_own_field(layout, result.layout, landed)
   }
 
-  rest = layout.without(from)
   original = layout.shelves[from.shelf].pills[from.index]
+  shelf = layout.shelves[to.shelf]
+
+  // Converting it would only change the form of a pill that's there, as from Sum to Average.
+  if not shelf.accepts(original) and displaced_index(layout, to) is some(index) {
+    displaced = shelf.pills[index]
+    if displaced.field.name == original.field.name {
+      fail :already_there(displaced, shelf.rule.name)
+    }
+  }
+
+  rest = layout.without(from)
   prove every other: Pill {
     rest.admits(to.shelf, other) == suits(layout, to.shelf, other, from)
   } by {
@@ -173,18 +183,25 @@ internal fn plan_arrival(
   layout.check_admits(to.shelf, pill)
   var next = layout
   var action: Action = if vacated is none { :insert } else { :move }
-  if layout.shelves[to.shelf].has_room() and not to.is_on_pill {
-    next.put(to.shelf, to.index, pill)
-  } else {
-    // A full shelf gives up its last pill, unless the drop was on another.
-    index = if to.is_on_pill { to.index } else { layout.shelves[to.shelf].pills.size - 1 }
+  if displaced_index(layout, to) is some(index) {
     displaced = next.lift(to.shelf, index)
     prove layout.has_pill(displaced)
     next.put(to.shelf, min(to.index, index), pill)
     action = rehome(edit next, displaced, to.shelf, vacated, defaults.has(displaced))
+  } else {
+    next.put(to.shelf, to.index, pill)
   }
 
   Plan { action, landing: landing(next, to.shelf, pill, original), layout: next }
+}
+
+// Which pill an arrival pushes out, if any. A full shelf gives up its last, unless the drop was on
+// another.
+fn displaced_index(layout: Layout, to: Aim) -> Int? {
+  proved require to.is_in(layout)
+
+  shelf = layout.shelves[to.shelf]
+  if to.is_on_pill { to.index } else if shelf.has_room() { none } else { shelf.pills.size - 1 }
 }
 
 // Finds a home for a pill that was pushed off the closed shelf. It trades places with the dragged

@@ -227,11 +227,23 @@ fn slide(world: World, tokens: [Token], from: Int, gap: Int) -> List<Token>? {
   tokens[..gap] + held.reversed() + passed.reversed() + tokens[from + 1..]
 }
 
+fn Row.replaced_at(self, target: Target) -> Token? {
+  if target is :pill(_, index) {
+    @tokens[index]
+  } else if @has_room() {
+    none
+  } else {
+    @tokens.last()
+  }
+}
+
 fn Board.drag(self, world: World, from: Place, row: Int, target: Target) -> Outcome? {
   it = @rows[from.row].tokens[from.index]
   if from.row != row {
     rest = @without(from)
-    return rest.arrive(world, landed(row, try rest.fitted(world, row, it), it), target, from)
+    fitted = try rest.fitted(world, row, it)
+    if fitted != it and @rows[row].replaced_at(target)?.field == it.field { return none }
+    return rest.arrive(world, landed(row, fitted, it), target, from)
   }
 
   var board = self
