@@ -347,3 +347,46 @@ test "a pill that left two shelves waits for the one that the preview says it ca
   panel.perform(:switch_chart("new"))
   expect waiting_for(panel) == "segment for {left}"
 }
+
+// A line chart of the Sum and Average of revenue, whose Sum is waiting for a bar chart's size too.
+fn sum_and_average() -> Panel {
+  var panel = clicked_with_defaults("bar")
+  for shelf in ["rows", "size"] { panel.perform(:drop(:field("revenue"), :shelf(shelf))) }
+  panel.perform(:drop(:field_as("revenue", :summary(:average)), :shelf("color")))
+  panel.perform(:switch_chart("line"))
+  expect picture(panel.layout())
+    == "columns: Year of ordered | rows: Sum of revenue, Average of revenue"
+  expect waiting_for(panel) == "Sum of revenue for size"
+  panel
+}
+
+test "a pill that's removed stops waiting, though another summary of its field is on show" {
+  var panel = sum_and_average()
+  expect warnings(panel, :remove("rows", 0)) == "Forget Sum of revenue, set aside from size"
+  panel.perform(:remove("rows", 0))
+  panel.perform(:switch_chart("bar"))
+  expect picture(panel.layout()) == "columns: Year of ordered | rows: Average of revenue"
+}
+
+test "a pill keeps waiting when another summary of its field is removed" {
+  var panel = sum_and_average()
+  expect warnings(panel, :remove("rows", 1)) == ""
+  panel.perform(:remove("rows", 1))
+  panel.perform(:switch_chart("bar"))
+  expect picture(panel.layout())
+    == "columns: Year of ordered | rows: Sum of revenue | size: Sum of revenue"
+}
+
+test "a pill keeps waiting if it leaves the chart other than by a removal" {
+  gesture: Gesture =
+    each(:change_form("rows", 0, :summary(:median)), :drop(:field("profit"), :pill("rows", 0)))
+  var panel = sum_and_average()
+  panel.perform(gesture)
+  expect waiting_for(panel) == "Sum of revenue for size"
+}
+
+test "a pill that's removed keeps waiting while it's on another shelf" {
+  var panel = segment_thrice([])
+  panel.perform(:remove("label", 0))
+  expect waiting_for(panel) == "segment for shape"
+}
