@@ -24,6 +24,7 @@ None.
 18. A default never moves, pushes out or sets aside one of my own pills.
 19. The only new field that a switch ever shows is a default, on a shelf that lists it and would otherwise be short.
 20. A pill that I drag from a shelf is never converted to replace a pill of its own field.
+21. A pill that I've just removed is either still on another shelf, or isn't waiting for any.
 
 ## Other rules
 Needs

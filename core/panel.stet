@@ -264,6 +264,14 @@ pub fn Panel.preview(self, gesture: Gesture) -> Preview fails Refusal {
     }
   }
 
+  // A pill that's just been removed is still on another shelf, or isn't waiting for any.
+  claim if succeeds
+      and gesture is :remove(shelf, index)
+      and spot_named(@layout(), shelf, index) is some(spot) {
+    result.layout().has_pill(@layout().pill_at(spot))
+      or every placed in result.set_aside() { placed.pill != @layout().pill_at(spot) }
+  }
+
   claim if gesture is :change_form(shelf, index, form) {
     if spot_named(@layout(), shelf, index) is some(spot)
         and can_change_form(@layout(), spot, form) {
