@@ -81,7 +81,8 @@ Defaults
 
 Forgetting what's set aside
 - A field's groupings are its category and time pills, and its summaries are its measures.
-- An edit forgets a field's waiting groupings just when it puts that field's first grouping on the chart, or takes its last one off. The whole chart is compared, before and after, so a pill that's pushed out or converted counts too. The same goes, separately, for its summaries.
+- An edit forgets all of a field's waiting groupings when it puts that field's first grouping on the chart, or takes its last one off. The whole chart is compared, before and after, so a pill that's pushed out or converted counts too. The same goes, separately, for its summaries.
+- A removal also forgets the removed pill wherever it waits, if it's then on no shelf. A pill that's pushed out or given another form isn't forgotten for that.
 - A pill that an edit puts back on its own shelf stops waiting, and doesn't count as forgotten.
 
 Queries

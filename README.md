@@ -76,7 +76,7 @@ A need may list `defaults`: field names, best first. If a switch leaves the shel
 |-|-|
 | `:drop(source, target)` | Drags `:field(name)`, `:field_as(name, form)` or `:pill(shelf, index)` to `:shelf(name)`, `:gap(shelf, index)` or `:pill(shelf, index)`. It's refused if a pill from another shelf would have to be converted, and would replace a pill of its own field. |
 | `:double_click(field)` | Puts a field on the best shelf for it. |
-| `:remove(shelf, index)` | Takes a pill off. |
+| `:remove(shelf, index)` | Takes a pill off. If it's then on no shelf, it's forgotten wherever it's set aside. |
 | `:change_form(shelf, index, form)` | Gives a pill another of its field's `allowed_forms()`. |
 | `:switch_chart(name)` | Carries the pills to another chart type. Those that don't fit as they are, even if they're shown converted, are set aside until a switch finds room for them. Shelves that are still short take their defaults. |
 | `:clear_set_aside` | Forgets the pills that are set aside. |

@@ -10,7 +10,7 @@ import ./layout {
   times_listed,
 }
 import ./needs { misses_no_more, missing_on, share_no_pill, total_missing, totals_no_more }
-import ./outcomes { has_role_for, keeps_all_like, overrules }
+import ./outcomes { has_role_for, keeps_all_like, overrules, takes_off }
 import ./pills { Catalog, Pill }
 import ./places { waiting_places }
 import ./setup { ChartType, are_unambiguous, have_sound_needs }
@@ -422,14 +422,16 @@ fn keep_shelf(edit layout: Layout, placed: Placed) -> Bool {
 
 // The arrangement after an edit. Once a person starts or stops grouping by a field, they've said
 // how they want it grouped, so its groupings that were set aside won't come back. The same goes for
-// its summaries. A pill that they put back on its own shelf has nothing left to wait for.
-pub fn Arrangement.with_layout(self, layout: Layout) -> Arrangement {
+// its summaries. A pill that they put back on its own shelf has nothing left to wait for, and nor
+// has one that they remove from its last shelf.
+pub fn Arrangement.with_layout(self, layout: Layout, is_removal: Bool) -> Arrangement {
   claim result.layout == layout and result.defaults.is_empty()
   claim every placed: Placed {
     result.set_aside.has(placed)
       == (@set_aside.has(placed)
         and not layout.placements().has(placed)
-        and not overrules(@layout, layout, placed.pill))
+        and not overrules(@layout, layout, placed.pill)
+        and not (is_removal and takes_off(@layout, layout, placed.pill)))
   }
 
   claim every placed in @set_aside {
@@ -442,6 +444,7 @@ pub fn Arrangement.with_layout(self, layout: Layout) -> Arrangement {
   set_aside = @set_aside.filter(placed => {
     layout.has_pill_like(placed.pill) == @layout.has_pill_like(placed.pill)
       and not shown.has(placed)
+      and not (is_removal and @layout.has_pill(placed.pill) and not layout.has_pill(placed.pill))
   })
 
   Arrangement { layout, set_aside }

@@ -404,6 +404,10 @@ pub spec fn overrules(before: Layout, after: Layout, waiting: Pill) -> Bool {
   shows_any_like(before, waiting) != shows_any_like(after, waiting)
 }
 
+pub spec fn takes_off(before: Layout, after: Layout, pill: Pill) -> Bool {
+  before.has_pill(pill) and not after.has_pill(pill)
+}
+
 // Whether no pill that's like this one came onto the chart or left it.
 pub spec fn keeps_all_like(before: Layout, after: Layout, pill: Pill) -> Bool {
   every other: Pill {

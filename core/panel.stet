@@ -15,7 +15,7 @@ import ./layout { Layout, Placed, same_shelves }
 import ./needs { Missing, lists_short_shelves, missing_from, totals_no_more }
 import ./outcomes {
   can_change_form, can_take, clicks_as_said, drops_as_said, keeps_all_like, may_upset_order,
-  only_changes_form, only_removes, overrules, spares_own_field, spot_named,
+  only_changes_form, only_removes, overrules, spares_own_field, spot_named, takes_off,
 }
 import ./pills { Catalog }
 import ./query { Query, asks_for, query_for }
@@ -294,13 +294,14 @@ pub fn Panel.preview(self, gesture: Gesture) -> Preview fails Refusal {
     succeeds and result.layout() == @layout() and result.set_aside().is_empty()
   }
 
-  // A pill that's set aside keeps waiting, unless it's put back on its shelf or it's overruled.
+  // A pill that's set aside keeps waiting, unless it's put back on its shelf, overruled or removed.
   claim if succeeds and gesture is not :switch_chart(_) | :clear_set_aside {
     every placed: Placed {
       result.set_aside().has(placed)
         == (@set_aside().has(placed)
           and not result.layout().placements().has(placed)
-          and not overrules(@layout(), result.layout(), placed.pill))
+          and not overrules(@layout(), result.layout(), placed.pill)
+          and not (gesture is :remove(_, _) and takes_off(@layout(), result.layout(), placed.pill)))
     }
   }
 
@@ -344,7 +345,7 @@ fn Panel.preview_plan(self, plan: Plan) -> Preview {
   claim result.layout() == plan.layout and result.landing == plan.landing
   claim result.action == plan.action or (result.action == :nothing and plan.layout == @layout())
 
-  @preview_edit(plan.action, @shown.with_layout(plan.layout), plan.landing)
+  @preview_edit(plan.action, @shown.with_layout(plan.layout, plan.action == :remove), plan.landing)
 }
 
 fn Panel.preview_edit(self, action: Action, edited: Arrangement, landing: Landing?) -> Preview {

@@ -36,7 +36,10 @@ fn check_edit(world: World, panel: Panel, shown: View, gesture: Gesture) -> View
     expect landing.converted_from.map(pill => token(pill)) == landed.converted_from
   }
 
-  shown.with_board(outcome.board)
+  next = shown.with_board(outcome.board)
+  :remove(shelf, index) = gesture else return next
+  row = before.rows.first_where(row => row.rule.name == shelf) else panic("no such shelf")
+  next.after_removing(row.tokens[index])
 }
 
 fn play(seed: u32, make_world: fn(edit Rng) -> World) {

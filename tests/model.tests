@@ -490,6 +490,15 @@ pub fn View.switched(self, world: World, name: Str) -> View {
   View { chart: name, board, aside }
 }
 
+// A pill that's removed, and is then on no shelf, stops waiting for any.
+pub fn View.after_removing(self, it: Token) -> View {
+  if @board.has(it) {
+    self
+  } else {
+    View { ..self, aside: @aside.filter(tag => tag.token != it) }
+  }
+}
+
 // How many of the field's summaries are on show if this is one, and otherwise of its groupings.
 fn Board.count_like(self, it: Token) -> Int {
   own = @tags().filter(tag => tag.token.field == it.field)
