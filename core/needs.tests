@@ -1,6 +1,6 @@
 import ./panel { Panel }
-import ./samples { arranged, chart, clicked, fields, lacks, picture }
-import ./setup { Need }
+import ./samples { arranged, chart, clicked, fields, lacks, outcome, picture }
+import ./setup { ChartType, Need }
 
 test "a panel and a preview list their short shelves in order" {
   var panel = clicked("pie")
@@ -52,4 +52,17 @@ test "a need that's empty or can't be met is refused" {
   expect needing("pie", 1, []) fails :need_has_no_roles("pie", "size")
   expect needing("pie", 1, [:time]) fails :need_not_accepted("pie", "size", :time)
   expect needing("pie", 1, [:measure, :time]) fails :need_not_accepted("pie", "size", :time)
+}
+
+// A panel whose one shelf, k, accepts these roles and needs some pills in them.
+fn taking(roles: [Role], count: Int) -> Panel {
+  k = ShelfRule { name: "k", accepts: roles, need: Need { count, roles } }
+  Panel(fields(), [], [ChartType { name: "list", shelves: [k] }])
+}
+
+test "a role that's listed twice is said once" {
+  panel = taking([:time, :category, :time], 2)
+  expect lacks(panel) == "k needs 2 more dates or categories"
+  expect outcome(panel, :drop(:field("margin"), :shelf("k")))
+    == "Average of margin can't go on k, which takes dates or categories."
 }
