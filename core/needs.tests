@@ -1,3 +1,4 @@
+import ./forms { Form }
 import ./panel { Panel }
 import ./samples { arranged, chart, clicked, fields, lacks, outcome, picture }
 import ./setup { ChartType, Need }
@@ -65,4 +66,24 @@ test "a role that's listed twice is said once" {
   expect lacks(panel) == "k needs 2 more dates or categories"
   expect outcome(panel, :drop(:field("margin"), :shelf("k")))
     == "Average of margin can't go on k, which takes dates or categories."
+}
+
+test "every sentence names each role once, in the order first listed" (
+  first: Role,
+  rest: List<Role>,
+) {
+  listed = [first] + rest
+  named = Role.all
+    .filter(role => listed.has(role))
+    .sorted_by(role => listed.find(role) else panic("it's listed"))
+  singular = named.map(role => role.singular).join(" or ")
+  plural = named.map(role => role.plural).join(" or ")
+  expect lacks(taking(listed, 1)) == "k needs 1 more {singular}"
+  expect lacks(taking(listed, 2)) == "k needs 2 more {plural}"
+  forms: List<Form> = [:bins(10), :period(:year), :summary(:sum)]
+  for form in forms.filter(form => not listed.has(form.role())) {
+    field = if form is :period(_) { "ordered" } else { "revenue" }
+    refusal = outcome(taking(listed, 1), :drop(:field_as(field, form), :shelf("k")))
+    expect refusal.ends_with("which takes {plural}.")
+  }
 }
