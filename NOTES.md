@@ -29,7 +29,7 @@ None.
 ## Other rules
 Needs
 - An edit that leaves a shelf short is accepted, and nothing extra moves to fill it.
-- A short shelf's sentence names its need's roles in the order that the developer listed them.
+- A shelf or a need may list a role twice. A short shelf's sentence, like a refusal's, names each role once, in the order first listed.
 
 Dropping
 - A pill is converted only if its shelf doesn't accept its role. It then takes the first of its field's forms that can go there. A `:field_as` drop is never converted.

@@ -10,6 +10,16 @@ pub table Role | singular: Str | plural: Str {
   measure      | "measure"     | "measures"
 }
 
+// Names each role once, in the order first listed, as in "dates or categories".
+pub fn name_roles(roles: [Role], is_plural: Bool) -> Text {
+  var nouns = List<Str>()
+  for role in roles {
+    nouns.push_unique(if is_plural { role.plural } else { role.singular })
+  }
+
+  nouns.join(" or ")
+}
+
 pub table Summary | title: Str {
   sum             | "Sum"
   average         | "Average"

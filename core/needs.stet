@@ -1,6 +1,6 @@
 // What a chart still needs before it can be drawn.
 
-import ./forms { Role }
+import ./forms { Role, name_roles }
 import ./layout { Layout, Shelf, same_shelves }
 import ./pills { Pill }
 import ./setup { ShelfRule }
@@ -10,8 +10,7 @@ pub data Missing { shelf: Text, roles: List<Role>, count: Int }
 
 Missing is Shown {
   fn text(self) -> Text {
-    nouns = @roles.map(role => if @count == 1 { role.singular } else { role.plural })
-    "{@shelf} needs {@count} more {nouns.join(" or ")}"
+    "{@shelf} needs {@count} more {name_roles(@roles, is_plural: @count != 1)}"
   }
 }
 

@@ -1,6 +1,6 @@
 // Why a gesture can't be carried out. Its text is a sentence for the person who made the gesture.
 
-import ./forms { Form, Role }
+import ./forms { Form, Role, name_roles }
 import ./pills { Pill }
 
 pub type Refusal =
@@ -19,7 +19,7 @@ Refusal is Shown {
   fn text(self) -> Text {
     match self {
       :unsuitable(pill, shelf, accepts) =>
-        "{pill} can't go on {shelf}, which takes {accepts.map(role => role.plural).join(" or ")}."
+        "{pill} can't go on {shelf}, which takes {name_roles(accepts, is_plural: true)}."
       :already_there(pill, shelf) => "{pill} is already on {shelf}."
       :form_not_allowed(pill, form) => "{form.title(pill.field.title())} isn't available."
       :out_of_order(coarser, finer) => "{coarser} has to come before {finer}."
