@@ -129,6 +129,7 @@ pub fn plan_double_click(catalog: Catalog, layout: Layout, defaults: [Pill], nam
       and clicks_as_said(layout, defaults, result.layout, best, result.action, result.landing)
   }
 
+  claim if succeeds { result.action is :insert | :replace }
   claim if succeeds and layout.comes_from(catalog) { result.layout.comes_from(catalog) }
   claim succeeds == (catalog.get(name) is some(best) and can_click(layout, best))
 
@@ -160,7 +161,28 @@ pub fn plan_double_click(catalog: Catalog, layout: Layout, defaults: [Pill], nam
 
   shelf = cheapest_shelf(layout, pill)
   end = Aim { shelf, index: layout.shelves[shelf].pills.size }
-  plan_arrival(layout, defaults, pill, best, end, vacated: none)
+  plan = plan_arrival(layout, defaults, pill, best, end, vacated: none)
+  prove every other: Pill {
+    if layout.has_pill(other) {
+      plan.layout.has_pill(other) or layout.shelves[shelf].pills.last() == other
+    }
+  }
+
+  proof loses_no_role(layout, plan.layout, shelf, pill)
+  prove catalog.describes(pill)
+  prove if layout.comes_from(catalog) { plan.layout.comes_from(catalog) }
+  plan
+}
+
+proof fn loses_no_role(before: Layout, after: Layout, to: Int, arriving: Pill) {
+  require gives_way_first(before, to, arriving)
+  require every other: Pill {
+    if before.has_pill(other) {
+      after.has_pill(other) or before.shelves[to].pills.last() == other
+    }
+  }
+
+  claim not loses_role_needlessly(before, after, arriving)
 }
 
 // Of the shelves that accept the pill, which are all full, the one that it should go to.

@@ -1,16 +1,19 @@
 // Works out what dragging a field or a pill would do.
 
+part proofs/drops
+
 import ./forms { Form }
 import ./gestures { Action, Aim, Landing, Plan, Source, Target, landing }
 import ./homes { has_no_opening, is_open, seat, seat_unconverted }
 import ./layout {
-  Layout, Spot, brings_only, invents_nothing, keeps_pills, leaves_alone, same_shelves,
+  Layout, Spot, brings_only, differs_only_at, invents_nothing, keeps_pills, leaves_alone,
+  same_shelves,
 }
 import ./needs { misses_no_more }
 import ./outcomes {
   aim_named, arrives, can_change_form, can_cross, can_take, comes_of, crosses, drops_as_said, gains,
   has_levels, has_role_for, may_upset_order, only_changes_form, only_removes, only_trades,
-  rearranges, slides, spares_own_field, spot_named, suits, suits_once_lifted,
+  rearranges, slides, spares_own_field, spot_named, suits, suits_once_lifted, swaps_or_goes,
 }
 import ./pills { Catalog, Pill }
 import ./refusals { Refusal }
@@ -56,6 +59,7 @@ pub fn plan_drop(
     )
   }
 
+  claim if succeeds { result.action is not :remove | :switch_chart }
   claim if succeeds and layout.comes_from(catalog) { result.layout.comes_from(catalog) }
   claim if can_take(catalog, layout, source, target) {
     succeeds or (fails :out_of_order(_, _) and may_upset_order(catalog, layout, source, target))
@@ -187,9 +191,31 @@ internal fn plan_arrival(
     displaced = next.lift(to.shelf, index)
     prove layout.has_pill(displaced)
     next.put(to.shelf, min(to.index, index), pill)
+    spec pushed = Spot { shelf: to.shelf, index }
+    proof suits_once_displaced(layout, next, pushed, vacated)
+    prove every other: Pill {
+      if next.has_pill(other) { other == pill or layout.has_pill(other) }
+    }
+
+    prove every other in [displaced] + displaced.variants() { other.is_variant_of(displaced) }
     action = rehome(edit next, displaced, to.shelf, vacated, defaults.has(displaced))
+    prove every other: Pill {
+      if next.has_pill(other) {
+        other == pill or layout.has_pill(other) or other.is_variant_of(displaced)
+      }
+    }
+
+    prove every other: Pill {
+      if layout.has_pill(other) { other == displaced or next.has_pill(other) }
+    }
+
+    proof only_displaced_is_lost(layout, defaults, next, displaced, to.shelf)
+    prove if defaults.has(displaced) { swaps_or_goes(layout, next, pushed, vacated, action) }
   } else {
     next.put(to.shelf, to.index, pill)
+    prove every other: Pill {
+      if layout.has_pill(other) { next.has_field(other.field.name) }
+    }
   }
 
   Plan { action, landing: landing(next, to.shelf, pill, original), layout: next }

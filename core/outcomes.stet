@@ -159,13 +159,15 @@ internal spec fn arrives(
 
 // Whether the pill that was pushed out took the vacated place, if it could as it is, and otherwise
 // went to no shelf at all.
-spec fn swaps_or_goes(
+internal spec fn swaps_or_goes(
   rest: Layout,
   after: Layout,
   pushed: Spot,
   vacated: Spot?,
   action: Action,
 ) -> Bool {
+  opaque
+
   require rest.has_spot(pushed) and same_shelves(rest, after)
 
   pill = rest.pill_at(pushed)
