@@ -7,12 +7,12 @@ import ./filling { is_among, is_blank, meet_needs }
 import ./homes { seat, seat_unconverted }
 import ./layout {
   Layout, Placed, Shelf, brings_only, has_no_repeats, keeps_pills, only_fills, same_shelves,
-  times_listed,
+  times_listed, lists_each_showing, shows_more,
 }
 import ./needs { misses_no_more, missing_on, share_no_pill, total_missing, totals_no_more }
 import ./outcomes { has_role_for, keeps_all_like, overrules, takes_off }
 import ./pills { Catalog, Pill }
-import ./places { waiting_places }
+import ./places { adds_up, leaves_out, waiting_places }
 import ./setup { ChartType, are_unambiguous, have_sound_needs }
 
 // A layout, and the pills that are waiting for a chart type with room for them. Each of those
@@ -189,6 +189,13 @@ pub fn Arrangement.as_chart(self, charts: [ChartType], name: Str) -> Arrangement
   }
 
   set_aside = waiting_places(pills, left_over, layout.placements())
+  proof lists_each_showing(@layout)
+  proof lists_each_showing(layout)
+  prove every pill: Pill {
+    if @has_pill(pill) { adds_up(pills, left_over, layout.placements(), pill) }
+  }
+
+  prove every pill: Pill { @places_of(pill) == times_listed(pills, pill) }
   prove every placed in left_over { set_aside.has(placed) or layout.has_pill(placed.pill) }
   Arrangement { layout, set_aside }
 }
@@ -218,9 +225,24 @@ pub fn Arrangement.with_defaults(self, catalog: Catalog) -> Arrangement {
     }
   }
 
+  prove every pill: Pill {
+    if @has_pill(pill) { layout.times_shown(pill) == @layout.times_shown(pill) }
+  } by {
+    if @has_pill(pill) { on_same_shelves(@layout, layout, pill) }
+  }
+
   defaults =
     layout.placements().map(placed => placed.pill).filter(pill => not @layout.has_pill(pill))
   Arrangement { layout, set_aside: @set_aside, defaults }
+}
+
+proof fn on_same_shelves(before: Layout, after: Layout, pill: Pill) {
+  require same_shelves(before, after)
+  require every at, shelf in after.shelves {
+    shelf.pills.has(pill) == before.shelves[at].pills.has(pill)
+  }
+
+  claim after.times_shown(pill) == before.times_shown(pill)
 }
 
 // Puts the pills on an empty layout, needs first, and returns the old places that are left over.
@@ -232,6 +254,11 @@ fn Arrangement.carry_to(self, edit layout: Layout) -> List<Placed> {
   claim every placed in result { is_settled(layout, placed.pill) }
   claim every placed in pills { layout.has_pill(placed.pill) or result.has(placed) }
   claim misses_fewest(self, layout)
+  claim every pill: Pill {
+    if @has_pill(pill) {
+      layout.times_shown(pill) + times_listed(result, pill) == times_listed(pills, pill)
+    }
+  }
 
   used = meet_needs(edit layout, @groups())
   shown = @layout.placements().filter(placed => not used.has(placed))
@@ -248,6 +275,15 @@ fn Arrangement.carry_to(self, edit layout: Layout) -> List<Placed> {
     layout.has_pill(placed.pill) or (shown + waiting).has(placed)
   }
 
+  prove every placed in used { pills.has(placed) }
+  prove has_no_repeats(pills)
+  prove shown + waiting == pills.filter(placed => not used.has(placed))
+  prove every pill: Pill {
+    layout.times_shown(pill) + times_listed(shown + waiting, pill) == times_listed(pills, pill)
+  } by {
+    leaves_out(pills, used, pill)
+  }
+
   prove misses_fewest(self, layout)
   spec filled = layout
   left_over = settle(edit layout, shown, waiting)
@@ -259,6 +295,9 @@ fn Arrangement.carry_to(self, edit layout: Layout) -> List<Placed> {
 // have needs, the others on show, and those that are set aside.
 fn Arrangement.groups(self) -> List<List<Placed>> {
   claim every pill: Pill { is_among(pill, result) == @has_pill(pill) }
+  claim every group in result {
+    every placed in group { @layout.placements().has(placed) or @set_aside.has(placed) }
+  }
 
   with_needs =
     @layout.shelves.filter(shelf => shelf.rule.need is not none).map(shelf => shelf.rule.name)
@@ -282,6 +321,18 @@ spec fn shares_out(before: Layout, after: Layout, pills: [Placed], left_over: [P
     and every placed in left_over { pills.has(placed) }
 }
 
+// Whether each of the pill's places among these either put it on one more shelf or is left over.
+spec fn counts_out(
+  before: Layout,
+  after: Layout,
+  pills: [Placed],
+  left_over: [Placed],
+  pill: Pill,
+) -> Bool {
+  after.times_shown(pill) + times_listed(left_over, pill)
+    == before.times_shown(pill) + times_listed(pills, pill)
+}
+
 // Puts as many of the pills on the shelves as it can, and returns the rest. One that fits as it is
 // never loses its place to one that has to be converted. Otherwise those on show have first choice.
 fn settle(edit layout: Layout, shown: [Placed], waiting: [Placed]) -> List<Placed> {
@@ -291,6 +342,11 @@ fn settle(edit layout: Layout, shown: [Placed], waiting: [Placed]) -> List<Place
   claim every placed in result { is_settled(layout, placed.pill) }
   claim if has_no_repeats(pills) { has_no_repeats(result) }
   claim every placed in pills { layout.has_pill(placed.pill) or result.has(placed) }
+  claim every pill: Pill {
+    if (old layout).has_pill(pill) or any placed in pills { placed.pill == pill } {
+      counts_out(old layout, layout, pills, result, pill)
+    }
+  }
 
   from_shown = seat_as_they_are(edit layout, shown)
   spec halfway = layout
@@ -300,6 +356,8 @@ fn settle(edit layout: Layout, shown: [Placed], waiting: [Placed]) -> List<Place
   prove shares_out(old layout, layout, pills, unseated)
   prove if has_no_repeats(pills) { has_no_repeats(unseated) }
 
+  prove every pill: Pill { counts_out(old layout, layout, pills, unseated, pill) }
+  prove every placed in pills { is_settled(layout, placed.pill) }
   spec unconverted = layout
   left_over = seat_each(edit layout, unseated, :in_any_form)
   proof stays_settled(unconverted, layout)
@@ -312,6 +370,7 @@ fn seat_as_they_are(edit layout: Layout, pills: [Placed]) -> List<Placed> {
   claim every placed in pills { layout.has_pill(placed.pill) or result.has(placed) }
   claim every placed in result { is_settled(layout, placed.pill) }
   claim if has_no_repeats(pills) { has_no_repeats(result) }
+  claim every pill: Pill { counts_out(old layout, layout, pills, result, pill) }
 
   moving = seat_each(edit layout, pills, :on_same_shelf)
   seat_each(edit layout, moving, :unconverted)
@@ -336,11 +395,24 @@ fn seat_each(edit layout: Layout, pills: [Placed], pass: Pass) -> List<Placed> {
     every placed in result { is_shown_or_homeless(layout, placed.pill) }
   }
 
+  // No pill is converted into one that's settled.
+  claim every pill: Pill {
+    if pass != :in_any_form or is_settled(old layout, pill) {
+      counts_out(old layout, layout, pills, result, pill)
+    }
+  }
+
   var left_over = List<Placed>()
   for done, placed in pills {
     // Each pill so far is on show or left over.
     invariant shares_out(old layout, layout, pills[..done], left_over)
+    invariant every pill: Pill {
+      if pass != :in_any_form or is_settled(old layout, pill) {
+        counts_out(old layout, layout, pills[..done], left_over, pill)
+      }
+    }
 
+    proof stays_settled(old layout, layout)
     spec before = layout
     is_seated = seat_one(edit layout, placed, pass)
     proof stays_settled(before, layout)
@@ -364,6 +436,12 @@ fn seat_one(edit layout: Layout, placed: Placed, pass: Pass) -> Bool {
   claim if result { layout.has_pill(placed.pill) }
   claim if pass == :unconverted { is_settled(layout, placed.pill) }
   claim if pass == :in_any_form { is_shown_or_homeless(layout, placed.pill) }
+  claim every other: Pill {
+    if pass != :in_any_form or is_settled(old layout, other) {
+      layout.times_shown(other)
+        == (old layout).times_shown(other) + Int(result and other == placed.pill)
+    }
+  }
 
   pill = placed.pill
   match pass {
@@ -413,6 +491,7 @@ fn keep_shelf(edit layout: Layout, placed: Placed) -> Bool {
   claim misses_no_more(old layout, layout)
   claim brings_only(old layout, layout, [placed.pill])
     and if result { layout.has_pill(placed.pill) }
+  claim shows_more(old layout, layout, placed.pill, Int(result))
 
   shelf = layout.shelves.find_where(other => other.rule.name == placed.shelf) else return false
   if not layout.shelves[shelf].has_room() or not layout.admits(shelf, placed.pill) { return false }

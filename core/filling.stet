@@ -7,7 +7,9 @@
 part proofs/filling
 
 import ./forms { Role }
-import ./layout { Layout, Placed, Shelf, differs_only_at, same_shelves }
+import ./layout {
+  Layout, Placed, Shelf, differs_only_at, has_no_repeats, same_shelves, times_listed,
+}
 import ./needs { missing_on, share_no_pill, total_missing }
 import ./pills { Pill }
 
@@ -38,6 +40,11 @@ pub fn meet_needs(edit layout: Layout, groups: [List<Placed>]) -> List<Placed> {
   proved require is_blank(layout)
   claim same_shelves(old layout, layout)
   claim every placed in result { layout.has_pill(placed.pill) }
+  claim has_no_repeats(result) and every placed in result {
+    any group in groups { group.has(placed) }
+  }
+
+  claim every pill: Pill { layout.times_shown(pill) == times_listed(result, pill) }
   claim every pill: Pill {
     if layout.has_pill(pill) { is_among(pill, groups) }
   }
@@ -63,6 +70,7 @@ pub fn meet_needs(edit layout: Layout, groups: [List<Placed>]) -> List<Placed> {
   spec hardest = scarcest(layout, spare)[0]
   spec limit = deficit(layout, spare, hardest)
   turns = turns_of(groups)
+  prove every turn in turns { places.has(turn.placed) }
   for done, turn in turns {
     invariant every roles: RoleSet { deficit(layout, spare, roles) <= limit }
     invariant every earlier in turns[..done] {
@@ -73,6 +81,8 @@ pub fn meet_needs(edit layout: Layout, groups: [List<Placed>]) -> List<Placed> {
 
     invariant same_shelves(old layout, layout)
     invariant every placed in used { layout.has_pill(placed.pill) }
+    invariant has_no_repeats(used) and every placed in used { places.has(placed) }
+    invariant every other: Pill { layout.times_shown(other) == times_listed(used, other) }
     invariant spare.all_distinct(other => other)
     invariant every other in spare { not layout.has_pill(other) }
     invariant every other: Pill {
@@ -125,6 +135,10 @@ fn distinct_pills(places: [Placed]) -> List<Pill> {
 fn turns_of(groups: [List<Placed>]) -> List<Turn> {
   claim every group in groups {
     every placed in group { result.has(Turn { placed, may_move: true }) }
+  }
+
+  claim every turn in result {
+    any group in groups { group.has(turn.placed) }
   }
 
   groups.flat_map(group => {

@@ -1,6 +1,6 @@
 // Finds a shelf for a pill that nobody has chosen one for.
 
-import ./layout { Layout, brings_only, keeps_pills, leaves_alone, only_fills }
+import ./layout { Layout, brings_only, keeps_pills, leaves_alone, only_fills, shows_more }
 import ./needs { misses_no_more }
 import ./pills { Pill }
 
@@ -60,6 +60,7 @@ pub fn seat(edit layout: Layout, options: [Pill], closed: Int? = none) -> Bool {
   claim if result {
     any pill in options {
       layout.has_pill(pill)
+        and shows_more(old layout, layout, pill, 1)
         and any shelf in 0..layout.shelves.size { is_open(old layout, shelf, pill) }
     }
   } else {
@@ -78,7 +79,9 @@ pub fn seat_unconverted(edit layout: Layout, pill: Pill, closed: Int? = none) ->
   claim leaves_alone(old layout, layout, closed) and misses_no_more(old layout, layout)
   claim only_fills(old layout, layout) and brings_only(old layout, layout, [pill])
   claim if result {
-    layout.has_pill(pill) and keeps_pills(old layout, layout)
+    layout.has_pill(pill)
+      and keeps_pills(old layout, layout)
+      and shows_more(old layout, layout, pill, 1)
   } else {
     layout == old layout and has_no_opening(layout, [pill], closed)
   }
@@ -139,5 +142,6 @@ pub fn seat_unconverted(edit layout: Layout, pill: Pill, closed: Int? = none) ->
 spec fn holds_all(trial: Layout, loose: Pill, first: Layout, new: Pill) -> Bool {
   every pill: Pill {
     (pill == new or first.has_pill(pill)) == (pill == loose or trial.has_pill(pill))
+      and first.times_shown(pill) + Int(pill == new) == trial.times_shown(pill) + Int(pill == loose)
   }
 }

@@ -120,6 +120,33 @@ pub fn Layout.placements(self) -> List<Placed> {
   @shelves.flat_map(shelf => shelf.pills.map(pill => Placed { shelf: shelf.rule.name, pill }))
 }
 
+pub proof fn lists_each_showing(layout: Layout) {
+  claim every pill: Pill {
+    times_listed(layout.placements(), pill) == layout.times_shown(pill)
+  }
+
+  prove every pill: Pill {
+    times_listed(layout.placements(), pill) == layout.times_shown(pill)
+  } by {
+    counts_shelves(layout.shelves, pill)
+  }
+}
+
+proof fn counts_shelves(shelves: [Shelf], pill: Pill) {
+  claim times_listed(
+    shelves.flat_map(shelf => shelf.pills.map(other => Placed {
+      shelf: shelf.rule.name,
+      pill: other,
+    })),
+    pill,
+  ) == shelves.count(shelf => shelf.pills.has(pill))
+
+  if shelves.last() is some(last) {
+    counts_shelves(shelves[..shelves.size - 1], pill)
+    prove last.pills.count(other => other == pill) == Int(last.pills.has(pill))
+  }
+}
+
 pub fn Layout.has_pill(self, pill: Pill) -> Bool { @shelves.any(shelf => shelf.pills.has(pill)) }
 
 internal fn Layout.has_needs(self) -> Bool { @shelves.any(shelf => shelf.rule.need is not none) }
@@ -223,6 +250,7 @@ internal fn Layout.put(edit self, shelf: Int, gap: Int, pill: Pill) {
   proved require @shelves[shelf].has_room() and @admits(shelf, pill)
   claim differs_only_at(old self, self, shelf)
   claim @shelves[shelf].pills.has(pill) and keeps_pills(old self, self)
+  claim shows_more(old self, self, pill, 1)
   claim brings_only(old self, self, [pill]) and misses_no_more(old self, self)
   claim missing_on(@shelves[shelf])
     == missing_on((old self).shelves[shelf]) - Int((old self).shelves[shelf].wants(pill))
@@ -241,6 +269,7 @@ internal fn Layout.lift(edit self, shelf: Int, index: Int) -> Pill {
   spec before = (old self).shelves[shelf].pills
   claim differs_only_at(old self, self, shelf) and @shelves[shelf].has_room()
   claim result == before[index] and @shelves[shelf].pills == before.without(index)
+  claim shows_more(old self, self, result, -1)
 
   @shelves[shelf].pills.remove(index)
 }
@@ -264,6 +293,10 @@ internal fn Layout.exchange(edit self, shelf: Int, index: Int, pill: Pill) -> Pi
     and (old self).has_pill(result)
   claim every other: Pill {
     if (old self).has_pill(other) { other == result or @has_pill(other) }
+  }
+
+  claim every other: Pill {
+    @times_shown(other) + Int(other == result) == (old self).times_shown(other) + Int(other == pill)
   }
 
   claim if (old self).shelves[shelf].added_lack(index, pill) <= 0 { misses_no_more(old self, self) }
@@ -351,6 +384,15 @@ pub spec fn invents_nothing(before: Layout, after: Layout) -> Bool {
 
 internal spec fn Layout.has_variant_of(self, pill: Pill) -> Bool {
   any other: Pill { @has_pill(other) and pill.is_variant_of(other) }
+}
+
+// Whether one pill is on this many more shelves, and each other is on as many as it was.
+pub spec fn shows_more(before: Layout, after: Layout, pill: Pill, more: Int) -> Bool {
+  opaque
+
+  every other: Pill {
+    after.times_shown(other) == before.times_shown(other) + if other == pill { more } else { 0 }
+  }
 }
 
 // Whether every pill that's new to the chart is one of these.
