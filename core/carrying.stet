@@ -357,7 +357,6 @@ fn settle(edit layout: Layout, shown: [Placed], waiting: [Placed]) -> List<Place
   prove if has_no_repeats(pills) { has_no_repeats(unseated) }
 
   prove every pill: Pill { counts_out(old layout, layout, pills, unseated, pill) }
-  prove every placed in pills { is_settled(layout, placed.pill) }
   spec unconverted = layout
   left_over = seat_each(edit layout, unseated, :in_any_form)
   proof stays_settled(unconverted, layout)

@@ -141,10 +141,7 @@ proof fn counts_shelves(shelves: [Shelf], pill: Pill) {
     pill,
   ) == shelves.count(shelf => shelf.pills.has(pill))
 
-  if shelves.last() is some(last) {
-    counts_shelves(shelves[..shelves.size - 1], pill)
-    prove last.pills.count(other => other == pill) == Int(last.pills.has(pill))
-  }
+  if shelves.last() is some(last) { counts_shelves(shelves[..shelves.size - 1], pill) }
 }
 
 pub fn Layout.has_pill(self, pill: Pill) -> Bool { @shelves.any(shelf => shelf.pills.has(pill)) }

@@ -26,12 +26,6 @@ pub proof fn leaves_out(places: [Placed], some_of: [Placed], pill: Pill) {
     == times_listed(places, pill)
 
   sharing_is_mutual(places, some_of, pill)
-  splits(places, some_of, pill)
-  count_same(
-    some_of,
-    placed => placed.pill == pill and places.has(placed),
-    placed => placed.pill == pill,
-  )
 }
 
 proof fn splits(first: [Placed], second: [Placed], pill: Pill) {
@@ -59,7 +53,6 @@ proof fn arrivals_match_departures(places: [Placed], left_over: [Placed], shown:
     sharing_is_mutual(left_over, shown, pill)
     sharing_is_mutual(waiting, left_over, pill)
     splits(places, shown, pill)
-    splits(waiting, left_over, pill)
     splits_arrivals(places, left_over, shown, pill)
     splits_left_over(left_over, shown, waiting, pill)
   }
@@ -85,8 +78,5 @@ proof fn takes_one_out(places: [Placed], gone: Placed) {
   claim every pill: Pill {
     times_listed(places.filter(placed => placed != gone), pill) + Int(pill == gone.pill)
       == times_listed(places, pill)
-  } by {
-    leaves_out(places, [gone], pill)
-    prove places.filter(placed => placed != gone) == places.filter(placed => not [gone].has(placed))
   }
 }
