@@ -288,6 +288,12 @@ fn Arrangement.carry_to(self, edit layout: Layout) -> List<Placed> {
   spec filled = layout
   left_over = settle(edit layout, shown, waiting)
   proof totals_no_more(filled.shelves, layout.shelves)
+  prove draws_on(old layout, layout, pills)
+  prove every placed in pills { layout.has_pill(placed.pill) or left_over.has(placed) }
+  prove every placed in pills {
+    layout.has_field(placed.pill.field.name) or left_over.has(placed)
+  }
+
   left_over
 }
 

@@ -111,6 +111,7 @@ pub fn seat_unconverted(edit layout: Layout, pill: Pill, closed: Int? = none) ->
       }
 
       invariant every waiting in deeper { misses_no_more(layout, waiting.0) }
+      invariant every waiting in deeper { holds_all(waiting.0, waiting.1, layout, pill) }
 
       var finished = trial
       if seat(edit finished, [loose], closed) {
@@ -127,6 +128,7 @@ pub fn seat_unconverted(edit layout: Layout, pill: Pill, closed: Int? = none) ->
           if full.added_lack(index, loose) > 0 { continue }
           var next = trial
           pushed_out = next.exchange(shelf, index, loose)
+          prove holds_all(next, pushed_out, layout, pill)
           deeper.push((next, pushed_out))
         }
       }
