@@ -117,34 +117,37 @@ Here an *edit* is any gesture that changes the panel, other than a switch. *Leve
 - A switch places your own pills first. Adding defaults then leaves each of those on its shelf and in its order, and doesn't change what's set aside.
 - A default only goes on a shelf that lists it and would be short without it. It comes in the first of its field's forms that counts there, and never repeats one of your own pills on the chart.
 - A switch only leaves a shelf short if it's full, or each of its defaults is on the chart in that form. The exceptions get no defaults at all: the chart type that was last edited, and a panel with no pills.
+- If the first edit after a switch pushes out one of that switch's defaults, it takes the place that the dragged pill left if it can as it is. Otherwise it's removed, and no other shelf gains anything. After any edit, no pill counts as a default.
 - No description is accepted with a default that isn't a field, or has no form that counts on its shelf.
 
 **Drops and double-clicks**
-- A drop is accepted if its source and target exist and the shelf can take what's dragged without a duplicate, and is refused otherwise. The one exception is on a shelf that holds two levels: dragging a pill along it, or dropping a field that's already there, may be refused as out of order.
+- A drop is accepted if its source and target exist and the shelf can take what's dragged without a duplicate, and is refused otherwise. There are two exceptions. A pill from another shelf is refused if it would have to be converted, and would replace a pill of its own field. On a shelf that holds two levels, dragging a pill along it, or dropping a field that's already there, may be refused as out of order.
+- So a pill that's dragged from a shelf and converted leaves each pill of its own field on the shelf that it lands on.
 - What was dragged lands on the shelf that it was aimed at. It takes the position that it was aimed at too, unless it has to keep its order with a level there, or it was already there and was dropped on the shelf as a whole. A drop changes its role only if the shelf doesn't accept that role.
 - The `landing` gives the pill's real shelf and position, and has a `converted_from` just when its role changed.
 - The `action` is true of the shelves. An insert adds one pill and a move moves one, and nothing else changes. A reorder only changes the order of one shelf. A swap only changes the places, and perhaps the forms, of two pills. A replace takes one pill off the target shelf, and every other pill stays on the chart.
-- A pill is only pushed out if the drop was on it, or if it's the last on a full shelf. Its field leaves the chart only if no other shelf has room for it, in a form that the shelf accepts and that wouldn't be a duplicate.
+- A pill is only pushed out if the drop was on it, or if it's the last on a full shelf. Unless it's a default that no edit has followed, its field leaves the chart only if no other shelf has room for it, in a form that the shelf accepts and that wouldn't be a duplicate.
 - If a shelf has room for a double-clicked field in such a form, the field is added and nothing else moves. If none has, it's accepted just when the field isn't on the chart and some shelf accepts one of its forms.
 - With no free shelf, a double-clicked field comes in its best form that some shelf accepts, and replaces the last pill on such a shelf. It prefers the one that leaves the fewest pills missing, then a pill that's out of its field's best role (as Count of city is), then a pill in the same role as itself, and then the first shelf.
 - So if some shelf ends with a measure, a double-clicked measure never costs the chart a category or date that's in its field's best role, unless replacing that leaves fewer missing.
 
 **Other edits**
 - Removing a pill, or changing its form, leaves every other pill on its shelf and in its order. A removal is accepted just when the pill exists, and a change of form just when the field allows the form and the shelf can take it.
-- An edit forgets a field's waiting groupings (its category and time pills) just when it puts that field's first grouping on the chart, or takes its last one off. The same goes, separately, for its summaries. Any other pill keeps waiting, unless it's put back on its shelf or the gesture is `:clear_set_aside`.
+- A pill that's just been removed is either still on another shelf, or isn't waiting for any.
+- An edit forgets a field's waiting groupings (its category and time pills) when it puts that field's first grouping on the chart, or takes its last one off. The same goes, separately, for its summaries. Any other pill keeps waiting, unless it's put back on its shelf, it's removed from its last shelf, or the gesture is `:clear_set_aside`.
 - So an edit that leaves a field's groupings on the chart as they are forgets none of those that are waiting, whatever it does to its summaries, nor the other way round.
 
 **Switching chart type**
 - A switch to any of your chart types is accepted, and reaches it. Every field of the last edit is still shown or set aside. Any other is a default, on a shelf that lists it and would be short without it, and is never set aside.
-- Each pill of the last edit is shown or set aside in the form that it had. If it was on two shelves, that's only proved of one of its places, and the other can be lost (REVIEWS.md).
+- Each pill of the last edit has as many places, shown or set aside, as it had then, in the form that it had.
 - The chart type that was last edited comes back as it was left. Any other leaves a pill off the chart only if none of its shelves has room for it as it is.
 - Those other chart types hide a whole field only if converting it wouldn't help either. With no needs, that means that no shelf has room for it in any form. With needs, it means that no short shelf has room for it in a form that counts there.
 - After switching through any chart types with no edit, switching back restores the whole panel.
 
 ## What's only tested
-- **The choice among allowed outcomes:** which form a conversion takes (apart from a double-click with no free shelf), which free shelf a double-clicked field goes to, which shelf a displaced or carried pill goes to, the order of your pills on a shelf after a switch, and which pills are set aside. That covers which pills meet which needs, and which of a pill's two places is its second. That a switch converts a pill only as a last resort, and on a chart type with needs only for a short shelf. That a displaced pill keeps its form when another shelf has room for it as it is.
+- **The choice among allowed outcomes:** which form a conversion takes (apart from a double-click with no free shelf), which free shelf a double-clicked field goes to, which shelf a displaced or carried pill goes to, the order of your pills on a shelf after a switch, and which pills are set aside. That covers which pills meet which needs, which of a pill's two places is its second, and which of its old shelves it waits for. That a switch converts a pill only as a last resort, and on a chart type with needs only for a short shelf. That a displaced pill keeps its form when another shelf has room for it as it is.
 - **The order of defaults:** which shelf chooses first, which defaults it takes when it needs only some, where on the shelf they go, and that two shelves don't take the same one. That your own pills are carried just as they would be if no defaults were listed.
-- **Moving other pills over.** It's proved to lose none of them, but not to find room whenever that's possible. Nor is it proved that a replace moves as few as it can, that a pill on two shelves keeps both places, or that a drop which could be a swap isn't a replace.
+- **Moving other pills over.** It's proved to lose none of them, but not to find room whenever that's possible. Nor is it proved that a replace moves as few as it can, that a pill on two shelves keeps both places in a replace, or that a drop which could be a swap isn't a replace.
 - **Forms:** which role each has, which kinds of field it suits, and which are a kind's usual ones. The proofs take these as given.
 - **Hierarchies:** which levels count as coarser, just where a level lands among its own, and which drags are out of order. In a reorder, that the other pills keep their order.
 - **What's said:** which reason a refusal gives, which departure `changes()` pairs with which arrival, a query's titles and shelf names, and all wording.
