@@ -25,6 +25,8 @@ pub fn waiting_places(places: [Placed], left_over: [Placed], shown: [Placed]) ->
     }
   }
 
+  // This is the usual case, and only takes one pass.
+  if not left_over.any(placed => shown.has(placed)) { return left_over }
   var waiting = places.filter(placed => not shown.has(placed))
   var leaving = waiting.filter(placed => not left_over.has(placed))
   arriving = shown.filter(placed => left_over.has(placed) or not places.has(placed))
