@@ -122,7 +122,7 @@ Here an *edit* is any gesture that changes the panel, other than a switch. *Leve
 
 **Drops and double-clicks**
 - A drop is accepted if its source and target exist and the shelf can take what's dragged without a duplicate, and is refused otherwise. There are two exceptions. A pill from another shelf is refused if it would have to be converted, and would replace a pill of its own field. On a shelf that holds two levels, dragging a pill along it, or dropping a field that's already there, may be refused as out of order.
-- So a pill that's dragged from a shelf and converted leaves each pill of its own field on the shelf that it lands on.
+- So a pill that's dragged from a shelf is never converted to replace a pill of its own field.
 - What was dragged lands on the shelf that it was aimed at. It takes the position that it was aimed at too, unless it has to keep its order with a level there, or it was already there and was dropped on the shelf as a whole. A drop changes its role only if the shelf doesn't accept that role.
 - The `landing` gives the pill's real shelf and position, and has a `converted_from` just when its role changed.
 - The `action` is true of the shelves. An insert adds one pill and a move moves one, and nothing else changes. A reorder only changes the order of one shelf. A swap only changes the places, and perhaps the forms, of two pills. A replace takes one pill off the target shelf, and every other pill stays on the chart.
