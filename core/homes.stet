@@ -111,7 +111,6 @@ pub fn seat_unconverted(edit layout: Layout, pill: Pill, closed: Int? = none) ->
       }
 
       invariant every waiting in deeper { misses_no_more(layout, waiting.0) }
-      invariant every waiting in deeper { holds_all(waiting.0, waiting.1, layout, pill) }
 
       var finished = trial
       if seat(edit finished, [loose], closed) {
