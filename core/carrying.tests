@@ -1,12 +1,12 @@
 import ./gestures { Gesture }
 import ./panel { Panel }
 import ./samples {
-  arranged, chart, clicked_with_defaults, fields, outcome, picture, shelf_for, story, waiting_for,
+  chart, clicked, dropped, needing, opened, outcome, panel_of, picture, shelf_for, story, waiting,
 }
 import ./setup { ShelfRule }
 
 fn full_pivot() -> Panel {
-  arranged("pivot", [
+  dropped("pivot", [
     ("region", "rows"),
     ("segment", "rows"),
     ("ordered", "columns"),
@@ -14,8 +14,6 @@ fn full_pivot() -> Panel {
     ("profit", "values"),
   ])
 }
-
-fn waiting(panel: Panel) -> Text { panel.set_aside().map(placed => "{placed.pill}").join(", ") }
 
 // The sentences for the pills that a gesture's preview lists as forgotten.
 fn warnings(panel: Panel, gesture: Gesture) -> Text {
@@ -28,15 +26,15 @@ test "pills keep their shelves where they can, and the others find new ones" {
 }
 
 test "a pill moves over so that another needn't be converted" {
-  panel = arranged("line", [("profit", "rows"), ("region", "color")])
+  panel = dropped("line", [("profit", "rows"), ("region", "color")])
   expect outcome(panel, :switch_chart("pie"))
     == "switch_chart -> color: region | size: Sum of profit"
-  expect story(arranged("bar", [("profit", "color"), ("region", "columns")]), :switch_chart("pie"))
+  expect story(dropped("bar", [("profit", "color"), ("region", "columns")]), :switch_chart("pie"))
     == "Move region from columns to color; Move Sum of profit from color to size"
 }
 
 test "a field is converted for a shelf that would be left free, and gets its form back" {
-  var panel = arranged("pivot", [("region", "rows"), ("ordered", "columns")])
+  var panel = dropped("pivot", [("region", "rows"), ("ordered", "columns")])
   panel.perform(:switch_chart("pie"))
   expect picture(panel.layout()) == "color: region | size: Count of ordered"
   panel.perform(:switch_chart("pivot"))
@@ -47,7 +45,7 @@ test "what doesn't fit is set aside, and a smaller chart on the way loses nothin
   var panel = full_pivot()
   panel.perform(:switch_chart("pie"))
   expect picture(panel.layout()) == "color: region | size: Sum of revenue"
-  expect waiting(panel) == "segment, Year of ordered, Sum of profit"
+  expect waiting(panel) == "segment for rows, Year of ordered for columns, Sum of profit for values"
   panel.perform(:switch_chart("bar"))
   expect panel.layout() == full_pivot().preview(:switch_chart("bar")).layout()
   panel.perform(:switch_chart("pivot"))
@@ -76,14 +74,14 @@ test "a pill stops waiting when its field is added, or when it's cleared" {
   var panel = full_pivot()
   panel.perform(:switch_chart("pie"))
   panel.perform(:drop(:field("profit"), :shelf("size")))
-  expect waiting(panel) == "segment, Year of ordered"
+  expect waiting(panel) == "segment for rows, Year of ordered for columns"
   panel.perform(:clear_set_aside)
   panel.perform(:switch_chart("pivot"))
   expect picture(panel.layout()) == "rows: region | values: Sum of profit"
 }
 
 test "a repeated pill isn't converted, and doesn't bring back a field that was removed" {
-  var panel = arranged("bar", [("region", "columns"), ("region", "color")])
+  var panel = dropped("bar", [("region", "columns"), ("region", "color")])
   panel.perform(:switch_chart("pivot"))
   expect picture(panel.layout()) == "columns: region"
   panel.perform(:remove("columns", 0))
@@ -100,15 +98,17 @@ test "a pill that's put back on its shelf stops waiting, and is later set aside 
   var panel = full_pivot()
   panel.perform(:drop(:field("ordered"), :shelf("columns")))
   panel.perform(:switch_chart("line"))
-  expect waiting(panel) == "segment, Quarter of ordered, Sum of profit"
+  expect waiting(panel)
+    == "segment for rows, Quarter of ordered for columns, Sum of profit for values"
   panel.perform(:change_form("columns", 0, :period(:quarter)))
-  expect waiting(panel) == "segment, Sum of profit"
+  expect waiting(panel) == "segment for rows, Sum of profit for values"
   panel.perform(:switch_chart("pie"))
-  expect waiting(panel) == "Quarter of ordered, segment, Sum of profit"
+  expect waiting(panel)
+    == "Quarter of ordered for columns, segment for rows, Sum of profit for values"
 }
 
 test "a pill that's put back on its shelf, and then removed, stays removed" {
-  var panel = arranged("bar", [("ordered", "columns"), ("ordered", "columns"), ("ordered", "rows")])
+  var panel = dropped("bar", [("ordered", "columns"), ("ordered", "columns"), ("ordered", "rows")])
   panel.perform(:drop(:field("region"), :shelf("color")))
   panel.perform(:switch_chart("line"))
   panel.perform(:drop(:field_as("ordered", :period(:quarter)), :shelf("columns")))
@@ -121,16 +121,12 @@ test "a pill that's put back on its shelf, and then removed, stays removed" {
 fn edited_as_list(measure: Str) -> Panel {
   items = ShelfRule { name: "rows", accepts: [:category], capacity: 2 }
   values = ShelfRule { name: "values", accepts: [:measure] }
-  var panel = Panel(
-    fields(),
-    [],
-    [
-      chart("pivot"),
-      chart("pie"),
-      ChartType { name: "list", shelves: [items] },
-      ChartType { name: "gauge", shelves: [values] },
-    ],
-  )
+  var panel = panel_of([
+    chart("pivot"),
+    chart("pie"),
+    ChartType { name: "list", shelves: [items] },
+    ChartType { name: "gauge", shelves: [values] },
+  ])
   panel.perform(:drop(:field("region"), :shelf("rows")))
   panel.perform(:drop(:field(measure), :shelf("values")))
   panel.perform(:switch_chart("list"))
@@ -140,7 +136,7 @@ fn edited_as_list(measure: Str) -> Panel {
 
 test "a pill isn't lost by being converted into one that's waiting" {
   var panel = edited_as_list("region")
-  expect waiting(panel) == "Count of region"
+  expect waiting(panel) == "Count of region for values"
   panel.perform(:switch_chart("gauge"))
   panel.perform(:drop(:field("revenue"), :shelf("values")))
   panel.perform(:switch_chart("pivot"))
@@ -152,12 +148,12 @@ test "a waiting pill that fits as it is comes before one that has to be converte
   var panel = edited_as_list("margin")
   panel.perform(:switch_chart("pie"))
   expect picture(panel.layout()) == "color: region | size: Average of margin"
-  expect waiting(panel) == "city"
+  expect waiting(panel) == "city for rows"
 }
 
 // Segment by Year, Quarter and Month of ordered, as another chart type shows it.
 fn dated_pivot_as(name: Str) -> Panel {
-  var panel = arranged("pivot", [
+  var panel = dropped("pivot", [
     ("segment", "rows"),
     ("ordered", "columns"),
     ("ordered", "columns"),
@@ -182,10 +178,10 @@ test "a field's groupings keep waiting while its summary comes and goes" {
 }
 
 test "a grouping that's removed stays removed, though its field's summary is on show" {
-  var panel = arranged("bar", [("segment", "columns"), ("segment", "color"), ("segment", "rows")])
+  var panel = dropped("bar", [("segment", "columns"), ("segment", "color"), ("segment", "rows")])
   panel.perform(:switch_chart("pie"))
   expect picture(panel.layout()) == "color: segment | size: Count of segment"
-  expect waiting(panel) == "segment"
+  expect waiting(panel) == "segment for columns"
   expect warnings(panel, :remove("color", 0)) == "Forget segment, set aside from columns"
   expect story(panel, :remove("color", 0)) == "Remove segment from color"
   panel.perform(:remove("color", 0))
@@ -194,24 +190,24 @@ test "a grouping that's removed stays removed, though its field's summary is on 
 }
 
 test "a field's summary keeps waiting when its grouping is added, but not another summary" {
-  var panel = arranged("bar", [("revenue", "rows"), ("segment", "color"), ("profit", "size")])
+  var panel = dropped("bar", [("revenue", "rows"), ("segment", "color"), ("profit", "size")])
   panel.perform(:switch_chart("pie"))
-  expect waiting(panel) == "Sum of revenue"
+  expect waiting(panel) == "Sum of revenue for rows"
   average: Gesture = :drop(:field_as("revenue", :summary(:average)), :shelf("size"))
   expect warnings(panel, average) == "Forget Sum of revenue, set aside from rows"
   panel.perform(:drop(:field_as("revenue", :bins(10)), :shelf("color")))
-  expect waiting(panel) == "Sum of revenue"
+  expect waiting(panel) == "Sum of revenue for rows"
   panel.perform(average)
   expect waiting(panel) == ""
 }
 
 test "a grouping keeps waiting until its field's last one is taken off" {
   var panel = dated_pivot_as("bar")
-  expect waiting(panel) == "Month of ordered"
+  expect waiting(panel) == "Month of ordered for columns"
   panel.perform(:change_form("columns", 1, :period(:day)))
-  expect waiting(panel) == "Month of ordered"
+  expect waiting(panel) == "Month of ordered for columns"
   panel.perform(:remove("columns", 1))
-  expect waiting(panel) == "Month of ordered"
+  expect waiting(panel) == "Month of ordered for columns"
   expect warnings(panel, :remove("columns", 0)) == "Forget Month of ordered, set aside from columns"
   panel.perform(:remove("columns", 0))
   expect waiting(panel) == ""
@@ -225,7 +221,7 @@ test "a pill that's put back on its shelf isn't listed as forgotten" {
 }
 
 test "a field's last grouping counts as taken off if it's pushed out or made a summary" {
-  var panel = arranged("bar", [("segment", "columns"), ("segment", "color"), ("profit", "size")])
+  var panel = dropped("bar", [("segment", "columns"), ("segment", "color"), ("profit", "size")])
   panel.perform(:switch_chart("pie"))
   gesture: Gesture = each(:double_click("region"), :change_form("color", 0, :summary(:count)))
   expect warnings(panel, gesture) == "Forget segment, set aside from columns"
@@ -244,12 +240,12 @@ test "a switch lists nothing as forgotten, and clearing lists all that's set asi
 }
 
 test "a converted pill's original waits in its turn, and returns after an edit" {
-  var panel = arranged("pivot", [("segment", "rows")])
+  var panel = dropped("pivot", [("segment", "rows")])
   for _ in 0..3 { panel.perform(:drop(:field("ordered"), :shelf("columns"))) }
   panel.perform(:switch_chart("pie"))
   expect picture(panel.layout()) == "color: segment | size: Count of ordered"
   periods = "Year of ordered, Quarter of ordered, Month of ordered"
-  expect waiting(panel) == periods
+  expect waiting(panel) == periods.replace("ordered", "ordered for columns")
   expect warnings(panel, :double_click("revenue")) == ""
   panel.perform(:double_click("revenue"))
   expect picture(panel.layout()) == "color: segment | size: Sum of revenue"
@@ -258,7 +254,7 @@ test "a converted pill's original waits in its turn, and returns after an edit" 
 }
 
 test "a converted pill's original is forgotten like any other" {
-  var panel = arranged("pivot", [("segment", "rows"), ("region", "columns")])
+  var panel = dropped("pivot", [("segment", "rows"), ("region", "columns")])
   panel.perform(:switch_chart("pie"))
   expect picture(panel.layout()) == "color: segment | size: Count of region"
   expect warnings(panel, :remove("size", 0)) == ""
@@ -268,7 +264,7 @@ test "a converted pill's original is forgotten like any other" {
 
 // A bar chart of revenue, with segment on both columns and color.
 fn segment_twice() -> Panel {
-  var panel = clicked_with_defaults("bar", ["revenue", "segment"])
+  var panel = clicked("bar with defaults", ["revenue", "segment"])
   panel.perform(:drop(:field("segment"), :shelf("color")))
   panel
 }
@@ -277,7 +273,7 @@ test "a second place moves over to make room, like any pill" {
   var panel = segment_twice()
   panel.perform(:switch_chart("dots"))
   expect picture(panel.layout()) == "columns: segment | color: Sum of revenue | shape: segment"
-  expect waiting_for(panel) == ""
+  expect waiting(panel) == ""
 }
 
 test "a pill that lands where it was waiting then waits for the shelf that it left" {
@@ -285,43 +281,38 @@ test "a pill that lands where it was waiting then waits for the shelf that it le
   panel.perform(:switch_chart("pivot"))
   panel.perform(:change_form("values", 0, :summary(:average)))
   expect picture(panel.layout()) == "columns: segment | values: Average of revenue"
-  expect waiting_for(panel) == "segment for color"
-  panel.perform(:switch_chart("line"))
+  expect waiting(panel) == "segment for color"
+  panel.perform(:switch_chart("line with defaults"))
   expect picture(panel.layout())
     == "columns: Year of ordered | rows: Average of revenue | color: segment"
-  expect waiting_for(panel) == "segment for columns"
+  expect waiting(panel) == "segment for columns"
   panel.perform(:change_form("rows", 0, :summary(:sum)))
-  panel.perform(:switch_chart("bar"))
+  panel.perform(:switch_chart("bar with defaults"))
   expect picture(panel.layout())
     == "columns: Year of ordered, segment | rows: Sum of revenue | color: segment"
-  expect waiting_for(panel) == ""
+  expect waiting(panel) == ""
 }
 
 test "a pill that moves over to where it was waiting then waits for the shelf that it left" {
-  var panel = clicked_with_defaults("dots", ["segment", "segment"])
-  panel.perform(:switch_chart("line"))
+  var panel = clicked("dots", ["segment", "segment"])
+  panel.perform(:switch_chart("line with defaults"))
   panel.perform(:double_click("profit"))
-  expect waiting_for(panel) == "segment for columns"
+  expect waiting(panel) == "segment for columns"
   panel.perform(:switch_chart("dots"))
   expect picture(panel.layout())
     == "columns: segment | color: Sum of revenue | shape: profit in 10 bins"
-  expect waiting_for(panel)
-    == "Year of ordered for columns, Sum of profit for rows, segment for color"
+  expect waiting(panel) == "Year of ordered for columns, Sum of profit for rows, segment for color"
 }
 
 // Segment is on label and color, and waits for shape. The chart type "new" has the given shelves.
 fn segment_thrice(shelves: [ShelfRule]) -> Panel {
   names = ["label", "color", "shape"]
   roomy = [shelf_for("size", [:measure])] + names.map(name => shelf_for(name, [:category]))
-  var panel = Panel(
-    fields(),
-    [],
-    [
-      ChartType { name: "roomy", shelves: roomy },
-      ChartType { name: "small", shelves: roomy.first_items(3) },
-      ChartType { name: "new", shelves },
-    ],
-  )
+  var panel = panel_of([
+    ChartType { name: "roomy", shelves: roomy },
+    ChartType { name: "small", shelves: roomy.first_items(3) },
+    ChartType { name: "new", shelves },
+  ])
   for _ in names { panel.perform(:double_click("segment")) }
   panel.perform(:switch_chart("small"))
   panel.perform(:double_click("revenue"))
@@ -332,12 +323,12 @@ test "the place that a pill left waits in its old order" {
   var panel = segment_thrice([shelf_for("shape", [:category])])
   panel.perform(:switch_chart("new"))
   expect picture(panel.layout()) == "shape: segment"
-  expect waiting_for(panel) == "Sum of revenue for size, segment for label, segment for color"
+  expect waiting(panel) == "Sum of revenue for size, segment for label, segment for color"
 }
 
 test "a pill that left two shelves waits for the one that the preview says it came from" {
   shelves: List<ShelfRule> = [
-    shelf_for("detail", [:category], needed: [:category]),
+    needing(shelf_for("detail", [:category]), 1),
     shelf_for("color", [:category, :measure]),
     shelf_for("shape", [:category]),
   ]
@@ -345,18 +336,18 @@ test "a pill that left two shelves waits for the one that the preview says it ca
   var panel = segment_thrice(order)
   expect story(panel, :switch_chart("new")).contains("Move segment from {left} to shape")
   panel.perform(:switch_chart("new"))
-  expect waiting_for(panel) == "segment for {left}"
+  expect waiting(panel) == "segment for {left}"
 }
 
 // A line chart of the Sum and Average of revenue, whose Sum is waiting for a bar chart's size too.
 fn sum_and_average() -> Panel {
-  var panel = clicked_with_defaults("bar")
+  var panel = opened("bar with defaults")
   for shelf in ["rows", "size"] { panel.perform(:drop(:field("revenue"), :shelf(shelf))) }
   panel.perform(:drop(:field_as("revenue", :summary(:average)), :shelf("color")))
-  panel.perform(:switch_chart("line"))
+  panel.perform(:switch_chart("line with defaults"))
   expect picture(panel.layout())
     == "columns: Year of ordered | rows: Sum of revenue, Average of revenue"
-  expect waiting_for(panel) == "Sum of revenue for size"
+  expect waiting(panel) == "Sum of revenue for size"
   panel
 }
 
@@ -364,7 +355,7 @@ test "a pill that's removed stops waiting, though another summary of its field i
   var panel = sum_and_average()
   expect warnings(panel, :remove("rows", 0)) == "Forget Sum of revenue, set aside from size"
   panel.perform(:remove("rows", 0))
-  panel.perform(:switch_chart("bar"))
+  panel.perform(:switch_chart("bar with defaults"))
   expect picture(panel.layout()) == "columns: Year of ordered | rows: Average of revenue"
 }
 
@@ -372,7 +363,7 @@ test "a pill keeps waiting when another summary of its field is removed" {
   var panel = sum_and_average()
   expect warnings(panel, :remove("rows", 1)) == ""
   panel.perform(:remove("rows", 1))
-  panel.perform(:switch_chart("bar"))
+  panel.perform(:switch_chart("bar with defaults"))
   expect picture(panel.layout())
     == "columns: Year of ordered | rows: Sum of revenue | size: Sum of revenue"
 }
@@ -382,11 +373,11 @@ test "a pill keeps waiting if it leaves the chart other than by a removal" {
     each(:change_form("rows", 0, :summary(:median)), :drop(:field("profit"), :pill("rows", 0)))
   var panel = sum_and_average()
   panel.perform(gesture)
-  expect waiting_for(panel) == "Sum of revenue for size"
+  expect waiting(panel) == "Sum of revenue for size"
 }
 
 test "a pill that's removed keeps waiting while it's on another shelf" {
   var panel = segment_thrice([])
   panel.perform(:remove("label", 0))
-  expect waiting_for(panel) == "segment for shape"
+  expect waiting(panel) == "segment for shape"
 }

@@ -1,7 +1,7 @@
-import ./samples { arranged, pill, story }
+import ./samples { dropped, pill, story }
 
 test "a preview tells what would change" {
-  panel = arranged("bar", [("region", "columns"), ("profit", "rows")])
+  panel = dropped("bar", [("region", "columns"), ("profit", "rows")])
   expect story(panel, :drop(:field("city"), :shelf("color"))) == "Add city to color"
   expect story(panel, :remove("rows", 0)) == "Remove Sum of profit from rows"
   expect story(panel, :drop(:pill("columns", 0), :shelf("color")))

@@ -1,74 +1,70 @@
 import ./panel { Panel }
 import ./samples {
-  arranged, chart, clicked, fields, lacks, outcome, picture, pill, shelf_for, story,
+  chart, clicked, dropped, lacks, needing, opened, outcome, panel_of, picture, pill, shelf_for,
+  story,
 }
 import ./setup { ChartType, Field }
 
-fn after_clicks(chart_name: Str, names: [Str]) -> Text {
-  var panel = arranged(chart_name)
-  for name in names { panel.perform(:double_click(name)) }
-  picture(panel.layout())
-}
-
 test "double-clicks fill the empty shelves first" {
-  expect after_clicks("pivot", ["revenue", "region", "ordered", "segment", "profit"])
+  expect picture(clicked("pivot", ["revenue", "region", "ordered", "segment", "profit"]).layout())
     == "rows: region, segment | columns: Year of ordered | values: Sum of revenue, Sum of profit"
-  expect after_clicks("bar", ["revenue", "region", "segment", "profit"])
+  expect picture(clicked("bar", ["revenue", "region", "segment", "profit"]).layout())
     == "columns: region | rows: Sum of revenue | color: segment | size: Sum of profit"
 }
 
 test "a level joins its hierarchy" {
-  expect after_clicks("pivot", ["city", "country"]) == "rows: country, city"
-  expect after_clicks("pivot", ["ordered", "ordered"])
+  expect picture(clicked("pivot", ["city", "country"]).layout()) == "rows: country, city"
+  expect picture(clicked("pivot", ["ordered", "ordered"]).layout())
     == "rows: Year of ordered, Quarter of ordered"
 }
 
 test "a field is converted for a free shelf before it displaces anything" {
-  expect after_clicks("pie", ["region", "city"]) == "color: region | size: Count of city"
+  expect picture(clicked("pie", ["region", "city"]).layout())
+    == "color: region | size: Count of city"
 }
 
 test "a field's next form isn't called a conversion, but a new role is" {
-  dated = arranged("pivot", [("ordered", "rows")])
+  dated = dropped("pivot", [("ordered", "rows")])
   expect dated.preview(:double_click("ordered")).landing?.converted_from is none
-  colored = arranged("pie", [("region", "color")])
+  colored = dropped("pie", [("region", "color")])
   expect colored.preview(:double_click("city")).landing?.converted_from == pill("city")
 }
 
 test "with no free shelf, it takes one that suits it as it is" {
-  expect after_clicks("line", ["ordered", "revenue", "region", "city"])
+  expect picture(clicked("line", ["ordered", "revenue", "region", "city"]).layout())
     == "columns: Year of ordered | rows: Sum of revenue | color: city"
-  expect after_clicks("line", ["revenue", "region", "ordered", "profit"])
+  expect picture(clicked("line", ["revenue", "region", "ordered", "profit"]).layout())
     == "columns: Year of ordered | rows: Sum of profit | color: region"
 }
 
 test "a full pie keeps its slices when a measure is double-clicked" {
-  expect after_clicks("pie", ["segment", "product", "revenue"])
+  expect picture(clicked("pie", ["segment", "product", "revenue"]).layout())
     == "color: segment | size: Sum of revenue"
-  expect after_clicks("pie", ["segment", "product", "revenue", "profit"])
+  expect picture(clicked("pie", ["segment", "product", "revenue", "profit"]).layout())
     == "color: segment | size: Sum of profit"
-  expect after_clicks("pie", ["segment", "product", "revenue", "profit", "country"])
+  expect picture(clicked("pie", ["segment", "product", "revenue", "profit", "country"]).layout())
     == "color: country | size: Sum of profit"
 }
 
 test "a pill that's out of its field's best role is pushed out first" {
   names: List<Str> = ["revenue", "segment", "product", "country", "state"]
-  expect after_clicks("bar", names)
+  expect picture(clicked("bar", names).layout())
     == "columns: segment, country | rows: Sum of revenue | color: product | size: Count of state"
-  expect after_clicks("bar", names + ["profit"])
+  expect picture(clicked("bar", names + ["profit"]).layout())
     == "columns: segment, country | rows: Sum of revenue | color: product | size: Sum of profit"
-  expect after_clicks("bar", names + ["profit", "qty"])
+  expect picture(clicked("bar", names + ["profit", "qty"]).layout())
     == "columns: segment, country | rows: Sum of qty | color: product | size: Sum of profit"
 }
 
 test "a number in bins goes before a measure, even if the person chose that form" {
-  var panel = arranged("bar", [("profit", "rows"), ("qty", "size")])
+  var panel = dropped("bar", [("profit", "rows"), ("qty", "size")])
   panel.perform(:drop(:field_as("revenue", :bins(10)), :shelf("color")))
   expect outcome(panel, :double_click("margin"))
     == "replace -> columns: revenue in 10 bins | rows: Sum of profit | color: Average of margin | size: Sum of qty"
 }
 
 test "only a shelf's last pill counts" {
-  panel = arranged("bar", [
+  panel = dropped("bar", [
     ("revenue", "columns"),
     ("ordered", "columns"),
     ("profit", "rows"),
@@ -79,13 +75,13 @@ test "only a shelf's last pill counts" {
 }
 
 test "a field that's converted prefers a pill in the role that it arrives in" {
-  panel = arranged("pie", [("region", "color"), ("profit", "size")])
+  panel = dropped("pie", [("region", "color"), ("profit", "size")])
   expect outcome(panel, :double_click("ordered"))
     == "replace -> color: region | size: Count of ordered"
 }
 
 test "a field that's already on show displaces nothing" {
-  panel = arranged("pie", [("region", "color"), ("profit", "size")])
+  panel = dropped("pie", [("region", "color"), ("profit", "size")])
   expect outcome(panel, :double_click("profit")) == "Sum of profit is already on size."
 }
 
@@ -96,7 +92,7 @@ test "a field that no shelf takes is refused" {
 }
 
 test "a double-click prefers a short shelf on which it counts" {
-  var panel = clicked("pie")
+  var panel = opened("pie with needs")
   preview = panel.preview(:double_click("revenue"))
   expect picture(preview.layout()) == "size: Sum of revenue"
   expect preview.missing().map(missing => "{missing}") == ["color needs 1 more category"]
@@ -106,7 +102,7 @@ test "a double-click prefers a short shelf on which it counts" {
 }
 
 test "a field keeps its role on a free shelf, though it would count on another if converted" {
-  panel = clicked("bar", ["segment", "product"])
+  panel = clicked("bar with needs", ["segment", "product"])
   expect picture(panel.layout()) == "columns: segment | color: product"
   expect lacks(panel) == "rows needs 1 more measure"
 }
@@ -115,16 +111,16 @@ test "a displaced pill prefers a short shelf on which it counts" {
   shelves = [
     shelf_for("color", [:category, :measure]),
     shelf_for("size", [:measure]),
-    shelf_for("rows", [:measure], needed: [:measure]),
+    needing(shelf_for("rows", [:measure]), 1),
   ]
-  var panel = Panel(fields(), [], [ChartType { name: "dots", shelves }])
+  var panel = panel_of([ChartType { name: "marks", shelves }])
   panel.perform(:drop(:field("revenue"), :shelf("color")))
   expect outcome(panel, :drop(:field("segment"), :shelf("color")))
     == "replace -> color: segment | rows: Sum of revenue"
 }
 
 test "with no free shelf, a double-click spares a pill that's needed" {
-  var panel = clicked("pie")
+  var panel = opened("pie with needs")
   panel.perform(:drop(:field_as("qty", :bins(10)), :shelf("color")))
   panel.perform(:double_click("revenue"))
   expect outcome(panel, :double_click("profit"))
@@ -132,7 +128,7 @@ test "with no free shelf, a double-click spares a pill that's needed" {
 }
 
 test "with no free shelf, a double-click replaces a pill that doesn't count where it would" {
-  var panel = clicked("heatmap", ["segment", "product"])
+  var panel = clicked("heatmap with needs", ["segment", "product"])
   panel.perform(:drop(:field("state"), :shelf("color")))
   panel.perform(:drop(:field("region"), :shelf("size")))
   expect story(panel, :double_click("profit"))

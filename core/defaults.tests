@@ -1,6 +1,7 @@
 import ./panel { Panel }
 import ./samples {
-  chart, clicked_with_defaults, fields, hierarchies, lacks, line, outcome, picture, story,
+  chart, clicked, fields, lacks, line_with_defaults, needing, opened, outcome, panel_of, picture,
+  story, waiting,
 }
 import ./setup { Field, Need }
 
@@ -9,33 +10,46 @@ fn shown_as(panel: Panel, name: Str) -> Text {
 }
 
 // An empty pivot table that can be switched to this chart type.
-fn pivot_and(other: ChartType) -> Panel { Panel(fields(), hierarchies(), [chart("pivot"), other]) }
+fn pivot_and(other: ChartType) -> Panel { panel_of([chart("pivot"), other]) }
 
 test "a default that isn't a field, or never counts on its shelf, is refused" {
-  expect pivot_and(line(["paid"])) fails :unknown_default("line", "columns", "paid")
-  expect pivot_and(line(["segment"])) fails :default_never_counts("line", "columns", "segment")
-  expect pivot_and(line(on_rows: ["revenue", ""])) fails :unknown_default("line", "rows", "")
+  expect pivot_and(line_with_defaults(["paid"])) fails :unknown_default(
+    "line with defaults",
+    "columns",
+    "paid",
+  )
+  expect pivot_and(line_with_defaults(["segment"])) fails :default_never_counts(
+    "line with defaults",
+    "columns",
+    "segment",
+  )
+  expect pivot_and(line_with_defaults(on_rows: ["revenue", ""])) fails :unknown_default(
+    "line with defaults",
+    "rows",
+    "",
+  )
 }
 
 test "a default has to count on its shelf, and not just be accepted there" {
   var pie = chart("pie")
-  pie.shelves[0].need = Need { count: 1, roles: [:category], defaults: ["revenue", "margin"] }
+  pie.shelves[0] = needing(pie.shelves[0], 1, [:category], defaults: ["revenue", "margin"])
   expect pivot_and(pie) fails :default_never_counts("pie", "color", "margin")
 }
 
 test "a default comes in the first of its field's forms that counts" {
-  var panel = pivot_and(line(on_rows: ["segment"]))
+  var panel = pivot_and(line_with_defaults(on_rows: ["segment"]))
   panel.perform(:double_click("ordered"))
-  expect shown_as(panel, "line") == "columns: Year of ordered | rows: Count of segment"
+  expect shown_as(panel, "line with defaults")
+    == "columns: Year of ordered | rows: Count of segment"
 }
 
 test "a switch brings a default, which stays behind on the next" {
-  var panel = clicked_with_defaults("bar", ["revenue"])
+  var panel = clicked("bar with defaults", ["revenue"])
   expect picture(panel.layout()) == "rows: Sum of revenue"
   panel.perform(:double_click("segment"))
-  expect story(panel, :switch_chart("line"))
+  expect story(panel, :switch_chart("line with defaults"))
     == "Add Year of ordered to columns; Move segment from columns to color"
-  panel.perform(:switch_chart("line"))
+  panel.perform(:switch_chart("line with defaults"))
   expect picture(panel.layout())
     == "columns: Year of ordered | rows: Sum of revenue | color: segment"
   expect "{panel.query()}" == "Sum of revenue by Year of ordered, segment" and lacks(panel) == ""
@@ -43,14 +57,14 @@ test "a switch brings a default, which stays behind on the next" {
   panel.perform(:switch_chart("pivot"))
   expect picture(panel.layout()) == "columns: segment | values: Sum of revenue"
   expect panel.set_aside().is_empty()
-  panel.perform(:switch_chart("bar"))
+  panel.perform(:switch_chart("bar with defaults"))
   expect picture(panel.layout()) == "columns: segment | rows: Sum of revenue"
 }
 
 // A bar chart of revenue by segment, that's been switched to a line chart.
 fn dated_line() -> Panel {
-  var panel = clicked_with_defaults("bar", ["revenue", "segment"])
-  panel.perform(:switch_chart("line"))
+  var panel = clicked("bar with defaults", ["revenue", "segment"])
+  panel.perform(:switch_chart("line with defaults"))
   panel
 }
 
@@ -73,51 +87,62 @@ test "a default that's removed stays off, even after switching away and back" {
   expect picture(panel.layout()) == "rows: Sum of revenue | color: segment"
   expect lacks(panel) == "columns needs 1 more date"
   left = panel
-  for name in ["line", "pivot", "line", "scatter", "bar", "line"] {
+  for name in [
+    "line with defaults",
+    "pivot",
+    "line with defaults",
+    "scatter with defaults",
+    "bar with defaults",
+    "line with defaults",
+  ] {
     panel.perform(:switch_chart(name))
-    if name == "line" { expect panel == left }
+    if name == "line with defaults" { expect panel == left }
   }
 }
 
 test "a default is skipped if that pill is already on the chart" {
-  expect shown_as(clicked_with_defaults("pivot", ["revenue"]), "scatter")
+  expect shown_as(clicked("pivot", ["revenue"]), "scatter with defaults")
     == "columns: Sum of revenue | rows: Sum of profit"
-  expect shown_as(clicked_with_defaults("pivot", ["qty"]), "scatter")
+  expect shown_as(clicked("pivot", ["qty"]), "scatter with defaults")
     == "columns: Sum of qty | rows: Sum of revenue"
 }
 
 test "short shelves go in order, and a later one skips what an earlier one took" {
-  expect shown_as(clicked_with_defaults("pivot", ["segment"]), "scatter")
+  expect shown_as(clicked("pivot", ["segment"]), "scatter with defaults")
     == "columns: Sum of revenue | rows: Sum of profit | color: segment"
 }
 
 test "a pill is converted before any default is brought" {
-  var panel = clicked_with_defaults("pivot")
+  var panel = opened("pivot")
   for field in ["segment", "product"] { panel.perform(:drop(:field(field), :shelf("rows"))) }
-  panel.perform(:switch_chart("line"))
+  panel.perform(:switch_chart("line with defaults"))
   expect picture(panel.layout())
     == "columns: Year of ordered | rows: Count of product | color: segment"
-  expect panel.set_aside().map(placed => "{placed.pill} for {placed.shelf}") == ["product for rows"]
+  expect waiting(panel) == "product for rows"
 }
 
 test "a shelf takes just the defaults that it's short of, as late as their hierarchy allows" {
-  expect shown_as(clicked_with_defaults("pivot", ["city"]), "treemap") == "levels: country, city"
-  expect shown_as(clicked_with_defaults("pivot", ["product"]), "treemap")
+  expect shown_as(clicked("pivot", ["city"]), "treemap with defaults") == "levels: country, city"
+  expect shown_as(clicked("pivot", ["product"]), "treemap with defaults")
     == "levels: product, country"
-  expect shown_as(clicked_with_defaults("pivot", ["revenue"]), "treemap")
+  expect shown_as(clicked("pivot", ["revenue"]), "treemap with defaults")
     == "levels: country, segment | size: Sum of revenue"
 }
 
 test "an empty panel gets no defaults" {
-  var panel = clicked_with_defaults("line")
+  var panel = opened("line with defaults")
   expect picture(panel.layout()) == ""
   expect lacks(panel) == "columns needs 1 more date; rows needs 1 more measure"
 }
 
 test "a panel whose pills are all set aside gets defaults" {
-  var panel = pivot_and(ChartType { name: "line", shelves: line().shelves.first_items(1) })
+  var panel = pivot_and(ChartType {
+    name: "line with defaults",
+    shelves: line_with_defaults().shelves.first_items(1),
+  })
+
   panel.perform(:double_click("revenue"))
-  panel.perform(:switch_chart("line"))
+  panel.perform(:switch_chart("line with defaults"))
   expect picture(panel.layout()) == "columns: Year of ordered" and panel.set_aside().size == 1
 
   // Clearing is an edit, so the default is kept.
@@ -126,24 +151,26 @@ test "a panel whose pills are all set aside gets defaults" {
 }
 
 test "a default's field may be on the chart in another form" {
-  var panel = clicked_with_defaults("pivot")
+  var panel = opened("pivot")
   panel.perform(:drop(:field("ordered"), :shelf("values")))
-  expect shown_as(panel, "line") == "columns: Year of ordered | rows: Count of ordered"
+  expect shown_as(panel, "line with defaults")
+    == "columns: Year of ordered | rows: Count of ordered"
 }
 
 test "a shelf stays short if its defaults are on the chart, and takes no other form of them" {
-  var described = line()
-  described.shelves[1].need = Need { count: 2, roles: [:measure], defaults: ["revenue", "revenue"] }
+  var described = line_with_defaults()
+  described.shelves[1] =
+    needing(described.shelves[1], 2, [:measure], defaults: ["revenue", "revenue"])
   var panel = pivot_and(described)
   panel.perform(:double_click("ordered"))
-  panel.perform(:switch_chart("line"))
+  panel.perform(:switch_chart("line with defaults"))
   expect picture(panel.layout()) == "columns: Year of ordered | rows: Sum of revenue"
   expect lacks(panel) == "rows needs 1 more measure"
 }
 
 test "a default doesn't push out a pill that fills a short shelf" {
   var pie = chart("pie")
-  pie.shelves[0].need = Need { count: 1, roles: [:category], defaults: ["segment"] }
+  pie.shelves[0] = needing(pie.shelves[0], 1, [:category], defaults: ["segment"])
   var panel = pivot_and(pie)
   for field in ["revenue", "profit"] { panel.perform(:double_click(field)) }
   panel.perform(:switch_chart("pie"))
@@ -178,8 +205,8 @@ test "a drag that changes nothing leaves a default to be replaced" {
 }
 
 test "a default is removed though another shelf has room, unless it can swap as it is" {
-  var panel = clicked_with_defaults("pivot", ["qty"])
-  panel.perform(:switch_chart("scatter"))
+  var panel = clicked("pivot", ["qty"])
+  panel.perform(:switch_chart("scatter with defaults"))
   expect picture(panel.layout()) == "columns: Sum of qty | rows: Sum of revenue"
   expect outcome(panel, :drop(:field("profit"), :shelf("rows")))
     == "replace -> columns: Sum of qty | rows: Sum of profit"
@@ -188,8 +215,8 @@ test "a default is removed though another shelf has room, unless it can swap as 
 }
 
 test "a default isn't converted for the place that the dragged pill left" {
-  var panel = clicked_with_defaults("pivot", ["shipped"])
-  panel.perform(:switch_chart("bar"))
+  var panel = clicked("pivot", ["shipped"])
+  panel.perform(:switch_chart("bar with defaults"))
   expect picture(panel.layout()) == "columns: Year of shipped | rows: Sum of revenue"
   expect outcome(panel, :drop(:pill("columns", 0), :shelf("rows")))
     == "replace -> rows: Count of shipped"
@@ -197,17 +224,17 @@ test "a default isn't converted for the place that the dragged pill left" {
 
 test "a default that a double-click pushes out is removed too" {
   paid = Field { name: "paid", kind: :date, forms: [:period(:year)] }
-  var panel = Panel(fields() + [paid], [], [chart("pivot"), line()])
+  var panel = Panel(fields() + [paid], [], [chart("pivot"), line_with_defaults()])
   panel.perform(:double_click("revenue"))
-  panel.perform(:switch_chart("line"))
+  panel.perform(:switch_chart("line with defaults"))
   expect outcome(panel, :double_click("paid"))
     == "replace -> columns: Year of paid | rows: Sum of revenue"
 }
 
 test "a pill that a switch converted isn't a default, though its shelf lists its field" {
-  var panel = pivot_and(line(on_rows: ["product"]))
+  var panel = pivot_and(line_with_defaults(on_rows: ["product"]))
   for field in ["segment", "product"] { panel.perform(:drop(:field(field), :shelf("rows"))) }
-  panel.perform(:switch_chart("line"))
+  panel.perform(:switch_chart("line with defaults"))
   expect outcome(panel, :drop(:pill("color", 0), :pill("rows", 0)))
     == "swap -> columns: Year of ordered | rows: Count of segment | color: product"
 }

@@ -1,8 +1,8 @@
 import ./gestures { Landing }
-import ./samples { arranged, clicked_with_defaults, outcome, pill, story }
+import ./samples { clicked, dropped, opened, outcome, pill, story }
 
 test "a field goes in the gap that it's dropped in, or else at the end" {
-  panel = arranged("pivot", [("region", "rows"), ("segment", "rows")])
+  panel = dropped("pivot", [("region", "rows"), ("segment", "rows")])
   expect outcome(panel, :drop(:field("city"), :gap("rows", 1)))
     == "insert -> rows: region, city, segment"
   expect outcome(panel, :drop(:field("city"), :shelf("rows")))
@@ -10,7 +10,7 @@ test "a field goes in the gap that it's dropped in, or else at the end" {
 }
 
 test "a field is summarized or grouped when its shelf needs that" {
-  panel = arranged("pivot")
+  panel = opened("pivot")
   expect outcome(panel, :drop(:field("region"), :shelf("values")))
     == "insert -> values: Count of region"
   expect outcome(panel, :drop(:field("profit"), :shelf("rows")))
@@ -20,7 +20,7 @@ test "a field is summarized or grouped when its shelf needs that" {
 }
 
 test "the landing says where the pill ends up, and whether it was converted" {
-  panel = arranged("pivot", [("city", "rows"), ("profit", "values")])
+  panel = dropped("pivot", [("city", "rows"), ("profit", "values")])
   expect panel.preview(:drop(:field("state"), :shelf("rows"))).landing
     == Landing { shelf: "rows", index: 0, pill: pill("state"), converted_from: none }
   expect panel.preview(:drop(:pill("rows", 0), :shelf("values"))).landing == Landing {
@@ -32,7 +32,7 @@ test "the landing says where the pill ends up, and whether it was converted" {
 }
 
 test "a field that's dropped again comes in its next form, if it has one" {
-  panel = arranged("pivot", [("ordered", "rows"), ("region", "rows"), ("profit", "values")])
+  panel = dropped("pivot", [("ordered", "rows"), ("region", "rows"), ("profit", "values")])
   expect outcome(panel, :drop(:field("ordered"), :gap("rows", 0)))
     == "insert -> rows: Year of ordered, Quarter of ordered, region | values: Sum of profit"
   expect outcome(panel, :drop(:field("profit"), :shelf("values")))
@@ -41,17 +41,15 @@ test "a field that's dropped again comes in its next form, if it has one" {
 }
 
 test "a field moves from one axis to another, but is repeated on color" {
-  expect outcome(
-    arranged("pivot", [("region", "rows")]),
-    :drop(:field("region"), :shelf("columns")),
-  ) == "move -> columns: region"
-  panel = arranged("bar", [("region", "columns"), ("region", "color")])
+  expect outcome(dropped("pivot", [("region", "rows")]), :drop(:field("region"), :shelf("columns")))
+    == "move -> columns: region"
+  panel = dropped("bar", [("region", "columns"), ("region", "color")])
   expect outcome(panel, :drop(:pill("color", 0), :shelf("columns")))
     == "region is already on columns."
 }
 
 test "a form that was asked for is never converted" {
-  panel = arranged("pivot")
+  panel = opened("pivot")
   expect outcome(panel, :drop(:field_as("ordered", :period(:month)), :shelf("rows")))
     == "insert -> rows: Month of ordered"
   expect outcome(panel, :drop(:field_as("ordered", :period(:month)), :shelf("values")))
@@ -61,7 +59,7 @@ test "a form that was asked for is never converted" {
 }
 
 test "a pill can be removed, or take another form that its shelf admits" {
-  panel = arranged("pivot", [("ordered", "rows"), ("ordered", "rows")])
+  panel = dropped("pivot", [("ordered", "rows"), ("ordered", "rows")])
   expect outcome(panel, :remove("rows", 0)) == "remove -> rows: Quarter of ordered"
   expect outcome(panel, :change_form("rows", 0, :period(:day)))
     == "change_form -> rows: Quarter of ordered, Day of ordered"
@@ -71,7 +69,7 @@ test "a pill can be removed, or take another form that its shelf admits" {
 }
 
 test "names and positions that don't exist are refused" {
-  panel = arranged("pivot", [("region", "rows")])
+  panel = dropped("pivot", [("region", "rows")])
   expect outcome(panel, :drop(:field("town"), :shelf("rows"))) == "There's no field named town."
   expect outcome(panel, :drop(:field("city"), :shelf("size")))
     == "This chart has no shelf named size."
@@ -84,7 +82,7 @@ test "names and positions that don't exist are refused" {
 }
 
 test "a pill moves along its shelf, and stays put in the gaps beside it" {
-  panel = arranged("pivot", [("region", "rows"), ("segment", "rows"), ("city", "rows")])
+  panel = dropped("pivot", [("region", "rows"), ("segment", "rows"), ("city", "rows")])
   expect outcome(panel, :drop(:pill("rows", 0), :gap("rows", 2)))
     == "reorder -> rows: segment, region, city"
   expect outcome(panel, :drop(:field("city"), :gap("rows", 0)))
@@ -93,7 +91,7 @@ test "a pill moves along its shelf, and stays put in the gaps beside it" {
 }
 
 test "a level takes along the levels that it can't pass" {
-  panel = arranged("pivot", [
+  panel = dropped("pivot", [
     ("region", "rows"),
     ("country", "rows"),
     ("city", "rows"),
@@ -112,7 +110,7 @@ test "a level takes along the levels that it can't pass" {
 }
 
 test "two pills on one shelf trade places, unless that upsets a hierarchy" {
-  panel = arranged("pivot", [("country", "rows"), ("city", "rows"), ("region", "rows")])
+  panel = dropped("pivot", [("country", "rows"), ("city", "rows"), ("region", "rows")])
   expect outcome(panel, :drop(:pill("rows", 2), :pill("rows", 1)))
     == "swap -> rows: country, region, city"
   expect outcome(panel, :drop(:pill("rows", 2), :pill("rows", 0)))
@@ -120,7 +118,7 @@ test "two pills on one shelf trade places, unless that upsets a hierarchy" {
 }
 
 test "pills on two shelves trade places, and are converted if they have to be" {
-  panel = arranged("pivot", [
+  panel = dropped("pivot", [
     ("region", "rows"),
     ("city", "rows"),
     ("segment", "columns"),
@@ -133,13 +131,13 @@ test "pills on two shelves trade places, and are converted if they have to be" {
 }
 
 test "a displaced pill would rather go to a third shelf than be converted" {
-  panel = arranged("bar", [("region", "columns"), ("profit", "rows")])
+  panel = dropped("bar", [("region", "columns"), ("profit", "rows")])
   expect outcome(panel, :drop(:pill("columns", 0), :shelf("rows")))
     == "replace -> rows: Count of region | color: Sum of profit"
 }
 
 test "a full shelf gives up its last pill" {
-  panel = arranged("bar", [("region", "columns"), ("segment", "columns")])
+  panel = dropped("bar", [("region", "columns"), ("segment", "columns")])
   expect outcome(panel, :drop(:field("city"), :gap("columns", 0)))
     == "replace -> columns: city, region | color: segment"
   expect outcome(panel, :drop(:field("city"), :shelf("columns")))
@@ -147,13 +145,13 @@ test "a full shelf gives up its last pill" {
 }
 
 test "another pill moves over to make room for a displaced one" {
-  panel = arranged("bar", [("region", "columns"), ("revenue", "rows"), ("profit", "color")])
+  panel = dropped("bar", [("region", "columns"), ("revenue", "rows"), ("profit", "color")])
   expect story(panel, :drop(:field("city"), :pill("columns", 0)))
     == "Add city to columns; Move region from columns to color; Move Sum of profit from color to size"
 }
 
 test "a displaced field is converted as a last resort, and only then removed" {
-  var panel = arranged("pie", [("region", "color")])
+  var panel = dropped("pie", [("region", "color")])
   expect outcome(panel, :drop(:field("city"), :shelf("color")))
     == "replace -> color: city | size: Count of region"
   panel.perform(:drop(:field("profit"), :shelf("size")))
@@ -162,13 +160,13 @@ test "a displaced field is converted as a last resort, and only then removed" {
 }
 
 test "a displaced pill that's also on another shelf isn't given a new home" {
-  panel = arranged("bar", [("region", "columns"), ("region", "color")])
+  panel = dropped("bar", [("region", "columns"), ("region", "color")])
   expect outcome(panel, :drop(:field("city"), :shelf("color")))
     == "replace -> columns: region | color: city"
 }
 
 test "a field that's there in another form is dropped as a new pill" {
-  var panel = arranged("line", [("ordered", "columns")])
+  var panel = dropped("line", [("ordered", "columns")])
   panel.perform(:change_form("columns", 0, :period(:month)))
   expect story(panel, :drop(:field("ordered"), :shelf("columns")))
     == "Change Month of ordered on columns to Year of ordered"
@@ -178,14 +176,14 @@ test "a field that's there in another form is dropped as a new pill" {
 }
 
 test "a field doesn't push the same pill off a shelf" {
-  panel = arranged("pie", [("profit", "size")])
+  panel = dropped("pie", [("profit", "size")])
   expect panel.preview(
     :drop(:field("profit"), each(Target.shelf("size"), Target.pill("size", 0)))
   ).action == :nothing
 }
 
 test "a pill isn't converted to replace one of its own field, but may join it" {
-  panel = arranged("pivot", [("revenue", "values"), ("revenue", "rows")])
+  panel = dropped("pivot", [("revenue", "values"), ("revenue", "rows")])
   expect outcome(panel, :drop(:pill("rows", 0), :pill("values", 0)))
     == "Sum of revenue is already on values."
   expect outcome(panel, :drop(:pill("rows", 0), :shelf("values")))
@@ -193,21 +191,21 @@ test "a pill isn't converted to replace one of its own field, but may join it" {
 }
 
 test "nor is it converted to push one of its own field off a full shelf" {
-  var panel = clicked_with_defaults("bar")
+  var panel = opened("bar with defaults")
   panel.perform(:drop(:field("country"), :shelf("size")))
-  panel.perform(:switch_chart("treemap"))
+  panel.perform(:switch_chart("treemap with defaults"))
   target: Target = each(:shelf("size"), :gap("size", 0), :pill("size", 0))
   expect outcome(panel, :drop(:pill("levels", 0), target)) == "Count of country is already on size."
 }
 
 test "that refusal names the pill that would have been replaced" {
-  panel = arranged("pivot", [("region", "values"), ("region", "values"), ("region", "rows")])
+  panel = dropped("pivot", [("region", "values"), ("region", "values"), ("region", "rows")])
   expect outcome(panel, :drop(:pill("rows", 0), :pill("values", 1)))
     == "Distinct count of region is already on values."
 }
 
 test "two pills of one field still swap, if the dragged one needn't be converted" {
-  var panel = clicked_with_defaults("bar", ["revenue"])
+  var panel = clicked("bar with defaults", ["revenue"])
   panel.perform(:drop(:field_as("revenue", :summary(:average)), :shelf("size")))
   (from, to) = each(("rows", "size"), ("size", "rows"))
   expect outcome(panel, :drop(:pill(from, 0), :pill(to, 0)))

@@ -1,76 +1,76 @@
-import ./panel { Panel }
-import ./samples { chart, clicked, fields, lacks, outcome, picture, waiting_for }
-import ./setup { Need }
+import ./samples { chart, clicked, lacks, needing, outcome, panel_of, picture, waiting }
 
 test "a pie's pills go on a bar chart's axes" {
-  expect outcome(clicked("pie", ["revenue", "segment"]), :switch_chart("bar"))
+  expect outcome(clicked("pie with needs", ["revenue", "segment"]), :switch_chart("bar with needs"))
     == "switch_chart -> columns: segment | rows: Sum of revenue"
 }
 
 test "pills that were needed choose first, but the last edit comes back as it was left" {
-  var panel = clicked("bar", ["revenue", "segment"])
+  var panel = clicked("bar with needs", ["revenue", "segment"])
   panel.perform(:drop(:field("profit"), :shelf("size")))
-  panel.perform(:switch_chart("pie"))
+  panel.perform(:switch_chart("pie with needs"))
   expect picture(panel.layout()) == "color: segment | size: Sum of revenue"
-  expect waiting_for(panel) == "Sum of profit for size"
+  expect waiting(panel) == "Sum of profit for size"
   panel.perform(:change_form("size", 0, :summary(:average)))
-  panel.perform(:switch_chart("bar"))
+  panel.perform(:switch_chart("bar with needs"))
   expect picture(panel.layout())
     == "columns: segment | rows: Average of revenue | size: Sum of profit"
   panel.perform(:remove("rows", 0))
   expect picture(panel.layout()) == "columns: segment | size: Sum of profit"
   expect lacks(panel) == "rows needs 1 more measure"
   left = panel
-  for name in ["pie", "bar"] { panel.perform(:switch_chart(name)) }
+  for name in ["pie with needs", "bar with needs"] { panel.perform(:switch_chart(name)) }
   expect panel == left
 }
 
 test "a pill leaves its shelf if it's the only one that could fill another" {
-  var panel = clicked("bar", ["segment", "ordered", "revenue"])
+  var panel = clicked("bar with needs", ["segment", "ordered", "revenue"])
   expect picture(panel.layout()) == "columns: segment, Year of ordered | rows: Sum of revenue"
-  panel.perform(:switch_chart("heatmap"))
+  panel.perform(:switch_chart("heatmap with needs"))
   expect picture(panel.layout())
     == "columns: Year of ordered | rows: segment | color: Sum of revenue"
-  expect lacks(panel) == "" and waiting_for(panel) == ""
+  expect lacks(panel) == "" and waiting(panel) == ""
 }
 
 test "within a group, pills that can stay choose before those that move" {
-  expect outcome(clicked("pivot", ["segment", "product", "revenue"]), :switch_chart("bar"))
-    == "switch_chart -> columns: product | rows: Sum of revenue | color: segment"
+  expect outcome(
+    clicked("pivot", ["segment", "product", "revenue"]),
+    :switch_chart("bar with needs"),
+  ) == "switch_chart -> columns: product | rows: Sum of revenue | color: segment"
 }
 
 test "a pill that lands on either of its two shelves has the other as its second place" {
-  var panel = clicked("bar", ["revenue", "segment"])
+  var panel = clicked("bar with needs", ["revenue", "segment"])
   panel.perform(:drop(:field("segment"), :shelf("color")))
-  panel.perform(:switch_chart("pie"))
+  panel.perform(:switch_chart("pie with needs"))
   expect picture(panel.layout()) == "color: segment | size: Sum of revenue"
-  expect waiting_for(panel) == "segment for columns"
+  expect waiting(panel) == "segment for columns"
   panel.perform(:change_form("size", 0, :summary(:average)))
-  panel.perform(:switch_chart("bar"))
+  panel.perform(:switch_chart("bar with needs"))
   expect picture(panel.layout()) == "columns: segment | rows: Average of revenue | color: segment"
-  expect waiting_for(panel) == ""
+  expect waiting(panel) == ""
 }
 
 test "a chart with needs converts nothing for a shelf that isn't short" {
-  var panel = clicked("bar", ["revenue", "segment", "product", "state"])
-  panel.perform(:switch_chart("line"))
+  var panel = clicked("bar with needs", ["revenue", "segment", "product", "state"])
+  panel.perform(:switch_chart("line with needs"))
   expect picture(panel.layout()) == "rows: Sum of revenue | color: product"
-  expect waiting_for(panel) == "segment for columns, state for columns"
+  expect waiting(panel) == "segment for columns, state for columns"
   expect lacks(panel) == "columns needs 1 more date"
   panel.perform(:double_click("ordered"))
-  panel.perform(:switch_chart("bar"))
+  panel.perform(:switch_chart("bar with needs"))
   expect picture(panel.layout())
     == "columns: Year of ordered, segment | rows: Sum of revenue | color: product"
-  expect waiting_for(panel) == "state for columns"
+  expect waiting(panel) == "state for columns"
 }
 
 test "a pill is converted to count on a short shelf, and its original waits" {
   var panel = clicked("pivot", ["segment"])
   for _ in 0..3 { panel.perform(:drop(:field("ordered"), :shelf("columns"))) }
-  panel.perform(:switch_chart("pie"))
+  panel.perform(:switch_chart("pie with needs"))
   expect picture(panel.layout()) == "color: segment | size: Count of ordered"
   periods = "Year of ordered, Quarter of ordered, Month of ordered"
-  expect waiting_for(panel) == periods.replace("ordered", "ordered for columns")
+  expect waiting(panel) == periods.replace("ordered", "ordered for columns")
   expect panel.preview(:double_click("revenue")).forgotten().is_empty()
   panel.perform(:double_click("revenue"))
   expect picture(panel.layout()) == "color: segment | size: Sum of revenue"
@@ -80,11 +80,8 @@ test "a pill is converted to count on a short shelf, and its original waits" {
 
 test "needs can be as large as an Int" {
   var vast = chart("pivot")
-  for edit rule in vast.shelves {
-    rule.need = Need { count: Int.max_value(), roles: rule.accepts }
-  }
-
-  var panel = Panel(fields(), [], [chart("pie"), vast])
+  for edit rule in vast.shelves { rule = needing(rule, Int.max_value()) }
+  var panel = panel_of([chart("pie"), vast])
   for field in ["segment", "revenue"] { panel.perform(:double_click(field)) }
   panel.perform(:switch_chart("pivot"))
   expect picture(panel.layout()) == "rows: segment | values: Sum of revenue"

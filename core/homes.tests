@@ -1,6 +1,6 @@
 import random
 import ./forms { Role }
-import ./samples { picture, pill, shelf_for }
+import ./samples { needing, picture, pill, shelf_for }
 import ./setup { ChartType, ShelfRule }
 
 test "a chain of moves can be as long as it has to be" {
@@ -13,10 +13,10 @@ test "a chain of moves can be as long as it has to be" {
 
 test "a needed pill only moves over for one that counts in its place" {
   shelves = [
-    shelf_for("color", [:category, :time, :measure], needed: [:category, :time]),
+    needing(shelf_for("color", [:category, :time, :measure]), 1, [:category, :time]),
     shelf_for("shape", [:category]),
   ]
-  var layout = Layout.empty(ChartType { name: "dots", shelves })
+  var layout = Layout.empty(ChartType { name: "marks", shelves })
   layout.put(0, 0, pill("region"))
   expect not seat_unconverted(edit layout, pill("profit")) and picture(layout) == "color: region"
   expect seat_unconverted(edit layout, pill("ordered"))
@@ -24,9 +24,9 @@ test "a needed pill only moves over for one that counts in its place" {
 }
 
 test "a pill that counts moves over if its shelf has enough without it" {
-  color = shelf_for("color", [:category, :measure], needed: [:category])
+  color = needing(shelf_for("color", [:category, :measure]), 1, [:category])
   shelves = [ShelfRule { ..color, capacity: 2 }, ShelfRule { name: "detail", accepts: [:category] }]
-  var layout = Layout.empty(ChartType { name: "dots", shelves })
+  var layout = Layout.empty(ChartType { name: "marks", shelves })
   for name in ["segment", "region"] { layout.put(0, 0, pill(name)) }
   expect seat_unconverted(edit layout, pill("profit"))
   expect not seat_unconverted(edit layout, pill("revenue"))
@@ -35,11 +35,11 @@ test "a pill that counts moves over if its shelf has enough without it" {
 
 test "a shelf that one pill can't free may still be freed later in the chain" {
   shelves = [
-    shelf_for("color", [:category, :time, :measure], needed: [:category, :time]),
+    needing(shelf_for("color", [:category, :time, :measure]), 1, [:category, :time]),
     shelf_for("size", [:time, :measure]),
     shelf_for("shape", [:category]),
   ]
-  var layout = Layout.empty(ChartType { name: "dots", shelves })
+  var layout = Layout.empty(ChartType { name: "marks", shelves })
   for at, name in ["region", "ordered"] { layout.put(at, 0, pill(name)) }
   expect seat_unconverted(edit layout, pill("profit"))
   expect picture(layout) == "color: Year of ordered | size: Sum of profit | shape: region"

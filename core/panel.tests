@@ -1,7 +1,7 @@
-import ./samples { arranged, chart, fields, picture }
+import ./samples { chart, fields, opened, picture }
 
 test "a preview changes nothing until it's applied" {
-  var panel = arranged("pivot")
+  var panel = opened("pivot")
   preview = panel.preview(:drop(:field("region"), :shelf("rows")))
   expect picture(panel.layout()) == "" and picture(preview.layout()) == "rows: region"
   panel.apply(preview)
@@ -9,7 +9,7 @@ test "a preview changes nothing until it's applied" {
 }
 
 test "a preview is refused once the shelves have changed" {
-  var panel = arranged("pivot")
+  var panel = opened("pivot")
   preview = panel.preview(:drop(:field("region"), :shelf("rows")))
   panel.perform(:drop(:field("city"), :shelf("rows")))
   expect panel.apply(preview) fails :stale_preview
@@ -20,7 +20,7 @@ test "a preview is refused once the shelves have changed" {
 test "a preview is refused by a panel with other fields" {
   var other = Panel([], [], [chart("pivot")])
   expect other.apply(
-    arranged("pivot").preview(:drop(:field("region"), :shelf("rows")))
+    opened("pivot").preview(:drop(:field("region"), :shelf("rows")))
   ) fails :stale_preview
 }
 

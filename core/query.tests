@@ -1,31 +1,31 @@
-import ./samples { arranged }
+import ./samples { dropped, opened }
 
 test "a query names the measures and what they're grouped by" {
-  panel = arranged("pivot", [
+  panel = dropped("pivot", [
     ("profit", "values"),
     ("ordered", "columns"),
     ("city", "rows"),
     ("region", "values"),
   ])
   expect "{panel.query()}" == "Sum of profit, Count of region by city, Year of ordered"
-  expect "{arranged("pivot", [("city", "rows")]).query()}" == "city"
-  expect "{arranged("pivot", [("profit", "values")]).query()}" == "Sum of profit"
-  expect arranged("pivot").query() == Query { groups: [], measures: [] }
+  expect "{dropped("pivot", [("city", "rows")]).query()}" == "city"
+  expect "{dropped("pivot", [("profit", "values")]).query()}" == "Sum of profit"
+  expect opened("pivot").query() == Query { groups: [], measures: [] }
 }
 
 test "a pill on two shelves is asked for once" {
-  expect arranged("bar", [("region", "columns"), ("region", "color")]).query().groups == [
+  expect dropped("bar", [("region", "columns"), ("region", "color")]).query().groups == [
     Column { field: "region", form: :each_value, title: "region", shelves: ["columns", "color"] },
   ]
 }
 
 test "a pill that's set aside isn't asked for, and a preview has its query too" {
-  panel = arranged("pivot", [("region", "rows"), ("city", "rows"), ("profit", "values")])
+  panel = dropped("pivot", [("region", "rows"), ("city", "rows"), ("profit", "values")])
   expect "{panel.preview(:switch_chart("pie")).query()}" == "Sum of profit by region"
 }
 
 test "a query can be sent as JSON" {
-  query = arranged("pivot", [("profit", "rows"), ("revenue", "values")]).query()
+  query = dropped("pivot", [("profit", "rows"), ("revenue", "values")]).query()
   expect json.encode(query)
     == `{"groups":[{"field":"profit","form":{"bins":10},"title":"profit in 10 bins","shelves":["rows"]}],`
       + `"measures":[{"field":"revenue","form":{"summary":"sum"},"title":"Sum of revenue","shelves":["values"]}]}`

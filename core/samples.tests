@@ -1,6 +1,6 @@
-// The fields and chart types that the tests share.
+// The fields, chart types and helpers that the examples share.
 
-import ./forms { Form, Role }
+import ./forms { Form, Positive, Role }
 import ./gestures { Gesture }
 import ./layout { Layout }
 import ./panel { Panel }
@@ -35,24 +35,121 @@ pub fn pill(name: Str, form: Form? = none) -> Pill {
   variants.first_where(variant => variant.form == wanted) else panic("no such form")
 }
 
-pub fn charts() -> List<ChartType> {
-  rows = ShelfRule { name: "rows", accepts: [:category, :time], is_axis: true }
-  columns = ShelfRule { ..rows, name: "columns" }
-  color = ShelfRule { name: "color", accepts: [:category, :measure], capacity: 1 }
-  size = ShelfRule { name: "size", accepts: [:measure], capacity: 1 }
-  y_axis = ShelfRule { ..rows, accepts: [:measure], capacity: 1 }
+// A shelf that holds one pill, unless it's given another capacity. Rows and columns are axes.
+pub fn shelf_for(name: Str, accepts: [Role], capacity: Positive? = 1) -> ShelfRule {
+  ShelfRule { name, accepts, capacity, is_axis: name == "rows" or name == "columns" }
+}
+
+// The same shelf with a need. Unless some roles are named, all that the shelf accepts count.
+pub fn needing(
+  shelf: ShelfRule,
+  count: Int,
+  roles: List<Role>? = none,
+  defaults: [Text] = [],
+) -> ShelfRule {
+  ShelfRule { ..shelf, need: Need { count, roles: roles else shelf.accepts, defaults } }
+}
+
+const bars = shelf_for("columns", [:category, :time], capacity: 2)
+const timeline = shelf_for("columns", [:time])
+const height = shelf_for("rows", [:measure])
+const heights = shelf_for("rows", [:measure], capacity: 2)
+const color = shelf_for("color", [:category, :measure])
+const series = shelf_for("color", [:category])
+const size = shelf_for("size", [:measure])
+
+fn charts_without_needs() -> List<ChartType> {
   [
     ChartType {
       name: "pivot",
-      shelves: [rows, columns, ShelfRule { name: "values", accepts: [:measure] }],
+      shelves: [
+        shelf_for("rows", [:category, :time], capacity: none),
+        shelf_for("columns", [:category, :time], capacity: none),
+        shelf_for("values", [:measure], capacity: none),
+      ],
     },
-    ChartType { name: "bar", shelves: [ShelfRule { ..columns, capacity: 2 }, y_axis, color, size] },
-    ChartType {
-      name: "line",
-      shelves: [ShelfRule { ..columns, accepts: [:time], capacity: 1 }, y_axis, color],
-    },
+    ChartType { name: "bar", shelves: [bars, height, color, size] },
+    ChartType { name: "line", shelves: [timeline, height, color] },
     ChartType { name: "pie", shelves: [color, size] },
+    ChartType {
+      name: "dots",
+      shelves: [shelf_for("columns", [:category]), color, shelf_for("shape", [:category])],
+    },
   ]
+}
+
+fn charts_with_needs() -> List<ChartType> {
+  [
+    ChartType {
+      name: "bar with needs",
+      shelves: [needing(bars, 1), needing(height, 1), color, size],
+    },
+    ChartType {
+      name: "line with needs",
+      shelves: [needing(timeline, 1), needing(heights, 1), series],
+    },
+    ChartType {
+      name: "pie with needs",
+      shelves: [needing(color, 1, [:category]), needing(size, 1)],
+    },
+    ChartType {
+      name: "heatmap with needs",
+      shelves: [
+        needing(shelf_for("columns", [:category, :time]), 1),
+        needing(shelf_for("rows", [:category]), 1),
+        needing(color, 1, [:measure]),
+        size,
+      ],
+    },
+  ]
+}
+
+fn charts_with_defaults() -> List<ChartType> {
+  levels = shelf_for("levels", [:category], capacity: none)
+  [
+    ChartType {
+      name: "bar with defaults",
+      shelves: [
+        needing(bars, 1, defaults: ["product"]),
+        needing(height, 1, defaults: ["revenue"]),
+        color,
+        size,
+      ],
+    },
+    line_with_defaults(),
+    ChartType {
+      name: "scatter with defaults",
+      shelves: [
+        needing(shelf_for("columns", [:measure]), 1, defaults: ["revenue", "profit"]),
+        needing(height, 1, defaults: ["revenue", "profit"]),
+        shelf_for("color", [:category, :time]),
+        size,
+      ],
+    },
+    ChartType {
+      name: "treemap with defaults",
+      shelves: [needing(levels, 2, defaults: ["country", "segment"]), size],
+    },
+  ]
+}
+
+pub fn line_with_defaults(
+  on_columns: [Text] = ["ordered"],
+  on_rows: [Text] = ["revenue"],
+) -> ChartType {
+  ChartType {
+    name: "line with defaults",
+    shelves: [
+      needing(timeline, 1, defaults: on_columns),
+      needing(heights, 1, defaults: on_rows),
+      series,
+    ],
+  }
+}
+
+// Each has a name of its own, which says whether it has needs or defaults. The first is pivot.
+fn charts() -> List<ChartType> {
+  charts_without_needs() + charts_with_needs() + charts_with_defaults()
 }
 
 pub fn chart(name: Str) -> ChartType {
@@ -60,136 +157,32 @@ pub fn chart(name: Str) -> ChartType {
   all.first_where(chart => chart.name == name) else panic("no such chart type")
 }
 
-// A shelf that holds one pill, and needs one if any roles are needed.
-pub fn shelf_for(name: Str, accepts: [Role], needed: [Role] = []) -> ShelfRule {
-  ShelfRule {
-    name,
-    accepts,
-    capacity: 1,
-    is_axis: name == "rows" or name == "columns",
-    need: if needed.is_empty() { none } else { Need { count: 1, roles: needed } },
-  }
-}
+// An empty panel of the first of these chart types.
+pub fn panel_of(described: [ChartType]) -> Panel { Panel(fields(), hierarchies(), described) }
 
-// Chart types that all have needs, apart from the pivot table.
-pub fn charts_with_needs() -> List<ChartType> {
-  columns = shelf_for("columns", [:category, :time], needed: [:category, :time])
-  rows = shelf_for("rows", [:measure], needed: [:measure])
-  size = shelf_for("size", [:measure])
-  [
-    ChartType {
-      name: "bar",
-      shelves: [
-        ShelfRule { ..columns, capacity: 2 },
-        rows,
-        shelf_for("color", [:category, :measure]),
-        size,
-      ],
-    },
-    ChartType {
-      name: "pie",
-      shelves: [
-        shelf_for("color", [:category, :measure], needed: [:category]),
-        shelf_for("size", [:measure], needed: [:measure]),
-      ],
-    },
-    ChartType {
-      name: "line",
-      shelves: [
-        shelf_for("columns", [:time], needed: [:time]),
-        ShelfRule { ..rows, capacity: 2 },
-        shelf_for("color", [:category]),
-      ],
-    },
-    ChartType {
-      name: "heatmap",
-      shelves: [
-        columns,
-        shelf_for("rows", [:category], needed: [:category]),
-        shelf_for("color", [:category, :measure], needed: [:measure]),
-        size,
-      ],
-    },
-    chart("pivot"),
-  ]
-}
-
-// A panel of one of those chart types, after each field has been double-clicked.
-pub fn clicked(name: Str, clicks: [Str] = []) -> Panel {
-  var panel = Panel(fields(), hierarchies(), charts_with_needs())
+// An empty panel that began on pivot, and was switched to this chart type.
+pub fn opened(name: Str) -> Panel {
+  var panel = panel_of(charts())
   panel.perform(:switch_chart(name))
+  panel
+}
+
+// The same, after each field has been double-clicked.
+pub fn clicked(name: Str, clicks: [Str]) -> Panel {
+  var panel = opened(name)
   for field in clicks { panel.perform(:double_click(field)) }
   panel
 }
 
-// A shelf that holds one pill, and needs one in any role that it accepts.
-fn needing_one(name: Str, roles: [Role], defaults: [Text]) -> ShelfRule {
-  ShelfRule { ..shelf_for(name, roles), need: Need { count: 1, roles, defaults } }
-}
-
-pub fn line(on_columns: [Text] = ["ordered"], on_rows: [Text] = ["revenue"]) -> ChartType {
-  ChartType {
-    name: "line",
-    shelves: [
-      needing_one("columns", [:time], on_columns),
-      ShelfRule { ..needing_one("rows", [:measure], on_rows), capacity: 2 },
-      shelf_for("color", [:category]),
-    ],
-  }
-}
-
-fn bar() -> ChartType {
-  ChartType {
-    name: "bar",
-    shelves: [
-      ShelfRule { ..needing_one("columns", [:category, :time], ["product"]), capacity: 2 },
-      needing_one("rows", [:measure], ["revenue"]),
-      shelf_for("color", [:category, :measure]),
-      shelf_for("size", [:measure]),
-    ],
-  }
-}
-
-fn scatter() -> ChartType {
-  ChartType {
-    name: "scatter",
-    shelves: [
-      needing_one("columns", [:measure], ["revenue", "profit"]),
-      needing_one("rows", [:measure], ["revenue", "profit"]),
-      shelf_for("color", [:category, :time]),
-      shelf_for("size", [:measure]),
-    ],
-  }
-}
-
-fn treemap() -> ChartType {
-  need = Need { count: 2, roles: [:category], defaults: ["country", "segment"] }
-  levels = ShelfRule { name: "levels", accepts: [:category], need }
-  ChartType { name: "treemap", shelves: [levels, shelf_for("size", [:measure])] }
-}
-
-fn dots() -> ChartType {
-  ChartType {
-    name: "dots",
-    shelves: [
-      shelf_for("columns", [:category]),
-      shelf_for("color", [:category, :measure]),
-      shelf_for("shape", [:category]),
-    ],
-  }
-}
-
-// A panel that began on bar and was switched to this chart type, after each field's double-click.
-pub fn clicked_with_defaults(name: Str, clicks: [Str] = []) -> Panel {
-  described = [bar(), line(), scatter(), treemap(), chart("pivot"), dots()]
-  var panel = Panel(fields(), hierarchies(), described)
-  panel.perform(:switch_chart(name))
-  for field in clicks { panel.perform(:double_click(field)) }
+// The same, after each field has been dropped on its shelf.
+pub fn dropped(name: Str, drops: [(Str, Str)]) -> Panel {
+  var panel = opened(name)
+  for (field, shelf) in drops { panel.perform(:drop(:field(field), :shelf(shelf))) }
   panel
 }
 
 // The pills that are set aside, as in "segment for columns, Sum of profit for size".
-pub fn waiting_for(panel: Panel) -> Text {
+pub fn waiting(panel: Panel) -> Text {
   panel.set_aside().map(placed => "{placed.pill} for {placed.shelf}").join(", ")
 }
 
@@ -202,23 +195,6 @@ pub fn picture(layout: Layout) -> Text {
     .filter(shelf => not shelf.pills.is_empty())
     .map(shelf => "{shelf.rule.name}: {shelf.pills.map(pill => "{pill}").join(", ")}")
     .join(" | ")
-}
-
-// A panel of the given chart type, after each field has been dropped on its shelf.
-pub fn arranged(name: Str, drops: [(Str, Str)] = []) -> Panel {
-  var panel = Panel(
-    fields(),
-    hierarchies(),
-    charts().sorted_by(chart => chart.name != name),
-  ) catch e {
-    panic("{e}")
-  }
-
-  for (field, shelf) in drops {
-    panel.perform(:drop(:field(field), :shelf(shelf))) catch e { panic("{e}") }
-  }
-
-  panel
 }
 
 // What a gesture would do, as in "insert -> rows: region", or else why it's refused.
