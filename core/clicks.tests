@@ -1,7 +1,7 @@
 import ./panel { Panel }
 import ./samples {
-  chart, clicked, dropped, lacks, needing, opened, outcome, panel_of, picture, pill, shelf_for,
-  story,
+  chart, clicked, dropped, lacks, needing, opened, outcome, panel_of, picture, pill, pivot_and,
+  shelf_for, story,
 }
 import ./setup { ChartType, Field }
 
@@ -133,4 +133,15 @@ test "with no free shelf, a double-click replaces a pill that doesn't count wher
   panel.perform(:drop(:field("region"), :shelf("size")))
   expect story(panel, :double_click("profit"))
     == "Add Sum of profit to color; Remove state from color"
+}
+
+test "a field that has to be converted takes its best role, though another would count" {
+  shelves = [shelf_for("color", [:category]), needing(shelf_for("size", [:measure]), 1)]
+  var panel = pivot_and([ChartType { name: "badge", shelves }])
+  panel.perform(:switch_chart("badge"))
+  preview = panel.preview(:double_click("paid"))
+  expect preview.landing?.pill == pill("paid", :each_value)
+  expect preview.landing?.converted_from == pill("paid", :period(:year))
+  panel.apply(preview)
+  expect picture(panel.layout()) == "color: paid" and lacks(panel) == "size needs 1 more measure"
 }

@@ -1,7 +1,7 @@
 import ./panel { Panel }
 import ./samples {
   chart, clicked, fields, lacks, line_with_defaults, needing, opened, outcome, panel_of, picture,
-  story, waiting,
+  pivot_and, shelf_for, story, waiting,
 }
 import ./setup { Field, Need }
 
@@ -9,21 +9,18 @@ fn shown_as(panel: Panel, name: Str) -> Text {
   picture(panel.preview(:switch_chart(name)).layout())
 }
 
-// An empty pivot table that can be switched to this chart type.
-fn pivot_and(other: ChartType) -> Panel { panel_of([chart("pivot"), other]) }
-
 test "a default that isn't a field, or never counts on its shelf, is refused" {
-  expect pivot_and(line_with_defaults(["paid"])) fails :unknown_default(
+  expect pivot_and([line_with_defaults(["due"])]) fails :unknown_default(
     "line with defaults",
     "columns",
-    "paid",
+    "due",
   )
-  expect pivot_and(line_with_defaults(["segment"])) fails :default_never_counts(
+  expect pivot_and([line_with_defaults(["segment"])]) fails :default_never_counts(
     "line with defaults",
     "columns",
     "segment",
   )
-  expect pivot_and(line_with_defaults(on_rows: ["revenue", ""])) fails :unknown_default(
+  expect pivot_and([line_with_defaults(on_rows: ["revenue", ""])]) fails :unknown_default(
     "line with defaults",
     "rows",
     "",
@@ -33,11 +30,11 @@ test "a default that isn't a field, or never counts on its shelf, is refused" {
 test "a default has to count on its shelf, and not just be accepted there" {
   var pie = chart("pie")
   pie.shelves[0] = needing(pie.shelves[0], 1, [:category], defaults: ["revenue", "margin"])
-  expect pivot_and(pie) fails :default_never_counts("pie", "color", "margin")
+  expect pivot_and([pie]) fails :default_never_counts("pie", "color", "margin")
 }
 
 test "a default comes in the first of its field's forms that counts" {
-  var panel = pivot_and(line_with_defaults(on_rows: ["segment"]))
+  var panel = pivot_and([line_with_defaults(on_rows: ["segment"])])
   panel.perform(:double_click("ordered"))
   expect shown_as(panel, "line with defaults")
     == "columns: Year of ordered | rows: Count of segment"
@@ -136,10 +133,9 @@ test "an empty panel gets no defaults" {
 }
 
 test "a panel whose pills are all set aside gets defaults" {
-  var panel = pivot_and(ChartType {
-    name: "line with defaults",
-    shelves: line_with_defaults().shelves.first_items(1),
-  })
+  var panel = pivot_and([
+    ChartType { name: "line with defaults", shelves: line_with_defaults().shelves.first_items(1) },
+  ])
 
   panel.perform(:double_click("revenue"))
   panel.perform(:switch_chart("line with defaults"))
@@ -161,7 +157,7 @@ test "a shelf stays short if its defaults are on the chart, and takes no other f
   var described = line_with_defaults()
   described.shelves[1] =
     needing(described.shelves[1], 2, [:measure], defaults: ["revenue", "revenue"])
-  var panel = pivot_and(described)
+  var panel = pivot_and([described])
   panel.perform(:double_click("ordered"))
   panel.perform(:switch_chart("line with defaults"))
   expect picture(panel.layout()) == "columns: Year of ordered | rows: Sum of revenue"
@@ -171,7 +167,7 @@ test "a shelf stays short if its defaults are on the chart, and takes no other f
 test "a default doesn't push out a pill that fills a short shelf" {
   var pie = chart("pie")
   pie.shelves[0] = needing(pie.shelves[0], 1, [:category], defaults: ["segment"])
-  var panel = pivot_and(pie)
+  var panel = pivot_and([pie])
   for field in ["revenue", "profit"] { panel.perform(:double_click(field)) }
   panel.perform(:switch_chart("pie"))
   expect picture(panel.layout()) == "color: Sum of revenue | size: Sum of profit"
@@ -223,18 +219,32 @@ test "a default isn't converted for the place that the dragged pill left" {
 }
 
 test "a default that a double-click pushes out is removed too" {
-  paid = Field { name: "paid", kind: :date, forms: [:period(:year)] }
-  var panel = Panel(fields() + [paid], [], [chart("pivot"), line_with_defaults()])
+  due = Field { name: "due", kind: :date, forms: [:period(:year)] }
+  var panel = Panel(fields() + [due], [], [chart("pivot"), line_with_defaults()])
   panel.perform(:double_click("revenue"))
   panel.perform(:switch_chart("line with defaults"))
-  expect outcome(panel, :double_click("paid"))
-    == "replace -> columns: Year of paid | rows: Sum of revenue"
+  expect outcome(panel, :double_click("due"))
+    == "replace -> columns: Year of due | rows: Sum of revenue"
 }
 
 test "a pill that a switch converted isn't a default, though its shelf lists its field" {
-  var panel = pivot_and(line_with_defaults(on_rows: ["product"]))
+  var panel = pivot_and([line_with_defaults(on_rows: ["product"])])
   for field in ["segment", "product"] { panel.perform(:drop(:field(field), :shelf("rows"))) }
   panel.perform(:switch_chart("line with defaults"))
   expect outcome(panel, :drop(:pill("color", 0), :pill("rows", 0)))
     == "swap -> columns: Year of ordered | rows: Count of segment | color: product"
+}
+
+test "a default that only has to move over for a displaced pill does so" {
+  shelves = [
+    needing(shelf_for("label", [:time]), 1),
+    needing(shelf_for("columns", [:category, :time]), 1, defaults: ["product"]),
+    shelf_for("color", [:category]),
+  ]
+  var panel = pivot_and([ChartType { name: "strip", shelves }])
+  panel.perform(:double_click("ordered"))
+  panel.perform(:switch_chart("strip"))
+  expect picture(panel.layout()) == "label: Year of ordered | columns: product"
+  expect outcome(panel, :drop(:field("shipped"), :shelf("label")))
+    == "replace -> label: Year of shipped | columns: Year of ordered | color: product"
 }

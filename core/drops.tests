@@ -1,5 +1,6 @@
 import ./gestures { Landing }
-import ./samples { clicked, dropped, opened, outcome, pill, story }
+import ./setup { ChartType }
+import ./samples { clicked, dropped, opened, outcome, picture, pill, pivot_and, shelf_for, story }
 
 test "a field goes in the gap that it's dropped in, or else at the end" {
   panel = dropped("pivot", [("region", "rows"), ("segment", "rows")])
@@ -210,4 +211,38 @@ test "two pills of one field still swap, if the dragged one needn't be converted
   (from, to) = each(("rows", "size"), ("size", "rows"))
   expect outcome(panel, :drop(:pill(from, 0), :pill(to, 0)))
     == "swap -> rows: Average of revenue | size: Sum of revenue"
+}
+
+test "a number's bands come before its values" {
+  var panel = opened("pivot")
+  panel.perform(:drop(:field_as("age", :each_value), :shelf("rows")))
+  panel.perform(:drop(:field("age"), :shelf("rows")))
+  expect picture(panel.layout()) == "rows: age in bands of 10, age"
+  target: Target = each(:gap("rows", 0), :pill("rows", 0))
+  expect outcome(panel, :drop(:pill("rows", 1), target))
+    == "age in bands of 10 has to come before age."
+}
+
+test "a form that was asked for doesn't move from another axis" {
+  panel = dropped("pivot", [("ordered", "rows")])
+  expect outcome(panel, :drop(:field_as("ordered", :period(:year)), :shelf("columns")))
+    == "Year of ordered is already on rows."
+  expect outcome(panel, :drop(:field_as("ordered", :period(:month)), :shelf("columns")))
+    == "insert -> rows: Year of ordered | columns: Month of ordered"
+}
+
+test "a displaced pill is only converted for a free shelf if its field would leave the chart" {
+  shelves = [
+    shelf_for("columns", [:time]),
+    shelf_for("rows", [:measure], capacity: 2),
+    shelf_for("color", [:category]),
+  ]
+  (measure, rows) = each(("revenue", "Sum of revenue"), ("profit", "Sum of profit, Sum of revenue"))
+  var panel = pivot_and([ChartType { name: "two lines", shelves }])
+  panel.perform(:switch_chart("two lines"))
+  panel.perform(:drop(:field(measure), :shelf("rows")))
+  panel.perform(:drop(:field("revenue"), :shelf("color")))
+  expect picture(panel.layout()) == "rows: Sum of {measure} | color: revenue in 10 bins"
+  expect outcome(panel, :drop(:field("segment"), :shelf("color")))
+    == "replace -> rows: {rows} | color: segment"
 }

@@ -1,4 +1,7 @@
-import ./samples { chart, clicked, lacks, needing, outcome, panel_of, picture, waiting }
+import ./setup { ChartType }
+import ./samples {
+  chart, clicked, lacks, needing, outcome, panel_of, picture, pivot_and, shelf_for, waiting,
+}
 
 test "a pie's pills go on a bar chart's axes" {
   expect outcome(clicked("pie with needs", ["revenue", "segment"]), :switch_chart("bar with needs"))
@@ -86,4 +89,25 @@ test "needs can be as large as an Int" {
   panel.perform(:switch_chart("pivot"))
   expect picture(panel.layout()) == "rows: segment | values: Sum of revenue"
   expect panel.missing().map(missing => Int.max_value() - missing.count) == [1, 0, 1]
+}
+
+test "needs use each pill once, even on a chart type with the same shelves" {
+  shelves = [
+    needing(shelf_for("size", [:measure]), 1),
+    needing(shelf_for("color", [:measure]), 1),
+    shelf_for("label", [:measure]),
+  ]
+  var panel = pivot_and(["bubbles", "twin"].map(name => ChartType { name, shelves }))
+  panel.perform(:switch_chart("bubbles"))
+  for (field, shelf) in [("revenue", "size"), ("revenue", "color"), ("profit", "label")] {
+    panel.perform(:drop(:field(field), :shelf(shelf)))
+  }
+
+  panel.perform(:switch_chart("twin"))
+  expect picture(panel.layout()) == "size: Sum of revenue | color: Sum of profit"
+  expect waiting(panel) == "Sum of revenue for color"
+  panel.perform(:switch_chart("bubbles"))
+  expect picture(panel.layout())
+    == "size: Sum of revenue | color: Sum of revenue | label: Sum of profit"
+  expect waiting(panel) == ""
 }

@@ -1,4 +1,4 @@
-import ./samples { chart, fields, opened, picture }
+import ./samples { chart, clicked, fields, opened, picture }
 
 test "a preview changes nothing until it's applied" {
   var panel = opened("pivot")
@@ -15,6 +15,21 @@ test "a preview is refused once the shelves have changed" {
   expect panel.apply(preview) fails :stale_preview
   expect picture(panel.layout()) == "rows: city"
   expect "{Refusal.stale_preview}" == "The shelves have changed since that preview was made."
+}
+
+test "a preview applies to any panel that's as it was, and to no other" {
+  var panel = clicked("pivot", ["revenue"])
+  var kept = copy panel
+  preview = panel.preview(:double_click("segment"))
+  panel.perform(:switch_chart("line"))
+  expect panel.apply(preview) fails :stale_preview
+  panel.perform(:switch_chart("pivot"))
+  panel.apply(preview)
+  expect "{panel.query()}" == "Sum of revenue by segment"
+  expect panel.apply(preview) fails :stale_preview
+  expect "{kept.query()}" == "Sum of revenue"
+  kept.apply(preview)
+  expect kept == panel
 }
 
 test "a preview is refused by a panel with other fields" {

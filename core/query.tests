@@ -30,3 +30,14 @@ test "a query can be sent as JSON" {
     == `{"groups":[{"field":"profit","form":{"bins":10},"title":"profit in 10 bins","shelves":["rows"]}],`
       + `"measures":[{"field":"revenue","form":{"summary":"sum"},"title":"Sum of revenue","shelves":["values"]}]}`
 }
+
+test "a query's JSON has each kind of grouping, in the order of the shelves" {
+  var panel = opened("pivot")
+  panel.perform(:drop(:field_as("ordered", :period(:month)), :shelf("columns")))
+  for field in ["age", "segment"] { panel.perform(:drop(:field(field), :shelf("rows"))) }
+  expect json.encode(panel.query())
+    == `{"groups":[{"field":"age","form":{"bands":10},"title":"age in bands of 10","shelves":["rows"]},`
+      + `{"field":"segment","form":"each_value","title":"segment","shelves":["rows"]},`
+      + `{"field":"ordered","form":{"period":"month"},"title":"Month of ordered","shelves":["columns"]}],`
+      + `"measures":[]}`
+}

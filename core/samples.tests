@@ -21,6 +21,8 @@ pub fn fields() -> List<Field> {
     Field { name: "profit", kind: :number },
     Field { name: "qty", kind: :number },
     Field { name: "margin", kind: :number, forms: [:summary(:average)] },
+    Field { name: "age", kind: :number, forms: [:bands(10), :each_value, :summary(:median)] },
+    Field { name: "paid", kind: :date, forms: [:period(:year), :each_value, :summary(:count)] },
   ]
 }
 
@@ -159,6 +161,9 @@ pub fn chart(name: Str) -> ChartType {
 
 // An empty panel of the first of these chart types.
 pub fn panel_of(described: [ChartType]) -> Panel { Panel(fields(), hierarchies(), described) }
+
+// An empty pivot table that can be switched to these chart types.
+pub fn pivot_and(others: [ChartType]) -> Panel { panel_of([chart("pivot")] + others) }
 
 // An empty panel that began on pivot, and was switched to this chart type.
 pub fn opened(name: Str) -> Panel {
