@@ -3,10 +3,7 @@
 import random { Rng }
 import shelves { Gesture, Panel }
 import ./model { Tag, View, board_of }
-import ./worlds {
-  World, crowded_world, crowded_world_with_defaults, crowded_world_with_needs, token, varied_world,
-  varied_world_with_defaults, varied_world_with_needs,
-}
+import ./worlds { Extras, Scale, World, random_world, token }
 
 fn view_of(panel: Panel) -> View {
   View {
@@ -42,9 +39,8 @@ fn check_edit(world: World, panel: Panel, shown: View, gesture: Gesture) -> View
   next.after_removing(row.tokens[index])
 }
 
-fn play(seed: u32, make_world: fn(edit Rng) -> World) {
-  var rng = random.new(seed)
-  world = make_world(edit rng)
+fn play(edit rng: Rng, scale: Scale, extras: Extras) {
+  world = random_world(edit rng, scale, extras)
   var panel = world.empty_panel()
   var edited = view_of(panel), shown = edited
   for _ in 0..150 {
@@ -63,29 +59,10 @@ fn play(seed: u32, make_world: fn(edit Rng) -> World) {
   }
 }
 
-test "a crowded panel agrees with the plain model" (seed: u32) { play(seed, crowded_world) }
-
+// A test this slow gets only 200 seeds, even with --thorough, so each seed plays several sessions.
 test "any panel agrees with the plain model" (seed: u32) {
   set_time_limit(120s)
-  play(seed, varied_world)
-}
-
-test "a crowded panel with needs agrees with the plain model" (seed: u32) {
-  set_time_limit(120s)
-  play(seed, crowded_world_with_needs)
-}
-
-test "any panel with needs agrees with the plain model" (seed: u32) {
-  set_time_limit(120s)
-  play(seed, varied_world_with_needs)
-}
-
-test "a crowded panel with defaults agrees with the plain model" (seed: u32) {
-  set_time_limit(120s)
-  play(seed, crowded_world_with_defaults)
-}
-
-test "any panel with defaults agrees with the plain model" (seed: u32) {
-  set_time_limit(120s)
-  play(seed, varied_world_with_defaults)
+  (scale, extras) = (each(Scale.all), each(Extras.all))
+  var rng = random.new(seed)
+  for _ in 0..20 { play(edit rng, scale, extras) }
 }

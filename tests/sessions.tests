@@ -4,10 +4,7 @@
 import random { Rng }
 import shelves { ChartType, Gesture, Layout, Panel, Placed, Preview, Shelf, Target }
 import ./model { Board, Row }
-import ./worlds {
-  Token, World, crowded_world, crowded_world_with_defaults, crowded_world_with_needs, role_of,
-  token, varied_world, varied_world_with_defaults, varied_world_with_needs,
-}
+import ./worlds { Extras, Scale, Token, World, random_world, role_of, token }
 
 // The names of the shelves that could take the field without anything moving.
 fn free_shelves(world: World, layout: Layout, field: Str) -> List<Text> {
@@ -267,9 +264,9 @@ fn reopened(world: World, layout: Layout) -> Panel {
 }
 
 // Returns what each gesture turned out to do.
-fn play(seed: u32, make_world: fn(edit Rng) -> World, gestures: Int) -> List<Text> {
-  var rng = random.new(seed), actions = List<Text>()
-  world = make_world(edit rng)
+fn play(edit rng: Rng, scale: Scale, extras: Extras, gestures: Int) -> List<Text> {
+  var actions = List<Text>()
+  world = random_world(edit rng, scale, extras)
   var panel = world.empty_panel(), edited = panel
   for _ in 0..gestures {
     gesture = world.random_gesture(edit rng, panel.layout())
@@ -308,47 +305,22 @@ fn play(seed: u32, make_world: fn(edit Rng) -> World, gestures: Int) -> List<Tex
   actions
 }
 
-test "the rules hold through any session on crowded shelves" (seed: u32) {
-  _ = play(seed, crowded_world, gestures: 40)
-}
-
-test "the rules hold through any session, with any fields and hierarchies" (seed: u32) {
+// A test this slow gets only 200 seeds, even with --thorough, so each seed plays several sessions.
+test "the rules hold through any session" (seed: u32) {
   set_time_limit(120s)
-  _ = play(seed, varied_world, gestures: 80)
-}
-
-test "the rules hold through any session on crowded shelves with needs" (seed: u32) {
-  set_time_limit(120s)
-  _ = play(seed, crowded_world_with_needs, gestures: 40)
-}
-
-test "the rules hold through any session, with any needs" (seed: u32) {
-  set_time_limit(120s)
-  _ = play(seed, varied_world_with_needs, gestures: 80)
-}
-
-test "the rules hold through any session on crowded shelves with defaults" (seed: u32) {
-  set_time_limit(120s)
-  _ = play(seed, crowded_world_with_defaults, gestures: 40)
-}
-
-test "the rules hold through any session, with any defaults" (seed: u32) {
-  set_time_limit(120s)
-  _ = play(seed, varied_world_with_defaults, gestures: 80)
+  (scale, sessions, gestures) = each((Scale.crowded, 13, 40), (Scale.varied, 5, 80))
+  extras = each(Extras.all)
+  var rng = random.new(seed)
+  for _ in 0..sessions { _ = play(edit rng, scale, extras, gestures) }
 }
 
 test "the sessions reach every kind of action" {
   set_time_limit(120s)
-  is_crowded = each(true, false)
+  scale = each(Scale.all)
   var seen = Set<Text>()
   for seed in 0..100 {
-    seen.extend(
-      if is_crowded {
-        play(u32(seed), crowded_world, gestures: 40)
-      } else {
-        play(u32(seed), varied_world, gestures: 40)
-      }
-    )
+    var rng = random.new(seed)
+    seen.extend(play(edit rng, scale, :nothing, gestures: 40))
   }
 
   expect seen == Set.of(shelves.Action.all.map(action => Text(action.name)))

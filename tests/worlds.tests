@@ -12,10 +12,27 @@ pub data World { fields: List<Field>, hierarchies: List<List<Text>>, charts: Lis
 
 pub fn World.empty_panel(self) -> Panel { Panel.new(@fields, @hierarchies, @charts) }
 
+// A world is made to one of two scales, and its shelves may be given needs, or defaults as well.
+pub type Scale = crowded | varied
+pub type Extras = nothing | needs | defaults
+
+pub fn random_world(edit rng: Rng, scale: Scale, extras: Extras) -> World {
+  world = match scale {
+    :crowded => crowded_world(edit rng)
+    :varied => varied_world(edit rng)
+  }
+
+  match extras {
+    :nothing => world
+    :needs => world.with_needs(edit rng)
+    :defaults => world.with_needs(edit rng).with_defaults(edit rng)
+  }
+}
+
 fn one_of<T: Copy + Owned>(edit rng: Rng, items: [T]) -> T { items[rng.below(items.size)] }
 
 // Five fields and small shelves, so that pills are always in each other's way.
-pub fn crowded_world(edit rng: Rng) -> World {
+fn crowded_world(edit rng: Rng) -> World {
   World {
     fields: [
       Field { name: "a", kind: :category, forms: [:each_value, :summary(:count)] },
@@ -30,7 +47,7 @@ pub fn crowded_world(edit rng: Rng) -> World {
 }
 
 // Up to 12 fields of any kind, in up to three hierarchies, with up to four chart types.
-pub fn varied_world(edit rng: Rng) -> World {
+fn varied_world(edit rng: Rng) -> World {
   fields = List.filled_by(1 + rng.below(12), at => random_field(edit rng, "f{at}"))
   var hierarchies = List.filled(rng.below(4), List<Text>())
   for field in fields {
@@ -61,14 +78,6 @@ fn World.with_needs(take self, edit rng: Rng) -> World {
   self
 }
 
-pub fn crowded_world_with_needs(edit rng: Rng) -> World {
-  crowded_world(edit rng).with_needs(edit rng)
-}
-
-pub fn varied_world_with_needs(edit rng: Rng) -> World {
-  varied_world(edit rng).with_needs(edit rng)
-}
-
 // Gives each need up to three defaults, which may repeat.
 fn World.with_defaults(self, edit rng: Rng) -> World {
   var world = copy self
@@ -82,14 +91,6 @@ fn World.with_defaults(self, edit rng: Rng) -> World {
   }
 
   world
-}
-
-pub fn crowded_world_with_defaults(edit rng: Rng) -> World {
-  crowded_world_with_needs(edit rng).with_defaults(edit rng)
-}
-
-pub fn varied_world_with_defaults(edit rng: Rng) -> World {
-  varied_world_with_needs(edit rng).with_defaults(edit rng)
 }
 
 pub fn World.without_defaults(take self) -> World {
