@@ -153,57 +153,41 @@ fn check_switches(world: World, edited: Panel, panel: Panel) {
   }
 }
 
-// Another chart type only hides a field that none of its shelves has room for. If it has needs,
-// that's room for the pill as it is, or for a form that the shelf is short of.
-fn check_hidden(world: World, edited: Panel) {
-  for chart in world.charts.filter(chart => chart.name != edited.layout().chart) {
-    preview = edited.preview(:switch_chart(chart.name))
-    hidden = field_names(preview.set_aside()).difference(field_names(preview.layout().placements()))
-    if chart.shelves.all(rule => rule.need is none) {
-      expect hidden.all(field => free_shelves(world, preview.layout(), field).is_empty())
-    }
+// Checks what each chart type makes of an edit.
+fn check_carrying(world: World, edited: Panel) {
+  places = edited.layout().placements() + edited.set_aside()
+  own = pills_of(places)
+  for chart in world.charts {
+    switch = edited.preview(:switch_chart(chart.name))
+    check_places(places, switch)
+    check_conversions(own, chart, switch)
 
-    for placed in preview.set_aside().filter(placed => hidden.has(placed.pill.field.name)) {
-      roles = world.forms_of(placed.pill.field.name).map(form => role_of(form))
-      for shelf in preview.layout().shelves
-          .filter(shelf => shelf.pills.size != shelf.rule.capacity) {
-        expect not shelf.rule.accepts.has(role_of(placed.pill.form))
-        expect not preview.missing().any(missing => {
-          missing.shelf == shelf.rule.name and missing.roles.any(role => roles.has(role))
-        })
-      }
-    }
+    // The chart type that was edited comes back as it was left, whatever it has room for.
+    if chart.name == edited.layout().chart { continue }
+    check_hidden(world, chart, switch)
+    check_needs_met(own, chart, switch)
+  }
+}
+
+// A switch leaves each pill with as many places, shown or waiting, as it had.
+fn check_places(before: [Placed], switch: Preview) {
+  after = switch.layout().placements() + switch.set_aside()
+  for pill in before.map(placed => placed.pill) {
+    expect after.count(placed => placed.pill == pill) == before.count(placed => placed.pill == pill)
   }
 }
 
 // A switch keeps each pill in the form that it had. It never makes a new one on a shelf that one of
 // the person's own, which it leaves off the chart, could have had.
-fn check_conversions(world: World, edited: Panel) {
-  own = pills_of(edited.layout().placements() + edited.set_aside())
-  for chart in world.charts {
-    preview = edited.preview(:switch_chart(chart.name))
-    shown = pills_of(preview.layout().placements())
-    hidden = pills_of(preview.set_aside()).filter(pill => not shown.has(pill))
-    expect own.all(pill => shown.has(pill) or hidden.has(pill))
-    made = shown.filter(pill => not own.has(pill))
-    for shelf in preview.layout().shelves {
-      if shelf.pills.any(pill => made.has(token(pill))) {
-        expect not hidden.any(pill => shelf.rule.accepts.has(role_of(pill.form)))
-        if chart.shelves.any(rule => rule.need is not none) { check_all_needed(shelf, made) }
-      }
-    }
-  }
-}
-
-// A switch leaves each pill with as many places, shown or waiting, as it had.
-fn check_places(world: World, edited: Panel) {
-  before = edited.layout().placements() + edited.set_aside()
-  for chart in world.charts {
-    preview = edited.preview(:switch_chart(chart.name))
-    after = preview.layout().placements() + preview.set_aside()
-    for pill in before.map(placed => placed.pill) {
-      expect after.count(placed => placed.pill == pill)
-        == before.count(placed => placed.pill == pill)
+fn check_conversions(own: [Token], chart: ChartType, switch: Preview) {
+  shown = pills_of(switch.layout().placements())
+  hidden = pills_of(switch.set_aside()).filter(pill => not shown.has(pill))
+  expect own.all(pill => shown.has(pill) or hidden.has(pill))
+  made = shown.filter(pill => not own.has(pill))
+  for shelf in switch.layout().shelves {
+    if shelf.pills.any(pill => made.has(token(pill))) {
+      expect not hidden.any(pill => shelf.rule.accepts.has(role_of(pill.form)))
+      if chart.shelves.any(rule => rule.need is not none) { check_all_needed(shelf, made) }
     }
   }
 }
@@ -215,14 +199,29 @@ fn check_all_needed(shelf: Shelf, made: [Token]) {
   expect shelf.pills.count(pill => need.roles.has(role_of(pill.form))) <= need.count
 }
 
-// No way of placing the pills as they are, once each, would leave another chart type missing fewer.
-fn check_needs_met(world: World, edited: Panel) {
-  own = pills_of(edited.layout().placements() + edited.set_aside())
-  for chart in world.charts.filter(chart => chart.name != edited.layout().chart) {
-    empty = Board { rows: chart.shelves.map(rule => Row { rule }) }
-    expect edited.preview(:switch_chart(chart.name)).missing().sum(missing => missing.count)
-      <= empty.fewest_missing(own)
+// A switch only hides a field that none of the shelves has room for. If the chart type has needs,
+// that's room for the pill as it is, or for a form that the shelf is short of.
+fn check_hidden(world: World, chart: ChartType, switch: Preview) {
+  hidden = field_names(switch.set_aside()).difference(field_names(switch.layout().placements()))
+  if chart.shelves.all(rule => rule.need is none) {
+    expect hidden.all(field => free_shelves(world, switch.layout(), field).is_empty())
   }
+
+  for placed in switch.set_aside().filter(placed => hidden.has(placed.pill.field.name)) {
+    roles = world.forms_of(placed.pill.field.name).map(form => role_of(form))
+    for shelf in switch.layout().shelves.filter(shelf => shelf.pills.size != shelf.rule.capacity) {
+      expect not shelf.rule.accepts.has(role_of(placed.pill.form))
+      expect not switch.missing().any(missing => {
+        missing.shelf == shelf.rule.name and missing.roles.any(role => roles.has(role))
+      })
+    }
+  }
+}
+
+// No way of placing the pills as they are, once each, would leave the chart type missing fewer.
+fn check_needs_met(own: [Token], chart: ChartType, switch: Preview) {
+  empty = Board { rows: chart.shelves.map(rule => Row { rule }) }
+  expect switch.missing().sum(missing => missing.count) <= empty.fewest_missing(own)
 }
 
 // The person's own pills go just where they would if the description had no defaults.
@@ -290,10 +289,7 @@ fn play(edit rng: Rng, scale: Scale, extras: Extras, gestures: Int) -> List<Text
     check_query(panel)
     expect reopened(world, panel.layout()).layout() == panel.layout()
     if is_edit {
-      check_hidden(world, panel)
-      check_conversions(world, panel)
-      check_places(world, panel)
-      check_needs_met(world, panel)
+      check_carrying(world, panel)
       check_defaults(world, panel)
     }
 
