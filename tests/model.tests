@@ -1,12 +1,30 @@
-// A slow, plain panel that follows NOTES.md, and shares no code with the package.
+// A slow, plain panel that follows README.md and NOTES.md. It shares no code with the package, so
+// it has its own types in place of the package's:
+//
+//   Token    a Pill
+//   Tag      a Placed, which is a pill and the name of a shelf
+//   Row      a Shelf
+//   Board    a Layout
+//   View     a Layout and the pills that are set aside
+//   Model    a Panel
+//   Outcome  a Preview
+//   Landed   a Landing
 
-import shelves { Action, Form, Gesture, Layout, Missing, Role, ShelfRule, Source, Target }
-import ./worlds { Token, World, role_of, token }
+import shelves {
+  Action, Form, Gesture, Layout, Missing, Panel, Pill, Role, ShelfRule, Source, Target,
+}
+import ./worlds { World, role_of }
 
+pub data Token { field: Text, form: Form }
+data Tag { shelf: Text, token: Token }
 pub data Row { rule: ShelfRule, tokens: List<Token> = [] }
 
-// `defaults` are those that the last switch brought, until there's an edit.
-pub data Board { rows: List<Row>, defaults: List<Token> = [] }
+// `brought` is the pills that the last switch brought as defaults, until there's an edit.
+pub data Board { rows: List<Row>, brought: List<Token> = [] }
+pub data View { chart: Text, board: Board, aside: List<Tag> = [] }
+pub data Model { edited: View, shown: View }
+
+pub fn token(pill: Pill) -> Token { Token { field: pill.field.name, form: pill.form } }
 
 pub fn board_of(layout: Layout) -> Board {
   Board {
@@ -14,6 +32,14 @@ pub fn board_of(layout: Layout) -> Board {
       rule: shelf.rule,
       tokens: shelf.pills.map(pill => token(pill)),
     }),
+  }
+}
+
+pub fn view_of(panel: Panel) -> View {
+  View {
+    chart: panel.layout().chart,
+    board: board_of(panel.layout()),
+    aside: panel.set_aside().map(placed => Tag { shelf: placed.shelf, token: token(placed.pill) }),
   }
 }
 
@@ -178,7 +204,7 @@ fn Board.rehomed(self, world: World, it: Token, closed: Int, left: Place?) -> (A
     return (:swap, @with_token(world, place.row, place.index, it))
   }
 
-  if @defaults.has(it) or @has(it) { return (:replace, self) }
+  if @brought.has(it) or @has(it) { return (:replace, self) }
   if @seated_as_is(world, it, closed) is some(board) { return (:replace, board) }
   if left is some(place) and @fitted(world, place.row, it) is some(converted) {
     return (:swap, @with_token(world, place.row, place.index, converted))
@@ -336,8 +362,8 @@ fn Board.change_form(self, world: World, place: Place, form: Form) -> Outcome? {
   }
 }
 
-// What a gesture does to the shelves, or none if it's refused.
-pub fn Board.edited(self, world: World, gesture: Gesture) -> Outcome? {
+// What an edit does to the shelves, or none if it's refused.
+fn Board.edited(self, world: World, gesture: Gesture) -> Outcome? {
   match gesture {
     :drop(source, target) => @drop(world, source, target)
     :double_click(field) => @double_click(world, field)
@@ -346,43 +372,32 @@ pub fn Board.edited(self, world: World, gesture: Gesture) -> Outcome? {
       board: @without(try @find_place(name, index)),
     }
     :change_form(name, index, form) => @change_form(world, try @find_place(name, index), form)
-    :clear_set_aside | :switch_chart(_) => panic("that isn't an edit of the shelves")
+    :clear_set_aside => Outcome { action: :remove, board: self }
+    :switch_chart(_) => panic("that isn't an edit")
   }
 }
-
-// A pill, and the name of the shelf that it was last on.
-pub data Tag { shelf: Text, token: Token }
-
-pub data View { chart: Text, board: Board, aside: List<Tag> = [] }
-
-// The same view, with its defaults as pills like the rest.
-pub fn View.adopted(self) -> View { View { ..self, board: Board { rows: @board.rows } } }
 
 fn Board.tags(self) -> List<Tag> {
   @rows.flat_map(row => row.tokens.map(it => Tag { shelf: row.rule.name, token: it }))
 }
 
-// In pass 0 pills stay on shelves of the same name, in pass 1 they look for room as they are, and
-// in pass 2 in any form. Returns those that found none.
-fn Board.settle(edit self, world: World, tags: [Tag], passes: [Int]) -> List<Tag> {
-  var waiting = copy tags
-  for pass in passes {
-    var left = List<Tag>()
-    for tag in waiting {
-      it = tag.token
-      next = match pass {
-        0 => @kept(world, tag)
-        1 => if @has(it) { none } else { @seated_as_is(world, it, none) }
-        else => if @shows(it.field) { none } else { @converted(world, it.field) }
-      }
-
-      if next is some(board) { self = board } else { left.push(tag) }
-    }
-
-    waiting = left
+// Gives each tag one try, and returns those that found no place.
+fn Board.try_each(edit self, tags: [Tag], with_tag: fn(Board, Tag) -> Board?) -> List<Tag> {
+  var left = List<Tag>()
+  for tag in tags {
+    if with_tag(self, tag) is some(board) { self = board } else { left.push(tag) }
   }
 
-  waiting
+  left
+}
+
+// Pills stay on shelves of the same name, and then the others look for room as they are. Returns
+// those that found none.
+fn Board.settle(edit self, world: World, tags: [Tag]) -> List<Tag> {
+  moving = @try_each(tags, (board, tag) => board.kept(world, tag))
+  @try_each(moving, (board, tag) => {
+    if board.has(tag.token) { none } else { board.seated_as_is(world, tag.token, none) }
+  })
 }
 
 // On a chart with any need, a row only takes a converted pill in a role that it's short of.
@@ -457,7 +472,7 @@ fn Board.add_defaults(edit self, world: World) {
       it = world.default_for(need, field) else panic("a default counts on its shelf")
       if @has(it) or not @rows[at].wants(it) { continue }
       self = @kept(world, Tag { shelf: @rows[at].rule.name, token: it }) else continue
-      @defaults.push(it)
+      @brought.push(it)
     }
   }
 }
@@ -475,28 +490,24 @@ fn Board.still_waiting(self, places: [Tag], unplaced: [Tag]) -> List<Tag> {
 }
 
 // How the arrangement that was last edited looks as another chart type.
-pub fn View.switched(self, world: World, name: Str) -> View {
+fn View.switched(self, world: World, name: Str) -> View {
   if name == @chart { return self }
   chart = world.charts.first_where(other => other.name == name) else panic("no such chart type")
   var board = Board { rows: chart.shelves.map(rule => Row { rule }) }
   had_needs = Board { rows: @board.rows.filter(row => row.rule.need is not none) }
   others = Board { rows: @board.rows.filter(row => row.rule.need is none) }
   used = board.meet_needs(world, [had_needs.tags(), others.tags(), @aside])
-  var aside = board.settle(world, @board.tags().filter(tag => not used.has(tag)), [0, 1])
-  aside += board.settle(world, @aside.filter(tag => not used.has(tag)), [0, 1])
-  _ = board.settle(world, aside, [2])  // A pill that's converted is set aside too.
+  var aside = board.settle(world, @board.tags().filter(tag => not used.has(tag)))
+  aside += board.settle(world, @aside.filter(tag => not used.has(tag)))
+
+  // A pill that's converted stays aside too.
+  for field in aside.map(tag => tag.token.field) {
+    if not board.shows(field) and board.converted(world, field) is some(next) { board = next }
+  }
+
   aside = board.still_waiting(@board.tags() + @aside, aside)
   if @board.tags().size + @aside.size > 0 { board.add_defaults(world) }
   View { chart: name, board, aside }
-}
-
-// A pill that's removed, and is then on no shelf, stops waiting for any.
-pub fn View.after_removing(self, it: Token) -> View {
-  if @board.has(it) {
-    self
-  } else {
-    View { ..self, aside: @aside.filter(tag => tag.token != it) }
-  }
 }
 
 // How many of the field's summaries are on show if this is one, and otherwise of its groupings.
@@ -507,12 +518,37 @@ fn Board.count_like(self, it: Token) -> Int {
 }
 
 // A grouping stops waiting when an edit puts it back on its shelf, puts its field's first grouping
-// on the chart, or takes the last one off. The same goes for a summary.
-pub fn View.with_board(self, board: Board) -> View {
-  aside = @aside.filter(tag => {
+// on the chart, or takes the last one off. The same goes for a summary. A pill that's removed, and
+// is then on no shelf, stops waiting for any.
+fn View.after_edit(self, gesture: Gesture, board: Board) -> View {
+  var aside = @aside.filter(tag => {
     (was, now) = (@board.count_like(tag.token), board.count_like(tag.token))
-    not (was == 0 and now > 0) and not (was > 0 and now == 0)
+    not (was == 0 and now > 0) and not (was > 0 and now == 0) and not board.tags().has(tag)
   })
 
-  View { chart: @chart, board, aside: aside.filter(tag => not board.tags().has(tag)) }
+  if gesture is :remove(name, index) and @board.find_place(name, index) is some(place) {
+    removed = @board.rows[place.row].tokens[place.index]
+    if not board.has(removed) { aside.retain(tag => tag.token != removed) }
+  }
+
+  View { chart: @chart, board, aside }
+}
+
+// Carries out any gesture, and returns what it did, or none if it's refused.
+pub fn Model.perform(edit self, world: World, gesture: Gesture) -> Outcome? {
+  if gesture is :switch_chart(name) {
+    action: Action = if name == @shown.chart { :nothing } else { :switch_chart }
+    @shown = @edited.switched(world, name)
+    return Outcome { action, board: @shown.board }
+  }
+
+  outcome = try @shown.board.edited(world, gesture)
+  var next = @shown.after_edit(gesture, outcome.board)
+  if gesture is :clear_set_aside { next.aside = [] }
+  if next == @shown { return Outcome { ..outcome, action: :nothing } }
+
+  // After an edit, the defaults are pills like the rest.
+  next.board.brought = []
+  self = Model { edited: next, shown: next }
+  outcome
 }

@@ -3,8 +3,8 @@
 
 import random { Rng }
 import shelves { ChartType, Gesture, Layout, Panel, Placed, Preview, Shelf, Target }
-import ./model { Board, Row }
-import ./worlds { Extras, Scale, Token, World, random_world, role_of, token }
+import ./model { Board, Row, Token, token }
+import ./worlds { Extras, Scale, World, random_world, role_of }
 
 // The names of the shelves that could take the field without anything moving.
 fn free_shelves(world: World, layout: Layout, field: Str) -> List<Text> {

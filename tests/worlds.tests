@@ -6,6 +6,7 @@ import shelves {
   ChartType, Field, Form, Gesture, Kind, Layout, Need, Panel, Period, Role, ShelfRule, Source,
   Target,
 }
+import ./model { Token }
 
 // All that a developer describes.
 pub data World { fields: List<Field>, hierarchies: List<List<Text>>, charts: List<ChartType> }
@@ -196,11 +197,6 @@ pub fn World.forms_of(self, name: Str) -> List<Form> {
     ]
   }
 }
-
-// A pill, as the tests see it.
-pub data Token { field: Text, form: Form }
-
-pub fn token(pill: shelves.Pill) -> Token { Token { field: pill.field.name, form: pill.form } }
 
 // The field in the first of its forms that counts toward the need.
 pub fn World.default_for(self, need: Need, field: Str) -> Token? {
