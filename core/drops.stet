@@ -4,16 +4,17 @@ part proofs/drops
 
 import ./forms { Form }
 import ./gestures { Action, Aim, Landing, Plan, Source, Target, landing }
-import ./homes { has_no_opening, is_open, seat, seat_unconverted }
+import ./homes { has_no_opening, seat, seat_unconverted }
 import ./layout {
   Layout, Spot, brings_only, differs_only_at, invents_nothing, keeps_pills, leaves_alone,
   same_shelves,
 }
 import ./needs { misses_no_more }
 import ./outcomes {
-  aim_named, arrives, can_change_form, can_cross, can_take, comes_of, crosses, drops_as_said, gains,
-  has_levels, has_role_for, may_upset_order, only_changes_form, only_removes, only_trades,
-  rearranges, slides, spares_own_field, spot_named, suits, suits_once_lifted, swaps_or_goes,
+  aim_named, arrives, can_change_form, can_cross, can_take, comes_of, crosses, drops_as_said,
+  has_levels, has_role_for, loses_only_homeless, may_upset_order, only_changes_form, only_removes,
+  only_trades, rearranges, slides, spares_own_field, spot_named, suits, suits_once_lifted,
+  swaps_or_goes,
 }
 import ./pills { Catalog, Pill }
 import ./refusals { Refusal }
@@ -21,25 +22,6 @@ import ./refusals { Refusal }
 // What's in the person's hand: a pill that's on a shelf, or a new one and the form that it began
 // in.
 type Dragged = placed(Spot) | fresh(pill: Pill, original: Pill)
-
-// Whether each field is still on the chart, unless it was only there as a default or no shelf has
-// room for it in any form. The shelf that took the drop doesn't count, since the person chose to
-// replace what was there.
-pub spec fn loses_only_homeless(
-  before: Layout,
-  defaults: [Pill],
-  after: Layout,
-  landing: Landing?,
-) -> Bool {
-  landing is some(landed) and every pill: Pill {
-    if before.has_pill(pill) and not defaults.has(pill) and not after.has_field(pill.field.name) {
-      every at, shelf in after.shelves {
-        shelf.rule.name == landed.shelf
-          or every variant in pill.variants() { not is_open(after, at, variant) }
-      }
-    }
-  }
-}
 
 pub fn plan_drop(
   catalog: Catalog,

@@ -5,17 +5,16 @@ import ./carrying {
   Arrangement, loses_no_place, misses_fewest, only_adds_default_fields, takes_defaults,
 }
 import ./changes { Change, Forgotten, accounts_for, changes_between }
-import ./clicks {
-  can_click, displaces_as_said, has_free_shelf, loses_role_needlessly, only_adds, plan_double_click,
-}
+import ./clicks { plan_double_click }
 import ./defaults { check_defaults, have_sound_defaults }
-import ./drops { loses_only_homeless, plan_drop, plan_form_change, plan_removal }
+import ./drops { plan_drop, plan_form_change, plan_removal }
 import ./gestures { Action, Gesture, Landing, Plan }
 import ./layout { Layout, Placed, same_shelves }
 import ./needs { Missing, lists_short_shelves, missing_from, totals_no_more }
 import ./outcomes {
-  can_change_form, can_take, clicks_as_said, drops_as_said, keeps_all_like, may_upset_order,
-  only_changes_form, only_removes, overrules, spares_own_field, spot_named, takes_off,
+  can_change_form, can_click, can_take, clicks_as_said, displaces_as_said, drops_as_said,
+  has_free_shelf, keeps_all_like, loses_only_homeless, loses_role_needlessly, may_upset_order,
+  only_adds, only_changes_form, only_removes, overrules, spares_own_field, spot_named, takes_off,
 }
 import ./pills { Catalog }
 import ./query { Query, asks_for, query_for }
