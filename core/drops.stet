@@ -2,7 +2,6 @@
 
 part proofs/drops
 
-import ./forms { Form }
 import ./gestures { Action, Aim, Landing, Plan, Source, Target, landing }
 import ./homes { has_no_opening, seat, seat_unconverted }
 import ./layout {
@@ -11,10 +10,9 @@ import ./layout {
 }
 import ./needs { misses_no_more }
 import ./outcomes {
-  aim_named, arrives, can_change_form, can_cross, can_take, comes_of, crosses, drops_as_said,
-  has_levels, has_role_for, loses_only_homeless, may_upset_order, only_changes_form, only_removes,
-  only_trades, rearranges, slides, spares_own_field, spot_named, suits, suits_once_lifted,
-  swaps_or_goes,
+  aim_named, arrives, can_cross, can_take, comes_of, crosses, drops_as_said, has_levels,
+  has_role_for, loses_only_homeless, may_upset_order, only_trades, rearranges, slides,
+  spares_own_field, suits, suits_once_lifted, swaps_or_goes,
 }
 import ./pills { Catalog, Pill }
 import ./refusals { Refusal }
@@ -322,7 +320,8 @@ fn pick_up(catalog: Catalog, layout: Layout, source: Source, to: Aim) -> Dragged
   match source {
     :pill(name, index) => :placed(layout.find_pill(name, index))
     :field_as(name, form) => {
-      pill = in_form(catalog.get(name) else fail :unknown_field(name), form)
+      best = catalog.get(name) else fail :unknown_field(name)
+      pill = best.in_form(form)
       :fresh(pill, pill)
     }
     :field(name) => pick_up_field(layout, catalog.get(name) else fail :unknown_field(name), to)
@@ -371,56 +370,4 @@ fn first_accepted(layout: Layout, shelf: Int, pill: Pill) -> Pill {
   if layout.shelves[shelf].accepts(pill) { return pill }
   variants = pill.variants()
   variants.first_where(variant => layout.shelves[shelf].accepts(variant)) else pill
-}
-
-fn in_form(pill: Pill, form: Form) -> Pill fails Refusal {
-  claim succeeds == pill.field.allowed_forms().has(form)
-  claim if succeeds and form == pill.form { result == pill }
-  claim if succeeds {
-    result.is_variant_of(pill)
-      and result.form == form
-      and pill.variants().has(result)
-      and every variant in pill.variants() { variant.form != form or variant == result }
-  }
-
-  variants = pill.variants()
-  variants.first_where(variant => variant.form == form) else fail :form_not_allowed(pill, form)
-}
-
-pub fn plan_removal(layout: Layout, shelf: Str, index: Int) -> Plan fails Refusal {
-  claim if succeeds { invents_nothing(layout, result.layout) }
-  claim if spot_named(layout, shelf, index) is some(spot) {
-    succeeds
-      and only_removes(layout, result.layout, spot)
-      and result.action == :remove
-      and result.layout != layout
-  } else {
-    fails
-  }
-
-  spot = layout.find_pill(shelf, index)
-  Plan { action: :remove, layout: layout.without(spot) }
-}
-
-pub fn plan_form_change(layout: Layout, shelf: Str, index: Int, form: Form) -> Plan fails Refusal {
-  claim if succeeds { invents_nothing(layout, result.layout) }
-  claim if spot_named(layout, shelf, index) is some(spot) and can_change_form(layout, spot, form) {
-    succeeds
-      and only_changes_form(layout, result.layout, spot, form, result.landing)
-      and result.action == :change_form
-  } else {
-    fails
-  }
-
-  spot = layout.find_pill(shelf, index)
-  var next = layout
-  original = next.lift(spot.shelf, spot.index)
-  pill = in_form(original, form)
-  proof suits_once_lifted(layout, next, spot, spot.shelf, pill)
-  next.check_admits(spot.shelf, pill)
-  next.put(spot.shelf, spot.index, pill)
-  var landed = landing(next, spot.shelf, pill, original)
-  if pill != original { landed.converted_from = original }
-  prove only_changes_form(layout, next, spot, form, landed)
-  Plan { action: :change_form, landing: landed, layout: next }
 }

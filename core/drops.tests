@@ -59,16 +59,6 @@ test "a form that was asked for is never converted" {
     == "Sum of margin isn't available."
 }
 
-test "a pill can be removed, or take another form that its shelf admits" {
-  panel = dropped("pivot", [("ordered", "rows"), ("ordered", "rows")])
-  expect outcome(panel, :remove("rows", 0)) == "remove -> rows: Quarter of ordered"
-  expect outcome(panel, :change_form("rows", 0, :period(:day)))
-    == "change_form -> rows: Quarter of ordered, Day of ordered"
-  expect outcome(panel, :change_form("rows", 0, :period(:quarter)))
-    == "Quarter of ordered is already on rows."
-  expect panel.preview(:change_form("rows", 0, :summary(:count))) fails :unsuitable(_, "rows", _)
-}
-
 test "names and positions that don't exist are refused" {
   panel = dropped("pivot", [("region", "rows")])
   expect outcome(panel, :drop(:field("town"), :shelf("rows"))) == "There's no field named town."

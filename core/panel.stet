@@ -7,7 +7,7 @@ import ./carrying {
 import ./changes { Change, Forgotten, accounts_for, changes_between }
 import ./clicks { plan_double_click }
 import ./defaults { check_defaults, have_sound_defaults }
-import ./drops { plan_drop, plan_form_change, plan_removal }
+import ./drops { plan_drop }
 import ./gestures { Action, Gesture, Landing, Plan }
 import ./layout { Layout, Placed, same_shelves }
 import ./needs { Missing, lists_short_shelves, missing_from, totals_no_more }
@@ -16,6 +16,7 @@ import ./outcomes {
   has_free_shelf, keeps_all_like, loses_only_homeless, loses_role_needlessly, may_upset_order,
   only_adds, only_changes_form, only_removes, overrules, spares_own_field, spot_named, takes_off,
 }
+import ./pill_edits { plan_form_change, plan_removal }
 import ./pills { Catalog }
 import ./query { Query, asks_for, query_for }
 import ./refusals { Refusal }

@@ -1,6 +1,7 @@
 // A pill is a field in one of its forms, as it sits on a shelf. The catalog makes them.
 
 import ./forms { Form, Role }
+import ./refusals { Refusal }
 import ./setup { Field, SetupError }
 
 // A field's place in its hierarchy, which is known by its top field. A field that's in no hierarchy
@@ -31,6 +32,21 @@ internal fn Pill.variants(self) -> List<Pill> {
   claim every variant in result { variant.is_variant_of(self) }
 
   @field.allowed_forms().map(form => Pill { field: @field, form, level: @level })
+}
+
+// The same field in this form, if it may take that.
+internal fn Pill.in_form(self, form: Form) -> Pill fails Refusal {
+  claim succeeds == @field.allowed_forms().has(form)
+  claim if succeeds and form == @form { result == self }
+  claim if succeeds {
+    result.is_variant_of(self)
+      and result.form == form
+      and @variants().has(result)
+      and every variant in @variants() { variant.form != form or variant == result }
+  }
+
+  variants = @variants()
+  variants.first_where(variant => variant.form == form) else fail :form_not_allowed(self, form)
 }
 
 // Whether both group the data by one field, or both summarize it.

@@ -1,0 +1,47 @@
+// Works out what removing a pill, or changing its form, would do.
+
+import ./forms { Form }
+import ./gestures { Plan, landing }
+import ./layout { Layout, invents_nothing }
+import ./outcomes {
+  can_change_form, only_changes_form, only_removes, spot_named, suits_once_lifted,
+}
+import ./refusals { Refusal }
+
+pub fn plan_removal(layout: Layout, shelf: Str, index: Int) -> Plan fails Refusal {
+  claim if succeeds { invents_nothing(layout, result.layout) }
+  claim if spot_named(layout, shelf, index) is some(spot) {
+    succeeds
+      and only_removes(layout, result.layout, spot)
+      and result.action == :remove
+      and result.layout != layout
+  } else {
+    fails
+  }
+
+  spot = layout.find_pill(shelf, index)
+  Plan { action: :remove, layout: layout.without(spot) }
+}
+
+pub fn plan_form_change(layout: Layout, shelf: Str, index: Int, form: Form) -> Plan fails Refusal {
+  claim if succeeds { invents_nothing(layout, result.layout) }
+  claim if spot_named(layout, shelf, index) is some(spot) and can_change_form(layout, spot, form) {
+    succeeds
+      and only_changes_form(layout, result.layout, spot, form, result.landing)
+      and result.action == :change_form
+  } else {
+    fails
+  }
+
+  spot = layout.find_pill(shelf, index)
+  var next = layout
+  original = next.lift(spot.shelf, spot.index)
+  pill = original.in_form(form)
+  proof suits_once_lifted(layout, next, spot, spot.shelf, pill)
+  next.check_admits(spot.shelf, pill)
+  next.put(spot.shelf, spot.index, pill)
+  var landed = landing(next, spot.shelf, pill, original)
+  if pill != original { landed.converted_from = original }
+  prove only_changes_form(layout, next, spot, form, landed)
+  Plan { action: :change_form, landing: landed, layout: next }
+}
