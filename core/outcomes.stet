@@ -4,13 +4,16 @@
 //
 // Each gesture's terms are in a part of their own, and this file has those that they share.
 
-part outcomes/arrivals, outcomes/drops, outcomes/clicks, outcomes/pill_edits, outcomes/forgetting
+part outcomes/arrivals, outcomes/drops, outcomes/clicks, outcomes/pill_edits
+part outcomes/switches, outcomes/forgetting
 
+import ./arrangement { Arrangement }
+import ./defaults { is_done_with_defaults, is_needed_default, only_gains_defaults }
 import ./forms { Form }
 import ./gestures { Action, Aim, Landing, Source, Target }
 import ./homes { is_open }
 import ./layout { Layout, Shelf, Spot, differs_only_at, same_shelves }
-import ./needs { missing_on, missing_with }
+import ./needs { missing_on, missing_with, share_no_pill, total_missing }
 import ./pills { Catalog, Pill }
 
 // The position of the shelf with this name, and of a pill on it, if there is one.

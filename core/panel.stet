@@ -1,9 +1,8 @@
 // The panel's state. Every gesture is first worked out as a preview, and the only way to change
 // a panel is to apply one.
 
-import ./carrying {
-  Arrangement, loses_no_place, misses_fewest, only_adds_default_fields, takes_defaults,
-}
+import ./arrangement { Arrangement }
+import ./carrying { as_chart, with_defaults, with_layout }
 import ./changes { Change, Forgotten, accounts_for, changes_between }
 import ./clicks { plan_double_click }
 import ./defaults { check_defaults, have_sound_defaults }
@@ -13,8 +12,9 @@ import ./layout { Layout, Placed, same_shelves }
 import ./needs { Missing, lists_short_shelves, missing_from, totals_no_more }
 import ./outcomes {
   can_change_form, can_click, can_take, clicks_as_said, displaces_as_said, drops_as_said,
-  has_free_shelf, keeps_all_like, loses_only_homeless, loses_role_needlessly, may_upset_order,
-  only_adds, only_changes_form, only_removes, overrules, spares_own_field, spot_named, takes_off,
+  has_free_shelf, is_carried_to, keeps_all_like, loses_only_homeless, loses_role_needlessly,
+  may_upset_order, only_adds, only_changes_form, only_removes, overrules, spares_own_field,
+  spot_named, takes_defaults, takes_off,
 }
 import ./pill_edits { plan_form_change, plan_removal }
 import ./pills { Catalog }
@@ -43,12 +43,12 @@ fn Setup.view(self, edited: Arrangement, name: Str) -> Arrangement? {
 
   // The person's own pills are placed first, and defaults leave them just as they are.
   claim if result is some(shown) and name != edited.layout.chart {
-    edited.as_chart(@charts, name) is some(carried) and takes_defaults(carried, shown)
+    as_chart(edited, @charts, name) is some(carried) and takes_defaults(carried, shown)
   }
 
-  carried = try edited.as_chart(@charts, name)
+  carried = try as_chart(edited, @charts, name)
   if name == edited.layout.chart { return carried }
-  shown = carried.with_defaults(@catalog)
+  shown = with_defaults(carried, @catalog)
   proof totals_no_more(carried.layout.shelves, shown.layout.shelves)
   shown
 }
@@ -167,20 +167,6 @@ pub fn Panel.query(self) -> Query {
 // Whether both have one description and one last edit, whichever chart type each shows.
 pub spec fn is_view_of(panel: Panel, other: Panel) -> Bool {
   panel.setup == other.setup and panel.edited == other.edited
-}
-
-// Whether the last edit reached the chart type with no new field but a needed default, lost no
-// place, shows all that it has room for, and is missing as few as it can. Its own chart type comes
-// back as it was left.
-spec fn is_carried_to(name: Str, edited: Arrangement, shown: Arrangement) -> Bool {
-  shown.layout.chart == name
-    and only_adds_default_fields(edited, shown)
-    and loses_no_place(edited, shown)
-    and if name == edited.layout.chart {
-      shown == edited
-    } else {
-      shown.hides_only_homeless() and misses_fewest(edited, shown.layout)
-    }
 }
 
 spec fn switches_as_said(before: Panel, after: Panel, name: Str) -> Bool {
@@ -345,7 +331,7 @@ fn Panel.preview_plan(self, plan: Plan) -> Preview {
   claim result.layout() == plan.layout and result.landing == plan.landing
   claim result.action == plan.action or (result.action == :nothing and plan.layout == @layout())
 
-  @preview_edit(plan.action, @shown.with_layout(plan.layout, plan.action == :remove), plan.landing)
+  @preview_edit(plan.action, with_layout(@shown, plan.layout, plan.action == :remove), plan.landing)
 }
 
 fn Panel.preview_edit(self, action: Action, edited: Arrangement, landing: Landing?) -> Preview {
