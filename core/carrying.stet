@@ -10,8 +10,8 @@ import ./layout {
 }
 import ./needs { misses_no_more, totals_no_more }
 import ./outcomes {
-  hides_only_homeless, is_settled, is_shown_or_homeless, keeps_all_like, loses_no_place,
-  may_convert_for, misses_fewest, only_adds_default_fields, overrules, takes_defaults, takes_off,
+  hides_only_homeless, is_settled, is_shown_or_homeless, loses_no_place, may_convert_for,
+  misses_fewest, only_adds_default_fields, takes_defaults,
 }
 import ./pills { Catalog, Pill }
 import ./places { adds_up, leaves_out, waiting_places }
@@ -394,36 +394,4 @@ fn keep_shelf(edit layout: Layout, placed: Placed) -> Bool {
   if not layout.shelves[shelf].has_room() or not layout.admits(shelf, placed.pill) { return false }
   layout.put(shelf, layout.shelves[shelf].pills.size, placed.pill)
   true
-}
-
-// The arrangement after an edit. Once a person starts or stops grouping by a field, they've said
-// how they want it grouped, so its groupings that were set aside won't come back. The same goes for
-// its summaries. A pill that they put back on its own shelf has nothing left to wait for, and nor
-// has one that they remove from its last shelf.
-pub fn with_layout(before: Arrangement, layout: Layout, is_removal: Bool) -> Arrangement {
-  claim result.layout == layout and result.defaults.is_empty()
-  claim every placed: Placed {
-    result.set_aside.has(placed)
-      == (before.set_aside.has(placed)
-        and not layout.placements().has(placed)
-        and not overrules(before.layout, layout, placed.pill)
-        and not (is_removal and takes_off(before.layout, layout, placed.pill)))
-  }
-
-  claim every placed in before.set_aside {
-    if keeps_all_like(before.layout, layout, placed.pill) {
-      result.set_aside.has(placed) or layout.placements().has(placed)
-    }
-  }
-
-  shown = layout.placements()
-  set_aside = before.set_aside.filter(placed => {
-    layout.has_pill_like(placed.pill) == before.layout.has_pill_like(placed.pill)
-      and not shown.has(placed)
-      and not (is_removal
-        and before.layout.has_pill(placed.pill)
-        and not layout.has_pill(placed.pill))
-  })
-
-  Arrangement(layout, set_aside)
 }

@@ -12,7 +12,7 @@ import ./defaults { is_done_with_defaults, is_needed_default, only_gains_default
 import ./forms { Form }
 import ./gestures { Action, Aim, Landing, Source, Target }
 import ./homes { is_open }
-import ./layout { Layout, Shelf, Spot, differs_only_at, same_shelves }
+import ./layout { Layout, Placed, Shelf, Spot, differs_only_at, same_shelves }
 import ./needs { missing_on, missing_with, share_no_pill, total_missing }
 import ./pills { Catalog, Pill }
 

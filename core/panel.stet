@@ -2,11 +2,12 @@
 // a panel is to apply one.
 
 import ./arrangement { Arrangement }
-import ./carrying { as_chart, with_defaults, with_layout }
+import ./carrying { as_chart, with_defaults }
 import ./changes { Change, Forgotten, accounts_for, changes_between }
 import ./clicks { plan_double_click }
 import ./defaults { check_defaults, have_sound_defaults }
 import ./drops { plan_drop }
+import ./forgetting { after_edit, after_removal }
 import ./gestures { Action, Gesture, Landing, Plan }
 import ./layout { Layout, Placed, same_shelves }
 import ./needs { Missing, lists_short_shelves, missing_from, totals_no_more }
@@ -319,7 +320,7 @@ pub fn Panel.preview(self, gesture: Gesture) -> Preview fails Refusal {
     :drop(source, target) =>
       @preview_plan(plan_drop(@setup.catalog, layout, defaults, source, target))
     :double_click(name) => @preview_plan(plan_double_click(@setup.catalog, layout, defaults, name))
-    :remove(shelf, index) => @preview_plan(plan_removal(layout, shelf, index))
+    :remove(shelf, index) => @preview_removal(plan_removal(layout, shelf, index))
     :change_form(shelf, index, form) => @preview_plan(plan_form_change(layout, shelf, index, form))
     :switch_chart(name) => @preview_switch(name)
     :clear_set_aside => @preview_edit(:remove, Arrangement(layout), none)
@@ -331,7 +332,13 @@ fn Panel.preview_plan(self, plan: Plan) -> Preview {
   claim result.layout() == plan.layout and result.landing == plan.landing
   claim result.action == plan.action or (result.action == :nothing and plan.layout == @layout())
 
-  @preview_edit(plan.action, with_layout(@shown, plan.layout, plan.action == :remove), plan.landing)
+  @preview_edit(plan.action, after_edit(@shown, plan.layout), plan.landing)
+}
+
+fn Panel.preview_removal(self, plan: Plan) -> Preview {
+  proved require same_shelves(@layout(), plan.layout) and plan.layout.comes_from(@setup.catalog)
+
+  @preview_edit(plan.action, after_removal(@shown, plan.layout), plan.landing)
 }
 
 fn Panel.preview_edit(self, action: Action, edited: Arrangement, landing: Landing?) -> Preview {

@@ -213,3 +213,29 @@ pub fn story(panel: Panel, gesture: Gesture) -> Text {
   preview = panel.preview(gesture) catch refusal { return "{refusal}" }
   preview.changes().map(change => "{change}").join("; ")
 }
+
+// A pivot table with more pills than the other chart types have room for.
+pub fn full_pivot() -> Panel {
+  dropped("pivot", [
+    ("region", "rows"),
+    ("segment", "rows"),
+    ("ordered", "columns"),
+    ("revenue", "values"),
+    ("profit", "values"),
+  ])
+}
+
+// Segment is on label and color, and waits for shape. The chart type "new" has the given shelves.
+pub fn segment_thrice(shelves: [ShelfRule]) -> Panel {
+  names = ["label", "color", "shape"]
+  roomy = [shelf_for("size", [:measure])] + names.map(name => shelf_for(name, [:category]))
+  var panel = panel_of([
+    ChartType { name: "roomy", shelves: roomy },
+    ChartType { name: "small", shelves: roomy.first_items(3) },
+    ChartType { name: "new", shelves },
+  ])
+  for _ in names { panel.perform(:double_click("segment")) }
+  panel.perform(:switch_chart("small"))
+  panel.perform(:double_click("revenue"))
+  panel
+}

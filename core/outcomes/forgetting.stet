@@ -2,6 +2,13 @@
 
 part of outcomes
 
+// Whether the pill was set aside, and the edit neither put it back on its shelf nor overruled it.
+pub spec fn keeps_waiting(before: Arrangement, after: Layout, placed: Placed) -> Bool {
+  before.set_aside.has(placed)
+    and not after.placements().has(placed)
+    and not overrules(before.layout, after, placed.pill)
+}
+
 // Whether an edit put the first pill that's like this one on the chart, or took the last one off.
 pub spec fn overrules(before: Layout, after: Layout, waiting: Pill) -> Bool {
   shows_any_like(before, waiting) != shows_any_like(after, waiting)
