@@ -1,6 +1,6 @@
 // All that a panel remembers of one chart: what's on its shelves, and what's waiting for a place.
 
-import ./layout { Layout, Placed, has_no_repeats, times_listed }
+import ./layout { Layout, Placed, has_no_repeats, lists_each_showing, times_listed }
 import ./pills { Catalog, Pill }
 
 // A layout, and the pills that are waiting for a chart type with room for them. Each of those
@@ -11,7 +11,9 @@ pub type Arrangement {
   // The pills that a switch brought as defaults. After an edit they're the person's own.
   pub readonly defaults: List<Pill>,
 }
-  claim can_wait(@layout, @set_aside)
+  // No pill waits for a shelf that it's already on, or waits twice for one shelf.
+  claim every placed in @set_aside { not @layout.placements().has(placed) }
+  claim has_no_repeats(@set_aside)
 
 Arrangement is Equal
 
@@ -20,14 +22,30 @@ pub fn Arrangement.new(
   take set_aside: List<Placed> = [],
   take defaults: List<Pill> = [],
 ) -> Arrangement {
-  proved require can_wait(layout, set_aside)
+  proved require every placed in set_aside { not layout.placements().has(placed) }
+  proved require has_no_repeats(set_aside)
 
   Arrangement { layout, set_aside, defaults }
 }
 
-// Whether no pill waits for a shelf that it's already on, or waits twice for one shelf.
-pub spec fn can_wait(layout: Layout, set_aside: [Placed]) -> Bool {
-  has_no_repeats(set_aside) and every placed in set_aside { not layout.placements().has(placed) }
+// Each place that a pill has, with those on show before those that are waiting.
+pub fn Arrangement.places(self) -> List<Placed> {
+  claim result == @layout.placements() + @set_aside and @has_just(result)
+
+  proof lists_each_showing(@layout)
+  @layout.placements() + @set_aside
+}
+
+// Whether these are the places of its pills and its fields, once each.
+pub spec fn Arrangement.has_just(self, places: [Placed]) -> Bool {
+  has_no_repeats(places)
+    and (every pill: Pill {
+      @has_pill(pill) == any placed in places { placed.pill == pill }
+    })
+    and (every field: Text {
+      @knows(field) == any placed in places { placed.pill.field.name == field }
+    })
+    and every pill: Pill { @places_of(pill) == times_listed(places, pill) }
 }
 
 // Whether the field is on show or set aside.

@@ -1,7 +1,7 @@
 // Works out which of the pills that are set aside still wait after an edit.
 
-import ./arrangement { Arrangement, can_wait }
-import ./layout { Layout, Placed }
+import ./arrangement { Arrangement }
+import ./layout { Layout, Placed, has_no_repeats }
 import ./outcomes { keeps_all_like, keeps_waiting, takes_off }
 
 // The arrangement once an edit has given it this layout.
@@ -40,7 +40,7 @@ pub fn after_removal(before: Arrangement, layout: Layout) -> Arrangement {
 // groupings that were set aside won't come back. The same goes for its summaries. A pill that they
 // put back on its own shelf has nothing left to wait for.
 fn still_waiting(before: Arrangement, after: Layout) -> List<Placed> {
-  claim can_wait(after, result)
+  claim has_no_repeats(result)
   claim every placed: Placed { result.has(placed) == keeps_waiting(before, after, placed) }
 
   shown = after.placements()

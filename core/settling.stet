@@ -165,7 +165,7 @@ spec fn only_gains(before: Layout, after: Layout, pills: [Placed]) -> Bool {
 }
 
 // Whether every pill that's new to the chart is one of these, in some form.
-pub spec fn draws_on(before: Layout, after: Layout, pills: [Placed]) -> Bool {
+spec fn draws_on(before: Layout, after: Layout, pills: [Placed]) -> Bool {
   every pill: Pill {
     if after.has_pill(pill) {
       before.has_pill(pill) or any placed in pills { pill.is_variant_of(placed.pill) }
