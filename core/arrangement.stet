@@ -9,7 +9,7 @@ pub type Arrangement {
   pub readonly layout: Layout,
   pub readonly set_aside: List<Placed>,
   // The pills that a switch brought as defaults. After an edit they're the person's own.
-  pub readonly defaults: List<Pill>,
+  pub readonly brought: List<Pill>,
 }
   // No pill waits for a shelf that it's already on, or waits twice for one shelf.
   claim every placed in @set_aside { not @layout.placements().has(placed) }
@@ -20,12 +20,12 @@ Arrangement is Equal
 pub fn Arrangement.new(
   take layout: Layout,
   take set_aside: List<Placed> = [],
-  take defaults: List<Pill> = [],
+  take brought: List<Pill> = [],
 ) -> Arrangement {
   proved require every placed in set_aside { not layout.placements().has(placed) }
   proved require has_no_repeats(set_aside)
 
-  Arrangement { layout, set_aside, defaults }
+  Arrangement { layout, set_aside, brought }
 }
 
 // Each place that a pill has, with those on show before those that are waiting.

@@ -29,7 +29,7 @@ pub fn as_chart(edited: Arrangement, charts: [ChartType], name: Str) -> Arrangem
   }
 
   claim if result is some(carried) and name != edited.layout.chart {
-    carried.defaults.is_empty()
+    carried.brought.is_empty()
       and hides_only_homeless(carried)
       and misses_fewest(edited, carried.layout)
   }
@@ -105,9 +105,9 @@ pub fn with_defaults(carried: Arrangement, catalog: Catalog) -> Arrangement {
   add_defaults(edit layout, catalog)
   proof stays_settled(carried.layout, layout)
   proof defaults_take_no_place(carried, layout)
-  defaults =
+  brought =
     layout.placements().map(placed => placed.pill).filter(pill => not carried.layout.has_pill(pill))
-  Arrangement(layout, carried.set_aside, defaults)
+  Arrangement(layout, carried.set_aside, brought)
 }
 
 // Whether each pill has the places that it had, shown or waiting, and no field came or went.

@@ -1,7 +1,8 @@
 // Works out what double-clicking a field would do.
 
+import ./arrangement { Arrangement }
 import ./drops { plan_arrival }
-import ./gestures { Aim, Plan, landing }
+import ./gestures { Aim, Outcome, Plan, landing }
 import ./homes { best_opening }
 import ./layout { Layout, Shelf, same_shelves }
 import ./outcomes {
@@ -11,38 +12,33 @@ import ./outcomes {
 import ./pills { Catalog, Pill }
 import ./refusals { Refusal }
 
-pub fn plan_double_click(catalog: Catalog, layout: Layout, defaults: [Pill], name: Str) -> Plan
-    fails Refusal {
-  claim if catalog.get(name) is some(best) and has_free_shelf(layout, best) {
-    succeeds and only_adds(layout, result.layout, best)
+pub fn plan_double_click(catalog: Catalog, shown: Arrangement, name: Str) -> Plan fails Refusal {
+  claim succeeds == (catalog.get(name) is some(best) and can_click(shown.layout, best))
+  claim if succeeds {
+    catalog.get(name) is some(best) and clicks_as_said(shown, best, result)
   }
 
-  claim if succeeds and catalog.get(name) is some(best) and not has_free_shelf(layout, best) {
+  claim if catalog.get(name) is some(best) and has_free_shelf(shown.layout, best) {
+    succeeds and only_adds(shown.layout, result.layout, best)
+  }
+
+  claim if succeeds and catalog.get(name) is some(best) and not has_free_shelf(shown.layout, best) {
     result.landing is some(landed)
-      and displaces_as_said(layout, best, landed)
-      and not loses_role_needlessly(layout, result.layout, landed.pill)
+      and displaces_as_said(shown.layout, best, landed)
+      and not loses_role_needlessly(shown.layout, result.layout, landed.pill)
   }
 
-  claim if succeeds { same_shelves(layout, result.layout) }
-  claim if succeeds {
-    loses_only_homeless(layout, defaults, result.layout, result.landing)
-  }
+  claim if succeeds { loses_only_homeless(shown, result) }
+  claim if succeeds { same_shelves(shown.layout, result.layout) }
+  claim if succeeds and shown.layout.comes_from(catalog) { result.layout.comes_from(catalog) }
 
-  claim if succeeds {
-    catalog.get(name) is some(best)
-      and clicks_as_said(layout, defaults, result.layout, best, result.action, result.landing)
-  }
-
-  claim if succeeds { result.action is :insert | :replace }
-  claim if succeeds and layout.comes_from(catalog) { result.layout.comes_from(catalog) }
-  claim succeeds == (catalog.get(name) is some(best) and can_click(layout, best))
-
+  layout = shown.layout
   best = catalog.get(name) else fail :unknown_field(name)
   variants = best.variants()
   if best_opening(layout, variants) is some(opening) {
     var next = layout
     next.put(opening.shelf, next.shelves[opening.shelf].pills.size, opening.pill)
-    return Plan {
+    return Outcome {
       action: :insert,
       landing: landing(next, opening.shelf, opening.pill, best),
       layout: next,
@@ -65,7 +61,7 @@ pub fn plan_double_click(catalog: Catalog, layout: Layout, defaults: [Pill], nam
 
   shelf = cheapest_shelf(layout, pill)
   end = Aim { shelf, index: layout.shelves[shelf].pills.size }
-  plan = plan_arrival(layout, defaults, pill, best, end, vacated: none)
+  plan = plan_arrival(shown, pill, best, end, vacated: none)
   prove every other: Pill {
     if layout.has_pill(other) {
       plan.layout.has_pill(other) or layout.shelves[shelf].pills.last() == other

@@ -2,7 +2,8 @@
 
 part proofs/drops
 
-import ./gestures { Action, Aim, Landing, Plan, Source, Target, landing }
+import ./arrangement { Arrangement }
+import ./gestures { Action, Aim, Outcome, Plan, Source, Target, landing }
 import ./homes { has_no_opening, seat, seat_unconverted }
 import ./layout {
   Layout, Spot, brings_only, differs_only_at, invents_nothing, keeps_pills, leaves_alone,
@@ -11,7 +12,7 @@ import ./layout {
 import ./needs { misses_no_more }
 import ./outcomes {
   aim_named, arrives, can_cross, can_take, comes_of, crosses, drops_as_said, has_levels,
-  has_role_for, loses_only_homeless, may_upset_order, only_trades, rearranges, slides,
+  has_role_for, loses_only_homeless, may_upset_order, only_removes, only_trades, rearranges, slides,
   spares_own_field, suits, suits_once_lifted, swaps_or_goes,
 }
 import ./pills { Catalog, Pill }
@@ -21,37 +22,25 @@ import ./refusals { Refusal }
 // in.
 type Dragged = placed(Spot) | fresh(pill: Pill, original: Pill)
 
-pub fn plan_drop(
-  catalog: Catalog,
-  layout: Layout,
-  defaults: [Pill],
-  source: Source,
-  target: Target,
-) -> Plan fails Refusal {
-  claim if succeeds { same_shelves(layout, result.layout) }
-  claim if succeeds {
-    loses_only_homeless(layout, defaults, result.layout, result.landing)
-  }
-
-  claim if succeeds {
-    drops_as_said(
-      catalog, layout, defaults, result.layout, source, target, result.action, result.landing,
-    )
-  }
-
-  claim if succeeds { result.action is not :remove | :switch_chart }
-  claim if succeeds and layout.comes_from(catalog) { result.layout.comes_from(catalog) }
-  claim if can_take(catalog, layout, source, target) {
-    succeeds or (fails :out_of_order(_, _) and may_upset_order(catalog, layout, source, target))
+pub fn plan_drop(catalog: Catalog, shown: Arrangement, source: Source, target: Target) -> Plan
+    fails Refusal {
+  claim if can_take(catalog, shown.layout, source, target) {
+    succeeds
+      or (fails :out_of_order(_, _) and may_upset_order(catalog, shown.layout, source, target))
   } else {
     fails
   }
 
-  to = aim(layout, target)
-  match pick_up(catalog, layout, source, to) {
-    :fresh(pill, original) => plan_arrival(layout, defaults, pill, original, to, vacated: none)
-    :placed(from) if from.shelf != to.shelf => plan_move(layout, defaults, from, to)
-    :placed(from) => plan_rearrangement(layout, from, target)
+  claim if succeeds { drops_as_said(catalog, shown, source, target, result) }
+  claim if succeeds { loses_only_homeless(shown, result) }
+  claim if succeeds { same_shelves(shown.layout, result.layout) }
+  claim if succeeds and shown.layout.comes_from(catalog) { result.layout.comes_from(catalog) }
+
+  to = aim(shown.layout, target)
+  match pick_up(catalog, shown.layout, source, to) {
+    :fresh(pill, original) => plan_arrival(shown, pill, original, to, vacated: none)
+    :placed(from) if from.shelf != to.shelf => plan_move(shown, from, to)
+    :placed(from) => plan_rearrangement(shown.layout, from, target)
   }
 }
 
@@ -60,8 +49,7 @@ fn plan_rearrangement(layout: Layout, from: Spot, target: Target) -> Plan fails 
   proved require layout.has_spot(from)
   proved require aim_named(layout, target) is some(to) and to.shelf == from.shelf
   claim if succeeds {
-    result.landing is some(landed)
-      and rearranges(layout, result.layout, from, target, result.action, landed)
+    rearranges(layout, from, target, result)
       and keeps_pills(layout, result.layout)
       and invents_nothing(layout, result.layout)
   } else {
@@ -84,121 +72,116 @@ fn plan_rearrangement(layout: Layout, from: Spot, target: Target) -> Plan fails 
 
   action: Action = if target is :pill(_, _) { :swap } else { :reorder }
   dragged = pills[from.index]
-  Plan { action, landing: landing(next, from.shelf, dragged, dragged), layout: next }
+  Outcome { action, landing: landing(next, from.shelf, dragged, dragged), layout: next }
 }
 
-fn plan_move(layout: Layout, defaults: [Pill], from: Spot, to: Aim) -> Plan fails Refusal {
-  proved require layout.has_spot(from) and to.is_in(layout) and from.shelf != to.shelf
-  claim succeeds == can_cross(layout, from, to)
-  claim if succeeds { invents_nothing(layout, result.layout) }
-  claim if succeeds { same_shelves(layout, result.layout) }
+// Drags a pill to another shelf.
+fn plan_move(shown: Arrangement, from: Spot, to: Aim) -> Plan fails Refusal {
+  proved require shown.layout.has_spot(from) and to.is_in(shown.layout) and from.shelf != to.shelf
+  claim succeeds == can_cross(shown.layout, from, to)
   claim if succeeds {
-    loses_only_homeless(layout, defaults, result.layout, result.landing)
+    crosses(shown, from, to, result) and loses_only_homeless(shown, result)
   }
 
   claim if succeeds {
-    result.landing is some(landed)
-      and crosses(layout, defaults, result.layout, from, to, result.action, landed)
+    same_shelves(shown.layout, result.layout) and invents_nothing(shown.layout, result.layout)
   }
 
   claim if succeeds and result.landing is some(landed) and landed.converted_from is not none {
-    spares_own_field(layout, result.layout, landed)
+    spares_own_field(shown.layout, result.layout, landed)
   }
 
+  layout = shown.layout
   original = layout.shelves[from.shelf].pills[from.index]
   shelf = layout.shelves[to.shelf]
+  if shelf.accepts(original) {
+    return plan_arrival(shown, original, original, to, vacated: from)
+  }
 
   // Converting it would only change the form of a pill that's there, as from Sum to Average.
-  if not shelf.accepts(original) and displaced_index(layout, to) is some(index) {
+  if displaced_index(layout, to) is some(index) {
     displaced = shelf.pills[index]
     if displaced.field.name == original.field.name {
       fail :already_there(displaced, shelf.rule.name)
     }
   }
 
-  rest = layout.without(from)
-  prove every other: Pill {
-    rest.admits(to.shelf, other) == suits(layout, to.shelf, other, from)
-  } by {
-    suits_once_lifted(layout, rest, from, to.shelf, other)
-  }
-
-  pill = rest.fit(to.shelf, original) else first_accepted(rest, to.shelf, original)
-  plan_arrival(rest, defaults, pill, original, to, vacated: from)
+  pill = layout.fit(to.shelf, original) else first_accepted(layout, to.shelf, original)
+  plan_arrival(shown, pill, original, to, vacated: from)
 }
 
-// Lands a pill that isn't in the layout. If it was lifted from a shelf, `vacated` is where.
+// Lands a pill on a shelf, given the form that it was picked up in. If it comes from another shelf,
+// `vacated` is the place that it leaves.
 internal fn plan_arrival(
-  layout: Layout,
-  defaults: [Pill],
+  shown: Arrangement,
   pill: Pill,
   original: Pill,
   to: Aim,
   vacated: Spot?,
 ) -> Plan fails Refusal {
-  proved require to.is_in(layout)
+  proved require to.is_in(shown.layout) and pill.is_variant_of(original)
   proved require if vacated is some(spot) {
-    layout.has_gap(spot.shelf, spot.index)
+    shown.layout.has_spot(spot)
       and spot.shelf != to.shelf
-      and layout.shelves[spot.shelf].has_room()
+      and shown.layout.pill_at(spot) == original
   }
 
-  claim succeeds == layout.admits(to.shelf, pill)
+  claim succeeds == suits(shown.layout, to.shelf, pill, vacated)
+  claim if succeeds { arrives(shown, vacated, to, result) }
+  claim if succeeds { loses_only_homeless(shown, result) }
+  claim if succeeds {
+    result.landing is some(landed) and landed.pill == pill and comes_of(landed, original)
+  }
+
+  claim if succeeds {
+    same_shelves(shown.layout, result.layout) and result.layout.has_pill(pill)
+  }
+
   claim if succeeds {
     every other: Pill {
-      if result.layout.has_pill(other) { other == pill or layout.has_variant_of(other) }
+      if result.layout.has_pill(other) { other == pill or shown.layout.has_variant_of(other) }
     }
   }
 
-  claim if succeeds { same_shelves(layout, result.layout) }
-  claim if succeeds {
-    result.layout.has_pill(pill)
-      and loses_only_homeless(layout, defaults, result.layout, result.landing)
-  }
-
-  claim if succeeds {
-    result.landing is some(landed)
-      and arrives(layout, defaults, result.layout, vacated, to, result.action, landed)
-      and landed.pill == pill
-      and if pill.is_variant_of(original) { comes_of(landed, original) }
-  }
-
-  prove invents_nothing(layout, layout)
-  layout.check_admits(to.shelf, pill)
-  var next = layout
+  shown.layout.check_admits(to.shelf, pill, picked_up: vacated)
+  var next = if vacated is some(spot) { shown.layout.without(spot) } else { shown.layout }
+  spec rest = next
+  proof only_dragged_is_lifted(shown.layout, rest, vacated, to.shelf, pill)
+  prove invents_nothing(shown.layout, shown.layout)
   var action: Action = if vacated is none { :insert } else { :move }
-  if displaced_index(layout, to) is some(index) {
+  if displaced_index(next, to) is some(index) {
     displaced = next.lift(to.shelf, index)
-    prove layout.has_pill(displaced)
+    prove rest.has_pill(displaced)
     next.put(to.shelf, min(to.index, index), pill)
     spec pushed = Spot { shelf: to.shelf, index }
-    proof suits_once_displaced(layout, next, pushed, vacated)
+    proof suits_once_displaced(rest, next, pushed, vacated)
     prove every other: Pill {
-      if next.has_pill(other) { other == pill or layout.has_pill(other) }
+      if next.has_pill(other) { other == pill or rest.has_pill(other) }
     }
 
     prove every other in [displaced] + displaced.variants() { other.is_variant_of(displaced) }
-    action = rehome(edit next, displaced, to.shelf, vacated, defaults.has(displaced))
+    action = rehome(edit next, displaced, to.shelf, vacated, shown.brought.has(displaced))
     prove every other: Pill {
       if next.has_pill(other) {
-        other == pill or layout.has_pill(other) or other.is_variant_of(displaced)
+        other == pill or rest.has_pill(other) or other.is_variant_of(displaced)
       }
     }
 
     prove every other: Pill {
-      if layout.has_pill(other) { other == displaced or next.has_pill(other) }
+      if rest.has_pill(other) { other == displaced or next.has_pill(other) }
     }
 
-    proof only_displaced_is_lost(layout, defaults, next, displaced, to.shelf)
-    prove if defaults.has(displaced) { swaps_or_goes(layout, next, pushed, vacated, action) }
+    prove next.has_field(pill.field.name)
+    proof only_displaced_is_lost(shown, next, displaced, to.shelf)
+    prove if shown.brought.has(displaced) { swaps_or_goes(rest, next, pushed, vacated, action) }
   } else {
     next.put(to.shelf, to.index, pill)
     prove every other: Pill {
-      if layout.has_pill(other) { next.has_field(other.field.name) }
+      if shown.layout.has_pill(other) { next.has_field(other.field.name) }
     }
   }
 
-  Plan { action, landing: landing(next, to.shelf, pill, original), layout: next }
+  Outcome { action, landing: landing(next, to.shelf, pill, original), layout: next }
 }
 
 // Which pill an arrival pushes out, if any. A full shelf gives up its last, unless the drop was on

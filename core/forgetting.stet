@@ -6,7 +6,7 @@ import ./outcomes { keeps_all_like, keeps_waiting, takes_off }
 
 // The arrangement once an edit has given it this layout.
 pub fn after_edit(before: Arrangement, layout: Layout) -> Arrangement {
-  claim result.layout == layout and result.defaults.is_empty()
+  claim result.layout == layout and result.brought.is_empty()
   claim every placed: Placed {
     result.set_aside.has(placed) == keeps_waiting(before, layout, placed)
   }
@@ -22,7 +22,7 @@ pub fn after_edit(before: Arrangement, layout: Layout) -> Arrangement {
 
 // The same for a removal. A person who takes a pill off its last shelf doesn't want it back on any.
 pub fn after_removal(before: Arrangement, layout: Layout) -> Arrangement {
-  claim result.layout == layout and result.defaults.is_empty()
+  claim result.layout == layout and result.brought.is_empty()
   claim every placed: Placed {
     result.set_aside.has(placed)
       == (keeps_waiting(before, layout, placed)

@@ -49,8 +49,12 @@ pub type Action =
 // changed by hand, `converted_from` is what it was.
 pub data Landing { shelf: Text, index: Int, pill: Pill, converted_from: Pill? }
 
-// What a gesture would do to a layout. It's for the panel to say if that turns out to be nothing.
-pub data Plan { action: Action, layout: Layout, landing: Landing? = none } where action != :nothing
+// What a gesture does to the shelves.
+pub data Outcome { action: Action, layout: Layout, landing: Landing? = none }
+
+// What an edit would do. It's for the panel to say if that turns out to be nothing. Nor may it pass
+// for a switch, whose preview lists no pill as forgotten.
+pub type Plan = Outcome where it.action is not :nothing | :switch_chart
 
 // Says where a pill landed, given the form that it was picked up in.
 internal fn landing(layout: Layout, shelf: Int, pill: Pill, original: Pill) -> Landing {

@@ -2,7 +2,7 @@
 // claims on these two types hold whatever the rest of the package decides to do.
 
 import ./needs { misses_no_more, missing_on, missing_with }
-import ./outcomes { has_levels, is_ordered_among, only_removes, shows_any_like }
+import ./outcomes { has_levels, is_ordered_among, only_removes, shows_any_like, suits }
 import ./pills { Catalog, Pill }
 import ./refusals { Refusal }
 import ./setup { ChartType, ShelfRule }
@@ -215,14 +215,15 @@ internal fn Layout.admits(self, shelf: Int, pill: Pill) -> Bool {
   @shelves[shelf].accepts(pill) and @rival(shelf, pill) is none
 }
 
-// Fails with the reason, unless the shelf admits the pill.
-internal fn Layout.check_admits(self, shelf: Int, pill: Pill) fails Refusal {
+// Fails with the reason, unless the shelf admits the pill. One that's being picked up is no rival.
+internal fn Layout.check_admits(self, shelf: Int, pill: Pill, picked_up: Spot? = none)
+    fails Refusal {
   proved require 0 <= shelf < @shelves.size
-  claim succeeds == @admits(shelf, pill)
+  claim succeeds == suits(self, shelf, pill, picked_up)
 
   rule = @shelves[shelf].rule
   if not @shelves[shelf].accepts(pill) { fail :unsuitable(pill, rule.name, rule.accepts) }
-  if @rival(shelf, pill) is some(rival) {
+  if @rival(shelf, pill) is some(rival) and rival != picked_up {
     fail :already_there(pill, @shelves[rival.shelf].rule.name)
   }
 }

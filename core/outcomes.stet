@@ -10,7 +10,7 @@ part outcomes/switches, outcomes/forgetting
 import ./arrangement { Arrangement }
 import ./defaults { is_done_with_defaults, is_needed_default, only_gains_defaults }
 import ./forms { Form }
-import ./gestures { Action, Aim, Landing, Source, Target }
+import ./gestures { Action, Aim, Landing, Outcome, Source, Target }
 import ./homes { is_open }
 import ./layout { Layout, Placed, Shelf, Spot, differs_only_at, same_shelves }
 import ./needs { missing_on, missing_with, share_no_pill, total_missing }

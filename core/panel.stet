@@ -8,7 +8,7 @@ import ./clicks { plan_double_click }
 import ./defaults { check_defaults, have_sound_defaults }
 import ./drops { plan_drop }
 import ./forgetting { after_edit, after_removal }
-import ./gestures { Action, Gesture, Landing, Plan }
+import ./gestures { Action, Gesture, Landing, Outcome, Plan }
 import ./layout { Layout, Placed, same_shelves }
 import ./needs { Missing, lists_short_shelves, missing_from, totals_no_more }
 import ./outcomes {
@@ -62,7 +62,7 @@ pub type Panel { setup: Frozen<Setup>, edited: Arrangement, shown: Arrangement }
   claim @edited.comes_from(@setup.catalog) and @shown.comes_from(@setup.catalog)
   claim every method { @setup == old @setup }
   // An edit makes every pill the person's own.
-  claim @edited.defaults.is_empty()
+  claim @edited.brought.is_empty()
   // Every chart type is a view of the arrangement as it was last edited. Switching leaves that
   // alone, which is why switching back restores everything.
   claim if @shown.layout.chart == @edited.layout.chart {
@@ -81,6 +81,10 @@ pub type Preview {
   after: Panel,
 }
   claim @after.setup == @before.setup
+
+spec fn Preview.outcome(self) -> Outcome {
+  Outcome { action: @action, layout: @layout(), landing: @landing }
+}
 
 // The shelves as they'd be afterward.
 pub fn Preview.layout(self) -> read Layout { @after.shown.layout }
@@ -196,20 +200,11 @@ pub fn Panel.preview(self, gesture: Gesture) -> Preview fails Refusal {
   }
 
   claim if succeeds and gesture is :drop(_, _) | :double_click(_) {
-    loses_only_homeless(@layout(), @shown.defaults, result.layout(), result.landing)
+    loses_only_homeless(@shown, result.outcome())
   }
 
   claim if succeeds and gesture is :drop(source, target) {
-    drops_as_said(
-      @setup.catalog,
-      @layout(),
-      @shown.defaults,
-      result.layout(),
-      source,
-      target,
-      result.action,
-      result.landing,
-    )
+    drops_as_said(@setup.catalog, @shown, source, target, result.outcome())
   }
 
   // A pill that's dragged from a shelf is never converted to replace one of its own field.
@@ -229,15 +224,7 @@ pub fn Panel.preview(self, gesture: Gesture) -> Preview fails Refusal {
 
   claim if gesture is :double_click(name) {
     if @setup.catalog.get(name) is some(best) and can_click(@layout(), best) {
-      succeeds
-        and clicks_as_said(
-          @layout(),
-          @shown.defaults,
-          result.layout(),
-          best,
-          result.action,
-          result.landing,
-        )
+      succeeds and clicks_as_said(@shown, best, result.outcome())
     } else {
       fails
     }
@@ -315,11 +302,9 @@ pub fn Panel.preview(self, gesture: Gesture) -> Preview fails Refusal {
   }
 
   layout = @layout()
-  defaults = @shown.defaults
   match gesture {
-    :drop(source, target) =>
-      @preview_plan(plan_drop(@setup.catalog, layout, defaults, source, target))
-    :double_click(name) => @preview_plan(plan_double_click(@setup.catalog, layout, defaults, name))
+    :drop(source, target) => @preview_plan(plan_drop(@setup.catalog, @shown, source, target))
+    :double_click(name) => @preview_plan(plan_double_click(@setup.catalog, @shown, name))
     :remove(shelf, index) => @preview_removal(plan_removal(layout, shelf, index))
     :change_form(shelf, index, form) => @preview_plan(plan_form_change(layout, shelf, index, form))
     :switch_chart(name) => @preview_switch(name)
@@ -343,7 +328,7 @@ fn Panel.preview_removal(self, plan: Plan) -> Preview {
 
 fn Panel.preview_edit(self, action: Action, edited: Arrangement, landing: Landing?) -> Preview {
   proved require same_shelves(@layout(), edited.layout) and edited.comes_from(@setup.catalog)
-  proved require edited.defaults.is_empty()
+  proved require edited.brought.is_empty()
 
   // A drag that ends where it began isn't an edit, so other chart types keep their arrangements.
   if edited.layout == @layout() and edited.set_aside == @shown.set_aside {

@@ -1,7 +1,7 @@
 // Works out what removing a pill, or changing its form, would do.
 
 import ./forms { Form }
-import ./gestures { Plan, landing }
+import ./gestures { Outcome, Plan, landing }
 import ./layout { Layout, invents_nothing }
 import ./outcomes {
   can_change_form, only_changes_form, only_removes, spot_named, suits_once_lifted,
@@ -20,7 +20,7 @@ pub fn plan_removal(layout: Layout, shelf: Str, index: Int) -> Plan fails Refusa
   }
 
   spot = layout.find_pill(shelf, index)
-  Plan { action: :remove, layout: layout.without(spot) }
+  Outcome { action: :remove, layout: layout.without(spot) }
 }
 
 pub fn plan_form_change(layout: Layout, shelf: Str, index: Int, form: Form) -> Plan fails Refusal {
@@ -34,14 +34,14 @@ pub fn plan_form_change(layout: Layout, shelf: Str, index: Int, form: Form) -> P
   }
 
   spot = layout.find_pill(shelf, index)
-  var next = layout
-  original = next.lift(spot.shelf, spot.index)
+  original = layout.shelves[spot.shelf].pills[spot.index]
   pill = original.in_form(form)
+  layout.check_admits(spot.shelf, pill, picked_up: spot)
+  var next = layout.without(spot)
   proof suits_once_lifted(layout, next, spot, spot.shelf, pill)
-  next.check_admits(spot.shelf, pill)
   next.put(spot.shelf, spot.index, pill)
   var landed = landing(next, spot.shelf, pill, original)
   if pill != original { landed.converted_from = original }
   prove only_changes_form(layout, next, spot, form, landed)
-  Plan { action: :change_form, landing: landed, layout: next }
+  Outcome { action: :change_form, landing: landed, layout: next }
 }

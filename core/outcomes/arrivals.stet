@@ -11,18 +11,13 @@ internal spec fn pushed_out(layout: Layout, to: Aim) -> Int? {
   if shelf.rule.capacity == shelf.pills.size { shelf.pills.size - 1 } else { none }
 }
 
-// Whether a pill that wasn't on the shelf has arrived where it was aimed, as the action says. If it
-// came from another shelf, `rest` is the layout once it was lifted, and `vacated` is where from.
-// Finding a home for a pill that it pushes out leaves no other shelf missing more.
-internal spec fn arrives(
-  rest: Layout,
-  defaults: [Pill],
-  after: Layout,
-  vacated: Spot?,
-  to: Aim,
-  action: Action,
-  landed: Landing,
-) -> Bool {
+// Whether a pill has arrived where it was aimed, as the action says. It came from the field list,
+// or else from the vacated place on another shelf.
+internal spec fn arrives(before: Arrangement, vacated: Spot?, to: Aim, outcome: Outcome) -> Bool {
+  if vacated is some(spot) and not before.layout.has_spot(spot) { return false }
+  rest = if vacated is some(spot) { before.layout.without(spot) } else { before.layout }
+  (action, after) = (outcome.action, outcome.layout)
+  landed = outcome.landing else return false
   if not (to.is_in(rest) and same_shelves(rest, after)) { return false }
   pills = rest.shelves[to.shelf].pills
   if not is_at(landed, after, to.shelf) or pills.has(landed.pill) { return false }
@@ -37,10 +32,11 @@ internal spec fn arrives(
           rest.has_pill(other) or other == landed.pill or other.is_variant_of(pills[index])
         }
       })
+      // Finding a home for the pill that's pushed out leaves no other shelf missing more.
       and (every at, shelf in rest.shelves {
         at == to.shelf or missing_on(after.shelves[at]) <= missing_on(shelf)
       })
-      and (if defaults.has(pills[index]) {
+      and (if before.brought.has(pills[index]) {
         swaps_or_goes(rest, after, Spot { shelf: to.shelf, index }, vacated, action)
       })
       and (action == :replace
@@ -98,14 +94,12 @@ internal spec fn only_trades(
 // Whether each field is still on the chart, unless it was only there as a default or no shelf has
 // room for it in any form. The shelf that took the drop doesn't count, since the person chose to
 // replace what was there.
-pub spec fn loses_only_homeless(
-  before: Layout,
-  defaults: [Pill],
-  after: Layout,
-  landing: Landing?,
-) -> Bool {
-  landing is some(landed) and every pill: Pill {
-    if before.has_pill(pill) and not defaults.has(pill) and not after.has_field(pill.field.name) {
+pub spec fn loses_only_homeless(before: Arrangement, outcome: Outcome) -> Bool {
+  after = outcome.layout
+  outcome.landing is some(landed) and every pill: Pill {
+    if before.layout.has_pill(pill)
+        and not before.brought.has(pill)
+        and not after.has_field(pill.field.name) {
       every at, shelf in after.shelves {
         shelf.rule.name == landed.shelf
           or every variant in pill.variants() { not is_open(after, at, variant) }

@@ -25,17 +25,10 @@ pub spec fn can_click(layout: Layout, best: Pill) -> Bool {
 }
 
 // Whether a double-click's action and landing are true of the shelves that result.
-pub spec fn clicks_as_said(
-  before: Layout,
-  defaults: [Pill],
-  after: Layout,
-  best: Pill,
-  action: Action,
-  landing: Landing?,
-) -> Bool {
-  landed = landing else return false
-  aim_named(before, :shelf(landed.shelf)) is some(to)
-    and arrives(before, defaults, after, none, to, action, landed)
+pub spec fn clicks_as_said(before: Arrangement, best: Pill, outcome: Outcome) -> Bool {
+  landed = outcome.landing else return false
+  aim_named(before.layout, :shelf(landed.shelf)) is some(to)
+    and arrives(before, none, to, outcome)
     and comes_of(landed, best)
 }
 

@@ -47,17 +47,14 @@ pub spec fn may_upset_order(
 // true of the shelves that result.
 pub spec fn drops_as_said(
   catalog: Catalog,
-  before: Layout,
-  defaults: [Pill],
-  after: Layout,
+  before: Arrangement,
   source: Source,
   target: Target,
-  action: Action,
-  landing: Landing?,
+  outcome: Outcome,
 ) -> Bool {
-  to = aim_named(before, target) else return false
-  landed = landing else return false
-  from = origin(before, source, to, landed.pill)
+  to = aim_named(before.layout, target) else return false
+  landed = outcome.landing else return false
+  from = origin(before.layout, source, to, landed.pill)
   is_what_was_dragged = match source {
     :pill(_, _) => from is not none
     :field_as(name, form) => catalog.get(name) is some(best)
@@ -68,13 +65,13 @@ pub spec fn drops_as_said(
       and landed.pill.is_variant_of(best)
       and (from is not none or comes_of(landed, best))
       and (landed.converted_from is none
-        or not before.shelves[to.shelf].rule.accepts.has(best.form.role()))
+        or not before.layout.shelves[to.shelf].rule.accepts.has(best.form.role()))
   }
 
   is_what_was_dragged and match from {
-    none => arrives(before, defaults, after, none, to, action, landed)
-    some(spot) if spot.shelf == to.shelf => rearranges(before, after, spot, target, action, landed)
-    some(spot) => crosses(before, defaults, after, spot, to, action, landed)
+    none => arrives(before, none, to, outcome)
+    some(spot) if spot.shelf == to.shelf => rearranges(before.layout, spot, target, outcome)
+    some(spot) => crosses(before, spot, to, outcome)
   }
 }
 
@@ -91,21 +88,14 @@ internal spec fn origin(before: Layout, source: Source, to: Aim, landed: Pill) -
 }
 
 // Whether a pill went to another shelf as the action says, converted only if it had to be.
-internal spec fn crosses(
-  before: Layout,
-  defaults: [Pill],
-  after: Layout,
-  from: Spot,
-  to: Aim,
-  action: Action,
-  landed: Landing,
-) -> Bool {
-  if not (before.has_spot(from) and to.is_in(before)) { return false }
-  original = before.pill_at(from)
-  arrives(before.without(from), defaults, after, from, to, action, landed)
+internal spec fn crosses(before: Arrangement, from: Spot, to: Aim, outcome: Outcome) -> Bool {
+  if not (before.layout.has_spot(from) and to.is_in(before.layout)) { return false }
+  landed = outcome.landing else return false
+  original = before.layout.pill_at(from)
+  arrives(before, from, to, outcome)
     and comes_of(landed, original)
     and (landed.pill == original
-      or not before.shelves[to.shelf].rule.accepts.has(original.form.role()))
+      or not before.layout.shelves[to.shelf].rule.accepts.has(original.form.role()))
 }
 
 // Whether the field's pills on the shelf that it landed on are all still there, as they were.
@@ -120,14 +110,9 @@ pub spec fn spares_own_field(before: Layout, after: Layout, landed: Landing) -> 
 }
 
 // Whether a drag within one shelf did as the action says, and to that shelf alone.
-internal spec fn rearranges(
-  before: Layout,
-  after: Layout,
-  from: Spot,
-  target: Target,
-  action: Action,
-  landed: Landing,
-) -> Bool {
+internal spec fn rearranges(before: Layout, from: Spot, target: Target, outcome: Outcome) -> Bool {
+  (action, after) = (outcome.action, outcome.layout)
+  landed = outcome.landing else return false
   if not (before.has_spot(from) and differs_only_at(before, after, from.shelf)) { return false }
   old_order = before.shelves[from.shelf].pills
   new_order = after.shelves[from.shelf].pills

@@ -38,8 +38,8 @@ pub spec fn only_adds_default_fields(before: Arrangement, after: Arrangement) ->
     }
 }
 
-// Whether the short shelves took all the defaults that they could, just those pills are known as
-// defaults, and nothing else changed. An arrangement with no pills takes none.
+// Whether the short shelves took all the defaults that they could, just those pills count as
+// brought, and nothing else changed. An arrangement with no pills takes none.
 pub spec fn takes_defaults(before: Arrangement, after: Arrangement) -> Bool {
   if before.set_aside.is_empty() and before.layout.placements().is_empty() {
     return after == before
@@ -48,7 +48,7 @@ pub spec fn takes_defaults(before: Arrangement, after: Arrangement) -> Bool {
   only_gains_defaults(before.layout, after.layout)
     and after.set_aside == before.set_aside
     and (every pill: Pill {
-      after.defaults.has(pill) == (after.layout.has_pill(pill) and not before.layout.has_pill(pill))
+      after.brought.has(pill) == (after.layout.has_pill(pill) and not before.layout.has_pill(pill))
     })
     and every shelf in after.layout.shelves { is_done_with_defaults(after.layout, shelf) }
 }
