@@ -29,7 +29,8 @@ pub fn switch_and_return(edit panel: Panel, charts: [Text]) {
 }
 
 // Once a switch is accepted, the panel is of that chart type, and no field has come or gone but a
-// default that its shelf needs.
+// default that its shelf needs. `Panel.preview` only compares a switch with the last edit, and this
+// compares it with what was on show just before, which may be another switch.
 pub fn switch_keeps_fields(edit panel: Panel, chart: Text) {
   claim if succeeds {
     panel.layout().chart == chart and every field: Text {

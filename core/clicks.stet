@@ -7,7 +7,7 @@ import ./homes { best_opening }
 import ./layout { Layout, Shelf, same_shelves }
 import ./outcomes {
   can_click, clicks_as_said, displaces_as_said, gives_way_first, has_free_shelf,
-  loses_only_homeless, loses_role_needlessly, only_adds,
+  loses_only_homeless, only_adds,
 }
 import ./pills { Catalog, Pill }
 import ./refusals { Refusal }
@@ -23,9 +23,7 @@ pub fn plan_double_click(catalog: Catalog, shown: Arrangement, name: Str) -> Pla
   }
 
   claim if succeeds and catalog.get(name) is some(best) and not has_free_shelf(shown.layout, best) {
-    result.landing is some(landed)
-      and displaces_as_said(shown.layout, best, landed)
-      and not loses_role_needlessly(shown.layout, result.layout, landed.pill)
+    result.landing is some(landed) and displaces_as_said(shown.layout, best, landed)
   }
 
   claim if succeeds { loses_only_homeless(shown, result) }
@@ -62,27 +60,9 @@ pub fn plan_double_click(catalog: Catalog, shown: Arrangement, name: Str) -> Pla
   shelf = cheapest_shelf(layout, pill)
   end = Aim { shelf, index: layout.shelves[shelf].pills.size }
   plan = plan_arrival(shown, pill, best, end, vacated: none)
-  prove every other: Pill {
-    if layout.has_pill(other) {
-      plan.layout.has_pill(other) or layout.shelves[shelf].pills.last() == other
-    }
-  }
-
-  proof loses_no_role(layout, plan.layout, shelf, pill)
   prove catalog.describes(pill)
   prove if layout.comes_from(catalog) { plan.layout.comes_from(catalog) }
   plan
-}
-
-proof fn loses_no_role(before: Layout, after: Layout, to: Int, arriving: Pill) {
-  require gives_way_first(before, to, arriving)
-  require every other: Pill {
-    if before.has_pill(other) {
-      after.has_pill(other) or before.shelves[to].pills.last() == other
-    }
-  }
-
-  claim not loses_role_needlessly(before, after, arriving)
 }
 
 // Of the shelves that accept the pill, which are all full, the one that it should go to.

@@ -2,19 +2,13 @@
 
 import ./arrangement { Arrangement }
 import ./layout { Layout, Placed, has_no_repeats }
-import ./outcomes { keeps_all_like, keeps_waiting, takes_off }
+import ./outcomes { keeps_waiting, takes_off }
 
 // The arrangement once an edit has given it this layout.
 pub fn after_edit(before: Arrangement, layout: Layout) -> Arrangement {
   claim result.layout == layout and result.brought.is_empty()
   claim every placed: Placed {
     result.set_aside.has(placed) == keeps_waiting(before, layout, placed)
-  }
-
-  claim every placed in before.set_aside {
-    if keeps_all_like(before.layout, layout, placed.pill) {
-      result.set_aside.has(placed) or layout.placements().has(placed)
-    }
   }
 
   Arrangement(layout, still_waiting(before, layout))

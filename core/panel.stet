@@ -13,9 +13,8 @@ import ./layout { Layout, Placed, same_shelves }
 import ./needs { Missing, lists_short_shelves, missing_from, totals_no_more }
 import ./outcomes {
   can_change_form, can_click, can_take, clicks_as_said, displaces_as_said, drops_as_said,
-  has_free_shelf, is_carried_to, keeps_all_like, loses_only_homeless, loses_role_needlessly,
-  may_upset_order, only_adds, only_changes_form, only_removes, overrules, spares_own_field,
-  spot_named, takes_defaults, takes_off,
+  has_free_shelf, is_carried_to, keeps_waiting, loses_only_homeless, may_upset_order, only_adds,
+  only_changes_form, only_removes, spares_own_field, spot_named, takes_defaults, takes_off,
 }
 import ./pill_edits { plan_form_change, plan_removal }
 import ./pills { Catalog }
@@ -116,6 +115,7 @@ pub fn Preview.changes(self) -> List<Change> {
 // The pills that would be forgotten, in the order that they're set aside. One that's put back on
 // its own shelf isn't among them, and nor is one that a switch finds a place for.
 pub fn Preview.forgotten(self) -> List<Forgotten> {
+  claim if @action == :switch_chart { result.is_empty() }
   claim if @action != :switch_chart {
     result.map(forgotten => forgotten.placed) == @before.set_aside().filter(placed => {
       not @set_aside().has(placed) and not @layout().placements().has(placed)
@@ -184,34 +184,8 @@ pub fn Panel.preview(self, gesture: Gesture) -> Preview fails Refusal {
     result.before == self and (result.action == :nothing) == (result.after == self)
   }
 
-  claim if gesture is :double_click(name)
-      and @setup.catalog.get(name) is some(best)
-      and has_free_shelf(@layout(), best) {
-    succeeds and only_adds(@layout(), result.layout(), best)
-  }
-
-  claim if succeeds
-      and gesture is :double_click(name)
-      and @setup.catalog.get(name) is some(best)
-      and not has_free_shelf(@layout(), best) {
-    result.landing is some(landed)
-      and displaces_as_said(@layout(), best, landed)
-      and not loses_role_needlessly(@layout(), result.layout(), landed.pill)
-  }
-
-  claim if succeeds and gesture is :drop(_, _) | :double_click(_) {
-    loses_only_homeless(@shown, result.outcome())
-  }
-
-  claim if succeeds and gesture is :drop(source, target) {
-    drops_as_said(@setup.catalog, @shown, source, target, result.outcome())
-  }
-
-  // A pill that's dragged from a shelf is never converted to replace one of its own field.
-  claim if succeeds and gesture is :drop(:pill(_, _), _) and result.landing is some(landed) {
-    landed.converted_from is none or spares_own_field(@layout(), result.layout(), landed)
-  }
-
+  // A drop is accepted if its shelf can take it, lands where it was aimed, and loses no field that
+  // has a home. A pill from a shelf is never converted to replace one of its own field.
   claim if gesture is :drop(source, target) {
     if can_take(@setup.catalog, @layout(), source, target) {
       succeeds
@@ -222,28 +196,42 @@ pub fn Panel.preview(self, gesture: Gesture) -> Preview fails Refusal {
     }
   }
 
+  claim if succeeds and gesture is :drop(source, target) {
+    drops_as_said(@setup.catalog, @shown, source, target, result.outcome())
+      and loses_only_homeless(@shown, result.outcome())
+  }
+
+  claim if succeeds and gesture is :drop(:pill(_, _), _) and result.landing is some(landed) {
+    landed.converted_from is none or spares_own_field(@layout(), result.layout(), landed)
+  }
+
+  // A double-click arrives as a drop does. It takes a free shelf if there is one, and nothing else
+  // moves. Otherwise it takes the shelf that gives way first.
   claim if gesture is :double_click(name) {
     if @setup.catalog.get(name) is some(best) and can_click(@layout(), best) {
-      succeeds and clicks_as_said(@shown, best, result.outcome())
+      succeeds
+        and clicks_as_said(@shown, best, result.outcome())
+        and loses_only_homeless(@shown, result.outcome())
     } else {
       fails
     }
   }
 
+  claim if succeeds and gesture is :double_click(name) and @setup.catalog.get(name) is some(best) {
+    if has_free_shelf(@layout(), best) {
+      only_adds(@layout(), result.layout(), best)
+    } else {
+      result.landing is some(landed) and displaces_as_said(@layout(), best, landed)
+    }
+  }
+
+  // A removal, or a change of form, leaves the other pills alone.
   claim if gesture is :remove(shelf, index) {
     if spot_named(@layout(), shelf, index) is some(spot) {
       succeeds and result.action == :remove and only_removes(@layout(), result.layout(), spot)
     } else {
       fails
     }
-  }
-
-  // A pill that's just been removed is still on another shelf, or isn't waiting for any.
-  claim if succeeds
-      and gesture is :remove(shelf, index)
-      and spot_named(@layout(), shelf, index) is some(spot) {
-    result.layout().has_pill(@layout().pill_at(spot))
-      or every placed in result.set_aside() { placed.pill != @layout().pill_at(spot) }
   }
 
   claim if gesture is :change_form(shelf, index, form) {
@@ -257,48 +245,40 @@ pub fn Panel.preview(self, gesture: Gesture) -> Preview fails Refusal {
     }
   }
 
+  // A switch shows the last edit as another chart type, and forgets nothing.
   claim if gesture is :switch_chart(name) {
     succeeds == @setup.charts.any(chart => chart.name == name)
       and if succeeds {
-        switches_as_said(self, result.after, name) and result.action is :switch_chart | :nothing
+        switches_as_said(self, result.after, name)
+          and result.action is :switch_chart | :nothing
+          and result.forgotten().is_empty()
       }
   }
 
+  // Clearing forgets all that's set aside.
   claim if gesture is :clear_set_aside {
-    succeeds and result.layout() == @layout() and result.set_aside().is_empty()
+    succeeds
+      and result.layout() == @layout()
+      and result.set_aside().is_empty()
+      and result.forgotten().map(forgotten => forgotten.placed) == @set_aside()
   }
 
-  // A pill that's set aside keeps waiting, unless it's put back on its shelf, overruled or removed.
+  // After any other edit, a pill keeps waiting unless it's put back, overruled or removed.
   claim if succeeds and gesture is not :switch_chart(_) | :clear_set_aside {
     every placed: Placed {
       result.set_aside().has(placed)
-        == (@set_aside().has(placed)
-          and not result.layout().placements().has(placed)
-          and not overrules(@layout(), result.layout(), placed.pill)
+        == (keeps_waiting(@shown, result.layout(), placed)
           and not (gesture is :remove(_, _) and takes_off(@layout(), result.layout(), placed.pill)))
     }
   }
 
-  // Whatever happens to a field's summaries costs it no grouping, nor the other way round.
-  claim if succeeds and gesture is not :switch_chart(_) | :clear_set_aside {
-    every placed in @set_aside() {
-      if keeps_all_like(@layout(), result.layout(), placed.pill) {
-        result.set_aside().has(placed) or result.layout().placements().has(placed)
-      }
-    }
-  }
-
-  // An edit lists just the pills that were set aside and now have no place at all, in their order.
-  // It becomes the last edit, so no switch can bring them back.
+  // Every edit lists just the pills that were set aside and now have no place at all, in their
+  // order. It becomes the last edit, so no switch can bring them back.
   claim if succeeds and gesture is not :switch_chart(_) {
-    result.forgotten().map(forgotten => forgotten.placed) == @set_aside().filter(placed => {
-      not result.set_aside().has(placed) and not result.layout().placements().has(placed)
-    }) and (result.after == self or result.after.edited == result.after.shown)
-  }
-
-  claim if succeeds and gesture is :switch_chart(_) { result.forgotten().is_empty() }
-  claim if succeeds and gesture is :clear_set_aside {
-    result.forgotten().map(forgotten => forgotten.placed) == @set_aside()
+    is_edit_of(self, result)
+      and result.forgotten().map(forgotten => forgotten.placed) == @set_aside().filter(placed => {
+        not result.set_aside().has(placed) and not result.layout().placements().has(placed)
+      })
   }
 
   layout = @layout()
@@ -312,23 +292,32 @@ pub fn Panel.preview(self, gesture: Gesture) -> Preview fails Refusal {
   }
 }
 
+// Whether the preview changes nothing, or else becomes the panel's last edit.
+spec fn is_edit_of(panel: Panel, preview: Preview) -> Bool {
+  preview.before == panel
+    and preview.action != :switch_chart
+    and (preview.after == panel or preview.after.edited == preview.after.shown)
+}
+
 fn Panel.preview_plan(self, plan: Plan) -> Preview {
   proved require same_shelves(@layout(), plan.layout) and plan.layout.comes_from(@setup.catalog)
   claim result.layout() == plan.layout and result.landing == plan.landing
   claim result.action == plan.action or (result.action == :nothing and plan.layout == @layout())
+  claim is_edit_of(self, result)
 
   @preview_edit(plan.action, after_edit(@shown, plan.layout), plan.landing)
 }
 
 fn Panel.preview_removal(self, plan: Plan) -> Preview {
   proved require same_shelves(@layout(), plan.layout) and plan.layout.comes_from(@setup.catalog)
+  claim is_edit_of(self, result)
 
   @preview_edit(plan.action, after_removal(@shown, plan.layout), plan.landing)
 }
 
 fn Panel.preview_edit(self, action: Action, edited: Arrangement, landing: Landing?) -> Preview {
   proved require same_shelves(@layout(), edited.layout) and edited.comes_from(@setup.catalog)
-  proved require edited.brought.is_empty()
+  proved require edited.brought.is_empty() and action is not :nothing | :switch_chart
 
   // A drag that ends where it began isn't an edit, so other chart types keep their arrangements.
   if edited.layout == @layout() and edited.set_aside == @shown.set_aside {

@@ -92,7 +92,7 @@ spec fn is_out_of_role(pill: Pill) -> Bool {
 // Whether a pill in its field's own role is gone for the sake of one in another role, though the
 // newcomer could have replaced its like. That's how a pie chart would lose its slices to a measure.
 // It isn't needless if it leaves fewer pills missing.
-pub spec fn loses_role_needlessly(before: Layout, after: Layout, arriving: Pill) -> Bool {
+spec fn loses_role_needlessly(before: Layout, after: Layout, arriving: Pill) -> Bool {
   role = arriving.form.role()
   (any shelf in before.shelves {
     shelf.pills.last() is some(last) and last.form.role() == role
@@ -106,4 +106,24 @@ pub spec fn loses_role_needlessly(before: Layout, after: Layout, arriving: Pill)
           if shelf.pills.last() == pill { more_missing(shelf, arriving) >= 0 }
         }
     }
+}
+
+// The order in which shelves give way never does that harm. This is a check on the order itself.
+pub proof fn no_click_loses_a_role(
+  before: Arrangement,
+  best: Pill,
+  outcome: Outcome,
+  landed: Landing,
+) {
+  require outcome.landing == landed
+  require clicks_as_said(before, best, outcome) and displaces_as_said(before.layout, best, landed)
+  claim not loses_role_needlessly(before.layout, outcome.layout, landed.pill)
+
+  to = shelf_named(before.layout, landed.shelf) else return
+  prove gives_way_first(before.layout, to, landed.pill)
+  prove every other: Pill {
+    if before.layout.has_pill(other) {
+      outcome.layout.has_pill(other) or before.layout.shelves[to].pills.last() == other
+    }
+  }
 }

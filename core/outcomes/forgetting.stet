@@ -31,10 +31,3 @@ pub spec fn are_alike(first: Pill, second: Pill) -> Bool {
 pub spec fn takes_off(before: Layout, after: Layout, pill: Pill) -> Bool {
   before.has_pill(pill) and not after.has_pill(pill)
 }
-
-// Whether no pill that's like this one came onto the chart or left it.
-pub spec fn keeps_all_like(before: Layout, after: Layout, pill: Pill) -> Bool {
-  every other: Pill {
-    if are_alike(other, pill) { before.has_pill(other) == after.has_pill(other) }
-  }
-}
