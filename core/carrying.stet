@@ -57,7 +57,6 @@ fn carry_to(edited: Arrangement, edit layout: Layout) -> List<Placed> {
   claim misses_fewest(edited, layout)
 
   used = meet_needs(edit layout, groups_of(edited))
-  prove misses_fewest(edited, layout)
   spec filled = layout
   shown = edited.layout.placements().filter(placed => not used.has(placed))
   waiting = edited.set_aside.filter(placed => not used.has(placed))

@@ -159,7 +159,6 @@ internal fn plan_arrival(
       if next.has_pill(other) { other == pill or rest.has_pill(other) }
     }
 
-    prove every other in [displaced] + displaced.variants() { other.is_variant_of(displaced) }
     action = rehome(edit next, displaced, to.shelf, vacated, shown.brought.has(displaced))
     prove every other: Pill {
       if next.has_pill(other) {

@@ -31,8 +31,6 @@ pub fn settle(edit layout: Layout, shown: [Placed], waiting: [Placed]) -> List<P
   proof stays_settled(halfway, layout)
   unseated = from_shown + from_waiting
   prove shares_out(old layout, layout, pills, unseated)
-  prove if has_no_repeats(pills) { has_no_repeats(unseated) }
-  prove every pill: Pill { counts_out(old layout, layout, pills, unseated, pill) }
 
   spec unconverted = layout
   convert_hidden(edit layout, unseated)
@@ -114,11 +112,7 @@ fn convert_hidden(edit layout: Layout, pills: [Placed]) {
     if is_settled(old layout, pill) { layout.times_shown(pill) == (old layout).times_shown(pill) }
   }
 
-  for done, placed in pills {
-    invariant only_gains(old layout, layout, pills)
-    invariant every other in pills[..done] { is_shown_or_homeless(layout, other.pill) }
-
-    proof stays_settled(old layout, layout)
+  for placed in pills {
     spec before = layout
     convert(edit layout, placed.pill)
     proof stays_settled(before, layout)

@@ -120,7 +120,6 @@ pub proof fn no_click_loses_a_role(
   claim not loses_role_needlessly(before.layout, outcome.layout, landed.pill)
 
   to = shelf_named(before.layout, landed.shelf) else return
-  prove gives_way_first(before.layout, to, landed.pill)
   prove every other: Pill {
     if before.layout.has_pill(other) {
       outcome.layout.has_pill(other) or before.layout.shelves[to].pills.last() == other

@@ -19,8 +19,6 @@ proof fn only_dragged_is_lifted(before: Layout, rest: Layout, vacated: Spot?, to
   claim every other: Pill {
     if before.has_pill(other) { rest.has_pill(other) or other.field == pill.field }
   }
-
-  if vacated is some(spot) { suits_once_lifted(before, rest, spot, to, pill) }
 }
 
 // Another shelf admits the displaced pill just if it would have suited that shelf, had it been
