@@ -9,8 +9,8 @@ import ./filling { is_among, is_blank, meet_needs }
 import ./layout { Layout, Placed, has_no_repeats, lists_each_showing, same_shelves, times_listed }
 import ./needs { misses_no_more, totals_no_more }
 import ./outcomes {
-  hides_only_homeless, is_settled, is_shown_or_homeless, loses_no_place, misses_fewest,
-  only_adds_default_fields, takes_defaults,
+  hides_only_homeless, is_settled, is_shown_or_homeless, keeps_everything, loses_no_place,
+  misses_fewest, only_adds_default_fields, takes_defaults,
 }
 import ./pills { Catalog, Pill }
 import ./places { leaves_out, waiting_places }
@@ -107,13 +107,4 @@ pub fn with_defaults(carried: Arrangement, catalog: Catalog) -> Arrangement {
   brought =
     layout.placements().map(placed => placed.pill).filter(pill => not carried.layout.has_pill(pill))
   Arrangement(layout, carried.set_aside, brought)
-}
-
-// Whether each pill has the places that it had, shown or waiting, and no field came or went.
-pub spec fn keeps_everything(before: Arrangement, after: Arrangement) -> Bool {
-  loses_no_place(before, after)
-    and (every field: Text { after.knows(field) == before.knows(field) })
-    and every catalog: Catalog {
-      if before.comes_from(catalog) { after.comes_from(catalog) }
-    }
 }

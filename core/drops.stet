@@ -13,7 +13,7 @@ import ./needs { misses_no_more }
 import ./outcomes {
   aim_named, arrives, can_cross, can_take, comes_of, crosses, drops_as_said, has_levels,
   has_role_for, loses_only_homeless, may_upset_order, only_removes, only_trades, rearranges, slides,
-  spares_own_field, suits, suits_once_lifted, swaps_or_goes,
+  spares_own_field, suits, swaps_or_goes,
 }
 import ./pills { Catalog, Pill }
 import ./refusals { Refusal }

@@ -2,7 +2,8 @@
 // nothing of how the planners get there. Some look like copies of the code that they check, but
 // they're kept apart from it so that one slip can't change both.
 //
-// Each gesture's terms are in a part of their own, and this file has those that they share.
+// Each gesture's terms are in a part of their own, and this file has those that they share. The
+// terms for needs and for defaults are in needs.stet and defaults.stet.
 
 part outcomes/arrivals, outcomes/drops, outcomes/clicks, outcomes/pill_edits
 part outcomes/switches, outcomes/forgetting
@@ -50,12 +51,6 @@ pub spec fn is_at(landed: Landing, after: Layout, to: Int) -> Bool {
   after.has_spot(Spot { shelf: to, index: landed.index })
     and after.shelves[to].rule.name == landed.shelf
     and after.shelves[to].pills[landed.index] == landed.pill
-}
-
-// The planners lift a pill, and then ask what's left whether it admits one.
-pub proof fn suits_once_lifted(before: Layout, rest: Layout, from: Spot, to: Int, pill: Pill) {
-  require only_removes(before, rest, from) and 0 <= to < before.shelves.size
-  claim rest.admits(to, pill) == suits(before, to, pill, from)
 }
 
 // The place that a target means, if there is one. A drop on the shelf itself means its end.

@@ -2,10 +2,9 @@
 
 import ./forms { Form }
 import ./gestures { Outcome, Plan, landing }
-import ./layout { Layout, invents_nothing }
-import ./outcomes {
-  can_change_form, only_changes_form, only_removes, spot_named, suits_once_lifted,
-}
+import ./layout { Layout, Spot, invents_nothing }
+import ./outcomes { can_change_form, only_changes_form, only_removes, spot_named, suits }
+import ./pills { Pill }
 import ./refusals { Refusal }
 
 pub fn plan_removal(layout: Layout, shelf: Str, index: Int) -> Plan fails Refusal {
@@ -44,4 +43,10 @@ pub fn plan_form_change(layout: Layout, shelf: Str, index: Int, form: Form) -> P
   if pill != original { landed.converted_from = original }
   prove only_changes_form(layout, next, spot, form, landed)
   Outcome { action: :change_form, landing: landed, layout: next }
+}
+
+// What's left once a pill is lifted admits just those that suited the shelf with it picked up.
+proof fn suits_once_lifted(before: Layout, rest: Layout, from: Spot, to: Int, pill: Pill) {
+  require only_removes(before, rest, from) and 0 <= to < before.shelves.size
+  claim rest.admits(to, pill) == suits(before, to, pill, from)
 }

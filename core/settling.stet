@@ -119,6 +119,7 @@ fn convert_hidden(edit layout: Layout, pills: [Placed]) {
   }
 }
 
+// Does that for one pill.
 fn convert(edit layout: Layout, pill: Pill) {
   claim only_fills(old layout, layout) and keeps_pills(old layout, layout)
   claim misses_no_more(old layout, layout) and is_shown_or_homeless(layout, pill)
@@ -168,12 +169,7 @@ spec fn draws_on(before: Layout, after: Layout, pills: [Placed]) -> Bool {
 }
 
 // Whether the shelves only gained some of these pills, and the rest are left over.
-pub spec fn shares_out(
-  before: Layout,
-  after: Layout,
-  pills: [Placed],
-  left_over: [Placed],
-) -> Bool {
+spec fn shares_out(before: Layout, after: Layout, pills: [Placed], left_over: [Placed]) -> Bool {
   only_gains(before, after, pills)
     and (every placed in pills { after.has_pill(placed.pill) or left_over.has(placed) })
     and every placed in left_over { pills.has(placed) }

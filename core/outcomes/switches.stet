@@ -16,6 +16,15 @@ pub spec fn is_carried_to(name: Str, edited: Arrangement, shown: Arrangement) ->
     }
 }
 
+// Whether each pill has the places that it had, shown or waiting, and the fields are the same.
+pub spec fn keeps_everything(before: Arrangement, after: Arrangement) -> Bool {
+  loses_no_place(before, after)
+    and (every field: Text { after.knows(field) == before.knows(field) })
+    and every catalog: Catalog {
+      if before.comes_from(catalog) { after.comes_from(catalog) }
+    }
+}
+
 // Whether each pill is still on show or set aside, in the form that it had and in as many places.
 pub spec fn loses_no_place(before: Arrangement, after: Arrangement) -> Bool {
   every pill: Pill {
